@@ -1,0 +1,83 @@
+// Fits footprints on one shelf, in rows from the back to the front.
+import ./kiln { Kiln }
+import ./measures { Length }
+
+pub type PieceId = distinct Int where 1 <= it <= 1_000_000_000
+
+// All that packing needs to know about a piece.
+pub data Pot { id: PieceId, width: Length, depth: Length, height: Length }
+
+// Where a pot stands. `x` is from the shelf's left edge, and `y` from its back edge. `across` and
+// `deep` are its footprint as it's turned.
+pub data Spot { pot: Pot, x: Int, y: Int, across: Length, deep: Length }
+
+pub spec fn has_own_footprint(spot: Spot) -> Bool {
+  (spot.across == spot.pot.width and spot.deep == spot.pot.depth)
+    or (spot.across == spot.pot.depth and spot.deep == spot.pot.width)
+}
+
+spec fn are_apart(a: Spot, b: Spot, gap: Int) -> Bool {
+  a.x + a.across + gap <= b.x
+    or b.x + b.across + gap <= a.x
+    or a.y + a.deep + gap <= b.y
+    or b.y + b.deep + gap <= a.y
+}
+
+// Every pot is on the shelf, clear of the other pots, and clear of any posts at the two sides.
+pub spec fn is_clear(kiln: Kiln, spots: [Spot], has_posts: Bool) -> Bool {
+  margin = if has_posts { kiln.post_width + kiln.gap } else { 0 }
+  (every spot in spots {
+    has_own_footprint(spot)
+      and margin <= spot.x
+      and spot.x + spot.across <= kiln.shelf_width - margin
+      and 0 <= spot.y
+      and spot.y + spot.deep <= kiln.shelf_depth
+  })
+    and every j in 0..spots.size {
+      every i in 0..j { are_apart(spots[i], spots[j], kiln.gap) }
+    }
+}
+
+// Returns a spot for each pot, or none if the rows run off the shelf.
+//
+// Taking a pot away, or the posts, must never make the rest stop fitting. That's why the order and
+// the turn of a pot don't depend on its neighbors or the posts, and a row is never reopened.
+pub fn lay_out(kiln: Kiln, pots: [Pot], has_posts: Bool) -> List<Spot>? {
+  claim if result is some(spots) {
+    is_clear(kiln, spots, has_posts) and is_permutation(spots.map(spot => spot.pot), pots)
+  }
+
+  margin = if has_posts { kiln.post_width + kiln.gap } else { 0 }
+  right = kiln.shelf_width - margin
+  deepest_first = pots.sorted_by(pot => {
+    (across, deep) = turned(kiln, pot)
+    (-deep, -across, Int(pot.id))
+  })
+
+  var spots = List<Spot>(), x = margin, y = 0, next_row = 0
+  for at, pot in deepest_first {
+    invariant spots.map(spot => spot.pot) == deepest_first[..at]
+    invariant is_clear(kiln, spots, has_posts) and margin <= x and 0 <= y <= next_row
+    invariant every spot in spots {
+      spot.y + spot.deep + kiln.gap <= next_row
+        and (spot.y + spot.deep + kiln.gap <= y or spot.x + spot.across + kiln.gap <= x)
+    }
+
+    (across, deep) = turned(kiln, pot)
+    if x + across > right { (x, y) = (margin, next_row) }
+    if x + across > right or y + deep > kiln.shelf_depth { return none }
+    spots.push(Spot { pot, x, y, across, deep })
+    x += across + kiln.gap
+    next_row = max(next_row, y + deep + kiln.gap)
+  }
+
+  spots
+}
+
+// The long side goes across, to keep rows shallow, unless it only fits between the posts
+// lengthwise.
+fn turned(kiln: Kiln, pot: Pot) -> (Length, Length) {
+  (long, short) = (max(pot.width, pot.depth), min(pot.width, pot.depth))
+  between_posts = kiln.shelf_width - 2 * (kiln.post_width + kiln.gap)
+  if between_posts < long <= kiln.shelf_depth { (short, long) } else { (long, short) }
+}
