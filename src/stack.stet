@@ -1,0 +1,71 @@
+// Stacks the shelves of one firing on their posts. Shelves are listed from the bottom up.
+import ./kiln { Kiln }
+import ./measures { Clearance, Length }
+import ./rows { PieceId, Pot, Spot }
+
+// `post` is the height of the posts that stand on this shelf and hold up the next one. The top
+// shelf has none.
+pub data Shelf { spots: List<Spot>, post: Length? }
+
+// Why some shelves don't go in the kiln. `shelf` is a position in the list.
+pub type Misfit = crowded(shelf: Size) | no_post(shelf: Size) | too_high(excess: Int)
+
+spec fn shelves_and_posts(kiln: Kiln, shelves: [Shelf]) -> Int {
+  shelves.sum(shelf => kiln.shelf_thickness + (shelf.post else 0))
+}
+
+// The shelves and posts fit in the kiln, and every pot has its clearance on all sides, including
+// from the shelf or the lid above it.
+pub spec fn is_safe(kiln: Kiln, shelves: [Shelf]) -> Bool {
+  under_lid = kiln.height - shelves_and_posts(kiln, shelves)
+  under_lid >= 0 and every at, shelf in shelves {
+    is_top = at == shelves.size - 1
+    (shelf.post is none) == is_top
+      and (if shelf.post is some(post) { kiln.posts.has(post) })
+      and rows.is_clear(kiln, shelf.spots, not is_top)
+      and every spot in shelf.spots {
+        spot.pot.height + kiln.headroom <= (shelf.post else under_lid)
+      }
+  }
+}
+
+// Lays out each group of pots on a shelf of its own, and picks the posts between them.
+pub fn build(kiln: Kiln, groups: [List<Pot>]) -> List<Shelf> {
+  claim if succeeds { is_safe(kiln, result) and result.size == groups.size }
+  claim if succeeds {
+    every at, shelf in result {
+      is_permutation(shelf.spots.map(spot => spot.pot), groups[at])
+    }
+  }
+
+  var shelves = List<Shelf>()
+  for at, pots in groups {
+    has_posts = at < groups.size - 1
+    spots = rows.lay_out(kiln, pots, has_posts) else fail Misfit.crowded(at)
+    post: Length? = if has_posts {
+      kiln.post_for(tallest(spots)) else fail Misfit.no_post(at)
+    } else {
+      none
+    }
+
+    shelves.push(Shelf { spots, post })
+  }
+
+  excess = height(kiln, shelves) - kiln.height
+  if excess > 0 { fail Misfit.too_high(excess) }
+  shelves
+}
+
+// Returns how much of the kiln's height the shelves take, with the top shelf's pots and headroom.
+pub fn height(kiln: Kiln, shelves: [Shelf]) -> Int {
+  top = shelves.last() else return 0
+  shelves.sum(shelf => kiln.shelf_thickness + (shelf.post else 0))
+    + tallest(top.spots)
+    + kiln.headroom
+}
+
+fn tallest(spots: [Spot]) -> Clearance {
+  claim every spot in spots { spot.pot.height <= result }
+
+  spots.map(spot => spot.pot.height).max() else 0
+}

@@ -1,0 +1,55 @@
+// The standard kiln is 680 high, its shelves are 15 thick, and a pot needs 15 of headroom.
+
+// Returns one pot for each shelf.
+fn one_each(heights: [Int], side: Length = 100) -> List<List<Pot>> {
+  heights.map(height => [Pot { id: PieceId(1), width: side, depth: side, height }])
+}
+
+fn posts(groups: [List<Pot>]) -> List<Length?> {
+  build(Kiln.standard(), groups).map(shelf => shelf.post)
+}
+
+test "each shelf but the top one gets posts for its tallest pot" {
+  expect posts(one_each([30, 90, 200])) == [50, 125, none]
+  expect posts([one_each([30, 240, 60]).join([]), one_each([10])[0]]) == [300, none]
+  expect posts([]) == []
+}
+
+test "the kiln can be filled to the last millimeter" {
+  kiln = Kiln.standard()
+  expect height(kiln, build(kiln, one_each([285, 335]))) == 680
+  expect posts(one_each([285, 336])) fails Misfit.too_high(1)
+}
+
+test "a pot that no post clears can only go on top" {
+  expect posts(one_each([10, 286])) == [50, none]
+  expect posts(one_each([286, 10])) fails Misfit.no_post(0)
+}
+
+test "so can one that's too wide to go between the posts" {
+  expect posts(one_each([10]) + one_each([10], side: 455)) == [50, none]
+  expect posts(one_each([10], side: 455) + one_each([10])) fails Misfit.crowded(0)
+}
+
+type Height = Int where 1 <= it <= 400
+
+test "shelves are refused only when they really are too high" (heights: List<Height>) {
+  var needed = 0
+  for at, pot_height in heights {
+    var room = pot_height + 15
+    if at < heights.size - 1 {
+      while room <= 680 and not Kiln.standard().posts.has(room) { room += 1 }
+    }
+
+    needed += 15 + room
+  }
+
+  fits = {
+    _ = posts(one_each(heights.map(each => Int(each))))
+    true
+  } catch _ {
+    false
+  }
+
+  expect fits == (needed <= 680)
+}
