@@ -1,0 +1,75 @@
+// Pieces and firings, and which of them suit each other.
+import time { Date }
+import ./measures { Celsius, Length }
+
+// Names go on printed sheets, so they hold no control characters.
+pub type Name = Text where not it.is_blank() and not it.chars.any(char => char.is_unsafe_to_print())
+
+// A range of temperatures, including both ends.
+pub data Heat { low: Celsius, high: Celsius } where low <= high
+
+pub Heat is Shown {
+  fn text(self) -> Text {
+    if @low == @high { "{@low}" } else { "{@low}-{@high}" }
+  }
+}
+
+pub data Piece {
+  name: Name,
+  student: Name,
+  width: Length,
+  depth: Length,
+  height: Length,
+  bisque: Heat,
+  // The clay slumps or melts above this.
+  clay_limit: Celsius,
+  // A piece with no glaze is fired only once.
+  glaze: Heat?,
+  handed_in: Date,
+  due: Date,
+  // For a piece whose bisque firing isn't in this plan, the day that firing started.
+  bisqued_on: Date? = none,
+}
+
+pub table Kind | title: Str {
+  bisque       | "Bisque"
+  glaze        | "Glaze"
+}
+
+pub data Firing { kind: Kind, temperature: Celsius, date: Date, is_fired: Bool = false }
+
+pub type Mismatch = unglazed | melts_clay(limit: Celsius) | out_of_range(Kind, Heat)
+
+pub Mismatch is Shown {
+  fn text(self) -> Text {
+    match self {
+      :unglazed => "it has no glaze"
+      :melts_clay(limit) => "its clay takes {limit}°C at most"
+      :out_of_range(kind, heat) => "its {kind.name} needs {heat}°C"
+    }
+  }
+}
+
+pub spec fn suits(firing: Firing, piece: Piece) -> Bool {
+  heat = firing.temperature
+  heat <= piece.clay_limit and match firing.kind {
+    :bisque => piece.bisque.low <= heat <= piece.bisque.high
+    :glaze => piece.glaze is some(glaze) and glaze.low <= heat <= glaze.high
+  }
+}
+
+pub fn mismatch(firing: Firing, piece: Piece) -> Mismatch? {
+  claim (result is none) == suits(firing, piece)
+
+  wanted = match firing.kind {
+    :bisque => piece.bisque
+    :glaze => piece.glaze else return :unglazed
+  }
+
+  if firing.temperature > piece.clay_limit { return :melts_clay(piece.clay_limit) }
+  if not wanted.low <= firing.temperature <= wanted.high {
+    return :out_of_range(firing.kind, wanted)
+  }
+
+  none
+}
