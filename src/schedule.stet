@@ -1,0 +1,109 @@
+// The rules about which firings a piece may be in, and when.
+import time
+import ./kiln { Kiln }
+import ./records { Entry, Records }
+import ./work { Firing, Kind, Mismatch }
+
+// Why a piece can't have the bookings that it has.
+pub type Problem =
+  | wrong_kind(Kind)
+  | unsuited(Mismatch)
+  | not_handed_in(time.Date)
+  | already_bisqued
+  | nothing_to_fire
+  | no_bisque
+  | bisque_not_fired
+  | no_time_to_glaze(days_short: Int)
+
+pub Problem is Shown {
+  fn text(self) -> Text {
+    match self {
+      :wrong_kind(kind) => "its {kind.name} firing would be missing"
+      :unsuited(mismatch) => "{mismatch}"
+      :not_handed_in(date) => "it wasn't handed in until {date}"
+      :already_bisqued => "it would be bisque fired twice"
+      :nothing_to_fire => "it's bisqued and has no glaze, so it needs no firing"
+      :no_bisque => "its glaze firing needs a bisque firing first"
+      :bisque_not_fired => "it can't have been glaze fired before its bisque is fired"
+      :no_time_to_glaze(days) =>
+        "its glaze firing is {days.with_noun("day", "days")} too soon after its bisque"
+    }
+  }
+}
+
+// Each of the piece's firings exists, is of the right kind, and suits it.
+pub spec fn is_suited(records: Records, entry: Entry) -> Bool {
+  is_suited_for(records, entry, :bisque) and is_suited_for(records, entry, :glaze)
+}
+
+spec fn is_suited_for(records: Records, entry: Entry, kind: Kind) -> Bool {
+  booked = if kind is :bisque { entry.bisque } else { entry.glaze }
+  if booked is some(booking) {
+    records.firings.get(booking.firing) is some(firing)
+      and firing.kind == kind
+      and work.suits(firing, entry.piece)
+      and entry.piece.handed_in <= firing.date
+  } else {
+    true
+  }
+}
+
+// A glaze firing comes after a bisque firing, which has time to cool and then leaves time to glaze.
+pub spec fn is_in_order(records: Records, entry: Entry) -> Bool {
+  booking = entry.glaze else return true
+  glaze = records.firings.get(booking.firing) else return false
+  if entry.piece.bisqued_on is some(date) { return follows(records.kiln, date, glaze) }
+  first = entry.bisque else return false
+  records.firings.get(first.firing) is some(bisque)
+    and follows(records.kiln, bisque.date, glaze)
+    and (bisque.is_fired or not glaze.is_fired)
+}
+
+spec fn follows(kiln: Kiln, bisque_date: time.Date, glaze: Firing) -> Bool {
+  days = glaze.date.day_number() - bisque_date.day_number()
+  days > 0 and (glaze.is_fired or days >= kiln.firing_days + kiln.glazing_days)
+}
+
+pub fn problem(records: Records, entry: Entry) -> Problem? {
+  claim (result is none)
+    == (is_suited(records, entry)
+      and is_in_order(records, entry)
+      and (entry.piece.bisqued_on is none
+        or (entry.bisque is none and entry.piece.glaze is not none)))
+
+  if entry.piece.bisqued_on is not none {
+    if entry.bisque is not none { return :already_bisqued }
+    if entry.piece.glaze is none { return :nothing_to_fire }
+  }
+
+  booking_problem(records, entry, :bisque)
+    else booking_problem(records, entry, :glaze)
+    else order_problem(records, entry)
+}
+
+fn booking_problem(records: Records, entry: Entry, kind: Kind) -> Problem? {
+  booking = try entry.booking(kind)
+  firing = records.firings.get(booking.firing) else return :wrong_kind(kind)
+  if firing.kind != kind { return :wrong_kind(kind) }
+  if work.mismatch(firing, entry.piece) is some(mismatch) { return :unsuited(mismatch) }
+  if firing.date < entry.piece.handed_in { return :not_handed_in(entry.piece.handed_in) }
+  none
+}
+
+fn order_problem(records: Records, entry: Entry) -> Problem? {
+  glaze = try records.firing_for(entry, :glaze)
+  bisque = records.firing_for(entry, :bisque)
+  bisque_date = entry.piece.bisqued_on else bisque?.date else return :no_bisque
+  if glaze.is_fired and bisque is some(first) and not first.is_fired { return :bisque_not_fired }
+
+  // Firings that are over mustn't stop the studio from allowing more time in future.
+  needed = if glaze.is_fired { 1 } else { records.kiln.firing_days + records.kiln.glazing_days }
+  days_short = needed - time.days_between(bisque_date, glaze.date)
+  if days_short > 0 { :no_time_to_glaze(days_short) } else { none }
+}
+
+// Returns whether two firings would need the kiln on the same day. It can be reloaded on the day
+// that it's unloaded.
+pub fn overlap(kiln: Kiln, a: Firing, b: Firing) -> Bool {
+  not (a.is_fired and b.is_fired) and time.days_between(a.date, b.date).abs() < kiln.firing_days
+}
