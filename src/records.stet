@@ -1,6 +1,6 @@
 // What the technician has entered and decided. Records may break the rules, and a Plan may not.
 import ./kiln { Kiln }
-import ./rows { PieceId }
+import ./rows { PieceId, Pot }
 import ./work { Firing, Kind, Piece }
 
 pub type FiringId = distinct Int where 1 <= it <= 1_000_000_000
@@ -33,4 +33,69 @@ pub fn Entry.book(edit self, kind: Kind, booking: Booking?) {
 
 pub fn Records.firing_for(self, entry: Entry, kind: Kind) -> Firing? {
   @firings.get((try entry.booking(kind)).firing)
+}
+
+// Returns which shelf of this firing the piece is on, or none if it isn't in that firing.
+pub fn Entry.shelf_in(self, firing: FiringId) -> Size? {
+  if @bisque is some(booking) and booking.firing == firing { return booking.shelf }
+  if @glaze is some(booking) and booking.firing == firing { return booking.shelf }
+  none
+}
+
+pub fn Entry.pot(self, id: PieceId) -> Pot {
+  claim result.id == id and result.height == @piece.height
+  claim result.width == @piece.width and result.depth == @piece.depth
+
+  Pot { id, width: @piece.width, depth: @piece.depth, height: @piece.height }
+}
+
+// Returns the pots on each of a firing's shelves, from the bottom up. No shelf is empty.
+pub fn Records.groups(self, firing: FiringId) -> List<List<Pot>> {
+  claim every id, entry in @pieces {
+    if entry.shelf_in(firing) is not none {
+      any group in result { group.has(entry.pot(id)) }
+    }
+  }
+
+  claim every group in result {
+    every pot in group { @is_booked(firing, pot) }
+  }
+
+  var booked = List<(Size, Pot)>(), levels = List<Size>()
+  for id, entry in @pieces {
+    invariant every each in booked { levels.has(each.0) and @is_booked(firing, each.1) }
+    invariant every done_id, done in @pieces {
+      if not _rest.has(done_id) and done.shelf_in(firing) is some(shelf) {
+        booked.has((shelf, done.pot(done_id)))
+      }
+    }
+
+    shelf = entry.shelf_in(firing) else continue
+    booked.push((shelf, entry.pot(id)))
+    levels.push_unique(shelf)
+  }
+
+  by_level(booked, levels.sorted())
+}
+
+fn by_level(booked: [(Size, Pot)], levels: [Size]) -> List<List<Pot>> {
+  claim every each in booked {
+    if levels.has(each.0) {
+      any group in result { group.has(each.1) }
+    }
+  }
+
+  claim every group in result {
+    every pot in group {
+      any each in booked { each.1 == pot }
+    }
+  }
+
+  levels.map(level => booked.filter(each => each.0 == level).map(each => each.1))
+}
+
+pub spec fn Records.is_booked(self, firing: FiringId, pot: Pot) -> Bool {
+  @pieces.get(pot.id) is some(entry)
+    and entry.shelf_in(firing) is not none
+    and pot == entry.pot(pot.id)
 }

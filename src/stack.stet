@@ -1,6 +1,6 @@
 // Stacks the shelves of one firing on their posts. Shelves are listed from the bottom up.
 import ./kiln { Kiln }
-import ./measures { Clearance, Length }
+import ./measures { Clearance, Length, cm }
 import ./rows { PieceId, Pot, Spot }
 
 // `post` is the height of the posts that stand on this shelf and hold up the next one. The top
@@ -8,7 +8,17 @@ import ./rows { PieceId, Pot, Spot }
 pub data Shelf { spots: List<Spot>, post: Length? }
 
 // Why some shelves don't go in the kiln. `shelf` is a position in the list.
-pub type Misfit = crowded(shelf: Size) | no_post(shelf: Size) | too_high(excess: Int)
+pub type Misfit = crowded(shelf: Size) | no_post(shelf: Size) | too_high(excess: Size)
+
+pub Misfit is Shown {
+  fn text(self) -> Text {
+    match self {
+      :crowded(shelf) => "shelf {shelf + 1} would run out of room"
+      :no_post(shelf) => "no post is tall enough for shelf {shelf + 1}"
+      :too_high(excess) => "the shelves would be {cm(excess)} cm too high"
+    }
+  }
+}
 
 spec fn shelves_and_posts(kiln: Kiln, shelves: [Shelf]) -> Int {
   shelves.sum(shelf => kiln.shelf_thickness + (shelf.post else 0))
