@@ -15,3 +15,12 @@
 6. No piece is lost. It stays in the plan until it's deleted, a refused change changes nothing, and a crash leaves a whole plan on the disk.
 
 ## Other rules
+- Lengths are centimeters, to one decimal place, up to 1,000 cm. Temperatures are whole °C up to 2,000, and the two waits are 1 to 365 days.
+- The kiln's height runs from the underside of the bottom shelf to the lid.
+- Posts stand in a strip down each side of a shelf. The top shelf has none, so it takes pieces that are too wide or too tall for any other.
+- A footprint is a rectangle, turned with its long side across unless it only fits lengthwise.
+- A glaze firing is at least the firing days plus the glazing days after the bisque. Two firings are at least the firing days apart.
+- A piece can't be in a firing that's dated before it was handed in.
+- A shelf that's left empty is taken out. A piece that's taken out of its bisque firing leaves its glaze firing too.
+- A firing can be marked as fired once its date has come, and a glaze firing only after its pieces' bisque firings. Nothing then moves in or out of it unless it's reopened, though a piece can still be deleted. It no longer has to fit the kiln's settings.
+- The number of a deleted piece or firing isn't used again.

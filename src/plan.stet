@@ -34,7 +34,12 @@ spec fn is_load_for(records: Records, firing: FiringId, shelves: [Shelf]) -> Boo
     }
 }
 
-pub type Refusal = piece(PieceId, Problem) | misfit(FiringId, Misfit) | overlap(FiringId, FiringId)
+pub type Refusal =
+  | piece(PieceId, Problem)
+  | misfit(FiringId, Misfit)
+  | overlap(FiringId, FiringId)
+  | fired(FiringId)
+  | in_future(FiringId)
 
 pub Refusal is Shown {
   fn text(self) -> Text {
@@ -42,6 +47,8 @@ pub Refusal is Shown {
       :piece(id, problem) => "piece #{id}: {problem}"
       :misfit(id, misfit) => "firing {id}: {misfit}"
       :overlap(a, b) => "firings {a} and {b} would need the kiln at the same time"
+      :fired(id) => "firing {id} has been fired"
+      :in_future(id) => "the date of firing {id} hasn't come yet"
     }
   }
 }

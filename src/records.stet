@@ -15,6 +15,9 @@ pub data Records {
   kiln: Kiln,
   pieces: Map<PieceId, Entry> = Map(),
   firings: Map<FiringId, Firing> = Map(),
+  // A deleted number isn't given out again, since it may be on a sheet that was printed.
+  last_piece: Size = 0,
+  last_firing: Size = 0,
 }
 
 pub fn Entry.booking(self, kind: Kind) -> Booking? {

@@ -1,5 +1,10 @@
 // Pieces and firings for the tests to start from.
 import time { Date }
+import ./changes
+import ./kiln { Kiln }
+import ./plan { Plan }
+import ./records { FiringId }
+import ./rows { PieceId }
 import ./work { Firing, Heat, Piece }
 
 pub fn january(day: Int) -> Date { Date.of(2027, 1, day) else panic("January has no such day") }
@@ -25,4 +30,42 @@ pub fn bisque_on(day: Int) -> Firing {
 
 pub fn glaze_on(day: Int) -> Firing {
   Firing { kind: :glaze, temperature: 1240, date: january(day) }
+}
+
+pub const first_bisque = FiringId(1)
+pub const first_glaze = FiringId(2)
+pub const second_bisque = FiringId(3)
+
+// Returns a plan with those three firings, on the 11th, 15th and 18th, and these pieces waiting.
+pub fn plan_with(pieces: [Piece]) -> Plan {
+  var plan = Plan.empty(Kiln.standard())
+  for firing in [bisque_on(11), glaze_on(15), bisque_on(18)] {
+    plan = changes.put_firing(plan, changes.next_firing_id(plan), firing)
+  }
+
+  for piece in pieces {
+    plan = changes.put_piece(plan, changes.next_piece_id(plan), piece)
+  }
+
+  plan
+}
+
+// Returns the same, with all of the pieces on one shelf of the first bisque firing.
+pub fn loaded_with(pieces: [Piece]) -> Plan {
+  var plan = plan_with(pieces)
+  for at in 0..pieces.size {
+    plan = changes.move_piece(
+      plan,
+      PieceId(at + 1),
+      first_bisque,
+      if at == 0 { :new_top } else { :on(0) },
+    )
+  }
+
+  plan
+}
+
+// Returns the numbers of the pieces on each shelf, from the bottom up.
+pub fn numbers_in(plan: Plan, firing: FiringId) -> List<List<Int>> {
+  plan.records.groups(firing).map(pots => pots.map(pot => Int(pot.id)))
 }

@@ -1,0 +1,65 @@
+import ./samples {
+  bisque_on, first_bisque, first_glaze, january, loaded_with, mug, numbers_in, plan_with,
+  second_bisque,
+}
+
+const one = PieceId(1)
+const two = PieceId(2)
+
+fn mug_in_both_firings() -> Plan { move_piece(loaded_with([mug()]), one, first_glaze, :new_top) }
+
+test "pieces move among shelves and firings, and an empty shelf is taken out" {
+  var plan = move_piece(loaded_with([mug(), mug(), mug()]), two, first_bisque, :new_bottom)
+  expect numbers_in(plan, first_bisque) == [[2], [1, 3]]
+  plan = swap_shelves(plan, first_bisque, 0, 1)
+  expect numbers_in(plan, first_bisque) == [[1, 3], [2]]
+  plan = move_piece(plan, two, second_bisque, :new_top)
+  expect numbers_in(plan, first_bisque) == [[1, 3]] and numbers_in(plan, second_bisque) == [[2]]
+}
+
+test "no change puts a glaze firing too close to its bisque" {
+  plan = mug_in_both_firings()
+  expect move_piece(plan, one, second_bisque, :new_top) fails Refusal.piece(_, :no_time_to_glaze(7))
+  expect put_firing(plan, first_bisque, bisque_on(12)) fails Refusal.piece(_, :no_time_to_glaze(1))
+  expect set_kiln(plan, Kiln { ..Kiln.standard(), glazing_days: 3 }) fails Refusal.piece(
+    _,
+    :no_time_to_glaze(1),
+  )
+  expect move_piece(plan_with([mug()]), one, first_glaze, :new_top) fails Refusal.piece(
+    _, :no_bisque,
+  )
+}
+
+test "a piece or the kiln can't be edited so that a load stops fitting" {
+  plan = loaded_with([mug()])
+  expect put_piece(plan, one, Piece { ..mug(), height: 651 }) fails Refusal.misfit(_, :too_high(1))
+  expect set_kiln(plan, Kiln { ..Kiln.standard(), height: 109 }) fails Refusal.misfit(
+    _,
+    :too_high(1),
+  )
+  expect numbers_in(put_piece(plan, one, Piece { ..mug(), height: 650 }), first_bisque) == [[1]]
+}
+
+test "a piece that loses its bisque firing loses its glaze firing, and waits" {
+  plan = mug_in_both_firings()
+  expect take_out(plan, one, :bisque).records.pieces[one] == Entry { piece: mug() }
+  expect delete_firing(plan, first_bisque).records.pieces[one] == Entry { piece: mug() }
+  expect numbers_in(take_out(plan, one, :glaze), first_bisque) == [[1]]
+}
+
+test "a firing that's been fired stays as it was until it's reopened" {
+  planned = put_piece(loaded_with([mug()]), two, mug())
+  expect set_fired(planned, first_bisque, true, january(10)) fails Refusal.in_future(_)
+  plan = set_fired(planned, first_bisque, true, january(11))
+  expect move_piece(plan, one, second_bisque, :new_top) fails Refusal.fired(_)
+  expect move_piece(plan, two, first_bisque, :on(0)) fails Refusal.fired(_)
+  expect take_out(plan, one, :bisque) fails Refusal.fired(_)
+  expect put_firing(plan, first_bisque, bisque_on(10)) fails Refusal.fired(_)
+  expect delete_firing(plan, first_bisque) fails Refusal.fired(_)
+  expect set_fired(plan, first_bisque, false, january(11)).records == planned.records
+}
+
+test "a deleted number isn't used again" {
+  plan = delete_firing(delete_piece(plan_with([mug(), mug()]), two), second_bisque)
+  expect next_piece_id(plan) == PieceId(3) and next_firing_id(plan) == FiringId(4)
+}
