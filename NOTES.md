@@ -24,3 +24,5 @@
 - A shelf that's left empty is taken out. A piece that's taken out of its bisque firing leaves its glaze firing too.
 - A firing can be marked as fired once its date has come, and a glaze firing only after its pieces' bisque firings. Nothing then moves in or out of it unless it's reopened, though a piece can still be deleted. It no longer has to fit the kiln's settings.
 - The number of a deleted piece or firing isn't used again.
+- A piece's wait counts from the day it was handed in, for both of its firings.
+- Filling a firing leaves the pieces that are in it on their shelves. It passes over a piece that it finds no room for and goes on, so newer work can take the room that's left. Moving a piece by hand ignores the queue.

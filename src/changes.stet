@@ -3,8 +3,10 @@
 import time { Date }
 import ./kiln { Kiln }
 import ./plan { Plan, Refusal }
+import ./queue
 import ./records { Booking, Entry, FiringId, Records }
 import ./rows { PieceId, Pot }
+import ./schedule
 import ./shelving { Slot }
 import ./work { Firing, Kind, Piece }
 
@@ -89,6 +91,23 @@ pub fn swap_shelves(plan: Plan, firing: FiringId, a: Size, b: Size) -> Plan {
   var groups = plan.records.groups(firing)
   groups.swap(a, b)
   reshelve(plan, firing, groups)
+}
+
+// Adds the waiting pieces that suit the firing and fit in it, starting with the longest wait.
+pub fn fill(plan: Plan, firing: FiringId) -> Plan {
+  records = plan.records
+  kind = records.firings[firing].kind
+  pots = queue.waiting(records, kind)
+    .filter(id => booking_problem(plan, id, firing) is none)
+    .map(id => records.pieces[id].pot(id))
+  reshelve(plan, firing, shelving.filled(records.kiln, records.groups(firing), pots))
+}
+
+// Returns why the piece can't be in this firing, however much room there is.
+pub fn booking_problem(plan: Plan, id: PieceId, firing: FiringId) -> schedule.Problem? {
+  var entry = copy plan.records.pieces[id]
+  entry.book(plan.records.firings[firing].kind, Booking { firing, shelf: 0 })
+  schedule.problem(plan.records, entry)
 }
 
 // Books each of these pots on its group's shelf. They have to include all that's in the firing.

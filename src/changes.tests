@@ -63,3 +63,33 @@ test "a deleted number isn't used again" {
   plan = delete_firing(delete_piece(plan_with([mug(), mug()]), two), second_bisque)
   expect next_piece_id(plan) == PieceId(3) and next_firing_id(plan) == FiringId(4)
 }
+
+// Only one of these fits in the kiln.
+fn urn(handed_in: Int, due: Int = 29) -> Piece {
+  Piece {
+    ..mug(),
+    width: 400,
+    depth: 400,
+    height: 500,
+    handed_in: january(handed_in),
+    due: january(due),
+  }
+}
+
+test "filling takes the longest wait first, and then the earlier due date" {
+  expect numbers_in(fill(plan_with([urn(6, due: 12), urn(4), urn(5)]), first_bisque), first_bisque)
+    == [[2]]
+  expect numbers_in(fill(plan_with([urn(4), urn(4, due: 20)]), first_bisque), first_bisque) == [[2]]
+}
+
+test "filling passes over what doesn't suit the firing, or wouldn't be ready for it" {
+  hot = Piece { ..mug(), bisque: work.Heat { low: 1100, high: 1200 } }
+  unglazed = Piece { ..mug(), glaze: none }
+  bisqued = Piece { ..mug(), bisqued_on: january(2) }
+  var plan = fill(plan_with([hot, mug(), unglazed, bisqued, urn(12)]), first_bisque)
+  plan = fill(fill(plan, second_bisque), first_glaze)
+  expect numbers_in(plan, first_bisque) == [[2, 3]] and numbers_in(plan, second_bisque) == [[5]]
+  expect numbers_in(plan, first_glaze) == [[2, 4]]
+  expect queue.waiting(plan.records, :bisque) == [one]
+    and queue.waiting(plan.records, :glaze) == [PieceId(5)]
+}

@@ -78,6 +78,11 @@ pub fn lay_out(kiln: Kiln, pots: [Pot], has_posts: Bool) -> List<Spot>? {
 // lengthwise.
 fn turned(kiln: Kiln, pot: Pot) -> (Length, Length) {
   (long, short) = (max(pot.width, pot.depth), min(pot.width, pot.depth))
-  between_posts = kiln.shelf_width - 2 * (kiln.post_width + kiln.gap)
-  if between_posts < long <= kiln.shelf_depth { (short, long) } else { (long, short) }
+  if width_between_posts(kiln) < long <= kiln.shelf_depth { (short, long) } else { (long, short) }
 }
+
+pub fn fits_between_posts(kiln: Kiln, pot: Pot) -> Bool {
+  turned(kiln, pot).0 <= width_between_posts(kiln)
+}
+
+fn width_between_posts(kiln: Kiln) -> Int { kiln.shelf_width - 2 * (kiln.post_width + kiln.gap) }

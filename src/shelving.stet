@@ -1,5 +1,7 @@
 // Proposes which pots share a shelf. `stack.build` decides whether a proposal fits.
+import ./kiln { Kiln }
 import ./rows { Pot }
+import ./stack
 
 // A place in a firing: one of its shelves, counted from the bottom, or a new one.
 pub type Slot = on(Size) | new_top | new_bottom
@@ -15,4 +17,76 @@ pub fn placed(groups: [List<Pot>], pot: Pot, slot: Slot) -> List<List<Pot>> {
 
   moved.retain(pots => not pots.is_empty())
   moved
+}
+
+// Returns every slot of a firing that has this many shelves, from the top down.
+pub fn slots(shelf_count: Size) -> List<Slot> {
+  var all: List<Slot> = [:new_top]
+  for shelf in reverse 0..shelf_count { all.push(:on(shelf)) }
+  if shelf_count > 0 { all.push(:new_bottom) }
+  all
+}
+
+// Adds each pot of the queue that it can find room for. The pots in `kept` stay on their shelves.
+//
+// Each pot is accepted or passed over before any later one is looked at, which is what gives the
+// front of the queue its priority. Accepted pots are regrouped as more arrive, but never dropped.
+pub fn filled(kiln: Kiln, kept: [List<Pot>], queue: [Pot]) -> List<List<Pot>> {
+  var groups = copy kept, accepted = List<Pot>()
+  for pot in queue {
+    with_pot = accepted + [pot]
+    var proposals = slots(groups.size).map(slot => placed(groups, pot, slot))
+    if by_height(kiln, with_pot, is_on_top: true) is some(above) { proposals.push(kept + above) }
+    if not kept.is_empty() and by_height(kiln, with_pot, is_on_top: false) is some(below) {
+      proposals.push(below + kept)
+    }
+
+    groups = lowest(kiln, proposals) else continue
+    accepted = with_pot
+  }
+
+  groups
+}
+
+// Returns the proposal that fits and takes the least height, or none if none fits.
+fn lowest(kiln: Kiln, proposals: [List<List<Pot>>]) -> List<List<Pot>>? {
+  var best: (Int, Size)? = none
+  for at, groups in proposals {
+    shelves = stack.build(kiln, groups) catch _ { continue }
+    height = stack.height(kiln, shelves)
+    if best is none or best is some((least, _)) and height < least { best = (height, at) }
+  }
+
+  proposals[(try best).1]
+}
+
+// Groups pots of a like height, with the tallest on the highest shelf. Returns none if one of them
+// has no shelf that it can stand on.
+fn by_height(kiln: Kiln, pots: [Pot], is_on_top: Bool) -> List<List<Pot>>? {
+  // A pot that's too wide to go between the posts needs the top shelf, however short it is.
+  from_top = pots.sorted_by(pot => (rows.fits_between_posts(kiln, pot), -pot.height))
+  var groups = List<List<Pot>>(), done = 0
+  while done < from_top.size {
+    count = shelf_capacity(kiln, from_top[done..], has_posts: done > 0 or not is_on_top)
+    if count == 0 { return none }
+    groups.insert(0, copy from_top[done..done + count])
+    done += count
+  }
+
+  groups
+}
+
+// Returns how many of the first pots fit on one shelf. Fewer pots always fit, so it can bisect.
+fn shelf_capacity(kiln: Kiln, pots: [Pot], has_posts: Bool) -> Size {
+  var fitting = 0, too_many = pots.size + 1
+  while too_many - fitting > 1 {
+    count = (fitting + too_many) / 2
+    if rows.lay_out(kiln, pots[..count], has_posts) is none {
+      too_many = count
+    } else {
+      fitting = count
+    }
+  }
+
+  fitting
 }

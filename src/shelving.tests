@@ -1,0 +1,66 @@
+type Side = Int where 20 <= it <= 530
+type Height = Int where 10 <= it <= 400
+data Shape { width: Side, depth: Side, height: Height }
+
+fn pots_of(shapes: [Shape]) -> List<Pot> {
+  var pots = List<Pot>()
+  for at, shape in shapes {
+    pots.push(Pot {
+      id: rows.PieceId(at + 1),
+      width: shape.width,
+      depth: shape.depth,
+      height: shape.height,
+    })
+  }
+
+  pots
+}
+
+// Four of these fill a shelf.
+fn quarter(height: Height) -> Shape { Shape { width: 220, depth: 220, height } }
+
+fn heights(groups: [List<Pot>]) -> List<List<Int>> {
+  groups.map(pots => pots.map(pot => Int(pot.height)).sorted())
+}
+
+test "tall pots end up together, in whatever order they came" {
+  queue = pots_of([300, 30, 300, 30, 30, 300, 30, 300].map(height => quarter(height)))
+  expect heights(filled(Kiln.standard(), [], queue)) == [[30, 30, 30, 30], [300, 300, 300, 300]]
+}
+
+test "a wide platter goes on top, though it's short" {
+  queue = pots_of([Shape { width: 500, depth: 455, height: 20 }, quarter(200), quarter(200)])
+  expect heights(filled(Kiln.standard(), [], queue)) == [[200, 200], [20]]
+}
+
+test "new shelves go under a top shelf that no post clears" {
+  pots = pots_of([Shape { width: 500, depth: 455, height: 400 }, quarter(30), quarter(30)])
+  expect heights(filled(Kiln.standard(), [[pots[0]]], pots[1..])) == [[30, 30], [400]]
+}
+
+test "newer work never takes the place of older work" (shapes: List<Shape>, cut: u8) {
+  queue = pots_of(shapes.first_items(30))
+  older = queue[..cut % (queue.size + 1)]
+  alone = filled(Kiln.standard(), [], older).join([])
+  with_newer = filled(Kiln.standard(), [], queue).join([])
+  expect older.all(pot => alone.has(pot) == with_newer.has(pot))
+}
+
+test "what's filled fits, keeps the first shelves together, and passes over only what has no slot" (
+  shapes: List<Shape>,
+  cut: u8,
+) {
+  kiln = Kiln.standard()
+  pots = pots_of(shapes.first_items(30))
+  first_count = cut % (pots.size + 1)
+  kept = filled(kiln, [], pots[..first_count])
+  groups = filled(kiln, kept, pots[first_count..])
+  _ = stack.build(kiln, groups)
+  expect kept.all(shelf => groups.any(group => shelf.all(pot => group.has(pot))))
+
+  loaded = groups.join([])
+  expect loaded.all(pot => loaded.count(other => other == pot) == 1)
+  if pots[first_count..].last() is some(last) and not loaded.has(last) {
+    for slot in slots(groups.size) { expect stack.build(kiln, placed(groups, last, slot)) fails _ }
+  }
+}
