@@ -4,9 +4,13 @@
 import cli
 import io
 import screen_io { ScreenIo }
+import system
 import terminal
+import zone
 import extra/term_ui as ui
 import ./app { App }
+import ./kiln { Kiln }
+import ./plan { Plan }
 import ./view
 
 // Plans which pots go on which shelf of which firing.
@@ -30,7 +34,8 @@ fn run_on_screen(edit app: App) -> ui.Ending {
 
 fn main() -> u8 {
   _ = cli.read<Options>("kiln") catch e { return cli.report(e) }
-  var app = App.new()
+  local = zone.local(system.time_zone()) catch e { return io.report(1, "kiln: {e}") }
+  var app = App.new(Plan.empty(Kiln.standard()), local.to_local(Clock.now()).date)
   ending = run_on_screen(edit app) catch e {
     return io.report(1, "kiln: can't use the terminal: {e}")
   }

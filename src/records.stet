@@ -102,3 +102,7 @@ pub spec fn Records.is_booked(self, firing: FiringId, pot: Pot) -> Bool {
     and entry.shelf_in(firing) is not none
     and pot == entry.pot(pot.id)
 }
+
+pub fn Records.firings_by_date(self) -> List<FiringId> {
+  @firings.keys().sorted_by(id => @firings[id].date)
+}

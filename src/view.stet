@@ -1,15 +1,48 @@
 // What the screen shows, and what each key does.
 import extra/term_ui as ui
+import extra/tui { Style }
 import ./app { App }
-import ./measures { cm }
+import ./measures { long_date }
+import ./outline { Row }
 
 // This runs again after every key or timer, so change the state only inside a handler, such as
 // `if ui.is_pressed(…)` or `if ui.every(…)`.
 pub fn show(edit app: App) {
-  ui.panel("Kiln Shelf Planner", height: :fill, () => {
-    ui.label("The kiln is {cm(app.kiln.height)} cm high.")
+  ui.row(padding: (1, 0), () => {
+    ui.label("Kiln Shelf Planner", style: Style { bold: true }, width: :fill)
+    ui.label(long_date(app.today))
   })
 
-  if ui.is_pressed(:char('q'), help: "quit") { ui.quit() }
+  ui.panel("Firings", () => {
+    app.selected =
+      ui.list("outline", app.rows.size, app.selected, at => outline_row(app, app.rows[at]))
+  })
+
+  handle_keys(edit app)
   ui.key_help()
+}
+
+fn outline_row(app: App, row: Row) {
+  line = outline.line(app.plan, row, app.today)
+  mark = if app.folded.has(row) { "▸" } else { "▾" }
+  (indent, style) = match row {
+    :firing(_) | :queue(_) => ("{mark} ", Style { bold: true })
+    :shelf(_, _) => ("  {mark} ", Style { color: :cyan })
+    :loaded(_, _, _) | :waiting(_, _) => (Text("     "), Style {})
+  }
+
+  ui.row(gap: 1, () => {
+    ui.label(indent + line.title, style: style, width: :fill)
+    if not line.warning.is_empty() {
+      ui.label(line.warning, style: Style { color: :yellow, bold: true })
+    }
+
+    ui.label(line.figure)
+  })
+}
+
+fn handle_keys(edit app: App) {
+  if ui.is_pressed(:left) { app.fold() }
+  if ui.is_pressed(:right) { app.unfold() }
+  if ui.is_pressed(:char('q'), help: "quit") { ui.quit() }
 }

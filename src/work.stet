@@ -38,6 +38,8 @@ pub table Kind | title: Str {
 
 pub data Firing { kind: Kind, temperature: Celsius, date: Date, is_fired: Bool = false }
 
+pub fn Firing.heat_label(self) -> Text { "{@kind.title} {@temperature}°C" }
+
 pub type Mismatch = unglazed | melts_clay(limit: Celsius) | out_of_range(Kind, Heat)
 
 pub Mismatch is Shown {
