@@ -31,9 +31,9 @@ pub data Piece {
   bisqued_on: Date? = none,
 }
 
-pub table Kind | title: Str {
-  bisque       | "Bisque"
-  glaze        | "Glaze"
+pub table Kind | title: Str | usual_temperature: Celsius {
+  bisque       | "Bisque"   | 1000
+  glaze        | "Glaze"    | 1240
 }
 
 pub data Firing { kind: Kind, temperature: Celsius, date: Date, is_fired: Bool = false }

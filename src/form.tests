@@ -1,0 +1,47 @@
+import ./samples { january, mug, plan_with }
+
+fn mug_with(field: Field, text: Str) -> Piece {
+  var form = for_piece(PieceId(1), mug())
+  form.texts[field] = text
+  form.piece(january(8))
+}
+
+test "a form that isn't touched gives back its piece" (piece: Piece) {
+  trimmed = Piece { ..piece, name: "Mug", student: "Ana" }
+  expect for_piece(PieceId(1), trimmed).piece(january(8)) == trimmed
+}
+
+test "a form that isn't touched gives back its kiln" (kiln: Kiln) {
+  expect for_kiln(kiln).kiln() == kiln
+}
+
+test "lengths are centimeters, and a blank depth makes a round piece" {
+  expect mug_with(:height, " 12.5 ").height == 125
+  expect mug_with(:depth, "").depth == 120
+  bad = each("", "0", "-3", "12.55", "1000.1", "12,5", "tall", "99999999999999999999")
+  expect mug_with(:height, bad) fails Invalid { field: :height }
+}
+
+test "a heat is one temperature or a rising range" {
+  expect mug_with(:glaze, "1240").glaze == Heat { low: 1240, high: 1240 }
+  expect mug_with(:glaze, "1200 - 1240").glaze == Heat { low: 1200, high: 1240 }
+  expect mug_with(:glaze, " ").glaze is none
+  expect mug_with(:bisque, each("", "1060-950", "950-", "-950", "2001")) fails Invalid {
+    field: :bisque,
+  }
+}
+
+test "a date is written out, or counted from today" {
+  expect mug_with(:due, each("2027-01-22", "+14")).due == january(22)
+  expect mug_with(:handed_in, "-7").handed_in == january(1)
+  bad = each("", "14", "2027-02-30", "+9223372036854775807", "-9223372036854775808")
+  expect mug_with(:due, bad) fails Invalid { field: :due }
+}
+
+test "a new piece starts from the last, and a new firing on a free day" {
+  plan = plan_with([Piece { ..mug(), student: "Ben", glaze: none }])
+  piece = new_piece(plan, january(8)).texts
+  expect piece[:piece_name] == "" and piece[:student] == "Ben" and piece[:glaze] == ""
+  expect new_firing(plan, :glaze, january(8)).texts.values() == ["1240", "2027-01-20"]
+  expect new_firing(plan, :bisque, january(25)).texts.values() == ["1000", "2027-01-25"]
+}
