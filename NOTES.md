@@ -28,3 +28,4 @@
 - Filling a firing leaves the pieces that are in it on their shelves. It passes over a piece that it finds no room for and goes on, so newer work can take the room that's left. Moving a piece by hand ignores the queue.
 - A piece is pointed out as tall if it's over one and a half times its shelf's middle height, and costs the shelf at least 5 cm.
 - A piece is ready when its last firing is unloaded. It's marked late if that's after its due date, or would be even if its remaining firings came as soon as they could.
+- Undo goes back up to 100 changes, within one run.

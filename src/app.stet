@@ -1,16 +1,30 @@
 // The state of the interface, and what the user can do to it. There are no ports here, so the
 // caller says what day it is.
 import time { Date }
+import ./changes
+import ./form { Field, Form }
 import ./outline { Row }
-import ./plan { Plan }
+import ./plan { Plan, Refusal }
+import ./work { Kind }
+
+const undo_limit = 100
+
+pub type Dialog = form(Form) | delete(Row)
+
+// What the last action came to.
+pub data Notice { text: Text = "", is_refusal: Bool = false }
 
 pub data App {
   plan: Frozen<Plan>,
+  // The plans that undo goes back to, with the row that was selected in each.
+  past: List<(Frozen<Plan>, Row)> = [],
   today: Date,
   folded: Set<Row>,
   // The outline's visible rows. The two waiting lists have headings, so there are always some.
   rows: List<Row>,
   selected: Size = 0,
+  dialog: Dialog? = none,
+  notice: Notice = Notice {},
 }
 
 // Firings that are over start folded.
@@ -40,6 +54,96 @@ pub fn App.unfold(edit self) {
   row = @row()
   @folded.retain(other => other != row)
   @go_to(row)
+}
+
+pub fn App.open(edit self, take dialog: Dialog) { (@dialog, @notice) = (dialog, Notice {}) }
+
+pub fn App.close_dialog(edit self) { (@dialog, @notice) = (none, Notice {}) }
+
+pub fn App.new_piece(edit self) { @open(:form(form.new_piece(@plan, @today))) }
+
+pub fn App.new_firing(edit self, kind: Kind) { @open(:form(form.new_firing(@plan, kind, @today))) }
+
+pub fn App.edit_kiln(edit self) { @open(:form(form.for_kiln(@plan.records.kiln))) }
+
+// Opens the form for the selected piece, or else for the selected firing.
+pub fn App.edit_selected(edit self) {
+  if @row().piece_id() is some(id) {
+    @open(:form(form.for_piece(id, @plan.records.pieces[id].piece)))
+  } else if @row().firing_id() is some(id) {
+    firing = @plan.records.firings[id]
+    if firing.is_fired { return @refuse(:fired(id)) }
+    @open(:form(form.for_firing(id, firing)))
+  }
+}
+
+// The form stays open if it's refused. Returns the field that has to be corrected, if there is one.
+pub fn App.submit(edit self, entered: Form) -> Field? {
+  plan = entered.applied(@plan, @today) catch e {
+    match e {
+      form.Invalid(invalid) => {
+        @notice = Notice { text: "{invalid.field.label}: {invalid.field.hint}", is_refusal: true }
+        return invalid.field
+      }
+      Refusal(refusal) => {
+        @refuse(refusal)
+        return none
+      }
+    }
+  }
+
+  (row, done) = match entered.subject {
+    :piece(id) if @row().piece_id() == id => (@row(), "Changed piece #{id}.")
+    :piece(id) => {
+      kind: Kind = if plan.records.pieces[id].piece.bisqued_on is none { :bisque } else { :glaze }
+      (Row.waiting(id, kind), "Added piece #{id}.")
+    }
+    :firing(id, _) => (Row.firing(id), "Firing {id} is planned.")
+    :kiln => (@row(), "Changed the kiln.")
+  }
+
+  @accept(plan, row, done)
+  none
+}
+
+pub fn App.delete(edit self, row: Row) {
+  if row.piece_id() is some(id) {
+    @change(row, "Deleted piece #{id}.", plan => changes.delete_piece(plan, id))
+  } else if row is :firing(id) {
+    @change(row, "Deleted firing {id}.", plan => changes.delete_firing(plan, id))
+  }
+}
+
+pub fn App.undo(edit self) {
+  (plan, row) = @past.pop() else {
+    @notice = Notice { text: "There's nothing to undo." }
+    return
+  }
+
+  (@plan, @notice) = (plan, Notice { text: "Undone." })
+  @go_to(row)
+}
+
+// Makes a change and selects `row`, or else says why it's refused.
+fn App.change(edit self, row: Row, done: Str, make: fn(Plan) -> Plan fails Refusal) {
+  @dialog = none
+  plan = make(@plan) catch refusal { return @refuse(refusal) }
+  @accept(plan, row, done)
+}
+
+fn App.accept(edit self, take plan: Plan, row: Row, done: Str) {
+  if plan.records != @plan.records {
+    if @past.size == undo_limit { _ = @past.remove(0) }
+    @past.push((@plan, @row()))
+    @plan = Frozen.of(plan)
+  }
+
+  (@dialog, @notice) = (none, Notice { text: done })
+  @go_to(row)
+}
+
+fn App.refuse(edit self, refusal: Refusal) {
+  @notice = Notice { text: "Refused: {refusal}.", is_refusal: true }
 }
 
 // Lists the rows again, and selects this one. If it's gone, the selection stays about where it was.

@@ -10,6 +10,8 @@ pub const up = "\x1b[A"
 pub const down = "\x1b[B"
 pub const right = "\x1b[C"
 pub const left = "\x1b[D"
+pub const escape = "\x1b"
+pub const clear_field = "\x15"
 
 pub data Driver { app: App, session: ui.Session, frame: tui.Frame }
 

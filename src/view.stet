@@ -2,6 +2,7 @@
 import extra/term_ui as ui
 import extra/tui { Style }
 import ./app { App }
+import ./dialogs
 import ./measures { long_date }
 import ./outline { Row }
 
@@ -18,8 +19,10 @@ pub fn show(edit app: App) {
       ui.list("outline", app.rows.size, app.selected, at => outline_row(app, app.rows[at]))
   })
 
+  if app.dialog is none { dialogs.notice(app.notice) }
   handle_keys(edit app)
   ui.key_help()
+  dialogs.show(edit app)
 }
 
 fn outline_row(app: App, row: Row) {
@@ -44,5 +47,16 @@ fn outline_row(app: App, row: Row) {
 fn handle_keys(edit app: App) {
   if ui.is_pressed(:left) { app.fold() }
   if ui.is_pressed(:right) { app.unfold() }
+  row = app.row()
+  if row is not :queue(_) and ui.is_pressed(:char('e'), help: "edit") { app.edit_selected() }
+  if row is not :queue(_) | :shelf(_, _) and ui.is_pressed(:char('x'), help: "delete") {
+    app.open(:delete(row))
+  }
+
+  if ui.is_pressed(:char('a'), help: "add piece") { app.new_piece() }
+  if ui.is_pressed(:char('b'), help: "new bisque") { app.new_firing(:bisque) }
+  if ui.is_pressed(:char('g'), help: "new glaze") { app.new_firing(:glaze) }
+  if ui.is_pressed(:char('k'), help: "kiln") { app.edit_kiln() }
+  if ui.is_pressed(:char('u'), help: "undo") { app.undo() }
   if ui.is_pressed(:char('q'), help: "quit") { ui.quit() }
 }

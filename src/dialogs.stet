@@ -1,0 +1,65 @@
+// The boxes that open over the outline.
+import extra/term_ui as ui
+import extra/tui { Style }
+import ./app { App, Notice }
+import ./form { Field, Form }
+import ./outline { Row }
+
+pub fn show(edit app: App) {
+  match copy app.dialog else return {
+    :form(form) => form_dialog(edit app, form)
+    :delete(row) => delete_dialog(edit app, row)
+  }
+}
+
+pub fn notice(shown: Notice) {
+  ui.text(shown.text, style: Style { color: if shown.is_refusal { :red } else { :green } })
+}
+
+fn form_dialog(edit app: App, take form: Form) {
+  ui.dialog("form", copy form.title, width: :fixed(72), () => {
+    var is_submitted = false
+    for field, edit text in form.texts {
+      if form_field(field, edit text) { is_submitted = true }
+    }
+
+    app.dialog = :form(form)
+    if is_submitted and app.submit(form) is some(field) { ui.focus(field.name) }
+    ui.separator()
+    for field, _ in form.texts {
+      if ui.has_focus(field.name) { ui.label(field.hint, style: ui.theme().muted) }
+    }
+
+    notice(app.notice)
+    ui.label("Tab next field  Ctrl-U clear it  Enter save  Esc cancel")
+    if ui.is_pressed(:escape) { app.close_dialog() }
+  })
+}
+
+fn form_field(field: Field, edit text: Text) -> Bool {
+  var is_submitted = false
+  ui.row(gap: 1, () => {
+    style = if ui.has_focus(field.name) { ui.theme().focus } else { Style {} }
+    ui.label(field.label, style: style, align: :right, width: :fixed(17))
+    is_submitted = ui.text_input(field.name, edit text)
+  })
+
+  is_submitted
+}
+
+fn delete_dialog(edit app: App, row: Row) {
+  title = outline.line(app.plan, row, app.today).title
+  ui.dialog("delete", "Delete?", width: :fixed(60), () => {
+    ui.text(title)
+    if row is :firing(id) {
+      ui.text(match app.plan.records.firings[id].kind {
+        :bisque => "Its pieces go back to waiting, and leave their glaze firings."
+        :glaze => "Its pieces go back to waiting."
+      })
+    }
+
+    if ui.is_pressed(:char('y'), help: "delete") { app.delete(row) }
+    if ui.is_pressed(:char('n'), help: "keep") or ui.is_pressed(:escape) { app.close_dialog() }
+    ui.key_help()
+  })
+}

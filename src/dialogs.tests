@@ -1,0 +1,47 @@
+import ./driver { Driver, clear_field, down, escape }
+import ./kiln { Kiln }
+import ./plan { Plan }
+import ./rows { PieceId }
+import ./samples { january, loaded_with, mug }
+import ./work { Piece }
+
+test "a piece and a firing are entered from the keyboard" {
+  var driver = Driver(Plan.empty(Kiln.standard()))
+  driver.press("aMug\tAna\t12\t9\t8\r")
+  expect driver.app.plan.records.pieces[PieceId(1)].piece
+    == Piece { ..mug(), handed_in: january(8) }
+  expect driver.selection() == "#1 Mug, Ana 0 days"
+  driver.press("g{down}{clear_field}+7\r")
+  expect driver.selection().contains("Firing 1: Glaze 1240°C, Fri 15 Jan")
+}
+
+test "Enter goes to the first field that isn't right" {
+  var driver = Driver(Plan.empty(Kiln.standard()))
+  driver.press("aMug\rAna\rwide\r")
+  expect driver.session.focused_name() == "width"
+    and driver.screen().contains("Width: 0.1 to 1000 cm")
+  driver.press(escape)
+  expect driver.app.dialog is none and driver.app.plan.records.pieces.is_empty()
+}
+
+test "an edit that breaks a rule stays in its form, with the reason" {
+  var driver = Driver(loaded_with([mug()]))
+  driver.press("k{clear_field}10\r")
+  expect driver.screen().contains("Refused: firing 1: the shelves would be 1 cm too high.")
+  expect driver.app.plan.records.kiln.height == 680
+  driver.press("0\r")
+  expect driver.app.dialog is none and driver.app.plan.records.kiln.height == 1000
+}
+
+test "deleting asks first, and can be undone" {
+  plan = loaded_with([mug()])
+  var driver = Driver(plan)
+  driver.press("{down}{down}xn")
+  expect driver.app.plan.records == plan.records
+  driver.press("xy")
+  expect driver.app.plan.records.pieces.is_empty()
+  driver.press("u")
+  expect driver.app.plan.records == plan.records and driver.selection() == "#1 Mug, Ana 8 cm"
+  driver.press("u")
+  expect driver.screen().contains("nothing to undo")
+}
