@@ -29,3 +29,5 @@
 - A piece is pointed out as tall if it's over one and a half times its shelf's middle height, and costs the shelf at least 5 cm.
 - A piece is ready when its last firing is unloaded. It's marked late if that's after its due date, or would be even if its remaining firings came as soon as they could.
 - Undo goes back up to 100 changes, within one run.
+- Only one planner can have a folder open. A plan.json that's damaged or breaks a rule is refused, and left as it is.
+- If a save fails, a warning stays up and the save is tried again. If it still fails at the end, the plan is written to standard output.

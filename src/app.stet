@@ -16,6 +16,9 @@ pub data Notice { text: Text = "", is_refusal: Bool = false }
 
 pub data App {
   plan: Frozen<Plan>,
+  // Goes up whenever the plan changes, so that the caller knows to save it.
+  revision: Int = 0,
+  save_error: Text? = none,
   // The plans that undo goes back to, with the row that was selected in each.
   past: List<(Frozen<Plan>, Row)> = [],
   today: Date,
@@ -121,6 +124,7 @@ pub fn App.undo(edit self) {
   }
 
   (@plan, @notice) = (plan, Notice { text: "Undone." })
+  @revision += 1
   @go_to(row)
 }
 
@@ -136,6 +140,7 @@ fn App.accept(edit self, take plan: Plan, row: Row, done: Str) {
     if @past.size == undo_limit { _ = @past.remove(0) }
     @past.push((@plan, @row()))
     @plan = Frozen.of(plan)
+    @revision += 1
   }
 
   (@dialog, @notice) = (none, Notice { text: done })

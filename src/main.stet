@@ -1,29 +1,55 @@
-// kiln
+// kiln [FOLDER]
 //
-// Shows a screen on the terminal until the user quits.
+// Plans kiln firings on the terminal. The plan is saved in FOLDER after every change.
 import cli
 import io
 import screen_io { ScreenIo }
 import system
 import terminal
-import zone
+import zone { Zone }
 import extra/term_ui as ui
 import ./app { App }
-import ./kiln { Kiln }
-import ./plan { Plan }
+import ./storage
 import ./view
 
 // Plans which pots go on which shelf of which firing.
-data Options is cli.Cli {}
+data Options {
+  folder: cli.File?,  // where the plan is kept (default: kiln-plan)
+}
+
+Options is cli.Cli { folder as "FOLDER" }
 
 // How long the program has to finish after a signal such as SIGTERM.
 const time_to_stop = 5s
+const retry_interval = 2s
+
+type Failure { message: LogLine }
+
+// `saved_revision` is the revision of the app's plan that's on the disk.
+type State { app: App, saved_revision: Int }
+
+fn save_changes(folder: Path, edit state: State) {
+  if state.saved_revision == state.app.revision { return }
+  storage.save(folder, state.app.plan)
+  (state.saved_revision, state.app.save_error) = (state.app.revision, none)
+}
+
+// Work goes on after a failure, under a warning, and the save is tried again until it succeeds.
+fn autosave(folder: Path, edit state: State) {
+  if state.app.save_error is none or ui.every("retry", retry_interval) {
+    save_changes(folder, edit state) catch e { state.app.save_error = "{e}" }
+  }
+}
 
 // Takes over the terminal, runs the view until it ends, and then puts the terminal back.
-fn run_on_screen(edit app: App) -> ui.Ending {
+fn run_on_screen(folder: Path, local: Zone, edit state: State) -> ui.Ending {
   (ending, received) = terminal.full_screen(time_to_stop, screen => with ScreenIo = screen.io() {
-    ui.run(edit app, (edit draft, edit provider) => with ui.View = edit provider {
-      view.show(edit draft)
+    ui.run(edit state, (edit draft, edit provider) => with ui.View = edit provider {
+      // The program may be left open overnight.
+      _ = ui.every("clock", 1m)
+      draft.app.today = local.to_local(Clock.now()).date
+      view.show(edit draft.app)
+      autosave(folder, edit draft)
     })
   })
 
@@ -32,17 +58,51 @@ fn run_on_screen(edit app: App) -> ui.Ending {
   ending
 }
 
-fn main() -> u8 {
-  _ = cli.read<Options>("kiln") catch e { return cli.report(e) }
-  local = zone.local(system.time_zone()) catch e { return io.report(1, "kiln: {e}") }
-  var app = App.new(Plan.empty(Kiln.standard()), local.to_local(Clock.now()).date)
-  ending = run_on_screen(edit app) catch e {
-    return io.report(1, "kiln: can't use the terminal: {e}")
+// Two planners on one folder would save over each other's work.
+fn lock(folder: Path) -> io.Lock {
+  {
+    io.make_folders(folder)
+    io.lock("{folder}/", 0s)
+  } catch e {
+    if e.reason is :busy {
+      fail Failure { message: "that plan is open in another window" }
+    }
+
+    fail Failure { message: "can't use the plan's folder: {e}" }
+  }
+}
+
+fn run_planner(folder: Path, local: Zone) -> ui.Ending {
+  _lock = lock(folder)
+  app = App.new(storage.load(folder), local.to_local(Clock.now()).date)
+  var state = State { saved_revision: app.revision, app }
+  ending = run_on_screen(folder, local, edit state) catch e {
+    fail Failure { message: "can't use the terminal: {e}" }
   }
 
-  // Save the user's work however it ended, but act on what they chose only after a quit.
-  match ending {
+  save_changes(folder, edit state) catch e {
+    Console.print(storage.encode(state.app.plan).trim_end())
+    fail Failure { message: "can't save the plan, so plan.json is printed above: {e}" }
+  }
+
+  ending
+}
+
+fn run(options: Options) -> u8 {
+  folder: Path = if options.folder is some(given) { given.path() } else { "kiln-plan" }
+  local = zone.local(system.time_zone()) catch e { fail Failure { message: "{e}" } }
+  match run_planner(folder, local) {
     :quit => 0
     :interrupted => 130  // as a shell reports Ctrl-C
+  }
+}
+
+fn main() -> u8 {
+  options = cli.read<Options>("kiln") catch e { return cli.report(e) }
+  run(options) catch e {
+    match e {
+      Failure(failure) => io.report(1, "kiln: {failure.message}")
+      storage.Unreadable(unreadable) => io.report(1, "kiln: {unreadable.reason}")
+    }
   }
 }

@@ -2,9 +2,10 @@
 import sockets { FakeSignals }
 import system { FakeDisk, FakeEnv, FakeLog, FakeStdin, FakeStdout }
 import unix { FakeTerminal }
+import ./samples { loaded_with, mug }
 
 with Env = FakeEnv.new(),
-  Fs, Disk = FakeDisk.new(),
+  Fs, Disk, FileInfo, FileControl = FakeDisk.new(),
   Log = FakeLog.new(),
   Signals = FakeSignals.new(),
   Stdin = FakeStdin { input: [], stays_open: true },
@@ -35,4 +36,37 @@ test "the terminal is put back after SIGTERM" {
 test "it says so if there's no terminal" {
   Terminal.attached = false
   expect main() == 1 and Log.lines.any(line => line.contains("can't use the terminal"))
+}
+
+const add_mug = "aMug\tAna\t12\t9\t8\r"
+
+fn saved_piece_count() -> Size { storage.load("kiln-plan").records.pieces.size }
+
+test "the next run starts with what was entered, and undo is saved too" {
+  run_as_written()
+  Stdin.after(1s, add_mug + "aJug\t\t10\t\t20\r")
+  Stdin.after(2s, "uq")
+  expect main() == 0 and saved_piece_count() == 1
+  Stdin.after(1s, "aBowl\t\t10\t\t5\rq")
+  expect main() == 0 and saved_piece_count() == 2
+}
+
+test "a plan that can't be saved says so, and is printed at the end" {
+  run_as_written()
+  io.make_folders("kiln-plan")
+  Fs.free_bytes = 0
+  Stdin.after(1s, add_mug)
+  Stdin.after(2s, "q")
+  expect main() == 1
+  expect Stdout.out.contains("NOT SAVED") and Stdout.out.contains(`"name":"Mug"`)
+}
+
+test "a file that's damaged or breaks a rule is refused, and left alone" {
+  run_as_written()
+  too_tall = storage.encode(loaded_with([mug()])).replace(`"height":80`, `"height":800`)
+  (contents, reason) = each((Text("shopping list"), "is damaged"), (too_tall, "15 cm too high"))
+  io.make_folders("kiln-plan")
+  io.save("kiln-plan/plan.json", contents)
+  expect main() == 1 and Log.lines.any(line => line.contains(reason))
+  expect io.read_text("kiln-plan/plan.json") == contents
 }

@@ -1,4 +1,5 @@
 // What the technician has entered and decided. Records may break the rules, and a Plan may not.
+import json { Json }
 import ./kiln { Kiln }
 import ./rows { PieceId, Pot }
 import ./work { Firing, Kind, Piece }
@@ -19,6 +20,8 @@ pub data Records {
   last_piece: Size = 0,
   last_firing: Size = 0,
 }
+
+pub Records is Json { is_saved = true }
 
 pub fn Entry.booking(self, kind: Kind) -> Booking? {
   match kind {

@@ -14,6 +14,10 @@ pub fn show(edit app: App) {
     ui.label(long_date(app.today))
   })
 
+  if app.save_error is some(reason) {
+    ui.label("NOT SAVED: {reason}", style: Style { color: :red, reverse: true })
+  }
+
   ui.panel("Firings", () => {
     app.selected =
       ui.list("outline", app.rows.size, app.selected, at => outline_row(app, app.rows[at]))

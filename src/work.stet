@@ -1,4 +1,5 @@
 // Pieces and firings, and which of them suit each other.
+import json { Json }
 import time { Date }
 import ./measures { Celsius, Length }
 
@@ -7,6 +8,8 @@ pub type Name = Text where not it.is_blank() and not it.chars.any(char => char.i
 
 // A range of temperatures, including both ends.
 pub data Heat { low: Celsius, high: Celsius } where low <= high
+
+pub Heat is Json
 
 pub Heat is Shown {
   fn text(self) -> Text {

@@ -1,0 +1,65 @@
+// These tests run the real main on a simulated machine, where it can be killed or lose power.
+import json
+import extra/tui
+import server/scenarios {
+  HostProcess, becomes_true, power_loss, read_file, set_disk_fault, start_command,
+}
+import ./main as kiln_main
+import ./records { Records }
+
+fn on_machine(scene: fn()) { scenarios.run(kiln_main.main, autostart: false, scene) }
+
+fn screen(planner: HostProcess) -> Text {
+  var pane = tui.Pane.new(80, 24, 0)
+  _ = pane.push(planner.terminal_output().bytes)
+  pane.frame(0).text()
+}
+
+// Types the keys, and waits for the screen to show the text.
+fn press(planner: HostProcess, keys: Str, expected: Str) {
+  planner.type_text(keys)
+  expect becomes_true(5s, () => screen(planner).contains(expected))
+}
+
+fn start_with_mug() -> HostProcess {
+  planner = start_command("studio", has_terminal: true)
+  press(planner, "aMug\tAna\t12\t9\t8\r", "#1 Mug")
+  planner
+}
+
+fn saved_piece_count() -> Size {
+  json.decode_saved<Records>(
+    read_file("studio/plan.json") else panic("there's no plan")
+  ).pieces.size
+}
+
+test "a second planner is kept out of an open plan" with scenarios {
+  on_machine(() => {
+    first = start_with_mug()
+    second = start_command("studio", has_terminal: true)
+    expect second.wait_for_exit(1s) == 1 and screen(second).contains("open in another window")
+    first.signal(:kill)
+    _ = first.wait_for_exit(1s)
+    press(start_command("studio", has_terminal: true), "", "#1 Mug")
+  })
+}
+
+test "a change that's on the screen survives a power cut" with scenarios {
+  on_machine(() => {
+    _planner = start_with_mug()
+    power_loss()
+    expect saved_piece_count() == 1
+  })
+}
+
+test "a save that fails leaves the old plan, and is made up when the disk has room" with scenarios {
+  on_machine(() => {
+    planner = start_with_mug()
+    set_disk_fault(:full)
+    press(planner, "aJug\t\t10\t\t20\r", "NOT SAVED")
+    expect saved_piece_count() == 1
+    set_disk_fault(:ok)
+    expect becomes_true(5s, () => not screen(planner).contains("NOT SAVED"))
+    expect saved_piece_count() == 2
+  })
+}

@@ -1,0 +1,29 @@
+// Keeps a plan in a folder, as plan.json.
+import io
+import json
+import ./kiln { Kiln }
+import ./plan { Plan, Refusal }
+import ./records { Records }
+
+pub data Unreadable { reason: LogLine }
+
+// Returns an empty plan if none has been saved. A damaged one fails, so that it isn't saved over.
+pub fn load(folder: Path) -> Plan {
+  saved = io.read("{folder}/plan.json") catch e {
+    if e.reason is :missing { return Plan.empty(Kiln.standard()) }
+    fail Unreadable { reason: "can't read the plan: {e}" }
+  }
+
+  Plan.of(json.decode_saved<Records>(saved)) catch e {
+    fail Unreadable {
+      reason: match e {
+        json.Error(problem) => "plan.json is damaged: {problem}"
+        Refusal(refusal) => "plan.json breaks a rule: {refusal}"
+      },
+    }
+  }
+}
+
+pub fn save(folder: Path, plan: Plan) { io.save("{folder}/plan.json", encode(plan)) }
+
+pub fn encode(plan: Plan) -> Text { json.encode(plan.records) + "\n" }
