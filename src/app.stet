@@ -2,14 +2,21 @@
 // caller says what day it is.
 import time { Date }
 import ./changes
+import ./destinations { Destination }
 import ./form { Field, Form }
 import ./outline { Row }
 import ./plan { Plan, Refusal }
+import ./queue
+import ./records { FiringId }
+import ./rows { PieceId }
+import ./shelving { Slot }
 import ./work { Kind }
 
 const undo_limit = 100
 
-pub type Dialog = form(Form) | delete(Row)
+pub type Dialog = form(Form) | delete(Row) | move(Move)
+
+pub data Move { piece: PieceId, places: List<Destination>, selected: Size }
 
 // What the last action came to.
 pub data Notice { text: Text = "", is_refusal: Bool = false }
@@ -117,6 +124,94 @@ pub fn App.delete(edit self, row: Row) {
   }
 }
 
+// Asks where the selected piece should go.
+pub fn App.choose_place(edit self) {
+  (piece, kind) = match @row() {
+    :loaded(_, firing, _) if @plan.records.firings[firing].is_fired =>
+      return @refuse(:fired(firing))
+    :loaded(id, firing, _) => (id, @plan.records.firings[firing].kind)
+    :waiting(id, kind) => (id, kind)
+    else => return
+  }
+
+  places = destinations.list(@plan, piece, kind)
+  if places.is_empty() {
+    @notice = Notice { text: "Plan a {kind.name} firing first.", is_refusal: true }
+    return
+  }
+
+  selected = destinations.suggestion(places) else 0
+  @open(:move(Move { piece, places, selected }))
+}
+
+// The selection follows a piece from a shelf, but stays in a waiting list to go on with the next.
+pub fn App.move_piece(edit self, id: PieceId, firing: FiringId, slot: Slot) {
+  row = @row()
+  @change(
+    row,
+    "Moved piece #{id}, which is in firing {firing}.",
+    plan => changes.move_piece(plan, id, firing, slot),
+  )
+  if row is :loaded(_, _, _) {
+    @go_to(outline.piece_row(@plan, id, @plan.records.firings[firing].kind))
+  }
+}
+
+// Moves the selected piece or shelf one level. Past the last shelf, a piece gets a new one.
+pub fn App.shift(edit self, is_up: Bool) {
+  row = @row()
+  (:shelf(firing, shelf) | :loaded(_, firing, shelf)) = row else return
+  next = if is_up { shelf + 1 } else { shelf - 1 }
+  has_next = 0 <= next < @plan.records.groups(firing).size
+  if row.piece_id() is some(id) {
+    @move_piece(
+      id,
+      firing,
+      if has_next { :on(next) } else if is_up { :new_top } else { :new_bottom },
+    )
+  } else if has_next {
+    @change(
+      :shelf(firing, next),
+      "Swapped the shelves.",
+      plan => changes.swap_shelves(plan, firing, shelf, next),
+    )
+  }
+}
+
+pub fn App.take_out(edit self, id: PieceId, firing: FiringId) {
+  kind = @plan.records.firings[firing].kind
+  done = if kind is :bisque and @plan.records.pieces[id].glaze is some(glaze) {
+    "Piece #{id} is waiting again, and has left glaze firing {glaze.firing} too."
+  } else {
+    "Piece #{id} is waiting again."
+  }
+
+  @change(@row(), done, plan => changes.take_out(plan, id, kind))
+}
+
+pub fn App.fill(edit self, firing: FiringId) {
+  plan = changes.fill(@plan, firing) catch refusal { return @refuse(refusal) }
+  kind = plan.records.firings[firing].kind
+  left = queue.waiting(plan.records, kind).size
+  added = queue.waiting(@plan.records, kind).size - left
+  @accept(
+    plan,
+    :firing(firing),
+    "Added {added.with_noun("piece", "pieces")}, with {left} still waiting.",
+  )
+}
+
+pub fn App.toggle_fired(edit self, firing: FiringId) {
+  (is_fired, today) = (not @plan.records.firings[firing].is_fired, @today)
+  done = if is_fired {
+    "Firing {firing} is marked as fired."
+  } else {
+    "Firing {firing} is open again."
+  }
+
+  @change(:firing(firing), done, plan => changes.set_fired(plan, firing, is_fired, today))
+}
+
 pub fn App.undo(edit self) {
   (plan, row) = @past.pop() else {
     @notice = Notice { text: "There's nothing to undo." }
@@ -151,9 +246,12 @@ fn App.refuse(edit self, refusal: Refusal) {
   @notice = Notice { text: "Refused: {refusal}.", is_refusal: true }
 }
 
-// Lists the rows again, and selects this one. If it's gone, the selection stays about where it was.
+// Lists the rows again, and selects this one. If it's gone, the selection goes to a neighbor.
 fn App.go_to(edit self, row: Row) {
   @folded.retain(other => other != row.parent() and other != row.parent()?.parent())
+  next = copy @rows.get(@selected + 1)
   @rows = outline.visible_rows(@plan, @folded)
-  @selected = @rows.find(row) else min(@selected, @rows.size - 1)
+  @selected = @rows.find(row)
+    else @rows.find_where(other => other == next)
+    else min(@selected, @rows.size - 1)
 }

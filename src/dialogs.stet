@@ -1,7 +1,7 @@
 // The boxes that open over the outline.
 import extra/term_ui as ui
 import extra/tui { Style }
-import ./app { App, Notice }
+import ./app { App, Move, Notice }
 import ./form { Field, Form }
 import ./outline { Row }
 
@@ -9,6 +9,7 @@ pub fn show(edit app: App) {
   match copy app.dialog else return {
     :form(form) => form_dialog(edit app, form)
     :delete(row) => delete_dialog(edit app, row)
+    :move(move) => move_dialog(edit app, move)
   }
 }
 
@@ -60,6 +61,26 @@ fn delete_dialog(edit app: App, row: Row) {
 
     if ui.is_pressed(:char('y'), help: "delete") { app.delete(row) }
     if ui.is_pressed(:char('n'), help: "keep") or ui.is_pressed(:escape) { app.close_dialog() }
+    ui.key_help()
+  })
+}
+
+fn move_dialog(edit app: App, move: Move) {
+  name = copy app.plan.records.pieces[move.piece].piece.name
+  ui.dialog("move", "Move #{move.piece} {name} to", width: :fixed(78), () => {
+    rows = min(move.places.size, 14)
+    selected = ui.list("places", move.places.size, move.selected, height: :fixed(rows), at => {
+      place = move.places[at]
+      ui.row(gap: 1, style: Style { dim: place.outcome is :refused(_) }, () => {
+        ui.label(place.title, width: :fill)
+        ui.label("{place.outcome}")
+      })
+    })
+
+    app.dialog = :move(Move { ..move, selected })
+    place = move.places[selected]
+    if ui.is_pressed(:enter, help: "move") { app.move_piece(move.piece, place.firing, place.slot) }
+    if ui.is_pressed(:escape, help: "cancel") { app.close_dialog() }
     ui.key_help()
   })
 }

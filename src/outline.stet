@@ -56,6 +56,13 @@ pub fn visible_rows(plan: Plan, folded: Set<Row>) -> List<Row> {
   all
 }
 
+// Returns the piece's row for its firing of this kind.
+pub fn piece_row(plan: Plan, id: PieceId, kind: Kind) -> Row {
+  booking = plan.records.pieces[id].booking(kind) else return :waiting(id, kind)
+  shelf = plan.records.groups(booking.firing).find_where(pots => pots.any(pot => pot.id == id))
+  :loaded(id, booking.firing, shelf else panic("a booked piece is on a shelf"))
+}
+
 // What a row says. `warning` is empty unless something needs the technician's attention.
 pub data Line { title: Text, warning: Text = "", figure: Text }
 

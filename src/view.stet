@@ -52,6 +52,25 @@ fn handle_keys(edit app: App) {
   if ui.is_pressed(:left) { app.fold() }
   if ui.is_pressed(:right) { app.unfold() }
   row = app.row()
+  if row.piece_id() is not none and ui.is_pressed(:char('m'), help: "move") { app.choose_place() }
+  if row is :shelf(_, _) | :loaded(_, _, _) {
+    if ui.is_pressed(:char('+'), help: "up") { app.shift(is_up: true) }
+    if ui.is_pressed(:char('-'), help: "down") { app.shift(is_up: false) }
+  }
+
+  if row is :loaded(id, firing, _) and ui.is_pressed(:char('w'), help: "take out") {
+    app.take_out(id, firing)
+  }
+
+  if row.firing_id() is some(firing) and ui.is_pressed(:char('f'), help: "fill") {
+    app.fill(firing)
+  }
+
+  if row is :firing(firing) {
+    help = if app.plan.records.firings[firing].is_fired { "reopen" } else { "mark fired" }
+    if ui.is_pressed(:char('d'), help: help) { app.toggle_fired(firing) }
+  }
+
   if row is not :queue(_) and ui.is_pressed(:char('e'), help: "edit") { app.edit_selected() }
   if row is not :queue(_) | :shelf(_, _) and ui.is_pressed(:char('x'), help: "delete") {
     app.open(:delete(row))

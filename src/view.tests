@@ -1,6 +1,6 @@
 import ./changes
 import ./driver { Driver, down, left, right }
-import ./samples { first_bisque, january, loaded_with, mug, plan_with }
+import ./samples { first_bisque, january, loaded_with, mug, numbers_in, plan_with }
 import ./work { Piece }
 
 fn vase() -> Piece { Piece { ..mug(), name: "Vase", student: "Ben", height: 280 } }
@@ -36,4 +36,58 @@ test "a firing that's over starts folded" {
   expect driver.selection() == "▸ Firing 1: Bisque 1000°C, Mon 11 Jan fired"
   driver.press(right + down + down)
   expect driver.selection() == "#1 Mug, Ana 8 cm"
+}
+
+test "m and Enter load the waiting pieces one after another" {
+  var driver = Driver(plan_with([mug(), mug()]))
+  driver.press(down.repeat(4) + "m")
+  expect driver.screen().contains("Move #1 Mug to")
+    and driver.screen().contains("fits, 11 cm higher")
+  driver.press("\r")
+  expect driver.selection() == "#2 Mug, Ana 4 days"
+  driver.press("m\r")
+  expect numbers_in(driver.app.plan, first_bisque) == [[1, 2]]
+}
+
+test "a tall piece is moved up to a shelf of its own, and the warning goes" {
+  var driver = Driver(loaded_with([mug(), vase(), mug()]))
+  driver.press(down + down + "+")
+  expect numbers_in(driver.app.plan, first_bisque) == [[1, 3], [2]]
+  expect driver.selection() == "#2 Vase, Ben 28 cm" and not driver.screen().contains("▲")
+  driver.press(left + "-")
+  expect numbers_in(driver.app.plan, first_bisque) == [[2], [1, 3]]
+  expect driver.selection().contains("Shelf 1, with 30 cm posts")
+}
+
+test "a move that breaks a rule says why, and changes nothing" {
+  var driver = Driver(loaded_with([mug(), Piece { ..vase(), height: 600 }]))
+  driver.press(down + down + "+")
+  expect driver.screen().contains("Refused: firing 1: the shelves would be 6.5 cm too high.")
+  expect numbers_in(driver.app.plan, first_bisque) == [[1, 2]] and driver.app.past.is_empty()
+}
+
+test "f fills a firing, w takes a piece out, and d waits for the firing's day" {
+  var driver = Driver(plan_with([mug(), mug()]))
+  driver.press("f")
+  expect driver.screen().contains("Added 2 pieces, with 0 still waiting.")
+  driver.press("d")
+  expect driver.screen().contains("hasn't come yet")
+  driver.press(down + down + "w")
+  expect numbers_in(driver.app.plan, first_bisque) == [[2]]
+}
+
+test "no run of keys panics, and undo leads back to the start" (choices: List<u8>) {
+  plan =
+    changes.fill(plan_with([mug(), vase(), mug(), Piece { ..vase(), width: 500 }]), first_bisque)
+  var driver = Driver(plan)
+  driver.app.today = january(15)
+  for choice in choices.first_items(40) {
+    events = driver.session.active_events().filter(event => event is not :key(:char('q'), _))
+    driver.session.send_event(events[choice % events.size])
+    driver.press("")
+    expect driver.app.rows == outline.visible_rows(driver.app.plan, driver.app.folded)
+  }
+
+  while not driver.app.past.is_empty() { driver.app.undo() }
+  expect driver.app.plan.records == plan.records
 }

@@ -1,0 +1,43 @@
+import ./samples { first_bisque, first_glaze, loaded_with, mug }
+import ./work { Piece }
+
+fn lines(all: [Destination]) -> List<Text> { all.map(each => "{each.title}: {each.outcome}") }
+
+test "each place says what the move would cost, and the cheapest in the first firing is suggested" {
+  plan = changes.put_piece(loaded_with([mug()]), PieceId(2), Piece { ..mug(), height: 300 })
+  all = list(plan, PieceId(2), :bisque)
+  expect lines(all) == [
+    "Firing 1, Mon 11 Jan, new top: fits, 33.5 cm higher",
+    "Firing 1, Mon 11 Jan, shelf 1: fits, 22 cm higher",
+    "Firing 1, Mon 11 Jan, new bottom: no post is tall enough for shelf 1",
+    "Firing 3, Mon 18 Jan, new top: fits, 33 cm higher",
+  ]
+  expect suggestion(all) == 1
+}
+
+test "a firing that the piece can't be in says why" {
+  plan = changes.fill(loaded_with([mug()]), first_glaze)
+  expect lines(list(plan, PieceId(1), :bisque)).last()
+    == "Firing 3, Mon 18 Jan: its glaze firing is 7 days too soon after its bisque"
+}
+
+type Side = Int where 100 <= it <= 500
+type Height = Int where 10 <= it <= 400
+
+test "a move succeeds just when its place is said to fit" (shapes: List<(Side, Height)>) {
+  pieces =
+    shapes.first_items(8).map(((width, height)) => Piece { ..mug(), width, depth: 200, height })
+  plan = changes.fill(samples.plan_with(pieces), first_bisque)
+  for id, _ in plan.records.pieces {
+    for each in list(plan, id, :bisque) {
+      is_moved = {
+        _ = changes.move_piece(plan, id, each.firing, each.slot)
+        true
+      } catch _ {
+        false
+      }
+
+      expect is_moved == (each.outcome is :fits(_))
+    }
+  }
+}
