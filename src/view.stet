@@ -2,9 +2,13 @@
 import extra/term_ui as ui
 import extra/tui { Style }
 import ./app { App }
+import ./details
 import ./dialogs
 import ./measures { long_date }
 import ./outline { Row }
+
+// A narrower screen shows only the outline.
+const columns_for_details = 80
 
 // This runs again after every key or timer, so change the state only inside a handler, such as
 // `if ui.is_pressed(…)` or `if ui.every(…)`.
@@ -18,10 +22,16 @@ pub fn show(edit app: App) {
     ui.label("NOT SAVED: {reason}", style: Style { color: :red, reverse: true })
   }
 
-  ui.panel("Firings", () => {
-    app.selected =
-      ui.list("outline", app.rows.size, app.selected, at => outline_row(app, app.rows[at]))
-  })
+  ui.with_size((columns, rows) => ui.row(() => {
+    ui.panel("Firings", () => {
+      app.selected =
+        ui.list("outline", app.rows.size, app.selected, at => outline_row(app, app.rows[at]))
+    })
+
+    if columns >= columns_for_details {
+      ui.panel("", width: :percent(35), height: :fill, () => details.show(app, rows))
+    }
+  }))
 
   if app.dialog is none { dialogs.notice(app.notice) }
   handle_keys(edit app)
