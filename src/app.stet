@@ -81,9 +81,7 @@ pub fn App.edit_selected(edit self) {
   if @row().piece_id() is some(id) {
     @open(:form(form.for_piece(id, @plan.records.pieces[id].piece)))
   } else if @row().firing_id() is some(id) {
-    firing = @plan.records.firings[id]
-    if firing.is_fired { return @refuse(:fired(id)) }
-    @open(:form(form.for_firing(id, firing)))
+    @open(:form(form.for_firing(id, @plan.records.firings[id])))
   }
 }
 
@@ -127,8 +125,6 @@ pub fn App.delete(edit self, row: Row) {
 // Asks where the selected piece should go.
 pub fn App.choose_place(edit self) {
   (piece, kind) = match @row() {
-    :loaded(_, firing, _) if @plan.records.firings[firing].is_fired =>
-      return @refuse(:fired(firing))
     :loaded(id, firing, _) => (id, @plan.records.firings[firing].kind)
     :waiting(id, kind) => (id, kind)
     else => return

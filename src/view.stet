@@ -1,9 +1,10 @@
-// What the screen shows, and what each key does.
+// The main screen: the outline, and the details beside it.
 import extra/term_ui as ui
 import extra/tui { Style }
-import ./app { App }
+import ./app { App, Notice }
 import ./details
 import ./dialogs
+import ./keys
 import ./measures { long_date }
 import ./outline { Row }
 
@@ -33,9 +34,8 @@ pub fn show(edit app: App) {
     }
   }))
 
-  if app.dialog is none { dialogs.notice(app.notice) }
-  handle_keys(edit app)
-  ui.key_help()
+  dialogs.notice(if app.dialog is none { app.notice } else { Notice {} })
+  keys.handle(edit app)
   dialogs.show(edit app)
 }
 
@@ -56,40 +56,4 @@ fn outline_row(app: App, row: Row) {
 
     ui.label(line.figure)
   })
-}
-
-fn handle_keys(edit app: App) {
-  if ui.is_pressed(:left) { app.fold() }
-  if ui.is_pressed(:right) { app.unfold() }
-  row = app.row()
-  if row.piece_id() is not none and ui.is_pressed(:char('m'), help: "move") { app.choose_place() }
-  if row is :shelf(_, _) | :loaded(_, _, _) {
-    if ui.is_pressed(:char('+'), help: "up") { app.shift(is_up: true) }
-    if ui.is_pressed(:char('-'), help: "down") { app.shift(is_up: false) }
-  }
-
-  if row is :loaded(id, firing, _) and ui.is_pressed(:char('w'), help: "take out") {
-    app.take_out(id, firing)
-  }
-
-  if row.firing_id() is some(firing) and ui.is_pressed(:char('f'), help: "fill") {
-    app.fill(firing)
-  }
-
-  if row is :firing(firing) {
-    help = if app.plan.records.firings[firing].is_fired { "reopen" } else { "mark fired" }
-    if ui.is_pressed(:char('d'), help: help) { app.toggle_fired(firing) }
-  }
-
-  if row is not :queue(_) and ui.is_pressed(:char('e'), help: "edit") { app.edit_selected() }
-  if row is not :queue(_) | :shelf(_, _) and ui.is_pressed(:char('x'), help: "delete") {
-    app.open(:delete(row))
-  }
-
-  if ui.is_pressed(:char('a'), help: "add piece") { app.new_piece() }
-  if ui.is_pressed(:char('b'), help: "new bisque") { app.new_firing(:bisque) }
-  if ui.is_pressed(:char('g'), help: "new glaze") { app.new_firing(:glaze) }
-  if ui.is_pressed(:char('k'), help: "kiln") { app.edit_kiln() }
-  if ui.is_pressed(:char('u'), help: "undo") { app.undo() }
-  if ui.is_pressed(:char('q'), help: "quit") { ui.quit() }
 }

@@ -91,3 +91,10 @@ test "no run of keys panics, and undo leads back to the start" (choices: List<u8
   while not driver.app.past.is_empty() { driver.app.undo() }
   expect driver.app.plan.records == plan.records
 }
+
+test "the keys that are listed are those for the selected row" {
+  var driver = Driver(loaded_with([mug()]))
+  expect driver.screen().contains("f fill d mark fired") and not driver.screen().contains("m move")
+  driver.press(down + down)
+  expect driver.screen().contains("m move + up - down w take out")
+}
