@@ -9,12 +9,13 @@ import ./plan { Plan, Refusal }
 import ./queue
 import ./records { FiringId }
 import ./rows { PieceId }
+import ./sheets { Sheet }
 import ./shelving { Slot }
 import ./work { Kind }
 
 const undo_limit = 100
 
-pub type Dialog = form(Form) | delete(Row) | move(Move)
+pub type Dialog = form(Form) | delete(Row) | move(Move) | sheet(Sheet)
 
 pub data Move { piece: PieceId, places: List<Destination>, selected: Size }
 
@@ -26,6 +27,8 @@ pub data App {
   // Goes up whenever the plan changes, so that the caller knows to save it.
   revision: Int = 0,
   save_error: Text? = none,
+  // A sheet that's waiting for the caller to save it.
+  to_print: Sheet? = none,
   // The plans that undo goes back to, with the row that was selected in each.
   past: List<(Frozen<Plan>, Row)> = [],
   today: Date,
@@ -207,6 +210,12 @@ pub fn App.toggle_fired(edit self, firing: FiringId) {
 
   @change(:firing(firing), done, plan => changes.set_fired(plan, firing, is_fired, today))
 }
+
+pub fn App.preview_sheet(edit self, firing: FiringId) {
+  if sheets.loading_sheet(@plan, firing, @today) is some(sheet) { @open(:sheet(sheet)) }
+}
+
+pub fn App.print(edit self, take sheet: Sheet) { (@dialog, @to_print) = (none, sheet) }
 
 pub fn App.undo(edit self) {
   (plan, row) = @past.pop() else {

@@ -4,12 +4,14 @@ import extra/tui { Style }
 import ./app { App, Move, Notice }
 import ./form { Field, Form }
 import ./outline { Row }
+import ./sheets { Sheet }
 
 pub fn show(edit app: App) {
   match copy app.dialog else return {
     :form(form) => form_dialog(edit app, form)
     :delete(row) => delete_dialog(edit app, row)
     :move(move) => move_dialog(edit app, move)
+    :sheet(sheet) => sheet_dialog(edit app, sheet)
   }
 }
 
@@ -81,6 +83,16 @@ fn move_dialog(edit app: App, move: Move) {
     place = move.places[selected]
     if ui.is_pressed(:enter, help: "move") { app.move_piece(move.piece, place.firing, place.slot) }
     if ui.is_pressed(:escape, help: "cancel") { app.close_dialog() }
+    ui.key_help()
+  })
+}
+
+fn sheet_dialog(edit app: App, sheet: Sheet) {
+  ui.dialog("sheet", "Loading sheet", width: :percent(100), height: :percent(100), () => {
+    lines = sheet.text.lines()
+    ui.scroll_list("lines", lines.size, at => ui.label(lines[at]))
+    if ui.is_pressed(:enter, help: "save as {sheet.file_name}") { app.print(sheet) }
+    if ui.is_pressed(:escape, help: "close") { app.close_dialog() }
     ui.key_help()
   })
 }

@@ -10,6 +10,7 @@ table Command | key: Char | help: Str {
   shift_down  | '-'       | "down"
   take_out    | 'w'       | "take out"
   fill        | 'f'       | "fill"
+  sheet       | 'p'       | "print"
   mark_fired  | 'd'       | "mark fired"
   reopen      | 'd'       | "reopen"
   change      | 'e'       | "edit"
@@ -25,11 +26,11 @@ table Command | key: Char | help: Str {
 const general: List<Command> = [:new_piece, :new_bisque, :new_glaze, :kiln, :undo, :quit]
 
 table commands_for(row: Row, is_fired: Bool) -> List<Command> {
-  :firing(_)       | false => [:fill, :mark_fired, :change, :delete]
+  :firing(_)       | false => [:fill, :sheet, :mark_fired, :change, :delete]
   :firing(_)       | true  => [:reopen]
-  :shelf(_, _)     | false => [:shift_up, :shift_down, :fill]
+  :shelf(_, _)     | false => [:shift_up, :shift_down, :fill, :sheet]
   :shelf(_, _)     | true  => []
-  :loaded(_, _, _) | false => [:move, :shift_up, :shift_down, :take_out, :change, :delete, :fill]
+  :loaded(_, _, _) | false => [:move, :shift_up, :shift_down, :take_out, :change, :delete, :fill, :sheet]
   :loaded(_, _, _) | true  => [:change, :delete]
   :waiting(_, _)   | _     => [:move, :change, :delete]
   :queue(_)        | _     => []
@@ -56,6 +57,7 @@ fn run(edit app: App, command: Command) {
     :shift_down => app.shift(is_up: false)
     :take_out => if row is :loaded(id, firing, _) { app.take_out(id, firing) }
     :fill => if row.firing_id() is some(firing) { app.fill(firing) }
+    :sheet => if row.firing_id() is some(firing) { app.preview_sheet(firing) }
     :mark_fired | :reopen => if row is :firing(firing) { app.toggle_fired(firing) }
     :change => app.edit_selected()
     :delete => app.open(:delete(row))

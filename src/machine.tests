@@ -2,7 +2,7 @@
 import json
 import extra/tui
 import server/scenarios {
-  HostProcess, becomes_true, power_loss, read_file, set_disk_fault, start_command,
+  HostProcess, becomes_true, power_loss, read_file, run_command, set_disk_fault, start_command,
 }
 import ./main as kiln_main
 import ./records { Records }
@@ -61,5 +61,19 @@ test "a save that fails leaves the old plan, and is made up when the disk has ro
     set_disk_fault(:ok)
     expect becomes_true(5s, () => not screen(planner).contains("NOT SAVED"))
     expect saved_piece_count() == 2
+  })
+}
+
+test "a loading sheet is saved from the planner, or printed by a command beside it" with scenarios {
+  on_machine(() => {
+    planner = start_with_mug()
+    press(planner, "b\rfp", "SHELF 1, on top")
+    press(planner, "\r", "Saved studio/firing-1.txt")
+    printed = run_command("studio --sheet 1")
+    expect printed.exit_code == 0 and printed.stdout.contains("#1 Mug")
+    expect read_file("studio/firing-1.txt") == printed.stdout
+
+    missing = run_command("studio --sheet 2")
+    expect missing.exit_code == 1 and missing.stderr == "kiln: there's no planned firing 2\n"
   })
 }

@@ -6,18 +6,22 @@ import io
 import screen_io { ScreenIo }
 import system
 import terminal
+import time { Date }
 import zone { Zone }
 import extra/term_ui as ui
-import ./app { App }
+import ./app { App, Notice }
+import ./records { FiringId }
+import ./sheets
 import ./storage
 import ./view
 
 // Plans which pots go on which shelf of which firing.
 data Options {
   folder: cli.File?,  // where the plan is kept (default: kiln-plan)
+  sheet: FiringId?,   // print the loading sheet of firing N, and exit
 }
 
-Options is cli.Cli { folder as "FOLDER" }
+Options is cli.Cli { folder as "FOLDER", sheet as "--sheet N" }
 
 // How long the program has to finish after a signal such as SIGTERM.
 const time_to_stop = 5s
@@ -27,6 +31,8 @@ type Failure { message: LogLine }
 
 // `saved_revision` is the revision of the app's plan that's on the disk.
 type State { app: App, saved_revision: Int }
+
+fn today(local: Zone) -> Date { local.to_local(Clock.now()).date }
 
 fn save_changes(folder: Path, edit state: State) {
   if state.saved_revision == state.app.revision { return }
@@ -41,15 +47,23 @@ fn autosave(folder: Path, edit state: State) {
   }
 }
 
+fn save_sheet(folder: Path, edit app: App) {
+  sheet = app.to_print.take() else return
+  app.notice = Notice { text: "Saved {storage.save_sheet(folder, sheet)} to print." } catch e {
+    Notice { text: "Can't save the sheet: {e}", is_refusal: true }
+  }
+}
+
 // Takes over the terminal, runs the view until it ends, and then puts the terminal back.
 fn run_on_screen(folder: Path, local: Zone, edit state: State) -> ui.Ending {
   (ending, received) = terminal.full_screen(time_to_stop, screen => with ScreenIo = screen.io() {
     ui.run(edit state, (edit draft, edit provider) => with ui.View = edit provider {
       // The program may be left open overnight.
       _ = ui.every("clock", 1m)
-      draft.app.today = local.to_local(Clock.now()).date
+      draft.app.today = today(local)
       view.show(edit draft.app)
       autosave(folder, edit draft)
+      save_sheet(folder, edit draft.app)
     })
   })
 
@@ -74,7 +88,7 @@ fn lock(folder: Path) -> io.Lock {
 
 fn run_planner(folder: Path, local: Zone) -> ui.Ending {
   _lock = lock(folder)
-  app = App.new(storage.load(folder), local.to_local(Clock.now()).date)
+  app = App.new(storage.load(folder), today(local))
   var state = State { saved_revision: app.revision, app }
   ending = run_on_screen(folder, local, edit state) catch e {
     fail Failure { message: "can't use the terminal: {e}" }
@@ -91,6 +105,13 @@ fn run_planner(folder: Path, local: Zone) -> ui.Ending {
 fn run(options: Options) -> u8 {
   folder: Path = if options.folder is some(given) { given.path() } else { "kiln-plan" }
   local = zone.local(system.time_zone()) catch e { fail Failure { message: "{e}" } }
+  if options.sheet is some(id) {
+    sheet = sheets.loading_sheet(storage.load(folder), id, today(local))
+      else fail Failure { message: "there's no planned firing {id}" }
+    Console.print(sheet.text.trim_end())
+    return 0
+  }
+
   match run_planner(folder, local) {
     :quit => 0
     :interrupted => 130  // as a shell reports Ctrl-C

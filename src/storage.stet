@@ -1,9 +1,10 @@
-// Keeps a plan in a folder, as plan.json.
+// Keeps a plan in a folder, as plan.json, with the sheets that are printed from it.
 import io
 import json
 import ./kiln { Kiln }
 import ./plan { Plan, Refusal }
 import ./records { Records }
+import ./sheets { Sheet }
 
 pub data Unreadable { reason: LogLine }
 
@@ -27,3 +28,10 @@ pub fn load(folder: Path) -> Plan {
 pub fn save(folder: Path, plan: Plan) { io.save("{folder}/plan.json", encode(plan)) }
 
 pub fn encode(plan: Plan) -> Text { json.encode(plan.records) + "\n" }
+
+// Returns where the sheet was saved.
+pub fn save_sheet(folder: Path, sheet: Sheet) -> Text {
+  path: Path = "{folder}/{sheet.file_name}"
+  io.save(path, sheet.text)
+  "{path.display()}"
+}

@@ -94,7 +94,8 @@ test "no run of keys panics, and undo leads back to the start" (choices: List<u8
 
 test "the keys that are listed are those for the selected row" {
   var driver = Driver(loaded_with([mug()]))
-  expect driver.screen().contains("f fill d mark fired") and not driver.screen().contains("m move")
+  expect driver.screen().contains("f fill p print d mark fired")
+    and not driver.screen().contains("m move")
   driver.press(down + down)
   expect driver.screen().contains("m move + up - down w take out")
 }
