@@ -31,3 +31,4 @@
 - Undo goes back up to 100 changes, within one run.
 - Only one planner can have a folder open. A plan.json that's damaged or breaks a rule is refused, and left as it is.
 - If a save fails, a warning stays up and the save is tried again. If it still fails at the end, the plan is written to standard output.
+- Students' names that differ only in case are one student.

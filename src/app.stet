@@ -11,13 +11,17 @@ import ./records { FiringId }
 import ./rows { PieceId }
 import ./sheets { Sheet }
 import ./shelving { Slot }
+import ./students
 import ./work { Kind }
 
 const undo_limit = 100
 
-pub type Dialog = form(Form) | delete(Row) | move(Move) | sheet(Sheet)
+pub type Dialog = form(Form) | delete(Row) | move(Move) | sheet(Sheet) | students(Search)
 
 pub data Move { piece: PieceId, places: List<Destination>, selected: Size }
+
+// `lines` is what was found for `name`.
+pub data Search { name: Text, lines: List<Text> }
 
 // What the last action came to.
 pub data Notice { text: Text = "", is_refusal: Bool = false }
@@ -213,6 +217,10 @@ pub fn App.toggle_fired(edit self, firing: FiringId) {
 
 pub fn App.preview_sheet(edit self, firing: FiringId) {
   if sheets.loading_sheet(@plan, firing, @today) is some(sheet) { @open(:sheet(sheet)) }
+}
+
+pub fn App.find_students(edit self, name: Str) {
+  @open(:students(Search { name, lines: students.lines(@plan.records, name, @today) }))
 }
 
 pub fn App.print(edit self, take sheet: Sheet) { (@dialog, @to_print) = (none, sheet) }

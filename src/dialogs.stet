@@ -1,10 +1,11 @@
 // The boxes that open over the outline.
 import extra/term_ui as ui
 import extra/tui { Style }
-import ./app { App, Move, Notice }
+import ./app { App, Move, Notice, Search }
 import ./form { Field, Form }
 import ./outline { Row }
 import ./sheets { Sheet }
+import ./students
 
 pub fn show(edit app: App) {
   match copy app.dialog else return {
@@ -12,6 +13,7 @@ pub fn show(edit app: App) {
     :delete(row) => delete_dialog(edit app, row)
     :move(move) => move_dialog(edit app, move)
     :sheet(sheet) => sheet_dialog(edit app, sheet)
+    :students(search) => students_dialog(edit app, search)
   }
 }
 
@@ -90,9 +92,35 @@ fn move_dialog(edit app: App, move: Move) {
 fn sheet_dialog(edit app: App, sheet: Sheet) {
   ui.dialog("sheet", "Loading sheet", width: :percent(100), height: :percent(100), () => {
     lines = sheet.text.lines()
-    ui.scroll_list("lines", lines.size, at => ui.label(lines[at]))
+    ui.scroll_list("lines", lines.size, at => ui.text(lines[at]))
     if ui.is_pressed(:enter, help: "save as {sheet.file_name}") { app.print(sheet) }
     if ui.is_pressed(:escape, help: "close") { app.close_dialog() }
     ui.key_help()
+  })
+}
+
+fn students_dialog(edit app: App, search: Search) {
+  ui.dialog("students", "Where is my work?", width: :percent(100), height: :percent(100), () => {
+    var name = copy search.name
+    is_submitted = ui.text_input("name", edit name, placeholder: "Type a student's name")
+    if name != search.name { app.find_students(name) }
+    ui.separator()
+    if search.lines.is_empty() { ui.label("No work was found.") }
+
+    // A new search starts at the top.
+    ui.component(search.name, () => {
+      ui.scroll_list(
+        "lines",
+        search.lines.size,
+        takes_focus: false,
+        at => ui.text(search.lines[at]),
+      )
+    })
+
+    if ui.is_pressed(:up) { ui.scroll_by("lines", -1) }
+    if ui.is_pressed(:down) { ui.scroll_by("lines", 1) }
+    ui.label("↑ ↓ scroll  Enter save everyone's as students.txt  Esc close")
+    if is_submitted { app.print(students.sheet(app.plan.records, app.today)) }
+    if ui.is_pressed(:escape) { app.close_dialog() }
   })
 }

@@ -45,3 +45,16 @@ test "deleting asks first, and can be undone" {
   driver.press("u")
   expect driver.screen().contains("nothing to undo")
 }
+
+test "a student is looked up by part of a name, and a long list scrolls" {
+  var driver =
+    Driver(samples.plan_with(List.filled(9, mug()) + [Piece { ..mug(), student: "Ben" }]))
+  driver.press("s")
+  expect driver.screen().contains("#1 Mug: due") and not driver.screen().contains("#10 Mug: due")
+  driver.press(down.repeat(20))
+  expect driver.screen().contains("#10 Mug: due") and not driver.screen().contains("#1 Mug: due")
+  driver.press("an")
+  expect driver.screen().contains("#1 Mug: due")
+  driver.press("z")
+  expect driver.screen().contains("No work was found.")
+}

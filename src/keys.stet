@@ -18,12 +18,13 @@ table Command | key: Char | help: Str {
   new_piece   | 'a'       | "add piece"
   new_bisque  | 'b'       | "new bisque"
   new_glaze   | 'g'       | "new glaze"
+  students    | 's'       | "students"
   kiln        | 'k'       | "kiln"
   undo        | 'u'       | "undo"
   quit        | 'q'       | "quit"
 }
 
-const general: List<Command> = [:new_piece, :new_bisque, :new_glaze, :kiln, :undo, :quit]
+const general: List<Command> = [:new_piece, :new_bisque, :new_glaze, :students, :kiln, :undo, :quit]
 
 table commands_for(row: Row, is_fired: Bool) -> List<Command> {
   :firing(_)       | false => [:fill, :sheet, :mark_fired, :change, :delete]
@@ -64,6 +65,7 @@ fn run(edit app: App, command: Command) {
     :new_piece => app.new_piece()
     :new_bisque => app.new_firing(:bisque)
     :new_glaze => app.new_firing(:glaze)
+    :students => app.find_students("")
     :kiln => app.edit_kiln()
     :undo => app.undo()
     :quit => ui.quit()

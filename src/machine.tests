@@ -77,3 +77,13 @@ test "a loading sheet is saved from the planner, or printed by a command beside 
     expect missing.exit_code == 1 and missing.stderr == "kiln: there's no planned firing 2\n"
   })
 }
+
+test "so is the list for students" with scenarios {
+  on_machine(() => {
+    press(start_with_mug(), "s\r", "Saved studio/students.txt")
+    printed = run_command("studio --students")
+    expect printed.exit_code == 0 and printed.stdout.contains("Ana\n  #1 Mug")
+    expect read_file("studio/students.txt") == printed.stdout
+    expect run_command("studio --students --sheet 1").exit_code == 2
+  })
+}

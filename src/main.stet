@@ -13,13 +13,15 @@ import ./app { App, Notice }
 import ./records { FiringId }
 import ./sheets
 import ./storage
+import ./students
 import ./view
 
 // Plans which pots go on which shelf of which firing.
 data Options {
   folder: cli.File?,  // where the plan is kept (default: kiln-plan)
   sheet: FiringId?,   // print the loading sheet of firing N, and exit
-}
+  students: Bool,     // print which firings have each student's work, and exit
+} where sheet is none or not students, "give --sheet or --students, but not both"
 
 Options is cli.Cli { folder as "FOLDER", sheet as "--sheet N" }
 
@@ -109,6 +111,11 @@ fn run(options: Options) -> u8 {
     sheet = sheets.loading_sheet(storage.load(folder), id, today(local))
       else fail Failure { message: "there's no planned firing {id}" }
     Console.print(sheet.text.trim_end())
+    return 0
+  }
+
+  if options.students {
+    Console.print(students.sheet(storage.load(folder).records, today(local)).text.trim_end())
     return 0
   }
 

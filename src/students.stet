@@ -1,0 +1,71 @@
+// Tells each student which firings have their work.
+import time { Date }
+import unicode
+import ./advice
+import ./measures { long_date, short_date }
+import ./records { Entry, Records }
+import ./rows { PieceId }
+import ./sheets { Sheet }
+import ./work { Kind }
+
+pub fn sheet(records: Records, today: Date) -> Sheet {
+  text =
+    "WHERE IS MY WORK? As planned on {long_date(today)}\n\n{lines(records, "", today).join("\n")}"
+  Sheet { file_name: "students.txt", text }
+}
+
+// Lists the work of the students whose names contain `search`, with a blank line after each.
+// Names that differ only in case are one student.
+pub fn lines(records: Records, search: Str, today: Date) -> List<Text> {
+  wanted = unicode.name_key(search)
+  var by_student = Map<Text, List<PieceId>>()
+  for id, entry in records.pieces {
+    key = unicode.name_key(entry.piece.student)
+    if key.contains(wanted) { by_student.get_or_insert(key, []).push(id) }
+  }
+
+  var all = List<Text>()
+
+  // Decomposing puts Émile among the E's.
+  for key in by_student.keys().sorted_by(key => unicode.nfd(key)) {
+    ids = by_student[key]
+    all.push(records.pieces[ids[0]].piece.student)
+    for id in ids { all.append(piece_lines(records, id, today)) }
+    all.push("")
+  }
+
+  all
+}
+
+fn piece_lines(records: Records, id: PieceId, today: Date) -> List<Text> {
+  entry = records.pieces[id]
+  ready = if advice.ready_on(records, entry) is some(date) {
+    ", ready {short_date(date)}"
+  } else {
+    ""
+  }
+
+  late = if advice.is_late(records, entry, today) { " (LATE)" } else { "" }
+  var all: List<Text> = [
+    "  #{id} {entry.piece.name}: due {short_date(entry.piece.due)}{ready}{late}",
+    "      Bisque: {whereabouts(records, entry, :bisque)}",
+  ]
+  if entry.piece.glaze is not none {
+    all.push("      Glaze:  {whereabouts(records, entry, :glaze)}")
+  }
+
+  all
+}
+
+fn whereabouts(records: Records, entry: Entry, kind: Kind) -> Text {
+  if kind is :bisque and entry.piece.bisqued_on is some(date) {
+    return "fired on {short_date(date)}"
+  }
+
+  booking = entry.booking(kind) else return "waiting for a place"
+  firing = records.firings[booking.firing]
+  state = if firing.is_fired { "fired on" } else { "planned for" }
+  unloading = firing.date.plus_days(records.kiln.firing_days)
+  out = if unloading is some(date) { ", out on {short_date(date)}" } else { "" }
+  "firing {booking.firing}, {state} {short_date(firing.date)}{out}"
+}
