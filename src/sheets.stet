@@ -24,12 +24,26 @@ pub fn loading_sheet(plan: Plan, id: FiringId, today: Date) -> Sheet? {
     are from the shelf's edges to the piece. Posts go at the shelf's two sides.
 
     """
+  for bisque in unfired_bisques(plan.records, id) {
+    text.add("\nCHECK FIRST: some of this work is in bisque firing {bisque}, not yet fired.\n")
+  }
+
   for at, shelf in shelves {
     text.add("\nSHELF {at + 1}, {outline.posts_label(shelf)}\n")
     text.add(shelf_table(plan.records, shelf))
   }
 
   Sheet { file_name: "firing-{id}.txt", text }
+}
+
+// A bisque firing can slip without the plan being told, and then its pieces are still raw.
+fn unfired_bisques(records: Records, glaze: FiringId) -> List<FiringId> {
+  records.firings_by_date().filter(id => {
+    not records.firings[id].is_fired
+      and records.pieces.any(
+        (_, entry) => entry.glaze?.firing == glaze and entry.bisque?.firing == id
+      )
+  })
 }
 
 fn shelf_table(records: Records, shelf: Shelf) -> Text {
