@@ -87,3 +87,12 @@ test "so is the list for students" with scenarios {
     expect run_command("studio --students --sheet 1").exit_code == 2
   })
 }
+
+test "a mistyped folder doesn't print an empty list" with scenarios {
+  on_machine(() => {
+    printed = run_command("stduio --students")
+    expect printed.exit_code == 1
+      and printed.stdout == ""
+      and printed.stderr.contains("has no plan")
+  })
+}

@@ -1,4 +1,4 @@
-// kiln [FOLDER]
+// kiln [FOLDER] [--sheet N | --students]
 //
 // Plans kiln firings on the terminal. The plan is saved in FOLDER after every change.
 import cli
@@ -10,6 +10,8 @@ import time { Date }
 import zone { Zone }
 import extra/term_ui as ui
 import ./app { App, Notice }
+import ./kiln { Kiln }
+import ./plan { Plan }
 import ./records { FiringId }
 import ./sheets
 import ./storage
@@ -90,7 +92,7 @@ fn lock(folder: Path) -> io.Lock {
 
 fn run_planner(folder: Path, local: Zone) -> ui.Ending {
   _lock = lock(folder)
-  app = App.new(storage.load(folder), today(local))
+  app = App.new(storage.load(folder) else Plan.empty(Kiln.standard()), today(local))
   var state = State { saved_revision: app.revision, app }
   ending = run_on_screen(folder, local, edit state) catch e {
     fail Failure { message: "can't use the terminal: {e}" }
@@ -104,18 +106,22 @@ fn run_planner(folder: Path, local: Zone) -> ui.Ending {
   ending
 }
 
+fn existing_plan(folder: Path) -> Plan {
+  storage.load(folder) else fail Failure { message: "that folder has no plan" }
+}
+
 fn run(options: Options) -> u8 {
   folder: Path = if options.folder is some(given) { given.path() } else { "kiln-plan" }
   local = zone.local(system.time_zone()) catch e { fail Failure { message: "{e}" } }
   if options.sheet is some(id) {
-    sheet = sheets.loading_sheet(storage.load(folder), id, today(local))
+    sheet = sheets.loading_sheet(existing_plan(folder), id, today(local))
       else fail Failure { message: "there's no planned firing {id}" }
     Console.print(sheet.text.trim_end())
     return 0
   }
 
   if options.students {
-    Console.print(students.sheet(storage.load(folder).records, today(local)).text.trim_end())
+    Console.print(students.sheet(existing_plan(folder).records, today(local)).text.trim_end())
     return 0
   }
 

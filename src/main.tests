@@ -40,7 +40,7 @@ test "it says so if there's no terminal" {
 
 const add_mug = "aMug\tAna\t12\t9\t8\r"
 
-fn saved_piece_count() -> Size { storage.load("kiln-plan").records.pieces.size }
+fn saved_piece_count() -> Size { existing_plan("kiln-plan").records.pieces.size }
 
 test "the next run starts with what was entered, and undo is saved too" {
   run_as_written()

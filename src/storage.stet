@@ -1,17 +1,16 @@
 // Keeps a plan in a folder, as plan.json, with the sheets that are printed from it.
 import io
 import json
-import ./kiln { Kiln }
 import ./plan { Plan, Refusal }
 import ./records { Records }
 import ./sheets { Sheet }
 
 pub data Unreadable { reason: LogLine }
 
-// Returns an empty plan if none has been saved. A damaged one fails, so that it isn't saved over.
-pub fn load(folder: Path) -> Plan {
+// Returns none if no plan has been saved. A damaged one fails, so that it isn't saved over.
+pub fn load(folder: Path) -> Plan? {
   saved = io.read("{folder}/plan.json") catch e {
-    if e.reason is :missing { return Plan.empty(Kiln.standard()) }
+    if e.reason is :missing { return none }
     fail Unreadable { reason: "can't read the plan: {e}" }
   }
 
