@@ -14,6 +14,18 @@ pub fn is_waiting(entry: Entry, kind: Kind) -> Bool {
 
 // The longest wait comes first, and the earlier due date breaks a tie.
 pub fn waiting(records: Records, kind: Kind) -> List<PieceId> {
+  claim every id in result {
+    records.pieces.get(id) is some(entry) and is_waiting(entry, kind)
+  }
+
+  claim every id, entry in records.pieces {
+    if is_waiting(entry, kind) { result.has(id) }
+  }
+
+  claim every at in 1..result.size {
+    records.pieces[result[at - 1]].piece.handed_in <= records.pieces[result[at]].piece.handed_in
+  }
+
   records.pieces
     .filter_map((id, entry) => if is_waiting(entry, kind) { id } else { none })
     .sorted_by(id => {

@@ -43,6 +43,8 @@ pub fn Records.firing_for(self, entry: Entry, kind: Kind) -> Firing? {
 
 // Returns which shelf of this firing the piece is on, or none if it isn't in that firing.
 pub fn Entry.shelf_in(self, firing: FiringId) -> Size? {
+  claim (result is not none) == (@bisque?.firing == firing or @glaze?.firing == firing)
+
   if @bisque is some(booking) and booking.firing == firing { return booking.shelf }
   if @glaze is some(booking) and booking.firing == firing { return booking.shelf }
   none
