@@ -32,3 +32,4 @@
 - Only one planner can have a folder open. A plan.json that's damaged or breaks a rule is refused, and left as it is.
 - If a save fails, a warning stays up and the save is tried again. If it still fails at the end, the plan is written to standard output.
 - Students' names that differ only in case are one student.
+- A glaze firing's sheet warns of each bisque firing that it depends on and that isn't marked as fired. A fired firing has no sheet.

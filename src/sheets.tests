@@ -1,6 +1,6 @@
 import ./changes
 import ./rows { PieceId }
-import ./samples { first_bisque, january, loaded_with, mug }
+import ./samples { first_bisque, first_glaze, january, loaded_with, mug }
 import ./work { Piece }
 
 test "a loading sheet gives each shelf's posts, and each piece's place" {
@@ -33,4 +33,14 @@ test "a loading sheet gives each shelf's posts, and each piece's place" {
 test "a firing that's over, or unknown, has no sheet" {
   plan = changes.set_fired(loaded_with([mug()]), first_bisque, true, january(11))
   expect loading_sheet(plan, each(first_bisque, FiringId(9)), january(11)) is none
+}
+
+test "a glaze sheet warns until its pieces' bisque has been fired" {
+  planned = changes.fill(loaded_with([mug()]), first_glaze)
+  fired = changes.set_fired(planned, first_bisque, true, january(11))
+  warning = "CHECK FIRST: some of this work is in bisque firing 1, not yet fired."
+  expect loading_sheet(planned, first_glaze, january(15)) is some(before)
+    and before.text.contains(warning)
+  expect loading_sheet(fired, first_glaze, january(15)) is some(after)
+    and not after.text.contains("CHECK")
 }
