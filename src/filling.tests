@@ -1,12 +1,15 @@
 // Fills firings as the technician does, and checks who is left waiting.
+import random
 import time { Date }
 import ./changes
+import ./destinations
 import ./kiln { Kiln }
 import ./plan { Plan }
 import ./queue
 import ./records { Entry, FiringId, Records }
 import ./rows { PieceId }
 import ./samples { bisque_on, glaze_on, january, mug, numbers_in }
+import ./shelving
 import ./work { Kind, Piece }
 
 const firing = FiringId(1)
@@ -79,4 +82,88 @@ test "an old slab that fits no shelf holds nothing up" {
 test "a new urn that was moved in by hand keeps its place" {
   plan = changes.move_piece(waiting_for(:bisque, casserole_and_urn()), PieceId(6), firing, :new_top)
   expect loaded_by_fill(plan) == [1, 2, 3, 4, 6]
+}
+
+// Fills the firing, and expects that no piece left waiting is offered a place in it once the newer
+// pieces that the fill added are taken out. Returns the filled plan.
+fn fill_fairly(plan: Plan) -> Plan {
+  kind = plan.records.firings[firing].kind
+  filled = changes.fill(plan, firing)
+  var without_newer = copy filled
+  for _, id in reverse queue.waiting(plan.records, kind) {
+    if filled.records.pieces[id].booking(kind) is none {
+      expect destinations.list(without_newer, id, kind).filter(place => place.outcome is :fits(_))
+        == []
+    } else {
+      without_newer = changes.take_out(without_newer, id, kind)
+    }
+  }
+
+  filled
+}
+
+// `share` is how many of every 19 pieces are of this form.
+table Form | share: F64 | width: Int | depth: Int | height: Int {
+  mug      | 6.0        | 120        | 90         | 95
+  bowl     | 4.0        | 160        | 160        | 70
+  cup      | 3.0        | 80         | 80         | 70
+  plate    | 2.0        | 240        | 240        | 25
+  vase     | 1.0        | 120        | 120        | 240
+  teapot   | 1.0        | 200        | 140        | 150
+  tile     | 1.0        | 100        | 100        | 10
+  figure   | 1.0        | 180        | 150        | 300
+}
+
+// Up to 15% more or less, to the nearest 5 mm.
+fn varied(edit rng: random.Rng, side: Int) -> Int {
+  (side * rng.between(850, 1150) + 2500) / 5000 * 5
+}
+
+// Returns a class's work, with each piece handed in on a day of its own.
+fn mixed_work(edit rng: random.Rng, count: Size) -> List<Piece> {
+  var waits = List.filled_by(count, day => day)
+  rng.shuffle(edit waits)
+  waits.map(waited => {
+    form = Form.all[rng.weighted(Form.all.map(each => each.share)) else panic("there are no forms")]
+    piece(
+      varied(edit rng, form.width),
+      varied(edit rng, form.depth),
+      varied(edit rng, form.height),
+      waited,
+    )
+  })
+}
+
+test "400 lists of mixed work are filled fairly, with at least 35 pieces on average" {
+  set_time_limit(120s)
+  var rng = random.new(1), loaded = 0
+  for _ in 0..400 {
+    filled = fill_fairly(waiting_for(:bisque, mixed_work(edit rng, 120)))
+    loaded += numbers_in(filled, firing).join([]).size
+  }
+
+  expect loaded >= 35 * 400
+}
+
+// Returns large pieces, some of which fit no shelf. Several are handed in on the same day.
+fn bulky_work(edit rng: random.Rng, count: Size) -> List<Piece> {
+  List.filled_by(count, _ => {
+    piece(rng.between(80, 530), rng.between(80, 300), rng.between(10, 360), waited: rng.below(10))
+  })
+}
+
+test "any firing is filled fairly and in one go, empty or partly loaded" (seed: u64, kind: Kind) {
+  var rng = random.new(seed)
+  for _ in 0..10 {
+    var plan = waiting_for(kind, bulky_work(edit rng, 12) + mixed_work(edit rng, 12))
+    plan = changes.set_kiln(plan, Kiln { ..Kiln.standard(), height: rng.between(400, 1200) })
+    for _ in 0..rng.below(4) {
+      slots = shelving.slots(plan.records.groups(firing).size)
+      id = PieceId(rng.between(1, plan.records.pieces.size))
+      plan = changes.move_piece(plan, id, firing, slots[rng.below(slots.size)]) catch _ { continue }
+    }
+
+    filled = fill_fairly(plan)
+    expect changes.fill(filled, firing).records == filled.records
+  }
 }
