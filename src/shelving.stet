@@ -6,6 +6,9 @@ import ./stack
 // A place in a firing: one of its shelves, counted from the bottom, or a new one.
 pub type Slot = on(Size) | new_top | new_bottom
 
+// The pots on each shelf, from the bottom up.
+type Proposal = List<List<Pot>>
+
 // Returns the groups with this pot moved to the slot, and without any shelf that's left empty.
 pub fn placed(groups: [List<Pot>], pot: Pot, slot: Slot) -> List<List<Pot>> {
   var moved = groups.map(pots => pots.filter(other => other.id != pot.id))
@@ -29,32 +32,74 @@ pub fn slots(shelf_count: Size) -> List<Slot> {
 
 // Adds each pot of the queue that it can find room for. The pots in `kept` stay on their shelves.
 //
-// Each pot is accepted or passed over before any later one is looked at, which is what gives the
-// front of the queue its priority. Accepted pots are regrouped as more arrive, but never dropped.
+// Each pot is accepted or passed over before any later one is looked at. Accepted pots are
+// regrouped as more arrive, but never dropped. Regrouping can open up room for a pot that was
+// passed over, so it has to be checked. Putting a pot in a slot moves no older pot, so it's fair.
 pub fn filled(kiln: Kiln, kept: [List<Pot>], queue: [Pot]) -> List<List<Pot>> {
   var groups = copy kept, accepted = List<Pot>()
-  for pot in queue {
+  for at, pot in queue {
+    so_far = queue[..at + 1]
     with_pot = accepted + [pot]
-    var proposals = slots(groups.size).map(slot => placed(groups, pot, slot))
-    if by_height(kiln, with_pot, is_on_top: true) is some(above) { proposals.push(kept + above) }
-    if not kept.is_empty() and by_height(kiln, with_pot, is_on_top: false) is some(below) {
-      proposals.push(below + kept)
-    }
+    in_slots = placements(groups, pot)
+    regrouped = regroupings(kiln, kept, with_pot)
+    chosen = lowest(kiln, in_slots + regrouped, proposal => {
+      in_slots.has(proposal) or is_fair(kiln, proposal, so_far)
+    })
 
-    groups = lowest(kiln, proposals) else continue
+    groups = chosen else continue
     accepted = with_pot
   }
 
   groups
 }
 
-// Returns the proposal that fits and takes the least height, or none if none fits.
-fn lowest(kiln: Kiln, proposals: [List<List<Pot>>]) -> List<List<Pot>>? {
+// Returns whether each pot of the queue that's left out would still have no slot, if the pots that
+// come after it were taken out.
+fn is_fair(kiln: Kiln, groups: [List<Pot>], queue: [Pot]) -> Bool {
+  loaded = Set.of(groups.join([]).map(pot => pot.id))
+
+  // Starting with the newest ends most searches early, when many like pots are waiting.
+  for at, pot in reverse queue {
+    if not loaded.has(pot.id) and has_slot(kiln, without(groups, queue[at + 1..]), pot) {
+      return false
+    }
+  }
+
+  true
+}
+
+fn without(groups: [List<Pot>], gone: [Pot]) -> List<List<Pot>> {
+  ids = Set.of(gone.map(pot => pot.id))
+  groups.map(pots => pots.filter(pot => not ids.has(pot.id))).filter(pots => not pots.is_empty())
+}
+
+fn has_slot(kiln: Kiln, groups: [List<Pot>], pot: Pot) -> Bool {
+  lowest(kiln, placements(groups, pot), _ => true) is not none
+}
+
+fn placements(groups: [List<Pot>], pot: Pot) -> List<Proposal> {
+  slots(groups.size).map(slot => placed(groups, pot, slot))
+}
+
+// Returns the ways to put these pots on shelves of their own, above or below the kept ones.
+fn regroupings(kiln: Kiln, kept: [List<Pot>], pots: [Pot]) -> List<Proposal> {
+  var proposals = List<Proposal>()
+  if by_height(kiln, pots, is_on_top: true) is some(above) { proposals.push(kept + above) }
+  if not kept.is_empty() and by_height(kiln, pots, is_on_top: false) is some(below) {
+    proposals.push(below + kept)
+  }
+
+  proposals
+}
+
+// Returns the proposal that takes the least height, of those that fit and are allowed.
+fn lowest(kiln: Kiln, proposals: [Proposal], is_allowed: fn(Proposal) -> Bool) -> Proposal? {
   var best: (Int, Size)? = none
   for at, groups in proposals {
     shelves = stack.build(kiln, groups) catch _ { continue }
     height = stack.height(kiln, shelves)
-    if best is none or best is some((least, _)) and height < least { best = (height, at) }
+    is_lower = best is none or best is some((least, _)) and height < least
+    if is_lower and is_allowed(groups) { best = (height, at) }
   }
 
   proposals[(try best).1]
