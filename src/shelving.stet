@@ -36,18 +36,24 @@ pub fn slots(shelf_count: Size) -> List<Slot> {
 // regrouped as more arrive, but never dropped. Regrouping can open up room for a pot that was
 // passed over, so it has to be checked. Putting a pot in a slot moves no older pot, so it's fair.
 pub fn filled(kiln: Kiln, kept: [List<Pot>], queue: [Pot]) -> List<List<Pot>> {
-  var groups = copy kept, accepted = List<Pot>()
+  var groups = copy kept, accepted = List<Pot>(), accepted_regrouped = List<Proposal>()
   for at, pot in queue {
     so_far = queue[..at + 1]
     with_pot = accepted + [pot]
     in_slots = placements(groups, pot)
     regrouped = regroupings(kiln, kept, with_pot)
-    chosen = lowest(kiln, in_slots + regrouped, proposal => {
+    var chosen = lowest(kiln, in_slots + regrouped, proposal => {
       in_slots.has(proposal) or is_fair(kiln, proposal, so_far)
     })
 
+    // Grouping the others by height, without this pot, may leave a gap that it fits in.
+    if chosen is none {
+      in_gaps = accepted_regrouped.flat_map(others => placements(others, pot))
+      chosen = lowest(kiln, in_gaps, proposal => is_fair(kiln, proposal, so_far))
+    }
+
     groups = chosen else continue
-    accepted = with_pot
+    (accepted, accepted_regrouped) = (with_pot, regrouped)
   }
 
   groups
