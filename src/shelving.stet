@@ -98,17 +98,18 @@ fn regroupings(kiln: Kiln, kept: [List<Pot>], pots: [Pot]) -> List<Proposal> {
   proposals
 }
 
-// Returns the proposal that takes the least height, of those that fit and are allowed.
+// Returns the proposal that takes the least height, of those that fit and are allowed. The first
+// wins a tie.
 fn lowest(kiln: Kiln, proposals: [Proposal], is_allowed: fn(Proposal) -> Bool) -> Proposal? {
-  var best: (Int, Size)? = none
+  var best: Size? = none, limit = Int(kiln.height)
   for at, groups in proposals {
-    shelves = stack.build(kiln, groups) catch _ { continue }
-    height = stack.height(kiln, shelves)
-    is_lower = best is none or best is some((least, _)) and height < least
-    if is_lower and is_allowed(groups) { best = (height, at) }
+    height = stack.height_needed(kiln, groups) else continue
+    if height > limit { continue }
+    _ = stack.build(kiln, groups) catch _ { continue }
+    if is_allowed(groups) { (best, limit) = (at, height - 1) }
   }
 
-  proposals[(try best).1]
+  proposals[try best]
 }
 
 // Groups pots of a like height, with the tallest on the highest shelf. Returns none if one of them

@@ -74,6 +74,24 @@ pub fn height(kiln: Kiln, shelves: [Shelf]) -> Int {
     + kiln.headroom
 }
 
+// Returns the height that `build` would stack these groups to, or none if a shelf has no post. It
+// lays nothing out, so it's much quicker.
+pub fn height_needed(kiln: Kiln, groups: [List<Pot>]) -> Int? {
+  var total = 0
+  for at, pots in groups {
+    highest = pots.max_by(pot => pot.height)?.height else 0
+    above = if at < groups.size - 1 {
+      Int(try kiln.post_for(highest))
+    } else {
+      highest + kiln.headroom
+    }
+
+    total += kiln.shelf_thickness + above
+  }
+
+  total
+}
+
 fn tallest(spots: [Spot]) -> Clearance {
   claim every spot in spots { spot.pot.height <= result }
 

@@ -53,3 +53,10 @@ test "shelves are refused only when they really are too high" (heights: List<Hei
 
   expect fits == (needed <= 680)
 }
+
+test "the height that's needed is the height that's built" (shelves: List<(Height, Height)>) {
+  kiln = Kiln { ..Kiln.standard(), height: 10_000 }
+  groups = shelves.first_items(20).map(((a, b)) => one_each([a, b]).join([]))
+  built: Int? = height(kiln, build(kiln, groups)) catch _ { none }
+  expect height_needed(kiln, groups) == built
+}
