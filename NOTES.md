@@ -1,20 +1,21 @@
 # Notes
 
 ## Open questions about the spec
-- **What is a piece's "firing temperature"?** The spec gives one, but also two firings that must suit its clay and glaze. So a piece has a bisque range, the most heat that its clay can take, and a glaze range. With no glaze range it's fired only once.
-- **Does a due date outrank a long wait?** The spec gives priority to waiting, so the due date only breaks ties. Work that will be late is marked, for the technician to move by hand.
-- **How many kilns, shelves and posts are there?** One kiln, with rectangular shelves. Shelves and posts never run out. Posts aren't stacked, so list a stacked pair as one more size.
-- **What does "prints" mean?** Sheets are plain text, saved as files or written to standard output. The program doesn't talk to a printer.
+None.
 
 ## Rules that must always hold
 1. The shelves and posts of a planned firing never add up to more than the kiln's height.
 2. Every piece in a planned firing has its clearance: above it, from its neighbors and from the posts. None hangs over its shelf's edge.
 3. A piece enters only a firing that suits its clay and glaze.
 4. A piece's glaze firing always follows its bisque firing, with time between for glazing.
-5. When the program fills a firing, newer work never takes room from work that has waited longer.
+5. Filling never gives newer work room that an older piece, left waiting, could have had. Take out the pieces that the fill added and that come after it in the waiting list, and there's still no place in that firing to move it to: no shelf, no new top and no new bottom.
 6. No piece is lost. It stays in the plan until it's deleted, a refused change changes nothing, and a crash leaves a whole plan on the disk.
 
 ## Other rules
+- A piece has a bisque range, the most heat that its clay can take, and a glaze range. With no glaze range it's fired only once.
+- A long wait outranks a due date, which only breaks ties. Work that will be late is marked, for the technician to move by hand.
+- There's one kiln, with rectangular shelves. Shelves and posts never run out. Posts aren't stacked, so list a stacked pair as one more size.
+- Printing means plain text, saved as a file or written to standard output. The program doesn't talk to a printer.
 - Lengths are centimeters, to one decimal place, up to 1,000 cm. Temperatures are whole °C up to 2,000, and the two waits are 1 to 365 days.
 - The kiln's height runs from the underside of the bottom shelf to the lid.
 - Posts stand in a strip down each side of a shelf. The top shelf has none, so it takes pieces that are too wide or too tall for any other.
@@ -25,7 +26,7 @@
 - A firing can be marked as fired once its date has come, and a glaze firing only after its pieces' bisque firings. Nothing then moves in or out of it unless it's reopened, though a piece can still be deleted. It no longer has to fit the kiln's settings.
 - The number of a deleted piece or firing isn't used again.
 - A piece's wait counts from the day it was handed in, for both of its firings.
-- Filling a firing leaves the pieces that are in it on their shelves. It passes over a piece that it finds no room for and goes on, so newer work can take the room that's left. Moving a piece by hand ignores the queue.
+- Filling a firing leaves the pieces that are in it on their shelves, however new they are, and puts those that it adds together by height. It passes over a piece that it finds no room for and goes on, so newer work can take the room that older work can't use. Moving a piece by hand ignores the queue.
 - A piece is pointed out as tall if it's over one and a half times its shelf's middle height, and costs the shelf at least 5 cm.
 - A piece is ready when its last firing is unloaded. It's marked late if that's after its due date, or would be even if its remaining firings came as soon as they could.
 - Undo goes back up to 100 changes, within one run.

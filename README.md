@@ -33,7 +33,7 @@ The same sheets can be written to standard output, to pipe to a printer, even wh
     tmp/main --sheet 1
     tmp/main --students
 
-NOTES.md has the questions that the spec left open, and the smaller rules.
+NOTES.md has the rules that must always hold, and the smaller ones.
 
 ## How sure it is
 
@@ -46,4 +46,4 @@ Every change, and every plan that's read from the disk, is checked and then eith
 
 It's also proved that the post picked for a height is the shortest that clears it, and that the waiting lists are in order of the day that pieces were handed in.
 
-The rest is only tested: that a change which fits isn't refused, that filling never lets newer work displace older, that no change loses a piece or alters a fired load, that firings don't overlap, the marks for tall and late pieces, reading the forms, what the screen and the sheets say, and saving through a full disk or a power cut. test/large.py fills firings from 2,000 pieces in the built program, and checks the printed sheets against the kiln.
+The rest is only tested: that a change which fits isn't refused, that filling never gives newer work room that an older piece could have had, that no change loses a piece or alters a fired load, that firings don't overlap, the marks for tall and late pieces, reading the forms, what the screen and the sheets say, and saving through a full disk or a power cut. src/filling.tests fills hundreds of drawn firings, and tries to move in each piece that's left waiting, with the newer ones taken out. test/large.py fills firings from 2,000 pieces in the built program, and checks the printed sheets against the kiln.
