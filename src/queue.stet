@@ -12,7 +12,16 @@ pub fn is_waiting(entry: Entry, kind: Kind) -> Bool {
   }
 }
 
-// The longest wait comes first, and the earlier due date breaks a tie.
+// The longest wait comes first. The earlier due date breaks a tie, and then the lower number. No
+// piece is ahead of itself, so a list in this order has none twice.
+pub spec fn is_ahead(records: Records, first: PieceId, second: PieceId) -> Bool {
+  a = records.pieces.get(first)?.piece else return false
+  b = records.pieces.get(second)?.piece else return false
+  if a.handed_in != b.handed_in { return a.handed_in < b.handed_in }
+  if a.due != b.due { return a.due < b.due }
+  first < second
+}
+
 pub fn waiting(records: Records, kind: Kind) -> List<PieceId> {
   claim every id in result {
     records.pieces.get(id) is some(entry) and is_waiting(entry, kind)
@@ -22,8 +31,8 @@ pub fn waiting(records: Records, kind: Kind) -> List<PieceId> {
     if is_waiting(entry, kind) { result.has(id) }
   }
 
-  claim every at in 1..result.size {
-    records.pieces[result[at - 1]].piece.handed_in <= records.pieces[result[at]].piece.handed_in
+  claim every later in 0..result.size {
+    every earlier in 0..later { is_ahead(records, result[earlier], result[later]) }
   }
 
   records.pieces
