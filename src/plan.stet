@@ -18,6 +18,8 @@ pub type Plan { pub readonly records: Records, pub readonly loads: Map<FiringId,
   claim every _, entry in @records.pieces {
     schedule.is_suited(@records, entry) and schedule.is_in_order(@records, entry)
   }
+  // No two firings need the kiln at the same time.
+  claim schedule.take_turns(@records)
 
 // The shelves are safe, and hold the pieces that are booked in this firing and no others.
 spec fn is_load_for(records: Records, firing: FiringId, shelves: [Shelf]) -> Bool {
@@ -58,14 +60,7 @@ pub fn Plan.empty(kiln: Kiln) -> Plan { Plan { records: Records { kiln }, loads:
 pub fn Plan.of(take records: Records) -> Plan {
   claim if succeeds { identical(result.records, old records) }
 
-  for id, firing in records.firings {
-    for other_id, other in records.firings {
-      if id < other_id and schedule.overlap(records.kiln, firing, other) {
-        fail Refusal.overlap(id, other_id)
-      }
-    }
-  }
-
+  refuse_overlaps(records)
   for id, entry in records.pieces {
     if schedule.problem(records, entry) is some(problem) { fail Refusal.piece(id, problem) }
   }
@@ -76,6 +71,24 @@ pub fn Plan.of(take records: Records) -> Plan {
   }
 
   Plan { records, loads }
+}
+
+fn refuse_overlaps(records: Records) {
+  claim succeeds == schedule.take_turns(records)
+
+  for id, firing in records.firings {
+    invariant every done_id, done in records.firings {
+      _rest.has(done_id) or every other_id, other in records.firings {
+        if done_id < other_id { not schedule.overlap(records.kiln, done, other) }
+      }
+    }
+
+    for other_id, other in records.firings {
+      if id < other_id and schedule.overlap(records.kiln, firing, other) {
+        fail Refusal.overlap(id, other_id)
+      }
+    }
+  }
 }
 
 fn load(records: Records, firing: FiringId) -> List<Shelf> {

@@ -102,8 +102,25 @@ fn order_problem(records: Records, entry: Entry) -> Problem? {
   if days_short > 0 { :no_time_to_glaze(days_short) } else { none }
 }
 
+// No firing starts while another is in the kiln, unless both of them are over.
+pub spec fn take_turns(records: Records) -> Bool {
+  every id, firing in records.firings {
+    every other_id, other in records.firings {
+      id == other_id or not starts_during(records.kiln, firing, other)
+    }
+  }
+}
+
+pub spec fn starts_during(kiln: Kiln, firing: Firing, other: Firing) -> Bool {
+  start = other.date.day_number()
+  start <= firing.date.day_number() < start + kiln.firing_days
+    and not (firing.is_fired and other.is_fired)
+}
+
 // Returns whether two firings would need the kiln on the same day. It can be reloaded on the day
 // that it's unloaded.
 pub fn overlap(kiln: Kiln, a: Firing, b: Firing) -> Bool {
+  claim result == (starts_during(kiln, a, b) or starts_during(kiln, b, a))
+
   not (a.is_fired and b.is_fired) and time.days_between(a.date, b.date).abs() < kiln.firing_days
 }
