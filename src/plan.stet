@@ -14,6 +14,10 @@ pub type Plan { pub readonly records: Records, pub readonly loads: Map<FiringId,
   claim every id, firing in @records.firings {
     firing.is_fired or (@loads.get(id) is some(shelves) and is_load_for(@records, id, shelves))
   }
+  // Only a planned firing has a load, and no piece stands in two places in it.
+  claim every id, shelves in @loads {
+    @records.firings.get(id)?.is_fired == false and has_no_piece_twice(shelves)
+  }
   // A piece is only in firings that suit it, and has time to be glazed between them.
   claim every _, entry in @records.pieces {
     schedule.is_suited(@records, entry) and schedule.is_in_order(@records, entry)
@@ -21,19 +25,23 @@ pub type Plan { pub readonly records: Records, pub readonly loads: Map<FiringId,
   // No two firings need the kiln at the same time.
   claim schedule.take_turns(@records)
 
-// The shelves are safe, and hold the pieces that are booked in this firing and no others.
+// The shelves are safe, and each piece of this firing has one spot, on the shelf that it's booked
+// on.
 spec fn is_load_for(records: Records, firing: FiringId, shelves: [Shelf]) -> Bool {
   stack.is_safe(records.kiln, shelves)
-    and (every shelf in shelves {
-      every spot in shelf.spots { records.is_booked(firing, spot.pot) }
-    })
-    and every id, entry in records.pieces {
-      if entry.shelf_in(firing) is not none {
-        any shelf in shelves {
-          any spot in shelf.spots { spot.pot == entry.pot(id) }
+    and records.is_shelved_as(firing, shelves.map(shelf => shelf.spots.map(spot => spot.pot)))
+}
+
+spec fn has_no_piece_twice(shelves: [Shelf]) -> Bool {
+  every level, shelf in shelves {
+    every other_level, other_shelf in shelves {
+      every at, spot in shelf.spots {
+        every other_at, other in other_shelf.spots {
+          if spot.pot.id == other.pot.id { level == other_level and at == other_at }
         }
       }
     }
+  }
 }
 
 pub type Refusal =
@@ -92,7 +100,9 @@ fn refuse_overlaps(records: Records) {
 }
 
 fn load(records: Records, firing: FiringId) -> List<Shelf> {
-  claim if succeeds { is_load_for(records, firing, result) }
+  claim if succeeds {
+    is_load_for(records, firing, result) and has_no_piece_twice(result)
+  }
 
   stack.build(records.kiln, records.groups(firing)) catch misfit {
     fail Refusal.misfit(firing, misfit)

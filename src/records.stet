@@ -44,6 +44,9 @@ pub fn Records.firing_for(self, entry: Entry, kind: Kind) -> Firing? {
 // Returns which shelf of this firing the piece is on, or none if it isn't in that firing.
 pub fn Entry.shelf_in(self, firing: FiringId) -> Size? {
   claim (result is not none) == (@bisque?.firing == firing or @glaze?.firing == firing)
+  claim if result is some(shelf) {
+    @bisque == Booking { firing, shelf } or @glaze == Booking { firing, shelf }
+  }
 
   if @bisque is some(booking) and booking.firing == firing { return booking.shelf }
   if @glaze is some(booking) and booking.firing == firing { return booking.shelf }
@@ -59,19 +62,19 @@ pub fn Entry.pot(self, id: PieceId) -> Pot {
 
 // Returns the pots on each of a firing's shelves, from the bottom up. No shelf is empty.
 pub fn Records.groups(self, firing: FiringId) -> List<List<Pot>> {
-  claim every id, entry in @pieces {
-    if entry.shelf_in(firing) is not none {
-      any group in result { group.has(entry.pot(id)) }
-    }
-  }
-
-  claim every group in result {
-    every pot in group { @is_booked(firing, pot) }
-  }
+  claim @is_shelved_as(firing, result)
 
   var booked = List<(Size, Pot)>(), levels = List<Size>()
   for id, entry in @pieces {
-    invariant every each in booked { levels.has(each.0) and @is_booked(firing, each.1) }
+    invariant every each in booked {
+      levels.has(each.0) and @shelf_of(firing, each.1) == each.0 and not _rest.has(each.1.id)
+    }
+
+    invariant booked.all_distinct(each => each.1.id) and levels.all_distinct(level => level)
+    invariant every level in levels {
+      any each in booked { each.0 == level }
+    }
+
     invariant every done_id, done in @pieces {
       if not _rest.has(done_id) and done.shelf_in(firing) is some(shelf) {
         booked.has((shelf, done.pot(done_id)))
@@ -83,29 +86,58 @@ pub fn Records.groups(self, firing: FiringId) -> List<List<Pot>> {
     levels.push_unique(shelf)
   }
 
-  by_level(booked, levels.sorted())
+  rising = levels.sorted()
+  prove every j in 0..rising.size {
+    every i in 0..j { rising[i] < rising[j] }
+  }
+
+  by_level(booked, rising)
 }
 
 fn by_level(booked: [(Size, Pot)], levels: [Size]) -> List<List<Pot>> {
-  claim every each in booked {
-    if levels.has(each.0) {
-      any group in result { group.has(each.1) }
+  claim result.size == levels.size
+  claim every at, group in result {
+    every pot in group { booked.has((levels[at], pot)) }
+  }
+
+  claim every at, group in result {
+    every each in booked {
+      if each.0 == levels[at] { group.has(each.1) }
     }
   }
 
-  claim every group in result {
-    every pot in group {
-      any each in booked { each.1 == pot }
-    }
+  claim if booked.all_distinct(each => each.1.id) {
+    every group in result { group.all_distinct(pot => pot.id) }
   }
 
   levels.map(level => booked.filter(each => each.0 == level).map(each => each.1))
 }
 
-pub spec fn Records.is_booked(self, firing: FiringId, pot: Pot) -> Bool {
-  @pieces.get(pot.id) is some(entry)
-    and entry.shelf_in(firing) is not none
-    and pot == entry.pot(pot.id)
+// The groups hold each piece of this firing just once, and nothing else. Pieces are together if
+// they're booked on the same shelf, and otherwise the one with the lower shelf comes first.
+pub spec fn Records.is_shelved_as(self, firing: FiringId, groups: [List<Pot>]) -> Bool {
+  (every id, entry in @pieces {
+    if entry.shelf_in(firing) is not none {
+      any group in groups { group.has(entry.pot(id)) }
+    }
+  })
+    and (every group in groups { group.size > 0 and group.all_distinct(pot => pot.id) })
+    and every at, group in groups {
+      every pot in group {
+        @shelf_of(firing, pot) is some(shelf) and every other_at, others in groups {
+          every other in others {
+            @shelf_of(firing, other) is some(other_shelf)
+              and (shelf < other_shelf) == (at < other_at)
+          }
+        }
+      }
+    }
+}
+
+// This is none unless the pot is a piece of this firing, with that piece's measurements.
+pub spec fn Records.shelf_of(self, firing: FiringId, pot: Pot) -> Size? {
+  entry = try @pieces.get(pot.id)
+  if pot == entry.pot(pot.id) { entry.shelf_in(firing) } else { none }
 }
 
 pub fn Records.firings_by_date(self) -> List<FiringId> {
