@@ -2,8 +2,8 @@
 // this module can make a Plan, and nothing changes one, so whatever shows or saves one can trust
 // it.
 import ./kiln { Kiln }
-import ./records { FiringId, Records }
-import ./rows { PieceId }
+import ./records { FiringId, Records, order_on_a_shelf_is_free }
+import ./rows { PieceId, Pot }
 import ./schedule { Problem }
 import ./stack { Misfit, Shelf }
 
@@ -28,8 +28,11 @@ pub type Plan { pub readonly records: Records, pub readonly loads: Map<FiringId,
 // The shelves are safe, and each piece of this firing has one spot, on the shelf that it's booked
 // on.
 spec fn is_load_for(records: Records, firing: FiringId, shelves: [Shelf]) -> Bool {
-  stack.is_safe(records.kiln, shelves)
-    and records.is_shelved_as(firing, shelves.map(shelf => shelf.spots.map(spot => spot.pot)))
+  stack.is_safe(records.kiln, shelves) and records.is_shelved_as(firing, pots_on(shelves))
+}
+
+spec fn pots_on(shelves: [Shelf]) -> [List<Pot>] {
+  shelves.map(shelf => shelf.spots.map(spot => spot.pot))
 }
 
 spec fn has_no_piece_twice(shelves: [Shelf]) -> Bool {
@@ -104,7 +107,8 @@ fn load(records: Records, firing: FiringId) -> List<Shelf> {
     is_load_for(records, firing, result) and has_no_piece_twice(result)
   }
 
-  stack.build(records.kiln, records.groups(firing)) catch misfit {
-    fail Refusal.misfit(firing, misfit)
-  }
+  groups = records.groups(firing)
+  shelves = stack.build(records.kiln, groups) catch misfit { fail Refusal.misfit(firing, misfit) }
+  proof order_on_a_shelf_is_free(records, firing, groups, pots_on(shelves))
+  shelves
 }

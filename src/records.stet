@@ -134,6 +134,17 @@ pub spec fn Records.is_shelved_as(self, firing: FiringId, groups: [List<Pot>]) -
     }
 }
 
+pub proof fn order_on_a_shelf_is_free(
+  records: Records,
+  firing: FiringId,
+  a: [List<Pot>],
+  b: [List<Pot>],
+) {
+  require records.is_shelved_as(firing, a), a.size == b.size
+  require every at, pots in b { is_permutation(pots, a[at]) }
+  claim records.is_shelved_as(firing, b)
+}
+
 // This is none unless the pot is a piece of this firing, with that piece's measurements.
 pub spec fn Records.shelf_of(self, firing: FiringId, pot: Pot) -> Size? {
   entry = try @pieces.get(pot.id)

@@ -38,31 +38,60 @@ pub spec fn is_clear(kiln: Kiln, spots: [Spot], has_posts: Bool) -> Bool {
     }
 }
 
+// The pots fit if each is narrow enough, and their rows, deepest first, don't run off the front.
+pub spec fn fit(kiln: Kiln, pots: [Pot], has_posts: Bool) -> Bool {
+  opaque
+
+  width = kiln.shelf_width - if has_posts { 2 * (kiln.post_width + kiln.gap) } else { 0 }
+  (every pot in pots { turned(kiln, pot).0 <= width })
+    and last_row(kiln, pots.sorted_by(pot => packing_order(kiln, pot)), width).front
+      <= kiln.shelf_depth + kiln.gap
+}
+
+// `taken` and `front` include the gap after the row's pots.
+spec data Row { taken: Int, back: Int, front: Int }
+
+// A pot joins the last row if there's room beside it, and otherwise starts a new one.
+spec fn last_row(kiln: Kiln, pots: [Pot], width: Int) -> Row {
+  pot = pots.last() else return Row { taken: 0, back: 0, front: 0 }
+  row = last_row(kiln, pots[..pots.size - 1], width)
+  (across, deep) = turned(kiln, pot)
+  (left, back) = if row.taken + across <= width { (row.taken, row.back) } else { (0, row.front) }
+  Row { taken: left + across + kiln.gap, back, front: max(row.front, back + deep + kiln.gap) }
+}
+
+proof fn rows_only_grow(kiln: Kiln, pots: [Pot], count: Int, width: Int) {
+  require 0 <= count <= pots.size
+  claim last_row(kiln, pots[..count], width).front <= last_row(kiln, pots, width).front
+}
+
 // Returns a spot for each pot, or none if the rows run off the shelf.
 //
 // Taking a pot away, or the posts, must never make the rest stop fitting. That's why the order and
 // the turn of a pot don't depend on its neighbors or the posts, and a row is never reopened.
 pub fn lay_out(kiln: Kiln, pots: [Pot], has_posts: Bool) -> List<Spot>? {
+  claim (result is not none) == fit(kiln, pots, has_posts)
   claim if result is some(spots) {
     is_clear(kiln, spots, has_posts) and is_permutation(spots.map(spot => spot.pot), pots)
   }
 
   margin = if has_posts { kiln.post_width + kiln.gap } else { 0 }
   right = kiln.shelf_width - margin
-  deepest_first = pots.sorted_by(pot => {
-    (across, deep) = turned(kiln, pot)
-    (-deep, -across, Int(pot.id))
-  })
-
+  deepest_first = pots.sorted_by(pot => packing_order(kiln, pot))
   var spots = List<Spot>(), x = margin, y = 0, next_row = 0
   for at, pot in deepest_first {
     invariant spots.map(spot => spot.pot) == deepest_first[..at]
+    invariant last_row(kiln, deepest_first[..at], right - margin)
+      == Row { taken: x - margin, back: y, front: next_row }
+    invariant next_row <= kiln.shelf_depth + kiln.gap
+    invariant every done in deepest_first[..at] { turned(kiln, done).0 <= right - margin }
     invariant is_clear(kiln, spots, has_posts) and margin <= x and 0 <= y <= next_row
     invariant every spot in spots {
       spot.y + spot.deep + kiln.gap <= next_row
         and (spot.y + spot.deep + kiln.gap <= y or spot.x + spot.across + kiln.gap <= x)
     }
 
+    proof rows_only_grow(kiln, deepest_first, at + 1, right - margin)
     (across, deep) = turned(kiln, pot)
     if x + across > right { (x, y) = (margin, next_row) }
     if x + across > right or y + deep > kiln.shelf_depth { return none }
@@ -72,6 +101,11 @@ pub fn lay_out(kiln: Kiln, pots: [Pot], has_posts: Bool) -> List<Spot>? {
   }
 
   spots
+}
+
+fn packing_order(kiln: Kiln, pot: Pot) -> (Int, Int, Int) {
+  (across, deep) = turned(kiln, pot)
+  (-deep, -across, Int(pot.id))
 }
 
 // The long side goes across, to keep rows shallow, unless it only fits between the posts

@@ -27,6 +27,8 @@ spec fn shelves_and_posts(kiln: Kiln, shelves: [Shelf]) -> Int {
 // The shelves and posts fit in the kiln, and every pot has its clearance on all sides, including
 // from the shelf or the lid above it.
 pub spec fn is_safe(kiln: Kiln, shelves: [Shelf]) -> Bool {
+  opaque
+
   under_lid = kiln.height - shelves_and_posts(kiln, shelves)
   under_lid >= 0 and every at, shelf in shelves {
     is_top = at == shelves.size - 1
@@ -39,8 +41,38 @@ pub spec fn is_safe(kiln: Kiln, shelves: [Shelf]) -> Bool {
   }
 }
 
+// Each group fits in rows on its shelf, and the shelves go under the lid on the shortest posts.
+pub spec fn fits(kiln: Kiln, groups: [List<Pot>]) -> Bool {
+  opaque
+
+  can_stack(kiln, groups) and height_of_first(kiln, groups, groups.size) <= kiln.height
+}
+
+spec fn can_stack(kiln: Kiln, groups: [List<Pot>]) -> Bool {
+  every at, pots in groups {
+    has_posts = at < groups.size - 1
+    rows.fit(kiln, pots, has_posts) and room_above(kiln, pots, has_posts) is not none
+  }
+}
+
+spec fn height_of_first(kiln: Kiln, groups: [List<Pot>], count: Int) -> Int {
+  require 0 <= count <= groups.size
+
+  if count == 0 { return 0 }
+  above = room_above(kiln, groups[count - 1], count < groups.size) else 0
+  height_of_first(kiln, groups, count - 1) + kiln.shelf_thickness + above
+}
+
+// This is none if the pots need a post, and there's none that's tall enough.
+spec fn room_above(kiln: Kiln, pots: [Pot], has_posts: Bool) -> Int? {
+  needed = (pots.map(pot => pot.height).max() else 0) + kiln.headroom
+  if not has_posts { return needed }
+  Int(try kiln.posts.filter(post => post >= needed).min())
+}
+
 // Lays out each group of pots on a shelf of its own, and picks the posts between them.
 pub fn build(kiln: Kiln, groups: [List<Pot>]) -> List<Shelf> {
+  claim succeeds == fits(kiln, groups)
   claim if succeeds { is_safe(kiln, result) and result.size == groups.size }
   claim if succeeds {
     every at, shelf in result {
@@ -48,8 +80,44 @@ pub fn build(kiln: Kiln, groups: [List<Pot>]) -> List<Shelf> {
     }
   }
 
+  shelves = on_posts(kiln, groups)
+  excess = height(kiln, shelves) - kiln.height
+  if excess > 0 { fail Misfit.too_high(excess) }
+  shelves
+}
+
+// Returns the shelves, however high they come.
+fn on_posts(kiln: Kiln, groups: [List<Pot>]) -> List<Shelf> {
+  claim succeeds == can_stack(kiln, groups)
+  claim if succeeds {
+    result.size == groups.size
+      and height(kiln, result) == height_of_first(kiln, groups, groups.size)
+  }
+
+  claim if succeeds {
+    every at, shelf in result {
+      has_posts = at < groups.size - 1
+      is_permutation(shelf.spots.map(spot => spot.pot), groups[at])
+        and rows.is_clear(kiln, shelf.spots, has_posts)
+        and (shelf.post is not none) == has_posts
+        and if has_posts { shelf.post == kiln.post_for(tallest(shelf.spots)) }
+    }
+  }
+
   var shelves = List<Shelf>()
   for at, pots in groups {
+    invariant shelves.size == at
+    invariant every done, shelf in shelves {
+      is_covered = done < groups.size - 1
+      rows.fit(kiln, groups[done], is_covered)
+        and (shelf.post is not none) == is_covered
+        and room_above(kiln, groups[done], is_covered)
+          == (shelf.post else tallest(shelf.spots) + kiln.headroom)
+    }
+
+    invariant height_of_first(kiln, groups, at)
+      == if at < groups.size { shelves_and_posts(kiln, shelves) } else { height(kiln, shelves) }
+
     has_posts = at < groups.size - 1
     spots = rows.lay_out(kiln, pots, has_posts) else fail Misfit.crowded(at)
     post: Length? = if has_posts {
@@ -61,8 +129,6 @@ pub fn build(kiln: Kiln, groups: [List<Pot>]) -> List<Shelf> {
     shelves.push(Shelf { spots, post })
   }
 
-  excess = height(kiln, shelves) - kiln.height
-  if excess > 0 { fail Misfit.too_high(excess) }
   shelves
 }
 
@@ -77,8 +143,12 @@ pub fn height(kiln: Kiln, shelves: [Shelf]) -> Int {
 // Returns the height that `build` would stack these groups to, or none if a shelf has no post. It
 // lays nothing out, so it's much quicker.
 pub fn height_needed(kiln: Kiln, groups: [List<Pot>]) -> Int? {
+  claim if fits(kiln, groups) { result == height_of_first(kiln, groups, groups.size) }
+
   var total = 0
   for at, pots in groups {
+    invariant total == height_of_first(kiln, groups, at)
+
     highest = pots.max_by(pot => pot.height)?.height else 0
     above = if at < groups.size - 1 {
       Int(try kiln.post_for(highest))
@@ -94,6 +164,7 @@ pub fn height_needed(kiln: Kiln, groups: [List<Pot>]) -> Int? {
 
 fn tallest(spots: [Spot]) -> Clearance {
   claim every spot in spots { spot.pot.height <= result }
+  claim result == 0 or any spot in spots { spot.pot.height == result }
 
   spots.map(spot => spot.pot.height).max() else 0
 }
