@@ -24,6 +24,8 @@ pub type Plan { pub readonly records: Records, pub readonly loads: Map<FiringId,
   }
   // No two firings need the kiln at the same time.
   claim schedule.take_turns(@records)
+  // Its records would be accepted again, as they have to be after they're saved.
+  claim keep_the_rules(@records)
 
 // The shelves are safe, and each piece of this firing has one spot, on the shelf that it's booked
 // on.
@@ -45,6 +47,21 @@ spec fn has_no_piece_twice(shelves: [Shelf]) -> Bool {
       }
     }
   }
+}
+
+// This is all that records need to become a plan.
+pub spec fn keep_the_rules(records: Records) -> Bool {
+  opaque
+
+  schedule.take_turns(records)
+    and (every _, entry in records.pieces { schedule.is_allowed(records, entry) })
+    and every id, firing in records.firings { firing.is_fired or fits_in_kiln(records, id) }
+}
+
+spec fn fits_in_kiln(records: Records, firing: FiringId) -> Bool {
+  opaque
+
+  if records.groups(firing) returns groups { stack.fits(records.kiln, groups) }
 }
 
 pub type Refusal =
@@ -69,6 +86,7 @@ pub Refusal is Shown {
 pub fn Plan.empty(kiln: Kiln) -> Plan { Plan { records: Records { kiln }, loads: Map() } }
 
 pub fn Plan.of(take records: Records) -> Plan {
+  claim succeeds == keep_the_rules(old records)
   claim if succeeds { identical(result.records, old records) }
 
   refuse_overlaps(records)
@@ -103,6 +121,7 @@ fn refuse_overlaps(records: Records) {
 }
 
 fn load(records: Records, firing: FiringId) -> List<Shelf> {
+  claim succeeds == fits_in_kiln(records, firing)
   claim if succeeds {
     is_load_for(records, firing, result) and has_no_piece_twice(result)
   }

@@ -64,12 +64,15 @@ spec fn follows(kiln: Kiln, bisque_date: time.Date, glaze: Firing) -> Bool {
   days > 0 and (glaze.is_fired or days >= kiln.firing_days + kiln.glazing_days)
 }
 
+// A piece that came bisqued also has a glaze to be fired for, and no second bisque.
+pub spec fn is_allowed(records: Records, entry: Entry) -> Bool {
+  is_suited(records, entry)
+    and is_in_order(records, entry)
+    and (entry.piece.bisqued_on is none or (entry.bisque is none and entry.piece.glaze is not none))
+}
+
 pub fn problem(records: Records, entry: Entry) -> Problem? {
-  claim (result is none)
-    == (is_suited(records, entry)
-      and is_in_order(records, entry)
-      and (entry.piece.bisqued_on is none
-        or (entry.bisque is none and entry.piece.glaze is not none)))
+  claim (result is none) == is_allowed(records, entry)
 
   if entry.piece.bisqued_on is not none {
     if entry.bisque is not none { return :already_bisqued }
