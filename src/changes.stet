@@ -42,7 +42,10 @@ pub fn put_piece(plan: Plan, id: PieceId, piece: Piece) -> Plan {
 }
 
 pub fn delete_piece(plan: Plan, id: PieceId) -> Plan {
-  changed(plan, (edit records) => records.pieces.retain((other, _) => other != id))
+  changed(plan, (edit records) => {
+    records.pieces.retain((other, _) => other != id)
+    records.last_piece = max(records.last_piece, Int(id))
+  })
 }
 
 // Adds a firing, or changes the one that has this id.
@@ -60,6 +63,7 @@ pub fn delete_firing(plan: Plan, id: FiringId) -> Plan {
   kind = plan.records.firings[id].kind
   changed(plan, (edit records) => {
     records.firings.retain((other, _) => other != id)
+    records.last_firing = max(records.last_firing, Int(id))
     for _, edit entry in records.pieces {
       if entry.shelf_in(id) is not none { cancel(edit entry, kind) }
     }

@@ -64,6 +64,12 @@ test "a deleted number isn't used again" {
   expect next_piece_id(plan) == PieceId(3) and next_firing_id(plan) == FiringId(4)
 }
 
+test "nor is it in a file that was written by hand, with no last numbers" {
+  by_hand = Plan.of(Records { ..plan_with([mug(), mug()]).records, last_piece: 0, last_firing: 0 })
+  plan = delete_firing(delete_piece(by_hand, two), second_bisque)
+  expect next_piece_id(plan) == PieceId(3) and next_firing_id(plan) == FiringId(4)
+}
+
 // Only one of these fits in the kiln.
 fn urn(handed_in: Int, due: Int = 29) -> Piece {
   Piece {
