@@ -87,7 +87,8 @@ pub fn move_piece(plan: Plan, id: PieceId, firing: FiringId, slot: Slot) -> Plan
 
 // Sends a piece back to wait for its firing of this kind.
 pub fn take_out(plan: Plan, id: PieceId, kind: Kind) -> Plan {
-  if plan.records.pieces[id].booking(kind) is some(from) { refuse_if_fired(plan, from.firing) }
+  from = plan.records.pieces[id].booking(kind) else return plan
+  refuse_if_fired(plan, from.firing)
   changed(plan, (edit records) => cancel(edit records.pieces[id], kind))
 }
 

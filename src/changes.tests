@@ -59,6 +59,12 @@ test "a firing that's been fired stays as it was until it's reopened" {
   expect set_fired(plan, first_bisque, false, january(11)).records == planned.records
 }
 
+test "taking a piece out of a bisque that it isn't in leaves its fired glaze alone" {
+  planned = fill(plan_with([Piece { ..mug(), bisqued_on: january(2) }]), first_glaze)
+  plan = set_fired(planned, first_glaze, true, january(15))
+  expect take_out(plan, one, :bisque).records == plan.records
+}
+
 test "a deleted number isn't used again" {
   plan = delete_firing(delete_piece(plan_with([mug(), mug()]), two), second_bisque)
   expect next_piece_id(plan) == PieceId(3) and next_firing_id(plan) == FiringId(4)
