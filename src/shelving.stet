@@ -1,4 +1,6 @@
 // Proposes which pots share a shelf. `stack.build` decides whether a proposal fits.
+part proofs/shelving
+
 import ./kiln { Kiln }
 import ./rows { Pot }
 import ./stack
@@ -9,15 +11,56 @@ pub type Slot = on(Size) | new_top | new_bottom
 // The pots on each shelf, from the bottom up.
 type Proposal = List<List<Pot>>
 
+pub spec fn holds(groups: [List<Pot>], pot: Pot) -> Bool {
+  any pots in groups { pots.has(pot) }
+}
+
+// No shelf is empty, and no piece is there twice.
+pub spec fn is_tidy(groups: [List<Pot>]) -> Bool {
+  every at, pots in groups {
+    pots.size > 0 and pots.all_distinct(pot => pot.id) and every below in 0..at {
+      every pot in pots {
+        every other in groups[below] { pot.id != other.id }
+      }
+    }
+  }
+}
+
+// The pots are all different pieces, and none is on these shelves.
+pub spec fn are_new_to(groups: [List<Pot>], pots: [Pot]) -> Bool {
+  pots.all_distinct(pot => pot.id) and every pot in pots {
+    every others in groups {
+      every other in others { other.id != pot.id }
+    }
+  }
+}
+
+// The groups hold the kept pots and the added ones, each once, and no others.
+pub spec fn is_made_of(groups: [List<Pot>], kept: [List<Pot>], added: [Pot]) -> Bool {
+  is_tidy(groups) and every pot: Pot { holds(groups, pot) == (holds(kept, pot) or added.has(pot)) }
+}
+
 // Returns the groups with this pot moved to the slot, and without any shelf that's left empty.
 pub fn placed(groups: [List<Pot>], pot: Pot, slot: Slot) -> List<List<Pot>> {
+  claim if is_tidy(groups) { is_tidy(result) }
+  claim every other: Pot {
+    holds(result, other) == (other == pot or (other.id != pot.id and holds(groups, other)))
+  }
+
   var moved = groups.map(pots => pots.filter(other => other.id != pot.id))
+  prove if is_tidy(groups) { has_none_twice(moved) }
+  prove every pots in moved {
+    every other in pots { other.id != pot.id }
+  }
+
   match slot {
     :on(shelf) => moved[shelf].push(pot)
     :new_top => moved.push([pot])
     :new_bottom => moved.insert(0, [pot])
   }
 
+  prove if is_tidy(groups) { has_none_twice(moved) }
+  proof tidy_without_empty_shelves(moved)
   moved.retain(pots => not pots.is_empty())
   moved
 }
@@ -36,12 +79,31 @@ pub fn slots(shelf_count: Size) -> List<Slot> {
 // regrouped as more arrive, but never dropped. Regrouping can open up room for a pot that was
 // passed over, so it has to be checked. Putting a pot in a slot moves no older pot, so it's fair.
 pub fn filled(kiln: Kiln, kept: [List<Pot>], queue: [Pot]) -> List<List<Pot>> {
+  proved require is_tidy(kept), are_new_to(kept, queue)
+  claim is_tidy(result)
+  claim every pot: Pot {
+    if holds(kept, pot) { holds(result, pot) }
+  }
+
+  claim every pot: Pot {
+    if holds(result, pot) { holds(kept, pot) or queue.has(pot) }
+  }
+
+  claim if stack.fits(kiln, kept) { stack.fits(kiln, result) }
+
   var groups = copy kept, accepted = List<Pot>(), accepted_regrouped = List<Proposal>()
   for at, pot in queue {
+    invariant every each in accepted { queue[..at].has(each) }
+    invariant are_new_to(kept, accepted) and is_made_of(groups, kept, accepted)
+    invariant every others in accepted_regrouped { is_made_of(others, kept, accepted) }
+    invariant if stack.fits(kiln, kept) { stack.fits(kiln, groups) }
+
     so_far = queue[..at + 1]
     with_pot = accepted + [pot]
     in_slots = placements(groups, pot)
     regrouped = regroupings(kiln, kept, with_pot)
+    prove are_new_to(kept, with_pot)
+    prove every proposal in in_slots + regrouped { is_made_of(proposal, kept, with_pot) }
     var chosen = lowest(kiln, in_slots + regrouped, proposal => {
       in_slots.has(proposal) or is_fair(kiln, proposal, so_far)
     })
@@ -49,6 +111,7 @@ pub fn filled(kiln: Kiln, kept: [List<Pot>], queue: [Pot]) -> List<List<Pot>> {
     // Grouping the others by height, without this pot, may leave a gap that it fits in.
     if chosen is none {
       in_gaps = accepted_regrouped.flat_map(others => placements(others, pot))
+      prove every proposal in in_gaps { is_made_of(proposal, kept, with_pot) }
       chosen = lowest(kiln, in_gaps, proposal => is_fair(kiln, proposal, so_far))
     }
 
@@ -84,14 +147,28 @@ fn has_slot(kiln: Kiln, groups: [List<Pot>], pot: Pot) -> Bool {
 }
 
 fn placements(groups: [List<Pot>], pot: Pot) -> List<Proposal> {
+  claim every proposal in result {
+    (if is_tidy(groups) { is_tidy(proposal) }) and every other: Pot {
+      holds(proposal, other) == (other == pot or (other.id != pot.id and holds(groups, other)))
+    }
+  }
+
   slots(groups.size).map(slot => placed(groups, pot, slot))
 }
 
 // Returns the ways to put these pots on shelves of their own, above or below the kept ones.
 fn regroupings(kiln: Kiln, kept: [List<Pot>], pots: [Pot]) -> List<Proposal> {
+  proved require is_tidy(kept), are_new_to(kept, pots)
+  claim every proposal in result { is_made_of(proposal, kept, pots) }
+
   var proposals = List<Proposal>()
-  if by_height(kiln, pots, is_on_top: true) is some(above) { proposals.push(kept + above) }
+  if by_height(kiln, pots, is_on_top: true) is some(above) {
+    proof stacks_join(kept, above, pots)
+    proposals.push(kept + above)
+  }
+
   if not kept.is_empty() and by_height(kiln, pots, is_on_top: false) is some(below) {
+    proof stacks_join(kept, below, pots)
     proposals.push(below + kept)
   }
 
@@ -103,6 +180,10 @@ fn regroupings(kiln: Kiln, kept: [List<Pot>], pots: [Pot]) -> List<Proposal> {
 fn lowest(kiln: Kiln, proposals: [Proposal], is_allowed: fn(Proposal) -> Bool) -> Proposal? {
   var best: Size? = none, limit = Int(kiln.height)
   for at, groups in proposals {
+    invariant if best is some(found) {
+      found < at and stack.fits(kiln, proposals[found]) and is_allowed(proposals[found])
+    }
+
     height = stack.height_needed(kiln, groups) else continue
     if height > limit { continue }
     _ = stack.build(kiln, groups) catch _ { continue }
@@ -115,10 +196,17 @@ fn lowest(kiln: Kiln, proposals: [Proposal], is_allowed: fn(Proposal) -> Bool) -
 // Groups pots of a like height, with the tallest on the highest shelf. Returns none if one of them
 // has no shelf that it can stand on.
 fn by_height(kiln: Kiln, pots: [Pot], is_on_top: Bool) -> List<List<Pot>>? {
+  claim if result is some(groups) and pots.all_distinct(pot => pot.id) {
+    is_made_of(groups, [], pots)
+  }
+
   // A pot that's too wide to go between the posts needs the top shelf, however short it is.
   from_top = pots.sorted_by(pot => (rows.fits_between_posts(kiln, pot), -pot.height))
   var groups = List<List<Pot>>(), done = 0
   while done < from_top.size {
+    invariant 0 <= done <= from_top.size
+    invariant if from_top.all_distinct(pot => pot.id) { is_made_of(groups, [], from_top[..done]) }
+
     count = shelf_capacity(kiln, from_top[done..], has_posts: done > 0 or not is_on_top)
     if count == 0 { return none }
     groups.insert(0, copy from_top[done..done + count])
