@@ -10,6 +10,7 @@ import time { Date }
 import zone { Zone }
 import extra/term_ui as ui
 import ./app { App, Notice }
+import ./changes
 import ./kiln { Kiln }
 import ./plan { Plan }
 import ./records { FiringId }
@@ -17,6 +18,12 @@ import ./sheets
 import ./storage
 import ./students
 import ./view
+
+// A plan is read from the disk or comes from a change, which has to prove that it loses nothing.
+claim never uses Plan.of except [storage.load, changes.changed]
+
+// A file is only ever replaced whole, so a crash leaves the old one or the new one.
+claim never uses files except [files.read, io.save, io.make_folders, io.lock]
 
 // Plans which pots go on which shelf of which firing.
 data Options {
