@@ -1,4 +1,6 @@
 // Fits footprints on one shelf, in rows from the back to the front.
+part proofs/rows
+
 import ./kiln { Kiln }
 import ./measures { Length }
 
@@ -42,10 +44,17 @@ pub spec fn is_clear(kiln: Kiln, spots: [Spot], has_posts: Bool) -> Bool {
 pub spec fn fit(kiln: Kiln, pots: [Pot], has_posts: Bool) -> Bool {
   opaque
 
-  width = kiln.shelf_width - if has_posts { 2 * (kiln.post_width + kiln.gap) } else { 0 }
+  width = width_for(kiln, has_posts)
   (every pot in pots { turned(kiln, pot).0 <= width })
-    and last_row(kiln, pots.sorted_by(pot => packing_order(kiln, pot)), width).front
-      <= kiln.shelf_depth + kiln.gap
+    and last_row(kiln, in_packing_order(kiln, pots), width).front <= kiln.shelf_depth + kiln.gap
+}
+
+spec fn width_for(kiln: Kiln, has_posts: Bool) -> Int {
+  kiln.shelf_width - if has_posts { 2 * (kiln.post_width + kiln.gap) } else { 0 }
+}
+
+spec fn in_packing_order(kiln: Kiln, pots: [Pot]) -> [Pot] {
+  pots.sorted_by(pot => packing_order(kiln, pot))
 }
 
 // `taken` and `front` include the gap after the row's pots.
@@ -58,11 +67,6 @@ spec fn last_row(kiln: Kiln, pots: [Pot], width: Int) -> Row {
   (across, deep) = turned(kiln, pot)
   (left, back) = if row.taken + across <= width { (row.taken, row.back) } else { (0, row.front) }
   Row { taken: left + across + kiln.gap, back, front: max(row.front, back + deep + kiln.gap) }
-}
-
-proof fn rows_only_grow(kiln: Kiln, pots: [Pot], count: Int, width: Int) {
-  require 0 <= count <= pots.size
-  claim last_row(kiln, pots[..count], width).front <= last_row(kiln, pots, width).front
 }
 
 // Returns a spot for each pot, or none if the rows run off the shelf.

@@ -1,4 +1,6 @@
 // Stacks the shelves of one firing on their posts. Shelves are listed from the bottom up.
+part proofs/stack
+
 import ./kiln { Kiln }
 import ./measures { Clearance, Length, cm }
 import ./rows { PieceId, Pot, Spot }
@@ -49,14 +51,16 @@ pub spec fn fits(kiln: Kiln, groups: [List<Pot>]) -> Bool {
 }
 
 spec fn can_stack(kiln: Kiln, groups: [List<Pot>]) -> Bool {
-  every at, pots in groups {
-    has_posts = at < groups.size - 1
-    rows.fit(kiln, pots, has_posts) and room_above(kiln, pots, has_posts) is not none
-  }
+  every at, pots in groups { can_stand(kiln, pots, at < groups.size - 1) }
+}
+
+spec fn can_stand(kiln: Kiln, pots: [Pot], has_posts: Bool) -> Bool {
+  rows.fit(kiln, pots, has_posts) and room_above(kiln, pots, has_posts) is not none
 }
 
 spec fn height_of_first(kiln: Kiln, groups: [List<Pot>], count: Int) -> Int {
   require 0 <= count <= groups.size
+  claim result >= 0
 
   if count == 0 { return 0 }
   above = room_above(kiln, groups[count - 1], count < groups.size) else 0

@@ -1,0 +1,84 @@
+part of stack
+
+// `less` is what's left of `all` when some pots are taken out, along with any shelf that's emptied.
+pub spec fn is_part_of(less: [List<Pot>], all: [List<Pot>]) -> Bool {
+  (every pots in less { pots.size > 0 and pots.all_distinct(pot => pot.id) })
+    and (every pots in all { pots.all_distinct(pot => pot.id) })
+    and are_among_first(less, less.size, all, all.size)
+    and every at, pots in less {
+      every other_at, others in less {
+        every was, was_with in all {
+          every other_was, other_was_with in all {
+            if share_a_pot(pots, was_with) and share_a_pot(others, other_was_with) {
+              (at < other_at) == (was < other_was)
+            }
+          }
+        }
+      }
+    }
+}
+
+spec fn share_a_pot(pots: [Pot], others: [Pot]) -> Bool {
+  any pot in pots { others.has(pot) }
+}
+
+spec fn are_among_first(less: [List<Pot>], count: Int, all: [List<Pot>], all_count: Int) -> Bool {
+  require 0 <= count <= less.size, 0 <= all_count <= all.size
+
+  every at in 0..count {
+    every pot in less[at] {
+      any was in 0..all_count { all[was].has(pot) }
+    }
+  }
+}
+
+pub proof fn part_of_a_load_fits(kiln: Kiln, less: [List<Pot>], all: [List<Pot>]) {
+  require fits(kiln, all), is_part_of(less, all)
+  claim fits(kiln, less)
+
+  unfold fits(kiln, all)
+  first_shelves_fit(kiln, less, less.size, all, all.size)
+  unfold fits(kiln, less)
+}
+
+proof fn first_shelves_fit(
+  kiln: Kiln,
+  less: [List<Pot>],
+  count: Int,
+  all: [List<Pot>],
+  all_count: Int,
+) {
+  require can_stack(kiln, all), is_part_of(less, all)
+  require 0 <= count <= less.size, 0 <= all_count <= all.size
+  require are_among_first(less, count, all, all_count)
+  require count == less.size or all_count < all.size
+  decreases all_count
+  claim every at in 0..count { can_stand(kiln, less[at], at < less.size - 1) }
+  claim height_of_first(kiln, less, count) <= height_of_first(kiln, all, all_count)
+
+  if count == 0 { return }
+  prove any was in 0..all_count { all[was].has(less[count - 1][0]) }
+  if all[all_count - 1].has(less[count - 1][0]) {
+    prove share_a_pot(less[count - 1], all[all_count - 1])
+    fewer_pots_stand(
+      kiln,
+      less[count - 1],
+      count < less.size,
+      all[all_count - 1],
+      all_count < all.size,
+    )
+    first_shelves_fit(kiln, less, count - 1, all, all_count - 1)
+  } else {
+    first_shelves_fit(kiln, less, count, all, all_count - 1)
+  }
+}
+
+proof fn fewer_pots_stand(kiln: Kiln, fewer: [Pot], has_posts: Bool, all: [Pot], had_posts: Bool) {
+  require can_stand(kiln, all, had_posts), had_posts or not has_posts
+  require fewer.all_distinct(pot => pot.id), all.all_distinct(pot => pot.id)
+  require every pot in fewer { all.has(pot) }
+  claim can_stand(kiln, fewer, has_posts)
+  claim (room_above(kiln, fewer, has_posts) else 0) <= (room_above(kiln, all, had_posts) else 0)
+
+  rows.fewer_pots_fit(kiln, fewer, has_posts, all, had_posts)
+}
