@@ -2,7 +2,7 @@
 // one that's refused changes nothing. The ids have to be in the plan.
 import time { Date }
 import ./kiln { Kiln }
-import ./plan { Plan, Refusal }
+import ./plan { Plan, Refusal, change_keeps_the_rules, is_fitting_change, keep_the_rules }
 import ./queue
 import ./records { Booking, Entry, FiringId, Records }
 import ./rows { PieceId, Pot }
@@ -18,6 +18,10 @@ fn changed(plan: Plan, _subject: PieceId? = none, change: fn(edit Records)) -> P
   proved require keeps_pieces(plan.records, records, _subject)
   proved require keeps_fired_loads(plan.records, records)
   proved require frees_no_number(plan.records, records)
+  proof if is_fitting_change(plan.records, records) {
+    change_keeps_the_rules(plan.records, records)
+  }
+
   Plan.of(records)
 }
 
@@ -49,6 +53,9 @@ spec fn frees_no_number(was: Records, now: Records) -> Bool {
 }
 
 pub fn set_kiln(plan: Plan, kiln: Kiln) -> Plan {
+  claim succeeds == keep_the_rules(Records { ..plan.records, kiln })
+  claim if succeeds { result.records == Records { ..plan.records, kiln } }
+
   changed(plan, (edit records) => records.kiln = kiln)
 }
 
@@ -80,22 +87,31 @@ pub fn put_piece(plan: Plan, id: PieceId, piece: Piece) -> Plan {
 }
 
 pub fn delete_piece(plan: Plan, id: PieceId) -> Plan {
-  claim if succeeds { not result.records.pieces.has(id) }
+  claim succeeds and not result.records.pieces.has(id)
 
-  changed(plan, id, (edit records) => {
-    remove_piece(edit records.pieces, id)
-    records.last_piece = max(records.last_piece, Int(id))
-  })
+  changed(plan, id, (edit records) => remove_piece(edit records, id))
 }
 
-fn remove_piece(edit pieces: Map<PieceId, Entry>, id: PieceId) {
-  claim every other: PieceId {
-    pieces.get(other) == if other == id { none } else { (old pieces).get(other) }
+fn remove_piece(edit records: Records, id: PieceId) {
+  claim if keep_the_rules(old records) { is_fitting_change(old records, records) }
+
+  remove_key(edit records.pieces, id)
+  records.last_piece = max(records.last_piece, Int(id))
+}
+
+// Unlike `swap_remove`, this keeps the others in their order.
+fn remove_key<K: Key + Copy, V>(edit map: Map<K, V>, key: K) {
+  claim not map.has(key)
+  claim every other: K {
+    other == key or identical(map.get(other), (old map).get(other))
   }
 
-  pieces.retain((other, _) => other != id)
-  prove every other, entry in pieces { other != id and (old pieces).get(other) == entry }
-  prove every other, entry in old pieces { other == id or pieces.get(other) == entry }
+  map.retain((other, _) => other != key)
+  prove every other, value in map {
+    other != key and (old map).get(other) is some(was) and identical(was, value)
+  }
+
+  prove every other, _ in old map { other == key or map.has(other) }
 }
 
 // Adds a firing, or changes the one that has this id.
@@ -109,15 +125,26 @@ pub fn put_firing(plan: Plan, id: FiringId, firing: Firing) -> Plan {
 
 // The firing's pieces go back to waiting.
 pub fn delete_firing(plan: Plan, id: FiringId) -> Plan {
+  claim fails == is_over(plan.records, id)
+  claim if succeeds { not result.records.firings.has(id) }
+
   refuse_if_fired(plan, id)
-  kind = plan.records.firings[id].kind
-  changed(plan, (edit records) => {
-    records.firings.retain((other, _) => other != id)
-    records.last_firing = max(records.last_firing, Int(id))
-    for _, edit entry in records.pieces {
-      if entry.shelf_in(id) is not none { cancel(edit entry, kind) }
-    }
-  })
+  changed(plan, (edit records) => remove_firing(edit records, id))
+}
+
+fn remove_firing(edit records: Records, id: FiringId) {
+  claim if keep_the_rules(old records) { is_fitting_change(old records, records) }
+  claim keeps_pieces(old records, records, none) and frees_no_number(old records, records)
+  claim if keep_the_rules(old records) and not is_over(old records, id) {
+    keeps_fired_loads(old records, records)
+  }
+
+  kind = records.firings[id].kind
+  remove_key(edit records.firings, id)
+  records.last_firing = max(records.last_firing, Int(id))
+  for _, edit entry in records.pieces {
+    if entry.shelf_in(id) is not none { cancel(edit entry, kind) }
+  }
 }
 
 pub fn set_fired(plan: Plan, id: FiringId, is_fired: Bool, today: Date) -> Plan {
@@ -137,6 +164,11 @@ pub fn move_piece(plan: Plan, id: PieceId, firing: FiringId, slot: Slot) -> Plan
 
 // Sends a piece back to wait for its firing of this kind.
 pub fn take_out(plan: Plan, id: PieceId, kind: Kind) -> Plan {
+  claim fails
+    == (plan.records.pieces[id].booking(kind) is some(booking)
+      and is_over(plan.records, booking.firing))
+  claim if succeeds { result.records.pieces[id].booking(kind) is none }
+
   from = plan.records.pieces[id].booking(kind) else return plan
   refuse_if_fired(plan, from.firing)
   changed(plan, (edit records) => cancel(edit records.pieces[id], kind))

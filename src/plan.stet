@@ -1,6 +1,8 @@
 // Records that keep all of the rules, with the shelves of each planned firing worked out. Only
 // this module can make a Plan, and nothing changes one, so whatever shows or saves one can trust
 // it.
+part proofs/plan
+
 import ./kiln { Kiln }
 import ./records { FiringId, Records, order_on_a_shelf_is_free }
 import ./rows { PieceId, Pot }
@@ -58,10 +60,10 @@ pub spec fn keep_the_rules(records: Records) -> Bool {
     and every id, firing in records.firings { firing.is_fired or fits_in_kiln(records, id) }
 }
 
-spec fn fits_in_kiln(records: Records, firing: FiringId) -> Bool {
+pub spec fn fits_in_kiln(records: Records, firing: FiringId) -> Bool {
   opaque
 
-  if records.groups(firing) returns groups { stack.fits(records.kiln, groups) }
+  records.groups(firing) returns _ and stack.fits(records.kiln, records.groups(firing))
 }
 
 pub type Refusal =
