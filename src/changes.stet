@@ -78,12 +78,24 @@ pub fn next_firing_id(plan: Plan) -> FiringId {
 
 // Adds a piece, or changes the one that has this id.
 pub fn put_piece(plan: Plan, id: PieceId, piece: Piece) -> Plan {
-  claim if succeeds { result.records.pieces.get(id)?.piece == piece }
+  claim if succeeds { differ_by_piece(plan.records, result.records, id, piece) }
+  claim if fails {
+    any asked: Records {
+      differ_by_piece(plan.records, asked, id, piece) and not keep_the_rules(asked)
+    }
+  }
 
   changed(plan, id, (edit records) => {
     records.pieces.get_or_insert(id, Entry { piece }).piece = piece
     records.last_piece = max(records.last_piece, Int(id))
   })
+}
+
+spec fn differ_by_piece(was: Records, now: Records, id: PieceId, piece: Piece) -> Bool {
+  entry = Entry { piece, bisque: was.pieces.get(id)?.bisque, glaze: was.pieces.get(id)?.glaze }
+  now.kiln == was.kiln and identical(now.firings, was.firings) and every other: PieceId {
+    now.pieces.get(other) == if other == id { entry } else { was.pieces.get(other) }
+  }
 }
 
 pub fn delete_piece(plan: Plan, id: PieceId) -> Plan {
@@ -116,11 +128,24 @@ fn remove_key<K: Key + Copy, V>(edit map: Map<K, V>, key: K) {
 
 // Adds a firing, or changes the one that has this id.
 pub fn put_firing(plan: Plan, id: FiringId, firing: Firing) -> Plan {
+  claim if succeeds { differ_by_firing(plan.records, result.records, id, firing) }
+  claim if fails and not is_over(plan.records, id) {
+    any asked: Records {
+      differ_by_firing(plan.records, asked, id, firing) and not keep_the_rules(asked)
+    }
+  }
+
   refuse_if_fired(plan, id)
   changed(plan, (edit records) => {
     records.firings[id] = firing
     records.last_firing = max(records.last_firing, Int(id))
   })
+}
+
+spec fn differ_by_firing(was: Records, now: Records, id: FiringId, firing: Firing) -> Bool {
+  now.kiln == was.kiln and identical(now.pieces, was.pieces) and every other: FiringId {
+    now.firings.get(other) == if other == id { firing } else { was.firings.get(other) }
+  }
 }
 
 // The firing's pieces go back to waiting.
@@ -148,6 +173,18 @@ fn remove_firing(edit records: Records, id: FiringId) {
 }
 
 pub fn set_fired(plan: Plan, id: FiringId, is_fired: Bool, today: Date) -> Plan {
+  spec firing = Firing { ..plan.records.firings[id], is_fired }
+  spec is_early = is_fired and firing.date > today
+  claim if succeeds {
+    not is_early and differ_by_firing(plan.records, result.records, id, firing)
+  }
+
+  claim if fails and not is_early {
+    any asked: Records {
+      differ_by_firing(plan.records, asked, id, firing) and not keep_the_rules(asked)
+    }
+  }
+
   if is_fired and plan.records.firings[id].date > today { fail Refusal.in_future(id) }
   changed(plan, (edit records) => records.firings[id].is_fired = is_fired)
 }
