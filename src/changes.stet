@@ -1,14 +1,20 @@
 // What the technician can do to a plan. Each change returns a new plan or fails with a Refusal, so
 // one that's refused changes nothing. The ids have to be in the plan.
+part proofs/changes
+
 import time { Date }
 import ./kiln { Kiln }
-import ./plan { Plan, Refusal, change_keeps_the_rules, is_fitting_change, keep_the_rules }
+import ./plan {
+  Plan, Refusal, change_keeps_the_rules, fits_in_kiln, fits_within, gains_nothing,
+  is_fitting_change, keep_the_rules,
+}
 import ./queue
 import ./records { Booking, Entry, FiringId, Records }
 import ./rows { PieceId, Pot }
 import ./schedule
 import ./shelving { Slot }
 import ./work { Firing, Kind, Piece }
+import ./stack
 
 // Every change goes through here, so one that's added later has to prove these rules too.
 // `_subject` is the one piece that it may add, edit or delete.
@@ -191,12 +197,20 @@ pub fn set_fired(plan: Plan, id: FiringId, is_fired: Bool, today: Date) -> Plan 
 
 // Puts a piece in a firing, and takes it out of any other of the same kind.
 pub fn move_piece(plan: Plan, id: PieceId, firing: FiringId, slot: Slot) -> Plan {
+  spec asked = shelving.placed(plan.records.groups(firing), plan.records.pieces[id].pot(id), slot)
+  claim if succeeds { result.records.is_shelved_as(firing, asked) }
+  claim if not is_over(plan.records, firing) and is_free_for(plan.records, id, firing) {
+    if may_join(plan.records, id, firing) and stack.fits(plan.records.kiln, asked) { succeeds }
+  }
+
   entry = plan.records.pieces[id]
   if entry.booking(plan.records.firings[firing].kind) is some(from) {
     refuse_if_fired(plan, from.firing)
   }
 
-  reshelve(plan, firing, shelving.placed(plan.records.groups(firing), entry.pot(id), slot))
+  groups = plan.records.groups(firing)
+  proof own_shelves_can_be_loaded(plan.records, firing, groups)
+  reshelve(plan, firing, shelving.placed(groups, entry.pot(id), slot))
 }
 
 // Sends a piece back to wait for its firing of this kind.
@@ -212,41 +226,120 @@ pub fn take_out(plan: Plan, id: PieceId, kind: Kind) -> Plan {
 }
 
 pub fn swap_shelves(plan: Plan, firing: FiringId, a: Size, b: Size) -> Plan {
+  spec was = plan.records.groups(firing)
+  spec asked = was.with_item_at(a, was[b]).with_item_at(b, was[a])
+  claim if succeeds { result.records.is_shelved_as(firing, asked) }
+  claim if not is_over(plan.records, firing) and stack.fits(plan.records.kiln, asked) { succeeds }
+
   var groups = plan.records.groups(firing)
+  proof own_shelves_can_be_loaded(plan.records, firing, groups)
   groups.swap(a, b)
+  prove every pot: Pot { shelving.holds(groups, pot) == shelving.holds(was, pot) }
   reshelve(plan, firing, groups)
 }
 
 // Adds the waiting pieces that suit the firing and fit in it, starting with the longest wait.
 pub fn fill(plan: Plan, firing: FiringId) -> Plan {
+  claim succeeds or is_over(plan.records, firing)
+
+  reshelve(plan, firing, with_candidates(plan.records, firing, candidates(plan, firing)))
+}
+
+fn candidates(plan: Plan, firing: FiringId) -> List<Pot> {
+  claim are_candidates(plan.records, firing, result)
+
   records = plan.records
-  kind = records.firings[firing].kind
-  pots = queue.waiting(records, kind)
+  queue.waiting(records, records.firings[firing].kind)
     .filter(id => booking_problem(plan, id, firing) is none)
     .map(id => records.pieces[id].pot(id))
-  reshelve(plan, firing, shelving.filled(records.kiln, records.groups(firing), pots))
+}
+
+fn with_candidates(records: Records, firing: FiringId, pots: [Pot]) -> List<List<Pot>> {
+  proved require keep_the_rules(records), are_candidates(records, firing, pots)
+  claim is_arrangement(records, firing, result)
+  claim is_over(records, firing) or can_load(records, firing, result)
+  claim is_over(records, firing) or are_free_for(records, firing, result)
+
+  kept = records.groups(firing)
+  proof own_shelves_can_be_loaded(records, firing, kept)
+  prove is_over(records, firing) or stack.fits(records.kiln, kept) by {
+    unfold keep_the_rules(records)
+    unfold fits_in_kiln(records, firing)
+  }
+
+  shelving.filled(records.kiln, kept, pots)
 }
 
 // Returns why the piece can't be in this firing, however much room there is.
 pub fn booking_problem(plan: Plan, id: PieceId, firing: FiringId) -> schedule.Problem? {
+  claim (result is none) == may_join(plan.records, id, firing)
+
   var entry = copy plan.records.pieces[id]
   entry.book(plan.records.firings[firing].kind, Booking { firing, shelf: 0 })
   schedule.problem(plan.records, entry)
 }
 
-// Books each of these pots on its group's shelf. They have to include all that's in the firing.
+// Books each of these pots on its group's shelf.
 fn reshelve(plan: Plan, firing: FiringId, groups: [List<Pot>]) -> Plan {
-  proved require is_over(plan.records, firing) or every pots in groups {
-    every pot in pots { is_free_for(plan.records, pot.id, firing) }
-  }
+  proved require is_arrangement(plan.records, firing, groups)
+  proved require is_over(plan.records, firing) or are_free_for(plan.records, firing, groups)
+  claim if succeeds { is_reshelved(plan.records, result.records, firing, groups) }
+  claim if succeeds { result.records.is_shelved_as(firing, groups) }
+  claim if not is_over(plan.records, firing) and can_load(plan.records, firing, groups) { succeeds }
 
   refuse_if_fired(plan, firing)
-  kind = plan.records.firings[firing].kind
-  changed(plan, (edit records) => book_shelves(edit records.pieces, kind, firing, groups))
+  changed(plan, (edit records) => rebook(edit records, firing, groups))
+}
+
+fn rebook(edit records: Records, firing: FiringId, groups: [List<Pot>]) {
+  claim is_reshelved(old records, records, firing, groups)
+  claim if keep_the_rules(old records) and is_arrangement(old records, firing, groups) {
+    records.is_shelved_as(firing, groups)
+      and if can_load(old records, firing, groups) { keep_the_rules(records) }
+  } by {
+    reshelving_is_as_asked(old records, records, firing, groups)
+    if can_load(old records, firing, groups) {
+      reshelving_is_accepted(old records, records, firing, groups)
+    }
+  }
+
+  book_shelves(edit records.pieces, records.firings[firing].kind, firing, groups)
+}
+
+// The groups hold only the plan's pieces, each once, and include all that's in the firing.
+spec fn is_arrangement(records: Records, firing: FiringId, groups: [List<Pot>]) -> Bool {
+  shelving.is_tidy(groups)
+    and (every pot: Pot {
+      if shelving.holds(groups, pot) { records.pieces.get(pot.id)?.pot(pot.id) == pot }
+    })
+    and every id, entry in records.pieces {
+      if entry.shelf_in(firing) is not none { shelving.holds(groups, entry.pot(id)) }
+    }
+}
+
+spec fn can_load(records: Records, firing: FiringId, groups: [List<Pot>]) -> Bool {
+  stack.fits(records.kiln, groups) and every pot: Pot {
+    if shelving.holds(groups, pot) { may_join(records, pot.id, firing) }
+  }
+}
+
+// The firing's heat and date are right for the piece.
+spec fn may_join(records: Records, id: PieceId, firing: FiringId) -> Bool {
+  opaque
+
+  kind = records.firings.get(firing)?.kind else return false
+  entry = records.pieces.get(id) else return false
+  schedule.is_allowed(records, with_booking(entry, kind, Booking { firing, shelf: 0 }))
 }
 
 spec fn is_over(records: Records, firing: FiringId) -> Bool {
   records.firings.get(firing)?.is_fired == true
+}
+
+spec fn are_free_for(records: Records, firing: FiringId, groups: [List<Pot>]) -> Bool {
+  every pots in groups {
+    every pot in pots { is_free_for(records, pot.id, firing) }
+  }
 }
 
 // The piece wouldn't have to leave a fired firing to go in this one.
@@ -262,16 +355,7 @@ fn book_shelves(
   firing: FiringId,
   groups: [List<Pot>],
 ) {
-  claim every id: PieceId {
-    if any pots in groups { pots.any(pot => pot.id == id) } {
-      any shelf, pots in groups {
-        pots.any(pot => pot.id == id)
-          and is_rebooked((old pieces).get(id), pieces.get(id), kind, Booking { firing, shelf })
-      }
-    } else {
-      pieces.get(id) == (old pieces).get(id)
-    }
-  }
+  claim are_rebooked(old pieces, pieces, kind, firing, groups)
 
   for shelf, pots in groups { book_all(edit pieces, kind, Booking { firing, shelf }, pots) }
 }
@@ -288,13 +372,11 @@ fn book_all(edit pieces: Map<PieceId, Entry>, kind: Kind, booking: Booking, pots
   for pot in pots { pieces[pot.id].book(kind, booking) }
 }
 
-// The piece has this booking, and is otherwise as it was.
-spec fn is_rebooked(was: Entry?, now: Entry?, kind: Kind, booking: Booking) -> Bool {
-  was is some(entry)
-    and now == match kind {
-      :bisque => Entry { ..entry, bisque: booking }
-      :glaze => Entry { ..entry, glaze: booking }
-    }
+spec fn with_booking(entry: Entry, kind: Kind, booking: Booking) -> Entry {
+  match kind {
+    :bisque => Entry { ..entry, bisque: booking }
+    :glaze => Entry { ..entry, glaze: booking }
+  }
 }
 
 // A piece that loses its bisque firing can't keep its glaze firing.

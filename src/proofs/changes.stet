@@ -1,0 +1,136 @@
+part of changes
+
+// Each of these pots is now booked on its group's shelf, and the other pieces are as they were.
+spec fn are_rebooked(
+  was: Map<PieceId, Entry>,
+  now: Map<PieceId, Entry>,
+  kind: Kind,
+  firing: FiringId,
+  groups: [List<Pot>],
+) -> Bool {
+  every id: PieceId {
+    if any pots in groups { pots.any(pot => pot.id == id) } {
+      any shelf, pots in groups {
+        pots.any(pot => pot.id == id)
+          and is_rebooked(was.get(id), now.get(id), kind, Booking { firing, shelf })
+      }
+    } else {
+      now.get(id) == was.get(id)
+    }
+  }
+}
+
+spec fn is_rebooked(was: Entry?, now: Entry?, kind: Kind, booking: Booking) -> Bool {
+  was is some(entry) and now == with_booking(entry, kind, booking)
+}
+
+spec fn is_reshelved(was: Records, now: Records, firing: FiringId, groups: [List<Pot>]) -> Bool {
+  kind = was.firings.get(firing)?.kind else return false
+  identical(now, Records { ..was, pieces: now.pieces })
+    and are_rebooked(was.pieces, now.pieces, kind, firing, groups)
+}
+
+proof fn reshelving_is_as_asked(was: Records, now: Records, firing: FiringId, groups: [List<Pot>]) {
+  require keep_the_rules(was),
+    is_arrangement(was, firing, groups),
+    is_reshelved(was, now, firing, groups)
+  claim now.is_shelved_as(firing, groups)
+
+  prove every _, entry in was.pieces { schedule.is_suited(was, entry) } by {
+    unfold keep_the_rules(was)
+  }
+
+  prove every pots in groups {
+    every pot in pots { shelving.holds(groups, pot) }
+  }
+
+  prove every at, pots in groups {
+    every pot in pots { now.shelf_of(firing, pot) == at }
+  }
+}
+
+proof fn reshelving_is_accepted(was: Records, now: Records, firing: FiringId, groups: [List<Pot>]) {
+  require keep_the_rules(was),
+    is_reshelved(was, now, firing, groups),
+    now.is_shelved_as(firing, groups)
+  require can_load(was, firing, groups)
+  claim keep_the_rules(now)
+
+  fits_within(now, firing, groups)
+  prove every _, entry in was.pieces { schedule.is_allowed(was, entry) } by {
+    unfold keep_the_rules(was)
+  }
+
+  prove every pots in groups {
+    every pot in pots { shelving.holds(groups, pot) }
+  }
+
+  prove every id, entry in now.pieces { is_kept_or_moved(was, id, entry, firing) } by {
+    unfold is_kept_or_moved(was, id, entry, firing)
+  }
+
+  prove every id, entry in now.pieces { schedule.is_allowed(now, entry) } by {
+    moved_piece_is_allowed(was, now, id, entry, firing)
+  }
+
+  prove every other, _ in now.firings {
+    if other != firing { gains_nothing(was, now, other) }
+  } by {
+    others_gain_nothing(was, now, firing, other)
+  }
+
+  change_keeps_the_rules(was, now)
+}
+
+spec fn is_kept_or_moved(was: Records, id: PieceId, entry: Entry, firing: FiringId) -> Bool {
+  opaque
+
+  kind = was.firings.get(firing)?.kind else return false
+  before = was.pieces.get(id) else return false
+  entry == before
+    or (may_join(was, id, firing)
+      and entry.booking(kind) is some(booking)
+      and booking.firing == firing
+      and entry == with_booking(before, kind, booking))
+}
+
+proof fn moved_piece_is_allowed(
+  was: Records,
+  now: Records,
+  id: PieceId,
+  entry: Entry,
+  firing: FiringId,
+) {
+  require is_kept_or_moved(was, id, entry, firing), keep_the_rules(was)
+  require now.kiln == was.kiln, identical(now.firings, was.firings)
+  claim schedule.is_allowed(now, entry)
+}
+
+proof fn others_gain_nothing(was: Records, now: Records, firing: FiringId, other: FiringId) {
+  require every id, entry in now.pieces { is_kept_or_moved(was, id, entry, firing) }
+  require keep_the_rules(was), other != firing
+  claim gains_nothing(was, now, other)
+}
+
+proof fn own_shelves_can_be_loaded(records: Records, firing: FiringId, groups: [List<Pot>]) {
+  require keep_the_rules(records), records.is_shelved_as(firing, groups)
+  claim is_arrangement(records, firing, groups)
+  claim every pot: Pot {
+    if shelving.holds(groups, pot) { may_join(records, pot.id, firing) }
+  }
+
+  prove every _, entry in records.pieces { schedule.is_allowed(records, entry) } by {
+    unfold keep_the_rules(records)
+  }
+}
+
+// These pieces are waiting for a firing like this one, and may go in it.
+spec fn are_candidates(records: Records, firing: FiringId, pots: [Pot]) -> Bool {
+  kind = records.firings.get(firing)?.kind else return false
+  pots.all_distinct(pot => pot.id) and every pot in pots {
+    records.pieces.get(pot.id) is some(entry)
+      and pot == entry.pot(pot.id)
+      and queue.is_waiting(entry, kind)
+      and may_join(records, pot.id, firing)
+  }
+}
