@@ -44,6 +44,7 @@ pub spec fn is_clear(kiln: Kiln, spots: [Spot], has_posts: Bool) -> Bool {
 pub spec fn fit(kiln: Kiln, pots: [Pot], has_posts: Bool) -> Bool {
   opaque
 
+  if pots.size > Size.max_items() { return false }  // Only a proof has so long a list.
   width = width_for(kiln, has_posts)
   (every pot in pots { turned(kiln, pot).0 <= width })
     and last_row(kiln, in_packing_order(kiln, pots), width).front <= kiln.shelf_depth + kiln.gap

@@ -2,7 +2,7 @@
 part proofs/shelving
 
 import ./kiln { Kiln }
-import ./rows { Pot }
+import ./rows { PieceId, Pot }
 import ./stack
 
 // A place in a firing: one of its shelves, counted from the bottom, or a new one.
@@ -40,6 +40,37 @@ pub spec fn is_made_of(groups: [List<Pot>], kept: [List<Pot>], added: [Pot]) -> 
   is_tidy(groups) and every pot: Pot { holds(groups, pot) == (holds(kept, pot) or added.has(pot)) }
 }
 
+pub spec fn has_piece(groups: [List<Pot>], id: PieceId) -> Bool {
+  any pots in groups { pots.any(pot => pot.id == id) }
+}
+
+// The pot fits on one of these shelves, on a new top shelf or on a new bottom one.
+pub spec fn has_room(kiln: Kiln, groups: [List<Pot>], pot: Pot) -> Bool {
+  opaque
+
+  stack.fits(kiln, groups + [[pot]])
+    or stack.fits(kiln, [[pot]] + groups)
+    or any at, pots in groups { stack.fits(kiln, groups.with_item_at(at, pots + [pot])) }
+}
+
+// A shelf that's emptied is taken out too.
+pub spec fn taken_out(groups: [List<Pot>], is_gone: fn(PieceId) -> Bool) -> [List<Pot>] {
+  groups.map(pots => pots.filter(pot => not is_gone(pot.id))).filter(pots => not pots.is_empty())
+}
+
+// A pot of the queue that's left out would have no room, even without the ones that come after it.
+pub spec fn keeps_priority(kiln: Kiln, groups: [List<Pot>], queue: [Pot]) -> Bool {
+  every at, pot in queue {
+    has_piece(groups, pot.id) or not has_room(kiln, without_pots(groups, queue[at + 1..]), pot)
+  }
+}
+
+pub spec fn without_pots(groups: [List<Pot>], gone: [Pot]) -> [List<Pot>] {
+  opaque
+
+  taken_out(groups, id => gone.any(pot => pot.id == id))
+}
+
 // Returns the groups with this pot moved to the slot, and without any shelf that's left empty.
 pub fn placed(groups: [List<Pot>], pot: Pot, slot: Slot) -> List<List<Pot>> {
   claim if is_tidy(groups) { is_tidy(result) }
@@ -47,8 +78,18 @@ pub fn placed(groups: [List<Pot>], pot: Pot, slot: Slot) -> List<List<Pot>> {
     holds(result, other) == (other == pot or (other.id != pot.id and holds(groups, other)))
   }
 
+  claim if is_tidy(groups) and not has_piece(groups, pot.id) {
+    result == added_at(groups, pot, slot)
+  }
+
   var moved = groups.map(pots => pots.filter(other => other.id != pot.id))
   prove if is_tidy(groups) { has_none_twice(moved) }
+  prove if not has_piece(groups, pot.id) { moved == groups } by {
+    prove every at, pots in groups { moved[at] == pots } by {
+      filter_all(pots, other => other.id != pot.id)
+    }
+  }
+
   prove every pots in moved {
     every other in pots { other.id != pot.id }
   }
@@ -61,14 +102,33 @@ pub fn placed(groups: [List<Pot>], pot: Pot, slot: Slot) -> List<List<Pot>> {
 
   prove if is_tidy(groups) { has_none_twice(moved) }
   proof tidy_without_empty_shelves(moved)
+  proof if is_tidy(groups) and not has_piece(groups, pot.id) {
+    filter_all(moved, pots => not pots.is_empty())
+  }
+
   moved.retain(pots => not pots.is_empty())
   moved
 }
 
 // Returns every slot of a firing that has this many shelves, from the top down.
 pub fn slots(shelf_count: Size) -> List<Slot> {
+  claim every slot: Slot {
+    result.has(slot) == match slot {
+      :on(shelf) => shelf < shelf_count
+      :new_top => true
+      :new_bottom => shelf_count > 0
+    }
+  }
+
   var all: List<Slot> = [:new_top]
-  for shelf in reverse 0..shelf_count { all.push(:on(shelf)) }
+  for shelf in reverse 0..shelf_count {
+    invariant every slot: Slot {
+      all.has(slot) == (slot is :new_top or (slot is :on(done) and shelf <= done < shelf_count))
+    }
+
+    all.push(:on(shelf))
+  }
+
   if shelf_count > 0 { all.push(:new_bottom) }
   all
 }
@@ -90,6 +150,7 @@ pub fn filled(kiln: Kiln, kept: [List<Pot>], queue: [Pot]) -> List<List<Pot>> {
   }
 
   claim if stack.fits(kiln, kept) { stack.fits(kiln, result) }
+  claim keeps_priority(kiln, result, queue)
 
   var groups = copy kept, accepted = List<Pot>(), accepted_regrouped = List<Proposal>()
   for at, pot in queue {
@@ -97,10 +158,14 @@ pub fn filled(kiln: Kiln, kept: [List<Pot>], queue: [Pot]) -> List<List<Pot>> {
     invariant are_new_to(kept, accepted) and is_made_of(groups, kept, accepted)
     invariant every others in accepted_regrouped { is_made_of(others, kept, accepted) }
     invariant if stack.fits(kiln, kept) { stack.fits(kiln, groups) }
+    invariant keeps_priority(kiln, groups, queue[..at])
 
     so_far = queue[..at + 1]
     with_pot = accepted + [pot]
     in_slots = placements(groups, pot)
+    prove not has_piece(groups, pot.id) and so_far == queue[..at] + [pot]
+    proof a_turn_keeps_priority(kiln, groups, queue[..at], pot)
+    prove every proposal in in_slots { keeps_priority(kiln, proposal, so_far) }
     regrouped = regroupings(kiln, kept, with_pot)
     prove are_new_to(kept, with_pot)
     prove every proposal in in_slots + regrouped { is_made_of(proposal, kept, with_pot) }
@@ -110,6 +175,8 @@ pub fn filled(kiln: Kiln, kept: [List<Pot>], queue: [Pot]) -> List<List<Pot>> {
 
     // Grouping the others by height, without this pot, may leave a gap that it fits in.
     if chosen is none {
+      prove every proposal in in_slots { not stack.fits(kiln, proposal) }
+      prove not has_room(kiln, groups, pot) by { unfold has_room(kiln, groups, pot) }
       in_gaps = accepted_regrouped.flat_map(others => placements(others, pot))
       prove every proposal in in_gaps { is_made_of(proposal, kept, with_pot) }
       chosen = lowest(kiln, in_gaps, proposal => is_fair(kiln, proposal, so_far))
@@ -125,10 +192,20 @@ pub fn filled(kiln: Kiln, kept: [List<Pot>], queue: [Pot]) -> List<List<Pot>> {
 // Returns whether each pot of the queue that's left out would still have no slot, if the pots that
 // come after it were taken out.
 fn is_fair(kiln: Kiln, groups: [List<Pot>], queue: [Pot]) -> Bool {
-  loaded = Set.of(groups.join([]).map(pot => pot.id))
+  claim if result and is_tidy(groups) { keeps_priority(kiln, groups, queue) }
+
+  loaded = Set.of(groups.flat_map(pots => pots.map(pot => pot.id)))
+  prove every id: PieceId { loaded.has(id) == has_piece(groups, id) }
 
   // Starting with the newest ends most searches early, when many like pots are waiting.
   for at, pot in reverse queue {
+    invariant if is_tidy(groups) {
+      every done in at..queue.size {
+        has_piece(groups, queue[done].id)
+          or not has_room(kiln, without_pots(groups, queue[done + 1..]), queue[done])
+      }
+    }
+
     if not loaded.has(pot.id) and has_slot(kiln, without(groups, queue[at + 1..]), pot) {
       return false
     }
@@ -138,11 +215,45 @@ fn is_fair(kiln: Kiln, groups: [List<Pot>], queue: [Pot]) -> Bool {
 }
 
 fn without(groups: [List<Pot>], gone: [Pot]) -> List<List<Pot>> {
+  claim result == without_pots(groups, gone)
+  claim if is_tidy(groups) { is_tidy(result) }
+  claim every id: PieceId {
+    if has_piece(result, id) { has_piece(groups, id) }
+  }
+
   ids = Set.of(gone.map(pot => pot.id))
-  groups.map(pots => pots.filter(pot => not ids.has(pot.id))).filter(pots => not pots.is_empty())
+  left = groups.map(pots => pots.filter(pot => not ids.has(pot.id)))
+  prove every at, pots in groups {
+    left[at] == pots.filter(pot => not gone.any(other => other.id == pot.id))
+  } by {
+    filter_same(pots, pot => not ids.has(pot.id), pot => not gone.any(other => other.id == pot.id))
+  }
+
+  prove left == groups.map(pots => pots.filter(pot => not gone.any(other => other.id == pot.id)))
+  prove identical(
+    left,
+    groups.map(pots => pots.filter(pot => not gone.any(other => other.id == pot.id))),
+  )
+  prove left.filter(pots => not pots.is_empty())
+    == groups
+      .map(pots => pots.filter(pot => not gone.any(other => other.id == pot.id)))
+      .filter(pots => not pots.is_empty())
+  prove left.filter(pots => not pots.is_empty())
+    == taken_out(groups, id => gone.any(pot => pot.id == id))
+  prove left.filter(pots => not pots.is_empty()) == without_pots(groups, gone) by {
+    unfold without_pots(groups, gone)
+  }
+
+  proof taking_out_adds_nothing(groups, gone)
+  left.filter(pots => not pots.is_empty())
 }
 
 fn has_slot(kiln: Kiln, groups: [List<Pot>], pot: Pot) -> Bool {
+  claim if is_tidy(groups) and not has_piece(groups, pot.id) and has_room(kiln, groups, pot) {
+    result
+  }
+
+  proof unfold has_room(kiln, groups, pot)
   lowest(kiln, placements(groups, pot), _ => true) is not none
 }
 
@@ -153,7 +264,19 @@ fn placements(groups: [List<Pot>], pot: Pot) -> List<Proposal> {
     }
   }
 
-  slots(groups.size).map(slot => placed(groups, pot, slot))
+  claim if is_tidy(groups) and not has_piece(groups, pot.id) {
+    result.has(groups + [[pot]])
+      and result.has([[pot]] + groups)
+      and (every at, pots in groups { result.has(groups.with_item_at(at, pots + [pot])) })
+      and every proposal in result {
+        any slot: Slot { proposal == added_at(groups, pot, slot) }
+      }
+  }
+
+  all = slots(groups.size)
+  prove all.has(:new_top) and (groups.is_empty() or all.has(:new_bottom))
+  prove every at, _ in groups { all.has(:on(at)) }
+  all.map(slot => placed(groups, pot, slot))
 }
 
 // Returns the ways to put these pots on shelves of their own, above or below the kept ones.
@@ -182,6 +305,11 @@ fn lowest(kiln: Kiln, proposals: [Proposal], is_allowed: fn(Proposal) -> Bool) -
   for at, groups in proposals {
     invariant if best is some(found) {
       found < at and stack.fits(kiln, proposals[found]) and is_allowed(proposals[found])
+    }
+
+    invariant if best is none {
+      limit == kiln.height
+        and every tried in proposals[..at] { not (stack.fits(kiln, tried) and is_allowed(tried)) }
     }
 
     height = stack.height_needed(kiln, groups) else continue

@@ -69,9 +69,17 @@ spec fn height_of_first(kiln: Kiln, groups: [List<Pot>], count: Int) -> Int {
 
 // This is none if the pots need a post, and there's none that's tall enough.
 spec fn room_above(kiln: Kiln, pots: [Pot], has_posts: Bool) -> Int? {
-  needed = (pots.map(pot => pot.height).max() else 0) + kiln.headroom
+  needed = highest_of(pots) + kiln.headroom
   if not has_posts { return needed }
   Int(try kiln.posts.filter(post => post >= needed).min())
+}
+
+spec fn highest_of(pots: [Pot]) -> Int {
+  claim every pot in pots { pot.height <= result }
+  claim result == 0 or any pot in pots { pot.height == result }
+
+  last = pots.last() else return 0
+  max(highest_of(pots[..pots.size - 1]), Int(last.height))
 }
 
 // Lays out each group of pots on a shelf of its own, and picks the posts between them.
@@ -148,6 +156,7 @@ pub fn height(kiln: Kiln, shelves: [Shelf]) -> Int {
 // lays nothing out, so it's much quicker.
 pub fn height_needed(kiln: Kiln, groups: [List<Pot>]) -> Int? {
   claim if fits(kiln, groups) { result == height_of_first(kiln, groups, groups.size) }
+  claim if fits(kiln, groups) { result is some(needed) and needed <= kiln.height }
 
   var total = 0
   for at, pots in groups {
