@@ -241,12 +241,51 @@ pub fn swap_shelves(plan: Plan, firing: FiringId, a: Size, b: Size) -> Plan {
 // Adds the waiting pieces that suit the firing and fit in it, starting with the longest wait.
 pub fn fill(plan: Plan, firing: FiringId) -> Plan {
   claim succeeds or is_over(plan.records, firing)
+  claim if succeeds {
+    any groups: List<List<Pot>> {
+      result.records.is_shelved_as(firing, groups) and is_fair_fill(plan.records, firing, groups)
+    }
+  }
 
   reshelve(plan, firing, with_candidates(plan.records, firing, candidates(plan, firing)))
 }
 
+// A piece that's left waiting has no place on these shelves, even if the newer pieces that the fill
+// added are taken out.
+spec fn is_fair_fill(was: Records, firing: FiringId, groups: [List<Pot>]) -> Bool {
+  opaque
+
+  every id, entry in was.pieces {
+    if is_waiting_for(was, id, firing)
+        and may_join(was, id, firing)
+        and not shelving.has_piece(groups, id) {
+      not shelving.has_room(was.kiln, without_newer(was, firing, groups, id), entry.pot(id))
+    }
+  }
+}
+
+spec fn without_newer(
+  was: Records,
+  firing: FiringId,
+  groups: [List<Pot>],
+  id: PieceId,
+) -> [List<Pot>] {
+  opaque
+
+  shelving.taken_out(
+    groups,
+    other => is_waiting_for(was, other, firing) and queue.is_ahead(was, id, other),
+  )
+}
+
+spec fn is_waiting_for(records: Records, id: PieceId, firing: FiringId) -> Bool {
+  kind = records.firings.get(firing)?.kind else return false
+  records.pieces.get(id) is some(entry) and queue.is_waiting(entry, kind)
+}
+
 fn candidates(plan: Plan, firing: FiringId) -> List<Pot> {
   claim are_candidates(plan.records, firing, result)
+  claim is_whole_queue(plan.records, firing, result)
 
   records = plan.records
   queue.waiting(records, records.firings[firing].kind)
@@ -257,6 +296,10 @@ fn candidates(plan: Plan, firing: FiringId) -> List<Pot> {
 fn with_candidates(records: Records, firing: FiringId, pots: [Pot]) -> List<List<Pot>> {
   proved require keep_the_rules(records), are_candidates(records, firing, pots)
   claim is_arrangement(records, firing, result)
+  claim if is_whole_queue(records, firing, pots) { is_fair_fill(records, firing, result) } by {
+    priority_is_fair(records, firing, pots, result)
+  }
+
   claim is_over(records, firing) or can_load(records, firing, result)
   claim is_over(records, firing) or are_free_for(records, firing, result)
 

@@ -134,3 +134,63 @@ spec fn are_candidates(records: Records, firing: FiringId, pots: [Pot]) -> Bool 
       and may_join(records, pot.id, firing)
   }
 }
+
+// No candidate is left out, and they're in the waiting list's order.
+spec fn is_whole_queue(records: Records, firing: FiringId, pots: [Pot]) -> Bool {
+  opaque
+
+  (every id, entry in records.pieces {
+    if is_waiting_for(records, id, firing) and may_join(records, id, firing) {
+      pots.has(entry.pot(id))
+    }
+  })
+    and every later in 0..pots.size {
+      every earlier in 0..later { queue.is_ahead(records, pots[earlier].id, pots[later].id) }
+    }
+}
+
+proof fn priority_is_fair(records: Records, firing: FiringId, pots: [Pot], groups: [List<Pot>]) {
+  require are_candidates(records, firing, pots), is_whole_queue(records, firing, pots)
+  require shelving.keeps_priority(records.kiln, groups, pots)
+  require every group in groups {
+    every pot in group { pots.has(pot) or not is_waiting_for(records, pot.id, firing) }
+  }
+
+  claim is_fair_fill(records, firing, groups)
+
+  unfold is_whole_queue(records, firing, pots)
+  prove every at, pot in pots {
+    shelving.without_pots(groups, pots[at + 1..]) == without_newer(records, firing, groups, pot.id)
+  } by {
+    the_later_pots_are_the_newer(records, firing, pots, groups, at)
+  }
+
+  unfold is_fair_fill(records, firing, groups)
+}
+
+proof fn the_later_pots_are_the_newer(
+  records: Records,
+  firing: FiringId,
+  pots: [Pot],
+  groups: [List<Pot>],
+  at: Int,
+) {
+  require 0 <= at < pots.size
+  require are_candidates(records, firing, pots), is_whole_queue(records, firing, pots)
+  require every group in groups {
+    every pot in group { pots.has(pot) or not is_waiting_for(records, pot.id, firing) }
+  }
+
+  claim identical(
+    shelving.without_pots(groups, pots[at + 1..]),
+    without_newer(records, firing, groups, pots[at].id),
+  )
+
+  (id, later) = (pots[at].id, pots[at + 1..])
+  unfold is_whole_queue(records, firing, pots)
+  shelving.taking_out_the_same(
+    groups,
+    other => later.any(pot => pot.id == other),
+    other => is_waiting_for(records, other, firing) and queue.is_ahead(records, id, other),
+  )
+}
