@@ -3,6 +3,7 @@ import random
 import time { Date }
 import ./changes
 import ./destinations
+import ./drawn
 import ./kiln { Kiln }
 import ./plan { Plan }
 import ./queue
@@ -164,6 +165,20 @@ test "any firing is filled fairly and in one go, empty or partly loaded" (seed: 
     }
 
     filled = fill_fairly(plan)
+    expect changes.fill(filled, firing).records == filled.records
+  }
+}
+
+test "so is one in any kiln, from work that may not suit it" (seed: u64, kind: Kind) {
+  var rng = random.new(seed)
+  for _ in 0..10 {
+    var records = Records { kiln: drawn.kiln(edit rng) }
+    records.firings[firing] = drawn.firing(edit rng, kind, drawn.day(-4))
+    for number in 1..=30 {
+      records.pieces[PieceId(number)] = Entry { piece: drawn.piece(edit rng) }
+    }
+
+    filled = fill_fairly(drawn.with_pieces_moved_in(edit rng, Plan.of(records), firing))
     expect changes.fill(filled, firing).records == filled.records
   }
 }

@@ -1,0 +1,116 @@
+// Kilns, pieces and whole plans that are drawn at random, with every setting varied.
+import random { Rng }
+import time { Date }
+import ./changes
+import ./kiln { Kiln }
+import ./measures { Length }
+import ./plan { Plan }
+import ./records { Entry, FiringId, Records }
+import ./rows { PieceId }
+import ./samples { january }
+import ./shelving
+import ./work { Firing, Heat, Kind, Name, Piece }
+
+pub const piece_names: List<Name> = [
+  "Mug",
+  "Tall vase",
+  "茶碗",
+  "Jug #2",
+  "A very long serving dish",
+]
+
+pub const student_names: List<Name> = ["Ana", "ANA", "Anabel", "ben Li", "Émile", "émile", "Zoë"]
+
+pub fn one_of<T: Copy>(edit rng: Rng, items: [T]) -> T {
+  rng.choice(items) else panic("there's nothing to choose from")
+}
+
+// Day 0 is the first of January, 2027.
+pub fn day(number: Int) -> Date {
+  january(1).plus_days(number) else panic("there is no such day")
+}
+
+// Half of these are whole centimeters, so that there are ties and exact fits.
+fn length(edit rng: Rng, low: Int, high: Int) -> Length {
+  exact = rng.between(low, high)
+  if rng.chance(0.5) { exact.round_up(10) } else { exact }
+}
+
+// Its posts are in no order, may repeat, and may be missing altogether.
+pub fn kiln(edit rng: Rng) -> Kiln {
+  Kiln {
+    height: length(edit rng, 200, 1200),
+    shelf_width: length(edit rng, 200, 800),
+    shelf_depth: length(edit rng, 200, 800),
+    shelf_thickness: length(edit rng, 1, 40),
+    posts: List.filled_by(rng.below(9), _ => length(edit rng, 20, 450)),
+    post_width: length(edit rng, 1, 70),
+    headroom: one_of(edit rng, [0, 1, 10, 15, 40]),
+    gap: one_of(edit rng, [0, 1, 10, 15, 40]),
+    firing_days: rng.between(1, 3),
+    glazing_days: rng.between(1, 5),
+  }
+}
+
+pub fn piece(edit rng: Rng) -> Piece {
+  largest = one_of(edit rng, [120, 250, 550])
+  is_glazed = rng.chance(0.8)
+  glaze = Heat { low: one_of(edit rng, [1000, 1220]), high: one_of(edit rng, [1240, 1260]) }
+  Piece {
+    name: one_of(edit rng, piece_names),
+    student: one_of(edit rng, student_names),
+    width: length(edit rng, 1, largest),
+    depth: length(edit rng, 1, largest),
+    height: length(edit rng, 1, largest),
+    bisque: Heat { low: one_of(edit rng, [950, 1000]), high: one_of(edit rng, [1000, 1060]) },
+    clay_limit: one_of(edit rng, [1000, 1240, 1280, 1280]),
+    glaze: if is_glazed { glaze } else { none },
+    handed_in: day(rng.between(-12, -3)),
+    due: day(rng.between(0, 20)),
+    bisqued_on: if is_glazed and rng.chance(0.25) { day(rng.between(-15, 0)) } else { none },
+  }
+}
+
+pub fn firing(edit rng: Rng, kind: Kind, date: Date) -> Firing {
+  temperature = match kind {
+    :bisque => one_of(edit rng, [950, 1000, 1000, 1060])
+    :glaze => one_of(edit rng, [1000, 1220, 1240, 1260])
+  }
+
+  Firing { kind, temperature, date }
+}
+
+// Returns a term that's under way. Its pieces and firings aren't numbered in order, some pieces
+// were placed by hand, and the first firings may be over.
+pub fn plan(edit rng: Rng) -> Plan {
+  var records = Records { kiln: kiln(edit rng) }
+  for number in rng.sample(List.filled_by(120, at => at + 1), rng.between(1, 30)) {
+    records.pieces[PieceId(number)] = Entry { piece: piece(edit rng) }
+  }
+
+  for at, turn in rng.sample([-2, -1, 0, 1, 2, 3, 4], 5) {
+    kind: Kind = if rng.between(-1, 3) > turn { :bisque } else { :glaze }
+    records.firings[FiringId(at + 1)] = firing(edit rng, kind, day(3 * turn))
+  }
+
+  var term = Plan.of(records)
+  by_date = term.records.firings_by_date()
+  for id in by_date {
+    term = with_pieces_moved_in(edit rng, term, id)
+    if rng.chance(0.7) { term = changes.fill(term, id) }
+  }
+
+  for id in by_date[..rng.below(5)] { term = changes.set_fired(term, id, true, day(30)) }
+  term
+}
+
+// Tries a few moves by hand, some of which are refused.
+pub fn with_pieces_moved_in(edit rng: Rng, take term: Plan, id: FiringId) -> Plan {
+  for _ in 0..rng.below(6) {
+    slot = one_of(edit rng, shelving.slots(term.records.groups(id).size))
+    moved = one_of(edit rng, term.records.pieces.keys())
+    term = changes.move_piece(term, moved, id, slot) catch _ { continue }
+  }
+
+  term
+}
