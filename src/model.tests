@@ -1,0 +1,122 @@
+// A slow, plain planner that's written from NOTES.md. Keep it apart from the code that it checks.
+import time
+import ./kiln { Kiln }
+import ./plan { Plan }
+import ./records { FiringId }
+import ./rows { PieceId }
+import ./shelving { Slot }
+import ./work { Firing, Kind, Piece }
+
+pub data Model {
+  kiln: Kiln,
+  pieces: Map<PieceId, Piece> = Map(),
+  firings: Map<FiringId, Firing> = Map(),
+  shelves: Map<FiringId, List<Set<PieceId>>> = Map(),
+}
+
+pub fn Model.of(plan: Plan) -> Model {
+  var model = Model { kiln: plan.records.kiln, firings: plan.records.firings }
+  for id, entry in plan.records.pieces { model.pieces[id] = entry.piece }
+  for id, _ in plan.records.firings {
+    model.shelves[id] = plan.records.groups(id).map(pots => Set.of(pots.map(pot => pot.id)))
+  }
+
+  model
+}
+
+pub fn Model.firing_with(self, piece: PieceId, kind: Kind) -> FiringId? {
+  @firings.keys()
+    .first_where(id => @firings[id].kind == kind and @shelves[id].any(shelf => shelf.has(piece)))
+}
+
+pub fn Model.move_piece(edit self, piece: PieceId, to: FiringId, slot: Slot) {
+  @lift(piece, @firings[to].kind)
+  match slot {
+    :on(shelf) => @shelves[to][shelf].add(piece)
+    :new_top => @shelves[to].push(Set.of([piece]))
+    :new_bottom => @shelves[to].insert(0, Set.of([piece]))
+  }
+
+  @remove_empty_shelves()
+}
+
+pub fn Model.take_out(edit self, piece: PieceId, kind: Kind) {
+  if @firing_with(piece, kind) is none { return }
+  @lift(piece, kind)
+  @lift(piece, :glaze)
+  @remove_empty_shelves()
+}
+
+fn Model.lift(edit self, piece: PieceId, kind: Kind) {
+  from = @firing_with(piece, kind) else return
+  for edit shelf in @shelves[from] { shelf.retain(other => other != piece) }
+}
+
+fn Model.remove_empty_shelves(edit self) {
+  for _, edit shelves in @shelves { shelves.retain(shelf => not shelf.is_empty()) }
+}
+
+pub fn Model.keeps_the_rules(self) -> Bool {
+  @firings.all((id, firing) => {
+    is_alone = @firings.all((other_id, other) => {
+      days = time.days_between(firing.date, other.date)
+      other_id == id or (firing.is_fired and other.is_fired) or days.abs() >= @kiln.firing_days
+    })
+
+    is_alone
+      and @shelves[id].all(shelf => shelf.all(piece => @may_hold(firing, piece)))
+      and (firing.is_fired or @fits(@shelves[id]))
+  })
+}
+
+fn Model.may_hold(self, firing: Firing, id: PieceId) -> Bool {
+  piece = @pieces[id]
+  heat = if firing.kind is :bisque { piece.bisque } else { piece.glaze else return false }
+  if not heat.low <= firing.temperature <= min(heat.high, piece.clay_limit) { return false }
+  if firing.date < piece.handed_in { return false }
+  if firing.kind is :bisque { return piece.bisqued_on is none }
+
+  bisque = @firing_with(id, :bisque).map(first => @firings[first])
+  days = time.days_between(bisque?.date else piece.bisqued_on else return false, firing.date)
+  if firing.is_fired { return days > 0 and bisque?.is_fired != false }
+  days >= @kiln.firing_days + @kiln.glazing_days
+}
+
+fn Model.fits(self, shelves: [Set<PieceId>]) -> Bool {
+  var height = 0
+  for at, shelf in shelves {
+    pieces = shelf.map(id => @pieces[id])
+    has_posts = at + 1 < shelves.size
+    var room: Int = (pieces.map(piece => piece.height).max() else 0) + @kiln.headroom
+    if has_posts {
+      room = @kiln.posts.sorted().first_where(post => post >= room) else return false
+    }
+
+    if not fit_in_rows(@kiln, pieces, has_posts) { return false }
+    height += @kiln.shelf_thickness + room
+  }
+
+  height <= @kiln.height
+}
+
+fn fit_in_rows(kiln: Kiln, pieces: [Piece], has_posts: Bool) -> Bool {
+  between_posts = kiln.shelf_width - 2 * kiln.post_width - 2 * kiln.gap
+  width = if has_posts { between_posts } else { kiln.shelf_width }
+  footprints = pieces.map(piece => {
+    (short, long) = (min(piece.width, piece.depth), max(piece.width, piece.depth))
+    is_lengthwise = long > between_posts and long <= kiln.shelf_depth
+    if is_lengthwise { (long, short) } else { (short, long) }
+  })
+
+  var depth_left = Int(kiln.shelf_depth), width_left = 0
+  for (deep, across) in footprints.sorted().reversed() {
+    if across > width_left {
+      if across > width or deep > depth_left { return false }
+      (depth_left, width_left) = (depth_left - deep - kiln.gap, width)
+    }
+
+    width_left -= across + kiln.gap
+  }
+
+  true
+}

@@ -1,0 +1,168 @@
+// Takes drawn steps of every kind, in the planner and in a plain model of it.
+import json
+import random { Rng }
+import ./changes
+import ./drawn { one_of }
+import ./kiln { Kiln }
+import ./model { Model }
+import ./outline
+import ./plan { Plan }
+import ./records { FiringId, Records }
+import ./rows { PieceId }
+import ./shelving { Slot }
+import ./storage
+import ./work { Firing, Kind, Piece }
+
+const today = drawn.day(9)
+
+type Step =
+  | set_kiln(Kiln)
+  | put_piece(PieceId, Piece)
+  | delete_piece(PieceId)
+  | put_firing(FiringId, Firing)
+  | delete_firing(FiringId)
+  | set_fired(FiringId, Bool)
+  | move(PieceId, FiringId, Slot)
+  | take_out(PieceId, Kind)
+  | swap(FiringId, Size, Size)
+  | fill(FiringId)
+
+fn draw_step(edit rng: Rng, plan: Plan) -> Step {
+  kind = one_of(edit rng, Kind.all)
+  date = drawn.day(rng.between(-8, 24))
+  add_piece = Step.put_piece(changes.next_piece_id(plan), drawn.piece(edit rng))
+  add_firing = Step.put_firing(changes.next_firing_id(plan), drawn.firing(edit rng, kind, date))
+  piece = rng.choice(plan.records.pieces.keys()) else return add_piece
+  id = rng.choice(plan.records.firings.keys()) else return add_firing
+  (firing, shelves) = (plan.records.firings[id], plan.records.groups(id).size)
+  match rng.below(24) {
+    0..=3 => add_piece
+    4..=5 => add_firing
+    6 => :set_kiln(drawn.kiln(edit rng))
+    7 => :put_piece(piece, drawn.piece(edit rng))
+    8 => :put_firing(id, drawn.firing(edit rng, firing.kind, date))
+    9 => :delete_piece(piece)
+    10 => :delete_firing(id)
+    11..=12 => :set_fired(id, not firing.is_fired)
+    13..=14 => :take_out(piece, kind)
+    15..=16 => :fill(id)
+    17..=18 if shelves > 0 => :swap(id, rng.below(shelves), rng.below(shelves))
+    else => :move(piece, id, one_of(edit rng, shelving.slots(shelves)))
+  }
+}
+
+fn planned(plan: Plan, step: Step) -> Plan {
+  match step {
+    :set_kiln(kiln) => changes.set_kiln(plan, kiln)
+    :put_piece(id, piece) => changes.put_piece(plan, id, piece)
+    :delete_piece(id) => changes.delete_piece(plan, id)
+    :put_firing(id, firing) => changes.put_firing(plan, id, firing)
+    :delete_firing(id) => changes.delete_firing(plan, id)
+    :set_fired(id, is_fired) => changes.set_fired(plan, id, is_fired, today)
+    :move(id, firing, slot) => changes.move_piece(plan, id, firing, slot)
+    :take_out(id, kind) => changes.take_out(plan, id, kind)
+    :swap(firing, a, b) => changes.swap_shelves(plan, firing, a, b)
+    :fill(firing) => changes.fill(plan, firing)
+  }
+}
+
+// Returns none if the step should be refused.
+fn modeled(take model: Model, step: Step) -> Model? {
+  if firings_opened(model, step)
+      .any(id => id is some(it) and model.firings.get(it)?.is_fired == true) {
+    return none
+  }
+
+  match step {
+    :set_kiln(kiln) => model.kiln = kiln
+    :put_piece(id, piece) => model.pieces[id] = piece
+    :delete_piece(id) => {
+      for kind in Kind.all { model.take_out(id, kind) }
+      _ = model.pieces.swap_remove(id)
+    }
+    :put_firing(id, firing) => {
+      model.firings[id] = firing
+      if not model.shelves.has(id) { model.shelves[id] = [] }
+    }
+    :delete_firing(id) => {
+      for piece in model.shelves[id].flat_map(shelf => shelf.keys()) {
+        model.take_out(piece, model.firings[id].kind)
+      }
+
+      _ = (model.firings.swap_remove(id), model.shelves.swap_remove(id))
+    }
+    :set_fired(id, is_fired) => {
+      if is_fired and model.firings[id].date > today { return none }
+      model.firings[id].is_fired = is_fired
+    }
+    :move(id, firing, slot) => model.move_piece(id, firing, slot)
+    :take_out(id, kind) => model.take_out(id, kind)
+    :swap(firing, a, b) => model.shelves[firing].swap(a, b)
+    :fill(_) => {}
+  }
+
+  if model.keeps_the_rules() { model } else { none }
+}
+
+fn firings_opened(model: Model, step: Step) -> List<FiringId?> {
+  match step {
+    :set_kiln(_) | :put_piece(_, _) | :delete_piece(_) | :set_fired(_, _) => []
+    :put_firing(id, _) | :delete_firing(id) | :swap(id, _, _) | :fill(id) => [id]
+    :move(piece, id, _) => [id, model.firing_with(piece, model.firings[id].kind)]
+    :take_out(piece, kind) => [model.firing_with(piece, kind)]
+  }
+}
+
+// The model doesn't choose what a fill adds, but taking that out has to leave things as they were.
+fn without_added(take filled: Model, before: Model, firing: FiringId) -> Model {
+  kind = before.firings[firing].kind
+  for id, _ in before.pieces {
+    if before.firing_with(id, kind) is none and filled.firing_with(id, kind) == firing {
+      filled.take_out(id, kind)
+    }
+  }
+
+  filled
+}
+
+// The outline has one row for a piece's bisque, and one for its glaze once that can be planned.
+fn expect_every_piece_shown(plan: Plan, model: Model) {
+  rows = outline.visible_rows(plan, Set())
+  for id, piece in model.pieces {
+    var places = List<FiringId?>()
+    bisque = model.firing_with(id, :bisque)
+    if piece.bisqued_on is none { places.push(bisque) }
+    if piece.glaze is not none and (piece.bisqued_on is not none or bisque is not none) {
+      places.push(model.firing_with(id, :glaze))
+    }
+
+    expect rows.filter(row => row.piece_id() == id).map(row => row.firing_id()) == places
+  }
+}
+
+test "every step does what the model does, and is refused just when the model refuses it" (
+  seed: u64,
+) {
+  set_time_limit(120s)
+  var rng = random.new(seed), plan = drawn.plan(edit rng)
+  for _ in 0..60 {
+    (before, step) = (Model.of(plan), draw_step(edit rng, plan))
+    plan = planned(plan, step) catch _ {
+      expect modeled(before, step) is none
+      continue
+    }
+
+    after = Model.of(plan)
+    expect after.keeps_the_rules()
+    expect modeled(before, step)
+      == if step is :fill(id) { without_added(after, before, id) } else { after }
+    expect_every_piece_shown(plan, after)
+  }
+}
+
+test "any plan reads back as it was saved" (seed: u64) {
+  var rng = random.new(seed)
+  plan = drawn.plan(edit rng)
+  loaded = Plan.of(json.decode_saved<Records>(storage.encode(plan)))
+  expect loaded.records == plan.records and loaded.loads == plan.loads
+}
