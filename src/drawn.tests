@@ -39,11 +39,11 @@ fn length(edit rng: Rng, low: Int, high: Int) -> Length {
 // Its posts are in no order, may repeat, and may be missing altogether.
 pub fn kiln(edit rng: Rng) -> Kiln {
   Kiln {
-    height: length(edit rng, 200, 1200),
+    height: length(edit rng, 200, 1800),
     shelf_width: length(edit rng, 200, 800),
     shelf_depth: length(edit rng, 200, 800),
     shelf_thickness: length(edit rng, 1, 40),
-    posts: List.filled_by(rng.below(9), _ => length(edit rng, 20, 450)),
+    posts: List.filled_by(rng.below(12), _ => length(edit rng, 20, 450)),
     post_width: length(edit rng, 1, 70),
     headroom: one_of(edit rng, [0, 1, 10, 15, 40]),
     gap: one_of(edit rng, [0, 1, 10, 15, 40]),
@@ -53,7 +53,8 @@ pub fn kiln(edit rng: Rng) -> Kiln {
 }
 
 pub fn piece(edit rng: Rng) -> Piece {
-  largest = one_of(edit rng, [120, 250, 550])
+  largest = one_of(edit rng, [120, 250, 400, 550])
+  tallest = one_of(edit rng, [60, 120, 250, 550])
   is_glazed = rng.chance(0.8)
   glaze = Heat { low: one_of(edit rng, [1000, 1220]), high: one_of(edit rng, [1240, 1260]) }
   Piece {
@@ -61,7 +62,7 @@ pub fn piece(edit rng: Rng) -> Piece {
     student: one_of(edit rng, student_names),
     width: length(edit rng, 1, largest),
     depth: length(edit rng, 1, largest),
-    height: length(edit rng, 1, largest),
+    height: length(edit rng, 1, tallest),
     bisque: Heat { low: one_of(edit rng, [950, 1000]), high: one_of(edit rng, [1000, 1060]) },
     clay_limit: one_of(edit rng, [1000, 1240, 1280, 1280]),
     glaze: if is_glazed { glaze } else { none },
@@ -84,12 +85,12 @@ pub fn firing(edit rng: Rng, kind: Kind, date: Date) -> Firing {
 // were placed by hand, and the first firings may be over.
 pub fn plan(edit rng: Rng) -> Plan {
   var records = Records { kiln: kiln(edit rng) }
-  for number in rng.sample(List.filled_by(120, at => at + 1), rng.between(1, 30)) {
+  for number in rng.sample(List.filled_by(120, at => at + 1), rng.between(1, 80)) {
     records.pieces[PieceId(number)] = Entry { piece: piece(edit rng) }
   }
 
   for at, turn in rng.sample([-2, -1, 0, 1, 2, 3, 4], 5) {
-    kind: Kind = if rng.between(-1, 3) > turn { :bisque } else { :glaze }
+    kind: Kind = if rng.between(-3, 6) > turn { :bisque } else { :glaze }
     records.firings[FiringId(at + 1)] = firing(edit rng, kind, day(3 * turn))
   }
 
@@ -100,7 +101,8 @@ pub fn plan(edit rng: Rng) -> Plan {
     if rng.chance(0.7) { term = changes.fill(term, id) }
   }
 
-  for id in by_date[..rng.below(5)] { term = changes.set_fired(term, id, true, day(30)) }
+  fired_count = one_of(edit rng, [0, 0, 0, 1, 1, 2, 3, 4])
+  for id in by_date[..fired_count] { term = changes.set_fired(term, id, true, day(30)) }
   term
 }
 

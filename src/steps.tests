@@ -32,11 +32,16 @@ fn draw_step(edit rng: Rng, plan: Plan) -> Step {
   date = drawn.day(rng.between(-8, 24))
   add_piece = Step.put_piece(changes.next_piece_id(plan), drawn.piece(edit rng))
   add_firing = Step.put_firing(changes.next_firing_id(plan), drawn.firing(edit rng, kind, date))
-  piece = rng.choice(plan.records.pieces.keys()) else return add_piece
   id = rng.choice(plan.records.firings.keys()) else return add_firing
   (firing, shelves) = (plan.records.firings[id], plan.records.groups(id).size)
+
+  // Most pieces don't suit a given firing, so favor those that do.
+  pieces = plan.records.pieces.keys()
+  suited = pieces.filter(each => changes.booking_problem(plan, each, id) is none)
+  piece = rng.choice(if rng.chance(0.7) { suited } else { pieces }) else return add_piece
   match rng.below(24) {
-    0..=3 => add_piece
+    0..=1 => add_piece
+    2..=3 if shelves > 1 => :swap(id, rng.below(shelves - 1), shelves - 1)
     4..=5 => add_firing
     6 => :set_kiln(drawn.kiln(edit rng))
     7 => :put_piece(piece, drawn.piece(edit rng))
