@@ -4,6 +4,7 @@ import ./kiln { Kiln }
 import ./plan { Plan }
 import ./records { FiringId }
 import ./rows { PieceId }
+import ./samples { january }
 import ./shelving { Slot }
 import ./work { Firing, Kind, Piece }
 
@@ -119,4 +120,11 @@ fn fit_in_rows(kiln: Kiln, pieces: [Piece], has_posts: Bool) -> Bool {
   }
 
   true
+}
+
+// Writes a date as "Mon 11 Jan".
+pub fn written(date: time.Date) -> Text {
+  weekdays = ["Mon", "Tue", "Wed", "Thu", "Fri", "Sat", "Sun"]
+  months = ["Jan", "Feb", "Mar", "Apr", "May", "Jun", "Jul", "Aug", "Sep", "Oct", "Nov", "Dec"]
+  "{weekdays[time.days_between(january(11), date).floor_mod(7)]} {date.day} {months[date.month - 1]}"
 }
