@@ -1,4 +1,7 @@
+import random
 import ./changes
+import ./drawn
+import ./model { Model, written }
 import ./samples { first_bisque, first_glaze, january, loaded_with, mug, plan_with }
 import ./work { Piece }
 
@@ -30,4 +33,82 @@ test "a search ignores case" {
   records = plan_with([mug(), Piece { ..mug(), student: "Émile" }]).records
   expect lines(records, "éM", january(8)).first() == "Émile"
   expect lines(records, "Ben", january(8)).is_empty()
+}
+
+// The drawn names in the list's order, each with its other spellings.
+const class_list: List<List<Text>> = [
+  ["Ana", "ANA"],
+  ["Anabel"],
+  ["ben Li"],
+  ["Émile", "émile"],
+  ["Zoë"],
+]
+
+fn days_after(date: Date, days: Int) -> Date {
+  date.plus_days(days) else panic("there is no such day")
+}
+
+fn expected_place(model: Model, id: PieceId, kind: Kind) -> Text {
+  number = model.firing_with(id, kind) else return "waiting for a place"
+  firing = model.firings[number]
+  dates =
+    "{written(firing.date)}, out on {written(days_after(firing.date, model.kiln.firing_days))}"
+  if firing.is_fired {
+    "firing {number}, fired on {dates}"
+  } else {
+    "firing {number}, planned for {dates}"
+  }
+}
+
+fn expected_piece(model: Model, id: PieceId, today: Date) -> List<Text> {
+  (kiln, piece) = (model.kiln, model.pieces[id])
+  soonest = max(today, piece.handed_in)
+  bisque = if piece.bisqued_on is some(date) {
+    "fired on {written(date)}"
+  } else {
+    expected_place(model, id, :bisque)
+  }
+
+  var places: List<Text> = ["      Bisque: {bisque}"]
+  var start =
+    piece.bisqued_on else model.firing_with(id, :bisque).map(firing => model.firings[firing].date)
+  var out = days_after(start else soonest, kiln.firing_days)
+  if piece.glaze is not none {
+    places.push("      Glaze:  {expected_place(model, id, :glaze)}")
+    start = model.firing_with(id, :glaze).map(firing => model.firings[firing].date)
+    out = days_after(start else max(soonest, days_after(out, kiln.glazing_days)), kiln.firing_days)
+  }
+
+  var title = "  #{id} {piece.name}: due {written(piece.due)}"
+  if start is not none { title.add(", ready {written(out)}") }
+  if out > piece.due { title.add(" (LATE)") }
+  [title] + places
+}
+
+fn expected_lines(model: Model, students: [List<Text>], today: Date) -> List<Text> {
+  var all = List<Text>()
+  for spellings in students {
+    ids = model.pieces.keys().filter(id => spellings.has(model.pieces[id].student))
+    first = ids.first() else continue
+    all.push(model.pieces[first].student)
+    all.append(ids.flat_map(id => expected_piece(model, id, today)))
+    all.push("")
+  }
+
+  all
+}
+
+test "every line of any list says what's in the plan, and a search finds just its students" (
+  seed: u64,
+) {
+  var rng = random.new(seed)
+  for _ in 0..5 {
+    plan = drawn.plan(edit rng)
+    (model, today) = (Model.of(plan), drawn.day(rng.between(-15, 20)))
+    heading: List<Text> = ["WHERE IS MY WORK? As planned on {written(today)} {today.year}", ""]
+    expect sheet(plan.records, today).text
+      == (heading + expected_lines(model, class_list, today)).join("\n")
+    expect lines(plan.records, "aNa", today) == expected_lines(model, class_list[..2], today)
+    expect lines(plan.records, "BE", today) == expected_lines(model, class_list[1..3], today)
+  }
 }
