@@ -52,6 +52,21 @@ test "a change that's on the screen survives a power cut" with scenarios {
   })
 }
 
+test "whatever fails during a save, the next run opens the old plan or the new one" with scenarios {
+  on_machine(() => {
+    planner = start_with_mug()
+    exit_code = simulate(() => {
+      planner.type_text("aJug\t\t10\t\t20\rq")
+      planner.wait_for_exit(10m)
+    })
+
+    power_loss()
+    count = saved_piece_count()
+    expect count == 2 or (count == 1 and exit_code != 0)
+    press(start_command("studio", has_terminal: true), "", "#1 Mug")
+  })
+}
+
 test "a save that fails leaves the old plan, and is made up when the disk has room" with scenarios {
   on_machine(() => {
     planner = start_with_mug()
