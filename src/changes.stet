@@ -305,11 +305,6 @@ fn with_candidates(records: Records, firing: FiringId, pots: [Pot]) -> List<List
 
   kept = records.groups(firing)
   proof own_shelves_can_be_loaded(records, firing, kept)
-  prove is_over(records, firing) or stack.fits(records.kiln, kept) by {
-    unfold keep_the_rules(records)
-    unfold fits_in_kiln(records, firing)
-  }
-
   shelving.filled(records.kiln, kept, pots)
 }
 

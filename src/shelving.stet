@@ -157,7 +157,8 @@ pub fn filled(kiln: Kiln, kept: [List<Pot>], queue: [Pot]) -> List<List<Pot>> {
     invariant every each in accepted { queue[..at].has(each) }
     invariant are_new_to(kept, accepted) and is_made_of(groups, kept, accepted)
     invariant every others in accepted_regrouped { is_made_of(others, kept, accepted) }
-    invariant if stack.fits(kiln, kept) { stack.fits(kiln, groups) }
+
+    // The shelves are fair after each pot's turn, and not just at the end.
     invariant keeps_priority(kiln, groups, queue[..at])
 
     so_far = queue[..at + 1]
@@ -165,9 +166,7 @@ pub fn filled(kiln: Kiln, kept: [List<Pot>], queue: [Pot]) -> List<List<Pot>> {
     in_slots = placements(groups, pot)
     prove not has_piece(groups, pot.id) and so_far == queue[..at] + [pot]
     proof a_turn_keeps_priority(kiln, groups, queue[..at], pot)
-    prove every proposal in in_slots { keeps_priority(kiln, proposal, so_far) }
     regrouped = regroupings(kiln, kept, with_pot)
-    prove are_new_to(kept, with_pot)
     prove every proposal in in_slots + regrouped { is_made_of(proposal, kept, with_pot) }
     var chosen = lowest(kiln, in_slots + regrouped, proposal => {
       in_slots.has(proposal) or is_fair(kiln, proposal, so_far)
@@ -176,7 +175,6 @@ pub fn filled(kiln: Kiln, kept: [List<Pot>], queue: [Pot]) -> List<List<Pot>> {
     // Grouping the others by height, without this pot, may leave a gap that it fits in.
     if chosen is none {
       prove every proposal in in_slots { not stack.fits(kiln, proposal) }
-      prove not has_room(kiln, groups, pot) by { unfold has_room(kiln, groups, pot) }
       in_gaps = accepted_regrouped.flat_map(others => placements(others, pot))
       prove every proposal in in_gaps { is_made_of(proposal, kept, with_pot) }
       chosen = lowest(kiln, in_gaps, proposal => is_fair(kiln, proposal, so_far))
@@ -199,13 +197,6 @@ fn is_fair(kiln: Kiln, groups: [List<Pot>], queue: [Pot]) -> Bool {
 
   // Starting with the newest ends most searches early, when many like pots are waiting.
   for at, pot in reverse queue {
-    invariant if is_tidy(groups) {
-      every done in at..queue.size {
-        has_piece(groups, queue[done].id)
-          or not has_room(kiln, without_pots(groups, queue[done + 1..]), queue[done])
-      }
-    }
-
     if not loaded.has(pot.id) and has_slot(kiln, without(groups, queue[at + 1..]), pot) {
       return false
     }
@@ -229,20 +220,8 @@ fn without(groups: [List<Pot>], gone: [Pot]) -> List<List<Pot>> {
     filter_same(pots, pot => not ids.has(pot.id), pot => not gone.any(other => other.id == pot.id))
   }
 
-  prove left == groups.map(pots => pots.filter(pot => not gone.any(other => other.id == pot.id)))
-  prove identical(
-    left,
-    groups.map(pots => pots.filter(pot => not gone.any(other => other.id == pot.id))),
-  )
-  prove left.filter(pots => not pots.is_empty())
-    == groups
-      .map(pots => pots.filter(pot => not gone.any(other => other.id == pot.id)))
-      .filter(pots => not pots.is_empty())
   prove left.filter(pots => not pots.is_empty())
     == taken_out(groups, id => gone.any(pot => pot.id == id))
-  prove left.filter(pots => not pots.is_empty()) == without_pots(groups, gone) by {
-    unfold without_pots(groups, gone)
-  }
 
   proof taking_out_adds_nothing(groups, gone)
   left.filter(pots => not pots.is_empty())
@@ -253,7 +232,6 @@ fn has_slot(kiln: Kiln, groups: [List<Pot>], pot: Pot) -> Bool {
     result
   }
 
-  proof unfold has_room(kiln, groups, pot)
   lowest(kiln, placements(groups, pot), _ => true) is not none
 }
 
@@ -291,7 +269,6 @@ fn regroupings(kiln: Kiln, kept: [List<Pot>], pots: [Pot]) -> List<Proposal> {
   }
 
   if not kept.is_empty() and by_height(kiln, pots, is_on_top: false) is some(below) {
-    proof stacks_join(kept, below, pots)
     proposals.push(below + kept)
   }
 
@@ -332,7 +309,6 @@ fn by_height(kiln: Kiln, pots: [Pot], is_on_top: Bool) -> List<List<Pot>>? {
   from_top = pots.sorted_by(pot => (rows.fits_between_posts(kiln, pot), -pot.height))
   var groups = List<List<Pot>>(), done = 0
   while done < from_top.size {
-    invariant 0 <= done <= from_top.size
     invariant if from_top.all_distinct(pot => pot.id) { is_made_of(groups, [], from_top[..done]) }
 
     count = shelf_capacity(kiln, from_top[done..], has_posts: done > 0 or not is_on_top)

@@ -36,14 +36,6 @@ proof fn reshelving_is_as_asked(was: Records, now: Records, firing: FiringId, gr
     is_reshelved(was, now, firing, groups)
   claim now.is_shelved_as(firing, groups)
 
-  prove every _, entry in was.pieces { schedule.is_suited(was, entry) } by {
-    unfold keep_the_rules(was)
-  }
-
-  prove every pots in groups {
-    every pot in pots { shelving.holds(groups, pot) }
-  }
-
   prove every at, pots in groups {
     every pot in pots { now.shelf_of(firing, pot) == at }
   }
@@ -57,17 +49,8 @@ proof fn reshelving_is_accepted(was: Records, now: Records, firing: FiringId, gr
   claim keep_the_rules(now)
 
   fits_within(now, firing, groups)
-  prove every _, entry in was.pieces { schedule.is_allowed(was, entry) } by {
-    unfold keep_the_rules(was)
-  }
 
-  prove every pots in groups {
-    every pot in pots { shelving.holds(groups, pot) }
-  }
-
-  prove every id, entry in now.pieces { is_kept_or_moved(was, id, entry, firing) } by {
-    unfold is_kept_or_moved(was, id, entry, firing)
-  }
+  prove every id, entry in now.pieces { is_kept_or_moved(was, id, entry, firing) }
 
   prove every id, entry in now.pieces { schedule.is_allowed(now, entry) } by {
     moved_piece_is_allowed(was, now, id, entry, firing)
@@ -118,10 +101,6 @@ proof fn own_shelves_can_be_loaded(records: Records, firing: FiringId, groups: [
   claim every pot: Pot {
     if shelving.holds(groups, pot) { may_join(records, pot.id, firing) }
   }
-
-  prove every _, entry in records.pieces { schedule.is_allowed(records, entry) } by {
-    unfold keep_the_rules(records)
-  }
 }
 
 // These pieces are waiting for a firing like this one, and may go in it.
@@ -158,14 +137,11 @@ proof fn priority_is_fair(records: Records, firing: FiringId, pots: [Pot], group
 
   claim is_fair_fill(records, firing, groups)
 
-  unfold is_whole_queue(records, firing, pots)
   prove every at, pot in pots {
     shelving.without_pots(groups, pots[at + 1..]) == without_newer(records, firing, groups, pot.id)
   } by {
     the_later_pots_are_the_newer(records, firing, pots, groups, at)
   }
-
-  unfold is_fair_fill(records, firing, groups)
 }
 
 proof fn the_later_pots_are_the_newer(
@@ -187,7 +163,6 @@ proof fn the_later_pots_are_the_newer(
   )
 
   (id, later) = (pots[at].id, pots[at + 1..])
-  unfold is_whole_queue(records, firing, pots)
   shelving.taking_out_the_same(
     groups,
     other => later.any(pot => pot.id == other),

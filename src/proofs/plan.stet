@@ -26,7 +26,6 @@ pub proof fn fits_within(records: Records, firing: FiringId, all: [List<Pot>]) {
   require stack.fits(records.kiln, all), is_booked_within(records, firing, all)
   claim fits_in_kiln(records, firing)
 
-  unfold fits_in_kiln(records, firing)
   if records.groups(firing) returns groups { stack.part_of_a_load_fits(records.kiln, groups, all) }
 }
 
@@ -41,7 +40,6 @@ proof fn still_fits(was: Records, now: Records, firing: FiringId) {
   require fits_in_kiln(was, firing), now.kiln == was.kiln, gains_nothing(was, now, firing)
   claim fits_in_kiln(now, firing)
 
-  unfold fits_in_kiln(was, firing)
   if was.groups(firing) returns groups { fits_within(now, firing, groups) }
 }
 
@@ -58,12 +56,9 @@ pub proof fn change_keeps_the_rules(was: Records, now: Records) {
   require keep_the_rules(was), is_fitting_change(was, now)
   claim keep_the_rules(now)
 
-  unfold keep_the_rules(was)
   prove every id, firing in now.firings {
     if not firing.is_fired and gains_nothing(was, now, id) { fits_in_kiln(now, id) }
   } by {
     still_fits(was, now, id)
   }
-
-  unfold keep_the_rules(now)
 }

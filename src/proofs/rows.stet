@@ -21,8 +21,6 @@ pub proof fn fewer_pots_fit(
   packed = in_packing_order(kiln, all)
   packing_order_is_kept(kiln, fewer, all)
   fewer_pots_stay_ahead(kiln, packed, fewer, width_for(kiln, has_posts), width_for(kiln, had_posts))
-  unfold fit(kiln, all, had_posts)
-  unfold fit(kiln, fewer, has_posts)
 }
 
 spec fn is_packed_before(kiln: Kiln, a: Pot, b: Pot) -> Bool {

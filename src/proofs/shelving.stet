@@ -24,17 +24,6 @@ proof fn stacks_join(kept: [List<Pot>], new: [List<Pot>], pots: [Pot]) {
   prove every group in new {
     every pot in group { holds(new, pot) }
   }
-
-  prove every group in new {
-    every pot in group { pots.has(pot) }
-  }
-
-  prove every group in new {
-    every others in kept { share_none(group, others) }
-  }
-
-  prove is_tidy(kept + new)
-  prove is_tidy(new + kept)
 }
 
 spec fn added_at(groups: [List<Pot>], pot: Pot, slot: Slot) -> [List<Pot>] {
@@ -56,7 +45,6 @@ proof fn a_turn_keeps_priority(kiln: Kiln, groups: [List<Pot>], older: [Pot], po
   claim has_room(kiln, groups, pot) or keeps_priority(kiln, groups, older + [pot])
 
   queue = older + [pot]
-  prove every at in 0..older.size { queue[at + 1..] == older[at + 1..] + [pot] }
   prove every at in 0..older.size {
     without_pots(groups, queue[at + 1..]) == without_pots(groups, older[at + 1..])
       and every slot: Slot {
@@ -123,12 +111,6 @@ pub proof fn taking_out_the_same(
   } by {
     filter_same(pots, pot => not is_gone(pot.id), pot => not is_also_gone(pot.id))
   }
-
-  map_same(
-    groups,
-    pots => pots.filter(pot => not is_gone(pot.id)),
-    pots => pots.filter(pot => not is_also_gone(pot.id)),
-  )
 }
 
 proof fn taking_out_adds_nothing(groups: [List<Pot>], gone: [Pot]) {

@@ -36,9 +36,7 @@ pub proof fn part_of_a_load_fits(kiln: Kiln, less: [List<Pot>], all: [List<Pot>]
   require fits(kiln, all), is_part_of(less, all)
   claim fits(kiln, less)
 
-  unfold fits(kiln, all)
   first_shelves_fit(kiln, less, less.size, all, all.size)
-  unfold fits(kiln, less)
 }
 
 proof fn first_shelves_fit(
@@ -57,7 +55,6 @@ proof fn first_shelves_fit(
   claim height_of_first(kiln, less, count) <= height_of_first(kiln, all, all_count)
 
   if count == 0 { return }
-  prove any was in 0..all_count { all[was].has(less[count - 1][0]) }
   if all[all_count - 1].has(less[count - 1][0]) {
     prove share_a_pot(less[count - 1], all[all_count - 1])
     fewer_pots_stand(
