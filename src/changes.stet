@@ -1,6 +1,6 @@
 // What the technician can do to a plan. Each change returns a new plan or fails with a Refusal, so
 // one that's refused changes nothing. The ids have to be in the plan.
-part proofs/changes
+part terms/changes, proofs/changes
 
 import time { Date }
 import ./kiln { Kiln }
@@ -13,8 +13,8 @@ import ./records { Booking, Entry, FiringId, Records }
 import ./rows { PieceId, Pot }
 import ./schedule
 import ./shelving { Slot }
-import ./work { Firing, Kind, Piece }
 import ./stack
+import ./work { Firing, Kind, Piece }
 
 // Every change goes through here, so one that's added later has to prove these rules too.
 // `_subject` is the one piece that it may add, edit or delete.
@@ -29,33 +29,6 @@ fn changed(plan: Plan, _subject: PieceId? = none, change: fn(edit Records)) -> P
   }
 
   Plan.of(records)
-}
-
-spec fn keeps_pieces(was: Records, now: Records, subject: PieceId?) -> Bool {
-  every id: PieceId {
-    id == subject or now.pieces.get(id)?.piece == was.pieces.get(id)?.piece
-  }
-}
-
-// A fired firing keeps its heat and date, and no piece enters it, leaves it or changes shelf.
-spec fn keeps_fired_loads(was: Records, now: Records) -> Bool {
-  every id, firing in was.firings {
-    if firing.is_fired {
-      now.firings.get(id) is some(kept)
-        and Firing { ..kept, is_fired: true } == firing
-        and every piece, entry in now.pieces {
-          entry.shelf_in(id) == was.pieces.get(piece)?.shelf_in(id)
-        }
-    }
-  }
-}
-
-// What's deleted is remembered, so that its number isn't given out again.
-spec fn frees_no_number(was: Records, now: Records) -> Bool {
-  was.last_piece <= now.last_piece
-    and was.last_firing <= now.last_firing
-    and (every id, _ in was.pieces { now.pieces.has(id) or Int(id) <= now.last_piece })
-    and every id, _ in was.firings { now.firings.has(id) or Int(id) <= now.last_firing }
 }
 
 pub fn set_kiln(plan: Plan, kiln: Kiln) -> Plan {
@@ -95,13 +68,6 @@ pub fn put_piece(plan: Plan, id: PieceId, piece: Piece) -> Plan {
     records.pieces.get_or_insert(id, Entry { piece }).piece = piece
     records.last_piece = max(records.last_piece, Int(id))
   })
-}
-
-spec fn differ_by_piece(was: Records, now: Records, id: PieceId, piece: Piece) -> Bool {
-  entry = Entry { piece, bisque: was.pieces.get(id)?.bisque, glaze: was.pieces.get(id)?.glaze }
-  now.kiln == was.kiln and identical(now.firings, was.firings) and every other: PieceId {
-    now.pieces.get(other) == if other == id { entry } else { was.pieces.get(other) }
-  }
 }
 
 pub fn delete_piece(plan: Plan, id: PieceId) -> Plan {
@@ -146,12 +112,6 @@ pub fn put_firing(plan: Plan, id: FiringId, firing: Firing) -> Plan {
     records.firings[id] = firing
     records.last_firing = max(records.last_firing, Int(id))
   })
-}
-
-spec fn differ_by_firing(was: Records, now: Records, id: FiringId, firing: Firing) -> Bool {
-  now.kiln == was.kiln and identical(now.pieces, was.pieces) and every other: FiringId {
-    now.firings.get(other) == if other == id { firing } else { was.firings.get(other) }
-  }
 }
 
 // The firing's pieces go back to waiting.
@@ -250,39 +210,6 @@ pub fn fill(plan: Plan, firing: FiringId) -> Plan {
   reshelve(plan, firing, with_candidates(plan.records, firing, candidates(plan, firing)))
 }
 
-// A piece that's left waiting has no place on these shelves, even if the newer pieces that the fill
-// added are taken out.
-spec fn is_fair_fill(was: Records, firing: FiringId, groups: [List<Pot>]) -> Bool {
-  opaque
-
-  every id, entry in was.pieces {
-    if is_waiting_for(was, id, firing)
-        and may_join(was, id, firing)
-        and not shelving.has_piece(groups, id) {
-      not shelving.has_room(was.kiln, without_newer(was, firing, groups, id), entry.pot(id))
-    }
-  }
-}
-
-spec fn without_newer(
-  was: Records,
-  firing: FiringId,
-  groups: [List<Pot>],
-  id: PieceId,
-) -> [List<Pot>] {
-  opaque
-
-  shelving.taken_out(
-    groups,
-    other => is_waiting_for(was, other, firing) and queue.is_ahead(was, id, other),
-  )
-}
-
-spec fn is_waiting_for(records: Records, id: PieceId, firing: FiringId) -> Bool {
-  kind = records.firings.get(firing)?.kind else return false
-  records.pieces.get(id) is some(entry) and queue.is_waiting(entry, kind)
-}
-
 fn candidates(plan: Plan, firing: FiringId) -> List<Pot> {
   claim are_candidates(plan.records, firing, result)
   claim is_whole_queue(plan.records, firing, result)
@@ -344,49 +271,6 @@ fn rebook(edit records: Records, firing: FiringId, groups: [List<Pot>]) {
   book_shelves(edit records.pieces, records.firings[firing].kind, firing, groups)
 }
 
-// The groups hold only the plan's pieces, each once, and include all that's in the firing.
-spec fn is_arrangement(records: Records, firing: FiringId, groups: [List<Pot>]) -> Bool {
-  shelving.is_tidy(groups)
-    and (every pot: Pot {
-      if shelving.holds(groups, pot) { records.pieces.get(pot.id)?.pot(pot.id) == pot }
-    })
-    and every id, entry in records.pieces {
-      if entry.shelf_in(firing) is not none { shelving.holds(groups, entry.pot(id)) }
-    }
-}
-
-spec fn can_load(records: Records, firing: FiringId, groups: [List<Pot>]) -> Bool {
-  stack.fits(records.kiln, groups) and every pot: Pot {
-    if shelving.holds(groups, pot) { may_join(records, pot.id, firing) }
-  }
-}
-
-// The firing's heat and date are right for the piece.
-spec fn may_join(records: Records, id: PieceId, firing: FiringId) -> Bool {
-  opaque
-
-  kind = records.firings.get(firing)?.kind else return false
-  entry = records.pieces.get(id) else return false
-  schedule.is_allowed(records, with_booking(entry, kind, Booking { firing, shelf: 0 }))
-}
-
-spec fn is_over(records: Records, firing: FiringId) -> Bool {
-  records.firings.get(firing)?.is_fired == true
-}
-
-spec fn are_free_for(records: Records, firing: FiringId, groups: [List<Pot>]) -> Bool {
-  every pots in groups {
-    every pot in pots { is_free_for(records, pot.id, firing) }
-  }
-}
-
-// The piece wouldn't have to leave a fired firing to go in this one.
-spec fn is_free_for(records: Records, id: PieceId, firing: FiringId) -> Bool {
-  kind = records.firings.get(firing)?.kind else return false
-  entry = records.pieces.get(id) else return false
-  if entry.booking(kind) is some(from) { not is_over(records, from.firing) }
-}
-
 fn book_shelves(
   edit pieces: Map<PieceId, Entry>,
   kind: Kind,
@@ -408,13 +292,6 @@ fn book_all(edit pieces: Map<PieceId, Entry>, kind: Kind, booking: Booking, pots
   }
 
   for pot in pots { pieces[pot.id].book(kind, booking) }
-}
-
-spec fn with_booking(entry: Entry, kind: Kind, booking: Booking) -> Entry {
-  match kind {
-    :bisque => Entry { ..entry, bisque: booking }
-    :glaze => Entry { ..entry, glaze: booking }
-  }
 }
 
 // A piece that loses its bisque firing can't keep its glaze firing.

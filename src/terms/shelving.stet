@@ -1,0 +1,62 @@
+// The terms that the claims in shelving.stet are written in.
+part of shelving
+
+pub spec fn holds(groups: [List<Pot>], pot: Pot) -> Bool {
+  any pots in groups { pots.has(pot) }
+}
+
+// No shelf is empty, and no piece is there twice.
+pub spec fn is_tidy(groups: [List<Pot>]) -> Bool {
+  every at, pots in groups {
+    pots.size > 0 and pots.all_distinct(pot => pot.id) and every below in 0..at {
+      every pot in pots {
+        every other in groups[below] { pot.id != other.id }
+      }
+    }
+  }
+}
+
+// The pots are all different pieces, and none is on these shelves.
+pub spec fn are_new_to(groups: [List<Pot>], pots: [Pot]) -> Bool {
+  pots.all_distinct(pot => pot.id) and every pot in pots {
+    every others in groups {
+      every other in others { other.id != pot.id }
+    }
+  }
+}
+
+// The groups hold the kept pots and the added ones, each once, and no others.
+pub spec fn is_made_of(groups: [List<Pot>], kept: [List<Pot>], added: [Pot]) -> Bool {
+  is_tidy(groups) and every pot: Pot { holds(groups, pot) == (holds(kept, pot) or added.has(pot)) }
+}
+
+pub spec fn has_piece(groups: [List<Pot>], id: PieceId) -> Bool {
+  any pots in groups { pots.any(pot => pot.id == id) }
+}
+
+// The pot fits on one of these shelves, on a new top shelf or on a new bottom one.
+pub spec fn has_room(kiln: Kiln, groups: [List<Pot>], pot: Pot) -> Bool {
+  opaque
+
+  stack.fits(kiln, groups + [[pot]])
+    or stack.fits(kiln, [[pot]] + groups)
+    or any at, pots in groups { stack.fits(kiln, groups.with_item_at(at, pots + [pot])) }
+}
+
+// A shelf that's emptied is taken out too.
+pub spec fn taken_out(groups: [List<Pot>], is_gone: fn(PieceId) -> Bool) -> [List<Pot>] {
+  groups.map(pots => pots.filter(pot => not is_gone(pot.id))).filter(pots => not pots.is_empty())
+}
+
+// A pot of the queue that's left out would have no room, even without the ones that come after it.
+pub spec fn keeps_priority(kiln: Kiln, groups: [List<Pot>], queue: [Pot]) -> Bool {
+  every at, pot in queue {
+    has_piece(groups, pot.id) or not has_room(kiln, without_pots(groups, queue[at + 1..]), pot)
+  }
+}
+
+pub spec fn without_pots(groups: [List<Pot>], gone: [Pot]) -> [List<Pot>] {
+  opaque
+
+  taken_out(groups, id => gone.any(pot => pot.id == id))
+}
