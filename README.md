@@ -37,13 +37,39 @@ NOTES.md has the rules that must always hold, and the smaller ones.
 
 ## How sure it is
 
-Every change, and every plan that's read from the disk, is checked and then either accepted or refused. It's proved that in any plan that's accepted:
+### Proved
+
+Every change, and every plan that's read from the disk, is checked at run time. It's proved that a plan passes that check only if:
 
 - The shelves and posts of a planned firing fit in the kiln's height.
-- Each piece of a planned firing has a spot on a shelf, with its clearance from the shelf or lid above, from its neighbors and from the posts.
+- Each piece of a planned firing has exactly one spot, on the shelf that it's booked on, with its clearance from the shelf or lid above, from its neighbors and from the posts.
 - A piece is only in firings whose temperature suits its clay and its glaze.
 - A piece's glaze firing is after its bisque. Until it's fired, it's later by at least the days to fire and to glaze.
+- No two firings overlap, unless both are over.
 
-It's also proved that the post picked for a height is the shortest that clears it, and that the waiting lists are in order of the day that pieces were handed in.
+These are proved of the changes:
 
-The rest is only tested: that a change which fits isn't refused, that filling never gives newer work room that an older piece could have had, that no change loses a piece or alters a fired load, that firings don't overlap, the marks for tall and late pieces, reading the forms, what the screen and the sheets say, and saving through a full disk or a power cut. src/filling.tests fills hundreds of drawn firings, and tries to move in each piece that's left waiting, with the newer ones taken out. test/large.py fills firings from 2,000 pieces in the built program, and checks the printed sheets against the kiln.
+- No change loses a piece or alters its details, except the one piece that it's asked to edit or delete. None alters a fired firing's heat or date, or moves a piece into it, out of it or within it. None frees a deleted number. A change that's added later has to prove the same.
+- Filling never gives newer work room that an older piece could have had, as rule 5 in NOTES.md words it.
+- Deleting a piece is always accepted. So is taking one out, deleting a firing or filling one, unless that firing has been fired.
+- A move or a swap of shelves is accepted if no fired firing is involved, the firing's heat and date are right for the piece, and the new load fits.
+- An edit to a piece, the kiln or a planned firing is made as asked, and is refused only if the plan would then break a rule.
+
+It's also proved that the post picked for a height is the shortest that clears it, and that a waiting list has each waiting piece once, in order of the day it was handed in, then its due date, then its number.
+
+### Where the proofs stop
+
+- "Fits" and "room" mean in this program's simple rows. A person may pack a shelf more tightly.
+- The claims share three choices with the code, so those are only tested: how a footprint is turned, the order in which rows are packed, and which pieces count as waiting. So is the shelf that a piece lands on when it's moved within its own firing.
+- Filling isn't proved to load as much as it could, to put like heights together, or to leave the pieces that were already there on their shelves.
+- The proofs are about changes that finish, and don't rule out a panic.
+- They end at the plan, and don't cover the keys, undo, the screen, the sheets or the saved file. The compiler does check that a file is only ever replaced whole.
+
+### Only tested
+
+- src/steps.tests takes drawn steps of every kind, in drawn kilns. Each result and each refusal has to match a plain model's, and the outline has to show every piece. A saved plan has to read back the same.
+- src/filling.tests checks how much a fill loads, and tries rule 5 through the list of moves.
+- src/sheets.tests and src/students.tests check every line that's printed for drawn plans, with the marks for tall and late pieces.
+- src/keys.tests presses drawn keys, and checks that no piece is lost, that a refusal changes nothing and that undo goes back. The forms and the screen's text have examples.
+- src/machine.tests tries a kill, a power cut and a failing disk during a save.
+- test/large.py fills firings from 2,000 pieces in the built program, and checks the printed sheets against the kiln.
