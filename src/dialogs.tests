@@ -46,6 +46,13 @@ test "deleting asks first, and can be undone" {
   expect driver.screen().contains("nothing to undo")
 }
 
+test "undoing an addition doesn't free a number that may be on a sheet" {
+  var driver = Driver(Plan.empty(Kiln.standard()))
+  driver.press("aMug\tAna\t12\t9\t8\rb\rfp\ruuu")
+  driver.press("aVase\tBen\t10\t\t30\rg\r")
+  expect driver.screen().contains("#2 Vase, Ben") and driver.screen().contains("Firing 2: Glaze")
+}
+
 test "a student is looked up by part of a name, and a long list scrolls" {
   var driver =
     Driver(samples.plan_with(List.filled(9, mug()) + [Piece { ..mug(), student: "Ben" }]))
