@@ -62,6 +62,29 @@ test "no key loses a piece or changes the plan unsaved, and undo goes back one c
   }
 }
 
+fn numbers(records: Records) -> Set<Text> {
+  Set.of(
+    records.pieces.map((id, _) => "piece {id}") + records.firings.map((id, _) => "firing {id}")
+  )
+}
+
+test "whatever keys came before, what's added gets a number that nothing has had" (seed: u64) {
+  set_time_limit(120s)
+  var rng = random.new(seed), driver = Driver(drawn.plan(edit rng))
+  var used = numbers(driver.app.plan.records)
+  for _ in 0..60 {
+    keys: Text = if rng.chance(0.25) { "u" } else { drawn.one_of(edit rng, actions) }
+    before = numbers(driver.app.plan.records)
+    driver.press(keys)
+    added = numbers(driver.app.plan.records).difference(before)
+
+    // Only undo brings back something that was deleted.
+    if keys != "u" { expect added.intersection(used).keys() == [] }
+    used.add_all(added)
+    if driver.app.dialog is not none { driver.press(escape) }
+  }
+}
+
 test "undo goes back 100 changes, and no further" {
   var driver = Driver(plan_with([mug()]))
   for _ in 0..102 { driver.press("aJug\t\t10\t\t20\r") }
