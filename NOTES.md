@@ -24,7 +24,7 @@ None.
 - A piece can't be in a firing that's dated before it was handed in.
 - A shelf that's left empty is taken out. A piece that's taken out of its bisque firing leaves its glaze firing too.
 - A firing can be marked as fired once its date has come, and a glaze firing only after its pieces' bisque firings. Nothing then moves in or out of it unless it's reopened, though a piece can still be deleted. It no longer has to fit the kiln's settings.
-- The number of a deleted piece or firing isn't used again. Undoing an addition does give its number back.
+- The number of a piece or firing isn't used again, even if it's deleted or its addition is undone.
 - A piece's wait counts from the day it was handed in, for both of its firings.
 - Filling a firing leaves the pieces that are in it on their shelves, however new they are, and puts those that it adds together by height. It passes over a piece that it finds no room for and goes on, so newer work can take the room that older work can't use. Moving a piece by hand ignores the queue.
 - A piece is pointed out as tall if it's over one and a half times its shelf's middle height, and costs the shelf at least 5 cm.

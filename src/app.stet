@@ -226,12 +226,13 @@ pub fn App.find_students(edit self, name: Str) {
 pub fn App.print(edit self, take sheet: Sheet) { (@dialog, @to_print) = (none, sheet) }
 
 pub fn App.undo(edit self) {
-  (plan, row) = @past.pop() else {
+  (earlier, row) = @past.pop() else {
     @notice = Notice { text: "There's nothing to undo." }
     return
   }
 
-  (@plan, @notice) = (plan, Notice { text: "Undone." })
+  plan = changes.undo(@plan, earlier) catch _ { panic("an earlier plan keeps the rules") }
+  (@plan, @notice) = (Frozen.of(plan), Notice { text: "Undone." })
   @revision += 1
   @go_to(row)
 }

@@ -55,6 +55,21 @@ pub fn next_firing_id(plan: Plan) -> FiringId {
   )
 }
 
+// Goes back to an earlier plan. The numbers that were given out since then stay used.
+pub fn undo(plan: Plan, earlier: Plan) -> Plan {
+  claim succeeds
+    and result.records == Records {
+      ..earlier.records,
+      last_piece: max(earlier.records.last_piece, plan.records.last_piece),
+      last_firing: max(earlier.records.last_firing, plan.records.last_firing),
+    }
+
+  changed(earlier, (edit records) => {
+    records.last_piece = max(records.last_piece, plan.records.last_piece)
+    records.last_firing = max(records.last_firing, plan.records.last_firing)
+  })
+}
+
 // Adds a piece, or changes the one that has this id.
 pub fn put_piece(plan: Plan, id: PieceId, piece: Piece) -> Plan {
   claim if succeeds { differ_by_piece(plan.records, result.records, id, piece) }

@@ -42,7 +42,9 @@ test "no key loses a piece or changes the plan unsaved, and undo goes back one c
     driver.press(keys)
     after = driver.app.plan.records
     if keys == "u" {
-      expect after == (past.pop() else before)
+      earlier = past.pop() else before
+      expect after
+        == Records { ..earlier, last_piece: before.last_piece, last_firing: before.last_firing }
     } else {
       gone = before.pieces.keys().filter(id => not after.pieces.has(id))
       deleted: List<rows.PieceId> = if keys == "xy" and row.piece_id() is some(id) {

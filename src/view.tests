@@ -1,5 +1,6 @@
 import ./changes
 import ./driver { Driver, down, left, right }
+import ./records { Records }
 import ./samples { first_bisque, january, loaded_with, mug, numbers_in, plan_with }
 import ./work { Piece }
 
@@ -88,8 +89,10 @@ test "no run of keys panics, and undo leads back to the start" (choices: List<u8
     expect driver.app.rows == outline.visible_rows(driver.app.plan, driver.app.folded)
   }
 
+  latest = driver.app.plan.records
   while not driver.app.past.is_empty() { driver.app.undo() }
-  expect driver.app.plan.records == plan.records
+  expect driver.app.plan.records
+    == Records { ..plan.records, last_piece: latest.last_piece, last_firing: latest.last_firing }
 }
 
 test "the keys that are listed are those for the selected row" {

@@ -20,10 +20,12 @@ spec fn keeps_fired_loads(was: Records, now: Records) -> Bool {
   }
 }
 
-// What's deleted is remembered, so that its number isn't given out again.
+// What's added or deleted is remembered, so that its number isn't given out again.
 spec fn frees_no_number(was: Records, now: Records) -> Bool {
   was.last_piece <= now.last_piece
     and was.last_firing <= now.last_firing
+    and (every id, _ in now.pieces { was.pieces.has(id) or Int(id) <= now.last_piece })
+    and (every id, _ in now.firings { was.firings.has(id) or Int(id) <= now.last_firing })
     and (every id, _ in was.pieces { now.pieces.has(id) or Int(id) <= now.last_piece })
     and every id, _ in was.firings { now.firings.has(id) or Int(id) <= now.last_firing }
 }
