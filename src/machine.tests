@@ -3,9 +3,12 @@ import json
 import extra/tui
 import server/scenarios {
   HostProcess, becomes_true, power_loss, read_file, run_command, set_disk_fault, start_command,
+  write_file,
 }
 import ./main as kiln_main
 import ./records { Records }
+import ./samples { mug, plan_with }
+import ./storage
 
 fn on_machine(scene: fn()) { scenarios.run(kiln_main.main, autostart: false, scene) }
 
@@ -41,6 +44,21 @@ test "a second planner is kept out of an open plan" with scenarios {
     first.signal(:kill)
     _ = first.wait_for_exit(1s)
     press(start_command("studio", has_terminal: true), "", "#1 Mug")
+  })
+}
+
+fn another_plan() -> Text { storage.encode(plan_with([mug(), mug(), mug()])) }
+
+test "a planner that was left open doesn't save over a plan that took its file's place"
+    with scenarios {
+  on_machine(() => {
+    planner = start_with_mug()
+    write_file("studio/plan.json", another_plan())
+    press(planner, "aJug\t\t10\t\t20\r", "#2 Jug")
+    expect saved_piece_count() == 3 and screen(planner).contains("NOT SAVED")
+    planner.type_text("q")
+    expect planner.wait_for_exit(5s) == 1 and planner.terminal_output().contains(`"name":"Jug"`)
+    expect read_file("studio/plan.json") == another_plan()
   })
 }
 
