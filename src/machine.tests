@@ -1,10 +1,13 @@
 // These tests run the real main on a simulated machine, where it can be killed or lose power.
 import json
+import random
+import tasks
 import extra/tui
 import server/scenarios {
-  HostProcess, becomes_true, power_loss, read_file, run_command, set_disk_fault, start_command,
-  write_file,
+  HostProcess, becomes_true, power_loss, read_file, remove_file, run_command, set_disk_fault,
+  start_command, write_file,
 }
+import ./drawn
 import ./main as kiln_main
 import ./records { Records }
 import ./samples { mug, plan_with }
@@ -59,6 +62,60 @@ test "a planner that was left open doesn't save over a plan that took its file's
     planner.type_text("q")
     expect planner.wait_for_exit(5s) == 1 and planner.terminal_output().contains(`"name":"Jug"`)
     expect read_file("studio/plan.json") == another_plan()
+  })
+}
+
+type Event = add_piece | replace_file | remove_file | fill_disk | free_disk
+
+test "a change is saved just when the disk has room and nobody else's plan would be lost" (
+  seed: u64,
+) with scenarios {
+  on_machine(() => {
+    planner = start_with_mug()
+    var rng = random.new(seed), count = 1, is_saved = true, is_replaced = false, is_full = false
+    for _ in 0..30 {
+      event = drawn.one_of(edit rng, Event.all)
+      match event {
+        :add_piece => {
+          (count, is_saved) = (count + 1, false)
+          press(planner, "aJug\t\t10\t\t20\r", "#{count} Jug")
+        }
+        :replace_file => {
+          write_file("studio/plan.json", another_plan())
+          is_replaced = true
+        }
+        :remove_file => {
+          remove_file("studio/plan.json")
+          is_replaced = false
+        }
+        :fill_disk | :free_disk => {
+          is_full = event is :fill_disk
+          set_disk_fault(if is_full { :full } else { :ok }, optional: true)
+        }
+      }
+
+      _ = tasks.sleep(3s)
+      if is_replaced {
+        expect read_file("studio/plan.json") == another_plan()
+      } else if not is_saved and not is_full {
+        expect saved_piece_count() == count
+        is_saved = true
+      }
+
+      expect screen(planner).contains("NOT SAVED") == not is_saved
+    }
+  })
+}
+
+test "a save that seemed to fail isn't later taken for someone else's" with scenarios {
+  on_machine(() => {
+    planner = start_with_mug()
+    set_disk_fault(:error_after(each(0..12)), optional: true)
+    press(planner, "aJug\t\t10\t\t20\r", "#2 Jug")
+    press(planner, "aJug\t\t10\t\t20\r", "#3 Jug")
+    set_disk_fault(:ok)
+    planner.type_text("q")
+    expect planner.wait_for_exit(5s) == 0 and saved_piece_count() == 3
   })
 }
 
