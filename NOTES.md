@@ -31,6 +31,7 @@ None.
 - A piece is ready when its last firing is unloaded. It's marked late if that's after its due date, or would be even if its remaining firings came as soon as they could.
 - Undo goes back up to 100 changes, within one run.
 - Only one planner can have a folder open. A plan.json that's damaged or breaks a rule is refused, and left as it is.
+- A plan.json that something else changed while the planner was open isn't saved over. Saves fail until it's moved aside.
 - If a save fails, a warning stays up and the save is tried again. If it still fails at the end, the plan is written to standard output.
 - Students' names that differ only in case are one student.
 - A glaze firing's sheet warns of each bisque firing that it depends on and that isn't marked as fired. A fired firing has no sheet.

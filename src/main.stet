@@ -15,12 +15,12 @@ import ./kiln { Kiln }
 import ./plan { Plan }
 import ./records { FiringId }
 import ./sheets
-import ./storage
+import ./storage { PlanFile }
 import ./students
 import ./view
 
 // A plan is read from the disk or comes from a change, which has to prove that it loses nothing.
-claim never uses Plan.of except [storage.load, changes.changed]
+claim never uses Plan.of except [PlanFile.load, changes.changed]
 
 // A file is only ever replaced whole, so a crash leaves the old one or the new one.
 claim never uses files except [files.read, io.save, io.make_folders, io.lock]
@@ -41,20 +41,20 @@ const retry_interval = 2s
 type Failure { message: LogLine }
 
 // `saved_revision` is the revision of the app's plan that's on the disk.
-type State { app: App, saved_revision: Int }
+type State { app: App, file: PlanFile, saved_revision: Int }
 
 fn today(local: Zone) -> Date { local.to_local(Clock.now()).date }
 
-fn save_changes(folder: Path, edit state: State) {
+fn save_changes(edit state: State) {
   if state.saved_revision == state.app.revision { return }
-  storage.save(folder, state.app.plan)
+  state.file.save(state.app.plan)
   (state.saved_revision, state.app.save_error) = (state.app.revision, none)
 }
 
 // Work goes on after a failure, under a warning, and the save is tried again until it succeeds.
-fn autosave(folder: Path, edit state: State) {
+fn autosave(edit state: State) {
   if state.app.save_error is none or ui.every("retry", retry_interval) {
-    save_changes(folder, edit state) catch e { state.app.save_error = "{e}" }
+    save_changes(edit state) catch e { state.app.save_error = "{e}" }
   }
 }
 
@@ -73,7 +73,7 @@ fn run_on_screen(folder: Path, local: Zone, edit state: State) -> ui.Ending {
       _ = ui.every("clock", 1m)
       draft.app.today = today(local)
       view.show(edit draft.app)
-      autosave(folder, edit draft)
+      autosave(edit draft)
       save_sheet(folder, edit draft.app)
     })
   })
@@ -99,13 +99,14 @@ fn lock(folder: Path) -> io.Lock {
 
 fn run_planner(folder: Path, local: Zone) -> ui.Ending {
   _lock = lock(folder)
-  app = App.new(storage.load(folder) else Plan.empty(Kiln.standard()), today(local))
-  var state = State { saved_revision: app.revision, app }
+  var file = PlanFile(folder)
+  app = App.new(file.load() else Plan.empty(Kiln.standard()), today(local))
+  var state = State { saved_revision: app.revision, app, file }
   ending = run_on_screen(folder, local, edit state) catch e {
     fail Failure { message: "can't use the terminal: {e}" }
   }
 
-  save_changes(folder, edit state) catch e {
+  save_changes(edit state) catch e {
     Console.print(storage.encode(state.app.plan).trim_end())
     fail Failure { message: "can't save the plan, so plan.json is printed above: {e}" }
   }
@@ -114,7 +115,8 @@ fn run_planner(folder: Path, local: Zone) -> ui.Ending {
 }
 
 fn existing_plan(folder: Path) -> Plan {
-  storage.load(folder) else fail Failure { message: "that folder has no plan" }
+  var file = PlanFile(folder)
+  file.load() else fail Failure { message: "that folder has no plan" }
 }
 
 fn run(options: Options) -> u8 {
