@@ -29,6 +29,23 @@ test "each student is told the firings that have their work" {
     """
 }
 
+test "work isn't called ready when its firings never happened" {
+  plan = changes.fill(loaded_with([mug()]), first_glaze)
+  expect lines(plan.records, "", january(30)) == [
+    "Ana",
+    "  #1 Mug: due Fri 29 Jan (LATE)",
+    "      Bisque: firing 1, planned for Mon 11 Jan, not yet fired",
+    "      Glaze:  firing 2, planned for Fri 15 Jan, not yet fired",
+    "",
+  ]
+}
+
+test "nor when a missed bisque leaves no time to glaze" {
+  plan = changes.fill(loaded_with([Piece { ..mug(), due: january(19) }]), first_glaze)
+  expect lines(plan.records, "", january(13))[1] == "  #1 Mug: due Tue 19 Jan, ready Sun 17 Jan"
+  expect lines(plan.records, "", january(14))[1] == "  #1 Mug: due Tue 19 Jan (LATE)"
+}
+
 test "a search ignores case" {
   records = plan_with([mug(), Piece { ..mug(), student: "Émile" }]).records
   expect lines(records, "éM", january(8)).first() == "Émile"
