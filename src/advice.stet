@@ -34,6 +34,12 @@ fn room_for(kiln: Kiln, shelf: Shelf, height: Length) -> Int {
   kiln.post_for(height) else panic("the shelf's own post clears it")
 }
 
+// Its last firing is marked as fired.
+spec fn is_finished(records: Records, entry: Entry) -> Bool {
+  last = entry.glaze else if entry.piece.glaze is none { entry.bisque } else { none }
+  last is some(booking) and records.firings.get(booking.firing)?.is_fired == true
+}
+
 // Returns the day that a finished piece is unloaded, or none if its last firing isn't planned.
 pub fn ready_on(records: Records, entry: Entry) -> Date? {
   last = try records.firing_for(entry, if entry.piece.glaze is none { :bisque } else { :glaze })
@@ -43,6 +49,8 @@ pub fn ready_on(records: Records, entry: Entry) -> Date? {
 // Returns whether the piece will miss its due date, even if each firing that it's still waiting
 // for comes as soon as it can.
 pub fn is_late(records: Records, entry: Entry, today: Date) -> Bool {
+  claim if today > entry.piece.due and not is_finished(records, entry) { result }
+
   kiln = records.kiln
   piece = entry.piece
   soonest: Int = max(today, piece.handed_in).day_number()
