@@ -29,6 +29,7 @@ None.
 - Filling a firing leaves the pieces that are in it on their shelves, however new they are, and puts those that it adds together by height. It passes over a piece that it finds no room for and goes on, so newer work can take the room that older work can't use. Moving a piece by hand ignores the queue.
 - A piece is pointed out as tall if it's over one and a half times its shelf's middle height, and costs the shelf at least 5 cm.
 - A piece is ready when its last firing is unloaded. It's marked late if that's after its due date, or would be even if its remaining firings came as soon as they could.
+- A firing that still isn't marked as fired after its day to be unloaded counts as still to come. The students' list says "not yet fired", and gives no ready date that can no longer be kept.
 - Undo goes back up to 100 changes, within one run.
 - Only one planner can have a folder open. A plan.json that's damaged or breaks a rule is refused, and left as it is.
 - A plan.json that something else changed while the planner was open isn't saved over. Saves fail until it's moved aside.

@@ -5,6 +5,7 @@ import ./measures { Length }
 import ./records { Entry, Records }
 import ./rows { PieceId }
 import ./stack { Shelf }
+import ./work { Firing, Kind }
 
 // Less than this isn't worth moving a piece for.
 const least_waste = 50
@@ -36,13 +37,23 @@ fn room_for(kiln: Kiln, shelf: Shelf, height: Length) -> Int {
 
 // Its last firing is marked as fired.
 spec fn is_finished(records: Records, entry: Entry) -> Bool {
-  last = entry.glaze else if entry.piece.glaze is none { entry.bisque } else { none }
+  last = if entry.piece.glaze is none { entry.bisque } else { entry.glaze }
   last is some(booking) and records.firings.get(booking.firing)?.is_fired == true
 }
 
-// Returns the day that a finished piece is unloaded, or none if its last firing isn't planned.
-pub fn ready_on(records: Records, entry: Entry) -> Date? {
+// A firing that isn't marked as fired may be in the kiln until its day to be unloaded. After that,
+// it counts as still to come.
+pub fn is_missed(kiln: Kiln, firing: Firing, today: Date) -> Bool {
+  not firing.is_fired and time.days_between(firing.date, today) > kiln.firing_days
+}
+
+// Returns the day that a finished piece is unloaded, or none if its last firing isn't planned, or
+// can no longer go as planned.
+pub fn ready_on(records: Records, entry: Entry, today: Date) -> Date? {
+  claim if result is some(day) and day < today { is_finished(records, entry) }
+
   last = try records.firing_for(entry, if entry.piece.glaze is none { :bisque } else { :glaze })
+  if last_start(records, entry, today) > last.date.day_number() { return none }
   last.date.plus_days(records.kiln.firing_days)
 }
 
@@ -51,16 +62,24 @@ pub fn ready_on(records: Records, entry: Entry) -> Date? {
 pub fn is_late(records: Records, entry: Entry, today: Date) -> Bool {
   claim if today > entry.piece.due and not is_finished(records, entry) { result }
 
-  kiln = records.kiln
-  piece = entry.piece
-  soonest: Int = max(today, piece.handed_in).day_number()
-  bisque_date = piece.bisqued_on else records.firing_for(entry, :bisque)?.date
-  var last_start: Int = if bisque_date is some(date) { date.day_number() } else { soonest }
-  if records.firing_for(entry, :glaze) is some(glaze) {
-    last_start = glaze.date.day_number()
-  } else if piece.glaze is not none {
-    last_start = max(soonest, last_start + kiln.firing_days + kiln.glazing_days)
+  last_start(records, entry, today) + records.kiln.firing_days > entry.piece.due.day_number()
+}
+
+// Returns the number of the day that the piece's last firing started, or the soonest that it can.
+fn last_start(records: Records, entry: Entry, today: Date) -> Int {
+  bisque = soonest_start(records, entry, :bisque, today)
+  if entry.piece.glaze is none { return bisque.day_number() }
+  glaze = soonest_start(records, entry, :glaze, today).day_number()
+  if records.firing_for(entry, :glaze)?.is_fired == true { return glaze }
+  unloaded = (entry.piece.bisqued_on else bisque).day_number() + records.kiln.firing_days
+  max(glaze, unloaded + records.kiln.glazing_days)
+}
+
+fn soonest_start(records: Records, entry: Entry, kind: Kind, today: Date) -> Date {
+  if records.firing_for(entry, kind) is some(firing)
+      and not is_missed(records.kiln, firing, today) {
+    return firing.date
   }
 
-  last_start + kiln.firing_days > piece.due.day_number()
+  max(today, entry.piece.handed_in)
 }

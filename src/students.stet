@@ -39,7 +39,7 @@ pub fn lines(records: Records, search: Str, today: Date) -> List<Text> {
 
 fn piece_lines(records: Records, id: PieceId, today: Date) -> List<Text> {
   entry = records.pieces[id]
-  ready = if advice.ready_on(records, entry) is some(date) {
+  ready = if advice.ready_on(records, entry, today) is some(date) {
     ", ready {short_date(date)}"
   } else {
     ""
@@ -48,16 +48,16 @@ fn piece_lines(records: Records, id: PieceId, today: Date) -> List<Text> {
   late = if advice.is_late(records, entry, today) { " (LATE)" } else { "" }
   var all: List<Text> = [
     "  #{id} {entry.piece.name}: due {short_date(entry.piece.due)}{ready}{late}",
-    "      Bisque: {whereabouts(records, entry, :bisque)}",
+    "      Bisque: {whereabouts(records, entry, :bisque, today)}",
   ]
   if entry.piece.glaze is not none {
-    all.push("      Glaze:  {whereabouts(records, entry, :glaze)}")
+    all.push("      Glaze:  {whereabouts(records, entry, :glaze, today)}")
   }
 
   all
 }
 
-fn whereabouts(records: Records, entry: Entry, kind: Kind) -> Text {
+fn whereabouts(records: Records, entry: Entry, kind: Kind, today: Date) -> Text {
   if kind is :bisque and entry.piece.bisqued_on is some(date) {
     return "fired on {short_date(date)}"
   }
@@ -66,6 +66,13 @@ fn whereabouts(records: Records, entry: Entry, kind: Kind) -> Text {
   firing = records.firings[booking.firing]
   state = if firing.is_fired { "fired on" } else { "planned for" }
   unloading = firing.date.plus_days(records.kiln.firing_days)
-  out = if unloading is some(date) { ", out on {short_date(date)}" } else { "" }
+  out = if advice.is_missed(records.kiln, firing, today) {
+    ", not yet fired"
+  } else if unloading is some(date) {
+    ", out on {short_date(date)}"
+  } else {
+    ""
+  }
+
   "firing {booking.firing}, {state} {short_date(firing.date)}{out}"
 }

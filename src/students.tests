@@ -65,13 +65,25 @@ fn days_after(date: Date, days: Int) -> Date {
   date.plus_days(days) else panic("there is no such day")
 }
 
-fn expected_place(model: Model, id: PieceId, kind: Kind) -> Text {
+// This is none if the firing should have been unloaded by now, and hasn't been fired.
+fn expected_start(model: Model, id: PieceId, kind: Kind, today: Date) -> Date? {
+  firing = model.firings[try model.firing_with(id, kind)]
+  if firing.is_fired or today <= days_after(firing.date, model.kiln.firing_days) {
+    firing.date
+  } else {
+    none
+  }
+}
+
+fn expected_place(model: Model, id: PieceId, kind: Kind, today: Date) -> Text {
   number = model.firing_with(id, kind) else return "waiting for a place"
   firing = model.firings[number]
   dates =
     "{written(firing.date)}, out on {written(days_after(firing.date, model.kiln.firing_days))}"
   if firing.is_fired {
     "firing {number}, fired on {dates}"
+  } else if expected_start(model, id, kind, today) is none {
+    "firing {number}, planned for {written(firing.date)}, not yet fired"
   } else {
     "firing {number}, planned for {dates}"
   }
@@ -83,17 +95,18 @@ fn expected_piece(model: Model, id: PieceId, today: Date) -> List<Text> {
   bisque = if piece.bisqued_on is some(date) {
     "fired on {written(date)}"
   } else {
-    expected_place(model, id, :bisque)
+    expected_place(model, id, :bisque, today)
   }
 
   var places: List<Text> = ["      Bisque: {bisque}"]
-  var start =
-    piece.bisqued_on else model.firing_with(id, :bisque).map(firing => model.firings[firing].date)
+  var start = piece.bisqued_on else expected_start(model, id, :bisque, today)
   var out = days_after(start else soonest, kiln.firing_days)
   if piece.glaze is not none {
-    places.push("      Glaze:  {expected_place(model, id, :glaze)}")
-    start = model.firing_with(id, :glaze).map(firing => model.firings[firing].date)
-    out = days_after(start else max(soonest, days_after(out, kiln.glazing_days)), kiln.firing_days)
+    places.push("      Glaze:  {expected_place(model, id, :glaze, today)}")
+    glazed = days_after(out, kiln.glazing_days)
+    planned = expected_start(model, id, :glaze, today)
+    start = if start is none and planned is some(date) and date < glazed { none } else { planned }
+    out = days_after(start else max(soonest, glazed), kiln.firing_days)
   }
 
   var title = "  #{id} {piece.name}: due {written(piece.due)}"
