@@ -38,6 +38,12 @@ test "a date is written out, or counted from today" {
   expect mug_with(:due, bad) fails Invalid { field: :due }
 }
 
+test "a piece can't have come bisque fired on a day that's still to come" {
+  expect mug_with(:bisqued_on, "-3").bisqued_on == january(5)
+  expect mug_with(:bisqued_on, "2027-01-08").bisqued_on == january(8)
+  expect mug_with(:bisqued_on, each("+3", "2027-01-09")) fails Invalid { field: :bisqued_on }
+}
+
 test "a new piece starts from the last, and a new firing on a free day" {
   plan = plan_with([Piece { ..mug(), student: "Ben", glaze: none }])
   piece = new_piece(plan, january(8)).texts
