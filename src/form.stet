@@ -127,6 +127,9 @@ pub fn Form.applied(self, plan: Plan, today: Date) -> Plan {
 }
 
 fn Form.piece(self, today: Date) -> Piece {
+  // Only a bisque firing that has happened lets a piece skip the one here.
+  claim if succeeds and result.bisqued_on is some(date) { date <= today }
+
   Piece {
     name: @read(:piece_name, text => Name.of(text)),
     student: @read(:student, text => Name.of(text)),
