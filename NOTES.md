@@ -22,6 +22,7 @@ None.
 - A footprint is a rectangle, turned with its long side across unless it only fits lengthwise.
 - A glaze firing is at least the firing days plus the glazing days after the bisque. Two firings are at least the firing days apart.
 - A piece can't be in a firing that's dated before it was handed in.
+- A piece that came bisque fired is entered with the day of that firing, which can't be after today.
 - A shelf that's left empty is taken out. A piece that's taken out of its bisque firing leaves its glaze firing too.
 - A firing can be marked as fired once its date has come, and a glaze firing only after its pieces' bisque firings. Nothing then moves in or out of it unless it's reopened, though a piece can still be deleted. It no longer has to fit the kiln's settings.
 - The number of a piece or firing isn't used again, even if it's deleted or its addition is undone.

@@ -20,7 +20,7 @@ pub table Field   | label: Str         | hint: Str {
   glaze           | "Glaze"            | "°C as 1240 or 1220-1260, or blank for no glaze"
   due             | "Due"              | "A date as 2027-03-19, or +14 for days from now"
   handed_in       | "Handed in"        | "A date as 2027-03-19, or -7 for days ago"
-  bisqued_on      | "Bisqued on"       | "A date if it came bisque fired, or else blank"
+  bisqued_on      | "Bisqued on"       | "A date up to today if it came bisque fired, or blank"
   temperature     | "Temperature"      | "Whole °C, up to 2000"
   date            | "Date"             | "A date as 2027-03-19, or +3 for days from now"
   kiln_height     | "Height"           | "cm from under the bottom shelf to the lid"
@@ -141,7 +141,7 @@ fn Form.piece(self, today: Date) -> Piece {
     glaze: if @is_blank(:glaze) { none } else { @read(:glaze, heat) },
     due: @date(:due, today),
     handed_in: @date(:handed_in, today),
-    bisqued_on: if @is_blank(:bisqued_on) { none } else { @date(:bisqued_on, today) },
+    bisqued_on: if @is_blank(:bisqued_on) { none } else { @past_date(:bisqued_on, today) },
   }
 }
 
@@ -171,6 +171,12 @@ fn Form.date(self, field: Field, today: Date) -> Date {
     is_relative = text.starts_with("+") or text.starts_with("-")
     if is_relative { today.plus_days(try text.to_int()) } else { Date.parse(text) }
   })
+}
+
+fn Form.past_date(self, field: Field, today: Date) -> Date {
+  date = @date(field, today)
+  if date > today { fail Invalid { field } }
+  date
 }
 
 type Centimeters = Decimal(1)

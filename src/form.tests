@@ -8,7 +8,8 @@ fn mug_with(field: Field, text: Str) -> Piece {
 
 test "a form that isn't touched gives back its piece" (piece: Piece) {
   trimmed = Piece { ..piece, name: "Mug", student: "Ana" }
-  expect for_piece(PieceId(1), trimmed).piece(january(8)) == trimmed
+  today = max(january(8), piece.bisqued_on else january(8))
+  expect for_piece(PieceId(1), trimmed).piece(today) == trimmed
 }
 
 test "a form that isn't touched gives back its kiln" (kiln: Kiln) {
