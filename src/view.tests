@@ -1,6 +1,7 @@
 import ./changes
 import ./driver { Driver, down, left, right }
 import ./records { Records }
+import ./rows { PieceId }
 import ./samples { first_bisque, january, loaded_with, mug, numbers_in, plan_with }
 import ./work { Piece }
 
@@ -65,6 +66,16 @@ test "a move that breaks a rule says why, and changes nothing" {
   driver.press(down + down + "+")
   expect driver.screen().contains("Refused: firing 1: the shelves would be 6.5 cm too high.")
   expect numbers_in(driver.app.plan, first_bisque) == [[1, 2]] and driver.app.past.is_empty()
+}
+
+test "a refused move names the shelf that's full, and not the one that the piece is alone on" {
+  platter = Piece { ..mug(), width: 440, depth: 440, height: 30 }
+  plan = changes.put_piece(loaded_with([mug()]), PieceId(2), platter)
+  var driver = Driver(changes.move_piece(plan, PieceId(2), first_bisque, :new_top))
+  driver.press(down.repeat(4) + "+")
+  expect driver.app.notice.text == "Refused: firing 1: shelf 2 would run out of room."
+  driver.press("m")
+  expect driver.screen().contains("shelf 2 shelf 2 would run out of room")
 }
 
 test "f fills a firing, w takes a piece out, and d waits for the firing's day" {
