@@ -1,3 +1,5 @@
+import random
+import ./drawn
 import ./samples { first_bisque, first_glaze, loaded_with, mug }
 import ./work { Piece }
 
@@ -38,6 +40,35 @@ test "a move succeeds just when its place is said to fit" (shapes: List<(Side, H
       }
 
       expect is_moved == (each.outcome is :fits(_))
+    }
+  }
+}
+
+// Only the shelf that gains the piece can be in the way, or an old top shelf that gains posts.
+fn could_be_in_the_way(shelf: Size, slot: Slot, shelf_count: Size) -> Bool {
+  match slot {
+    :on(chosen) => shelf == chosen
+    :new_top => shelf_count - 1 <= shelf <= shelf_count
+    :new_bottom => shelf == 0
+  }
+}
+
+test "a refusal numbers the shelves as the outline does, and the list gives the same reason" (
+  seed: u64,
+) {
+  set_time_limit(120s)
+  var rng = random.new(seed)
+  plan = drawn.plan(edit rng)
+  for id, _ in plan.records.pieces {
+    for each in list(plan, id, :bisque) + list(plan, id, :glaze) {
+      :refused(reason) = each.outcome else continue
+      _ = changes.move_piece(plan, id, each.firing, each.slot) catch refusal {
+        :misfit(firing, misfit) = refusal else continue
+        expect firing == each.firing and reason == "{misfit}"
+        if misfit is :crowded(shelf) | :no_post(shelf) {
+          expect could_be_in_the_way(shelf, each.slot, plan.loads[firing].size)
+        }
+      }
     }
   }
 }
