@@ -185,7 +185,10 @@ pub fn move_piece(plan: Plan, id: PieceId, firing: FiringId, slot: Slot) -> Plan
 
   groups = plan.records.groups(firing)
   proof own_shelves_can_be_loaded(plan.records, firing, groups)
-  reshelve(plan, firing, shelving.placed(groups, entry.pot(id), slot))
+  pot = entry.pot(id)
+  reshelve(plan, firing, shelving.placed(groups, pot, slot)) catch :misfit(_, misfit) {
+    fail Refusal.misfit(firing, shelving.renumbered(misfit, groups, pot, slot))
+  }
 }
 
 // Sends a piece back to wait for its firing of this kind.

@@ -60,7 +60,7 @@ fn slots_of(plan: Plan, id: PieceId, firing: FiringId, title: Str) -> List<Desti
     outcome = Outcome.fits(
       stack.height(kiln, stack.build(kiln, shelving.placed(groups, pot, slot))) - height
     ) catch misfit {
-      Outcome.refused("{misfit}")
+      Outcome.refused("{shelving.renumbered(misfit, groups, pot, slot)}")
     }
 
     Destination { firing, slot, title: "{title}, {slot_name(slot)}", outcome }

@@ -3,7 +3,7 @@ part terms/shelving, proofs/shelving
 
 import ./kiln { Kiln }
 import ./rows { PieceId, Pot }
-import ./stack
+import ./stack { Misfit }
 
 // A place in a firing: one of its shelves, counted from the bottom, or a new one.
 pub type Slot = on(Size) | new_top | new_bottom
@@ -48,6 +48,18 @@ pub fn placed(groups: [List<Pot>], pot: Pot, slot: Slot) -> List<List<Pot>> {
 
   moved.retain(pots => not pots.is_empty())
   moved
+}
+
+// Takes the reason that `placed` groups don't fit, and numbers its shelf as it was before the move.
+// The move is refused, so a shelf that it would have emptied is still there.
+pub fn renumbered(misfit: Misfit, groups: [List<Pot>], pot: Pot, slot: Slot) -> Misfit {
+  if slot is :new_bottom { return misfit }
+  emptied = groups.find_where(pots => pots == [pot]) else return misfit
+  match misfit {
+    :crowded(shelf) if shelf >= emptied => :crowded(shelf + 1)
+    :no_post(shelf) if shelf >= emptied => :no_post(shelf + 1)
+    else => misfit
+  }
 }
 
 // Returns every slot of a firing that has this many shelves, from the top down.
