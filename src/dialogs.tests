@@ -1,6 +1,7 @@
 import ./driver { Driver, clear_field, down, escape }
 import ./kiln { Kiln }
 import ./plan { Plan }
+import ./records { Records }
 import ./rows { PieceId }
 import ./samples { january, loaded_with, mug }
 import ./work { Piece }
@@ -51,6 +52,14 @@ test "undoing an addition doesn't free a number that may be on a sheet" {
   driver.press("aMug\tAna\t12\t9\t8\rb\rfp\ruuu")
   driver.press("aVase\tBen\t10\t\t30\rg\r")
   expect driver.screen().contains("#2 Vase, Ben") and driver.screen().contains("Firing 2: Glaze")
+}
+
+test "a plan that has used its last number says so" {
+  last = 1_000_000_000
+  var driver =
+    Driver(Plan.of(Records { kiln: Kiln.standard(), last_piece: last, last_firing: last }))
+  driver.press(each("a", "b", "g"))
+  expect driver.app.dialog is none and driver.screen().contains("no numbers left")
 }
 
 test "a student is looked up by part of a name, and a long list scrolls" {
