@@ -40,6 +40,7 @@ pub fn set_kiln(plan: Plan, kiln: Kiln) -> Plan {
 
 // The ids in use count too, in case the file was edited by hand.
 pub fn next_piece_id(plan: Plan) -> PieceId {
+  claim never panics
   claim Int(result) > plan.records.last_piece and not plan.records.pieces.has(result)
 
   PieceId(
@@ -48,6 +49,7 @@ pub fn next_piece_id(plan: Plan) -> PieceId {
 }
 
 pub fn next_firing_id(plan: Plan) -> FiringId {
+  claim never panics
   claim Int(result) > plan.records.last_firing and not plan.records.firings.has(result)
 
   FiringId(
