@@ -77,9 +77,15 @@ pub fn App.open(edit self, take dialog: Dialog) { (@dialog, @notice) = (dialog, 
 
 pub fn App.close_dialog(edit self) { (@dialog, @notice) = (none, Notice {}) }
 
-pub fn App.new_piece(edit self) { @open(:form(form.new_piece(@plan, @today))) }
+pub fn App.new_piece(edit self) {
+  blank = form.new_piece(@plan, @today) catch refusal { return @refuse(refusal) }
+  @open(:form(blank))
+}
 
-pub fn App.new_firing(edit self, kind: Kind) { @open(:form(form.new_firing(@plan, kind, @today))) }
+pub fn App.new_firing(edit self, kind: Kind) {
+  blank = form.new_firing(@plan, kind, @today) catch refusal { return @refuse(refusal) }
+  @open(:form(blank))
+}
 
 pub fn App.edit_kiln(edit self) { @open(:form(form.for_kiln(@plan.records.kiln))) }
 

@@ -41,20 +41,30 @@ pub fn set_kiln(plan: Plan, kiln: Kiln) -> Plan {
 // The ids in use count too, in case the file was edited by hand.
 pub fn next_piece_id(plan: Plan) -> PieceId {
   claim never panics
-  claim Int(result) > plan.records.last_piece and not plan.records.pieces.has(result)
+  claim if succeeds {
+    Int(result) > plan.records.last_piece and not plan.records.pieces.has(result)
+  }
 
-  PieceId(
-    max(plan.records.last_piece, plan.records.pieces.map((id, _) => Int(id)).max() else 0) + 1
-  )
+  claim if fails {
+    plan.records.last_piece >= 1_000_000_000 or plan.records.pieces.has(PieceId(1_000_000_000))
+  }
+
+  last = max(plan.records.last_piece, plan.records.pieces.map((id, _) => Int(id)).max() else 0)
+  PieceId.of(last + 1) else fail Refusal.no_numbers_left
 }
 
 pub fn next_firing_id(plan: Plan) -> FiringId {
   claim never panics
-  claim Int(result) > plan.records.last_firing and not plan.records.firings.has(result)
+  claim if succeeds {
+    Int(result) > plan.records.last_firing and not plan.records.firings.has(result)
+  }
 
-  FiringId(
-    max(plan.records.last_firing, plan.records.firings.map((id, _) => Int(id)).max() else 0) + 1
-  )
+  claim if fails {
+    plan.records.last_firing >= 1_000_000_000 or plan.records.firings.has(FiringId(1_000_000_000))
+  }
+
+  last = max(plan.records.last_firing, plan.records.firings.map((id, _) => Int(id)).max() else 0)
+  FiringId.of(last + 1) else fail Refusal.no_numbers_left
 }
 
 // Goes back to an earlier plan. The numbers that were given out since then stay used.
