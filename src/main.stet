@@ -21,6 +21,7 @@ import ./view
 
 // A plan is read from the disk or comes from a change, which has to prove that it loses nothing.
 claim never uses Plan.of except [PlanFile.load, changes.changed]
+claim never uses Plan.empty except [saved_or_new_plan]
 
 // A file is only ever replaced whole, so a crash leaves the old one or the new one.
 claim never uses files except [files.read, io.save, io.make_folders, io.lock]
@@ -97,10 +98,12 @@ fn lock(folder: Path) -> io.Lock {
   }
 }
 
+fn saved_or_new_plan(edit file: PlanFile) -> Plan { file.load() else Plan.empty(Kiln.standard()) }
+
 fn run_planner(folder: Path, local: Zone) -> ui.Ending {
   _lock = lock(folder)
   var file = PlanFile(folder)
-  app = App.new(file.load() else Plan.empty(Kiln.standard()), today(local))
+  app = App.new(saved_or_new_plan(edit file), today(local))
   var state = State { saved_revision: app.revision, app, file }
   ending = run_on_screen(folder, local, edit state) catch e {
     fail Failure { message: "can't use the terminal: {e}" }
