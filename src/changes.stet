@@ -99,6 +99,11 @@ pub fn put_piece(plan: Plan, id: PieceId, piece: Piece) -> Plan {
 
 pub fn delete_piece(plan: Plan, id: PieceId) -> Plan {
   claim succeeds and not result.records.pieces.has(id)
+  claim if succeeds {
+    every other: PieceId {
+      other == id or stays_booked(plan.records, result.records, other)
+    }
+  }
 
   changed(plan, id, (edit records) => remove_piece(edit records, id))
 }
@@ -145,6 +150,12 @@ pub fn put_firing(plan: Plan, id: FiringId, firing: Firing) -> Plan {
 pub fn delete_firing(plan: Plan, id: FiringId) -> Plan {
   claim fails == is_over(plan.records, id)
   claim if succeeds { not result.records.firings.has(id) }
+  claim if succeeds {
+    every other: PieceId {
+      plan.records.pieces.get(other)?.shelf_in(id) is not none
+        or stays_booked(plan.records, result.records, other)
+    }
+  }
 
   refuse_if_fired(plan, id)
   changed(plan, (edit records) => remove_firing(edit records, id))
@@ -186,6 +197,12 @@ pub fn set_fired(plan: Plan, id: FiringId, is_fired: Bool, today: Date) -> Plan 
 pub fn move_piece(plan: Plan, id: PieceId, firing: FiringId, slot: Slot) -> Plan {
   spec asked = shelving.placed(plan.records.groups(firing), plan.records.pieces[id].pot(id), slot)
   claim if succeeds { result.records.is_shelved_as(firing, asked) }
+  claim if succeeds {
+    every other: PieceId {
+      other == id or stays_booked(plan.records, result.records, other)
+    }
+  }
+
   claim if not is_over(plan.records, firing) and is_free_for(plan.records, id, firing) {
     if may_join(plan.records, id, firing) and stack.fits(plan.records.kiln, asked) { succeeds }
   }
@@ -209,6 +226,11 @@ pub fn take_out(plan: Plan, id: PieceId, kind: Kind) -> Plan {
     == (plan.records.pieces[id].booking(kind) is some(booking)
       and is_over(plan.records, booking.firing))
   claim if succeeds { result.records.pieces[id].booking(kind) is none }
+  claim if succeeds {
+    every other: PieceId {
+      other == id or stays_booked(plan.records, result.records, other)
+    }
+  }
 
   from = plan.records.pieces[id].booking(kind) else return plan
   refuse_if_fired(plan, from.firing)
@@ -219,6 +241,10 @@ pub fn swap_shelves(plan: Plan, firing: FiringId, a: Size, b: Size) -> Plan {
   spec was = plan.records.groups(firing)
   spec asked = was.with_item_at(a, was[b]).with_item_at(b, was[a])
   claim if succeeds { result.records.is_shelved_as(firing, asked) }
+  claim if succeeds {
+    every other: PieceId { stays_booked(plan.records, result.records, other) }
+  }
+
   claim if not is_over(plan.records, firing) and stack.fits(plan.records.kiln, asked) { succeeds }
 
   var groups = plan.records.groups(firing)
@@ -231,6 +257,10 @@ pub fn swap_shelves(plan: Plan, firing: FiringId, a: Size, b: Size) -> Plan {
 // Adds the waiting pieces that suit the firing and fit in it, starting with the longest wait.
 pub fn fill(plan: Plan, firing: FiringId) -> Plan {
   claim succeeds or is_over(plan.records, firing)
+  claim if succeeds {
+    every other: PieceId { stays_booked(plan.records, result.records, other) }
+  }
+
   claim if succeeds {
     any groups: List<List<Pot>> {
       result.records.is_shelved_as(firing, groups) and is_fair_fill(plan.records, firing, groups)
@@ -253,6 +283,7 @@ fn candidates(plan: Plan, firing: FiringId) -> List<Pot> {
 fn with_candidates(records: Records, firing: FiringId, pots: [Pot]) -> List<List<Pot>> {
   proved require keep_the_rules(records), are_candidates(records, firing, pots)
   claim is_arrangement(records, firing, result)
+  claim every id: PieceId { not is_taken_away(records, firing, result, id) }
   claim if is_whole_queue(records, firing, pots) { is_fair_fill(records, firing, result) } by {
     priority_is_fair(records, firing, pots, result)
   }
@@ -280,6 +311,13 @@ fn reshelve(plan: Plan, firing: FiringId, groups: [List<Pot>]) -> Plan {
   proved require is_over(plan.records, firing) or are_free_for(plan.records, firing, groups)
   claim if succeeds { is_reshelved(plan.records, result.records, firing, groups) }
   claim if succeeds { result.records.is_shelved_as(firing, groups) }
+  claim if succeeds {
+    every id: PieceId {
+      stays_booked(plan.records, result.records, id)
+        or is_taken_away(plan.records, firing, groups, id)
+    }
+  }
+
   claim if not is_over(plan.records, firing) and can_load(plan.records, firing, groups) { succeeds }
 
   refuse_if_fired(plan, firing)

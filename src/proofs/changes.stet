@@ -98,6 +98,7 @@ proof fn others_gain_nothing(was: Records, now: Records, firing: FiringId, other
 proof fn own_shelves_can_be_loaded(records: Records, firing: FiringId, groups: [List<Pot>]) {
   require keep_the_rules(records), records.is_shelved_as(firing, groups)
   claim is_arrangement(records, firing, groups)
+  claim every id: PieceId { not is_taken_away(records, firing, groups, id) }
   claim every pot: Pot {
     if shelving.holds(groups, pot) { may_join(records, pot.id, firing) }
   }

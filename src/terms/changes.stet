@@ -7,6 +7,26 @@ spec fn keeps_pieces(was: Records, now: Records, subject: PieceId?) -> Bool {
   }
 }
 
+// The piece is still in each firing that it was in.
+spec fn stays_booked(was: Records, now: Records, id: PieceId) -> Bool {
+  before = was.pieces.get(id) else return true
+  after = now.pieces.get(id) else return false
+  (before.bisque is none or after.bisque?.firing == before.bisque?.firing)
+    and (before.glaze is none or after.glaze?.firing == before.glaze?.firing)
+}
+
+// The groups have this piece, which is in another firing of the same kind.
+spec fn is_taken_away(
+  records: Records,
+  firing: FiringId,
+  groups: [List<Pot>],
+  id: PieceId,
+) -> Bool {
+  kind = records.firings.get(firing)?.kind else return false
+  from = records.pieces.get(id)?.booking(kind) else return false
+  from.firing != firing and shelving.has_piece(groups, id)
+}
+
 // A fired firing keeps its heat and date, and no piece enters it, leaves it or changes shelf.
 spec fn keeps_fired_loads(was: Records, now: Records) -> Bool {
   every id, firing in was.firings {
