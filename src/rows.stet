@@ -54,6 +54,10 @@ spec fn width_for(kiln: Kiln, has_posts: Bool) -> Int {
   kiln.shelf_width - if has_posts { 2 * (kiln.post_width + kiln.gap) } else { 0 }
 }
 
+spec fn is_within(kiln: Kiln, across: Int, deep: Int, has_posts: Bool) -> Bool {
+  across <= width_for(kiln, has_posts) and deep <= kiln.shelf_depth
+}
+
 spec fn in_packing_order(kiln: Kiln, pots: [Pot]) -> [Pot] {
   pots.sorted_by(pot => packing_order(kiln, pot))
 }
@@ -116,6 +120,14 @@ fn packing_order(kiln: Kiln, pot: Pot) -> (Int, Int, Int) {
 // The long side goes across, to keep rows shallow, unless it only fits between the posts
 // lengthwise.
 fn turned(kiln: Kiln, pot: Pot) -> (Length, Length) {
+  // If the pot could stand alone on a shelf either way round, it can the way that's chosen.
+  claim every has_posts: Bool {
+    if is_within(kiln, pot.width, pot.depth, has_posts)
+        or is_within(kiln, pot.depth, pot.width, has_posts) {
+      is_within(kiln, result.0, result.1, has_posts)
+    }
+  }
+
   (long, short) = (max(pot.width, pot.depth), min(pot.width, pot.depth))
   if width_between_posts(kiln) < long <= kiln.shelf_depth { (short, long) } else { (long, short) }
 }
