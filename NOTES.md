@@ -1,7 +1,11 @@
 # Notes
 
 ## Open questions about the spec
-None.
+1. **Should a smaller piece always fit where a larger one does?** Rows are packed deepest first, so a smaller piece can fall into a later row and not fit. Rule 5 then holds, yet an older piece waits while a newer one that's at least as large every way goes in. That happened in 88 of 400 fills from 120 mixed pieces. To see it, add pieces 60 cm high of 22x22, 52x21, 22x20 and 22x22, and fill: #4 goes in and #3 waits. Turning does the same with 50x20, 46x20 and 47x20. The alternative is to save each piece's row and turn, so that one can take another's spot, which changes plan.json and what "room" means.
+2. **Should marking a firing as fired ask for the day?** It keeps the planned date. If a bisque slips and its date isn't edited, its glaze firing seems to have time for glazing that it hasn't.
+3. **Should `m` suggest a firing whose day has passed?** It suggests the first with room that isn't marked as fired, and `f` fills such a firing too. That suits recording a load afterward, but can book work into a firing that never had it.
+4. **Should a piece be refused or marked if its clay can't take its own bisque or glaze range?** It's accepted, and waits for good. Only `m` says why.
+5. **Should a fired firing keep its day of unloading?** It's worked out from today's days to fire, so raising those can mark finished work as late.
 
 ## Rules that must always hold
 1. The shelves and posts of a planned firing never add up to more than the kiln's height.
@@ -19,7 +23,7 @@ None.
 - Lengths are centimeters, to one decimal place, up to 1,000 cm. Temperatures are whole °C up to 2,000, and the two waits are 1 to 365 days.
 - The kiln's height runs from the underside of the bottom shelf to the lid.
 - Posts stand in a strip down each side of a shelf. The top shelf has none, so it takes pieces that are too wide or too tall for any other.
-- A footprint is a rectangle, turned with its long side across unless it only fits lengthwise.
+- A footprint is a rectangle, turned with its long side across unless it only fits between the posts lengthwise. It's turned the same way on the top shelf.
 - A glaze firing is at least the firing days plus the glazing days after the bisque. Two firings are at least the firing days apart.
 - A piece can't be in a firing that's dated before it was handed in.
 - A piece that came bisque fired is entered with the day of that firing, which can't be after today.

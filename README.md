@@ -47,29 +47,38 @@ Every change, and every plan that's read from the disk, is checked at run time. 
 - A piece's glaze firing is after its bisque. Until it's fired, it's later by at least the days to fire and to glaze.
 - No two firings overlap, unless both are over.
 
-These are proved of the changes:
+These are proved of the changes, apart from undo, which goes back to an earlier plan:
 
 - No change loses a piece or alters its details, except the one piece that it's asked to edit or delete. None alters a fired firing's heat or date, or moves a piece into it, out of it or within it. None frees a deleted number. A change that's added later has to prove the same.
+- Filling a firing or swapping its shelves takes no piece out of any firing. Moving, taking out or deleting a piece takes out no other, and deleting a firing takes out only the pieces that it held.
 - Filling never gives newer work room that an older piece could have had, as rule 5 in NOTES.md words it.
 - Deleting a piece is always accepted. So is taking one out, deleting a firing or filling one, unless that firing has been fired.
 - A move or a swap of shelves is accepted if no fired firing is involved, the firing's heat and date are right for the piece, and the new load fits.
 - An edit to a piece, the kiln or a planned firing is made as asked, and is refused only if the plan would then break a rule.
 
-It's also proved that the post picked for a height is the shortest that clears it, and that a waiting list has each waiting piece once, in order of the day it was handed in, then its due date, then its number.
+It's also proved that:
+
+- The post picked for a height is the shortest that clears it.
+- A waiting list has each waiting piece once, in order of the day it was handed in, then its due date, then its number.
+- If a footprint would fit an empty shelf either way round, it does the way that it's turned.
+- Until a piece's last firing is marked as fired, it has no ready date in the past, and it counts as late once its due date has passed. When else it's late is only tested.
+- A piece's form never accepts a bisque date that's after today.
 
 ### Where the proofs stop
 
-- "Fits" and "room" mean in this program's simple rows. A person may pack a shelf more tightly.
-- The claims share three choices with the code, so those are only tested: how a footprint is turned, the order in which rows are packed, and which pieces count as waiting. So is the shelf that a piece lands on when it's moved within its own firing.
-- Filling isn't proved to load as much as it could, to put like heights together, or to leave the pieces that were already there on their shelves.
+- "Fits" and "room" mean in this program's simple rows. A person may pack a shelf more tightly, and the rows can refuse a piece where they'd take a larger one. So a fill can still load a newer piece and leave an older, smaller one waiting (question 1 in NOTES.md).
+- The time for glazing is between the dates in the plan, so edit the date of a firing that slips.
+- The claims share three choices with the code, so those are only tested: which way a footprint is turned when both would fit, the order in which rows are packed, and which pieces count as waiting. So is the shelf that a piece lands on when it's moved within its own firing.
+- Filling isn't proved to load as much as it could, to put like heights together, or to leave the pieces that were already there on the same shelves.
 - The proofs are about changes that finish, and don't rule out a panic.
-- They end at the plan, and don't cover the keys, undo, the screen, the sheets or the saved file. The compiler does check that a file is only ever replaced whole.
+- They don't cover the keys, which plan undo goes back to, the screen, the sheets or the saved file. The compiler does check that a file is only ever replaced whole.
 
 ### Only tested
 
 - src/steps.tests takes drawn steps of every kind, in drawn kilns. Each result and each refusal has to match a plain model's, and the outline has to show every piece. A saved plan has to read back the same.
 - src/filling.tests checks how much a fill loads, and tries rule 5 through the list of moves.
+- src/destinations.tests checks the list of moves against the moves, and the shelf that a refusal names.
 - src/sheets.tests and src/students.tests check every line that's printed for drawn plans, with the marks for tall and late pieces.
-- src/keys.tests presses drawn keys, and checks that no piece is lost, that a refusal changes nothing and that undo goes back. The forms and the screen's text have examples.
-- src/machine.tests tries a kill, a power cut and a failing disk during a save.
+- src/keys.tests presses drawn keys, and checks that no piece is lost, that a refusal changes nothing, that undo goes back and that no number is given out twice. The forms and the screen's text have examples.
+- src/machine.tests tries a kill, a power cut and a failing disk during a save, and a plan.json that's replaced while the planner is open.
 - test/large.py fills firings from 2,000 pieces in the built program, and checks the printed sheets against the kiln.
