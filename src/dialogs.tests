@@ -3,7 +3,7 @@ import ./kiln { Kiln }
 import ./plan { Plan }
 import ./records { Records }
 import ./rows { PieceId }
-import ./samples { january, loaded_with, mug }
+import ./samples { january, loaded_with, mug, opened }
 import ./work { Piece }
 
 test "a piece and a firing are entered from the keyboard" {
@@ -32,6 +32,27 @@ test "an edit that breaks a rule stays in its form, with the reason" {
   expect driver.app.plan.records.kiln.height == 680
   driver.press("0\r")
   expect driver.app.dialog is none and driver.app.plan.records.kiln.height == 1000
+}
+
+test "a piece whose clay can't take its glaze stays in its form, which says what clashes" {
+  var driver = Driver(Plan.empty(Kiln.standard()))
+  driver.press("aPot\tAna\t12\t9\t8\t\t{clear_field}1100\r")
+  expect driver.app.plan.records.pieces.is_empty()
+  expect driver.screen().contains("Clay limit: 1100°C is too low for its glaze, 1220-1260°C")
+  driver.press("{clear_field}1220\r")
+  expect driver.app.dialog is none and driver.selection() == "#1 Pot, Ana 0 days"
+}
+
+const terracotta_plan: [u8] = embed "old_plans/terracotta.json"
+
+test "one that was saved before is marked in each of its rows, until it's corrected" {
+  var driver = Driver(opened(terracotta_plan))
+  expect driver.screen().contains("#1 Pot, Ana can't fire 8 cm")
+    and driver.screen().contains("#1 Pot, Ana can't fire 0 days")
+  driver.press("{down}{down}e\r")
+  expect driver.app.notice.is_refusal and driver.session.focused_name() == "clay_limit"
+  driver.press("\t{clear_field}1040-1100\r")
+  expect driver.app.dialog is none and not driver.screen().contains("can't fire")
 }
 
 test "deleting asks first, and can be undone" {

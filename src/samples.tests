@@ -1,9 +1,10 @@
 // Pieces and firings for the tests to start from.
+import json
 import time { Date }
 import ./changes
 import ./kiln { Kiln }
 import ./plan { Plan }
-import ./records { FiringId }
+import ./records { FiringId, Records }
 import ./rows { PieceId }
 import ./work { Firing, Heat, Piece }
 
@@ -69,3 +70,6 @@ pub fn loaded_with(pieces: [Piece]) -> Plan {
 pub fn numbers_in(plan: Plan, firing: FiringId) -> List<List<Int>> {
   plan.records.groups(firing).map(pots => pots.map(pot => Int(pot.id)))
 }
+
+// Reads a plan.json. Those in old_plans/ were saved by the first version, on the 8th of January.
+pub fn opened(saved: [u8]) -> Plan { Plan.of(json.decode_saved<Records>(saved)) }
