@@ -129,6 +129,7 @@ pub fn Form.applied(self, plan: Plan, today: Date) -> Plan {
 fn Form.piece(self, today: Date) -> Piece {
   // Only a bisque firing that has happened lets a piece skip the one here.
   claim if succeeds and result.bisqued_on is some(date) { date <= today }
+  claim if succeeds { work.can_be_fired(result) }
 
   Piece {
     name: @read(:piece_name, text => Name.of(text)),

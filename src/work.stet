@@ -78,3 +78,13 @@ pub fn mismatch(firing: Firing, piece: Piece) -> Mismatch? {
 
   none
 }
+
+// Each firing that the piece needs could be planned so as to suit it.
+pub spec fn can_be_fired(piece: Piece) -> Bool {
+  (piece.bisqued_on is not none or can_be_suited(:bisque, piece))
+    and (piece.glaze is none or can_be_suited(:glaze, piece))
+}
+
+spec fn can_be_suited(kind: Kind, piece: Piece) -> Bool {
+  any firing: Firing { firing.kind == kind and suits(firing, piece) }
+}
