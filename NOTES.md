@@ -2,10 +2,8 @@
 
 ## Open questions about the spec
 1. **Should a smaller piece always fit where a larger one does?** Rows are packed deepest first, so a smaller piece can fall into a later row and not fit. Rule 5 then holds, yet an older piece waits while a newer one that's at least as large every way goes in. That happened in 88 of 400 fills from 120 mixed pieces. To see it, add pieces 60 cm high of 22x22, 52x21, 22x20 and 22x22, and fill: #4 goes in and #3 waits. Turning does the same with 50x20, 46x20 and 47x20. The alternative is to save each piece's row and turn, so that one can take another's spot, which changes plan.json and what "room" means.
-2. **Should marking a firing as fired ask for the day?** It keeps the planned date. If a bisque slips and its date isn't edited, its glaze firing seems to have time for glazing that it hasn't.
-3. **Should `m` suggest a firing whose day has passed?** It suggests the first with room that isn't marked as fired, and `f` fills such a firing too. That suits recording a load afterward, but can book work into a firing that never had it.
-4. **Should a piece be refused or marked if its clay can't take its own bisque or glaze range?** It's accepted, and waits for good. Only `m` says why.
-5. **Should a fired firing keep its day of unloading?** It's worked out from today's days to fire, so raising those can mark finished work as late.
+2. **Should `m` suggest a firing whose day has passed?** It suggests the first with room that isn't marked as fired, and `f` fills such a firing too. That suits recording a load afterward, but can book work into a firing that never had it.
+3. **Should a fired firing keep its day of unloading?** It's worked out from today's days to fire, so raising those can mark finished work as late.
 
 ## Rules that must always hold
 1. The shelves and posts of a planned firing never add up to more than the kiln's height.
@@ -17,6 +15,7 @@
 
 ## Other rules
 - A piece has a bisque range, the most heat that its clay can take, and a glaze range. With no glaze range it's fired only once.
+- A piece's form refuses a clay limit below the low end of its glaze range, or of its bisque range unless it came bisque fired. A saved plan that has such a piece opens, and the piece's rows say "can't fire".
 - A long wait outranks a due date, which only breaks ties. Work that will be late is marked, for the technician to move by hand.
 - There's one kiln, with rectangular shelves. Shelves and posts never run out. Posts aren't stacked, so list a stacked pair as one more size.
 - Printing means plain text, saved as a file or written to standard output. The program doesn't talk to a printer.
@@ -28,7 +27,7 @@
 - A piece can't be in a firing that's dated before it was handed in.
 - A piece that came bisque fired is entered with the day of that firing, which can't be after today.
 - A shelf that's left empty is taken out. A piece that's taken out of its bisque firing leaves its glaze firing too.
-- A firing can be marked as fired once its date has come, and a glaze firing only after its pieces' bisque firings. Nothing then moves in or out of it unless it's reopened, though a piece can still be deleted. It no longer has to fit the kiln's settings.
+- A firing can be marked as fired once its date has come, and a glaze firing only after its pieces' bisque firings. It keeps its planned date. Nothing then moves in or out of it unless it's reopened, though a piece can still be deleted. It no longer has to fit the kiln's settings.
 - The number of a piece or firing isn't used again, even if it's deleted or its addition is undone.
 - A piece's wait counts from the day it was handed in, for both of its firings.
 - Filling a firing leaves the pieces that are in it on their shelves, however new they are, and puts those that it adds together by height. It passes over a piece that it finds no room for and goes on, so newer work can take the room that older work can't use. Moving a piece by hand ignores the queue.

@@ -62,7 +62,7 @@ It's also proved that:
 - A waiting list has each waiting piece once, in order of the day it was handed in, then its due date, then its number.
 - If a footprint would fit an empty shelf either way round, it does the way that it's turned.
 - Until a piece's last firing is marked as fired, it has no ready date in the past, and it counts as late once its due date has passed. When else it's late is only tested.
-- A piece's form never accepts a bisque date that's after today.
+- A piece's form never accepts a bisque date that's after today, or a piece that needs a firing whose whole range is too hot for its clay.
 
 ### Where the proofs stop
 

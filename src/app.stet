@@ -106,6 +106,10 @@ pub fn App.submit(edit self, entered: Form) -> Field? {
         @notice = Notice { text: "{invalid.field.label}: {invalid.field.hint}", is_refusal: true }
         return invalid.field
       }
+      work.Clash(clash) => {
+        @notice = Notice { text: "{Field.clay_limit.label}: {clash}", is_refusal: true }
+        return :clay_limit
+      }
       Refusal(refusal) => {
         @refuse(refusal)
         return none

@@ -114,7 +114,8 @@ pub fn for_kiln(kiln: Kiln) -> Form {
   Form { subject: :kiln, title: "The kiln", texts }
 }
 
-// Returns the plan with the form's contents in it. Fails with the first Invalid field or a Refusal.
+// Returns the plan with the form's contents in it. Fails with the first Invalid field, a Clash or
+// a Refusal.
 pub fn Form.applied(self, plan: Plan, today: Date) -> Plan {
   match @subject {
     :piece(id) => changes.put_piece(plan, id, @piece(today))
@@ -131,7 +132,7 @@ fn Form.piece(self, today: Date) -> Piece {
   claim if succeeds and result.bisqued_on is some(date) { date <= today }
   claim if succeeds { work.can_be_fired(result) }
 
-  Piece {
+  piece = Piece {
     name: @read(:piece_name, text => Name.of(text)),
     student: @read(:student, text => Name.of(text)),
     width: @read(:width, length),
@@ -144,6 +145,9 @@ fn Form.piece(self, today: Date) -> Piece {
     handed_in: @date(:handed_in, today),
     bisqued_on: if @is_blank(:bisqued_on) { none } else { @past_date(:bisqued_on, today) },
   }
+
+  if work.clash(piece) is some(clash) { fail clash }
+  piece
 }
 
 fn Form.kiln(self) -> Kiln {

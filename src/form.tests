@@ -6,10 +6,18 @@ fn mug_with(field: Field, text: Str) -> Piece {
   form.piece(january(8))
 }
 
-test "a form that isn't touched gives back its piece" (piece: Piece) {
+test "a form that isn't touched gives back its piece, if that can be fired" (piece: Piece) {
   trimmed = Piece { ..piece, name: "Mug", student: "Ana" }
   today = max(january(8), piece.bisqued_on else january(8))
-  expect for_piece(PieceId(1), trimmed).piece(today) == trimmed
+  bisque = if piece.bisqued_on is none { piece.bisque.low } else { 0 }
+  if piece.clay_limit >= max(bisque, piece.glaze?.low else 0) {
+    expect for_piece(PieceId(1), trimmed).piece(today) == trimmed
+  } else {
+    expect for_piece(PieceId(1), trimmed).piece(today) fails work.Clash { .. }
+  }
+
+  tough = Piece { ..trimmed, clay_limit: 2000 }
+  expect for_piece(PieceId(1), tough).piece(today) == tough
 }
 
 test "a form that isn't touched gives back its kiln" (kiln: Kiln) {
@@ -30,6 +38,22 @@ test "a heat is one temperature or a rising range" {
   expect mug_with(:bisque, each("", "1060-950", "950-", "-950", "2001")) fails Invalid {
     field: :bisque,
   }
+}
+
+fn with_limit(piece: Piece, clay_limit: Celsius) -> Piece {
+  for_piece(PieceId(1), Piece { ..piece, clay_limit }).piece(january(8))
+}
+
+test "a clay has to take the low end of each range that the piece needs" {
+  expect with_limit(mug(), each(1100, 1219)) fails work.Clash { kind: :glaze, .. }
+  expect with_limit(mug(), 1220).clay_limit == 1220
+
+  unglazed = Piece { ..mug(), glaze: none }
+  expect with_limit(unglazed, 949) fails work.Clash { kind: :bisque, .. }
+  expect with_limit(unglazed, 950).clay_limit == 950
+
+  bisqued = Piece { ..mug(), bisqued_on: january(2), glaze: Heat { low: 750, high: 800 } }
+  expect with_limit(bisqued, 900).clay_limit == 900
 }
 
 test "a date is written out, or counted from today" {

@@ -88,3 +88,34 @@ pub spec fn can_be_fired(piece: Piece) -> Bool {
 spec fn can_be_suited(kind: Kind, piece: Piece) -> Bool {
   any firing: Firing { firing.kind == kind and suits(firing, piece) }
 }
+
+// The clay can't take even the coolest firing of a range that the piece needs.
+pub data Clash { clay_limit: Celsius, kind: Kind, heat: Heat }
+
+pub Clash is Shown {
+  fn text(self) -> Text { "{@clay_limit}°C is too low for its {@kind.name}, {@heat}°C" }
+}
+
+pub fn clash(piece: Piece) -> Clash? {
+  claim (result is none) == can_be_fired(piece)
+
+  clay_limit = piece.clay_limit
+  if piece.glaze is some(heat) and clay_limit < heat.low {
+    return Clash { clay_limit, kind: :glaze, heat }
+  }
+
+  if piece.bisqued_on is none and clay_limit < piece.bisque.low {
+    return Clash { clay_limit, kind: :bisque, heat: piece.bisque }
+  }
+
+  proof the_coolest_firing_suits(piece, :bisque, piece.bisque)
+  proof if piece.glaze is some(heat) { the_coolest_firing_suits(piece, :glaze, heat) }
+  none
+}
+
+proof fn the_coolest_firing_suits(piece: Piece, kind: Kind, heat: Heat) {
+  require if kind is :bisque { piece.bisque == heat } else { piece.glaze == heat }
+  claim if heat.low <= piece.clay_limit { can_be_suited(kind, piece) } by {
+    prove suits(Firing { kind, temperature: heat.low, date: piece.due }, piece)
+  }
+}
