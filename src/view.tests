@@ -1,8 +1,9 @@
 import ./changes
-import ./driver { Driver, down, left, right }
+import ./driver { Driver, down, left, right, up }
+import ./plan { Plan }
 import ./records { Records }
 import ./rows { PieceId }
-import ./samples { first_bisque, january, loaded_with, mug, numbers_in, plan_with }
+import ./samples { first_bisque, january, loaded_with, mug, numbers_in, plan_with, second_bisque }
 import ./work { Piece }
 
 fn vase() -> Piece { Piece { ..mug(), name: "Vase", student: "Ben", height: 280 } }
@@ -49,6 +50,33 @@ test "m and Enter load the waiting pieces one after another" {
   expect driver.selection() == "#2 Mug, Ana 4 days"
   driver.press("m\r")
   expect numbers_in(driver.app.plan, first_bisque) == [[1, 2]]
+}
+
+// Presses m on piece #1, on the day of the second bisque. The first was a week ago.
+fn moving_a_week_later(plan: Plan) -> Driver {
+  var driver = Driver(plan)
+  driver.app.today = january(18)
+  row = driver.app.rows.find(:waiting(PieceId(1), :bisque)) else panic("it's waiting")
+  driver.press(down.repeat(row) + "m")
+  driver
+}
+
+test "m starts on today's firing, and last week's says past but can be chosen" {
+  var driver = moving_a_week_later(plan_with([mug()]))
+  expect driver.screen().contains("Firing 1, Mon 11 Jan, new top past fits")
+    and driver.screen().contains("Firing 3, Mon 18 Jan, new top fits")
+  (keys, firing) = each((Text("\r"), second_bisque), ("{up}\r", first_bisque))
+  driver.press(keys)
+  expect numbers_in(driver.app.plan, firing) == [[1]]
+}
+
+test "if today's firing is full, m and Enter move nothing" {
+  urn = Piece { ..mug(), width: 520, depth: 460, height: 650 }
+  plan = changes.move_piece(plan_with([mug(), urn]), PieceId(2), second_bisque, :new_top)
+  var driver = moving_a_week_later(plan)
+  expect driver.selection().contains("Firing 3, Mon 18 Jan, new top")
+  driver.press("\r")
+  expect driver.app.notice.is_refusal and driver.app.plan.records == plan.records
 }
 
 test "a tall piece is moved up to a shelf of its own, and the warning goes" {
