@@ -1,5 +1,6 @@
 import random
 import ./drawn
+import ./driver { Driver, escape }
 import ./samples { first_bisque, first_glaze, loaded_with, mug }
 import ./work { Piece }
 
@@ -70,5 +71,44 @@ test "a refusal numbers the shelves as the outline does, and the list gives the 
         }
       }
     }
+  }
+}
+
+fn expected_start(places: [Destination], past: [FiringId]) -> Size {
+  to_come = places.filter(place => not past.has(place.firing))
+  choices = if to_come.is_empty() { places } else { to_come[..] }
+  var best = choices[0]
+  for place in choices {
+    :fits(added) = place.outcome else continue
+    match best.outcome {
+      :fits(least) => if place.firing == best.firing and added < least { best = place }
+      :refused(_) => best = place
+    }
+  }
+
+  places.find(best) else panic("it's one of them")
+}
+
+test "on any day, m marks the past firings, and starts on one only if there's no other" (
+  seed: u64,
+) {
+  set_time_limit(120s)
+  var rng = random.new(seed), driver = Driver(drawn.plan(edit rng), (78, 24))
+  firings = copy driver.app.plan.records.firings
+  for _ in 0..20 {
+    today = drawn.day(rng.between(-7, 13))
+    (driver.app.today, driver.app.selected) = (today, rng.below(driver.app.rows.size))
+    driver.press("")
+    driver.press("m")
+    some(:move(move)) = copy driver.app.dialog else continue
+    past = firings.keys().filter(id => firings[id].date < today)
+    expect move.selected == expected_start(move.places, past)
+    expect driver.selection().contains("Firing {move.places[move.selected].firing},")
+    for line in driver.screen().lines() {
+      id = firings.keys().first_where(id => line.contains("Firing {id},")) else continue
+      expect line.contains(" past ") == past.has(id)
+    }
+
+    driver.press(escape)
   }
 }
