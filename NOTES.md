@@ -2,8 +2,7 @@
 
 ## Open questions about the spec
 1. **Should a smaller piece always fit where a larger one does?** Rows are packed deepest first, so a smaller piece can fall into a later row and not fit. Rule 5 then holds, yet an older piece waits while a newer one that's at least as large every way goes in. That happened in 88 of 400 fills from 120 mixed pieces. To see it, add pieces 60 cm high of 22x22, 52x21, 22x20 and 22x22, and fill: #4 goes in and #3 waits. Turning does the same with 50x20, 46x20 and 47x20. The alternative is to save each piece's row and turn, so that one can take another's spot, which changes plan.json and what "room" means.
-2. **Should `m` suggest a firing whose day has passed?** It suggests the first with room that isn't marked as fired, and `f` fills such a firing too. That suits recording a load afterward, but can book work into a firing that never had it.
-3. **Should a fired firing keep its day of unloading?** It's worked out from today's days to fire, so raising those can mark finished work as late.
+2. **Should a fired firing keep its day of unloading?** It's worked out from today's days to fire, so raising those can mark finished work as late.
 
 ## Rules that must always hold
 1. The shelves and posts of a planned firing never add up to more than the kiln's height.
@@ -31,6 +30,7 @@
 - The number of a piece or firing isn't used again, even if it's deleted or its addition is undone.
 - A piece's wait counts from the day it was handed in, for both of its firings.
 - Filling a firing leaves the pieces that are in it on their shelves, however new they are, and puts those that it adds together by height. It passes over a piece that it finds no room for and goes on, so newer work can take the room that older work can't use. Moving a piece by hand ignores the queue.
+- `m` starts on the place that takes the least height in the first firing, dated today or later, that has room, or else on the first line that isn't past. Earlier firings say "past", and are suggested only if there are no others. They can still be chosen or filled, to record a load afterward.
 - A piece is pointed out as tall if it's over one and a half times its shelf's middle height, and costs the shelf at least 5 cm.
 - A piece is ready when its last firing is unloaded. It's marked late if that's after its due date, or would be even if its remaining firings came as soon as they could.
 - A firing that still isn't marked as fired after its day to be unloaded counts as still to come. The students' list says "not yet fired", and gives no ready date that can no longer be kept.

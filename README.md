@@ -77,7 +77,7 @@ It's also proved that:
 
 - src/steps.tests takes drawn steps of every kind, in drawn kilns. Each result and each refusal has to match a plain model's, and the outline has to show every piece. A saved plan has to read back the same.
 - src/filling.tests checks how much a fill loads, and tries rule 5 through the list of moves.
-- src/destinations.tests checks the list of moves against the moves, and the shelf that a refusal names.
+- src/destinations.tests checks the list of moves against the moves, the shelf that a refusal names, and on drawn days where the list starts and which lines say "past".
 - src/sheets.tests and src/students.tests check every line that's printed for drawn plans, with the marks for tall and late pieces.
 - src/keys.tests presses drawn keys, and checks that no piece is lost, that a refusal changes nothing, that undo goes back and that no number is given out twice. The forms and the screen's text have examples.
 - src/machine.tests tries a kill, a power cut and a failing disk during a save, and a plan.json that's replaced while the planner is open.

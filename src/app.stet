@@ -147,13 +147,13 @@ pub fn App.choose_place(edit self) {
     else => return
   }
 
-  places = destinations.list(@plan, piece, kind)
+  places = destinations.list(@plan, piece, kind, @today)
   if places.is_empty() {
     @notice = Notice { text: "Plan a {kind.name} firing first.", is_refusal: true }
     return
   }
 
-  selected = destinations.suggestion(places) else 0
+  selected = destinations.suggestion(places)
   @open(:move(Move { piece, places, selected }))
 }
 

@@ -1,14 +1,14 @@
 import random
 import ./drawn
 import ./driver { Driver, escape }
-import ./samples { first_bisque, first_glaze, loaded_with, mug }
+import ./samples { first_bisque, first_glaze, january, loaded_with, mug }
 import ./work { Piece }
 
 fn lines(all: [Destination]) -> List<Text> { all.map(each => "{each.title}: {each.outcome}") }
 
 test "each place says what the move would cost, and the cheapest in the first firing is suggested" {
   plan = changes.put_piece(loaded_with([mug()]), PieceId(2), Piece { ..mug(), height: 300 })
-  all = list(plan, PieceId(2), :bisque)
+  all = list(plan, PieceId(2), :bisque, january(8))
   expect lines(all) == [
     "Firing 1, Mon 11 Jan, new top: fits, 33.5 cm higher",
     "Firing 1, Mon 11 Jan, shelf 1: fits, 22 cm higher",
@@ -20,7 +20,7 @@ test "each place says what the move would cost, and the cheapest in the first fi
 
 test "a firing that the piece can't be in says why" {
   plan = changes.fill(loaded_with([mug()]), first_glaze)
-  expect lines(list(plan, PieceId(1), :bisque)).last()
+  expect lines(list(plan, PieceId(1), :bisque, january(8))).last()
     == "Firing 3, Mon 18 Jan: its glaze firing is 7 days too soon after its bisque"
 }
 
@@ -32,7 +32,7 @@ test "a move succeeds just when its place is said to fit" (shapes: List<(Side, H
     shapes.first_items(8).map(((width, height)) => Piece { ..mug(), width, depth: 200, height })
   plan = changes.fill(samples.plan_with(pieces), first_bisque)
   for id, _ in plan.records.pieces {
-    for each in list(plan, id, :bisque) {
+    for each in list(plan, id, :bisque, january(8)) {
       is_moved = {
         _ = changes.move_piece(plan, id, each.firing, each.slot)
         true
@@ -61,7 +61,7 @@ test "a refusal numbers the shelves as the outline does, and the list gives the 
   var rng = random.new(seed)
   plan = drawn.plan(edit rng)
   for id, _ in plan.records.pieces {
-    for each in list(plan, id, :bisque) + list(plan, id, :glaze) {
+    for each in list(plan, id, :bisque, january(8)) + list(plan, id, :glaze, january(8)) {
       :refused(reason) = each.outcome else continue
       _ = changes.move_piece(plan, id, each.firing, each.slot) catch refusal {
         :misfit(firing, misfit) = refusal else continue

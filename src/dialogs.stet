@@ -77,6 +77,10 @@ fn move_dialog(edit app: App, move: Move) {
       place = move.places[at]
       ui.row(gap: 1, style: Style { dim: place.outcome is :refused(_) }, () => {
         ui.label(place.title, width: :fill)
+        if place.is_past {
+          ui.label("past", style: Style { color: :yellow, bold: true })
+        }
+
         ui.label("{place.outcome}")
       })
     })

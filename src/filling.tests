@@ -93,8 +93,8 @@ fn fill_fairly(plan: Plan) -> Plan {
   var without_newer = copy filled
   for _, id in reverse queue.waiting(plan.records, kind) {
     if filled.records.pieces[id].booking(kind) is none {
-      expect destinations.list(without_newer, id, kind).filter(place => place.outcome is :fits(_))
-        == []
+      places = destinations.list(without_newer, id, kind, january(8))
+      expect places.filter(place => place.outcome is :fits(_)) == []
     } else {
       without_newer = changes.take_out(without_newer, id, kind)
     }
