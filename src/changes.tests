@@ -1,6 +1,6 @@
 import ./samples {
-  bisque_on, first_bisque, first_glaze, january, loaded_with, mug, numbers_in, plan_with,
-  second_bisque,
+  bisque_on, first_bisque, first_glaze, glaze_on, january, loaded_with, mug, numbers_in, plan_with,
+  second_bisque, with_firing_days,
 }
 
 const one = PieceId(1)
@@ -57,6 +57,18 @@ test "a firing that's been fired stays as it was until it's reopened" {
   expect put_firing(plan, first_bisque, bisque_on(10)) fails Refusal.fired(_)
   expect delete_firing(plan, first_bisque) fails Refusal.fired(_)
   expect set_fired(plan, first_bisque, false, january(11)).records == planned.records
+}
+
+test "lowering the days to fire doesn't bring fired work out sooner" {
+  slow = with_firing_days(Plan.empty(Kiln.standard()), 3)
+  loaded = fill(put_firing(put_piece(slow, one, mug()), first_bisque, bisque_on(8)), first_bisque)
+  plan = with_firing_days(set_fired(loaded, first_bisque, true, january(8)), 2)
+  expect put_firing(plan, first_glaze, glaze_on(10)) fails Refusal.overlap(_, _)
+
+  too_soon = put_firing(plan, first_glaze, glaze_on(12))
+  expect booking_problem(too_soon, one, first_glaze) == :no_time_to_glaze(1)
+  in_time = put_firing(plan, first_glaze, glaze_on(13))
+  expect numbers_in(fill(in_time, first_glaze), first_glaze) == [[1]]
 }
 
 test "taking a piece out of a bisque that it isn't in leaves its fired glaze alone" {

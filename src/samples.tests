@@ -3,6 +3,7 @@ import json
 import time { Date }
 import ./changes
 import ./kiln { Kiln }
+import ./measures { Days }
 import ./plan { Plan }
 import ./records { FiringId, Records }
 import ./rows { PieceId }
@@ -64,6 +65,10 @@ pub fn loaded_with(pieces: [Piece]) -> Plan {
   }
 
   plan
+}
+
+pub fn with_firing_days(plan: Plan, firing_days: Days) -> Plan {
+  changes.set_kiln(plan, Kiln { ..plan.records.kiln, firing_days })
 }
 
 // Returns the numbers of the pieces on each shelf, from the bottom up.

@@ -2,7 +2,10 @@ import random
 import ./changes
 import ./drawn
 import ./model { Model, written }
-import ./samples { first_bisque, first_glaze, january, loaded_with, mug, plan_with }
+import ./samples {
+  first_bisque, first_glaze, january, loaded_with, mug, opened, plan_with, with_firing_days,
+}
+import ./storage
 import ./work { Piece }
 
 test "each student is told the firings that have their work" {
@@ -44,6 +47,32 @@ test "nor when a missed bisque leaves no time to glaze" {
   plan = changes.fill(loaded_with([Piece { ..mug(), due: january(19) }]), first_glaze)
   expect lines(plan.records, "", january(13))[1] == "  #1 Mug: due Tue 19 Jan, ready Sun 17 Jan"
   expect lines(plan.records, "", january(14))[1] == "  #1 Mug: due Tue 19 Jan (LATE)"
+}
+
+const fired_mug_plan: [u8] = embed "old_plans/fired_mug.json"
+
+test "work that came out on time stays so when the days to fire go up, unless it's reopened" {
+  var plan = opened(fired_mug_plan)
+  is_marked_here = each(false, true)
+  if is_marked_here {
+    for id in [first_glaze, first_bisque] { plan = changes.set_fired(plan, id, false, january(8)) }
+    for id in [first_bisque, first_glaze] { plan = changes.set_fired(plan, id, true, january(8)) }
+  }
+
+  plan = with_firing_days(plan, 3)
+  is_restarted = each(false, true)
+  if is_restarted { plan = opened(storage.encode(plan)) }
+  expect lines(plan.records, "", january(8))[1..4] == [
+    "  #1 Mug: due Mon 4 Jan, ready Mon 4 Jan",
+    "      Bisque: firing 1, fired on Sun 27 Dec, out on Tue 29 Dec",
+    "      Glaze:  firing 2, fired on Sat 2 Jan, out on Mon 4 Jan",
+  ]
+
+  for is_fired in [false, true] {
+    plan = changes.set_fired(plan, first_glaze, is_fired, january(8))
+  }
+
+  expect lines(plan.records, "", january(8))[1] == "  #1 Mug: due Mon 4 Jan, ready Tue 5 Jan (LATE)"
 }
 
 test "a search ignores case" {
