@@ -23,6 +23,7 @@ fn changed(plan: Plan, _subject: PieceId? = none, change: fn(edit Records)) -> P
   change(edit records)
   proved require keeps_pieces(plan.records, records, _subject)
   proved require keeps_fired_loads(plan.records, records)
+  proved require keeps_unloading_days(plan.records, records)
   proved require frees_no_number(plan.records, records)
   proof if is_fitting_change(plan.records, records) {
     change_keeps_the_rules(plan.records, records)

@@ -1,6 +1,7 @@
 // Pieces and firings, and which of them suit each other.
 import json { Json }
 import time { Date }
+import ./kiln { Kiln }
 import ./measures { Celsius, Length }
 
 // Names go on printed sheets, so they hold no control characters.
@@ -40,6 +41,9 @@ pub table Kind | title: Str | usual_temperature: Celsius {
 }
 
 pub data Firing { kind: Kind, temperature: Celsius, date: Date, is_fired: Bool = false }
+
+// Returns the number of the day that it's cool enough to unload.
+pub fn Firing.unloading_day(self, kiln: Kiln) -> Int { @date.day_number() + kiln.firing_days }
 
 pub fn Firing.heat_label(self) -> Text { "{@kind.title} {@temperature}°C" }
 

@@ -40,6 +40,15 @@ spec fn keeps_fired_loads(was: Records, now: Records) -> Bool {
   }
 }
 
+// A firing that stays marked as fired came out on the same day.
+spec fn keeps_unloading_days(was: Records, now: Records) -> Bool {
+  every id, firing in was.firings {
+    if firing.is_fired and now.firings.get(id) is some(kept) and kept.is_fired {
+      kept.unloading_day(now.kiln) == firing.unloading_day(was.kiln)
+    }
+  }
+}
+
 // What's added or deleted is remembered, so that its number isn't given out again.
 spec fn frees_no_number(was: Records, now: Records) -> Bool {
   was.last_piece <= now.last_piece
