@@ -2,7 +2,7 @@
 
 ## Open questions about the spec
 1. **Should a smaller piece always fit where a larger one does?** Rows are packed deepest first, so a smaller piece can fall into a later row and not fit. Rule 5 then holds, yet an older piece waits while a newer one that's at least as large every way goes in. That happened in 88 of 400 fills from 120 mixed pieces. To see it, add pieces 60 cm high of 22x22, 52x21, 22x20 and 22x22, and fill: #4 goes in and #3 waits. Turning does the same with 50x20, 46x20 and 47x20. The alternative is to save each piece's row and turn, so that one can take another's spot, which changes plan.json and what "room" means.
-2. **Should a fired firing keep its day of unloading?** It's worked out from today's days to fire, so raising those can mark finished work as late.
+2. **Should a piece that came bisque fired keep its day of unloading too?** Only the day that its bisque started is entered, and nothing is marked as fired. So its time for glazing counts from that day plus the present days to fire.
 
 ## Rules that must always hold
 1. The shelves and posts of a planned firing never add up to more than the kiln's height.
@@ -11,6 +11,7 @@
 4. A piece's glaze firing always follows its bisque firing, with time between for glazing.
 5. Filling never gives newer work room that an older piece, left waiting, could have had. Take out the pieces that the fill added and that come after it in the waiting list, and there's still no place in that firing to move it to: no shelf, no new top and no new bottom.
 6. No piece is lost. It stays in the plan until it's deleted, a refused change changes nothing, and a crash leaves a whole plan on the disk.
+7. Changing the kiln's settings never changes when fired work came out.
 
 ## Other rules
 - A piece has a bisque range, the most heat that its clay can take, and a glaze range. With no glaze range it's fired only once.
@@ -22,11 +23,12 @@
 - The kiln's height runs from the underside of the bottom shelf to the lid.
 - Posts stand in a strip down each side of a shelf. The top shelf has none, so it takes pieces that are too wide or too tall for any other.
 - A footprint is a rectangle, turned with its long side across unless it only fits between the posts lengthwise. It's turned the same way on the top shelf.
-- A glaze firing is at least the firing days plus the glazing days after the bisque. Two firings are at least the firing days apart.
+- A glaze firing is at least the glazing days after its bisque is unloaded. No firing starts before an earlier one is unloaded, unless both are fired.
 - A piece can't be in a firing that's dated before it was handed in.
 - A piece that came bisque fired is entered with the day of that firing, which can't be after today.
 - A shelf that's left empty is taken out. A piece that's taken out of its bisque firing leaves its glaze firing too.
 - A firing can be marked as fired once its date has come, and a glaze firing only after its pieces' bisque firings. It keeps its planned date. Nothing then moves in or out of it unless it's reopened, though a piece can still be deleted. It no longer has to fit the kiln's settings.
+- Marking a firing as fired fixes its day of unloading, and "out on", ready, late, the time for glazing and when the kiln is free all count from that day. A reopened firing follows the days to fire again. In a plan that was saved without those days, fired firings keep the days to fire that it was saved with.
 - The number of a piece or firing isn't used again, even if it's deleted or its addition is undone.
 - A piece's wait counts from the day it was handed in, for both of its firings.
 - Filling a firing leaves the pieces that are in it on their shelves, however new they are, and puts those that it adds together by height. It passes over a piece that it finds no room for and goes on, so newer work can take the room that older work can't use. Moving a piece by hand ignores the queue.

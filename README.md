@@ -44,12 +44,12 @@ Every change, and every plan that's read from the disk, is checked at run time. 
 - The shelves and posts of a planned firing fit in the kiln's height.
 - Each piece of a planned firing has exactly one spot, on the shelf that it's booked on, with its clearance from the shelf or lid above, from its neighbors and from the posts.
 - A piece is only in firings whose temperature suits its clay and its glaze.
-- A piece's glaze firing is after its bisque. Until it's fired, it's later by at least the days to fire and to glaze.
+- A piece's glaze firing is after its bisque. Until it's fired, it's at least the days to glaze after that bisque is unloaded.
 - No two firings overlap, unless both are over.
 
 These are proved of the changes, apart from undo, which goes back to an earlier plan:
 
-- No change loses a piece or alters its details, except the one piece that it's asked to edit or delete. None alters a fired firing's heat or date, or moves a piece into it, out of it or within it. None frees a deleted number. A change that's added later has to prove the same.
+- No change loses a piece or alters its details, except the one piece that it's asked to edit or delete. None alters a fired firing's heat or date, or its day of unloading without reopening it, or moves a piece into it, out of it or within it. None frees a deleted number. A change that's added later has to prove the same.
 - Filling a firing or swapping its shelves takes no piece out of any firing. Moving, taking out or deleting a piece takes out no other, and deleting a firing takes out only the pieces that it held.
 - Filling never gives newer work room that an older piece could have had, as rule 5 in NOTES.md words it.
 - Deleting a piece is always accepted. So is taking one out, deleting a firing or filling one, unless that firing has been fired.
@@ -61,7 +61,7 @@ It's also proved that:
 - The post picked for a height is the shortest that clears it.
 - A waiting list has each waiting piece once, in order of the day it was handed in, then its due date, then its number.
 - If a footprint would fit an empty shelf either way round, it does the way that it's turned.
-- Until a piece's last firing is marked as fired, it has no ready date in the past, and it counts as late once its due date has passed. When else it's late is only tested.
+- Until a piece's last firing is marked as fired, it has no ready date in the past, and it counts as late once its due date has passed. After that, it's late just if it came out after its due date, whatever the kiln's settings. When else it's late, and the dates that are printed, are only tested.
 - A piece's form never accepts a bisque date that's after today, or a piece that needs a firing whose whole range is too hot for its clay.
 
 ### Where the proofs stop

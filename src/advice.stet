@@ -41,6 +41,13 @@ spec fn is_finished(records: Records, entry: Entry) -> Bool {
   last is some(booking) and records.firings.get(booking.firing)?.is_fired == true
 }
 
+// The number of the day that a finished piece was unloaded, whatever the kiln's settings are now.
+spec fn came_out(records: Records, entry: Entry) -> Int? {
+  booking = try if entry.piece.glaze is none { entry.bisque } else { entry.glaze }
+  firing = try records.firings.get(booking.firing)
+  firing.date.day_number() + try firing.days_taken
+}
+
 // A firing that isn't marked as fired may be in the kiln until its day to be unloaded. After that,
 // it counts as still to come.
 pub fn is_missed(kiln: Kiln, firing: Firing, today: Date) -> Bool {
@@ -53,33 +60,35 @@ pub fn ready_on(records: Records, entry: Entry, today: Date) -> Date? {
   claim if result is some(day) and day < today { is_finished(records, entry) }
 
   last = try records.firing_for(entry, if entry.piece.glaze is none { :bisque } else { :glaze })
-  if last_start(records, entry, today) > last.date.day_number() { return none }
-  last.date.plus_days(records.kiln.firing_days)
+  if last_unloading(records, entry, today) > last.unloading_day(records.kiln) { return none }
+  last.date.plus_days(last.days(records.kiln))
 }
 
 // Returns whether the piece will miss its due date, even if each firing that it's still waiting
 // for comes as soon as it can.
 pub fn is_late(records: Records, entry: Entry, today: Date) -> Bool {
   claim if today > entry.piece.due and not is_finished(records, entry) { result }
+  claim if came_out(records, entry) is some(day) { result == (day > entry.piece.due.day_number()) }
 
-  last_start(records, entry, today) + records.kiln.firing_days > entry.piece.due.day_number()
+  last_unloading(records, entry, today) > entry.piece.due.day_number()
 }
 
-// Returns the number of the day that the piece's last firing started, or the soonest that it can.
-fn last_start(records: Records, entry: Entry, today: Date) -> Int {
-  bisque = soonest_start(records, entry, :bisque, today)
-  if entry.piece.glaze is none { return bisque.day_number() }
-  glaze = soonest_start(records, entry, :glaze, today).day_number()
+// Returns the number of the day that the piece's last firing came out, or the soonest that it can.
+fn last_unloading(records: Records, entry: Entry, today: Date) -> Int {
+  kiln = records.kiln
+  bisque = soonest_unloading(records, entry, :bisque, today)
+  if entry.piece.glaze is none { return bisque }
+  glaze = soonest_unloading(records, entry, :glaze, today)
   if records.firing_for(entry, :glaze)?.is_fired == true { return glaze }
-  unloaded = (entry.piece.bisqued_on else bisque).day_number() + records.kiln.firing_days
-  max(glaze, unloaded + records.kiln.glazing_days)
+  unloaded = entry.piece.bisqued_on.map(date => date.day_number() + kiln.firing_days) else bisque
+  max(glaze, unloaded + kiln.glazing_days + kiln.firing_days)
 }
 
-fn soonest_start(records: Records, entry: Entry, kind: Kind, today: Date) -> Date {
+fn soonest_unloading(records: Records, entry: Entry, kind: Kind, today: Date) -> Int {
   if records.firing_for(entry, kind) is some(firing)
       and not is_missed(records.kiln, firing, today) {
-    return firing.date
+    return firing.unloading_day(records.kiln)
   }
 
-  max(today, entry.piece.handed_in)
+  max(today, entry.piece.handed_in).day_number() + records.kiln.firing_days
 }

@@ -178,7 +178,7 @@ fn remove_firing(edit records: Records, id: FiringId) {
 }
 
 pub fn set_fired(plan: Plan, id: FiringId, is_fired: Bool, today: Date) -> Plan {
-  spec firing = Firing { ..plan.records.firings[id], is_fired }
+  spec firing = plan.records.firings[id].marked(is_fired, plan.records.kiln)
   spec is_early = is_fired and firing.date > today
   claim if succeeds {
     not is_early and differ_by_firing(plan.records, result.records, id, firing)
@@ -191,7 +191,9 @@ pub fn set_fired(plan: Plan, id: FiringId, is_fired: Bool, today: Date) -> Plan 
   }
 
   if is_fired and plan.records.firings[id].date > today { fail Refusal.in_future(id) }
-  changed(plan, (edit records) => records.firings[id].is_fired = is_fired)
+  changed(plan, (edit records) => {
+    records.firings[id] = records.firings[id].marked(is_fired, records.kiln)
+  })
 }
 
 // Puts a piece in a firing, and takes it out of any other of the same kind.

@@ -7,7 +7,7 @@ import ./measures { Length }
 import ./plan { Plan }
 import ./records { Entry, FiringId, Records }
 import ./rows { PieceId }
-import ./samples { january }
+import ./samples { january, with_firing_days }
 import ./shelving
 import ./work { Firing, Heat, Kind, Name, Piece }
 
@@ -82,7 +82,7 @@ pub fn firing(edit rng: Rng, kind: Kind, date: Date) -> Firing {
 }
 
 // Returns a term that's under way. Its pieces and firings aren't numbered in order, some pieces
-// were placed by hand, and the first firings may be over.
+// were placed by hand, and the first firings may be over, having taken other days than now.
 pub fn plan(edit rng: Rng) -> Plan {
   var records = Records { kiln: kiln(edit rng) }
   for number in rng.sample(List.filled_by(120, at => at + 1), rng.between(1, 80)) {
@@ -103,7 +103,7 @@ pub fn plan(edit rng: Rng) -> Plan {
 
   fired_count = one_of(edit rng, [0, 0, 0, 1, 1, 2, 3, 4])
   for id in by_date[..fired_count] { term = changes.set_fired(term, id, true, day(30)) }
-  term
+  with_firing_days(term, rng.between(1, 3)) catch _ { term }
 }
 
 // Tries a few moves by hand, some of which are refused.

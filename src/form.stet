@@ -86,7 +86,8 @@ fn text_or_blank<T: Shown>(value: T?) -> Text {
 // It starts on the first day that the kiln is free for good, at the last such firing's temperature.
 pub fn new_firing(plan: Plan, kind: Kind, today: Date) -> Form {
   firings = plan.records.firings.values().sorted_by(firing => firing.date)
-  free = firings.last()?.date.plus_days(plan.records.kiln.firing_days) else today
+  unloadings = firings.filter_map(firing => firing.date.plus_days(firing.days(plan.records.kiln)))
+  free = unloadings.max() else today
   temperature =
     firings.last_where(firing => firing.kind == kind)?.temperature else kind.usual_temperature
   for_firing(changes.next_firing_id(plan), Firing { kind, temperature, date: max(free, today) })

@@ -1,4 +1,4 @@
-import ./samples { january, mug, plan_with }
+import ./samples { january, mug, plan_with, second_bisque, with_firing_days }
 
 fn mug_with(field: Field, text: Str) -> Piece {
   var form = for_piece(PieceId(1), mug())
@@ -75,4 +75,10 @@ test "a new piece starts from the last, and a new firing on a free day" {
   expect piece[:piece_name] == "" and piece[:student] == "Ben" and piece[:glaze] == ""
   expect new_firing(plan, :glaze, january(8)).texts.values() == ["1240", "2027-01-20"]
   expect new_firing(plan, :bisque, january(25)).texts.values() == ["1000", "2027-01-25"]
+}
+
+test "the kiln is free when a fired firing came out, whatever the days to fire are now" {
+  plan =
+    with_firing_days(changes.set_fired(plan_with([]), second_bisque, true, january(18)), each(1, 3))
+  expect new_firing(plan, :glaze, january(18)).texts[:date] == "2027-01-20"
 }

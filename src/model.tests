@@ -30,6 +30,11 @@ pub fn Model.firing_with(self, piece: PieceId, kind: Kind) -> FiringId? {
     .first_where(id => @firings[id].kind == kind and @shelves[id].any(shelf => shelf.has(piece)))
 }
 
+// Only a firing that's marked as fired has days of its own.
+pub fn Model.days_to_fire(self, firing: Firing?) -> Int {
+  firing?.days_taken else @kiln.firing_days
+}
+
 pub fn Model.move_piece(edit self, piece: PieceId, to: FiringId, slot: Slot) {
   @lift(piece, @firings[to].kind)
   match slot {
@@ -60,8 +65,8 @@ fn Model.remove_empty_shelves(edit self) {
 pub fn Model.keeps_the_rules(self) -> Bool {
   @firings.all((id, firing) => {
     is_alone = @firings.all((other_id, other) => {
-      days = time.days_between(firing.date, other.date)
-      other_id == id or (firing.is_fired and other.is_fired) or days.abs() >= @kiln.firing_days
+      is_in_the_way = 0 <= time.days_between(firing.date, other.date) < @days_to_fire(firing)
+      other_id == id or (firing.is_fired and other.is_fired) or not is_in_the_way
     })
 
     is_alone
@@ -80,7 +85,7 @@ fn Model.may_hold(self, firing: Firing, id: PieceId) -> Bool {
   bisque = @firing_with(id, :bisque).map(first => @firings[first])
   days = time.days_between(bisque?.date else piece.bisqued_on else return false, firing.date)
   if firing.is_fired { return days > 0 and bisque?.is_fired != false }
-  days >= @kiln.firing_days + @kiln.glazing_days
+  days >= @days_to_fire(bisque) + @kiln.glazing_days
 }
 
 fn Model.fits(self, shelves: [Set<PieceId>]) -> Bool {

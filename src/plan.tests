@@ -45,6 +45,6 @@ test "a firing that's over doesn't have to fit today's kiln" {
   var records = one_firing([(600, 0)])
   records.kiln.height = 400
   expect verdict(records) != "fine"
-  records.firings[FiringId(1)].is_fired = true
+  records.firings[FiringId(1)] = bisque_on(11).marked(true, records.kiln)
   expect verdict(records) == "fine"
 }

@@ -1,5 +1,6 @@
 // What the technician has entered and decided. Records may break the rules, and a Plan may not.
 import json { Json }
+import ./first_version { RecordsV1 }
 import ./kiln { Kiln }
 import ./rows { PieceId, Pot }
 import ./work { Firing, Kind, Piece }
@@ -21,7 +22,12 @@ pub data Records {
   last_firing: Size = 0,
 }
 
-pub Records is Json { is_saved = true }
+pub Records is Json {
+  is_saved = true
+  version = 2
+
+  fn upgrade(take old: RecordsV1) -> Records { old.upgraded() }
+}
 
 pub fn Entry.booking(self, kind: Kind) -> Booking? {
   match kind {

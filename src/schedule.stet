@@ -52,16 +52,19 @@ spec fn is_suited_for(records: Records, entry: Entry, kind: Kind) -> Bool {
 pub spec fn is_in_order(records: Records, entry: Entry) -> Bool {
   booking = entry.glaze else return true
   glaze = records.firings.get(booking.firing) else return false
-  if entry.piece.bisqued_on is some(date) { return follows(records.kiln, date, glaze) }
+  if entry.piece.bisqued_on is some(date) {
+    return follows(records.kiln, date, records.kiln.firing_days, glaze)
+  }
+
   first = entry.bisque else return false
   records.firings.get(first.firing) is some(bisque)
-    and follows(records.kiln, bisque.date, glaze)
+    and follows(records.kiln, bisque.date, bisque.days(records.kiln), glaze)
     and (bisque.is_fired or not glaze.is_fired)
 }
 
-spec fn follows(kiln: Kiln, bisque_date: time.Date, glaze: Firing) -> Bool {
+spec fn follows(kiln: Kiln, bisque_date: time.Date, bisque_days: Int, glaze: Firing) -> Bool {
   days = glaze.date.day_number() - bisque_date.day_number()
-  days > 0 and (glaze.is_fired or days >= kiln.firing_days + kiln.glazing_days)
+  days > 0 and (glaze.is_fired or days >= bisque_days + kiln.glazing_days)
 }
 
 // A piece that came bisqued also has a glaze to be fired for, and no second bisque.
@@ -99,8 +102,10 @@ fn order_problem(records: Records, entry: Entry) -> Problem? {
   bisque_date = entry.piece.bisqued_on else bisque?.date else return :no_bisque
   if glaze.is_fired and bisque is some(first) and not first.is_fired { return :bisque_not_fired }
 
+  bisque_days = bisque?.days(records.kiln) else records.kiln.firing_days
+
   // Firings that are over mustn't stop the studio from allowing more time in future.
-  needed = if glaze.is_fired { 1 } else { records.kiln.firing_days + records.kiln.glazing_days }
+  needed = if glaze.is_fired { 1 } else { bisque_days + records.kiln.glazing_days }
   days_short = needed - time.days_between(bisque_date, glaze.date)
   if days_short > 0 { :no_time_to_glaze(days_short) } else { none }
 }
@@ -115,8 +120,7 @@ pub spec fn take_turns(records: Records) -> Bool {
 }
 
 pub spec fn starts_during(kiln: Kiln, firing: Firing, other: Firing) -> Bool {
-  start = other.date.day_number()
-  start <= firing.date.day_number() < start + kiln.firing_days
+  other.date.day_number() <= firing.date.day_number() < other.unloading_day(kiln)
     and not (firing.is_fired and other.is_fired)
 }
 
@@ -125,5 +129,6 @@ pub spec fn starts_during(kiln: Kiln, firing: Firing, other: Firing) -> Bool {
 pub fn overlap(kiln: Kiln, a: Firing, b: Firing) -> Bool {
   claim result == (starts_during(kiln, a, b) or starts_during(kiln, b, a))
 
-  not (a.is_fired and b.is_fired) and time.days_between(a.date, b.date).abs() < kiln.firing_days
+  not (a.is_fired and b.is_fired)
+    and -b.days(kiln) < time.days_between(a.date, b.date) < a.days(kiln)
 }

@@ -18,7 +18,7 @@ fn problem_with(bisque: Firing?, glaze: Firing?, piece: Piece = mug()) -> Proble
   problem(records, entry)
 }
 
-fn fired(firing: Firing) -> Firing { Firing { ..firing, is_fired: true } }
+fn fired(firing: Firing) -> Firing { firing.marked(true, Kiln.standard()) }
 
 test "a glaze firing waits for the bisque to cool, and for glazing" {
   expect problem_with(bisque_on(11), glaze_on(15)) is none

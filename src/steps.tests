@@ -4,6 +4,7 @@ import random { Rng }
 import ./changes
 import ./drawn { one_of }
 import ./kiln { Kiln }
+import ./measures { Days }
 import ./model { Model }
 import ./outline
 import ./plan { Plan }
@@ -39,7 +40,7 @@ fn draw_step(edit rng: Rng, plan: Plan) -> Step {
   pieces = plan.records.pieces.keys()
   suited = pieces.filter(each => changes.booking_problem(plan, each, id) is none)
   piece = rng.choice(if rng.chance(0.7) { suited } else { pieces }) else return add_piece
-  match rng.below(24) {
+  match rng.below(25) {
     0..=1 => add_piece
     2..=3 if shelves > 1 => :swap(id, rng.below(shelves - 1), shelves - 1)
     4..=5 => add_firing
@@ -52,6 +53,7 @@ fn draw_step(edit rng: Rng, plan: Plan) -> Step {
     13..=14 => :take_out(piece, kind)
     15..=16 => :fill(id)
     17..=18 if shelves > 0 => :swap(id, rng.below(shelves), rng.below(shelves))
+    19 => :set_kiln(Kiln { ..plan.records.kiln, firing_days: rng.between(1, 4) })
     else => :move(piece, id, one_of(edit rng, shelving.slots(shelves)))
   }
 }
@@ -98,7 +100,8 @@ fn modeled(take model: Model, step: Step) -> Model? {
     }
     :set_fired(id, is_fired) => {
       if is_fired and model.firings[id].date > today { return none }
-      model.firings[id].is_fired = is_fired
+      days_taken: Days? = if is_fired { model.kiln.firing_days } else { none }
+      model.firings[id] = Firing { ..model.firings[id], is_fired, days_taken }
     }
     :move(id, firing, slot) => model.move_piece(id, firing, slot)
     :take_out(id, kind) => model.take_out(id, kind)

@@ -108,7 +108,7 @@ fn expected_place(model: Model, id: PieceId, kind: Kind, today: Date) -> Text {
   number = model.firing_with(id, kind) else return "waiting for a place"
   firing = model.firings[number]
   dates =
-    "{written(firing.date)}, out on {written(days_after(firing.date, model.kiln.firing_days))}"
+    "{written(firing.date)}, out on {written(days_after(firing.date, model.days_to_fire(firing)))}"
   if firing.is_fired {
     "firing {number}, fired on {dates}"
   } else if expected_start(model, id, kind, today) is none {
@@ -116,6 +116,10 @@ fn expected_place(model: Model, id: PieceId, kind: Kind, today: Date) -> Text {
   } else {
     "firing {number}, planned for {dates}"
   }
+}
+
+fn days_in_kiln(model: Model, id: PieceId, kind: Kind) -> Int {
+  model.days_to_fire(model.firing_with(id, kind).map(number => model.firings[number]))
 }
 
 fn expected_piece(model: Model, id: PieceId, today: Date) -> List<Text> {
@@ -129,13 +133,13 @@ fn expected_piece(model: Model, id: PieceId, today: Date) -> List<Text> {
 
   var places: List<Text> = ["      Bisque: {bisque}"]
   var start = piece.bisqued_on else expected_start(model, id, :bisque, today)
-  var out = days_after(start else soonest, kiln.firing_days)
+  var out = days_after(start else soonest, days_in_kiln(model, id, :bisque))
   if piece.glaze is not none {
     places.push("      Glaze:  {expected_place(model, id, :glaze, today)}")
     glazed = days_after(out, kiln.glazing_days)
     planned = expected_start(model, id, :glaze, today)
     start = if start is none and planned is some(date) and date < glazed { none } else { planned }
-    out = days_after(start else max(soonest, glazed), kiln.firing_days)
+    out = days_after(start else max(soonest, glazed), days_in_kiln(model, id, :glaze))
   }
 
   var title = "  #{id} {piece.name}: due {written(piece.due)}"

@@ -2,7 +2,7 @@
 import json { Json }
 import time { Date }
 import ./kiln { Kiln }
-import ./measures { Celsius, Length }
+import ./measures { Celsius, Days, Length }
 
 // Names go on printed sheets, so they hold no control characters.
 pub type Name = Text where not it.is_blank() and not it.chars.any(char => char.is_unsafe_to_print())
@@ -40,10 +40,28 @@ pub table Kind | title: Str | usual_temperature: Celsius {
   glaze        | "Glaze"    | 1240
 }
 
-pub data Firing { kind: Kind, temperature: Celsius, date: Date, is_fired: Bool = false }
+pub data Firing {
+  kind: Kind,
+  temperature: Celsius,
+  date: Date,
+  is_fired: Bool = false,
+  // The kiln's days to fire, as they were when this was marked as fired.
+  days_taken: Days? = none,
+} where is_fired == (days_taken is not none)
 
-// Returns the number of the day that it's cool enough to unload.
-pub fn Firing.unloading_day(self, kiln: Kiln) -> Int { @date.day_number() + kiln.firing_days }
+pub fn Firing.marked(self, is_fired: Bool, kiln: Kiln) -> Firing {
+  claim result.is_fired == is_fired
+  claim (result.kind, result.temperature, result.date) == (@kind, @temperature, @date)
+  claim result.days(kiln) == if is_fired { @days(kiln) } else { kiln.firing_days }
+
+  Firing { ..self, is_fired, days_taken: if is_fired { @days(kiln) } else { none } }
+}
+
+// Returns the days from its start until it's cool enough to unload.
+pub fn Firing.days(self, kiln: Kiln) -> Days { @days_taken else kiln.firing_days }
+
+// Returns a day's number, since it may be after the last date that there is.
+pub fn Firing.unloading_day(self, kiln: Kiln) -> Int { @date.day_number() + @days(kiln) }
 
 pub fn Firing.heat_label(self) -> Text { "{@kind.title} {@temperature}°C" }
 

@@ -32,7 +32,8 @@ spec fn keeps_fired_loads(was: Records, now: Records) -> Bool {
   every id, firing in was.firings {
     if firing.is_fired {
       now.firings.get(id) is some(kept)
-        and Firing { ..kept, is_fired: true } == firing
+        and (kept.kind, kept.temperature, kept.date)
+          == (firing.kind, firing.temperature, firing.date)
         and every piece, entry in now.pieces {
           entry.shelf_in(id) == was.pieces.get(piece)?.shelf_in(id)
         }
