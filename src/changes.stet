@@ -92,6 +92,14 @@ pub fn put_piece(plan: Plan, id: PieceId, piece: Piece) -> Plan {
     }
   }
 
+  // A piece that's no larger than it was is never refused for room.
+  claim if plan.records.pieces.get(id) is some(entry) {
+    edited = Entry { ..entry, piece }
+    if rows.is_no_larger(edited.pot(id), entry.pot(id)) {
+      succeeds == schedule.is_allowed(plan.records, edited)
+    }
+  }
+
   changed(plan, id, (edit records) => {
     records.pieces.get_or_insert(id, Entry { piece }).piece = piece
     records.last_piece = max(records.last_piece, Int(id))

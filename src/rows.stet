@@ -9,6 +9,13 @@ pub type PieceId = distinct Int where 1 <= it <= 1_000_000_000
 // All that packing needs to know about a piece.
 pub data Pot { id: PieceId, width: Length, depth: Length, height: Length }
 
+// Its height, its long side and its short side are each no greater.
+pub spec fn is_no_larger(pot: Pot, other: Pot) -> Bool {
+  pot.height <= other.height
+    and max(pot.width, pot.depth) <= max(other.width, other.depth)
+    and min(pot.width, pot.depth) <= min(other.width, other.depth)
+}
+
 // Where a pot stands. `x` is from the shelf's left edge, and `y` from its back edge. `across` and
 // `deep` are its footprint as it's turned.
 pub data Spot { pot: Pot, x: Int, y: Int, across: Length, deep: Length }
