@@ -358,19 +358,33 @@ fn book_shelves(
 ) {
   claim are_rebooked(old pieces, pieces, kind, firing, groups)
 
-  for shelf, pots in groups { book_all(edit pieces, kind, Booking { firing, shelf }, pots) }
+  for shelf, pots in groups { book_all(edit pieces, kind, firing, shelf, pots) }
 }
 
-fn book_all(edit pieces: Map<PieceId, Entry>, kind: Kind, booking: Booking, pots: [Pot]) {
+fn book_all(
+  edit pieces: Map<PieceId, Entry>,
+  kind: Kind,
+  firing: FiringId,
+  shelf: Size,
+  pots: [Pot],
+) {
   claim every id: PieceId {
     if pots.any(pot => pot.id == id) {
-      is_rebooked((old pieces).get(id), pieces.get(id), kind, booking)
+      any pot in pots {
+        pot.id == id and is_rebooked((old pieces).get(id), pieces.get(id), kind, Booking {
+          firing,
+          shelf,
+          reserved: pot.reserved,
+        })
+      }
     } else {
       pieces.get(id) == (old pieces).get(id)
     }
   }
 
-  for pot in pots { pieces[pot.id].book(kind, booking) }
+  for pot in pots {
+    pieces[pot.id].book(kind, Booking { firing, shelf, reserved: pot.reserved })
+  }
 }
 
 // A piece that loses its bisque firing can't keep its glaze firing.

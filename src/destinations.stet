@@ -63,8 +63,8 @@ fn slots_of(
   pot = plan.records.pieces[id].pot(id)
   groups = plan.records.groups(firing)
   height = stack.height(kiln, plan.loads[firing])
-  elsewhere =
-    shelving.slots(groups.size).filter(slot => not (slot is :on(shelf) and groups[shelf].has(pot)))
+  elsewhere = shelving.slots(groups.size)
+    .filter(slot => not (slot is :on(shelf) and groups[shelf].any(other => other.id == id)))
   elsewhere.map(slot => {
     outcome = Outcome.fits(
       stack.height(kiln, stack.build(kiln, shelving.placed(groups, pot, slot))) - height

@@ -2,13 +2,14 @@
 import json { Json }
 import ./first_version { RecordsV1 }
 import ./kiln { Kiln }
-import ./rows { PieceId, Pot }
+import ./rows { Footprint, PieceId, Pot }
 import ./work { Firing, Kind, Piece }
 
 pub type FiringId = distinct Int where 1 <= it <= 1_000_000_000
 
-// `shelf` only orders a firing's shelves from the bottom up, so there may be gaps.
-pub data Booking { firing: FiringId, shelf: Size }
+// `shelf` only orders a firing's shelves from the bottom up, so there may be gaps. `reserved` is
+// the footprint whose spot the piece took over on that shelf.
+pub data Booking { firing: FiringId, shelf: Size, reserved: Footprint? = none }
 
 // A piece holds its own bookings, so it can't be on two shelves, or in two firings of one kind.
 pub data Entry { piece: Piece, bisque: Booking? = none, glaze: Booking? = none }
@@ -51,11 +52,16 @@ pub fn Records.firing_for(self, entry: Entry, kind: Kind) -> Firing? {
 pub fn Entry.shelf_in(self, firing: FiringId) -> Size? {
   claim (result is not none) == (@bisque?.firing == firing or @glaze?.firing == firing)
   claim if result is some(shelf) {
-    @bisque == Booking { firing, shelf } or @glaze == Booking { firing, shelf }
+    (@bisque?.firing == firing and @bisque?.shelf == shelf)
+      or (@glaze?.firing == firing and @glaze?.shelf == shelf)
   }
 
-  if @bisque is some(booking) and booking.firing == firing { return booking.shelf }
-  if @glaze is some(booking) and booking.firing == firing { return booking.shelf }
+  @booking_in(firing)?.shelf
+}
+
+fn Entry.booking_in(self, firing: FiringId) -> Booking? {
+  if @bisque is some(booking) and booking.firing == firing { return booking }
+  if @glaze is some(booking) and booking.firing == firing { return booking }
   none
 }
 
@@ -64,6 +70,10 @@ pub fn Entry.pot(self, id: PieceId) -> Pot {
   claim result.width == @piece.width and result.depth == @piece.depth
 
   Pot { id, width: @piece.width, depth: @piece.depth, height: @piece.height }
+}
+
+pub fn Entry.pot_in(self, id: PieceId, firing: FiringId) -> Pot {
+  Pot { ..@pot(id), reserved: @booking_in(firing)?.reserved }
 }
 
 // Returns the pots on each of a firing's shelves, from the bottom up. No shelf is empty.
@@ -83,12 +93,12 @@ pub fn Records.groups(self, firing: FiringId) -> List<List<Pot>> {
 
     invariant every done_id, done in @pieces {
       if not _rest.has(done_id) and done.shelf_in(firing) is some(shelf) {
-        booked.has((shelf, done.pot(done_id)))
+        booked.has((shelf, done.pot_in(done_id, firing)))
       }
     }
 
     shelf = entry.shelf_in(firing) else continue
-    booked.push((shelf, entry.pot(id)))
+    booked.push((shelf, entry.pot_in(id, firing)))
     levels.push_unique(shelf)
   }
 
@@ -124,7 +134,7 @@ fn by_level(booked: [(Size, Pot)], levels: [Size]) -> List<List<Pot>> {
 pub spec fn Records.is_shelved_as(self, firing: FiringId, groups: [List<Pot>]) -> Bool {
   (every id, entry in @pieces {
     if entry.shelf_in(firing) is not none {
-      any group in groups { group.has(entry.pot(id)) }
+      any group in groups { group.has(entry.pot_in(id, firing)) }
     }
   })
     and (every group in groups { group.size > 0 and group.all_distinct(pot => pot.id) })
@@ -154,7 +164,7 @@ pub proof fn order_on_a_shelf_is_free(
 // This is none unless the pot is a piece of this firing, with that piece's measurements.
 pub spec fn Records.shelf_of(self, firing: FiringId, pot: Pot) -> Size? {
   entry = try @pieces.get(pot.id)
-  if pot == entry.pot(pot.id) { entry.shelf_in(firing) } else { none }
+  if pot == entry.pot_in(pot.id, firing) { entry.shelf_in(firing) } else { none }
 }
 
 pub fn Records.firings_by_date(self) -> List<FiringId> {

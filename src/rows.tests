@@ -43,3 +43,25 @@ test "what fits still fits without one of its pots, or without the posts" (
     expect lay_out(kiln, pots.filter(pot => pot != gone), true) is not none
   }
 }
+
+// The last pot has the reservation. Returns each pot's number, corner and turned footprint.
+fn spots_with(footprints: [(Int, Int)], long: Int, short: Int) -> List<(Int, Int, Int, Int, Int)>? {
+  var pots = pots_of(footprints)
+  pots[pots.size - 1].reserved = Footprint { long, short }
+  spots = try lay_out(Kiln.standard(), pots, has_posts: false)
+  spots.map(spot => (Int(spot.pot.id), spot.x, spot.y, Int(spot.across), Int(spot.deep)))
+}
+
+test "a pot takes the row and the turn of the footprint that it reserved, at its own size" {
+  expect corners([(220, 220), (520, 210), (200, 220)], has_posts: false) is none
+  expect spots_with([(220, 220), (520, 210), (200, 220)], 220, 220)
+    == [(1, 0, 0, 220, 220), (3, 230, 0, 220, 200), (2, 0, 230, 520, 210)]
+  expect corners([(500, 200), (460, 200)], has_posts: false) is none
+  expect spots_with([(500, 200), (460, 200)], 470, 200)
+    == [(1, 0, 0, 500, 200), (2, 0, 210, 460, 200)]
+}
+
+test "a reservation takes no room that isn't needed, and doesn't hide a larger pot" {
+  expect spots_with([(400, 400), (50, 50)], 400, 400) == [(1, 0, 0, 400, 400), (2, 410, 0, 50, 50)]
+  expect spots_with([(400, 400), (400, 400)], 50, 50) is none
+}

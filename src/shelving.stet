@@ -54,7 +54,7 @@ pub fn placed(groups: [List<Pot>], pot: Pot, slot: Slot) -> List<List<Pot>> {
 // The move is refused, so a shelf that it would have emptied is still there.
 pub fn renumbered(misfit: Misfit, groups: [List<Pot>], pot: Pot, slot: Slot) -> Misfit {
   if slot is :new_bottom { return misfit }
-  emptied = groups.find_where(pots => pots == [pot]) else return misfit
+  emptied = groups.find_where(pots => pots.all(other => other.id == pot.id)) else return misfit
   match misfit {
     :crowded(shelf) if shelf >= emptied => :crowded(shelf + 1)
     :no_post(shelf) if shelf >= emptied => :no_post(shelf + 1)

@@ -11,8 +11,10 @@ spec fn are_rebooked(
   every id: PieceId {
     if any pots in groups { pots.any(pot => pot.id == id) } {
       any shelf, pots in groups {
-        pots.any(pot => pot.id == id)
-          and is_rebooked(was.get(id), now.get(id), kind, Booking { firing, shelf })
+        any pot in pots {
+          booking = Booking { firing, shelf, reserved: pot.reserved }
+          pot.id == id and is_rebooked(was.get(id), now.get(id), kind, booking)
+        }
       }
     } else {
       now.get(id) == was.get(id)

@@ -5,7 +5,7 @@ pub spec fn is_booked_within(records: Records, firing: FiringId, groups: [List<P
   (every pots in groups { pots.all_distinct(pot => pot.id) })
     and (every id, entry in records.pieces {
       if entry.shelf_in(firing) is not none {
-        any pots in groups { pots.has(entry.pot(id)) }
+        any pots in groups { pots.has(entry.pot_in(id, firing)) }
       }
     })
     and every at, pots in groups {
@@ -32,7 +32,9 @@ pub proof fn fits_within(records: Records, firing: FiringId, all: [List<Pot>]) {
 // Each piece in the firing was already there, on the same shelf and with the same measurements.
 pub spec fn gains_nothing(was: Records, now: Records, firing: FiringId) -> Bool {
   every id, entry in now.pieces {
-    if entry.shelf_in(firing) is some(shelf) { was.shelf_of(firing, entry.pot(id)) == shelf }
+    if entry.shelf_in(firing) is some(shelf) {
+      was.shelf_of(firing, entry.pot_in(id, firing)) == shelf
+    }
   }
 }
 

@@ -1,8 +1,26 @@
 part of rows
 
-proof fn rows_only_grow(kiln: Kiln, pots: [Pot], count: Int, width: Int) {
-  require 0 <= count <= pots.size
-  claim last_row(kiln, pots[..count], width).front <= last_row(kiln, pots, width).front
+proof fn rows_only_grow(kiln: Kiln, all: [Plot], count: Int, width: Int) {
+  require 0 <= count <= all.size
+  claim last_row(kiln, all[..count], width).front <= last_row(kiln, all, width).front
+}
+
+spec fn as_packed(kiln: Kiln, pots: [Pot], sizing: Sizing) -> [Pot] {
+  pots.sorted_by(pot => packing_order(kiln, pot, sizing))
+}
+
+proof fn pots_are_in_their_plots_order(kiln: Kiln, pots: [Pot], sizing: Sizing) {
+  require pots.size <= Size.max_items()
+
+  spec packed = plots(kiln, as_packed(kiln, pots, sizing), sizing)
+  claim packed == in_packing_order(plots(kiln, pots, sizing))
+
+  permutation_map(as_packed(kiln, pots, sizing), pots, pot => plot_for(kiln, pot, sizing))
+  permutation_sorted(
+    packed,
+    in_packing_order(plots(kiln, pots, sizing)),
+    (a, b) => (a.deep, a.across) > (b.deep, b.across),
+  )
 }
 
 // What fits still does without some of its pots, in any order, and with or without its posts.
@@ -18,38 +36,74 @@ pub proof fn fewer_pots_fit(
   require every pot in fewer { all.has(pot) }
   claim fit(kiln, fewer, has_posts)
 
-  packed = in_packing_order(kiln, all)
-  packing_order_is_kept(kiln, fewer, all)
-  fewer_pots_stay_ahead(kiln, packed, fewer, width_for(kiln, has_posts), width_for(kiln, had_posts))
+  pigeonhole(fewer, pot => pot, all)
+  fewer_plots_fit(kiln, fewer, has_posts, all, had_posts, :actual)
+  fewer_plots_fit(kiln, fewer, has_posts, all, had_posts, :reserved)
 }
 
-spec fn is_packed_before(kiln: Kiln, a: Pot, b: Pot) -> Bool {
-  packing_order(kiln, a) < packing_order(kiln, b)
-}
-
-proof fn packing_order_is_kept(kiln: Kiln, fewer: [Pot], all: [Pot]) {
+proof fn fewer_plots_fit(
+  kiln: Kiln,
+  fewer: [Pot],
+  has_posts: Bool,
+  all: [Pot],
+  had_posts: Bool,
+  sizing: Sizing,
+) {
+  require fewer.size <= all.size <= Size.max_items(), had_posts or not has_posts
   require fewer.all_distinct(pot => pot.id), all.all_distinct(pot => pot.id)
   require every pot in fewer { all.has(pot) }
-  claim in_packing_order(kiln, fewer) == in_packing_order(kiln, all).filter(pot => fewer.has(pot))
+  claim if plots_fit(kiln, plots(kiln, all, sizing), had_posts) {
+    plots_fit(kiln, plots(kiln, fewer, sizing), has_posts)
+  }
+
+  prove every plot in plots(kiln, fewer, sizing) { plots(kiln, all, sizing).has(plot) }
+
+  (wider, width) = (width_for(kiln, has_posts), width_for(kiln, had_posts))
+  prove last_row(kiln, in_packing_order(plots(kiln, fewer, sizing)), wider).front
+      <= last_row(kiln, in_packing_order(plots(kiln, all, sizing)), width).front by {
+    fewer_pots_stay_ahead(kiln, as_packed(kiln, all, sizing), fewer, sizing, wider, width)
+    packing_order_is_kept(kiln, fewer, all, sizing)
+    pots_are_in_their_plots_order(kiln, all, sizing)
+    pots_are_in_their_plots_order(kiln, fewer, sizing)
+  }
+}
+
+spec fn is_packed_before(kiln: Kiln, a: Pot, b: Pot, sizing: Sizing) -> Bool {
+  packing_order(kiln, a, sizing) < packing_order(kiln, b, sizing)
+}
+
+proof fn packing_order_is_kept(kiln: Kiln, fewer: [Pot], all: [Pot], sizing: Sizing) {
+  require fewer.all_distinct(pot => pot.id), all.all_distinct(pot => pot.id)
+  require every pot in fewer { all.has(pot) }
+  claim as_packed(kiln, fewer, sizing) == as_packed(kiln, all, sizing).filter(pot => fewer.has(pot))
 
   same_members_sorted(
-    in_packing_order(kiln, fewer),
-    in_packing_order(kiln, all).filter(pot => fewer.has(pot)),
-    (a, b) => is_packed_before(kiln, a, b),
+    as_packed(kiln, fewer, sizing),
+    as_packed(kiln, all, sizing).filter(pot => fewer.has(pot)),
+    (a, b) => is_packed_before(kiln, a, b, sizing),
   )
 }
 
 // The rows of the fewer pots end no further forward. Either their last row has as much room left,
 // or they have a whole row in hand for the next pot, which is no deeper than the last one.
-proof fn fewer_pots_stay_ahead(kiln: Kiln, pots: [Pot], fewer: [Pot], wider: Int, width: Int) {
+proof fn fewer_pots_stay_ahead(
+  kiln: Kiln,
+  pots: [Pot],
+  fewer: [Pot],
+  sizing: Sizing,
+  wider: Int,
+  width: Int,
+) {
   require width <= wider
-  require every at in 1..pots.size { turned(kiln, pots[at]).1 <= turned(kiln, pots[at - 1]).1 }
+  require every at in 1..pots.size {
+    plot_for(kiln, pots[at], sizing).deep <= plot_for(kiln, pots[at - 1], sizing).deep
+  }
 
-  spec row = last_row(kiln, pots, width)
-  spec ahead = last_row(kiln, pots.filter(pot => fewer.has(pot)), wider)
+  spec row = last_row(kiln, plots(kiln, pots, sizing), width)
+  spec ahead = last_row(kiln, plots(kiln, pots.filter(pot => fewer.has(pot)), sizing), wider)
   claim ahead.front <= row.front
   claim if pots.last() is some(pot) {
-    deep = turned(kiln, pot).1 + kiln.gap
+    deep = plot_for(kiln, pot, sizing).deep + kiln.gap
     0 <= row.taken
       and 0 <= row.back
       and row.back + deep <= row.front
@@ -58,6 +112,6 @@ proof fn fewer_pots_stay_ahead(kiln: Kiln, pots: [Pot], fewer: [Pot], wider: Int
   }
 
   if pots.size > 0 {
-    fewer_pots_stay_ahead(kiln, pots[..pots.size - 1], fewer, wider, width)
+    fewer_pots_stay_ahead(kiln, pots[..pots.size - 1], fewer, sizing, wider, width)
   }
 }

@@ -110,10 +110,10 @@ spec fn is_waiting_for(records: Records, id: PieceId, firing: FiringId) -> Bool 
 spec fn is_arrangement(records: Records, firing: FiringId, groups: [List<Pot>]) -> Bool {
   shelving.is_tidy(groups)
     and (every pot: Pot {
-      if shelving.holds(groups, pot) { records.pieces.get(pot.id)?.pot(pot.id) == pot }
+      if shelving.holds(groups, pot) { records.pieces.get(pot.id)?.pot(pot.id) == pot.unreserved() }
     })
     and every id, entry in records.pieces {
-      if entry.shelf_in(firing) is not none { shelving.holds(groups, entry.pot(id)) }
+      if entry.shelf_in(firing) is not none { shelving.has_piece(groups, id) }
     }
 }
 
