@@ -12,6 +12,7 @@
 5. Filling never gives newer work room that an older piece, left waiting, could have had. Take out the pieces that the fill added and that come after it in the waiting list, and there's still no place in that firing to move it to: no shelf, no new top and no new bottom.
 6. No piece is lost. It stays in the plan until it's deleted, a refused change changes nothing, and a crash leaves a whole plan on the disk.
 7. Changing the kiln's settings never changes when fired work came out.
+8. Making a piece smaller never costs it, or any other piece, its place. An edit that leaves a piece no larger is never refused for room, and every piece stays on its shelf. No larger means that its height, its long side and its short side are each no greater.
 
 ## Other rules
 - A piece has a bisque range, the most heat that its clay can take, and a glaze range. With no glaze range it's fired only once.
@@ -23,6 +24,7 @@
 - The kiln's height runs from the underside of the bottom shelf to the lid.
 - Posts stand in a strip down each side of a shelf. The top shelf has none, so it takes pieces that are too wide or too tall for any other.
 - A footprint is a rectangle, turned with its long side across unless it only fits between the posts lengthwise. It's turned the same way on the top shelf.
+- A piece that's made smaller reserves the footprint that it had, until it leaves that shelf. A shelf is packed by its pieces' true sizes if they fit that way, and otherwise by the reserved footprints, whose rows and turns the pieces then take. Sheets always give true sizes.
 - A glaze firing is at least the glazing days after its bisque is unloaded. No firing starts before an earlier one is unloaded, unless both are fired.
 - A piece can't be in a firing that's dated before it was handed in.
 - A piece that came bisque fired is entered with the day of that firing, which can't be after today.

@@ -1,6 +1,6 @@
 // What the technician can do to a plan. Each change returns a new plan or fails with a Refusal, so
 // one that's refused changes nothing. The ids have to be in the plan.
-part terms/changes, proofs/changes
+part terms/changes, proofs/changes, proofs/shrinking
 
 import time { Date }
 import ./kiln { Kiln }
@@ -85,7 +85,7 @@ pub fn undo(plan: Plan, earlier: Plan) -> Plan {
 
 // Adds a piece, or changes the one that has this id.
 pub fn put_piece(plan: Plan, id: PieceId, piece: Piece) -> Plan {
-  claim if succeeds { differ_by_piece(plan.records, result.records, id, piece) }
+  claim if succeeds { is_edited_in_place(plan.records, result.records, id, piece) }
   claim if fails {
     any asked: Records {
       differ_by_piece(plan.records, asked, id, piece) and not keep_the_rules(asked)
@@ -103,7 +103,63 @@ pub fn put_piece(plan: Plan, id: PieceId, piece: Piece) -> Plan {
   changed(plan, id, (edit records) => {
     records.pieces.get_or_insert(id, Entry { piece }).piece = piece
     records.last_piece = max(records.last_piece, Int(id))
+    if is_shrinking(plan.records, id, piece) { keep_spots(edit records, plan.records, id, piece) }
   })
+}
+
+// Returns whether this edit changes the piece, and leaves it no larger.
+fn is_shrinking(records: Records, id: PieceId, piece: Piece) -> Bool {
+  entry = records.pieces.get(id) else return false
+  piece != entry.piece and Entry { piece }.pot(id).can_stand_in_for(entry.pot(id))
+}
+
+// The piece reserves its spots, even in a fired firing, since that may be reopened.
+fn keep_spots(edit records: Records, was: Records, id: PieceId, piece: Piece) {
+  spec is_shrunk = keep_the_rules(was)
+    and is_shrinking(was, id, piece)
+    and differ_by_piece(was, old records, id, piece)
+  claim if is_shrunk { is_edited_in_place(was, records, id, piece) }
+  claim if is_shrunk {
+    keep_the_rules(records) == schedule.is_allowed(was, Entry { ..was.pieces[id], piece })
+  }
+
+  claim if is_shrunk and keep_the_rules(old records) { keep_the_rules(records) }
+
+  proof if is_shrunk { edited_pieces_are_allowed(was, records, id, piece) }
+  smaller = Entry { piece }.pot(id)
+  (bisque, glaze) = (shelves_with(was, smaller, :bisque), shelves_with(was, smaller, :glaze))
+  reserve_as(edit records.pieces, :bisque, bisque)
+  reserve_as(edit records.pieces, :glaze, glaze)
+  proof if is_shrunk {
+    edited_pieces_are_allowed(was, records, id, piece)
+    shrunk_loads_fit(was, records, id, piece, :bisque, bisque)
+    shrunk_loads_fit(was, records, id, piece, :glaze, glaze)
+    if schedule.is_allowed(was, Entry { ..was.pieces[id], piece }) {
+      change_keeps_the_rules(was, records)
+    }
+  }
+}
+
+// Returns the shelves of a piece's firing, if it has one, with the piece made smaller in its spot.
+fn shelves_with(records: Records, smaller: Pot, kind: Kind) -> List<List<Pot>> {
+  claim if records.pieces.get(smaller.id) is some(entry)
+      and rows.is_no_larger(smaller, entry.pot(smaller.id)) {
+    are_shelves_with(records, smaller, kind, result)
+  }
+
+  booking = records.pieces[smaller.id].booking(kind) else return []
+  shelving.with_stand_in(records.kiln, records.groups(booking.firing), smaller.id, smaller)
+}
+
+fn reserve_as(edit pieces: Map<PieceId, Entry>, kind: Kind, groups: [List<Pot>]) {
+  claim every id: PieceId { pieces.get(id)?.piece == (old pieces).get(id)?.piece }
+  claim every each: Kind {
+    are_reserved_as(old pieces, pieces, each, if each == kind { groups } else { [] })
+  }
+
+  for id, edit entry in pieces {
+    if shelving.find(groups, id) is some(pot) { entry.reserve(kind, pot.reserved) }
+  }
 }
 
 pub fn delete_piece(plan: Plan, id: PieceId) -> Plan {

@@ -72,6 +72,17 @@ pub fn piece(edit rng: Rng) -> Piece {
   }
 }
 
+// Returns the piece with each side the same or shorter, and perhaps measured the other way round.
+pub fn smaller(edit rng: Rng, was: Piece) -> Piece {
+  (a, b) = (shorter(edit rng, was.width), shorter(edit rng, was.depth))
+  (width, depth) = if rng.chance(0.5) { (a, b) } else { (b, a) }
+  Piece { ..was, width, depth, height: shorter(edit rng, was.height) }
+}
+
+fn shorter(edit rng: Rng, side: Length) -> Length {
+  side - rng.below(min(side, one_of(edit rng, [1, 20, 60, 500])))
+}
+
 pub fn firing(edit rng: Rng, kind: Kind, date: Date) -> Firing {
   temperature = match kind {
     :bisque => one_of(edit rng, [950, 1000, 1000, 1060])

@@ -3,7 +3,7 @@ import time
 import ./kiln { Kiln }
 import ./plan { Plan }
 import ./records { FiringId }
-import ./rows { PieceId }
+import ./rows { Footprint, PieceId }
 import ./samples { january }
 import ./shelving { Slot }
 import ./work { Firing, Kind, Piece }
@@ -13,11 +13,18 @@ pub data Model {
   pieces: Map<PieceId, Piece> = Map(),
   firings: Map<FiringId, Firing> = Map(),
   shelves: Map<FiringId, List<Set<PieceId>>> = Map(),
+  reserved: Map<(PieceId, Kind), Footprint> = Map(),
 }
 
 pub fn Model.of(plan: Plan) -> Model {
   var model = Model { kiln: plan.records.kiln, firings: plan.records.firings }
-  for id, entry in plan.records.pieces { model.pieces[id] = entry.piece }
+  for id, entry in plan.records.pieces {
+    model.pieces[id] = entry.piece
+    for kind in Kind.all {
+      if entry.booking(kind)?.reserved is some(room) { model.reserved[(id, kind)] = room }
+    }
+  }
+
   for id, _ in plan.records.firings {
     model.shelves[id] = plan.records.groups(id).map(pots => Set.of(pots.map(pot => pot.id)))
   }
@@ -56,6 +63,7 @@ pub fn Model.take_out(edit self, piece: PieceId, kind: Kind) {
 fn Model.lift(edit self, piece: PieceId, kind: Kind) {
   from = @firing_with(piece, kind) else return
   for edit shelf in @shelves[from] { shelf.retain(other => other != piece) }
+  _ = @reserved.swap_remove((piece, kind))
 }
 
 fn Model.remove_empty_shelves(edit self) {
@@ -71,7 +79,7 @@ pub fn Model.keeps_the_rules(self) -> Bool {
 
     is_alone
       and @shelves[id].all(shelf => shelf.all(piece => @may_hold(firing, piece)))
-      and (firing.is_fired or @fits(@shelves[id]))
+      and (firing.is_fired or @fits(@shelves[id], firing.kind))
   })
 }
 
@@ -88,7 +96,7 @@ fn Model.may_hold(self, firing: Firing, id: PieceId) -> Bool {
   days >= @days_to_fire(bisque) + @kiln.glazing_days
 }
 
-fn Model.fits(self, shelves: [Set<PieceId>]) -> Bool {
+fn Model.fits(self, shelves: [Set<PieceId>], kind: Kind) -> Bool {
   var height = 0
   for at, shelf in shelves {
     pieces = shelf.map(id => @pieces[id])
@@ -98,18 +106,36 @@ fn Model.fits(self, shelves: [Set<PieceId>]) -> Bool {
       room = @kiln.posts.sorted().first_where(post => post >= room) else return false
     }
 
-    if not fit_in_rows(@kiln, pieces, has_posts) { return false }
+    actual = pieces.map(piece => sides(piece))
+    reserved = shelf.map(id => @reserved_sides(id, kind))
+    if not [actual, reserved].any(all => fit_in_rows(@kiln, all, has_posts)) { return false }
     height += @kiln.shelf_thickness + room
   }
 
   height <= @kiln.height
 }
 
-fn fit_in_rows(kiln: Kiln, pieces: [Piece], has_posts: Bool) -> Bool {
+// Returns its short side and its long one.
+fn sides(piece: Piece) -> (Int, Int) {
+  (min(piece.width, piece.depth), max(piece.width, piece.depth))
+}
+
+pub fn is_no_larger(piece: Piece, other: Piece) -> Bool {
+  piece.height <= other.height
+    and sides(piece).0 <= sides(other).0
+    and sides(piece).1 <= sides(other).1
+}
+
+fn Model.reserved_sides(self, id: PieceId, kind: Kind) -> (Int, Int) {
+  (short, long) = sides(@pieces[id])
+  room = @reserved.get((id, kind)) else return (short, long)
+  if short > room.short or long > room.long { (short, long) } else { (room.short, room.long) }
+}
+
+fn fit_in_rows(kiln: Kiln, all_sides: [(Int, Int)], has_posts: Bool) -> Bool {
   between_posts = kiln.shelf_width - 2 * kiln.post_width - 2 * kiln.gap
   width = if has_posts { between_posts } else { kiln.shelf_width }
-  footprints = pieces.map(piece => {
-    (short, long) = (min(piece.width, piece.depth), max(piece.width, piece.depth))
+  footprints = all_sides.map(((short, long)) => {
     is_lengthwise = long > between_posts and long <= kiln.shelf_depth
     if is_lengthwise { (long, short) } else { (short, long) }
   })

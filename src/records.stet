@@ -44,6 +44,10 @@ pub fn Entry.book(edit self, kind: Kind, booking: Booking?) {
   }
 }
 
+pub fn Entry.reserve(edit self, kind: Kind, reserved: Footprint?) {
+  if @booking(kind) is some(booking) { @book(kind, Booking { ..booking, reserved }) }
+}
+
 pub fn Records.firing_for(self, entry: Entry, kind: Kind) -> Firing? {
   @firings.get((try entry.booking(kind)).firing)
 }

@@ -44,6 +44,12 @@ pub spec fn is_no_larger(pot: Pot, other: Pot) -> Bool {
     and min(pot.width, pot.depth) <= min(other.width, other.depth)
 }
 
+pub fn Pot.can_stand_in_for(self, other: Pot) -> Bool {
+  claim result == is_no_larger(self, other)
+
+  @height <= other.height and other.footprint(:actual).covers(@footprint(:actual))
+}
+
 // Where a pot stands. `x` is from the shelf's left edge, and `y` from its back edge. `across` and
 // `deep` are its footprint as it's turned.
 pub data Spot { pot: Pot, x: Int, y: Int, across: Length, deep: Length }
@@ -208,6 +214,43 @@ fn plot_for(kiln: Kiln, pot: Pot, sizing: Sizing) -> Plot {
   } else {
     Plot { across: long, deep: short }
   }
+}
+
+// Returns a shelf's pots with `smaller` in the spot of piece `id`.
+pub fn with_stand_in(
+  kiln: Kiln,
+  pots: [Pot],
+  has_posts: Bool,
+  id: PieceId,
+  smaller: Pot,
+) -> List<Pot> {
+  claim has_stand_in(pots, result, id, smaller)
+  claim if fit(kiln, pots, has_posts)
+      and pots.all(pot => pot.id != id or is_no_larger(smaller, pot)) {
+    fit(kiln, result, has_posts)
+  } by {
+    stand_in_keeps_the_plots(kiln, pots, id, smaller)
+  }
+
+  // The shelf may now be packed by its reservations, so any that it wasn't using have to go.
+  are_unused = pots.any(pot => pot.id == id) and in_rows(kiln, pots, has_posts, :actual) is not none
+  if are_unused {
+    return pots.map(pot => pot.unreserved().replaced(id, smaller))
+  }
+
+  pots.map(pot => pot.replaced(id, smaller))
+}
+
+fn Pot.replaced(self, id: PieceId, smaller: Pot) -> Pot {
+  if @id == id { Pot { ..smaller, reserved: @footprint(:reserved) } } else { self }
+}
+
+// Piece `id` is replaced, and the other pots either all keep their reservations or all lose them.
+pub spec fn has_stand_in(was: [Pot], now: [Pot], id: PieceId, smaller: Pot) -> Bool {
+  now.size == was.size
+    and (every at, pot in was { pot.id != id or now[at].unreserved() == smaller.unreserved() })
+    and ((every at, pot in was { pot.id == id or now[at] == pot })
+      or every at, pot in was { pot.id == id or now[at] == pot.unreserved() })
 }
 
 pub fn fits_between_posts(kiln: Kiln, pot: Pot) -> Bool {

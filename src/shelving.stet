@@ -62,6 +62,37 @@ pub fn renumbered(misfit: Misfit, groups: [List<Pot>], pot: Pot, slot: Slot) -> 
   }
 }
 
+// Returns the groups with `smaller` in the spot of piece `id`.
+pub fn with_stand_in(
+  kiln: Kiln,
+  groups: [List<Pot>],
+  id: PieceId,
+  smaller: Pot,
+) -> List<List<Pot>> {
+  claim has_stand_in(groups, result, id, smaller)
+  claim if stack.fits(kiln, groups) and can_replace(groups, id, smaller) {
+    stack.fits(kiln, result)
+  } by {
+    stack.easier_shelves_fit(kiln, result, groups)
+  }
+
+  List.filled_by(
+    groups.size,
+    at => rows.with_stand_in(kiln, groups[at], at < groups.size - 1, id, smaller),
+  )
+}
+
+pub fn find(groups: [List<Pot>], id: PieceId) -> Pot? {
+  claim (result is not none) == has_piece(groups, id)
+  claim if result is some(pot) { pot.id == id and holds(groups, pot) }
+
+  for pots in groups {
+    if pots.first_where(pot => pot.id == id) is some(found) { return found }
+  }
+
+  none
+}
+
 // Returns every slot of a firing that has this many shelves, from the top down.
 pub fn slots(shelf_count: Size) -> List<Slot> {
   claim every slot: Slot {

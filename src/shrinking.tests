@@ -1,8 +1,13 @@
 // Makes loaded pieces smaller, and checks that they keep their places.
+import random
 import ./changes
+import ./destinations
+import ./drawn
+import ./model { Model }
 import ./plan { Plan, Refusal }
 import ./rows { PieceId }
 import ./samples { first_bisque, first_glaze, january, mug, numbers_in, opened, plan_with }
+import ./storage
 import ./work { Piece }
 
 const tight_shelf_plan: [u8] = embed "old_plans/tight_shelf.json"
@@ -31,4 +36,30 @@ test "it keeps its place in both firings, and in a fired one that's then reopene
   plan = changes.set_fired(plan, first_bisque, true, january(11))
   plan = changes.set_fired(resized(plan, 3, 220, 200), first_bisque, false, january(11))
   expect numbers_in(plan, each(first_bisque, first_glaze)) == [[1, 2, 3]]
+}
+
+test "the room that it gives up is free for others, which can then be made smaller too" {
+  var plan = plan_with([crock(500, 450), crock(520, 210), crock(220, 220)])
+  plan = changes.fill(resized(changes.fill(plan, first_bisque), 1, 220, 220), first_bisque)
+  expect numbers_in(resized(plan, 3, 220, 200), first_bisque) == [[1, 2, 3]]
+}
+
+test "it isn't offered its own shelf, and an edit that alters nothing is no change" {
+  plan = resized(tight_shelf(), 3, 220, 200)
+  expect destinations.list(plan, PieceId(3), :bisque, january(8)).all(place => place.slot != :on(0))
+  expect resized(plan, 1, 220, 220).records == plan.records
+}
+
+test "any run of edits that make pieces smaller moves none, and is saved" (seed: u64) {
+  set_time_limit(120s)
+  var rng = random.new(seed), plan = drawn.plan(edit rng)
+  shelves = Model.of(plan).shelves
+  loaded = shelves.values().join([]).flat_map(shelf => shelf.keys())
+  for _ in 0..30 {
+    id = rng.choice(loaded) else break
+    plan = changes.put_piece(plan, id, drawn.smaller(edit rng, plan.records.pieces[id].piece))
+    expect Model.of(plan).shelves == shelves and Model.of(plan).keeps_the_rules()
+  }
+
+  expect opened(storage.encode(plan)).loads == plan.loads
 }

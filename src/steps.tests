@@ -5,7 +5,7 @@ import ./changes
 import ./drawn { one_of }
 import ./kiln { Kiln }
 import ./measures { Days }
-import ./model { Model }
+import ./model { Model, is_no_larger }
 import ./outline
 import ./plan { Plan }
 import ./records { FiringId, Records }
@@ -40,7 +40,7 @@ fn draw_step(edit rng: Rng, plan: Plan) -> Step {
   pieces = plan.records.pieces.keys()
   suited = pieces.filter(each => changes.booking_problem(plan, each, id) is none)
   piece = rng.choice(if rng.chance(0.7) { suited } else { pieces }) else return add_piece
-  match rng.below(25) {
+  match rng.below(28) {
     0..=1 => add_piece
     2..=3 if shelves > 1 => :swap(id, rng.below(shelves - 1), shelves - 1)
     4..=5 => add_firing
@@ -54,6 +54,7 @@ fn draw_step(edit rng: Rng, plan: Plan) -> Step {
     15..=16 => :fill(id)
     17..=18 if shelves > 0 => :swap(id, rng.below(shelves), rng.below(shelves))
     19 => :set_kiln(Kiln { ..plan.records.kiln, firing_days: rng.between(1, 4) })
+    20..=22 => :put_piece(piece, drawn.smaller(edit rng, plan.records.pieces[piece].piece))
     else => :move(piece, id, one_of(edit rng, shelving.slots(shelves)))
   }
 }
@@ -82,6 +83,13 @@ fn modeled(take model: Model, step: Step) -> Model? {
 
   match step {
     :set_kiln(kiln) => model.kiln = kiln
+    // A piece that's no larger is judged as if it still had its old size.
+    :put_piece(id, piece) if model.pieces.get(id) is some(was) and is_no_larger(piece, was) => {
+      model.pieces[id] = Piece { ..piece, width: was.width, depth: was.depth, height: was.height }
+      if not model.keeps_the_rules() { return none }
+      model.pieces[id] = piece
+      return model
+    }
     :put_piece(id, piece) => model.pieces[id] = piece
     :delete_piece(id) => {
       for kind in Kind.all { model.take_out(id, kind) }
@@ -162,8 +170,11 @@ test "every step does what the model does, and is refused just when the model re
 
     after = Model.of(plan)
     expect after.keeps_the_rules()
-    expect modeled(before, step)
-      == if step is :fill(id) { without_added(after, before, id) } else { after }
+    var compared = if step is :fill(id) { without_added(after, before, id) } else { copy after }
+
+    // The model doesn't choose what's reserved, so long as the shelves fit.
+    if step is :put_piece(_, _) { compared.reserved = before.reserved }
+    expect modeled(before, step) == compared
     expect_every_piece_shown(plan, after)
   }
 }

@@ -45,12 +45,13 @@ proof fn still_fits(was: Records, now: Records, firing: FiringId) {
   if was.groups(firing) returns groups { fits_within(now, firing, groups) }
 }
 
-// Every piece may be where it is, and there's room in each firing that gains something.
+// Every piece may be where it is, and there's room in each planned firing that gains something.
 pub spec fn is_fitting_change(was: Records, now: Records) -> Bool {
   now.kiln == was.kiln
     and (every _, entry in now.pieces { schedule.is_allowed(now, entry) })
     and every id, firing in now.firings {
-      was.firings.get(id) == firing and (gains_nothing(was, now, id) or fits_in_kiln(now, id))
+      was.firings.get(id) == firing
+        and (firing.is_fired or gains_nothing(was, now, id) or fits_in_kiln(now, id))
     }
 }
 

@@ -115,3 +115,12 @@ proof fn fewer_pots_stay_ahead(
     fewer_pots_stay_ahead(kiln, pots[..pots.size - 1], fewer, sizing, wider, width)
   }
 }
+
+// Packed by its reservations, the shelf has the very plots that it had.
+proof fn stand_in_keeps_the_plots(kiln: Kiln, pots: [Pot], id: PieceId, smaller: Pot) {
+  require pots.all(pot => pot.id != id or is_no_larger(smaller, pot))
+  claim plots(kiln, pots.map(pot => pot.unreserved().replaced(id, smaller)), :reserved)
+    == plots(kiln, pots, :actual)
+  claim plots(kiln, pots.map(pot => pot.replaced(id, smaller)), :reserved)
+    == plots(kiln, pots, :reserved)
+}

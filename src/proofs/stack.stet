@@ -79,3 +79,34 @@ proof fn fewer_pots_stand(kiln: Kiln, fewer: [Pot], has_posts: Bool, all: [Pot],
 
   rows.fewer_pots_fit(kiln, fewer, has_posts, all, had_posts)
 }
+
+// The pots fit wherever the others do, and are no taller.
+pub spec fn is_no_harder(kiln: Kiln, pots: [Pot], others: [Pot], has_posts: Bool) -> Bool {
+  (if rows.fit(kiln, others, has_posts) { rows.fit(kiln, pots, has_posts) }) and every pot in pots {
+    any other in others { pot.height <= other.height }
+  }
+}
+
+pub proof fn easier_shelves_fit(kiln: Kiln, easier: [List<Pot>], groups: [List<Pot>]) {
+  require fits(kiln, groups), easier.size == groups.size
+  require every at, pots in easier { is_no_harder(kiln, pots, groups[at], at < groups.size - 1) }
+  claim fits(kiln, easier)
+
+  first_easier_shelves_fit(kiln, easier, groups, groups.size)
+}
+
+proof fn first_easier_shelves_fit(
+  kiln: Kiln,
+  easier: [List<Pot>],
+  groups: [List<Pot>],
+  count: Int,
+) {
+  require can_stack(kiln, groups), easier.size == groups.size, 0 <= count <= groups.size
+  require every at, pots in easier { is_no_harder(kiln, pots, groups[at], at < groups.size - 1) }
+  claim every at in 0..count { can_stand(kiln, easier[at], at < groups.size - 1) }
+  claim height_of_first(kiln, easier, count) <= height_of_first(kiln, groups, count)
+
+  if count == 0 { return }
+  prove highest_of(easier[count - 1]) <= highest_of(groups[count - 1])
+  first_easier_shelves_fit(kiln, easier, groups, count - 1)
+}

@@ -67,6 +67,20 @@ spec fn differ_by_piece(was: Records, now: Records, id: PieceId, piece: Piece) -
   }
 }
 
+// The same, except that reservations may change. Every piece is on the shelves that it was on.
+spec fn is_edited_in_place(was: Records, now: Records, id: PieceId, piece: Piece) -> Bool {
+  now.kiln == was.kiln and identical(now.firings, was.firings) and every other: PieceId {
+    (before, after) = (was.pieces.get(other), now.pieces.get(other))
+    after?.piece == (if other == id { piece } else { before?.piece })
+      and is_same_shelf(before?.bisque, after?.bisque)
+      and is_same_shelf(before?.glaze, after?.glaze)
+  }
+}
+
+spec fn is_same_shelf(a: Booking?, b: Booking?) -> Bool {
+  a?.firing == b?.firing and a?.shelf == b?.shelf
+}
+
 spec fn differ_by_firing(was: Records, now: Records, id: FiringId, firing: Firing) -> Bool {
   now.kiln == was.kiln and identical(now.pieces, was.pieces) and every other: FiringId {
     now.firings.get(other) == if other == id { firing } else { was.firings.get(other) }

@@ -34,6 +34,17 @@ pub spec fn has_piece(groups: [List<Pot>], id: PieceId) -> Bool {
   any pots in groups { pots.any(pot => pot.id == id) }
 }
 
+pub spec fn can_replace(groups: [List<Pot>], id: PieceId, smaller: Pot) -> Bool {
+  every pots in groups {
+    pots.all(pot => pot.id != id or rows.is_no_larger(smaller, pot))
+  }
+}
+
+// Piece `id` is replaced, and every other pot is where it was.
+pub spec fn has_stand_in(was: [List<Pot>], now: [List<Pot>], id: PieceId, smaller: Pot) -> Bool {
+  now.size == was.size and every at, pots in was { rows.has_stand_in(pots, now[at], id, smaller) }
+}
+
 // The pot fits on one of these shelves, on a new top shelf or on a new bottom one.
 pub spec fn has_room(kiln: Kiln, groups: [List<Pot>], pot: Pot) -> Bool {
   opaque
