@@ -9,8 +9,10 @@ import ./plan { Plan }
 import ./queue
 import ./records { Entry, FiringId, Records }
 import ./rows { PieceId }
-import ./samples { bisque_on, glaze_on, january, mug, numbers_in }
+import ./samples { bisque_on, glaze_on, january, mug, numbers_in, opened }
+import ./sheets
 import ./shelving
+import ./storage
 import ./work { Kind, Piece }
 
 const firing = FiringId(1)
@@ -83,6 +85,29 @@ test "an old slab that fits no shelf holds nothing up" {
 test "a new urn that was moved in by hand keeps its place" {
   plan = changes.move_piece(waiting_for(:bisque, casserole_and_urn()), PieceId(6), firing, :new_top)
   expect loaded_by_fill(plan) == [1, 2, 3, 4, 6]
+}
+
+// They're too tall for a second shelf.
+fn crocks(footprints: [(Int, Int)]) -> List<Piece> {
+  footprints.map(((width, depth)) => piece(width, depth, 600, waited: 0))
+}
+
+test "an older, smaller piece gets the spot that the rows find for a newer one" {
+  plan = waiting_for(:bisque, crocks([(220, 220), (520, 210), (220, 200), (220, 220)]))
+  expect loaded_by_fill(plan) == [1, 2, 3]
+
+  filled = changes.fill(plan, firing)
+  sheet = sheets.loading_sheet(each(filled, opened(storage.encode(filled))), firing, january(8))
+  expect sheet is some(printed) and printed.text.ends_with("""
+    [ ]    1  #1 Mug  Ana      22 x 22 x 60     0     0
+    [ ]    1  #3 Mug  Ana      22 x 20 x 60    23     0
+    [ ]    2  #2 Mug  Ana      52 x 21 x 60     0    23
+
+    """)
+}
+
+test "it does even if it would have been turned the other way" {
+  expect loaded_by_fill(waiting_for(:glaze, crocks([(500, 200), (460, 200), (470, 200)]))) == [1, 2]
 }
 
 // Fills the firing, and expects that no piece left waiting is offered a place in it once the newer
