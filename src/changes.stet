@@ -334,6 +334,8 @@ pub fn fill(plan: Plan, firing: FiringId) -> Plan {
     }
   }
 
+  claim if succeeds { leaves_no_smaller_waiting(plan.records, result.records, firing) }
+
   reshelve(plan, firing, with_candidates(plan.records, firing, candidates(plan, firing)))
 }
 

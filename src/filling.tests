@@ -5,6 +5,7 @@ import ./changes
 import ./destinations
 import ./drawn
 import ./kiln { Kiln }
+import ./model { is_no_larger }
 import ./plan { Plan }
 import ./queue
 import ./records { Entry, FiringId, Records }
@@ -111,16 +112,20 @@ test "it does even if it would have been turned the other way" {
 }
 
 // Fills the firing, and expects that no piece left waiting is offered a place in it once the newer
-// pieces that the fill added are taken out. Returns the filled plan.
+// pieces that the fill added are taken out, or is no larger than one of those. Returns the filled
+// plan.
 fn fill_fairly(plan: Plan) -> Plan {
   kind = plan.records.firings[firing].kind
   filled = changes.fill(plan, firing)
-  var without_newer = copy filled
+  var without_newer = copy filled, newer = List<Piece>()
   for _, id in reverse queue.waiting(plan.records, kind) {
+    this = plan.records.pieces[id].piece
     if filled.records.pieces[id].booking(kind) is none {
       places = destinations.list(without_newer, id, kind, january(8))
       expect places.filter(place => place.outcome is :fits(_)) == []
+      expect newer.filter(added => is_no_larger(this, added)) == []
     } else {
+      newer.push(this)
       without_newer = changes.take_out(without_newer, id, kind)
     }
   }
@@ -163,9 +168,17 @@ fn mixed_work(edit rng: random.Rng, count: Size) -> List<Piece> {
 test "400 lists of mixed work are filled fairly, with at least 35 pieces on average" {
   set_time_limit(120s)
   var rng = random.new(1), loaded = 0
-  for _ in 0..400 {
+  for round in 0..400 {
     filled = fill_fairly(waiting_for(:bisque, mixed_work(edit rng, 120)))
-    loaded += numbers_in(filled, firing).join([]).size
+    shelves = numbers_in(filled, firing)
+    numbers = shelves.join([])
+    loaded += numbers.size
+
+    // A loaded piece can then lose a centimeter each way.
+    id = PieceId(numbers[round % numbers.size])
+    was = filled.records.pieces[id].piece
+    trimmed = Piece { ..was, width: was.width - 10, depth: was.depth - 10 }
+    expect numbers_in(changes.put_piece(filled, id, trimmed), firing) == shelves
   }
 
   expect loaded >= 35 * 400

@@ -101,6 +101,28 @@ spec fn is_fair_fill(was: Records, firing: FiringId, groups: [List<Pot>]) -> Boo
   }
 }
 
+// No piece that's left waiting, and may enter, is no larger than a newer one that the fill added.
+spec fn leaves_no_smaller_waiting(was: Records, now: Records, firing: FiringId) -> Bool {
+  opaque
+
+  every older, left in was.pieces {
+    every newer, added in was.pieces {
+      if is_waiting_for(was, older, firing)
+          and may_join(was, older, firing)
+          and is_waiting_for(was, newer, firing)
+          and queue.is_ahead(was, older, newer)
+          and rows.is_no_larger(left.pot(older), added.pot(newer))
+          and is_in(now, newer, firing) {
+        is_in(now, older, firing)
+      }
+    }
+  }
+}
+
+spec fn is_in(records: Records, id: PieceId, firing: FiringId) -> Bool {
+  records.pieces.get(id)?.shelf_in(firing) is not none
+}
+
 spec fn without_newer(
   was: Records,
   firing: FiringId,
