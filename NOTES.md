@@ -1,8 +1,7 @@
 # Notes
 
 ## Open questions about the spec
-1. **Should a smaller piece always fit where a larger one does?** Rows are packed deepest first, so a smaller piece can fall into a later row and not fit. Rule 5 then holds, yet an older piece waits while a newer one that's at least as large every way goes in. That happened in 88 of 400 fills from 120 mixed pieces. To see it, add pieces 60 cm high of 22x22, 52x21, 22x20 and 22x22, and fill: #4 goes in and #3 waits. Turning does the same with 50x20, 46x20 and 47x20. The alternative is to save each piece's row and turn, so that one can take another's spot, which changes plan.json and what "room" means.
-2. **Should a piece that came bisque fired keep its day of unloading too?** Only the day that its bisque started is entered, and nothing is marked as fired. So its time for glazing counts from that day plus the present days to fire.
+1. **Should a piece that came bisque fired keep its day of unloading too?** Only the day that its bisque started is entered, and nothing is marked as fired. So its time for glazing counts from that day plus the present days to fire.
 
 ## Rules that must always hold
 1. The shelves and posts of a planned firing never add up to more than the kiln's height.
@@ -13,6 +12,7 @@
 6. No piece is lost. It stays in the plan until it's deleted, a refused change changes nothing, and a crash leaves a whole plan on the disk.
 7. Changing the kiln's settings never changes when fired work came out.
 8. Making a piece smaller never costs it, or any other piece, its place. An edit that leaves a piece no larger is never refused for room, and every piece stays on its shelf. No larger means that its height, its long side and its short side are each no greater.
+9. A fill never loads a newer piece while an older one that may enter, and is no larger, is left waiting. Older means earlier in the waiting list.
 
 ## Other rules
 - A piece has a bisque range, the most heat that its clay can take, and a glaze range. With no glaze range it's fired only once.
@@ -24,7 +24,7 @@
 - The kiln's height runs from the underside of the bottom shelf to the lid.
 - Posts stand in a strip down each side of a shelf. The top shelf has none, so it takes pieces that are too wide or too tall for any other.
 - A footprint is a rectangle, turned with its long side across unless it only fits between the posts lengthwise. It's turned the same way on the top shelf.
-- A piece that's made smaller reserves the footprint that it had, until it leaves that shelf. A shelf is packed by its pieces' true sizes if they fit that way, and otherwise by the reserved footprints, whose rows and turns the pieces then take. Sheets always give true sizes.
+- A piece that's made smaller reserves the footprint that it had, and one that gets a newer piece's spot reserves that piece's. That lasts at most until it leaves the shelf. A shelf is packed by its pieces' true sizes if they fit that way, and otherwise by the reserved footprints, whose rows and turns the pieces then take. Sheets always give true sizes.
 - A glaze firing is at least the glazing days after its bisque is unloaded. No firing starts before an earlier one is unloaded, unless both are fired.
 - A piece can't be in a firing that's dated before it was handed in.
 - A piece that came bisque fired is entered with the day of that firing, which can't be after today.
@@ -33,7 +33,7 @@
 - Marking a firing as fired fixes its day of unloading, and "out on", ready, late, the time for glazing and when the kiln is free all count from that day. A reopened firing follows the days to fire again. In a plan that was saved without those days, fired firings keep the days to fire that it was saved with.
 - The number of a piece or firing isn't used again, even if it's deleted or its addition is undone.
 - A piece's wait counts from the day it was handed in, for both of its firings.
-- Filling a firing leaves the pieces that are in it on their shelves, however new they are, and puts those that it adds together by height. It passes over a piece that it finds no room for and goes on, so newer work can take the room that older work can't use. Moving a piece by hand ignores the queue.
+- Filling a firing leaves the pieces that are in it on their shelves, however new they are, and puts those that it adds together by height. It passes over a piece that it finds no room for and goes on, so newer work can take the room that older work can't use. If it then finds room for a piece that's no smaller, the older piece gets that spot, and the newer one tries again. Moving a piece by hand ignores the queue.
 - `m` starts on the place that takes the least height in the first firing, dated today or later, that has room, or else on the first line that isn't past. Earlier firings say "past", and are suggested only if there are no others. They can still be chosen or filled, to record a load afterward.
 - A piece is pointed out as tall if it's over one and a half times its shelf's middle height, and costs the shelf at least 5 cm.
 - A piece is ready when its last firing is unloaded. It's marked late if that's after its due date, or would be even if its remaining firings came as soon as they could.

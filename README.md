@@ -52,9 +52,11 @@ These are proved of the changes, apart from undo, which goes back to an earlier 
 - No change loses a piece or alters its details, except the one piece that it's asked to edit or delete. None alters a fired firing's heat or date, or its day of unloading without reopening it, or moves a piece into it, out of it or within it. None frees a deleted number. A change that's added later has to prove the same.
 - Filling a firing or swapping its shelves takes no piece out of any firing. Moving, taking out or deleting a piece takes out no other, and deleting a firing takes out only the pieces that it held.
 - Filling never gives newer work room that an older piece could have had, as rule 5 in NOTES.md words it.
+- A fill never adds a newer piece and leaves waiting an older one that may enter the firing and is no larger.
 - Deleting a piece is always accepted. So is taking one out, deleting a firing or filling one, unless that firing has been fired.
 - A move or a swap of shelves is accepted if no fired firing is involved, the firing's heat and date are right for the piece, and the new load fits.
 - An edit to a piece, the kiln or a planned firing is made as asked, and is refused only if the plan would then break a rule.
+- Editing a piece leaves every piece on its shelf. If the piece is no larger than it was, the edit is refused only if its heats or dates are wrong, and never for room.
 
 It's also proved that:
 
@@ -66,7 +68,8 @@ It's also proved that:
 
 ### Where the proofs stop
 
-- "Fits" and "room" mean in this program's simple rows. A person may pack a shelf more tightly, and the rows can refuse a piece where they'd take a larger one. So a fill can still load a newer piece and leave an older, smaller one waiting (question 1 in NOTES.md).
+- "Fits" and "room" mean in this program's simple rows. A person may pack a shelf more tightly.
+- The rows can still refuse a piece where they'd take a larger one. That can happen when you move it with `m`, `+` or `-`, even back to a shelf that it has just left, when an edit makes it smaller one way and larger another, and in a fill that finds no room for a newer piece that's no smaller. For example, a shelf with 22x22 and 52x21 takes another 22x22 but not a 22x20. To get round it, move the piece in at the larger size, and then correct it.
 - The time for glazing is between the dates in the plan, so edit the date of a firing that slips.
 - The claims share three choices with the code, so those are only tested: which way a footprint is turned when both would fit, the order in which rows are packed, and which pieces count as waiting. So is the shelf that a piece lands on when it's moved within its own firing.
 - Filling isn't proved to load as much as it could, to put like heights together, or to leave the pieces that were already there on the same shelves.
@@ -76,7 +79,8 @@ It's also proved that:
 ### Only tested
 
 - src/steps.tests takes drawn steps of every kind, in drawn kilns. Each result and each refusal has to match a plain model's, and the outline has to show every piece. A saved plan has to read back the same.
-- src/filling.tests checks how much a fill loads, and tries rule 5 through the list of moves.
+- src/filling.tests checks how much a fill loads, and tries both rules on filling.
+- src/shrinking.tests makes drawn pieces smaller. It has examples of the room that this frees, and of reopening a firing after a piece in it was made smaller.
 - src/destinations.tests checks the list of moves against the moves, the shelf that a refusal names, and on drawn days where the list starts and which lines say "past".
 - src/sheets.tests and src/students.tests check every line that's printed for drawn plans, with the marks for tall and late pieces.
 - src/keys.tests presses drawn keys, and checks that no piece is lost, that a refusal changes nothing, that undo goes back and that no number is given out twice. The forms and the screen's text have examples.

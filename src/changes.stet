@@ -334,9 +334,15 @@ pub fn fill(plan: Plan, firing: FiringId) -> Plan {
     }
   }
 
-  claim if succeeds { leaves_no_smaller_waiting(plan.records, result.records, firing) }
+  claim if succeeds {
+    leaves_no_smaller_waiting(plan.records, result.records, firing)
+  }
 
-  reshelve(plan, firing, with_candidates(plan.records, firing, candidates(plan, firing)))
+  pots = candidates(plan, firing)
+  groups = with_candidates(plan.records, firing, pots)
+  filled = reshelve(plan, firing, groups)
+  proof no_smaller_piece_waits(plan.records, filled.records, firing, pots, groups)
+  filled
 }
 
 fn candidates(plan: Plan, firing: FiringId) -> List<Pot> {
@@ -357,12 +363,22 @@ fn with_candidates(records: Records, firing: FiringId, pots: [Pot]) -> List<List
     priority_is_fair(records, firing, pots, result)
   }
 
+  claim shelving.skips_no_smaller(result, pots) and adds_only(records, firing, result, pots)
   claim is_over(records, firing) or can_load(records, firing, result)
   claim is_over(records, firing) or are_free_for(records, firing, result)
 
   kept = records.groups(firing)
   proof own_shelves_can_be_loaded(records, firing, kept)
-  shelving.filled(records.kiln, kept, pots)
+  groups = shelving.filled(records.kiln, kept, pots)
+  prove every shelf in groups {
+    every pot in shelf { shelving.has_pot(groups, pot.unreserved()) }
+  }
+
+  prove every shelf in kept {
+    every pot in shelf { shelving.has_pot(kept, pot.unreserved()) }
+  }
+
+  groups
 }
 
 // Returns why the piece can't be in this firing, however much room there is.

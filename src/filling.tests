@@ -111,6 +111,11 @@ test "it does even if it would have been turned the other way" {
   expect loaded_by_fill(waiting_for(:glaze, crocks([(500, 200), (460, 200), (470, 200)]))) == [1, 2]
 }
 
+test "the newer piece goes in too if there's still room" {
+  plan = waiting_for(:bisque, crocks([(500, 140), (460, 140), (470, 140)]))
+  expect loaded_by_fill(plan) == [1, 2, 3]
+}
+
 // Fills the firing, and expects that no piece left waiting is offered a place in it once the newer
 // pieces that the fill added are taken out, or is no larger than one of those. Returns the filled
 // plan.
@@ -123,7 +128,9 @@ fn fill_fairly(plan: Plan) -> Plan {
     if filled.records.pieces[id].booking(kind) is none {
       places = destinations.list(without_newer, id, kind, january(8))
       expect places.filter(place => place.outcome is :fits(_)) == []
-      expect newer.filter(added => is_no_larger(this, added)) == []
+      if changes.booking_problem(plan, id, firing) is none {
+        expect newer.filter(added => is_no_larger(this, added)) == []
+      }
     } else {
       newer.push(this)
       without_newer = changes.take_out(without_newer, id, kind)

@@ -1,5 +1,5 @@
 // Proposes which pots share a shelf. `stack.build` decides whether a proposal fits.
-part terms/shelving, proofs/shelving
+part terms/shelving, proofs/shelving, proofs/stand_ins
 
 import ./kiln { Kiln }
 import ./rows { PieceId, Pot }
@@ -119,55 +119,112 @@ pub fn slots(shelf_count: Size) -> List<Slot> {
 // Adds each pot of the queue that it can find room for. The pots in `kept` stay on their shelves.
 //
 // Each pot is accepted or passed over before any later one is looked at. Accepted pots are
-// regrouped as more arrive, but never dropped. Regrouping can open up room for a pot that was
-// passed over, so it has to be checked. Putting a pot in a slot moves no older pot, so it's fair.
+// regrouped as more arrive, but never dropped. If there's room for a pot, and one that was passed
+// over is no larger, that one gets the spot, and the newer pot tries again.
 pub fn filled(kiln: Kiln, kept: [List<Pot>], queue: [Pot]) -> List<List<Pot>> {
   proved require is_tidy(kept), are_new_to(kept, queue)
   claim is_tidy(result)
   claim every pot: Pot {
-    if holds(kept, pot) { holds(result, pot) }
+    if has_pot(kept, pot) { has_pot(result, pot) }
   }
 
   claim every pot: Pot {
-    if holds(result, pot) { holds(kept, pot) or queue.has(pot) }
+    if has_pot(result, pot) { has_pot(kept, pot) or queue.has(pot) }
   }
 
   claim if stack.fits(kiln, kept) { stack.fits(kiln, result) }
   claim keeps_priority(kiln, result, queue)
+  claim skips_no_smaller(result, queue)
 
-  var groups = copy kept, accepted = List<Pot>(), accepted_regrouped = List<Proposal>()
-  for at, pot in queue {
+  var groups = copy kept, accepted = List<Pot>(), accepted_regrouped = List<Proposal>(), at = 0
+  while at < queue.size {
     invariant every each in accepted { queue[..at].has(each) }
     invariant are_new_to(kept, accepted) and is_made_of(groups, kept, accepted)
     invariant every others in accepted_regrouped { is_made_of(others, kept, accepted) }
 
-    // The shelves are fair after each pot's turn, and not just at the end.
-    invariant keeps_priority(kiln, groups, queue[..at])
+    // The shelves are fair after each turn, and not just at the end.
+    invariant keeps_priority(kiln, groups, queue[..at]) and accepts_the_smaller(accepted, queue)
 
-    so_far = queue[..at + 1]
+    (older, pot) = (queue[..at], queue[at])
+    proof loaded_are_the_accepted(groups, kept, accepted, queue)
+    prove not accepted.has(pot) and queue[..at + 1] == older + [pot]
     with_pot = accepted + [pot]
-    in_slots = placements(groups, pot)
-    prove not has_piece(groups, pot.id) and so_far == queue[..at] + [pot]
-    proof a_turn_keeps_priority(kiln, groups, queue[..at], pot)
     regrouped = regroupings(kiln, kept, with_pot)
-    prove every proposal in in_slots + regrouped { is_made_of(proposal, kept, with_pot) }
-    var chosen = lowest(kiln, in_slots + regrouped, proposal => {
-      in_slots.has(proposal) or is_fair(kiln, proposal, so_far)
-    })
-
-    // Grouping the others by height, without this pot, may leave a gap that it fits in.
-    if chosen is none {
-      prove every proposal in in_slots { not stack.fits(kiln, proposal) }
-      in_gaps = accepted_regrouped.flat_map(others => placements(others, pot))
-      prove every proposal in in_gaps { is_made_of(proposal, kept, with_pot) }
-      chosen = lowest(kiln, in_gaps, proposal => is_fair(kiln, proposal, so_far))
+    chosen = lowest_with(kiln, pot, older, groups, regrouped, accepted_regrouped) else {
+      at += 1
+      continue
     }
 
-    groups = chosen else continue
-    (accepted, accepted_regrouped) = (with_pot, regrouped)
+    prove is_made_of(chosen, kept, with_pot)
+    if stand_in_for(pot, older, accepted) is some(smaller) {
+      groups = with_stand_in(kiln, chosen, pot.id, smaller)
+      proof loaded_are_the_accepted(chosen, kept, with_pot, queue)
+      proof a_stand_in_is_accepted(chosen, groups, kept, accepted, pot, smaller)
+      proof a_stand_in_keeps_priority(kiln, chosen, groups, older, pot, smaller)
+      proof the_oldest_stand_in_skips_none(accepted, queue, at, smaller)
+      accepted.push(smaller)
+      accepted_regrouped = regroupings(kiln, kept, accepted)
+    } else {
+      (groups, accepted, accepted_regrouped) = (chosen, with_pot, regrouped)
+      at += 1
+    }
   }
 
+  proof loaded_are_the_accepted(groups, kept, accepted, queue)
   groups
+}
+
+// Returns the lowest fair way to add a pot to these groups. `regrouped` has other ways to group
+// their pots along with it, and `others_regrouped` without it.
+//
+// Regrouping can open up room for an older pot that was passed over, so it has to be checked.
+// Putting a pot in a slot moves no older pot, so it's fair.
+fn lowest_with(
+  kiln: Kiln,
+  pot: Pot,
+  older: [Pot],
+  groups: [List<Pot>],
+  regrouped: [Proposal],
+  others_regrouped: [Proposal],
+) -> Proposal? {
+  proved require is_tidy(groups), are_new_to(groups, [pot]), keeps_priority(kiln, groups, older)
+  proved require every proposal in regrouped { is_made_of(proposal, groups, [pot]) }
+  proved require every others in others_regrouped { is_made_of(others, groups, []) }
+  claim if result is some(chosen) {
+    is_made_of(chosen, groups, [pot])
+      and stack.fits(kiln, chosen)
+      and keeps_priority(kiln, chosen, older + [pot])
+  } else {
+    keeps_priority(kiln, groups, older + [pot])
+  }
+
+  so_far = older + [pot]
+  in_slots = placements(groups, pot)
+  proof a_turn_keeps_priority(kiln, groups, older, pot)
+  prove every proposal in in_slots + regrouped { is_made_of(proposal, groups, [pot]) }
+  chosen = lowest(kiln, in_slots + regrouped, proposal => {
+    in_slots.has(proposal) or is_fair(kiln, proposal, so_far)
+  })
+
+  if chosen is not none { return chosen }
+
+  // Grouping the others by height, without this pot, may leave a gap that it fits in.
+  prove every proposal in in_slots { not stack.fits(kiln, proposal) }
+  prove every others in others_regrouped { not has_piece(others, pot.id) } by {
+    loaded_are_the_accepted(others, groups, [], [pot])
+  }
+
+  in_gaps = others_regrouped.flat_map(others => placements(others, pot))
+  prove every proposal in in_gaps { is_made_of(proposal, groups, [pot]) }
+  lowest(kiln, in_gaps, proposal => is_fair(kiln, proposal, so_far))
+}
+
+// Returns the first of the older pots that was passed over, and is no larger than this one.
+fn stand_in_for(pot: Pot, older: [Pot], accepted: [Pot]) -> Pot? {
+  claim result == older.first_where(each => rows.is_no_larger(each, pot) and not accepted.has(each))
+
+  loaded = Set.of(accepted)
+  older.first_where(each => each.can_stand_in_for(pot) and not loaded.has(each))
 }
 
 // Returns whether each pot of the queue that's left out would still have no slot, if the pots that
@@ -234,6 +291,10 @@ fn placements(groups: [List<Pot>], pot: Pot) -> List<Proposal> {
       }
   }
 
+  claim if is_tidy(groups) and are_new_to(groups, [pot]) {
+    every proposal in result { is_made_of(proposal, groups, [pot]) }
+  }
+
   all = slots(groups.size)
   prove all.has(:new_top) and (groups.is_empty() or all.has(:new_bottom))
   prove every at, _ in groups { all.has(:on(at)) }
@@ -284,18 +345,20 @@ fn lowest(kiln: Kiln, proposals: [Proposal], is_allowed: fn(Proposal) -> Bool) -
 // Groups pots of a like height, with the tallest on the highest shelf. Returns none if one of them
 // has no shelf that it can stand on.
 fn by_height(kiln: Kiln, pots: [Pot], is_on_top: Bool) -> List<List<Pot>>? {
-  claim if result is some(groups) and pots.all_distinct(pot => pot.id) {
-    is_made_of(groups, [], pots)
-  }
+  claim if result is some(groups) and are_new_to([], pots) { is_made_of(groups, [], pots) }
 
   // A pot that's too wide to go between the posts needs the top shelf, however short it is.
   from_top = pots.sorted_by(pot => (rows.fits_between_posts(kiln, pot), -pot.height))
   var groups = List<List<Pot>>(), done = 0
   while done < from_top.size {
-    invariant if from_top.all_distinct(pot => pot.id) { is_made_of(groups, [], from_top[..done]) }
+    invariant if are_new_to([], from_top) { is_made_of(groups, [], from_top[..done]) }
 
     count = shelf_capacity(kiln, from_top[done..], has_posts: done > 0 or not is_on_top)
     if count == 0 { return none }
+    prove every shelf in groups {
+      every pot in shelf { has_pot(groups, pot.unreserved()) }
+    }
+
     groups.insert(0, copy from_top[done..done + count])
     done += count
   }

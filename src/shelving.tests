@@ -23,6 +23,8 @@ fn heights(groups: [List<Pot>]) -> List<List<Int>> {
   groups.map(pots => pots.map(pot => Int(pot.height)).sorted())
 }
 
+fn ids(groups: [List<Pot>]) -> List<List<PieceId>> { groups.map(pots => pots.map(pot => pot.id)) }
+
 test "tall pots end up together, in whatever order they came" {
   queue = pots_of([300, 30, 300, 30, 30, 300, 30, 300].map(height => quarter(height)))
   expect heights(filled(Kiln.standard(), [], queue)) == [[30, 30, 30, 30], [300, 300, 300, 300]]
@@ -41,9 +43,13 @@ test "new shelves go under a top shelf that no post clears" {
 test "newer work never takes the place of older work" (shapes: List<Shape>, cut: u8) {
   queue = pots_of(shapes.first_items(30))
   older = queue[..cut % (queue.size + 1)]
-  alone = filled(Kiln.standard(), [], older).join([])
-  with_newer = filled(Kiln.standard(), [], queue).join([])
-  expect older.all(pot => alone.has(pot) == with_newer.has(pot))
+  alone = ids(filled(Kiln.standard(), [], older)).join([])
+  with_newer = ids(filled(Kiln.standard(), [], queue)).join([])
+  for pot in older {
+    // It may gain the spot of a newer pot that's no smaller.
+    may_gain = queue[older.size..].any(newer => pot.can_stand_in_for(newer))
+    expect alone.has(pot.id) == with_newer.has(pot.id) or (may_gain and with_newer.has(pot.id))
+  }
 }
 
 test "what's filled fits, keeps the first shelves together, and passes over only what has no slot" (
@@ -56,9 +62,9 @@ test "what's filled fits, keeps the first shelves together, and passes over only
   kept = filled(kiln, [], pots[..first_count])
   groups = filled(kiln, kept, pots[first_count..])
   _ = stack.build(kiln, groups)
-  expect kept.all(shelf => groups.any(group => shelf.all(pot => group.has(pot))))
+  expect ids(kept).all(shelf => ids(groups).any(group => shelf.all(id => group.has(id))))
 
-  loaded = groups.join([])
+  loaded = groups.join([]).map(pot => pot.unreserved())
   expect loaded.all(pot => loaded.count(other => other == pot) == 1)
   if pots[first_count..].last() is some(last) and not loaded.has(last) {
     for slot in slots(groups.size) { expect stack.build(kiln, placed(groups, last, slot)) fails _ }

@@ -173,7 +173,7 @@ test "every step does what the model does, and is refused just when the model re
     var compared = if step is :fill(id) { without_added(after, before, id) } else { copy after }
 
     // The model doesn't choose what's reserved, so long as the shelves fit.
-    if step is :put_piece(_, _) { compared.reserved = before.reserved }
+    if step is :put_piece(_, _) | :fill(_) { compared.reserved = before.reserved }
     expect modeled(before, step) == compared
     expect_every_piece_shown(plan, after)
   }

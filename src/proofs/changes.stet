@@ -131,13 +131,34 @@ spec fn is_whole_queue(records: Records, firing: FiringId, pots: [Pot]) -> Bool 
     }
 }
 
+// Of the waiting pieces, the groups have none but these.
+spec fn adds_only(records: Records, firing: FiringId, groups: [List<Pot>], pots: [Pot]) -> Bool {
+  every group in groups {
+    every pot in group {
+      pots.has(pot.unreserved()) or not is_waiting_for(records, pot.id, firing)
+    }
+  }
+}
+
+proof fn no_smaller_piece_waits(
+  was: Records,
+  now: Records,
+  firing: FiringId,
+  pots: [Pot],
+  groups: [List<Pot>],
+) {
+  require are_candidates(was, firing, pots), is_whole_queue(was, firing, pots)
+  require shelving.skips_no_smaller(groups, pots), adds_only(was, firing, groups, pots)
+  require now.is_shelved_as(firing, groups)
+  claim leaves_no_smaller_waiting(was, now, firing)
+
+  prove every id: PieceId { is_in(now, id, firing) == shelving.has_piece(groups, id) }
+}
+
 proof fn priority_is_fair(records: Records, firing: FiringId, pots: [Pot], groups: [List<Pot>]) {
   require are_candidates(records, firing, pots), is_whole_queue(records, firing, pots)
   require shelving.keeps_priority(records.kiln, groups, pots)
-  require every group in groups {
-    every pot in group { pots.has(pot) or not is_waiting_for(records, pot.id, firing) }
-  }
-
+  require adds_only(records, firing, groups, pots)
   claim is_fair_fill(records, firing, groups)
 
   prove every at, pot in pots {
@@ -156,10 +177,7 @@ proof fn the_later_pots_are_the_newer(
 ) {
   require 0 <= at < pots.size
   require are_candidates(records, firing, pots), is_whole_queue(records, firing, pots)
-  require every group in groups {
-    every pot in group { pots.has(pot) or not is_waiting_for(records, pot.id, firing) }
-  }
-
+  require adds_only(records, firing, groups, pots)
   claim identical(
     shelving.without_pots(groups, pots[at + 1..]),
     without_newer(records, firing, groups, pots[at].id),

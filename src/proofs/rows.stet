@@ -124,3 +124,14 @@ proof fn stand_in_keeps_the_plots(kiln: Kiln, pots: [Pot], id: PieceId, smaller:
   claim plots(kiln, pots.map(pot => pot.replaced(id, smaller)), :reserved)
     == plots(kiln, pots, :reserved)
 }
+
+pub spec fn is_released(was: [Pot], now: [Pot]) -> Bool {
+  now == was or now == was.map(pot => pot.unreserved())
+}
+
+pub proof fn released_pots_fit_as_they_were(kiln: Kiln, was: [Pot], now: [Pot], has_posts: Bool) {
+  require is_released(was, now)
+  claim if fit(kiln, now, has_posts) { fit(kiln, was, has_posts) }
+
+  prove now == was or every sizing: Sizing { plots(kiln, now, sizing) == plots(kiln, was, :actual) }
+}

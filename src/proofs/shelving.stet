@@ -22,7 +22,7 @@ proof fn stacks_join(kept: [List<Pot>], new: [List<Pot>], pots: [Pot]) {
   claim is_made_of(kept + new, kept, pots) and is_made_of(new + kept, kept, pots)
 
   prove every group in new {
-    every pot in group { holds(new, pot) }
+    every pot in group { has_pot(new, pot.unreserved()) }
   }
 }
 

@@ -110,3 +110,44 @@ proof fn first_easier_shelves_fit(
   prove highest_of(easier[count - 1]) <= highest_of(groups[count - 1])
   first_easier_shelves_fit(kiln, easier, groups, count - 1)
 }
+
+pub proof fn a_covered_shelf_fits_at_the_bottom(
+  kiln: Kiln,
+  below: [List<Pot>],
+  pots: [Pot],
+  above: [List<Pot>],
+) {
+  require fits(kiln, below + [pots] + above), above.size > 0
+  claim fits(kiln, [pots] + (below + above))
+
+  (between, top) = (above[..above.size - 1], above[above.size - 1])
+  prove below + [pots] + above == (below + [pots] + between) + [top]
+  prove [pots] + (below + above) == ([pots] + below + between) + [top]
+  covered_shelves_add_up(kiln, below + [pots] + between, top)
+  covered_shelves_add_up(kiln, [pots] + below + between, top)
+}
+
+spec fn height_of(kiln: Kiln, pots: [Pot], has_posts: Bool) -> Int {
+  kiln.shelf_thickness + (room_above(kiln, pots, has_posts) else 0)
+}
+
+proof fn covered_shelves_add_up(kiln: Kiln, covered: [List<Pot>], top: [Pot]) {
+  claim fits(kiln, covered + [top])
+    == ((every pots in covered { can_stand(kiln, pots, true) })
+      and can_stand(kiln, top, false)
+      and covered.sum(pots => height_of(kiln, pots, true)) + height_of(kiln, top, false)
+        <= kiln.height)
+
+  all = covered + [top]
+  first_shelves_add_up(kiln, all, covered.size)
+  prove all[..covered.size] == covered and all[covered.size] == top
+  prove every at, pots in covered { all[at] == pots }
+}
+
+proof fn first_shelves_add_up(kiln: Kiln, groups: [List<Pot>], count: Int) {
+  require 0 <= count < groups.size
+  claim height_of_first(kiln, groups, count)
+    == groups[..count].sum(pots => height_of(kiln, pots, true))
+
+  if count > 0 { first_shelves_add_up(kiln, groups, count - 1) }
+}

@@ -5,6 +5,11 @@ pub spec fn holds(groups: [List<Pot>], pot: Pot) -> Bool {
   any pots in groups { pots.has(pot) }
 }
 
+// The groups hold this pot, with or without a reservation.
+pub spec fn has_pot(groups: [List<Pot>], pot: Pot) -> Bool {
+  any pots in groups { pots.any(each => each.unreserved() == pot) }
+}
+
 // No shelf is empty, and no piece is there twice.
 pub spec fn is_tidy(groups: [List<Pot>]) -> Bool {
   every at, pots in groups {
@@ -16,10 +21,10 @@ pub spec fn is_tidy(groups: [List<Pot>]) -> Bool {
   }
 }
 
-// The pots are all different pieces, and none is on these shelves.
+// The pots are all different pieces, and none is on these shelves or has a reservation.
 pub spec fn are_new_to(groups: [List<Pot>], pots: [Pot]) -> Bool {
   pots.all_distinct(pot => pot.id) and every pot in pots {
-    every others in groups {
+    pot.reserved is none and every others in groups {
       every other in others { other.id != pot.id }
     }
   }
@@ -27,7 +32,9 @@ pub spec fn are_new_to(groups: [List<Pot>], pots: [Pot]) -> Bool {
 
 // The groups hold the kept pots and the added ones, each once, and no others.
 pub spec fn is_made_of(groups: [List<Pot>], kept: [List<Pot>], added: [Pot]) -> Bool {
-  is_tidy(groups) and every pot: Pot { holds(groups, pot) == (holds(kept, pot) or added.has(pot)) }
+  is_tidy(groups) and every pot: Pot {
+    has_pot(groups, pot) == (has_pot(kept, pot) or added.has(pot))
+  }
 }
 
 pub spec fn has_piece(groups: [List<Pot>], id: PieceId) -> Bool {
@@ -63,6 +70,17 @@ pub spec fn taken_out(groups: [List<Pot>], is_gone: fn(PieceId) -> Bool) -> [Lis
 pub spec fn keeps_priority(kiln: Kiln, groups: [List<Pot>], queue: [Pot]) -> Bool {
   every at, pot in queue {
     has_piece(groups, pot.id) or not has_room(kiln, without_pots(groups, queue[at + 1..]), pot)
+  }
+}
+
+// If a pot of the queue is in, so is each one before it that's no larger.
+pub spec fn skips_no_smaller(groups: [List<Pot>], queue: [Pot]) -> Bool {
+  every later, pot in queue {
+    every earlier in 0..later {
+      if has_piece(groups, pot.id) and rows.is_no_larger(queue[earlier], pot) {
+        has_piece(groups, queue[earlier].id)
+      }
+    }
   }
 }
 
