@@ -8,7 +8,9 @@ A full-screen terminal program for a ceramics technician with more pots than kil
     tmp/main                # keeps the plan in the folder kiln-plan
     tmp/main spring-term    # or in a folder that you name
 
-The plan is saved after every change. For a first try:
+The plan is saved after every change. If a save fails, the screen says NOT SAVED until one succeeds. **Closing the terminal under NOT SAVED loses the unsaved changes.** Mend the cause first, or quit with `q`, which prints the plan so that you can keep it.
+
+For a first try:
 
 1. Press `k`, check the kiln's measurements, and press Enter.
 2. Press `a`, and type `Mug` Tab `Ana` Tab `12` Tab `9` Tab `8` Enter. Sizes are in cm.
