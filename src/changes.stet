@@ -125,6 +125,7 @@ fn keep_spots(edit records: Records, was: Records, id: PieceId, piece: Piece) {
 
   claim if is_shrunk and keep_the_rules(old records) { keep_the_rules(records) }
 
+  // The piece's heats and dates are as right or as wrong before it reserves anything as after.
   proof if is_shrunk { edited_pieces_are_allowed(was, records, id, piece) }
   smaller = Entry { piece }.pot(id)
   (bisque, glaze) = (shelves_with(was, smaller, :bisque), shelves_with(was, smaller, :glaze))
@@ -151,6 +152,7 @@ fn shelves_with(records: Records, smaller: Pot, kind: Kind) -> List<List<Pot>> {
   shelving.with_stand_in(records.kiln, records.groups(booking.firing), smaller.id, smaller)
 }
 
+// Gives each of these pots' bookings its pot's reservation, and moves nothing.
 fn reserve_as(edit pieces: Map<PieceId, Entry>, kind: Kind, groups: [List<Pot>]) {
   claim every id: PieceId { pieces.get(id)?.piece == (old pieces).get(id)?.piece }
   claim every each: Kind {

@@ -142,7 +142,6 @@ pub fn lay_out(kiln: Kiln, pots: [Pot], has_posts: Bool) -> List<Spot>? {
     return in_rows(kiln, pots, has_posts, :reserved)
   }
 
-  prove spots is not none or plots(kiln, pots, :reserved) == plots(kiln, pots, :actual)
   spots
 }
 

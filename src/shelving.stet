@@ -147,7 +147,6 @@ pub fn filled(kiln: Kiln, kept: [List<Pot>], queue: [Pot]) -> List<List<Pot>> {
 
     (older, pot) = (queue[..at], queue[at])
     proof loaded_are_the_accepted(groups, kept, accepted, queue)
-    prove not accepted.has(pot) and queue[..at + 1] == older + [pot]
     with_pot = accepted + [pot]
     regrouped = regroupings(kiln, kept, with_pot)
     chosen = lowest_with(kiln, pot, older, groups, regrouped, accepted_regrouped) else {

@@ -64,7 +64,6 @@ proof fn fewer_plots_fit(
     fewer_pots_stay_ahead(kiln, as_packed(kiln, all, sizing), fewer, sizing, wider, width)
     packing_order_is_kept(kiln, fewer, all, sizing)
     pots_are_in_their_plots_order(kiln, all, sizing)
-    pots_are_in_their_plots_order(kiln, fewer, sizing)
   }
 }
 

@@ -1,3 +1,4 @@
+// Why a plan keeps the rules when a piece that's made smaller reserves its spots.
 part of changes
 
 // Each booking of this kind is on the same shelf, and has its pot's reservation if it has a pot.
@@ -89,12 +90,6 @@ proof fn same_places_are_booked(
   }
 
   claim plan.is_booked_within(now, firing, groups)
-
-  prove every at, pots in before {
-    every place, pot in pots {
-      now.pieces.get(pot.id)?.pot_in(pot.id, firing) == groups[at][place]
-    }
-  }
 }
 
 proof fn shrunk_shelf_is_booked(
@@ -124,17 +119,12 @@ proof fn shrunk_shelf_is_booked(
       and every place, pot in pots { pot.id == before[level][place].id }
   }
 
-  prove shelving.is_tidy(before)
   prove shelving.is_tidy(groups)
   prove every place, pot in groups[at] {
     now.shelf_of(firing, pot) == was.shelf_of(firing, before[at][place])
   } by {
-    prove was.shelf_of(firing, before[at][place]) is not none
     prove schedule.is_suited(was, was.pieces[pot.id])
     prove was.pieces[pot.id].booking(kind)?.firing == firing
-    prove shelving.has_piece(groups, pot.id)
-    prove now.pieces[pot.id].booking(kind)?.reserved == pot.reserved
-    prove now.pieces[pot.id].pot(pot.id) == pot.unreserved()
   }
 }
 

@@ -141,7 +141,6 @@ proof fn covered_shelves_add_up(kiln: Kiln, covered: [List<Pot>], top: [Pot]) {
   all = covered + [top]
   first_shelves_add_up(kiln, all, covered.size)
   prove all[..covered.size] == covered and all[covered.size] == top
-  prove every at, pots in covered { all[at] == pots }
 }
 
 proof fn first_shelves_add_up(kiln: Kiln, groups: [List<Pot>], count: Int) {

@@ -1,4 +1,5 @@
-// Why a fill stays fair when an older pot takes the spot that was found for a newer one.
+// Why a fill stays fair when an older pot takes the spot that was found for a newer one. Neither
+// adding a pot nor releasing reservations ever makes room for a pot that had none.
 part of shelving
 
 spec fn accepts_the_smaller(accepted: [Pot], queue: [Pot]) -> Bool {
@@ -50,11 +51,6 @@ proof fn a_stand_in_is_accepted(
     not has_piece(was, smaller.id),
     smaller.reserved is none
   claim is_made_of(now, kept, accepted + [smaller])
-
-  a_stand_in_replaces_one(was, now, pot.id, smaller)
-  prove has_pot(was, pot)
-  prove (accepted + [pot])[accepted.size] == pot
-  prove every at, each in accepted { (accepted + [pot])[at] == each and each.id != pot.id }
 }
 
 proof fn a_stand_in_replaces_one(was: [List<Pot>], now: [List<Pot>], id: PieceId, smaller: Pot) {
@@ -68,13 +64,6 @@ proof fn a_stand_in_replaces_one(was: [List<Pot>], now: [List<Pot>], id: PieceId
 
   claim every other: PieceId {
     if other != id and has_piece(was, other) { has_piece(now, other) }
-  }
-
-  prove every at, pots in was {
-    now[at].size == pots.size and every place, pot in pots {
-      now[at][place].unreserved()
-        == if pot.id == id { smaller.unreserved() } else { pot.unreserved() }
-    }
   }
 }
 
@@ -94,11 +83,9 @@ proof fn a_stand_in_keeps_priority(
   claim keeps_priority(kiln, now, older)
 
   a_stand_in_replaces_one(was, now, pot.id, smaller)
-  prove has_pot(now, smaller.unreserved())
   prove every at, left in older {
     if not has_piece(now, left.id) { not has_room(kiln, without_pots(now, older[at + 1..]), left) }
   } by {
-    prove (older + [pot])[at] == left and (older + [pot])[at + 1..] == older[at + 1..] + [pot]
     a_stand_in_makes_no_room(kiln, was, now, older[at + 1..], pot, smaller, left)
   }
 }
@@ -153,7 +140,6 @@ proof fn taking_out_by_shelf(groups: [List<Pot>], at: Int, gone: [Pot]) {
   claim without_pots(groups, gone)
     == if left.is_empty() { below + above } else { below + [left] + above }
 
-  prove groups == groups[..at] + [groups[at]] + groups[at + 1..]
   taking_out_in_parts(groups[..at], [groups[at]], gone)
   taking_out_in_parts(groups[..at] + [groups[at]], groups[at + 1..], gone)
 }
@@ -209,7 +195,6 @@ proof fn fewer_pots_leave_room(kiln: Kiln, groups: [List<Pot>], gone: [Pot], pot
 
   prove if stack.fits(kiln, [[pot]] + groups) { stack.fits(kiln, [[pot]] + fewer) } by {
     what_stays_fits(kiln, [[pot]] + groups, gone)
-    taking_out_in_parts([[pot]], groups, gone)
   }
 
   prove every at, pots in groups {
@@ -229,8 +214,6 @@ proof fn a_shelf_keeps_its_room(kiln: Kiln, groups: [List<Pot>], at: Int, gone: 
   left = staying(groups[at], gone)
   prove stack.fits(kiln, below + [left + [pot]] + above) by {
     added = groups.with_item_at(at, groups[at] + [pot])
-    prove added[..at] == groups[..at] and added[at + 1..] == groups[at + 1..]
-    prove staying(added[at], gone) == left + [pot]
     what_stays_fits(kiln, added, gone)
     taking_out_by_shelf(added, at, gone)
   }
@@ -243,11 +226,7 @@ proof fn room_between(kiln: Kiln, below: [List<Pot>], pots: [Pot], above: [List<
   require stack.fits(kiln, below + [pots + [pot]] + above)
   claim has_room(kiln, if pots.is_empty() { below + above } else { below + [pots] + above }, pot)
 
-  if not pots.is_empty() {
-    prove (below + [pots] + above)[below.size] == pots
-    prove (below + [pots] + above).with_item_at(below.size, pots + [pot])
-      == below + [pots + [pot]] + above
-  } else if not above.is_empty() {
+  if pots.is_empty() and not above.is_empty() {
     stack.a_covered_shelf_fits_at_the_bottom(kiln, below, [pot], above)
   }
 }
@@ -272,8 +251,6 @@ proof fn taking_out_a_stand_in(
   the_rest_are_released(was[top], now[top], gone, pot, smaller)
   taking_out_by_shelf(was, top, gone)
   taking_out_by_shelf(now, top, gone)
-  prove without_pots(was[top + 1..], gone).is_empty()
-    and without_pots(now[top + 1..], gone).is_empty()
 }
 
 proof fn the_rest_are_released(was: [Pot], now: [Pot], gone: [Pot], pot: Pot, smaller: Pot) {
@@ -313,11 +290,6 @@ proof fn releasing_makes_no_room(kiln: Kiln, was: [List<Pot>], now: [List<Pot>],
     }
   } by {
     prove rows.is_released(was[at] + [pot], pots + [pot])
-    reservations_only_help(
-      kiln,
-      was.with_item_at(at, was[at] + [pot]),
-      now.with_item_at(at, pots + [pot]),
-    )
   }
 }
 
