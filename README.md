@@ -86,5 +86,6 @@ It's also proved that:
 - src/destinations.tests checks the list of moves against the moves, the shelf that a refusal names, and on drawn days where the list starts and which lines say "past".
 - src/sheets.tests and src/students.tests check every line that's printed for drawn plans, with the marks for tall and late pieces.
 - src/keys.tests presses drawn keys, and checks that no piece is lost, that a refusal changes nothing, that undo goes back and that no number is given out twice. The forms and the screen's text have examples.
+- The plans in src/old_plans/ were saved by the first version. Tests open them, and check their shelves, their days of unloading and the mark "can't fire". The first version can't open a plan that this one has saved.
 - src/machine.tests tries a kill, a power cut and a failing disk during a save, and a plan.json that's replaced while the planner is open.
 - test/large.py fills firings from 2,000 pieces in the built program, and checks the printed sheets against the kiln.
