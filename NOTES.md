@@ -1,7 +1,8 @@
 # Notes
 
 ## Open questions about the spec
-1. **Should a piece that came bisque fired keep its day of unloading too?** Only the day that its bisque started is entered, and nothing is marked as fired. So its time for glazing counts from that day plus the present days to fire.
+1. **Should `n` keep a piece that can't fire out of a bisque firing?** Such a piece counts for nothing when `n` chooses a firing. But if only its glaze is too hot for its clay, it may enter a bisque firing, and rules 5 and 9 then give it its turn. So `n` loads it as `f` would, and lists it as "can't fire".
+2. **Should `+90` in "Until" count from "From"?** It counts from today, as in every other date field. So a "From" that's over 90 days away needs a later "Until" too.
 
 ## Rules that must always hold
 1. The shelves and posts of a planned firing never add up to more than the kiln's height.
@@ -13,6 +14,9 @@
 7. Changing the kiln's settings never changes when fired work came out.
 8. Making a piece smaller never costs it, or any other piece, its place. An edit that leaves a piece no larger is never refused for room, and every piece stays on its shelf. No larger means that its height, its long side and its short side are each no greater.
 9. A fill never loads a newer piece while an older one that may enter, and is no larger, is left waiting. Older means earlier in the waiting list.
+10. `n` only adds: every piece keeps its places, every firing its date and heat, and no new firing is empty.
+11. `n` starts no firing on a closed day, and no unfired firing comes out on one.
+12. Each piece has all its firings after `n`, or the preview says why not.
 
 ## Other rules
 - A piece has a bisque range, the most heat that its clay can take, and a glaze range. With no glaze range it's fired only once.
@@ -25,19 +29,33 @@
 - Posts stand in a strip down each side of a shelf. The top shelf has none, so it takes pieces that are too wide or too tall for any other.
 - A footprint is a rectangle, turned with its long side across unless it only fits between the posts lengthwise. It's turned the same way on the top shelf.
 - A piece that's made smaller reserves the footprint that it had, and one that gets a newer piece's spot reserves that piece's. That lasts at most until it leaves the shelf. A shelf is packed by its pieces' true sizes if they fit that way, and otherwise by the reserved footprints, whose rows and turns the pieces then take. Sheets always give true sizes.
-- A glaze firing is at least the glazing days after its bisque is unloaded. No firing starts before an earlier one is unloaded, unless both are fired.
+- A day is open if it's one of the kiln's "Open days" and isn't in "Closed". There's at least one open weekday, and "Closed" covers at most 366 days, counting each once. New and old plans start open every day. A change to either that would break a rule is refused.
+- A firing that would be unloaded on a closed day comes out on the next open one, and everything counts from that day.
+- `b` and `g` offer an open day. A closed one can be chosen, and that firing's row says "closed" until it's fired.
+- The days to glaze are open days, counting the day that the bisque is unloaded but not the glaze firing's. "Too soon" says how many days later the glaze firing would have to be, open or not. No firing starts before an earlier one is unloaded, unless both are fired.
 - A piece can't be in a firing that's dated before it was handed in.
-- A piece that came bisque fired is entered with the day of that firing, which can't be after today.
+- A piece that came bisque fired is entered with the day of that firing, which can't be after today. Its time for glazing counts from that day plus the present days to fire.
 - A shelf that's left empty is taken out. A piece that's taken out of its bisque firing leaves its glaze firing too.
 - A firing can be marked as fired once its date has come, and a glaze firing only after its pieces' bisque firings. It keeps its planned date. Nothing then moves in or out of it unless it's reopened, though a piece can still be deleted. It no longer has to fit the kiln's settings.
-- Marking a firing as fired fixes its day of unloading, and "out on", ready, late, the time for glazing and when the kiln is free all count from that day. A reopened firing follows the days to fire again. In a plan that was saved without those days, fired firings keep the days to fire that it was saved with.
+- Marking a firing as fired fixes its day of unloading, and "out on", ready, late, the time for glazing and when the kiln is free all count from that day. A reopened firing follows the days to fire and the open days again. In a plan that was saved without those days, fired firings keep the days to fire that it was saved with.
 - The number of a piece or firing isn't used again, even if it's deleted or its addition is undone.
 - A piece's wait counts from the day it was handed in, for both of its firings.
 - Filling a firing leaves the pieces that are in it on their shelves, however new they are, and puts those that it adds together by height. It passes over a piece that it finds no room for and goes on, so newer work can take the room that older work can't use. If it then finds room for a piece that's no smaller, the older piece gets that spot, and the newer one tries again. Moving a piece by hand ignores the queue.
 - `m` starts on the place that takes the least height in the first firing, dated today or later, that has room, or else on the first line that isn't past. Earlier firings say "past", and are suggested only if there are no others. They can still be chosen or filled, to record a load afterward.
 - A piece is pointed out as tall if it's over one and a half times its shelf's middle height, and costs the shelf at least 5 cm.
-- A piece is ready when its last firing is unloaded. It's marked late if that's after its due date, or would be even if its remaining firings came as soon as they could.
-- A firing that still isn't marked as fired after its day to be unloaded counts as still to come. The students' list says "not yet fired", and gives no ready date that can no longer be kept.
+- A piece is ready when its last firing is unloaded. It's marked late if that's after its due date, or would be even if its remaining firings came as soon as they could, each starting on an open day.
+- A firing that still isn't marked as fired after its day to be unloaded is missed, and counts as still to come. The students' list says "not yet fired", and gives no ready date that can no longer be kept.
+- `x` and then `l` on a firing deletes it and every unfired firing with a later date, as one change.
+- `n` plans the days from "From", which is today or later, to "Until", which is at most 366 days after that. It's refused while a missed firing holds pieces, and names the earliest.
+- `n` takes those days in order. It fills an unfired firing that's dated that day, as `f` would. Otherwise, if the day is open and a firing would overlap no other, it may add one:
+  1. A piece is ready if it waits for a firing, and its dates allow one that day. The ready pieces of both waiting lists are taken together, in their usual order.
+  2. Each proposes a firing of the kind that it waits for, filled as `f` would. Of the temperatures that suit the piece, those that suit the most ready pieces of that list are kept. The firing takes the middle of the coolest unbroken run, rounded down.
+  3. A proposal is early if it takes every ready piece that may enter, and still has a place, as in rule 5, for a piece that lacks such a firing and suits its heat, but isn't ready.
+  4. The first proposal that isn't early is added. If all are, it's the first that holds a piece that's overdue or due within 7 days of that day, or else none.
+
+  Pieces that can't fire, or don't fit the empty kiln, count for nothing in these four steps.
+- `n`'s preview gives each firing that's new or gains pieces, with the numbers of those pieces. Above them it says how many firings are new, when the last one listed comes out, and how many unfinished pieces will be late. Below, it lists those pieces, and each piece that still lacks a firing, with the first reason that applies: "can't fire", "too big" or "no firing by" the last day.
+- Enter accepts the whole preview as one change, unless the day has changed since it was made. Esc changes nothing, and uses up no number.
 - Undo goes back up to 100 changes, within one run.
 - Only one planner can have a folder open. A plan.json that's damaged or breaks a rule is refused, and left as it is.
 - A plan.json that something else changed while the planner was open isn't saved over. Saves fail until it's moved aside.
