@@ -1,6 +1,7 @@
 // Pieces and firings for the tests to start from.
 import json
 import time { Date }
+import ./calendar { Calendar }
 import ./changes
 import ./kiln { Kiln }
 import ./measures { Days }
@@ -10,6 +11,14 @@ import ./rows { PieceId }
 import ./work { Firing, Heat, Piece }
 
 pub fn january(day: Int) -> Date { Date.of(2027, 1, day) else panic("January has no such day") }
+
+pub const weekdays_only =
+  Calendar { weekdays: Set.of([:monday, :tuesday, :wednesday, :thursday, :friday]) }
+
+// Open on weekdays, apart from these days of January.
+pub fn closing(first: Int, last: Int) -> Calendar {
+  Calendar { ..weekdays_only, closed: Set.of(january(first).through(january(last))) }
+}
 
 pub fn mug() -> Piece {
   Piece {
