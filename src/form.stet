@@ -1,6 +1,7 @@
 // The forms for a piece, a firing and the kiln: what they start with, and how their text is read.
 import time { Date }
 import unicode
+import ./calendar { Calendar, ClosedDates, Weekday, Weekdays, max_closed_days }
 import ./changes
 import ./kiln { Kiln }
 import ./measures { Celsius, Clearance, Days, Length, cm }
@@ -33,6 +34,8 @@ pub table Field   | label: Str         | hint: Str {
   gap             | "Clearance beside" | "0 to 1000 cm from other pieces and posts"
   firing_days     | "Days to fire"     | "1 to 365, from starting to unloading"
   glazing_days    | "Days to glaze"    | "1 to 365, from unloading to the glaze firing"
+  open_days       | "Open days"        | "One or more weekdays, as Mon Tue Fri"
+  closed          | "Closed"           | "Up to 366 days, as 2027-02-15..2027-02-19 2027-03-26, or blank"
 }
 
 pub type Subject = piece(PieceId) | firing(FiringId, Kind) | kiln
@@ -111,8 +114,28 @@ pub fn for_kiln(kiln: Kiln) -> Form {
     (:gap, cm(kiln.gap)),
     (:firing_days, "{kiln.firing_days}"),
     (:glazing_days, "{kiln.glazing_days}"),
+    (:open_days, weekdays_text(kiln.calendar.weekdays)),
+    (:closed, closed_text(kiln.calendar.closed)),
   ])
   Form { subject: :kiln, title: "The kiln", texts }
+}
+
+fn weekdays_text(open: Weekdays) -> Text {
+  Weekday.all.filter(day => open.has(day)).map(day => day.title).join(" ")
+}
+
+// Days that follow each other are written as a range.
+fn closed_text(closed: ClosedDates) -> Text {
+  var ranges = List<(Date, Date)>()
+  for date in closed.keys().sorted() {
+    if ranges.last() is some((_, last)) and last.plus_days(1) == date {
+      ranges[ranges.size - 1].1 = date
+    } else {
+      ranges.push((date, date))
+    }
+  }
+
+  ranges.map(((first, last)) => if first == last { "{first}" } else { "{first}..{last}" }).join(" ")
 }
 
 // Returns the plan with the form's contents in it. Fails with the first Invalid field, a Clash or
@@ -163,6 +186,10 @@ fn Form.kiln(self) -> Kiln {
     gap: @read(:gap, clearance),
     firing_days: @read(:firing_days, days),
     glazing_days: @read(:glazing_days, days),
+    calendar: Calendar {
+      weekdays: @read(:open_days, weekdays),
+      closed: @read(:closed, closed_dates),
+    },
   }
 }
 
@@ -200,6 +227,27 @@ fn lengths(text: Str) -> List<Length>? {
 fn celsius(text: Str) -> Celsius? { Celsius.of(try text.trim().to_int()) }
 
 fn days(text: Str) -> Days? { Days.of(try text.to_int()) }
+
+fn weekdays(text: Str) -> Weekdays? {
+  var all = Set<Weekday>()
+  for word in text.words() {
+    all.add(try Weekday.all.first_where(day => day.title.equals_no_case_ascii(word)))
+  }
+
+  Weekdays.of(all)
+}
+
+fn closed_dates(text: Str) -> ClosedDates? {
+  var all = Set<Date>()
+  for word in text.words() {
+    (start, end) = word.cut_text("..")
+    (first, last) = (try Date.parse(start), try Date.parse(end else start))
+    if not 0 <= time.days_between(first, last) < max_closed_days { return none }
+    all.extend(first.through(last))
+  }
+
+  ClosedDates.of(all)
+}
 
 fn heat(text: Str) -> Heat? {
   (first, second) = text.cut('-')

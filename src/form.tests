@@ -24,6 +24,40 @@ test "a form that isn't touched gives back its kiln" (kiln: Kiln) {
   expect for_kiln(kiln).kiln() == kiln
 }
 
+fn calendar_with(field: Field, text: Str) -> Calendar {
+  var form = for_kiln(Kiln.standard())
+  form.texts[field] = text
+  form.kiln().calendar
+}
+
+test "the kiln's form ends with its open days and closed dates" {
+  expect for_kiln(Kiln.standard()).texts.values().last_items(2)
+    == ["Mon Tue Wed Thu Fri Sat Sun", ""]
+  calendar = calendar_with(:closed, "2027-03-26 2027-02-17..2027-02-19  2027-02-15..2027-02-17")
+  expect for_kiln(Kiln { ..Kiln.standard(), calendar }).texts[:closed]
+    == "2027-02-15..2027-02-19 2027-03-26"
+}
+
+test "open days are one or more weekdays, in any order or case" {
+  expect calendar_with(:open_days, each("fri MON", "Mon Fri mon")).weekdays
+    == Set.of([:monday, :friday])
+  expect calendar_with(:open_days, each("", " ", "Mon Funday")) fails Invalid { field: :open_days }
+}
+
+test "closed dates cover 366 days at most, counting each once" {
+  year = "2027-01-01..2028-01-01"
+  expect calendar_with(:closed, each(Text(year), "{year} 2027-06-01")).closed.size == 366
+  bad = each(
+    Text("2027-01-01..2028-01-02"),
+    "{year} 2030-01-01",
+    "0001-01-01..9999-12-31",
+    "2027-02-19..2027-02-15",
+    "2027-02-15..",
+    "2027-02-30",
+  )
+  expect calendar_with(:closed, bad) fails Invalid { field: :closed }
+}
+
 test "lengths are centimeters, and a blank depth makes a round piece" {
   expect mug_with(:height, " 12.5 ").height == 125
   expect mug_with(:depth, "").depth == 120

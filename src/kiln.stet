@@ -1,4 +1,5 @@
 // The kiln, its furniture, and the studio's habits in using it.
+import ./calendar { Calendar, always_open }
 import ./measures { Clearance, Days, Length }
 
 pub data Kiln {
@@ -18,6 +19,7 @@ pub data Kiln {
   firing_days: Days,
   // From unloading a bisque firing until its pieces can be fired again.
   glazing_days: Days,
+  calendar: Calendar = always_open,
 }
 
 // A common studio kiln, for a new plan to start with.

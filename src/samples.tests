@@ -12,8 +12,9 @@ import ./work { Firing, Heat, Piece }
 
 pub fn january(day: Int) -> Date { Date.of(2027, 1, day) else panic("January has no such day") }
 
-pub const weekdays_only =
-  Calendar { weekdays: Set.of([:monday, :tuesday, :wednesday, :thursday, :friday]) }
+pub const weekdays_only = Calendar {
+  weekdays: Set.of([:monday, :tuesday, :wednesday, :thursday, :friday]),
+}
 
 // Open on weekdays, apart from these days of January.
 pub fn closing(first: Int, last: Int) -> Calendar {
@@ -85,5 +86,6 @@ pub fn numbers_in(plan: Plan, firing: FiringId) -> List<List<Int>> {
   plan.records.groups(firing).map(pots => pots.map(pot => Int(pot.id)))
 }
 
-// Reads a plan.json. Those in old_plans/ were saved by the first version, on the 8th of January.
+// Reads a plan.json. Those in old_plans/ were saved on the 8th of January, weekend.json by the
+// second version and the others by the first.
 pub fn opened(saved: [u8]) -> Plan { Plan.of(json.decode_saved<Records>(saved)) }

@@ -1,4 +1,5 @@
 import random
+import ./calendar { always_open }
 import ./changes
 import ./drawn
 import ./model { Model, written }
@@ -73,6 +74,28 @@ test "work that came out on time stays so when the days to fire go up, unless it
   }
 
   expect lines(plan.records, "", january(8))[1] == "  #1 Mug: due Mon 4 Jan, ready Tue 5 Jan (LATE)"
+}
+
+const weekend_plan: [u8] = embed "old_plans/weekend.json"
+
+test "a plan from before there were open days is open every day, and has the same list" {
+  records = opened(weekend_plan).records
+  expect records.kiln.calendar == always_open
+  expect lines(records, "", january(8)) == [
+    "Ana",
+    "  #1 Mug: due Fri 29 Jan, ready Mon 11 Jan",
+    "      Bisque: firing 1, fired on Fri 1 Jan, out on Sun 3 Jan",
+    "      Glaze:  firing 2, planned for Sat 9 Jan, out on Mon 11 Jan",
+    "",
+    "Ben",
+    "  #2 Bowl: due Fri 29 Jan",
+    "      Bisque: firing 3, planned for Thu 14 Jan, out on Sat 16 Jan",
+    "      Glaze:  waiting for a place",
+    "  #3 Jug: due Fri 29 Jan",
+    "      Bisque: fired on Thu 7 Jan",
+    "      Glaze:  waiting for a place",
+    "",
+  ]
 }
 
 test "a search ignores case" {
