@@ -5,7 +5,7 @@ import ./measures { Length }
 import ./records { Entry, Records }
 import ./rows { PieceId }
 import ./stack { Shelf }
-import ./work { Firing, Kind }
+import ./work { Firing }
 
 // Less than this isn't worth moving a piece for.
 const least_waste = 50
@@ -51,7 +51,7 @@ spec fn came_out(records: Records, entry: Entry) -> Int? {
 // A firing that isn't marked as fired may be in the kiln until its day to be unloaded. After that,
 // it counts as still to come.
 pub fn is_missed(kiln: Kiln, firing: Firing, today: Date) -> Bool {
-  not firing.is_fired and time.days_between(firing.date, today) > kiln.firing_days
+  not firing.is_fired and today.day_number() > firing.unloading_day(kiln)
 }
 
 // Returns the day that a finished piece is unloaded, or none if its last firing isn't planned, or
@@ -59,9 +59,13 @@ pub fn is_missed(kiln: Kiln, firing: Firing, today: Date) -> Bool {
 pub fn ready_on(records: Records, entry: Entry, today: Date) -> Date? {
   claim if result is some(day) and day < today { is_finished(records, entry) }
 
-  last = try records.firing_for(entry, if entry.piece.glaze is none { :bisque } else { :glaze })
-  if last_unloading(records, entry, today) > last.unloading_day(records.kiln) { return none }
-  last.date.plus_days(last.days(records.kiln))
+  last = if entry.piece.glaze is none {
+    planned_bisque(records, entry, today)
+  } else {
+    planned_glaze(records, entry, today)
+  }
+
+  (try last).out_on(records.kiln)
 }
 
 // Returns whether the piece will miss its due date, even if each firing that it's still waiting
@@ -76,19 +80,35 @@ pub fn is_late(records: Records, entry: Entry, today: Date) -> Bool {
 // Returns the number of the day that the piece's last firing came out, or the soonest that it can.
 fn last_unloading(records: Records, entry: Entry, today: Date) -> Int {
   kiln = records.kiln
-  bisque = soonest_unloading(records, entry, :bisque, today)
-  if entry.piece.glaze is none { return bisque }
-  glaze = soonest_unloading(records, entry, :glaze, today)
-  if records.firing_for(entry, :glaze)?.is_fired == true { return glaze }
-  unloaded = entry.piece.bisqued_on.map(date => date.day_number() + kiln.firing_days) else bisque
-  max(glaze, unloaded + kiln.glazing_days + kiln.firing_days)
+  if entry.piece.glaze is none { return bisque_unloading(records, entry, today) }
+  if planned_glaze(records, entry, today) is some(glaze) { return glaze.unloading_day(kiln) }
+  glazed = kiln.glazed_by(bisque_unloading(records, entry, today))
+  soonest_unloading(kiln, max(glazed, max(today, entry.piece.handed_in).day_number()))
 }
 
-fn soonest_unloading(records: Records, entry: Entry, kind: Kind, today: Date) -> Int {
-  if records.firing_for(entry, kind) is some(firing)
-      and not is_missed(records.kiln, firing, today) {
-    return firing.unloading_day(records.kiln)
-  }
+fn bisque_unloading(records: Records, entry: Entry, today: Date) -> Int {
+  kiln = records.kiln
+  if entry.piece.bisqued_on is some(date) { return kiln.unloading_day(date.day_number()) }
+  if planned_bisque(records, entry, today) is some(bisque) { return bisque.unloading_day(kiln) }
+  soonest_unloading(kiln, max(today, entry.piece.handed_in).day_number())
+}
 
-  max(today, entry.piece.handed_in).day_number() + records.kiln.firing_days
+// A firing that isn't planned yet starts on an open day.
+fn soonest_unloading(kiln: Kiln, from: Int) -> Int {
+  kiln.unloading_day(kiln.calendar.first_open(from))
+}
+
+// This is none if it's missed.
+fn planned_bisque(records: Records, entry: Entry, today: Date) -> Firing? {
+  bisque = try records.firing_for(entry, :bisque)
+  if is_missed(records.kiln, bisque, today) { none } else { bisque }
+}
+
+// This is none if it's missed, or if a missed bisque leaves no time to glaze before it.
+fn planned_glaze(records: Records, entry: Entry, today: Date) -> Firing? {
+  glaze = try records.firing_for(entry, :glaze)
+  if glaze.is_fired { return glaze }
+  glazed = records.kiln.glazed_by(bisque_unloading(records, entry, today))
+  is_too_soon = glaze.date.day_number() < glazed
+  if is_too_soon or is_missed(records.kiln, glaze, today) { none } else { glaze }
 }

@@ -1,6 +1,7 @@
 // Kilns, pieces and whole plans that are drawn at random, with every setting varied.
 import random { Rng }
 import time { Date }
+import ./calendar { Calendar, Weekday, always_open }
 import ./changes
 import ./kiln { Kiln }
 import ./measures { Length }
@@ -36,6 +37,16 @@ fn length(edit rng: Rng, low: Int, high: Int) -> Length {
   if rng.chance(0.5) { exact.round_up(10) } else { exact }
 }
 
+// Some are open every day. The others have a few closed weekdays, and may have a closed spell.
+pub fn calendar(edit rng: Rng) -> Calendar {
+  if rng.chance(0.3) { return always_open }
+  first = rng.between(-10, 25)
+  Calendar {
+    weekdays: Set.of(rng.sample(Weekday.all, one_of(edit rng, [1, 3, 5, 5, 6, 7]))),
+    closed: Set.of(day(first).through(day(first + rng.between(-3, 8)))),
+  }
+}
+
 // Its posts are in no order, may repeat, and may be missing altogether.
 pub fn kiln(edit rng: Rng) -> Kiln {
   Kiln {
@@ -49,6 +60,7 @@ pub fn kiln(edit rng: Rng) -> Kiln {
     gap: one_of(edit rng, [0, 1, 10, 15, 40]),
     firing_days: rng.between(1, 3),
     glazing_days: rng.between(1, 5),
+    calendar: calendar(edit rng),
   }
 }
 
@@ -100,9 +112,16 @@ pub fn plan(edit rng: Rng) -> Plan {
     records.pieces[PieceId(number)] = Entry { piece: piece(edit rng) }
   }
 
+  // The turns are three days apart, or more where closed days keep a firing in the kiln.
+  var starts: List<Int> = [day(-6).day_number()]
+  for at in 0..6 {
+    starts.push(max(starts[at] + 3, records.kiln.unloading_day(starts[at])))
+  }
+
   for at, turn in rng.sample([-2, -1, 0, 1, 2, 3, 4], 5) {
     kind: Kind = if rng.between(-3, 6) > turn { :bisque } else { :glaze }
-    records.firings[FiringId(at + 1)] = firing(edit rng, kind, day(3 * turn))
+    date = Date.from_day_number(starts[turn + 2])
+    records.firings[FiringId(at + 1)] = firing(edit rng, kind, date)
   }
 
   var term = Plan.of(records)
@@ -113,7 +132,7 @@ pub fn plan(edit rng: Rng) -> Plan {
   }
 
   fired_count = one_of(edit rng, [0, 0, 0, 1, 1, 2, 3, 4])
-  for id in by_date[..fired_count] { term = changes.set_fired(term, id, true, day(30)) }
+  for id in by_date[..fired_count] { term = changes.set_fired(term, id, true, day(90)) }
   with_firing_days(term, rng.between(1, 3)) catch _ { term }
 }
 

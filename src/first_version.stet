@@ -5,7 +5,7 @@ import ./kiln { Kiln }
 import ./measures { Celsius }
 import ./records { Entry, FiringId, Records }
 import ./rows { PieceId }
-import ./work { Firing, Kind }
+import ./work { DaysTaken, Firing, Kind }
 
 pub data FiringV1 { kind: Kind, temperature: Celsius, date: Date, is_fired: Bool = false }
 
@@ -23,8 +23,9 @@ pub RecordsV1 is Json
 pub fn RecordsV1.upgraded(take self) -> Records {
   var firings = Map<FiringId, Firing>()
   for id, saved in @firings {
-    planned = Firing { kind: saved.kind, temperature: saved.temperature, date: saved.date }
-    firings[id] = planned.marked(saved.is_fired, @kiln)
+    FiringV1 { kind, temperature, date, is_fired } = saved
+    days_taken: DaysTaken? = if is_fired { @kiln.firing_days } else { none }
+    firings[id] = Firing { kind, temperature, date, is_fired, days_taken }
   }
 
   Records {

@@ -86,14 +86,16 @@ fn text_or_blank<T: Shown>(value: T?) -> Text {
   if value is some(given) { "{given}" } else { "" }
 }
 
-// It starts on the first day that the kiln is free for good, at the last such firing's temperature.
+// It starts on the first open day that the kiln is free for good, at the last such firing's
+// temperature.
 pub fn new_firing(plan: Plan, kind: Kind, today: Date) -> Form {
   firings = plan.records.firings.values().sorted_by(firing => firing.date)
-  unloadings = firings.filter_map(firing => firing.date.plus_days(firing.days(plan.records.kiln)))
-  free = unloadings.max() else today
+  kiln = plan.records.kiln
+  free = max(today, firings.filter_map(firing => firing.out_on(kiln)).max() else today)
+  date = calendar.date_of(kiln.calendar.first_open(free.day_number())) else free
   temperature =
     firings.last_where(firing => firing.kind == kind)?.temperature else kind.usual_temperature
-  for_firing(changes.next_firing_id(plan), Firing { kind, temperature, date: max(free, today) })
+  for_firing(changes.next_firing_id(plan), Firing { kind, temperature, date })
 }
 
 pub fn for_firing(id: FiringId, firing: Firing) -> Form {

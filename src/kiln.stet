@@ -17,7 +17,7 @@ pub data Kiln {
   gap: Clearance,
   // From the start of a firing until it's cool enough to unload.
   firing_days: Days,
-  // From unloading a bisque firing until its pieces can be fired again.
+  // The open days from unloading a bisque firing until its pieces can be fired again.
   glazing_days: Days,
   calendar: Calendar = always_open,
 }
@@ -36,6 +36,14 @@ pub fn Kiln.standard() -> Kiln {
     firing_days: 2,
     glazing_days: 2,
   }
+}
+
+// Returns the day that a firing comes out, if it starts on this one. Both are days' numbers.
+pub fn Kiln.unloading_day(self, start: Int) -> Int { @calendar.first_open(start + @firing_days) }
+
+// Returns the first day for the glaze firing of work whose bisque was unloaded on this one.
+pub fn Kiln.glazed_by(self, unloaded: Int) -> Int {
+  @calendar.after_open_days(unloaded, @glazing_days)
 }
 
 // Returns the shortest post that clears a piece of this height, or none if they're all too short.

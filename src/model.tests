@@ -1,5 +1,6 @@
 // A slow, plain planner that's written from NOTES.md. Keep it apart from the code that it checks.
-import time
+import time { Date }
+import ./calendar { Weekday }
 import ./kiln { Kiln }
 import ./plan { Plan }
 import ./records { FiringId }
@@ -37,9 +38,35 @@ pub fn Model.firing_with(self, piece: PieceId, kind: Kind) -> FiringId? {
     .first_where(id => @firings[id].kind == kind and @shelves[id].any(shelf => shelf.has(piece)))
 }
 
+pub fn days_after(date: Date, days: Int) -> Date {
+  date.plus_days(days) else panic("there is no such day")
+}
+
+pub fn Model.is_open(self, date: Date) -> Bool {
+  @kiln.calendar.weekdays.has(Weekday.all[date.weekday() - 1])
+    and not @kiln.calendar.closed.has(date)
+}
+
+pub fn Model.open_from(self, date: Date) -> Date {
+  if @is_open(date) { date } else { @open_from(days_after(date, 1)) }
+}
+
+// The day that an unfired firing comes out, if it starts on this one.
+pub fn Model.out_after(self, start: Date) -> Date {
+  @open_from(days_after(start, @kiln.firing_days))
+}
+
 // Only a firing that's marked as fired has days of its own.
-pub fn Model.days_to_fire(self, firing: Firing?) -> Int {
-  firing?.days_taken else @kiln.firing_days
+pub fn Model.out_on(self, firing: Firing) -> Date {
+  if firing.days_taken is some(days) {
+    days_after(firing.date, days)
+  } else {
+    @out_after(firing.date)
+  }
+}
+
+pub fn Model.leaves_time_to_glaze(self, bisque_out: Date, glaze: Date) -> Bool {
+  bisque_out.through(days_after(glaze, -1)).count(date => @is_open(date)) >= @kiln.glazing_days
 }
 
 pub fn Model.move_piece(edit self, piece: PieceId, to: FiringId, slot: Slot) {
@@ -73,7 +100,7 @@ fn Model.remove_empty_shelves(edit self) {
 pub fn Model.keeps_the_rules(self) -> Bool {
   @firings.all((id, firing) => {
     is_alone = @firings.all((other_id, other) => {
-      is_in_the_way = 0 <= time.days_between(firing.date, other.date) < @days_to_fire(firing)
+      is_in_the_way = firing.date <= other.date < @out_on(firing)
       other_id == id or (firing.is_fired and other.is_fired) or not is_in_the_way
     })
 
@@ -91,9 +118,10 @@ fn Model.may_hold(self, firing: Firing, id: PieceId) -> Bool {
   if firing.kind is :bisque { return piece.bisqued_on is none }
 
   bisque = @firing_with(id, :bisque).map(first => @firings[first])
-  days = time.days_between(bisque?.date else piece.bisqued_on else return false, firing.date)
-  if firing.is_fired { return days > 0 and bisque?.is_fired != false }
-  days >= @days_to_fire(bisque) + @kiln.glazing_days
+  start = bisque?.date else piece.bisqued_on else return false
+  if firing.is_fired { return firing.date > start and bisque?.is_fired != false }
+  out = if bisque is some(first) { @out_on(first) } else { @out_after(start) }
+  @leaves_time_to_glaze(out, firing.date)
 }
 
 fn Model.fits(self, shelves: [Set<PieceId>], kind: Kind) -> Bool {
@@ -154,7 +182,7 @@ fn fit_in_rows(kiln: Kiln, all_sides: [(Int, Int)], has_posts: Bool) -> Bool {
 }
 
 // Writes a date as "Mon 11 Jan".
-pub fn written(date: time.Date) -> Text {
+pub fn written(date: Date) -> Text {
   weekdays = ["Mon", "Tue", "Wed", "Thu", "Fri", "Sat", "Sun"]
   months = ["Jan", "Feb", "Mar", "Apr", "May", "Jun", "Jul", "Aug", "Sep", "Oct", "Nov", "Dec"]
   "{weekdays[time.days_between(january(11), date).floor_mod(7)]} {date.day} {months[date.month - 1]}"

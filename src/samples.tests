@@ -6,7 +6,7 @@ import ./changes
 import ./kiln { Kiln }
 import ./measures { Days }
 import ./plan { Plan }
-import ./records { FiringId, Records }
+import ./records { Entry, FiringId, Records }
 import ./rows { PieceId }
 import ./work { Firing, Heat, Piece }
 
@@ -75,6 +75,17 @@ pub fn loaded_with(pieces: [Piece]) -> Plan {
   }
 
   plan
+}
+
+// Returns a plan with no firings, in a studio that's open on weekdays.
+pub fn weekday_plan(pieces: [Piece]) -> Plan {
+  var records = Records { kiln: Kiln { ..Kiln.standard(), calendar: weekdays_only } }
+  for at, piece in pieces { records.pieces[PieceId(at + 1)] = Entry { piece } }
+  Plan.of(records)
+}
+
+pub fn with_calendar(plan: Plan, calendar: Calendar) -> Plan {
+  changes.set_kiln(plan, Kiln { ..plan.records.kiln, calendar })
 }
 
 pub fn with_firing_days(plan: Plan, firing_days: Days) -> Plan {

@@ -53,18 +53,19 @@ pub spec fn is_in_order(records: Records, entry: Entry) -> Bool {
   booking = entry.glaze else return true
   glaze = records.firings.get(booking.firing) else return false
   if entry.piece.bisqued_on is some(date) {
-    return follows(records.kiln, date, records.kiln.firing_days, glaze)
+    return follows(records.kiln, date, date.day_number() + records.kiln.firing_days, glaze)
   }
 
   first = entry.bisque else return false
   records.firings.get(first.firing) is some(bisque)
-    and follows(records.kiln, bisque.date, bisque.days(records.kiln), glaze)
+    and follows(records.kiln, bisque.date, bisque.cooling_day(records.kiln), glaze)
     and (bisque.is_fired or not glaze.is_fired)
 }
 
-spec fn follows(kiln: Kiln, bisque_date: time.Date, bisque_days: Int, glaze: Firing) -> Bool {
-  days = glaze.date.day_number() - bisque_date.day_number()
-  days > 0 and (glaze.is_fired or days >= bisque_days + kiln.glazing_days)
+// The days that a cool bisque waits to be unloaded are closed, so they don't count.
+spec fn follows(kiln: Kiln, bisque_date: time.Date, cooling_day: Int, glaze: Firing) -> Bool {
+  days_to_glaze = kiln.calendar.open_days(cooling_day, glaze.date.day_number())
+  glaze.date > bisque_date and (glaze.is_fired or days_to_glaze >= kiln.glazing_days)
 }
 
 // A piece that came bisqued also has a glaze to be fired for, and no second bisque.
@@ -102,11 +103,15 @@ fn order_problem(records: Records, entry: Entry) -> Problem? {
   bisque_date = entry.piece.bisqued_on else bisque?.date else return :no_bisque
   if glaze.is_fired and bisque is some(first) and not first.is_fired { return :bisque_not_fired }
 
-  bisque_days = bisque?.days(records.kiln) else records.kiln.firing_days
-
   // Firings that are over mustn't stop the studio from allowing more time in future.
-  needed = if glaze.is_fired { 1 } else { bisque_days + records.kiln.glazing_days }
-  days_short = needed - time.days_between(bisque_date, glaze.date)
+  kiln = records.kiln
+  first_day = if glaze.is_fired {
+    bisque_date.day_number() + 1
+  } else {
+    kiln.glazed_by(bisque?.unloading_day(kiln) else kiln.unloading_day(bisque_date.day_number()))
+  }
+
+  days_short = first_day - glaze.date.day_number()
   if days_short > 0 { :no_time_to_glaze(days_short) } else { none }
 }
 
@@ -119,9 +124,12 @@ pub spec fn take_turns(records: Records) -> Bool {
   }
 }
 
+// An unfired firing stays in the kiln once it's cool, until there's an open day.
 pub spec fn starts_during(kiln: Kiln, firing: Firing, other: Firing) -> Bool {
-  other.date.day_number() <= firing.date.day_number() < other.unloading_day(kiln)
-    and not (firing.is_fired and other.is_fired)
+  (day, cooling_day) = (firing.date.day_number(), other.cooling_day(kiln))
+  is_out =
+    day >= cooling_day and (other.is_fired or kiln.calendar.open_days(cooling_day, day + 1) > 0)
+  other.date <= firing.date and not is_out and not (firing.is_fired and other.is_fired)
 }
 
 // Returns whether two firings would need the kiln on the same day. It can be reloaded on the day
@@ -130,5 +138,6 @@ pub fn overlap(kiln: Kiln, a: Firing, b: Firing) -> Bool {
   claim result == (starts_during(kiln, a, b) or starts_during(kiln, b, a))
 
   not (a.is_fired and b.is_fired)
-    and -b.days(kiln) < time.days_between(a.date, b.date) < a.days(kiln)
+    and a.date.day_number() < b.unloading_day(kiln)
+    and b.date.day_number() < a.unloading_day(kiln)
 }

@@ -1,10 +1,10 @@
 // Takes drawn steps of every kind, in the planner and in a plain model of it.
 import json
 import random { Rng }
+import time
 import ./changes
 import ./drawn { one_of }
 import ./kiln { Kiln }
-import ./measures { Days }
 import ./model { Model, is_no_larger }
 import ./outline
 import ./plan { Plan }
@@ -12,7 +12,7 @@ import ./records { FiringId, Records }
 import ./rows { PieceId }
 import ./shelving { Slot }
 import ./storage
-import ./work { Firing, Kind, Piece }
+import ./work { DaysTaken, Firing, Kind, Piece }
 
 const today = drawn.day(9)
 
@@ -40,7 +40,7 @@ fn draw_step(edit rng: Rng, plan: Plan) -> Step {
   pieces = plan.records.pieces.keys()
   suited = pieces.filter(each => changes.booking_problem(plan, each, id) is none)
   piece = rng.choice(if rng.chance(0.7) { suited } else { pieces }) else return add_piece
-  match rng.below(28) {
+  match rng.below(29) {
     0..=1 => add_piece
     2..=3 if shelves > 1 => :swap(id, rng.below(shelves - 1), shelves - 1)
     4..=5 => add_firing
@@ -55,6 +55,7 @@ fn draw_step(edit rng: Rng, plan: Plan) -> Step {
     17..=18 if shelves > 0 => :swap(id, rng.below(shelves), rng.below(shelves))
     19 => :set_kiln(Kiln { ..plan.records.kiln, firing_days: rng.between(1, 4) })
     20..=22 => :put_piece(piece, drawn.smaller(edit rng, plan.records.pieces[piece].piece))
+    23 => :set_kiln(Kiln { ..plan.records.kiln, calendar: drawn.calendar(edit rng) })
     else => :move(piece, id, one_of(edit rng, shelving.slots(shelves)))
   }
 }
@@ -108,7 +109,9 @@ fn modeled(take model: Model, step: Step) -> Model? {
     }
     :set_fired(id, is_fired) => {
       if is_fired and model.firings[id].date > today { return none }
-      days_taken: Days? = if is_fired { model.kiln.firing_days } else { none }
+      date = model.firings[id].date
+      days = time.days_between(date, model.out_after(date))
+      days_taken: DaysTaken? = if is_fired { days } else { none }
       model.firings[id] = Firing { ..model.firings[id], is_fired, days_taken }
     }
     :move(id, firing, slot) => model.move_piece(id, firing, slot)

@@ -65,10 +65,9 @@ fn whereabouts(records: Records, entry: Entry, kind: Kind, today: Date) -> Text 
   booking = entry.booking(kind) else return "waiting for a place"
   firing = records.firings[booking.firing]
   state = if firing.is_fired { "fired on" } else { "planned for" }
-  unloading = firing.date.plus_days(firing.days(records.kiln))
   out = if advice.is_missed(records.kiln, firing, today) {
     ", not yet fired"
-  } else if unloading is some(date) {
+  } else if firing.out_on(records.kiln) is some(date) {
     ", out on {short_date(date)}"
   } else {
     ""

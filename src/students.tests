@@ -2,7 +2,7 @@ import random
 import ./calendar { always_open }
 import ./changes
 import ./drawn
-import ./model { Model, written }
+import ./model { Model, days_after, written }
 import ./samples {
   first_bisque, first_glaze, january, loaded_with, mug, opened, plan_with, with_firing_days,
 }
@@ -113,25 +113,16 @@ const class_list: List<List<Text>> = [
   ["Zoë"],
 ]
 
-fn days_after(date: Date, days: Int) -> Date {
-  date.plus_days(days) else panic("there is no such day")
-}
-
 // This is none if the firing should have been unloaded by now, and hasn't been fired.
 fn expected_start(model: Model, id: PieceId, kind: Kind, today: Date) -> Date? {
   firing = model.firings[try model.firing_with(id, kind)]
-  if firing.is_fired or today <= days_after(firing.date, model.kiln.firing_days) {
-    firing.date
-  } else {
-    none
-  }
+  if firing.is_fired or today <= model.out_on(firing) { firing.date } else { none }
 }
 
 fn expected_place(model: Model, id: PieceId, kind: Kind, today: Date) -> Text {
   number = model.firing_with(id, kind) else return "waiting for a place"
   firing = model.firings[number]
-  dates =
-    "{written(firing.date)}, out on {written(days_after(firing.date, model.days_to_fire(firing)))}"
+  dates = "{written(firing.date)}, out on {written(model.out_on(firing))}"
   if firing.is_fired {
     "firing {number}, fired on {dates}"
   } else if expected_start(model, id, kind, today) is none {
@@ -141,12 +132,15 @@ fn expected_place(model: Model, id: PieceId, kind: Kind, today: Date) -> Text {
   }
 }
 
-fn days_in_kiln(model: Model, id: PieceId, kind: Kind) -> Int {
-  model.days_to_fire(model.firing_with(id, kind).map(number => model.firings[number]))
+// A firing that has no start is still to be planned, on an open day that's no sooner than `from`.
+fn expected_out(model: Model, id: PieceId, kind: Kind, start: Date?, from: Date) -> Date {
+  date = start else return model.out_after(model.open_from(from))
+  number = model.firing_with(id, kind) else return model.out_after(date)
+  model.out_on(model.firings[number])
 }
 
 fn expected_piece(model: Model, id: PieceId, today: Date) -> List<Text> {
-  (kiln, piece) = (model.kiln, model.pieces[id])
+  piece = model.pieces[id]
   soonest = max(today, piece.handed_in)
   bisque = if piece.bisqued_on is some(date) {
     "fired on {written(date)}"
@@ -156,13 +150,14 @@ fn expected_piece(model: Model, id: PieceId, today: Date) -> List<Text> {
 
   var places: List<Text> = ["      Bisque: {bisque}"]
   var start = piece.bisqued_on else expected_start(model, id, :bisque, today)
-  var out = days_after(start else soonest, days_in_kiln(model, id, :bisque))
+  var out = expected_out(model, id, :bisque, start, soonest)
   if piece.glaze is not none {
     places.push("      Glaze:  {expected_place(model, id, :glaze, today)}")
-    glazed = days_after(out, kiln.glazing_days)
+    var glazed = out
+    while not model.leaves_time_to_glaze(out, glazed) { glazed = days_after(glazed, 1) }
     planned = expected_start(model, id, :glaze, today)
     start = if start is none and planned is some(date) and date < glazed { none } else { planned }
-    out = days_after(start else max(soonest, glazed), days_in_kiln(model, id, :glaze))
+    out = expected_out(model, id, :glaze, start, max(soonest, glazed))
   }
 
   var title = "  #{id} {piece.name}: due {written(piece.due)}"

@@ -1,8 +1,9 @@
 // Pieces and firings, and which of them suit each other.
 import json { Json }
 import time { Date }
+import ./calendar { date_of, max_closed_days }
 import ./kiln { Kiln }
-import ./measures { Celsius, Days, Length }
+import ./measures { Celsius, Length }
 
 // Names go on printed sheets, so they hold no control characters.
 pub type Name = Text where not it.is_blank() and not it.chars.any(char => char.is_unsafe_to_print())
@@ -40,28 +41,42 @@ pub table Kind | title: Str | usual_temperature: Celsius {
   glaze        | "Glaze"    | 1240
 }
 
+// A firing can take a year to cool. If just one weekday is open, it may then wait six days for
+// that, and a week more for each closed date.
+pub type DaysTaken = Int where 1 <= it <= 365 + 6 + 7 * max_closed_days
+
 pub data Firing {
   kind: Kind,
   temperature: Celsius,
   date: Date,
   is_fired: Bool = false,
-  // The kiln's days to fire, as they were when this was marked as fired.
-  days_taken: Days? = none,
+  // The days from its start until it came out, as they were when it was marked as fired.
+  days_taken: DaysTaken? = none,
 } where is_fired == (days_taken is not none)
 
 pub fn Firing.marked(self, is_fired: Bool, kiln: Kiln) -> Firing {
   claim result.is_fired == is_fired
   claim (result.kind, result.temperature, result.date) == (@kind, @temperature, @date)
-  claim result.days(kiln) == if is_fired { @days(kiln) } else { kiln.firing_days }
+  claim if is_fired { result.unloading_day(kiln) == @unloading_day(kiln) }
 
-  Firing { ..self, is_fired, days_taken: if is_fired { @days(kiln) } else { none } }
+  days = @unloading_day(kiln) - @date.day_number()
+  Firing { ..self, is_fired, days_taken: if is_fired { days } else { none } }
 }
 
-// Returns the days from its start until it's cool enough to unload.
-pub fn Firing.days(self, kiln: Kiln) -> Days { @days_taken else kiln.firing_days }
+// The first day that it could be unloaded, if the studio were open.
+pub spec fn Firing.cooling_day(self, kiln: Kiln) -> Int {
+  @date.day_number() + (@days_taken else kiln.firing_days)
+}
 
 // Returns a day's number, since it may be after the last date that there is.
-pub fn Firing.unloading_day(self, kiln: Kiln) -> Int { @date.day_number() + @days(kiln) }
+pub fn Firing.unloading_day(self, kiln: Kiln) -> Int {
+  claim @is_fired or kiln.calendar.is_open(result)
+
+  start = @date.day_number()
+  if @days_taken is some(days) { start + days } else { kiln.unloading_day(start) }
+}
+
+pub fn Firing.out_on(self, kiln: Kiln) -> Date? { date_of(@unloading_day(kiln)) }
 
 pub fn Firing.heat_label(self) -> Text { "{@kind.title} {@temperature}°C" }
 
