@@ -139,6 +139,14 @@ pub fn App.delete(edit self, row: Row) {
   }
 }
 
+pub fn App.delete_firings_from(edit self, id: FiringId) {
+  @change(
+    :firing(id),
+    "Deleted firing {id}, and every later unfired one.",
+    plan => changes.delete_firings_from(plan, id),
+  )
+}
+
 // Asks where the selected piece should go.
 pub fn App.choose_place(edit self) {
   (piece, kind) = match @row() {

@@ -228,6 +228,17 @@ pub fn delete_firing(plan: Plan, id: FiringId) -> Plan {
   changed(plan, (edit records) => remove_firing(edit records, id))
 }
 
+// Deletes the firing, and every unfired one with a later date.
+pub fn delete_firings_from(plan: Plan, first: FiringId) -> Plan {
+  from = plan.records.firings[first].date
+  var left = delete_firing(plan, first)
+  for id, firing in plan.records.firings {
+    if not firing.is_fired and firing.date > from { left = delete_firing(left, id) }
+  }
+
+  left
+}
+
 fn remove_firing(edit records: Records, id: FiringId) {
   claim if keep_the_rules(old records) { is_fitting_change(old records, records) }
   claim keeps_pieces(old records, records, none) and frees_no_number(old records, records)

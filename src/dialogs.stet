@@ -64,6 +64,10 @@ fn delete_dialog(edit app: App, row: Row) {
     }
 
     if ui.is_pressed(:char('y'), help: "delete") { app.delete(row) }
+    if row is :firing(id) and ui.is_pressed(:char('l'), help: "and every later unfired one") {
+      app.delete_firings_from(id)
+    }
+
     if ui.is_pressed(:char('n'), help: "keep") or ui.is_pressed(:escape) { app.close_dialog() }
     ui.key_help()
   })

@@ -1,7 +1,8 @@
+import ./changes
 import ./driver { Driver, clear_field, down, escape }
 import ./kiln { Kiln }
 import ./plan { Plan }
-import ./records { Records }
+import ./records { Entry, FiringId, Records }
 import ./rows { PieceId }
 import ./samples { january, loaded_with, mug, opened }
 import ./work { Piece }
@@ -32,6 +33,15 @@ test "an edit that breaks a rule stays in its form, with the reason" {
   expect driver.app.plan.records.kiln.height == 680
   driver.press("0\r")
   expect driver.app.dialog is none and driver.app.plan.records.kiln.height == 1000
+}
+
+test "so does closing a day that's needed for glazing" {
+  var driver = Driver(changes.fill(loaded_with([mug()]), samples.first_glaze))
+  driver.press("k{"\t".repeat(11)}2027-01-14\r")
+  expect driver.screen().contains("Closed 2027-01-14")
+    and driver.screen().contains("Refused: piece #1: its glaze firing is 1 day too soon")
+  driver.press("{clear_field}2027-01-17\r")
+  expect driver.app.dialog is none and driver.app.plan.records.kiln.calendar.closed.has(january(17))
 }
 
 test "a piece whose clay can't take its glaze stays in its form, which says what clashes" {
@@ -66,6 +76,28 @@ test "deleting asks first, and can be undone" {
   expect driver.app.plan.records == plan.records and driver.selection() == "#1 Mug, Ana 8 cm"
   driver.press("u")
   expect driver.screen().contains("nothing to undo")
+}
+
+test "l deletes a firing and every later unfired one, in one change" {
+  var plan = changes.fill(loaded_with([mug()]), samples.first_glaze)
+  plan = changes.put_firing(plan, FiringId(4), samples.bisque_on(5))
+  plan = changes.put_firing(plan, FiringId(5), samples.bisque_on(20))
+  plan = changes.set_fired(plan, samples.second_bisque, true, january(18))
+  var driver = Driver(plan)
+  driver.press("{down}x")
+  expect driver.screen().contains("l and every later unfired one")
+  driver.press("l")
+  expect driver.app.plan.records.firings.keys() == [samples.second_bisque, FiringId(4)]
+  expect driver.app.plan.records.pieces[PieceId(1)] == Entry { piece: mug() }
+  driver.press("u")
+  expect driver.app.plan.records == plan.records
+}
+
+test "l isn't offered for a piece" {
+  plan = loaded_with([mug()])
+  var driver = Driver(plan)
+  driver.press("{down}{down}xl")
+  expect driver.app.plan.records == plan.records and not driver.screen().contains("later")
 }
 
 test "undoing an addition doesn't free a number that may be on a sheet" {

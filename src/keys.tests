@@ -21,6 +21,7 @@ const actions: List<Text> = [
   "u",
   "xy",
   "xn",
+  "xl",
   "m\r",
   "m{down}\r",
   "p\r",

@@ -87,6 +87,11 @@ pub fn Model.take_out(edit self, piece: PieceId, kind: Kind) {
   @remove_empty_shelves()
 }
 
+pub fn Model.delete_firing(edit self, id: FiringId) {
+  for piece in @shelves[id].flat_map(shelf => shelf.keys()) { @take_out(piece, @firings[id].kind) }
+  _ = (@firings.swap_remove(id), @shelves.swap_remove(id))
+}
+
 fn Model.lift(edit self, piece: PieceId, kind: Kind) {
   from = @firing_with(piece, kind) else return
   for edit shelf in @shelves[from] { shelf.retain(other => other != piece) }

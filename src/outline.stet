@@ -106,7 +106,9 @@ fn firing_line(plan: Plan, id: FiringId, today: Date) -> Line {
   title = "Firing {id}: {firing.heat_label()}, {short_date(firing.date)}"
   shelves = plan.loads.get(id) else return Line { title, figure: "fired" }
   tall_count = shelves.sum(shelf => advice.tall_pieces(kiln, shelf).size)
-  warning = if firing.date < today { "past" } else if tall_count > 0 { "▲{tall_count}" } else { "" }
+  mark = if firing.date < today { "past" } else if tall_count > 0 { "▲{tall_count}" } else { "" }
+  closed = if kiln.calendar.is_open(firing.date.day_number()) { "" } else { "closed" }
+  warning = Text("{closed} {mark}".trim())
   Line { title, warning, figure: "{cm(stack.height(kiln, shelves))}/{cm(kiln.height)}" }
 }
 

@@ -22,6 +22,7 @@ type Step =
   | delete_piece(PieceId)
   | put_firing(FiringId, Firing)
   | delete_firing(FiringId)
+  | delete_from(FiringId)
   | set_fired(FiringId, Bool)
   | move(PieceId, FiringId, Slot)
   | take_out(PieceId, Kind)
@@ -40,7 +41,7 @@ fn draw_step(edit rng: Rng, plan: Plan) -> Step {
   pieces = plan.records.pieces.keys()
   suited = pieces.filter(each => changes.booking_problem(plan, each, id) is none)
   piece = rng.choice(if rng.chance(0.7) { suited } else { pieces }) else return add_piece
-  match rng.below(29) {
+  match rng.below(30) {
     0..=1 => add_piece
     2..=3 if shelves > 1 => :swap(id, rng.below(shelves - 1), shelves - 1)
     4..=5 => add_firing
@@ -56,6 +57,7 @@ fn draw_step(edit rng: Rng, plan: Plan) -> Step {
     19 => :set_kiln(Kiln { ..plan.records.kiln, firing_days: rng.between(1, 4) })
     20..=22 => :put_piece(piece, drawn.smaller(edit rng, plan.records.pieces[piece].piece))
     23 => :set_kiln(Kiln { ..plan.records.kiln, calendar: drawn.calendar(edit rng) })
+    24 if rng.chance(0.3) => :delete_from(id)
     else => :move(piece, id, one_of(edit rng, shelving.slots(shelves)))
   }
 }
@@ -67,6 +69,7 @@ fn planned(plan: Plan, step: Step) -> Plan {
     :delete_piece(id) => changes.delete_piece(plan, id)
     :put_firing(id, firing) => changes.put_firing(plan, id, firing)
     :delete_firing(id) => changes.delete_firing(plan, id)
+    :delete_from(id) => changes.delete_firings_from(plan, id)
     :set_fired(id, is_fired) => changes.set_fired(plan, id, is_fired, today)
     :move(id, firing, slot) => changes.move_piece(plan, id, firing, slot)
     :take_out(id, kind) => changes.take_out(plan, id, kind)
@@ -100,12 +103,12 @@ fn modeled(take model: Model, step: Step) -> Model? {
       model.firings[id] = firing
       if not model.shelves.has(id) { model.shelves[id] = [] }
     }
-    :delete_firing(id) => {
-      for piece in model.shelves[id].flat_map(shelf => shelf.keys()) {
-        model.take_out(piece, model.firings[id].kind)
+    :delete_firing(id) => model.delete_firing(id)
+    :delete_from(first) => {
+      from = model.firings[first].date
+      for id, firing in copy model.firings {
+        if not firing.is_fired and firing.date >= from { model.delete_firing(id) }
       }
-
-      _ = (model.firings.swap_remove(id), model.shelves.swap_remove(id))
     }
     :set_fired(id, is_fired) => {
       if is_fired and model.firings[id].date > today { return none }
@@ -126,7 +129,7 @@ fn modeled(take model: Model, step: Step) -> Model? {
 fn firings_opened(model: Model, step: Step) -> List<FiringId?> {
   match step {
     :set_kiln(_) | :put_piece(_, _) | :delete_piece(_) | :set_fired(_, _) => []
-    :put_firing(id, _) | :delete_firing(id) | :swap(id, _, _) | :fill(id) => [id]
+    :put_firing(id, _) | :delete_firing(id) | :delete_from(id) | :swap(id, _, _) | :fill(id) => [id]
     :move(piece, id, _) => [id, model.firing_with(piece, model.firings[id].kind)]
     :take_out(piece, kind) => [model.firing_with(piece, kind)]
   }

@@ -1,5 +1,5 @@
 import ./changes
-import ./driver { Driver, down, left, right, up }
+import ./driver { Driver, clear_field, down, left, right, up }
 import ./plan { Plan }
 import ./records { Records }
 import ./rows { PieceId }
@@ -22,6 +22,17 @@ test "a waiting piece shows its wait, and whether it's late or can never fit" {
   screen = Driver(plan_with([mug(), huge])).screen()
   (_, after_vase) = screen.cut_text("#2 Vase, Ben too big late 7 days")
   expect after_vase is some(rest) and rest.contains("#1 Mug, Ana 4 days")
+}
+
+test "a firing on a closed day says so until it's fired" {
+  var driver = Driver(samples.weekday_plan([]))
+  driver.press("b\t{clear_field}2027-01-16\r")
+  expect driver.selection() == "▾ Firing 1: Bisque 1000°C, Sat 16 Jan closed 0/68"
+  driver.app.today = january(17)
+  driver.press("")
+  expect driver.selection().ends_with("closed past 0/68")
+  driver.press("d")
+  expect driver.selection() == "▾ Firing 1: Bisque 1000°C, Sat 16 Jan fired"
 }
 
 test "Left folds a row or goes to its parent, and Right unfolds" {
