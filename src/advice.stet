@@ -3,7 +3,7 @@ import time { Date }
 import ./kiln { Kiln }
 import ./measures { Length }
 import ./records { Entry, Records }
-import ./rows { PieceId }
+import ./rows { PieceId, Pot }
 import ./stack { Shelf }
 import ./work { Firing }
 
@@ -33,6 +33,12 @@ fn is_tall(height: Length, middle: Length) -> Bool { 2 * height > 3 * middle }
 fn room_for(kiln: Kiln, shelf: Shelf, height: Length) -> Int {
   if shelf.post is none { return height + kiln.headroom }
   kiln.post_for(height) else panic("the shelf's own post clears it")
+}
+
+// Returns whether the pot doesn't fit even the empty kiln.
+pub fn is_too_big(kiln: Kiln, pot: Pot) -> Bool {
+  _ = stack.build(kiln, [[pot]]) catch _ { return true }
+  false
 }
 
 // Its last firing is marked as fired.

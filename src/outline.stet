@@ -86,13 +86,7 @@ pub fn line(plan: Plan, row: Row, today: Date) -> Line {
     }
     :waiting(id, _) => {
       entry = plan.records.pieces[id]
-      is_too_big = {
-        _ = stack.build(plan.records.kiln, [[entry.pot(id)]])
-        false
-      } catch _ {
-        true
-      }
-
+      is_too_big = advice.is_too_big(plan.records.kiln, entry.pot(id))
       days = time.days_between(entry.piece.handed_in, today)
       wait = if days < 0 { "not in" } else { days.with_noun("day", "days") }
       piece_line(plan, id, today, if is_too_big { "too big" } else { "" }, wait)

@@ -1,4 +1,5 @@
 // The pieces that are waiting for a firing, in their order of priority.
+import time { Date }
 import ./records { Entry, Records }
 import ./rows { PieceId }
 import ./work { Kind }
@@ -9,6 +10,14 @@ pub fn is_waiting(entry: Entry, kind: Kind) -> Bool {
   match kind {
     :bisque => not has_bisque
     :glaze => has_bisque and entry.piece.glaze is not none and entry.glaze is none
+  }
+}
+
+// The piece needs a firing of this kind and has none, whether or not it's waiting for it yet.
+pub fn lacks(entry: Entry, kind: Kind) -> Bool {
+  match kind {
+    :bisque => entry.bisque is none and entry.piece.bisqued_on is none
+    :glaze => entry.glaze is none and entry.piece.glaze is not none
   }
 }
 
@@ -37,8 +46,11 @@ pub fn waiting(records: Records, kind: Kind) -> List<PieceId> {
 
   records.pieces
     .filter_map((id, entry) => if is_waiting(entry, kind) { id } else { none })
-    .sorted_by(id => {
-      piece = records.pieces[id].piece
-      (piece.handed_in, piece.due, Int(id))
-    })
+    .sorted_by(id => rank(records, id))
+}
+
+// Sorting by this puts pieces in a waiting list's order.
+pub fn rank(records: Records, id: PieceId) -> (Date, Date, Int) {
+  piece = records.pieces[id].piece
+  (piece.handed_in, piece.due, Int(id))
 }

@@ -4,7 +4,7 @@ import time { Date }
 import ./calendar { Calendar }
 import ./changes
 import ./kiln { Kiln }
-import ./measures { Days }
+import ./measures { Celsius, Days }
 import ./plan { Plan }
 import ./records { Entry, FiringId, Records }
 import ./rows { PieceId }
@@ -34,6 +34,15 @@ pub fn mug() -> Piece {
     handed_in: january(4),
     due: january(29),
   }
+}
+
+// Only one of these fits in a firing.
+pub fn big_piece() -> Piece { Piece { ..mug(), width: 400, depth: 400, height: 600 } }
+
+pub fn bisqued(piece: Piece) -> Piece { Piece { ..piece, bisqued_on: Date.of(2026, 12, 1) } }
+
+pub fn with_glaze(piece: Piece, low: Celsius, high: Celsius) -> Piece {
+  Piece { ..piece, glaze: Heat { low, high } }
 }
 
 pub fn bisque_on(day: Int) -> Firing {

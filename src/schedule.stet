@@ -104,15 +104,33 @@ fn order_problem(records: Records, entry: Entry) -> Problem? {
   if glaze.is_fired and bisque is some(first) and not first.is_fired { return :bisque_not_fired }
 
   // Firings that are over mustn't stop the studio from allowing more time in future.
-  kiln = records.kiln
   first_day = if glaze.is_fired {
     bisque_date.day_number() + 1
   } else {
-    kiln.glazed_by(bisque?.unloading_day(kiln) else kiln.unloading_day(bisque_date.day_number()))
+    try first_glaze_day(records, entry)
   }
 
   days_short = first_day - glaze.date.day_number()
   if days_short > 0 { :no_time_to_glaze(days_short) } else { none }
+}
+
+// Returns the first day for the piece's glaze firing, or none if it has no bisque.
+fn first_glaze_day(records: Records, entry: Entry) -> Int? {
+  kiln = records.kiln
+  unloaded = if entry.piece.bisqued_on is some(date) {
+    kiln.unloading_day(date.day_number())
+  } else {
+    (try records.firing_for(entry, :bisque)).unloading_day(kiln)
+  }
+
+  kiln.glazed_by(unloaded)
+}
+
+// Returns whether the piece's dates allow it in an unfired firing on this day.
+pub fn dates_allow(records: Records, entry: Entry, kind: Kind, date: time.Date) -> Bool {
+  entry.piece.handed_in <= date
+    and (kind is :bisque
+      or (first_glaze_day(records, entry) is some(first) and first <= date.day_number()))
 }
 
 // No firing starts while another is in the kiln, unless both of them are over.

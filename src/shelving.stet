@@ -266,7 +266,8 @@ fn without(groups: [List<Pot>], gone: [Pot]) -> List<List<Pot>> {
   left.filter(pots => not pots.is_empty())
 }
 
-fn has_slot(kiln: Kiln, groups: [List<Pot>], pot: Pot) -> Bool {
+// Returns whether the pot fits on one of these shelves, or on a new top or bottom one.
+pub fn has_slot(kiln: Kiln, groups: [List<Pot>], pot: Pot) -> Bool {
   claim if is_tidy(groups) and not has_piece(groups, pot.id) and has_room(kiln, groups, pot) {
     result
   }

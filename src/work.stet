@@ -116,6 +116,13 @@ pub fn mismatch(firing: Firing, piece: Piece) -> Mismatch? {
   none
 }
 
+// Returns the temperatures that suit the piece in this kind of firing, or none if none does.
+pub fn suited_heat(piece: Piece, kind: Kind) -> Heat? {
+  wanted = if kind is :bisque { piece.bisque } else { try piece.glaze }
+  if piece.clay_limit < wanted.low { return none }
+  Heat { low: wanted.low, high: min(wanted.high, piece.clay_limit) }
+}
+
 // Each firing that the piece needs could be planned so as to suit it.
 pub spec fn can_be_fired(piece: Piece) -> Bool {
   (piece.bisqued_on is not none or can_be_suited(:bisque, piece))

@@ -1,0 +1,110 @@
+// Chooses the firing to add on a day that the kiln is free. Each ready piece proposes one.
+import time { Date }
+import ./advice
+import ./changes
+import ./measures { Celsius }
+import ./plan { Plan }
+import ./queue
+import ./records { Entry, FiringId, Records }
+import ./rows { PieceId }
+import ./schedule
+import ./shelving
+import ./work { Firing, Heat, Kind }
+
+// Work that's due within this many days doesn't wait for a fuller firing.
+const urgent_days = 7
+
+// Returns the plan with a new, filled firing on this day, or none if it's better to wait.
+pub fn with_new_firing(plan: Plan, date: Date) -> Plan? {
+  var urgent: Plan? = none
+  for firing in proposed(plan.records, date) {
+    id = changes.next_firing_id(plan)
+    filled = changes.fill(changes.put_firing(plan, id, firing), id)
+    if not is_early(filled.records, id) { return filled }
+    if urgent is none and holds_urgent_work(filled.records, id) { urgent = filled }
+  }
+
+  urgent
+}
+
+// Returns the ready pieces' firings in their order. Pieces that agree have one between them.
+fn proposed(records: Records, date: Date) -> List<Firing> {
+  (bisque, glaze) = (ready(records, :bisque, date), ready(records, :glaze, date))
+  (bisque_votes, glaze_votes) = (votes(bisque), votes(glaze))
+  var firings = List<Firing>()
+  for each in (bisque + glaze).sorted_by(each => queue.rank(records, each.id)) {
+    counts = if each.kind is :bisque { bisque_votes } else { glaze_votes }
+    firings.push_unique(Firing { kind: each.kind, temperature: best_in(each.heat, counts), date })
+  }
+
+  firings
+}
+
+// `heat` has the temperatures that suit the piece, in the kind of firing that it waits for.
+data Ready { id: PieceId, kind: Kind, heat: Heat }
+
+fn ready(records: Records, kind: Kind, date: Date) -> List<Ready> {
+  records.pieces.filter_map((id, entry) => {
+    if not is_ready(records, entry, kind, date) or not counts(records, id) { return none }
+    Ready { id, kind, heat: work.suited_heat(entry.piece, kind) else panic("it can be fired") }
+  })
+}
+
+fn is_ready(records: Records, entry: Entry, kind: Kind, date: Date) -> Bool {
+  queue.is_waiting(entry, kind) and schedule.dates_allow(records, entry, kind, date)
+}
+
+// A piece that can never be finished has no say, though a fill may still load it.
+fn counts(records: Records, id: PieceId) -> Bool {
+  entry = records.pieces[id]
+  work.clash(entry.piece) is none and not advice.is_too_big(records.kiln, entry.pot(id))
+}
+
+// Returns how many of these pieces each temperature suits, for those that suit any.
+fn votes(pieces: [Ready]) -> Map<Int, Int> {
+  var all = Map<Int, Int>()
+  for piece in pieces {
+    for temperature in piece.heat.low..=piece.heat.high { all.increment(temperature) }
+  }
+
+  all
+}
+
+// Returns the middle of the coolest unbroken run of the temperatures that have the most votes.
+fn best_in(heat: Heat, counts: Map<Int, Int>) -> Celsius {
+  var first = heat.low
+  for temperature in heat.low..=heat.high {
+    if counts[temperature] > counts[first] { first = temperature }
+  }
+
+  var last = first
+  while last < heat.high and counts[last + 1] == counts[first] { last += 1 }
+  (first + last) / 2
+}
+
+// It took all the ready work that suits it, and has a place for a piece that will be ready later.
+fn is_early(records: Records, id: FiringId) -> Bool {
+  firing = records.firings[id]
+  left_out = records.pieces.keys().filter(piece => {
+    entry = records.pieces[piece]
+    queue.lacks(entry, firing.kind)
+      and work.mismatch(firing, entry.piece) is none
+      and counts(records, piece)
+  })
+
+  if left_out.any(piece => is_ready(records, records.pieces[piece], firing.kind, firing.date)) {
+    return false
+  }
+
+  groups = records.groups(id)
+  left_out.any(piece => shelving.has_slot(records.kiln, groups, records.pieces[piece].pot(piece)))
+}
+
+fn holds_urgent_work(records: Records, id: FiringId) -> Bool {
+  date = records.firings[id].date
+  records.pieces.any((piece, entry) => {
+    entry.shelf_in(id) is not none
+      and time.days_between(date, entry.piece.due) <= urgent_days
+      and counts(records, piece)
+  })
+}
