@@ -72,6 +72,7 @@ pub type Refusal =
   | overlap(FiringId, FiringId)
   | fired(FiringId)
   | in_future(FiringId)
+  | missed(FiringId)
   | no_numbers_left
 
 pub Refusal is Shown {
@@ -82,6 +83,7 @@ pub Refusal is Shown {
       :overlap(a, b) => "firings {a} and {b} would need the kiln at the same time"
       :fired(id) => "firing {id} has been fired"
       :in_future(id) => "the date of firing {id} hasn't come yet"
+      :missed(id) => "firing {id} was missed. Mark it fired, or edit its date"
       :no_numbers_left => "this plan has no numbers left"
     }
   }

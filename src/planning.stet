@@ -1,0 +1,56 @@
+// Plans all of the waiting work, a day at a time.
+import time { Date }
+import ./advice
+import ./changes
+import ./plan { Plan, Refusal }
+import ./proposals
+import ./records { FiringId, Records }
+import ./schedule
+import ./work { Firing }
+
+// The days to plan, including both ends.
+pub data Period { from: Date, until: Date }
+
+pub fn planned(plan: Plan, period: Period, today: Date) -> Plan {
+  refuse_if_missed(plan.records, today)
+  var so_far = copy plan
+  for date in period.from.through(period.until) {
+    if with_day_planned(so_far, date) is some(next) { so_far = next }
+  }
+
+  so_far
+}
+
+// Nobody knows when a missed firing's pieces will come out, so there's no planning around them.
+pub fn refuse_if_missed(records: Records, today: Date) {
+  for id in records.firings_by_date() {
+    if advice.is_missed(records.kiln, records.firings[id], today) and piece_count(records, id) > 0 {
+      fail Refusal.missed(id)
+    }
+  }
+}
+
+// Returns none if there's nothing to add on this day.
+fn with_day_planned(plan: Plan, date: Date) -> Plan? {
+  records = plan.records
+  for id, firing in records.firings {
+    if firing.date == date and not firing.is_fired {
+      // A fill that adds nothing may still number the shelves afresh, which isn't a change to undo.
+      filled = changes.fill(plan, id)
+      return if piece_count(filled.records, id) > piece_count(records, id) { filled } else { none }
+    }
+  }
+
+  if is_free(records, date) { proposals.with_new_firing(plan, date) } else { none }
+}
+
+// The day is open, and a firing would overlap no other, whatever its kind and heat.
+fn is_free(records: Records, date: Date) -> Bool {
+  new = Firing { kind: :bisque, temperature: 1000, date }
+  records.kiln.calendar.is_open(date.day_number())
+    and not records.firings.any((_, other) => schedule.overlap(records.kiln, new, other))
+}
+
+fn piece_count(records: Records, id: FiringId) -> Size {
+  records.pieces.count((_, entry) => entry.shelf_in(id) is not none)
+}

@@ -1,0 +1,103 @@
+// Today is Friday the 8th, and the studio is open on weekdays.
+import ./measures { short_date }
+import ./model
+import ./records { Booking }
+import ./rows { PieceId }
+import ./samples {
+  big_piece, bisque_on, bisqued, closing, first_bisque, january, mug, numbers_in, weekday_plan,
+  with_calendar, with_glaze,
+}
+import ./work { Piece }
+
+fn planned_from(plan: Plan, from: Int = 8, until: Int = 31) -> Plan {
+  planned(plan, Period { from: january(from), until: january(until) }, january(8))
+}
+
+// Lists the firings by date, each with its pieces.
+fn listed(plan: Plan) -> List<Text> {
+  plan.records.firings_by_date().map(id => {
+    firing = plan.records.firings[id]
+    pieces = numbers_in(plan, id).join([]).sorted()
+    "{id}: {firing.heat_label()} {short_date(firing.date)} {pieces}"
+  })
+}
+
+test "a mug gets a bisque today, and a glaze firing as soon as it can be glazed" {
+  plan = planned_from(weekday_plan([mug()]))
+  expect listed(plan) == ["1: Bisque 1005°C Fri 8 Jan [1]", "2: Glaze 1240°C Wed 13 Jan [1]"]
+  expect planned_from(plan).records == plan.records
+}
+
+test "no firing starts before the first day, after the last, or on a closed one" {
+  plan = weekday_plan([mug()])
+  expect listed(planned_from(plan, from: 9))
+    == ["1: Bisque 1005°C Mon 11 Jan [1]", "2: Glaze 1240°C Fri 15 Jan [1]"]
+  expect listed(planned_from(with_calendar(plan, closing(11, 15))))
+    == ["1: Bisque 1005°C Fri 8 Jan [1]", "2: Glaze 1240°C Wed 20 Jan [1]"]
+  expect listed(planned_from(plan, until: each(8, 12))) == ["1: Bisque 1005°C Fri 8 Jan [1]"]
+  expect listed(planned_from(plan, until: 13)).size == 2
+}
+
+test "glazes that share a temperature share a firing" {
+  piece = bisqued(mug())
+  plan = weekday_plan([
+    with_glaze(piece, 1200, 1260),
+    Piece { ..with_glaze(piece, 1240, 1300), clay_limit: 1275 },
+    with_glaze(piece, 1040, 1100),
+    with_glaze(piece, 1200, 1220),
+  ])
+  expect listed(planned_from(plan)) == [
+    "1: Glaze 1210°C Fri 8 Jan [1, 4]",
+    "2: Glaze 1257°C Mon 11 Jan [2]",
+    "3: Glaze 1070°C Wed 13 Jan [3]",
+  ]
+}
+
+fn with_first_due(day: Int) -> List<Text> {
+  listed(planned_from(weekday_plan([Piece { ..bisqued(mug()), due: january(day) }, mug()])))
+}
+
+test "a glaze firing waits for the next bisque's work, until its own is due within a week" {
+  bisque: Text = "1: Bisque 1005°C Fri 8 Jan [2]"
+  expect with_first_due(29) == [bisque, "2: Glaze 1240°C Wed 13 Jan [1, 2]"]
+  expect with_first_due(18)
+    == [bisque, "2: Glaze 1240°C Mon 11 Jan [1]", "3: Glaze 1240°C Wed 13 Jan [2]"]
+  expect with_first_due(19)
+    == [bisque, "2: Glaze 1240°C Tue 12 Jan [1]", "3: Glaze 1240°C Thu 14 Jan [2]"]
+}
+
+test "a firing that's already planned is filled in its turn, and the others go around it" {
+  older = Piece { ..big_piece(), handed_in: model.days_after(january(1), -12) }
+  waiting = changes.put_firing(weekday_plan([big_piece(), older]), first_bisque, bisque_on(12))
+  plan = planned_from(waiting)
+  expect listed(plan) == [
+    "2: Bisque 1005°C Fri 8 Jan [2]",
+    "1: Bisque 1000°C Tue 12 Jan [1]",
+    "3: Glaze 1240°C Thu 14 Jan [2]",
+    "4: Glaze 1240°C Mon 18 Jan [1]",
+  ]
+  expect listed(changes.delete_firings_from(plan, first_bisque))
+    == ["2: Bisque 1005°C Fri 8 Jan [2]"]
+}
+
+test "one on a closed day is filled too" {
+  plan = changes.put_firing(weekday_plan([mug()]), first_bisque, bisque_on(9))
+  expect listed(planned_from(plan))
+    == ["1: Bisque 1000°C Sat 9 Jan [1]", "2: Glaze 1240°C Wed 13 Jan [1]"]
+}
+
+test "a firing that gains nothing is left just as it was" {
+  var records = copy planned_from(weekday_plan([mug()])).records
+  records.pieces[PieceId(1)].bisque = Booking { firing: first_bisque, shelf: 3 }
+  expect planned_from(Plan.of(records)).records == records
+}
+
+test "a missed firing has to be dealt with first, if it holds pieces" {
+  empty = changes.put_firing(weekday_plan([mug()]), first_bisque, bisque_on(4))
+  expect listed(planned_from(empty)).size == 3
+
+  missed = changes.fill(empty, first_bisque)
+  expect planned_from(missed) fails Refusal.missed(first_bisque)
+  expect listed(planned_from(changes.set_fired(missed, first_bisque, true, january(8))))
+    == ["1: Bisque 1000°C Mon 4 Jan [1]", "2: Glaze 1240°C Fri 8 Jan [1]"]
+}
