@@ -119,16 +119,16 @@ test "the newer piece goes in too if there's still room" {
 // Fills the firing, and expects that no piece left waiting is offered a place in it once the newer
 // pieces that the fill added are taken out, or is no larger than one of those. Returns the filled
 // plan.
-fn fill_fairly(plan: Plan) -> Plan {
-  kind = plan.records.firings[firing].kind
-  filled = changes.fill(plan, firing)
+pub fn fill_fairly(plan: Plan, number: FiringId = firing) -> Plan {
+  kind = plan.records.firings[number].kind
+  filled = changes.fill(plan, number)
   var without_newer = copy filled, newer = List<Piece>()
   for _, id in reverse queue.waiting(plan.records, kind) {
     this = plan.records.pieces[id].piece
     if filled.records.pieces[id].booking(kind) is none {
       places = destinations.list(without_newer, id, kind, january(8))
-      expect places.filter(place => place.outcome is :fits(_)) == []
-      if changes.booking_problem(plan, id, firing) is none {
+      expect places.filter(place => place.firing == number and place.outcome is :fits(_)) == []
+      if changes.booking_problem(plan, id, number) is none {
         expect newer.filter(added => is_no_larger(this, added)) == []
       }
     } else {
@@ -158,7 +158,7 @@ fn varied(edit rng: random.Rng, side: Int) -> Int {
 }
 
 // Returns a class's work, with each piece handed in on a day of its own.
-fn mixed_work(edit rng: random.Rng, count: Size) -> List<Piece> {
+pub fn mixed_work(edit rng: random.Rng, count: Size) -> List<Piece> {
   var waits = List.filled_by(count, day => day)
   rng.shuffle(edit waits)
   waits.map(waited => {

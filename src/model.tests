@@ -129,7 +129,20 @@ fn Model.may_hold(self, firing: Firing, id: PieceId) -> Bool {
   @leaves_time_to_glaze(out, firing.date)
 }
 
-fn Model.fits(self, shelves: [Set<PieceId>], kind: Kind) -> Bool {
+// Each firing that the piece needs has a temperature that its clay can take.
+pub fn Model.can_fire(self, id: PieceId) -> Bool {
+  piece = @pieces[id]
+  (piece.bisqued_on is not none or piece.bisque.low <= piece.clay_limit)
+    and (piece.glaze?.low else 0) <= piece.clay_limit
+}
+
+pub fn Model.fits_alone(self, id: PieceId) -> Bool {
+  piece = @pieces[id]
+  @kiln.shelf_thickness + piece.height + @kiln.headroom <= @kiln.height
+    and fit_in_rows(@kiln, [sides(piece)], has_posts: false)
+}
+
+pub fn Model.fits(self, shelves: [Set<PieceId>], kind: Kind) -> Bool {
   var height = 0
   for at, shelf in shelves {
     pieces = shelf.map(id => @pieces[id])
