@@ -42,7 +42,7 @@ pub fn is_too_big(kiln: Kiln, pot: Pot) -> Bool {
 }
 
 // Its last firing is marked as fired.
-spec fn is_finished(records: Records, entry: Entry) -> Bool {
+pub fn is_finished(records: Records, entry: Entry) -> Bool {
   last = if entry.piece.glaze is none { entry.bisque } else { entry.glaze }
   last is some(booking) and records.firings.get(booking.firing)?.is_fired == true
 }

@@ -1,0 +1,97 @@
+// Says what planning the waiting work would add, and what would still be late or without a firing.
+import time { Date }
+import ./advice
+import ./measures { short_date }
+import ./queue
+import ./records { FiringId, Records }
+import ./rows { PieceId }
+import ./work
+
+const numbers_per_line = 10
+
+pub fn lines(was: Records, now: Records, until: Date, today: Date) -> List<Text> {
+  firings = gaining_firings(was, now)
+  late = now.pieces.keys().filter(id => {
+    entry = now.pieces[id]
+    not advice.is_finished(now, entry) and advice.is_late(now, entry, today)
+  })
+
+  var all: List<Text> = [
+    summary(was, now, firings),
+    "{late.size.with_noun("unfinished piece", "unfinished pieces")} will be late.",
+  ]
+  if not firings.is_empty() { all.push("") }
+  for id in firings { all.append(firing_lines(was, now, id)) }
+
+  if not late.is_empty() { all.append(["", "Late:"]) }
+  for id in late {
+    all.push("  {title(now, id)}: due {short_date(now.pieces[id].piece.due)}")
+  }
+
+  unplaced = left_without(now, until)
+  if not unplaced.is_empty() { all.append(["", "Still without a firing:"]) }
+  for (id, reason) in unplaced { all.push("  {title(now, id)}: {reason}") }
+  all
+}
+
+// Lists them by date. A new firing is never empty, so it's one of them.
+pub fn gaining_firings(was: Records, now: Records) -> List<FiringId> {
+  now.firings_by_date().filter(id => not gained(was, now, id).is_empty())
+}
+
+fn gained(was: Records, now: Records, firing: FiringId) -> List<PieceId> {
+  now.pieces.filter_map((id, entry) => {
+    is_new = entry.shelf_in(firing) is not none and was.pieces[id].shelf_in(firing) is none
+    if is_new { id } else { none }
+  })
+}
+
+fn summary(was: Records, now: Records, firings: [FiringId]) -> Text {
+  last = firings.last() else return "There's nothing to add."
+  count = firings.count(id => not was.firings.has(id)).with_noun("new firing", "new firings")
+  "{count}. The last one listed comes {out(now, last)}."
+}
+
+fn firing_lines(was: Records, now: Records, id: FiringId) -> List<Text> {
+  (firing, pieces) = (now.firings[id], gained(was, now, id))
+  name = if was.firings.has(id) { "Firing" } else { "New firing" }
+  dates = "{short_date(firing.date)}, {out(now, id)}"
+  var all: List<Text> = ["{name} {id}: {firing.heat_label()}, {dates}, gains {pieces.size}:"]
+  for some_pieces in pieces.chunks(numbers_per_line) {
+    all.push("  " + some_pieces.map(piece => "#{piece}").join(" "))
+  }
+
+  all
+}
+
+fn out(records: Records, id: FiringId) -> Text {
+  date = records.firings[id].out_on(records.kiln) else return "out after the year 9999"
+  "out on {short_date(date)}"
+}
+
+fn title(records: Records, id: PieceId) -> Text {
+  piece = records.pieces[id].piece
+  "#{id} {piece.name}, {piece.student}"
+}
+
+type Reason = cannot_fire | too_big | no_firing_by(Date)
+
+Reason is Shown {
+  fn text(self) -> Text {
+    match self {
+      :cannot_fire => "can't fire"
+      :too_big => "too big"
+      :no_firing_by(date) => "no firing by {short_date(date)}"
+    }
+  }
+}
+
+// Returns each piece that lacks a firing, and why.
+fn left_without(records: Records, until: Date) -> List<(PieceId, Reason)> {
+  records.pieces.filter_map((id, entry) => {
+    if not queue.lacks(entry, :bisque) and not queue.lacks(entry, :glaze) { return none }
+    if work.clash(entry.piece) is not none { return (id, Reason.cannot_fire) }
+    if advice.is_too_big(records.kiln, entry.pot(id)) { return (id, Reason.too_big) }
+    (id, Reason.no_firing_by(until))
+  })
+}
