@@ -6,6 +6,8 @@ import ./destinations { Destination }
 import ./form { Field, Form }
 import ./outline { Row }
 import ./plan { Plan, Refusal }
+import ./planning
+import ./preview
 import ./queue
 import ./records { FiringId }
 import ./rows { PieceId }
@@ -16,12 +18,21 @@ import ./work { Kind }
 
 const undo_limit = 100
 
-pub type Dialog = form(Form) | delete(Row) | move(Move) | sheet(Sheet) | students(Search)
+pub type Dialog =
+  | form(Form)
+  | delete(Row)
+  | move(Move)
+  | sheet(Sheet)
+  | students(Search)
+  | preview(Preview)
 
 pub data Move { piece: PieceId, places: List<Destination>, selected: Size }
 
 // `lines` is what was found for `name`.
 pub data Search { name: Text, lines: List<Text> }
+
+// `plan` has the waiting work planned, and isn't the app's until it's accepted.
+pub data Preview { plan: Frozen<Plan>, lines: List<Text>, made_on: Date }
 
 // What the last action came to.
 pub data Notice { text: Text = "", is_refusal: Bool = false }
@@ -89,6 +100,11 @@ pub fn App.new_firing(edit self, kind: Kind) {
 
 pub fn App.edit_kiln(edit self) { @open(:form(form.for_kiln(@plan.records.kiln))) }
 
+pub fn App.choose_period(edit self) {
+  planning.refuse_if_missed(@plan.records, @today) catch refusal { return @refuse(refusal) }
+  @open(:form(form.for_period(@today)))
+}
+
 // Opens the form for the selected piece, or else for the selected firing.
 pub fn App.edit_selected(edit self) {
   if @row().piece_id() is some(id) {
@@ -100,7 +116,7 @@ pub fn App.edit_selected(edit self) {
 
 // The form stays open if it's refused. Returns the field that has to be corrected, if there is one.
 pub fn App.submit(edit self, entered: Form) -> Field? {
-  plan = entered.applied(@plan, @today) catch e {
+  @carry_out(entered) catch e {
     match e {
       form.Invalid(invalid) => {
         @notice = Notice { text: "{invalid.field.label}: {invalid.field.hint}", is_refusal: true }
@@ -110,13 +126,15 @@ pub fn App.submit(edit self, entered: Form) -> Field? {
         @notice = Notice { text: "{Field.clay_limit.label}: {clash}", is_refusal: true }
         return :clay_limit
       }
-      Refusal(refusal) => {
-        @refuse(refusal)
-        return none
-      }
+      Refusal(refusal) => @refuse(refusal)
     }
   }
 
+  none
+}
+
+fn App.carry_out(edit self, entered: Form) {
+  plan = entered.applied(@plan, @today)
   (row, done) = match entered.subject {
     :piece(id) if @row().piece_id() == id => (@row(), "Changed piece #{id}.")
     :piece(id) => {
@@ -125,10 +143,29 @@ pub fn App.submit(edit self, entered: Form) -> Field? {
     }
     :firing(id, _) => (Row.firing(id), "Firing {id} is planned.")
     :kiln => (@row(), "Changed the kiln.")
+    :period => return @show_preview(plan, entered.period(@today).until)
   }
 
   @accept(plan, row, done)
-  none
+}
+
+fn App.show_preview(edit self, take plan: Plan, until: Date) {
+  lines = preview.lines(@plan.records, plan.records, until, @today)
+  @open(:preview(Preview { plan: Frozen.of(plan), lines, made_on: @today }))
+}
+
+pub fn App.accept_preview(edit self, shown: Preview) {
+  // If it was left open overnight, it may start with a firing that's already past.
+  if shown.made_on != @today {
+    @dialog = none
+    @notice = Notice { text: "The day has changed. Press n to plan again.", is_refusal: true }
+    return
+  }
+
+  firings = preview.gaining_firings(@plan.records, shown.plan.records)
+  first = firings.first() else return @close_dialog()
+  done = "Planned the work for {firings.size.with_noun("firing", "firings")}."
+  @accept(shown.plan.value, :firing(first), done)
 }
 
 pub fn App.delete(edit self, row: Row) {

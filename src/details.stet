@@ -33,7 +33,7 @@ pub fn show(app: App, rows: Size) {
     :queue(_) => ui.text(
       "Check the kiln's measurements with k, and add pieces with a.\n\n"
         + "Plan a bisque firing with b or a glaze firing with g. Then f fills it, starting with "
-        + "the work that has waited longest."
+        + "the work that has waited longest.\n\nOr let n plan all the firings."
     )
   }
 }

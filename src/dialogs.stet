@@ -1,7 +1,7 @@
 // The boxes that open over the outline.
 import extra/term_ui as ui
 import extra/tui { Style }
-import ./app { App, Move, Notice, Search }
+import ./app { App, Move, Notice, Preview, Search }
 import ./form { Field, Form }
 import ./outline { Row }
 import ./sheets { Sheet }
@@ -14,6 +14,7 @@ pub fn show(edit app: App) {
     :move(move) => move_dialog(edit app, move)
     :sheet(sheet) => sheet_dialog(edit app, sheet)
     :students(search) => students_dialog(edit app, search)
+    :preview(preview) => preview_dialog(edit app, preview)
   }
 }
 
@@ -36,7 +37,8 @@ fn form_dialog(edit app: App, take form: Form) {
     }
 
     notice(app.notice)
-    ui.label("Tab next field  Ctrl-U clear it  Enter save  Esc cancel")
+    action = if form.subject is :period { "preview" } else { "save" }
+    ui.label("Tab next field  Ctrl-U clear it  Enter {action}  Esc cancel")
     if ui.is_pressed(:escape) { app.close_dialog() }
   })
 }
@@ -103,6 +105,15 @@ fn sheet_dialog(edit app: App, sheet: Sheet) {
     ui.scroll_list("lines", lines.size, at => ui.text(lines[at]))
     if ui.is_pressed(:enter, help: "save as {sheet.file_name}") { app.print(sheet) }
     if ui.is_pressed(:escape, help: "close") { app.close_dialog() }
+    ui.key_help()
+  })
+}
+
+fn preview_dialog(edit app: App, preview: Preview) {
+  ui.dialog("preview", "Plan the waiting work", width: :percent(100), height: :percent(100), () => {
+    ui.scroll_list("lines", preview.lines.size, at => ui.text(preview.lines[at]))
+    if ui.is_pressed(:enter, help: "accept") { app.accept_preview(preview) }
+    if ui.is_pressed(:escape, help: "cancel") { app.close_dialog() }
     ui.key_help()
   })
 }

@@ -4,7 +4,7 @@ import ./kiln { Kiln }
 import ./plan { Plan }
 import ./records { Entry, FiringId, Records }
 import ./rows { PieceId }
-import ./samples { january, loaded_with, mug, opened }
+import ./samples { january, loaded_with, mug, opened, weekday_plan }
 import ./work { Piece }
 
 test "a piece and a firing are entered from the keyboard" {
@@ -126,4 +126,54 @@ test "a student is looked up by part of a name, and a long list scrolls" {
   expect driver.screen().contains("#1 Mug: due")
   driver.press("z")
   expect driver.screen().contains("No work was found.")
+}
+
+test "n shows a preview, which Esc drops and Enter accepts as one change" {
+  plan = weekday_plan([mug()])
+  var driver = Driver(plan)
+  expect driver.screen().contains("n plan all s students k kiln u undo q quit")
+  driver.press("n\r")
+  expect driver.screen().contains("2 new firings. The last one listed comes out on Fri 15 Jan.")
+  driver.press(escape)
+  expect driver.app.plan.records == plan.records and driver.app.revision == 0
+
+  driver.press("n\r\r")
+  expect driver.selection().contains("Firing 1: Bisque 1005°C, Fri 8 Jan")
+    and driver.screen().contains("Firing 2: Glaze 1240°C, Wed 13 Jan")
+  driver.press("n\r")
+  expect driver.screen().contains("There's nothing to add.")
+  driver.press("\ru")
+  expect driver.app.plan.records == Records { ..plan.records, last_firing: 2 }
+}
+
+test "n doesn't plan from yesterday" {
+  var driver = Driver(weekday_plan([mug()]))
+  driver.press("n{clear_field}-1\r")
+  expect driver.app.dialog is some(:form(_)) and driver.screen().contains("From: Today or later")
+}
+
+test "nor does a preview that was left open overnight" {
+  var driver = Driver(weekday_plan([mug()]))
+  driver.press("n\r")
+  driver.app.today = january(9)
+  driver.press("\r")
+  expect driver.app.revision == 0 and driver.screen().contains("The day has changed.")
+}
+
+test "n names a missed firing that holds pieces" {
+  plan = changes.put_firing(weekday_plan([mug()]), FiringId(1), samples.bisque_on(4))
+  var driver = Driver(changes.fill(plan, FiringId(1)))
+  driver.press("n")
+  expect driver.app.dialog is none and driver.screen().contains("Refused: firing 1 was missed.")
+  driver.press("dn\r\r")
+  expect driver.selection().contains("Firing 2: Glaze 1240°C, Fri 8 Jan")
+}
+
+test "a long preview scrolls" {
+  var driver = Driver(weekday_plan(List.filled(12, samples.big_piece())))
+  driver.press("n\t{clear_field}+30\r")
+  last = "#12 Mug, Ana: no firing by Sun 7 Feb"
+  expect not driver.screen().contains(last)
+  driver.press(down.repeat(60))
+  expect driver.screen().contains(last)
 }

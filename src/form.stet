@@ -1,4 +1,5 @@
-// The forms for a piece, a firing and the kiln: what they start with, and how their text is read.
+// The forms for a piece, a firing, the kiln and the days to plan: what they start with, and how
+// their text is read.
 import time { Date }
 import unicode
 import ./calendar { Calendar, ClosedDates, Weekday, Weekdays, max_closed_days }
@@ -6,6 +7,7 @@ import ./changes
 import ./kiln { Kiln }
 import ./measures { Celsius, Clearance, Days, Length, cm }
 import ./plan { Plan }
+import ./planning { Period }
 import ./records { FiringId }
 import ./rows { PieceId }
 import ./work { Firing, Heat, Kind, Name, Piece }
@@ -33,12 +35,16 @@ pub table Field   | label: Str         | hint: Str {
   headroom        | "Clearance above"  | "0 to 1000 cm over each piece"
   gap             | "Clearance beside" | "0 to 1000 cm from other pieces and posts"
   firing_days     | "Days to fire"     | "1 to 365, from starting to unloading"
-  glazing_days    | "Days to glaze"    | "1 to 365, from unloading to the glaze firing"
+  glazing_days    | "Days to glaze"    | "1 to 365 open days, from unloading to the glaze firing"
   open_days       | "Open days"        | "One or more weekdays, as Mon Tue Fri"
   closed          | "Closed"           | "Up to 366 days, as 2027-02-15..2027-02-19 2027-03-26, or blank"
+  from            | "From"             | "Today or later, as 2027-03-19, or +3 for days from now"
+  until           | "Until"            | "Up to 366 days after From, as 2027-03-19, or +90 for days from now"
 }
 
-pub type Subject = piece(PieceId) | firing(FiringId, Kind) | kiln
+const max_days_to_plan = 366
+
+pub type Subject = piece(PieceId) | firing(FiringId, Kind) | kiln | period
 
 // `texts` is in the order that the fields are shown.
 pub data Form { subject: Subject, title: Text, texts: Map<Field, Text> }
@@ -140,6 +146,11 @@ fn closed_text(closed: ClosedDates) -> Text {
   ranges.map(((first, last)) => if first == last { "{first}" } else { "{first}..{last}" }).join(" ")
 }
 
+pub fn for_period(today: Date) -> Form {
+  texts = Map<Field, Text>.of_pairs([(:from, "{today}"), (:until, "+90")])
+  Form { subject: :period, title: "Plan the waiting work", texts }
+}
+
 // Returns the plan with the form's contents in it. Fails with the first Invalid field, a Clash or
 // a Refusal.
 pub fn Form.applied(self, plan: Plan, today: Date) -> Plan {
@@ -150,6 +161,7 @@ pub fn Form.applied(self, plan: Plan, today: Date) -> Plan {
       changes.put_firing(plan, id, Firing { kind, temperature, date: @date(:date, today) })
     }
     :kiln => changes.set_kiln(plan, @kiln())
+    :period => planning.planned(plan, @period(today), today)
   }
 }
 
@@ -193,6 +205,18 @@ fn Form.kiln(self) -> Kiln {
       closed: @read(:closed, closed_dates),
     },
   }
+}
+
+pub fn Form.period(self, today: Date) -> Period {
+  claim if succeeds {
+    today <= result.from <= result.until and time.days_between(result.from, result.until) <= 366
+  }
+
+  from = @date(:from, today)
+  if from < today { fail Invalid { field: :from } }
+  until = @date(:until, today)
+  if not 0 <= time.days_between(from, until) <= max_days_to_plan { fail Invalid { field: :until } }
+  Period { from, until }
 }
 
 fn Form.read<T: Owned>(self, field: Field, parse: fn(Str) -> T?) -> T {

@@ -103,6 +103,20 @@ test "a piece can't have come bisque fired on a day that's still to come" {
   expect mug_with(:bisqued_on, each("+3", "2027-01-09")) fails Invalid { field: :bisqued_on }
 }
 
+fn period_of(from: Str, until: Str) -> Period {
+  var form = for_period(january(8))
+  (form.texts[:from], form.texts[:until]) = (from, until)
+  form.period(january(8))
+}
+
+test "the days to plan start today or later, and end at most 366 days after that" {
+  expect for_period(january(8)).period(january(8)) == period_of("2027-01-08", "2027-04-08")
+  expect period_of("+1", "+1") == Period { from: january(9), until: january(9) }
+  expect "{period_of("+1", "+367").until}" == "2028-01-10"
+  expect period_of(each("-1", ""), "+90") fails Invalid { field: :from }
+  expect period_of("+1", each("+0", "+368", "")) fails Invalid { field: :until }
+}
+
 test "a new piece starts from the last, and a new firing on a free day" {
   plan = plan_with([Piece { ..mug(), student: "Ben", glaze: none }])
   piece = new_piece(plan, january(8)).texts

@@ -16,15 +16,25 @@ table Command | key: Char | help: Str {
   change      | 'e'       | "edit"
   delete      | 'x'       | "delete"
   new_piece   | 'a'       | "add piece"
-  new_bisque  | 'b'       | "new bisque"
-  new_glaze   | 'g'       | "new glaze"
+  new_bisque  | 'b'       | "bisque"
+  new_glaze   | 'g'       | "glaze"
+  plan_all    | 'n'       | "plan all"
   students    | 's'       | "students"
   kiln        | 'k'       | "kiln"
   undo        | 'u'       | "undo"
   quit        | 'q'       | "quit"
 }
 
-const general: List<Command> = [:new_piece, :new_bisque, :new_glaze, :students, :kiln, :undo, :quit]
+const general: List<Command> = [
+  :new_piece,
+  :new_bisque,
+  :new_glaze,
+  :plan_all,
+  :students,
+  :kiln,
+  :undo,
+  :quit,
+]
 
 table commands_for(row: Row, is_fired: Bool) -> List<Command> {
   :firing(_)       | false => [:fill, :sheet, :mark_fired, :change, :delete]
@@ -65,6 +75,7 @@ fn run(edit app: App, command: Command) {
     :new_piece => app.new_piece()
     :new_bisque => app.new_firing(:bisque)
     :new_glaze => app.new_firing(:glaze)
+    :plan_all => app.choose_period()
     :students => app.find_students("")
     :kiln => app.edit_kiln()
     :undo => app.undo()

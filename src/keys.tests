@@ -28,6 +28,8 @@ const actions: List<Text> = [
   "sa\r",
   "b\r",
   "g\r",
+  "n\r",
+  "n\r\r",
   "aJug\tLi\t10\t\t20\r",
   "k{clear_field}40\r",
   "k{clear_field}150\r",
