@@ -1,6 +1,6 @@
 #!/usr/bin/env python3
-"""Fills firings from a large school's end of term in the built program, and checks the printed
-sheets against the kiln with arithmetic of its own."""
+"""Fills and plans firings from a large school's end of term in the built program, and checks the
+printed sheets against the kiln with arithmetic of its own."""
 import datetime, fcntl, json, os, pty, random, re, select, struct, subprocess, termios, time
 
 PROGRAM = os.environ["PROGRAM"]
@@ -90,6 +90,27 @@ def fill_and_check(folder, shapes, piece_count, firing_count):
     assert printed(folder, "--students").count("Bisque: firing") == len(loaded)
 
 
+def plan_and_check(folder, piece_count):
+    pieces = write_plan(folder, POTS, piece_count, 0)
+    started = time.time()
+    # Open on weekdays only. Then plan the longest period that there is, and accept it.
+    type_into_planner(folder, b"k" + b"\t" * 10 + b"\x15Mon Tue Wed Thu Fri\r"
+                      + b"n\t\x15+366\r\rq")
+    seconds = time.time() - started
+
+    with open(f"{folder}/plan.json") as file:
+        firings = json.load(file)["firings"]
+    print(f"{folder}: {len(firings)} firings planned for {piece_count} pieces in {seconds:.1f} s")
+    loaded = dict(bisque=[], glaze=[])
+    for number, firing in firings:
+        assert datetime.date.fromisoformat(firing["date"]).weekday() < 5
+        loaded[firing["kind"]] += check_sheet(printed(folder, "--sheet", str(number)), pieces)
+    assert sorted(loaded["bisque"]) == sorted(loaded["glaze"]) == sorted(pieces)
+    assert not re.search("out on (Sat|Sun)", printed(folder, "--students"))
+
+
 random.seed(1)
 fill_and_check("pots", POTS, 2000, 30)
 fill_and_check("tiles", TEST_TILES, 2000, 1)
+plan_and_check("term", 200)
+plan_and_check("year", 2000)
