@@ -88,15 +88,20 @@ fn last_unloading(records: Records, entry: Entry, today: Date) -> Int {
   kiln = records.kiln
   if entry.piece.glaze is none { return bisque_unloading(records, entry, today) }
   if planned_glaze(records, entry, today) is some(glaze) { return glaze.unloading_day(kiln) }
-  glazed = kiln.glazed_by(bisque_unloading(records, entry, today))
+  glazed = glazed_by(records, entry, today)
   soonest_unloading(kiln, max(glazed, max(today, entry.piece.handed_in).day_number()))
 }
 
 fn bisque_unloading(records: Records, entry: Entry, today: Date) -> Int {
   kiln = records.kiln
-  if entry.piece.bisqued_on is some(date) { return kiln.unloading_day(date.day_number()) }
   if planned_bisque(records, entry, today) is some(bisque) { return bisque.unloading_day(kiln) }
   soonest_unloading(kiln, max(today, entry.piece.handed_in).day_number())
+}
+
+fn glazed_by(records: Records, entry: Entry, today: Date) -> Int {
+  kiln = records.kiln
+  came_fired = entry.piece.bisqued_on.map(date => kiln.unloading_day(date.day_number()))
+  kiln.glazed_by(came_fired else bisque_unloading(records, entry, today))
 }
 
 // A firing that isn't planned yet starts on an open day.
@@ -114,7 +119,6 @@ fn planned_bisque(records: Records, entry: Entry, today: Date) -> Firing? {
 fn planned_glaze(records: Records, entry: Entry, today: Date) -> Firing? {
   glaze = try records.firing_for(entry, :glaze)
   if glaze.is_fired { return glaze }
-  glazed = records.kiln.glazed_by(bisque_unloading(records, entry, today))
-  is_too_soon = glaze.date.day_number() < glazed
+  is_too_soon = glaze.date.day_number() < glazed_by(records, entry, today)
   if is_too_soon or is_missed(records.kiln, glaze, today) { none } else { glaze }
 }

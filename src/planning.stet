@@ -3,7 +3,7 @@ import time { Date }
 import ./advice
 import ./changes
 import ./plan { Plan, Refusal }
-import ./proposals
+import ./proposals { Need }
 import ./records { FiringId, Records }
 import ./schedule
 import ./work { Firing }
@@ -13,9 +13,9 @@ pub data Period { from: Date, until: Date }
 
 pub fn planned(plan: Plan, period: Period, today: Date) -> Plan {
   refuse_if_missed(plan.records, today)
-  var so_far = copy plan
+  var so_far = copy plan, last_needs = List<Need>()
   for date in period.from.through(period.until) {
-    if with_day_planned(so_far, date) is some(next) { so_far = next }
+    if with_day_planned(so_far, date, edit last_needs) is some(next) { so_far = next }
   }
 
   so_far
@@ -30,8 +30,8 @@ pub fn refuse_if_missed(records: Records, today: Date) {
   }
 }
 
-// Returns none if there's nothing to add on this day.
-fn with_day_planned(plan: Plan, date: Date) -> Plan? {
+// Returns none if there's nothing to add on this day. `last_needs` is from the last free day.
+fn with_day_planned(plan: Plan, date: Date, edit last_needs: List<Need>) -> Plan? {
   records = plan.records
   for id, firing in records.firings {
     if firing.date == date and not firing.is_fired {
@@ -41,7 +41,13 @@ fn with_day_planned(plan: Plan, date: Date) -> Plan? {
     }
   }
 
-  if is_free(records, date) { proposals.with_new_firing(plan, date) } else { none }
+  if not is_free(records, date) { return none }
+
+  // Work can wait for months, and filling the same proposals again each day would be slow.
+  needs = proposals.needs(records, date)
+  if needs == last_needs { return none }
+  last_needs = needs
+  proposals.with_new_firing(plan, date)
 }
 
 // The day is open, and a firing would overlap no other, whatever its kind and heat.

@@ -7,7 +7,7 @@ import ./samples {
   big_piece, bisque_on, bisqued, closing, first_bisque, january, mug, numbers_in, weekday_plan,
   with_calendar, with_glaze,
 }
-import ./work { Piece }
+import ./work { Heat, Piece }
 
 fn planned_from(plan: Plan, from: Int = 8, until: Int = 31) -> Plan {
   planned(plan, Period { from: january(from), until: january(until) }, january(8))
@@ -64,6 +64,16 @@ test "a glaze firing waits for the next bisque's work, until its own is due with
     == [bisque, "2: Glaze 1240°C Mon 11 Jan [1]", "3: Glaze 1240°C Wed 13 Jan [2]"]
   expect with_first_due(19)
     == [bisque, "2: Glaze 1240°C Tue 12 Jan [1]", "3: Glaze 1240°C Thu 14 Jan [2]"]
+}
+
+test "it stops waiting once the piece that it waited for has another firing" {
+  coming = Piece { ..mug(), glaze: none, handed_in: january(12) }
+  plan = weekday_plan([
+    Piece { ..coming, bisque: Heat { low: 1001, high: 1060 }, handed_in: january(4) },
+    coming,
+  ])
+  expect listed(planned_from(changes.put_firing(plan, first_bisque, bisque_on(12))))
+    == ["1: Bisque 1000°C Tue 12 Jan [2]", "2: Bisque 1030°C Thu 14 Jan [1]"]
 }
 
 test "a firing that's already planned is filled in its turn, and the others go around it" {

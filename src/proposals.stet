@@ -27,6 +27,24 @@ pub fn with_new_firing(plan: Plan, date: Date) -> Plan? {
   urgent
 }
 
+// A firing that a piece lacks.
+pub data Need { id: PieceId, kind: Kind, is_ready: Bool, is_urgent: Bool }
+
+// Returns all that `with_new_firing` reads from the date and the bookings. So if it waited on one
+// day, it would on any other that has the same needs.
+pub fn needs(records: Records, date: Date) -> List<Need> {
+  var all = List<Need>()
+  for id, entry in records.pieces {
+    for kind in Kind.all {
+      if not queue.lacks(entry, kind) { continue }
+      is_now = is_ready(records, entry, kind, date)
+      all.push(Need { id, kind, is_ready: is_now, is_urgent: is_now and is_urgent(entry, date) })
+    }
+  }
+
+  all
+}
+
 // Returns the ready pieces' firings in their order. Pieces that agree have one between them.
 fn proposed(records: Records, date: Date) -> List<Firing> {
   (bisque, glaze) = (ready(records, :bisque, date), ready(records, :glaze, date))
@@ -103,8 +121,10 @@ fn is_early(records: Records, id: FiringId) -> Bool {
 fn holds_urgent_work(records: Records, id: FiringId) -> Bool {
   date = records.firings[id].date
   records.pieces.any((piece, entry) => {
-    entry.shelf_in(id) is not none
-      and time.days_between(date, entry.piece.due) <= urgent_days
-      and counts(records, piece)
+    entry.shelf_in(id) is not none and is_urgent(entry, date) and counts(records, piece)
   })
+}
+
+fn is_urgent(entry: Entry, date: Date) -> Bool {
+  time.days_between(date, entry.piece.due) <= urgent_days
 }
