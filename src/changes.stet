@@ -256,7 +256,7 @@ fn remove_firing(edit records: Records, id: FiringId) {
 
 pub fn set_fired(plan: Plan, id: FiringId, is_fired: Bool, today: Date) -> Plan {
   spec firing = plan.records.firings[id].marked(is_fired, plan.records.kiln)
-  spec is_early = is_fired and firing.date > today
+  spec is_early = is_fired and plan.records.firings[id].date > today
   claim if succeeds {
     not is_early and differ_by_firing(plan.records, result.records, id, firing)
   }

@@ -114,7 +114,10 @@ fn refuse_overlaps(records: Records) {
   for id, firing in records.firings {
     invariant every done_id, done in records.firings {
       _rest.has(done_id) or every other_id, other in records.firings {
-        if done_id < other_id { not schedule.overlap(records.kiln, done, other) }
+        if done_id < other_id {
+          not schedule.starts_during(records.kiln, done, other)
+            and not schedule.starts_during(records.kiln, other, done)
+        }
       }
     }
 

@@ -87,7 +87,7 @@ proof fn moved_piece_is_allowed(
   firing: FiringId,
 ) {
   require is_kept_or_moved(was, id, entry, firing), keep_the_rules(was)
-  require now.kiln == was.kiln, identical(now.firings, was.firings)
+  require identical(now.kiln, was.kiln), identical(now.firings, was.firings)
   claim schedule.is_allowed(now, entry)
 }
 

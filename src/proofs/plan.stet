@@ -39,7 +39,7 @@ pub spec fn gains_nothing(was: Records, now: Records, firing: FiringId) -> Bool 
 }
 
 proof fn still_fits(was: Records, now: Records, firing: FiringId) {
-  require fits_in_kiln(was, firing), now.kiln == was.kiln, gains_nothing(was, now, firing)
+  require fits_in_kiln(was, firing), identical(now.kiln, was.kiln), gains_nothing(was, now, firing)
   claim fits_in_kiln(now, firing)
 
   if was.groups(firing) returns groups { fits_within(now, firing, groups) }
@@ -47,7 +47,7 @@ proof fn still_fits(was: Records, now: Records, firing: FiringId) {
 
 // Every piece may be where it is, and there's room in each planned firing that gains something.
 pub spec fn is_fitting_change(was: Records, now: Records) -> Bool {
-  now.kiln == was.kiln
+  identical(now.kiln, was.kiln)
     and (every _, entry in now.pieces { schedule.is_allowed(now, entry) })
     and every id, firing in now.firings {
       was.firings.get(id) == firing

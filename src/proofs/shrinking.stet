@@ -47,6 +47,7 @@ proof fn shrunk_loads_fit(
   }
 
   own = was.pieces[id].booking(kind)?.firing
+  prove every _, entry in was.pieces { schedule.is_suited(was, entry) }
   prove every number, firing in was.firings {
     if firing.kind == kind and number != own { gains_nothing(was, now, number) }
   }

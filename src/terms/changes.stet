@@ -62,14 +62,14 @@ spec fn frees_no_number(was: Records, now: Records) -> Bool {
 
 spec fn differ_by_piece(was: Records, now: Records, id: PieceId, piece: Piece) -> Bool {
   entry = Entry { piece, bisque: was.pieces.get(id)?.bisque, glaze: was.pieces.get(id)?.glaze }
-  now.kiln == was.kiln and identical(now.firings, was.firings) and every other: PieceId {
+  identical(now.kiln, was.kiln) and identical(now.firings, was.firings) and every other: PieceId {
     now.pieces.get(other) == if other == id { entry } else { was.pieces.get(other) }
   }
 }
 
 // The same, except that reservations may change. Every piece is on the shelves that it was on.
 spec fn is_edited_in_place(was: Records, now: Records, id: PieceId, piece: Piece) -> Bool {
-  now.kiln == was.kiln and identical(now.firings, was.firings) and every other: PieceId {
+  identical(now.kiln, was.kiln) and identical(now.firings, was.firings) and every other: PieceId {
     (before, after) = (was.pieces.get(other), now.pieces.get(other))
     after?.piece == (if other == id { piece } else { before?.piece })
       and is_same_shelf(before?.bisque, after?.bisque)
@@ -82,7 +82,7 @@ spec fn is_same_shelf(a: Booking?, b: Booking?) -> Bool {
 }
 
 spec fn differ_by_firing(was: Records, now: Records, id: FiringId, firing: Firing) -> Bool {
-  now.kiln == was.kiln and identical(now.pieces, was.pieces) and every other: FiringId {
+  identical(now.kiln, was.kiln) and identical(now.pieces, was.pieces) and every other: FiringId {
     now.firings.get(other) == if other == id { firing } else { was.firings.get(other) }
   }
 }
