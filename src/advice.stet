@@ -37,6 +37,8 @@ fn room_for(kiln: Kiln, shelf: Shelf, height: Length) -> Int {
 
 // Returns whether the pot doesn't fit even the empty kiln.
 pub fn is_too_big(kiln: Kiln, pot: Pot) -> Bool {
+  claim result != stack.fits(kiln, [[pot]])
+
   _ = stack.build(kiln, [[pot]]) catch _ { return true }
   false
 }

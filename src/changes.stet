@@ -216,7 +216,13 @@ pub fn put_firing(plan: Plan, id: FiringId, firing: Firing) -> Plan {
 // The firing's pieces go back to waiting.
 pub fn delete_firing(plan: Plan, id: FiringId) -> Plan {
   claim fails == is_over(plan.records, id)
-  claim if succeeds { not result.records.firings.has(id) }
+  claim if succeeds {
+    every other: FiringId {
+      result.records.firings.get(other)
+        == if other == id { none } else { plan.records.firings.get(other) }
+    }
+  }
+
   claim if succeeds {
     every other: PieceId {
       plan.records.pieces.get(other)?.shelf_in(id) is not none
@@ -230,9 +236,27 @@ pub fn delete_firing(plan: Plan, id: FiringId) -> Plan {
 
 // Deletes the firing, and every unfired one with a later date.
 pub fn delete_firings_from(plan: Plan, first: FiringId) -> Plan {
+  claim fails == is_over(plan.records, first)
+  claim if succeeds {
+    every id: FiringId {
+      result.records.firings.get(id)
+        == if is_deleted_from(plan.records, first, id) {
+          none
+        } else {
+          plan.records.firings.get(id)
+        }
+    }
+  }
+
   from = plan.records.firings[first].date
   var left = delete_firing(plan, first)
   for id, firing in plan.records.firings {
+    invariant every each: FiringId {
+      is_gone =
+        each == first or (is_deleted_from(plan.records, first, each) and not _rest.has(each))
+      left.records.firings.get(each) == if is_gone { none } else { plan.records.firings.get(each) }
+    }
+
     if not firing.is_fired and firing.date > from { left = delete_firing(left, id) }
   }
 
@@ -351,10 +375,22 @@ pub fn fill(plan: Plan, firing: FiringId) -> Plan {
     leaves_no_smaller_waiting(plan.records, result.records, firing)
   }
 
+  claim if succeeds {
+    only_adds(plan.records, result.records)
+      and identical(result.records.firings, plan.records.firings)
+  }
+
+  claim if succeeds {
+    every id: PieceId {
+      if could_go_alone(plan.records, id, firing) { holds_work(result.records, firing) }
+    }
+  }
+
   pots = candidates(plan, firing)
   groups = with_candidates(plan.records, firing, pots)
   filled = reshelve(plan, firing, groups)
   proof no_smaller_piece_waits(plan.records, filled.records, firing, pots, groups)
+  proof a_fair_fill_holds_work(plan.records, filled.records, firing, groups)
   filled
 }
 

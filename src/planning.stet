@@ -11,11 +11,34 @@ import ./work { Firing }
 // The days to plan, including both ends.
 pub data Period { from: Date, until: Date }
 
+// Each new firing is unfired, starts on an open day of the period, and holds work.
+spec fn adds_firings_in(was: Records, now: Records, period: Period) -> Bool {
+  changes.only_adds(was, now) and every id, firing in now.firings {
+    was.firings.has(id)
+      or (not firing.is_fired
+        and period.from <= firing.date <= period.until
+        and was.kiln.calendar.is_open(firing.date.day_number())
+        and changes.holds_work(now, id))
+  }
+}
+
+proof fn days_add_up(first: Records, was: Records, now: Records, period: Period, date: Date) {
+  require adds_firings_in(first, was, period), period.from <= date <= period.until
+  require adds_firings_in(was, now, Period { from: date, until: date })
+  claim adds_firings_in(first, now, period)
+}
+
 pub fn planned(plan: Plan, period: Period, today: Date) -> Plan {
+  claim if succeeds { adds_firings_in(plan.records, result.records, period) }
+
   refuse_if_missed(plan.records, today)
   var so_far = copy plan, last_needs = List<Need>()
   for date in period.from.through(period.until) {
-    if with_day_planned(so_far, date, edit last_needs) is some(next) { so_far = next }
+    invariant adds_firings_in(plan.records, so_far.records, period)
+
+    next = with_day_planned(so_far, date, edit last_needs) else continue
+    proof days_add_up(plan.records, so_far.records, next.records, period, date)
+    so_far = next
   }
 
   so_far
@@ -32,6 +55,10 @@ pub fn refuse_if_missed(records: Records, today: Date) {
 
 // Returns none if there's nothing to add on this day. `last_needs` is from the last free day.
 fn with_day_planned(plan: Plan, date: Date, edit last_needs: List<Need>) -> Plan? {
+  claim if succeeds and result is some(next) {
+    adds_firings_in(plan.records, next.records, Period { from: date, until: date })
+  }
+
   records = plan.records
   for id, firing in records.firings {
     if firing.date == date and not firing.is_fired {

@@ -3,8 +3,9 @@ import time { Date }
 import ./advice
 import ./measures { short_date }
 import ./queue
-import ./records { FiringId, Records }
+import ./records { Entry, FiringId, Records }
 import ./rows { PieceId }
+import ./stack
 import ./work
 
 const numbers_per_line = 10
@@ -86,8 +87,27 @@ Reason is Shown {
   }
 }
 
+spec fn has_all_firings(entry: Entry) -> Bool {
+  (entry.bisque is not none or entry.piece.bisqued_on is not none)
+    and (entry.glaze is not none or entry.piece.glaze is none)
+}
+
 // Returns each piece that lacks a firing, and why.
 fn left_without(records: Records, until: Date) -> List<(PieceId, Reason)> {
+  claim every id, entry in records.pieces {
+    has_all_firings(entry) != result.any(each => each.0 == id)
+  }
+
+  claim every each in result {
+    records.pieces.get(each.0) is some(entry) and match each.1 {
+      :cannot_fire => not work.can_be_fired(entry.piece)
+      :too_big => not stack.fits(records.kiln, [[entry.pot(each.0)]])
+      :no_firing_by(date) => date == until
+        and work.can_be_fired(entry.piece)
+        and stack.fits(records.kiln, [[entry.pot(each.0)]])
+    }
+  }
+
   records.pieces.filter_map((id, entry) => {
     if not queue.lacks(entry, :bisque) and not queue.lacks(entry, :glaze) { return none }
     if work.clash(entry.piece) is not none { return (id, Reason.cannot_fire) }

@@ -1,14 +1,17 @@
 // Chooses the firing to add on a day that the kiln is free. Each ready piece proposes one.
+part proofs/proposals
+
 import time { Date }
 import ./advice
 import ./changes
 import ./measures { Celsius }
-import ./plan { Plan }
+import ./plan { Plan, keep_the_rules }
 import ./queue
 import ./records { Entry, FiringId, Records }
 import ./rows { PieceId }
 import ./schedule
 import ./shelving
+import ./stack
 import ./work { Firing, Heat, Kind }
 
 // Work that's due within this many days doesn't wait for a fuller firing.
@@ -16,15 +19,28 @@ const urgent_days = 7
 
 // Returns the plan with a new, filled firing on this day, or none if it's better to wait.
 pub fn with_new_firing(plan: Plan, date: Date) -> Plan? {
+  claim if succeeds and result is some(next) { adds_a_firing_on(plan.records, next.records, date) }
+
   var urgent: Plan? = none
   for firing in proposed(plan.records, date) {
+    invariant if urgent is some(next) { adds_a_firing_on(plan.records, next.records, date) }
+
     id = changes.next_firing_id(plan)
-    filled = changes.fill(changes.put_firing(plan, id, firing), id)
+    filled = with_filled(plan, id, firing)
     if not is_early(filled.records, id) { return filled }
     if urgent is none and holds_urgent_work(filled.records, id) { urgent = filled }
   }
 
   urgent
+}
+
+fn with_filled(plan: Plan, id: FiringId, firing: Firing) -> Plan {
+  proved require not plan.records.firings.has(id), has_a_proposer(plan.records, firing)
+  claim if succeeds { adds_a_firing_on(plan.records, result.records, firing.date) }
+
+  empty = changes.put_firing(plan, id, firing)
+  proof the_proposer_could_go_alone(plan.records, empty.records, id, firing)
+  changes.fill(empty, id)
 }
 
 // A firing that a piece lacks.
@@ -47,12 +63,19 @@ pub fn needs(records: Records, date: Date) -> List<Need> {
 
 // Returns the ready pieces' firings in their order. Pieces that agree have one between them.
 fn proposed(records: Records, date: Date) -> List<Firing> {
+  claim every firing in result { firing.date == date and has_a_proposer(records, firing) }
+
   (bisque, glaze) = (ready(records, :bisque, date), ready(records, :glaze, date))
   (bisque_votes, glaze_votes) = (votes(bisque), votes(glaze))
   var firings = List<Firing>()
   for each in (bisque + glaze).sorted_by(each => queue.rank(records, each.id)) {
+    invariant every firing in firings { firing.date == date and has_a_proposer(records, firing) }
+
+    prove can_propose(records, each, date)
     counts = if each.kind is :bisque { bisque_votes } else { glaze_votes }
-    firings.push_unique(Firing { kind: each.kind, temperature: best_in(each.heat, counts), date })
+    firing = Firing { kind: each.kind, temperature: best_in(each.heat, counts), date }
+    prove is_proposer(records, each.id, firing)
+    firings.push_unique(firing)
   }
 
   firings
@@ -62,6 +85,8 @@ fn proposed(records: Records, date: Date) -> List<Firing> {
 data Ready { id: PieceId, kind: Kind, heat: Heat }
 
 fn ready(records: Records, kind: Kind, date: Date) -> List<Ready> {
+  claim every each in result { can_propose(records, each, date) }
+
   records.pieces.filter_map((id, entry) => {
     if not is_ready(records, entry, kind, date) or not counts(records, id) { return none }
     Ready { id, kind, heat: work.suited_heat(entry.piece, kind) else panic("it can be fired") }
@@ -90,6 +115,8 @@ fn votes(pieces: [Ready]) -> Map<Int, Int> {
 
 // Returns the middle of the coolest unbroken run of the temperatures that have the most votes.
 fn best_in(heat: Heat, counts: Map<Int, Int>) -> Celsius {
+  claim heat.low <= result <= heat.high
+
   var first = heat.low
   for temperature in heat.low..=heat.high {
     if counts[temperature] > counts[first] { first = temperature }

@@ -126,8 +126,21 @@ fn first_glaze_day(records: Records, entry: Entry) -> Int? {
   kiln.glazed_by(unloaded)
 }
 
+// The piece has been handed in by then, and has had its time to be glazed.
+pub spec fn is_in_time(records: Records, entry: Entry, kind: Kind, date: time.Date) -> Bool {
+  kiln = records.kiln
+  if date < entry.piece.handed_in { return false }
+  if kind is :bisque { return true }
+  came_fired = entry.piece.bisqued_on.map(start => start.day_number() + kiln.firing_days)
+  bisque = records.firing_for(entry, :bisque)
+  (came_fired else bisque?.cooling_day(kiln)) is some(cooling_day)
+    and kiln.calendar.open_days(cooling_day, date.day_number()) >= kiln.glazing_days
+}
+
 // Returns whether the piece's dates allow it in an unfired firing on this day.
 pub fn dates_allow(records: Records, entry: Entry, kind: Kind, date: time.Date) -> Bool {
+  claim result == is_in_time(records, entry, kind, date)
+
   entry.piece.handed_in <= date
     and (kind is :bisque
       or (first_glaze_day(records, entry) is some(first) and first <= date.day_number()))

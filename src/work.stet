@@ -118,6 +118,12 @@ pub fn mismatch(firing: Firing, piece: Piece) -> Mismatch? {
 
 // Returns the temperatures that suit the piece in this kind of firing, or none if none does.
 pub fn suited_heat(piece: Piece, kind: Kind) -> Heat? {
+  claim every firing: Firing {
+    if firing.kind == kind {
+      suits(firing, piece) == (result is some(heat) and heat.low <= firing.temperature <= heat.high)
+    }
+  }
+
   wanted = if kind is :bisque { piece.bisque } else { try piece.glaze }
   if piece.clay_limit < wanted.low { return none }
   Heat { low: wanted.low, high: min(wanted.high, piece.clay_limit) }

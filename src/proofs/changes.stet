@@ -190,3 +190,20 @@ proof fn the_later_pots_are_the_newer(
     other => is_waiting_for(records, other, firing) and queue.is_ahead(records, id, other),
   )
 }
+
+// If a fill left the firing empty, a piece that fits the empty kiln would have had room.
+proof fn a_fair_fill_holds_work(was: Records, now: Records, firing: FiringId, groups: [List<Pot>]) {
+  require now.is_shelved_as(firing, groups), is_fair_fill(was, firing, groups)
+  claim every id: PieceId {
+    if could_go_alone(was, id, firing) { holds_work(now, firing) }
+  }
+
+  if groups.is_empty() {
+    prove every id, entry in was.pieces { not could_go_alone(was, id, firing) } by {
+      prove without_newer(was, firing, groups, id).is_empty()
+      prove without_newer(was, firing, groups, id) + [[entry.pot(id)]] == [[entry.pot(id)]]
+    }
+  } else {
+    prove now.shelf_of(firing, groups[0][0]) is not none
+  }
+}

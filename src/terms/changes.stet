@@ -15,6 +15,27 @@ spec fn stays_booked(was: Records, now: Records, id: PieceId) -> Bool {
     and (before.glaze is none or after.glaze?.firing == before.glaze?.firing)
 }
 
+// Every piece is as it was and still in its firings, and every firing and the kiln are as they
+// were.
+pub spec fn only_adds(was: Records, now: Records) -> Bool {
+  identical(now.kiln, was.kiln)
+    and keeps_pieces(was, now, none)
+    and (every id: PieceId { stays_booked(was, now, id) })
+    and every id, firing in was.firings { now.firings.get(id) == firing }
+}
+
+pub spec fn holds_work(records: Records, firing: FiringId) -> Bool {
+  any _, entry in records.pieces { entry.shelf_in(firing) is not none }
+}
+
+// The piece is waiting for this firing, may enter it, and fits the empty kiln.
+pub spec fn could_go_alone(records: Records, id: PieceId, firing: FiringId) -> Bool {
+  is_waiting_for(records, id, firing)
+    and may_join(records, id, firing)
+    and records.pieces.get(id) is some(entry)
+    and stack.fits(records.kiln, [[entry.pot(id)]])
+}
+
 // The groups have this piece, which is in another firing of the same kind.
 spec fn is_taken_away(
   records: Records,
@@ -81,7 +102,7 @@ spec fn is_same_shelf(a: Booking?, b: Booking?) -> Bool {
   a?.firing == b?.firing and a?.shelf == b?.shelf
 }
 
-spec fn differ_by_firing(was: Records, now: Records, id: FiringId, firing: Firing) -> Bool {
+pub spec fn differ_by_firing(was: Records, now: Records, id: FiringId, firing: Firing) -> Bool {
   identical(now.kiln, was.kiln) and identical(now.pieces, was.pieces) and every other: FiringId {
     now.firings.get(other) == if other == id { firing } else { was.firings.get(other) }
   }
@@ -160,7 +181,7 @@ spec fn can_load(records: Records, firing: FiringId, groups: [List<Pot>]) -> Boo
 }
 
 // The firing's heat and date are right for the piece.
-spec fn may_join(records: Records, id: PieceId, firing: FiringId) -> Bool {
+pub spec fn may_join(records: Records, id: PieceId, firing: FiringId) -> Bool {
   opaque
 
   kind = records.firings.get(firing)?.kind else return false
@@ -170,6 +191,12 @@ spec fn may_join(records: Records, id: PieceId, firing: FiringId) -> Bool {
 
 spec fn is_over(records: Records, firing: FiringId) -> Bool {
   records.firings.get(firing)?.is_fired == true
+}
+
+spec fn is_deleted_from(records: Records, first: FiringId, id: FiringId) -> Bool {
+  from = records.firings.get(first)?.date else return false
+  id == first
+    or (records.firings.get(id) is some(firing) and not firing.is_fired and firing.date > from)
 }
 
 spec fn are_free_for(records: Records, firing: FiringId, groups: [List<Pot>]) -> Bool {
