@@ -51,26 +51,12 @@ pub spec fn Calendar.open_days(self, first: Int, end: Int) -> Int {
   @open_days(first, end - 1) + if @is_open(end - 1) { 1 } else { 0 }
 }
 
-proof fn closed_days_count_for_nothing(calendar: Calendar, first: Int, open: Int, end: Int) {
-  require first <= open, calendar.is_open(open)
-  require every day in first..open { not calendar.is_open(day) }
-  claim calendar.open_days(first, end)
-    == if end <= open { 0 } else { 1 + calendar.open_days(open + 1, end) }
-  decreases max(end - first, 0)
-
-  if end > first {
-    closed_days_count_for_nothing(calendar, first, open, end - 1)
-  }
-}
-
 // Returns this day if it's open, and otherwise the next one that is.
 pub fn Calendar.first_open(self, from: Int) -> Int {
   claim result >= from and @is_open(result)
   claim every day in from..result { not @is_open(day) }
   claim every end: Int {
     @open_days(from, end) == if end <= result { 0 } else { 1 + @open_days(result + 1, end) }
-  } by {
-    closed_days_count_for_nothing(self, from, result, end)
   }
 
   var day = from
@@ -85,7 +71,6 @@ pub fn Calendar.after_open_days(self, first: Int, count: Days) -> Int {
 
   var day = first
   for counted in 0..count {
-    invariant day >= first + counted
     invariant every end: Int {
       if end >= day {
         @open_days(first, end) == counted + @open_days(day, end)

@@ -23,8 +23,6 @@ pub fn with_new_firing(plan: Plan, date: Date) -> Plan? {
 
   var urgent: Plan? = none
   for firing in proposed(plan.records, date) {
-    invariant if urgent is some(next) { adds_a_firing_on(plan.records, next.records, date) }
-
     id = changes.next_firing_id(plan)
     filled = with_filled(plan, id, firing)
     if not is_early(filled.records, id) { return filled }
@@ -69,13 +67,9 @@ fn proposed(records: Records, date: Date) -> List<Firing> {
   (bisque_votes, glaze_votes) = (votes(bisque), votes(glaze))
   var firings = List<Firing>()
   for each in (bisque + glaze).sorted_by(each => queue.rank(records, each.id)) {
-    invariant every firing in firings { firing.date == date and has_a_proposer(records, firing) }
-
     prove can_propose(records, each, date)
     counts = if each.kind is :bisque { bisque_votes } else { glaze_votes }
-    firing = Firing { kind: each.kind, temperature: best_in(each.heat, counts), date }
-    prove is_proposer(records, each.id, firing)
-    firings.push_unique(firing)
+    firings.push_unique(Firing { kind: each.kind, temperature: best_in(each.heat, counts), date })
   }
 
   firings

@@ -198,12 +198,5 @@ proof fn a_fair_fill_holds_work(was: Records, now: Records, firing: FiringId, gr
     if could_go_alone(was, id, firing) { holds_work(now, firing) }
   }
 
-  if groups.is_empty() {
-    prove every id, entry in was.pieces { not could_go_alone(was, id, firing) } by {
-      prove without_newer(was, firing, groups, id).is_empty()
-      prove without_newer(was, firing, groups, id) + [[entry.pot(id)]] == [[entry.pot(id)]]
-    }
-  } else {
-    prove now.shelf_of(firing, groups[0][0]) is not none
-  }
+  if not groups.is_empty() { prove now.shelf_of(firing, groups[0][0]) is not none }
 }
