@@ -12,23 +12,24 @@ The plan is saved after every change. If a save fails, the screen says NOT SAVED
 
 For a first try:
 
-1. Press `k`, check the kiln's measurements, and press Enter.
+1. Press `k`, check the kiln's measurements and the days that you're open, and press Enter.
 2. Press `a`, and type `Mug` Tab `Ana` Tab `12` Tab `9` Tab `8` Enter. Sizes are in cm.
-3. Press `b` and Enter to plan a bisque firing, and `f` to fill it.
+3. Press `b` and Enter to plan a bisque firing, and `f` to fill it. Or press `n` and Enter for a preview of all the firings that your work needs, and Enter again to accept it.
 4. Press `p` to see its loading sheet, and Enter to save that in the plan's folder.
 
 | Key | What it does |
 |-|-|
 | ↑ ↓ ← → | Select a row, fold it or unfold it |
 | `a` `b` `g` | Add a piece, a bisque firing or a glaze firing |
-| `e` `x` | Edit or delete the selected piece or firing |
+| `n` | Plan all the waiting work between two dates, around the open days, after a preview |
+| `e` `x` | Edit or delete the selected piece or firing. On a firing, `x` and then `l` deletes every later unfired one too |
 | `f` | Fill the firing, starting with the work that has waited longest |
 | `m` | Move a piece, from a list that says what each place would cost, or why it's refused |
 | `+` `-` | Move a piece or a shelf up or down. Past the last shelf, a piece gets a new one |
 | `w` | Take a piece out, to wait again |
 | `d` | Mark a firing as fired, or reopen it |
 | `p` `s` | Show the loading sheet, or look up a student's work. Enter saves a text file to print |
-| `k` `u` `q` | Edit the kiln, undo, quit |
+| `k` `u` `q` | Edit the kiln and the open days, undo, quit |
 
 The same sheets can be written to standard output, to pipe to a printer, even while the planner is open:
 
@@ -46,8 +47,8 @@ Every change, and every plan that's read from the disk, is checked at run time. 
 - The shelves and posts of a planned firing fit in the kiln's height.
 - Each piece of a planned firing has exactly one spot, on the shelf that it's booked on, with its clearance from the shelf or lid above, from its neighbors and from the posts.
 - A piece is only in firings whose temperature suits its clay and its glaze.
-- A piece's glaze firing is after its bisque. Until it's fired, it's at least the days to glaze after that bisque is unloaded.
-- No two firings overlap, unless both are over.
+- A piece's glaze firing is after its bisque. Until it's fired, there are at least as many open days before it as the days to glaze, counting from the day that bisque is unloaded.
+- No two firings overlap, unless both are over. An unfired one has the kiln until the first open day that it's cool.
 
 These are proved of the changes, apart from undo, which goes back to an earlier plan:
 
@@ -55,13 +56,24 @@ These are proved of the changes, apart from undo, which goes back to an earlier 
 - Filling a firing or swapping its shelves takes no piece out of any firing. Moving, taking out or deleting a piece takes out no other, and deleting a firing takes out only the pieces that it held.
 - Filling never gives newer work room that an older piece could have had, as rule 5 in NOTES.md words it.
 - A fill never adds a newer piece and leaves waiting an older one that may enter the firing and is no larger.
+- `l` deletes just the firing and the unfired ones with later dates, and is refused only if that firing has been fired.
 - Deleting a piece is always accepted. So is taking one out, deleting a firing or filling one, unless that firing has been fired.
 - A move or a swap of shelves is accepted if no fired firing is involved, the firing's heat and date are right for the piece, and the new load fits.
 - An edit to a piece, the kiln or a planned firing is made as asked, and is refused only if the plan would then break a rule.
 - Editing a piece leaves every piece on its shelf. If the piece is no larger than it was, the edit is refused only if its heats or dates are wrong, and never for room.
 
+These are proved of the plan that `n` makes:
+
+- Every piece keeps its details and stays in the firings that it was in, and every firing keeps its date and heat.
+- Each new firing holds a piece, and starts on an open day from "From" to "Until".
+- The list of pieces that still lack a firing has just those, and each one's reason is true. Printing that list is only tested.
+
+Which firings it adds, and that it adds any, are only tested. So is when it's refused.
+
 It's also proved that:
 
+- The day of unloading that's worked out for an unfired firing is an open one.
+- `n`'s form never accepts a "From" before today, or an "Until" that's before it or over 366 days after it.
 - The post picked for a height is the shortest that clears it.
 - A waiting list has each waiting piece once, in order of the day it was handed in, then its due date, then its number.
 - If a footprint would fit an empty shelf either way round, it does the way that it's turned.
@@ -73,19 +85,21 @@ It's also proved that:
 - "Fits" and "room" mean in this program's simple rows. A person may pack a shelf more tightly.
 - The rows can still refuse a piece where they'd take a larger one. That can happen when you move it with `m`, `+` or `-`, even back to a shelf that it has just left, when an edit makes it smaller one way and larger another, and in a fill that finds no room for a newer piece that's no smaller. For example, a shelf with 22x22 and 52x21 takes another 22x22 but not a 22x20. To get round it, move the piece in at the larger size, and then correct it.
 - The time for glazing is between the dates in the plan, so edit the date of a firing that slips.
-- The claims share three choices with the code, so those are only tested: which way a footprint is turned when both would fit, the order in which rows are packed, and which pieces count as waiting. So is the shelf that a piece lands on when it's moved within its own firing.
-- Filling isn't proved to load as much as it could, to put like heights together, or to leave the pieces that were already there on the same shelves.
+- The claims share four choices with the code, so those are only tested: which dates the kiln's two fields make open, which way a footprint is turned when both would fit, the order in which rows are packed, and which pieces count as waiting. So is the shelf that a piece lands on when it's moved within its own firing.
+- Filling, by `f` or `n`, isn't proved to load as much as it could, to put like heights together, or to leave the pieces that were already there on the same shelves.
 - The proofs are about changes that finish, and don't rule out a panic.
 - They don't cover the keys, which plan undo goes back to, the screen, the sheets or the saved file. The compiler does check that a file is only ever replaced whole.
 
 ### Only tested
 
-- src/steps.tests takes drawn steps of every kind, in drawn kilns. Each result and each refusal has to match a plain model's, and the outline has to show every piece. A saved plan has to read back the same.
+- src/steps.tests takes drawn steps of every kind, in drawn kilns with drawn open days. Each result and each refusal has to match a plain model's, and the outline has to show every piece. A saved plan has to read back the same.
 - src/filling.tests checks how much a fill loads, and tries both rules on filling.
+- src/end_of_term.tests plans drawn terms with `n`, and compares them with a plain planner that shares only the filling. It also checks that 200 pieces get all their firings, in at most 17 on average. src/proposals.tests, src/planning.tests and src/open_days.tests have examples.
+- src/preview.tests checks that a preview has each new place, each late piece and each piece that lacks a firing.
 - src/shrinking.tests makes drawn pieces smaller. It has examples of the room that this frees, and of reopening a firing after a piece in it was made smaller.
 - src/destinations.tests checks the list of moves against the moves, the shelf that a refusal names, and on drawn days where the list starts and which lines say "past".
 - src/sheets.tests and src/students.tests check every line that's printed for drawn plans, with the marks for tall and late pieces.
 - src/keys.tests presses drawn keys, and checks that no piece is lost, that a refusal changes nothing, that undo goes back and that no number is given out twice. The forms and the screen's text have examples.
-- The plans in src/old_plans/ were saved by the first version. Tests open them, and check their shelves, their days of unloading and the mark "can't fire". The first version can't open a plan that this one has saved.
+- The plans in src/old_plans/ were saved by earlier versions. Tests open them, and check their shelves, their days of unloading, their open days and the mark "can't fire". The first version can't open a plan that this one has saved, and the second would drop its open days.
 - src/machine.tests tries a kill, a power cut and a failing disk during a save, and a plan.json that's replaced while the planner is open.
-- test/large.py fills firings from 2,000 pieces in the built program, and checks the printed sheets against the kiln.
+- test/large.py fills firings from 2,000 pieces, and plans a year of them with `n`, in the built program, and checks the printed sheets against the kiln.
