@@ -1,8 +1,7 @@
 # Notes
 
 ## Open questions about the spec
-1. **Should `n` keep a piece that can't fire out of a bisque firing?** Such a piece counts for nothing when `n` chooses a firing. But if only its glaze is too hot for its clay, it may enter a bisque firing, and rules 5 and 9 then give it its turn. So `n` loads it as `f` would, and lists it as "can't fire".
-2. **Should `+90` in "Until" count from "From"?** It counts from today, as in every other date field. So a "From" that's over 90 days away needs a later "Until" too.
+None.
 
 ## Rules that must always hold
 1. The shelves and posts of a planned firing never add up to more than the kiln's height.
@@ -17,6 +16,8 @@
 10. `n` only adds: every piece keeps its places, every firing its date and heat, and no new firing is empty.
 11. `n` starts no firing on a closed day, and no unfired firing comes out on one.
 12. Each piece has all its firings after `n`, or the preview says why not.
+13. Putting a firing off changes only dates: every piece keeps its firings and its shelves.
+14. Putting a firing off moves no firing earlier, and none onto a closed day.
 
 ## Other rules
 - A piece has a bisque range, the most heat that its clay can take, and a glaze range. With no glaze range it's fired only once.
@@ -46,14 +47,17 @@
 - A piece is ready when its last firing is unloaded. It's marked late if that's after its due date, or would be even if its remaining firings came as soon as they could, each starting on an open day.
 - A firing that still isn't marked as fired after its day to be unloaded is missed, and counts as still to come. The students' list says "not yet fired", and gives no ready date that can no longer be kept.
 - `x` and then `l` on a firing deletes it and every unfired firing with a later date, as one change.
-- `n` plans the days from "From", which is today or later, to "Until", which is at most 366 days after that. It's refused while a missed firing holds pieces, and names the earliest.
+- `>` puts an unfired firing off to the first open day that's after its date, isn't before today, and doesn't make it overlap a fired firing. It doesn't ask, the selection stays on the firing, and each press is one change.
+- Later unfired firings make way for it, and stay in their order. One has to move if it would start before the unfired one ahead of it is unloaded, or would leave one of its pieces too little time for glazing. It goes to the first open day on which neither is so, and it overlaps no fired firing. One that needn't move keeps its date, even a closed one. Earlier firings and fired ones never move.
+- The message for `>` gives the new date, how many other firings moved, and how many pieces are late that weren't before, within 80 columns. `>` is refused if a firing would have to start after the year 9999.
+- `n` plans the days from "From", which is today or later, to "Until", which is at most 366 days after that. `+90` counts from today in both. It's refused while a missed firing holds pieces, and names the earliest.
 - `n` takes those days in order. It fills an unfired firing that's dated that day, as `f` would. Otherwise, if the day is open and a firing would overlap no other, it may add one:
   1. A piece is ready if it waits for a firing, and its dates allow one that day. The ready pieces of both waiting lists are taken together, in their usual order.
   2. Each proposes a firing of the kind that it waits for, filled as `f` would. Of the temperatures that suit the piece, those that suit the most ready pieces of that list are kept. The firing takes the middle of the coolest unbroken run, rounded down.
   3. A proposal is early if it takes every ready piece that may enter, and still has a place, as in rule 5, for a piece that lacks such a firing and suits its heat, but isn't ready.
   4. The first proposal that isn't early is added. If all are, it's the first that holds a piece that's overdue or due within 7 days of that day, or else none.
 
-  Pieces that can't fire, or don't fit the empty kiln, count for nothing in these four steps.
+  Pieces that can't fire, or don't fit the empty kiln, count for nothing in these four steps. But if only a piece's glaze is too hot for its clay, a bisque firing still loads it, as `f` would.
 - `n`'s preview gives each firing that's new or gains pieces, with the numbers of those pieces. Above them it says how many firings are new, when the last one listed comes out, and how many unfinished pieces will be late. Below, it lists those pieces, and each piece that still lacks a firing, with the first reason that applies: "can't fire", "too big" or "no firing by" the last day.
 - Enter accepts the whole preview as one change, unless the day has changed since it was made. Esc changes nothing, and uses up no number.
 - Undo goes back up to 100 changes, within one run.
