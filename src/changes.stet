@@ -3,6 +3,7 @@
 part terms/changes, proofs/changes, proofs/shrinking
 
 import time { Date }
+import ./delays
 import ./kiln { Kiln }
 import ./plan {
   Plan, Refusal, change_keeps_the_rules, fits_in_kiln, fits_within, gains_nothing,
@@ -211,6 +212,13 @@ pub fn put_firing(plan: Plan, id: FiringId, firing: Firing) -> Plan {
     records.firings[id] = firing
     records.last_firing = max(records.last_firing, Int(id))
   })
+}
+
+// Moves the firing to the next day that it can have, and the later unfired ones out of its way.
+pub fn put_off(plan: Plan, id: FiringId, today: Date) -> Plan {
+  refuse_if_fired(plan, id)
+  firings = delays.redated(plan.records, id, today)
+  changed(plan, (edit records) => records.firings = firings)
 }
 
 // The firing's pieces go back to waiting.

@@ -74,6 +74,7 @@ pub type Refusal =
   | in_future(FiringId)
   | missed(FiringId)
   | no_numbers_left
+  | no_dates_left
 
 pub Refusal is Shown {
   fn text(self) -> Text {
@@ -85,6 +86,7 @@ pub Refusal is Shown {
       :in_future(id) => "the date of firing {id} hasn't come yet"
       :missed(id) => "firing {id} was missed. Mark it fired, or edit its date"
       :no_numbers_left => "this plan has no numbers left"
+      :no_dates_left => "a firing would have to start after the year 9999"
     }
   }
 }

@@ -4,7 +4,7 @@ import time { Date }
 import ./calendar { Calendar }
 import ./changes
 import ./kiln { Kiln }
-import ./measures { Celsius, Days }
+import ./measures { Celsius, Days, short_date }
 import ./plan { Plan }
 import ./records { Entry, FiringId, Records }
 import ./rows { PieceId }
@@ -91,6 +91,26 @@ pub fn weekday_plan(pieces: [Piece]) -> Plan {
   var records = Records { kiln: Kiln { ..Kiln.standard(), calendar: weekdays_only } }
   for at, piece in pieces { records.pieces[PieceId(at + 1)] = Entry { piece } }
   Plan.of(records)
+}
+
+// Adds these firings, and fills each in turn.
+pub fn with_firings(take plan: Plan, firings: [Firing]) -> Plan {
+  for firing in firings {
+    id = changes.next_firing_id(plan)
+    plan = changes.fill(changes.put_firing(plan, id, firing), id)
+  }
+
+  plan
+}
+
+// Returns a plan with a bisque firing on each of these days, in a studio that's open on weekdays.
+pub fn bisques_on(days: [Int], pieces: [Piece] = []) -> Plan {
+  with_firings(weekday_plan(pieces), days.map(day => bisque_on(day)))
+}
+
+// Lists the firings' dates, in the order that the firings were added.
+pub fn dates(plan: Plan) -> List<Text> {
+  plan.records.firings.map((_, firing) => short_date(firing.date))
 }
 
 pub fn with_calendar(plan: Plan, calendar: Calendar) -> Plan {

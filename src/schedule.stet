@@ -115,7 +115,7 @@ fn order_problem(records: Records, entry: Entry) -> Problem? {
 }
 
 // Returns the first day for the piece's glaze firing, or none if it has no bisque.
-fn first_glaze_day(records: Records, entry: Entry) -> Int? {
+pub fn first_glaze_day(records: Records, entry: Entry) -> Int? {
   kiln = records.kiln
   unloaded = if entry.piece.bisqued_on is some(date) {
     kiln.unloading_day(date.day_number())
