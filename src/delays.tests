@@ -1,6 +1,9 @@
 // Today is Friday the 8th, and the studio is open on weekdays.
+import random
 import ./changes
+import ./drawn
 import ./kiln { Kiln }
+import ./model { Model }
 import ./plan { Plan }
 import ./samples {
   bisque_on, bisques_on, closing, dates, first_bisque, glaze_on, january, mug, weekday_plan,
@@ -77,4 +80,22 @@ fn in_last_december(days: [Int]) -> Plan {
 test "no firing is put off past the last date that there is" {
   expect dates(put_off(in_last_december([28, 30]))) == ["Wed 29 Dec", "Fri 31 Dec"]
   expect put_off(in_last_december([29, 31]), each(first_bisque, second)) fails Refusal.no_dates_left
+}
+
+test "on any day, putting firings off again and again gives the model's dates" (seed: u64) {
+  var rng = random.new(seed), plan = drawn.plan(edit rng)
+
+  // Fired firings are then in the way of earlier ones that are still to be fired.
+  for id in rng.sample(plan.records.firings.keys(), 2) {
+    plan = changes.set_fired(plan, id, true, drawn.day(90)) catch _ { continue }
+  }
+
+  today = drawn.day(rng.between(-10, 20))
+  for _ in 0..8 {
+    id = rng.choice(plan.loads.keys()) else return
+    var expected = Model.of(plan)
+    expected.put_off(id, today)
+    plan = changes.put_off(plan, id, today)
+    expect Model.of(plan) == expected
+  }
 }

@@ -92,6 +92,37 @@ pub fn Model.delete_firing(edit self, id: FiringId) {
   _ = (@firings.swap_remove(id), @shelves.swap_remove(id))
 }
 
+// Tries one day after another for this firing, and then for each later unfired one.
+pub fn Model.put_off(edit self, first: FiringId, today: Date) {
+  from = @firings[first].date
+  var unsettled = @firings.keys()
+    .filter(id => not @firings[id].is_fired and @firings[id].date >= from)
+    .sorted_by(id => @firings[id].date)
+  var ahead = from
+  while not unsettled.is_empty() {
+    id = unsettled.remove(0)
+    present = @firings[id].date
+    loop {
+      date = @firings[id].date
+      is_allowed = date > ahead and date >= today and (date == present or @is_open(date))
+      if is_allowed and @can_stay(id, unsettled) { break }
+      @firings[id].date = days_after(date, 1)
+    }
+
+    ahead = @firings[id].date
+  }
+}
+
+// The firing's date suits its pieces, and it overlaps only firings that can still make way.
+fn Model.can_stay(self, id: FiringId, unsettled: [FiringId]) -> Bool {
+  firing = @firings[id]
+  @shelves[id].all(shelf => shelf.all(piece => @may_hold(firing, piece)))
+    and @firings.all((other_id, other) => {
+      is_apart = @out_on(other) <= firing.date or @out_on(firing) <= other.date
+      other_id == id or unsettled.has(other_id) or is_apart
+    })
+}
+
 fn Model.lift(edit self, piece: PieceId, kind: Kind) {
   from = @firing_with(piece, kind) else return
   for edit shelf in @shelves[from] { shelf.retain(other => other != piece) }

@@ -21,6 +21,7 @@ type Step =
   | put_piece(PieceId, Piece)
   | delete_piece(PieceId)
   | put_firing(FiringId, Firing)
+  | put_off(FiringId)
   | delete_firing(FiringId)
   | delete_from(FiringId)
   | set_fired(FiringId, Bool)
@@ -41,7 +42,7 @@ fn draw_step(edit rng: Rng, plan: Plan) -> Step {
   pieces = plan.records.pieces.keys()
   suited = pieces.filter(each => changes.booking_problem(plan, each, id) is none)
   piece = rng.choice(if rng.chance(0.7) { suited } else { pieces }) else return add_piece
-  match rng.below(30) {
+  match rng.below(33) {
     0..=1 => add_piece
     2..=3 if shelves > 1 => :swap(id, rng.below(shelves - 1), shelves - 1)
     4..=5 => add_firing
@@ -58,6 +59,7 @@ fn draw_step(edit rng: Rng, plan: Plan) -> Step {
     20..=22 => :put_piece(piece, drawn.smaller(edit rng, plan.records.pieces[piece].piece))
     23 => :set_kiln(Kiln { ..plan.records.kiln, calendar: drawn.calendar(edit rng) })
     24 if rng.chance(0.3) => :delete_from(id)
+    30..=32 => :put_off(id)
     else => :move(piece, id, one_of(edit rng, shelving.slots(shelves)))
   }
 }
@@ -68,6 +70,7 @@ fn planned(plan: Plan, step: Step) -> Plan {
     :put_piece(id, piece) => changes.put_piece(plan, id, piece)
     :delete_piece(id) => changes.delete_piece(plan, id)
     :put_firing(id, firing) => changes.put_firing(plan, id, firing)
+    :put_off(id) => changes.put_off(plan, id, today)
     :delete_firing(id) => changes.delete_firing(plan, id)
     :delete_from(id) => changes.delete_firings_from(plan, id)
     :set_fired(id, is_fired) => changes.set_fired(plan, id, is_fired, today)
@@ -103,6 +106,11 @@ fn modeled(take model: Model, step: Step) -> Model? {
       model.firings[id] = firing
       if not model.shelves.has(id) { model.shelves[id] = [] }
     }
+    // There's always a day to go to, so this is never refused for breaking a rule.
+    :put_off(id) => {
+      model.put_off(id, today)
+      return model
+    }
     :delete_firing(id) => model.delete_firing(id)
     :delete_from(first) => {
       from = model.firings[first].date
@@ -130,6 +138,7 @@ fn firings_opened(model: Model, step: Step) -> List<FiringId?> {
   match step {
     :set_kiln(_) | :put_piece(_, _) | :delete_piece(_) | :set_fired(_, _) => []
     :put_firing(id, _) | :delete_firing(id) | :delete_from(id) | :swap(id, _, _) | :fill(id) => [id]
+    :put_off(id) => [id]
     :move(piece, id, _) => [id, model.firing_with(piece, model.firings[id].kind)]
     :take_out(piece, kind) => [model.firing_with(piece, kind)]
   }
