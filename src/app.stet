@@ -2,6 +2,7 @@
 // caller says what day it is.
 import time { Date }
 import ./changes
+import ./delays
 import ./destinations { Destination }
 import ./form { Field, Form }
 import ./outline { Row }
@@ -268,6 +269,12 @@ pub fn App.toggle_fired(edit self, firing: FiringId) {
   }
 
   @change(:firing(firing), done, plan => changes.set_fired(plan, firing, is_fired, today))
+}
+
+pub fn App.put_off(edit self, firing: FiringId) {
+  plan = changes.put_off(@plan, firing, @today) catch refusal { return @refuse(refusal) }
+  done = "{delays.outcome(@plan.records, plan.records, firing, @today)}"
+  @accept(plan, :firing(firing), done)
 }
 
 pub fn App.preview_sheet(edit self, firing: FiringId) {

@@ -1,6 +1,8 @@
-// Works out the firings' new dates when one of them is put off.
+// Works out the firings' new dates when one of them is put off, and says what came of it.
 import time { Date }
+import ./advice
 import ./calendar { date_of }
+import ./measures { short_date }
 import ./plan { Refusal }
 import ./records { FiringId, Records }
 import ./schedule
@@ -50,4 +52,27 @@ fn overlaps_fired(records: Records, firing: Firing) -> Bool {
   records.firings.any(
     (_, other) => other.is_fired and schedule.overlap(records.kiln, firing, other)
   )
+}
+
+pub data Outcome { date: Date, others_moved: Size, newly_late: Size }
+
+// This has to fit in 80 columns, so it leaves the firing's number to the selected row.
+pub Outcome is Shown {
+  fn text(self) -> Text {
+    others = @others_moved.with_noun("other firing", "other firings")
+    late = @newly_late.with_noun("more piece is", "more pieces are")
+    "Now on {short_date(@date)}. "
+      + "{if @others_moved == 0 { "No other firing" } else { others }} moved. "
+      + "{if @newly_late == 0 { "No more pieces are" } else { late }} late."
+  }
+}
+
+pub fn outcome(was: Records, now: Records, first: FiringId, today: Date) -> Outcome {
+  Outcome {
+    date: now.firings[first].date,
+    others_moved: now.firings.count((id, firing) => id != first and firing != was.firings[id]),
+    newly_late: now.pieces.count((_, entry) => {
+      advice.is_late(now, entry, today) and not advice.is_late(was, entry, today)
+    }),
+  }
 }

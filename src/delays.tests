@@ -82,6 +82,10 @@ test "no firing is put off past the last date that there is" {
   expect put_off(in_last_december([29, 31]), each(first_bisque, second)) fails Refusal.no_dates_left
 }
 
+test "the message fits in 80 columns, even with millions of pieces" {
+  expect "{Outcome { date: january(13), others_moved: 99_999, newly_late: 9_999_999 }}".size <= 80
+}
+
 test "on any day, putting firings off again and again gives the model's dates" (seed: u64) {
   var rng = random.new(seed), plan = drawn.plan(edit rng)
 

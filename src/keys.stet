@@ -13,6 +13,7 @@ table Command | key: Char | help: Str {
   sheet       | 'p'       | "print"
   mark_fired  | 'd'       | "mark fired"
   reopen      | 'd'       | "reopen"
+  put_off     | '>'       | "put off"
   change      | 'e'       | "edit"
   delete      | 'x'       | "delete"
   new_piece   | 'a'       | "add piece"
@@ -37,7 +38,7 @@ const general: List<Command> = [
 ]
 
 table commands_for(row: Row, is_fired: Bool) -> List<Command> {
-  :firing(_)       | false => [:fill, :sheet, :mark_fired, :change, :delete]
+  :firing(_)       | false => [:fill, :sheet, :mark_fired, :put_off, :change, :delete]
   :firing(_)       | true  => [:reopen]
   :shelf(_, _)     | false => [:shift_up, :shift_down, :fill, :sheet]
   :shelf(_, _)     | true  => []
@@ -70,6 +71,7 @@ fn run(edit app: App, command: Command) {
     :fill => if row.firing_id() is some(firing) { app.fill(firing) }
     :sheet => if row.firing_id() is some(firing) { app.preview_sheet(firing) }
     :mark_fired | :reopen => if row is :firing(firing) { app.toggle_fired(firing) }
+    :put_off => if row is :firing(firing) { app.put_off(firing) }
     :change => app.edit_selected()
     :delete => app.open(:delete(row))
     :new_piece => app.new_piece()

@@ -18,6 +18,7 @@ const actions: List<Text> = [
   "w",
   "f",
   "d",
+  ">",
   "u",
   "xy",
   "xn",

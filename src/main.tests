@@ -1,8 +1,9 @@
 // These tests run the real main on a fake terminal. Time is simulated, so waiting takes no time.
+import clock { FakeClock }
 import sockets { FakeSignals }
 import system { FakeDisk, FakeEnv, FakeLog, FakeStdin, FakeStdout }
 import unix { FakeTerminal }
-import ./samples { loaded_with, mug }
+import ./samples { bisques_on, dates, january, loaded_with, mug }
 
 with Env = FakeEnv.new(),
   Fs, Disk, FileInfo, FileControl = FakeDisk.new(),
@@ -49,6 +50,17 @@ test "the next run starts with what was entered, and undo is saved too" {
   expect main() == 0 and saved_piece_count() == 1
   Stdin.after(1s, "aBowl\t\t10\t\t5\rq")
   expect main() == 0 and saved_piece_count() == 2
+}
+
+test "firings that were put off have their new dates in the next run"
+    with Clock = FakeClock { ms: january(8).start_of_day().ms() } {
+  run_as_written()
+  io.make_folders("kiln-plan")
+  io.save("kiln-plan/plan.json", storage.encode(bisques_on([11, 13, 18, 25])))
+  Stdin.after(1s, ">>>uq")
+  expect main() == 0
+  expect dates(existing_plan("kiln-plan"))
+    == ["Wed 13 Jan", "Fri 15 Jan", "Mon 18 Jan", "Mon 25 Jan"]
 }
 
 test "a plan that can't be saved says so, and is printed at the end" {
