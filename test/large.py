@@ -1,6 +1,6 @@
 #!/usr/bin/env python3
-"""Fills and plans firings from a large school's end of term in the built program, and checks the
-printed sheets against the kiln with arithmetic of its own."""
+"""Fills, plans and puts off firings from a large school's end of term in the built program, and
+checks the printed sheets against the kiln with arithmetic of its own."""
 import datetime, fcntl, json, os, pty, random, re, select, struct, subprocess, termios, time
 
 PROGRAM = os.environ["PROGRAM"]
@@ -98,8 +98,7 @@ def plan_and_check(folder, piece_count):
                       + b"n\t\x15+366\r\rq")
     seconds = time.time() - started
 
-    with open(f"{folder}/plan.json") as file:
-        firings = json.load(file)["firings"]
+    firings = saved_plan(folder)["firings"]
     print(f"{folder}: {len(firings)} firings planned for {piece_count} pieces in {seconds:.1f} s")
     loaded = dict(bisque=[], glaze=[])
     for number, firing in firings:
@@ -109,8 +108,31 @@ def plan_and_check(folder, piece_count):
     assert not re.search("out on (Sat|Sun)", printed(folder, "--students"))
 
 
+def saved_plan(folder):
+    with open(f"{folder}/plan.json") as file:
+        return json.load(file)
+
+
+def put_off_and_check(folder, presses):
+    before = saved_plan(folder)
+    started = time.time()
+    # The selection starts on the first firing, and the others follow it back to back.
+    type_into_planner(folder, b">" * presses + b"q")
+    seconds = time.time() - started
+
+    after = saved_plan(folder)
+    print(f"{folder}: {len(after['firings'])} firings put off {presses} times in {seconds:.1f} s")
+    assert after["pieces"] == before["pieces"] and len(after["firings"]) == len(before["firings"])
+    for (_, was), (_, now) in zip(before["firings"], after["firings"]):
+        assert now["date"] > was["date"] and now == dict(was, date=now["date"])
+        assert datetime.date.fromisoformat(now["date"]).weekday() < 5
+    dates = [firing["date"] for _, firing in after["firings"]]
+    assert dates == sorted(dates)
+
+
 random.seed(1)
 fill_and_check("pots", POTS, 2000, 30)
 fill_and_check("tiles", TEST_TILES, 2000, 1)
 plan_and_check("term", 200)
 plan_and_check("year", 2000)
+put_off_and_check("year", 20)
