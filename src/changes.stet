@@ -216,6 +216,16 @@ pub fn put_firing(plan: Plan, id: FiringId, firing: Firing) -> Plan {
 
 // Moves the firing to the next day that it can have, and the later unfired ones out of its way.
 pub fn put_off(plan: Plan, id: FiringId, today: Date) -> Plan {
+  claim if succeeds {
+    identical(result.records, Records { ..plan.records, firings: result.records.firings })
+  }
+
+  claim if succeeds {
+    delays.only_delays(plan.records, result.records.firings, id)
+      and delays.keeps_order(plan.records.firings, result.records.firings)
+      and delays.is_next_day(plan.records, id, today, result.records.firings[id].date)
+  }
+
   refuse_if_fired(plan, id)
   firings = delays.redated(plan.records, id, today)
   changed(plan, (edit records) => records.firings = firings)

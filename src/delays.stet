@@ -1,22 +1,46 @@
 // Works out the firings' new dates when one of them is put off, and says what came of it.
+part terms/delays
+
 import time { Date }
 import ./advice
 import ./calendar { date_of }
 import ./measures { short_date }
-import ./plan { Refusal }
+import ./plan { Refusal, keep_the_rules }
 import ./records { FiringId, Records }
 import ./schedule
 import ./work { Firing }
 
 // Returns all the firings, with this unfired one put off and the later ones out of its way.
 pub fn redated(records: Records, first: FiringId, today: Date) -> Map<FiringId, Firing> {
+  proved require keep_the_rules(records), records.firings.get(first)?.is_fired != true
+  claim if succeeds { only_delays(records, result, first) }
+  claim if succeeds { keeps_order(records.firings, result) }
+  claim if succeeds { is_next_day(records, first, today, result[first].date) }
+
   from = records.firings[first].date
   var now = copy records, free_from: Int = max(from.day_number() + 1, today.day_number())
 
   // In this order, a bisque firing has its new date before the glaze firings that wait for it.
-  for id in records.firings_by_date() {
+  turns = unfired_from(records, from)
+  for at, id in turns {
+    invariant identical(now, Records { ..records, firings: now.firings })
+    invariant only_delays(records, now.firings, first)
+    invariant every j in at..turns.size {
+      now.firings.get(turns[j]) == records.firings.get(turns[j])
+    }
+
+    invariant every j in 0..at { now.firings[turns[j]].date.day_number() < free_from }
+    invariant every j in 0..at {
+      every i in 0..j { now.firings[turns[i]].date < now.firings[turns[j]].date }
+    }
+
+    invariant if at == 0 {
+      free_from == max(from.day_number() + 1, today.day_number())
+    } else {
+      is_next_day(records, first, today, now.firings[first].date)
+    }
+
     firing = records.firings[id]
-    if firing.is_fired or firing.date < from { continue }
     earliest = when_glazed(now, id, free_from)
     if firing.date.day_number() < earliest { now.firings[id] = moved(records, firing, earliest) }
     free_from = now.firings[id].unloading_day(records.kiln)
@@ -25,9 +49,50 @@ pub fn redated(records: Records, first: FiringId, today: Date) -> Map<FiringId, 
   now.firings
 }
 
+// Lists the unfired firings by date, from this date on.
+fn unfired_from(records: Records, from: Date) -> List<FiringId> {
+  claim every id: FiringId {
+    result.has(id)
+      == (records.firings.get(id) is some(firing) and not firing.is_fired and firing.date >= from)
+  }
+
+  claim if schedule.take_turns(records) {
+    every j in 0..result.size {
+      every i in 0..j {
+        records.firings[result[i]].date < records.firings[result[j]].date
+      }
+    }
+  }
+
+  ids = records.firings
+    .filter_map((id, firing) => if not firing.is_fired and firing.date >= from { id } else { none })
+    .sorted_by(id => records.firings[id].date)
+  prove ids.all_distinct(id => id)
+  prove every j in 0..ids.size {
+    every i in 0..j { records.firings[ids[i]].date <= records.firings[ids[j]].date }
+  }
+
+  prove every j in 0..ids.size {
+    every i in 0..j {
+      if schedule.take_turns(records) {
+        not schedule.starts_during(records.kiln, records.firings[ids[i]], records.firings[ids[j]])
+      }
+    }
+  }
+
+  ids
+}
+
 // Returns the first day, from this one on, by which the firing's pieces have had their time for
 // glazing.
 fn when_glazed(records: Records, id: FiringId, from: Int) -> Int {
+  claim result >= from
+  claim result == from or any _, entry in records.pieces {
+    entry.glaze?.firing == id and every date: Date {
+      if date.day_number() < result { not schedule.is_in_time(records, entry, :glaze, date) }
+    }
+  }
+
   var day = from
   for _, entry in records.pieces {
     if entry.glaze?.firing == id and schedule.first_glaze_day(records, entry) is some(glazed) {
@@ -40,8 +105,17 @@ fn when_glazed(records: Records, id: FiringId, from: Int) -> Int {
 
 // Moves the firing to the first open day, from this one on, on which it overlaps no fired firing.
 fn moved(records: Records, firing: Firing, from: Int) -> Firing {
+  claim if succeeds {
+    result == Firing { ..firing, date: result.date }
+      and is_first_free(records, firing, from, result.date)
+  }
+
   var day = from
   loop {
+    invariant day >= from and every date: Date {
+      if from <= date.day_number() < day { not is_free(records, firing, date) }
+    }
+
     tried = Firing { ..firing, date: date_of(day) else fail Refusal.no_dates_left }
     if records.kiln.calendar.is_open(day) and not overlaps_fired(records, tried) { return tried }
     day += 1
