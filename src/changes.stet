@@ -224,7 +224,10 @@ pub fn put_off(plan: Plan, id: FiringId, today: Date) -> Plan {
     delays.only_delays(plan.records, result.records.firings, id)
       and delays.keeps_order(plan.records.firings, result.records.firings)
       and delays.is_next_day(plan.records, id, today, result.records.firings[id].date)
+      and delays.others_make_way(plan.records, result.records, id)
   }
+
+  claim succeeds or is_over(plan.records, id) or fails Refusal.no_dates_left
 
   refuse_if_fired(plan, id)
   firings = delays.redated(plan.records, id, today)

@@ -1,12 +1,14 @@
 // Works out the firings' new dates when one of them is put off, and says what came of it.
-part terms/delays
+part terms/delays, proofs/delays
 
 import time { Date }
 import ./advice
 import ./calendar { date_of }
+import ./kiln { Kiln }
 import ./measures { short_date }
-import ./plan { Refusal, keep_the_rules }
+import ./plan { Refusal, fits_in_kiln, keep_the_rules, still_fits }
 import ./records { FiringId, Records }
+import ./rows { PieceId }
 import ./schedule
 import ./work { Firing }
 
@@ -16,12 +18,19 @@ pub fn redated(records: Records, first: FiringId, today: Date) -> Map<FiringId, 
   claim if succeeds { only_delays(records, result, first) }
   claim if succeeds { keeps_order(records.firings, result) }
   claim if succeeds { is_next_day(records, first, today, result[first].date) }
+  claim if succeeds {
+    others_make_way(records, Records { ..records, firings: result }, first)
+  }
+
+  claim if succeeds { keep_the_rules(Records { ..records, firings: result }) }
+  claim succeeds or fails Refusal.no_dates_left
 
   from = records.firings[first].date
-  var now = copy records, free_from: Int = max(from.day_number() + 1, today.day_number())
+  var now = copy records
 
-  // In this order, a bisque firing has its new date before the glaze firings that wait for it.
+  // In this order, a firing has its new date before any that have to wait for it.
   turns = unfired_from(records, from)
+  prove turns.first() == first
   for at, id in turns {
     invariant identical(now, Records { ..records, firings: now.firings })
     invariant only_delays(records, now.firings, first)
@@ -29,24 +38,36 @@ pub fn redated(records: Records, first: FiringId, today: Date) -> Map<FiringId, 
       now.firings.get(turns[j]) == records.firings.get(turns[j])
     }
 
-    invariant every j in 0..at { now.firings[turns[j]].date.day_number() < free_from }
-    invariant every j in 0..at {
-      every i in 0..j { now.firings[turns[i]].date < now.firings[turns[j]].date }
-    }
+    invariant every j in 0..at { is_settled(records, now, turns[j], first, today) }
 
-    invariant if at == 0 {
-      free_from == max(from.day_number() + 1, today.day_number())
-    } else {
-      is_next_day(records, first, today, now.firings[first].date)
+    spec so_far = now
+    now.firings[id] = settled(records, now, id, first, today)
+    prove every j in 0..=at { is_settled(records, now, turns[j], first, today) } by {
+      later_firings_do_not_matter(records, so_far, now, turns[j], id, first, today)
     }
-
-    firing = records.firings[id]
-    earliest = when_glazed(now, id, free_from)
-    if firing.date.day_number() < earliest { now.firings[id] = moved(records, firing, earliest) }
-    free_from = now.firings[id].unloading_day(records.kiln)
   }
 
+  proof settled_firings_keep_the_rules(records, now, first, today)
   now.firings
+}
+
+// Returns the firing with its new date. Those that are ahead of it have theirs in `now`.
+fn settled(was: Records, now: Records, id: FiringId, first: FiringId, today: Date) -> Firing {
+  proved require keep_the_rules(was), identical(now, Records { ..was, firings: now.firings })
+  proved require only_delays(was, now.firings, first), was.firings.get(id)?.is_fired == false
+  claim if succeeds { is_date_for(was, now, id, result, first, today) }
+  claim succeeds or fails Refusal.no_dates_left
+
+  firing = was.firings[id]
+  present = firing.date.day_number()
+  var earliest = when_glazed(now, id, when_unloaded(was, now, id, present))
+  proof if id == first { nothing_holds_up_the_first(was, now, first) }
+  prove if id == first { earliest == present }
+  if id == first {
+    earliest = max(earliest, max(present + 1, today.day_number()))
+  }
+
+  if earliest == present { firing } else { moved(was, firing, earliest) }
 }
 
 // Lists the unfired firings by date, from this date on.
@@ -83,13 +104,41 @@ fn unfired_from(records: Records, from: Date) -> List<FiringId> {
   ids
 }
 
+// Returns the first day, from this one on, by which the unfired firings that are ahead of this one
+// have been unloaded.
+fn when_unloaded(was: Records, now: Records, id: FiringId, from: Int) -> Int {
+  claim result >= from
+  claim every date: Date {
+    if date.day_number() >= from {
+      waits_for_kiln(was, now, id, date) == (date.day_number() < result)
+    }
+  }
+
+  present = was.firings[id].date
+  var day = from
+  for ahead_id, ahead in was.firings {
+    invariant day >= from and every date: Date {
+      date.day_number() < from
+        or (date.day_number() < day) == any done_id, _ in was.firings {
+          not _rest.has(done_id) and holds_up(was, now, done_id, id, date)
+        }
+    }
+
+    if not ahead.is_fired and ahead.date < present {
+      day = max(day, was.kiln.unloading_day(now.firings[ahead_id].date.day_number()))
+    }
+  }
+
+  day
+}
+
 // Returns the first day, from this one on, by which the firing's pieces have had their time for
 // glazing.
 fn when_glazed(records: Records, id: FiringId, from: Int) -> Int {
   claim result >= from
-  claim result == from or any _, entry in records.pieces {
-    entry.glaze?.firing == id and every date: Date {
-      if date.day_number() < result { not schedule.is_in_time(records, entry, :glaze, date) }
+  claim every date: Date {
+    if date.day_number() >= from {
+      waits_for_glazing(records, id, date) == (date.day_number() < result)
     }
   }
 
@@ -109,6 +158,8 @@ fn moved(records: Records, firing: Firing, from: Int) -> Firing {
     result == Firing { ..firing, date: result.date }
       and is_first_free(records, firing, from, result.date)
   }
+
+  claim succeeds or fails Refusal.no_dates_left
 
   var day = from
   loop {

@@ -116,6 +116,14 @@ fn order_problem(records: Records, entry: Entry) -> Problem? {
 
 // Returns the first day for the piece's glaze firing, or none if it has no bisque.
 pub fn first_glaze_day(records: Records, entry: Entry) -> Int? {
+  claim (result is none) == (bisque_cools(records, entry) is none)
+  claim if result is some(first) and bisque_cools(records, entry) is some(cooling_day) {
+    every day: Int {
+      (records.kiln.calendar.open_days(cooling_day, day) >= records.kiln.glazing_days)
+        == (day >= first)
+    }
+  }
+
   kiln = records.kiln
   unloaded = if entry.piece.bisqued_on is some(date) {
     kiln.unloading_day(date.day_number())
@@ -131,10 +139,14 @@ pub spec fn is_in_time(records: Records, entry: Entry, kind: Kind, date: time.Da
   kiln = records.kiln
   if date < entry.piece.handed_in { return false }
   if kind is :bisque { return true }
-  came_fired = entry.piece.bisqued_on.map(start => start.day_number() + kiln.firing_days)
-  bisque = records.firing_for(entry, :bisque)
-  (came_fired else bisque?.cooling_day(kiln)) is some(cooling_day)
+  bisque_cools(records, entry) is some(cooling_day)
     and kiln.calendar.open_days(cooling_day, date.day_number()) >= kiln.glazing_days
+}
+
+// The day that the piece's bisque is cool, or none if it has no bisque.
+pub spec fn bisque_cools(records: Records, entry: Entry) -> Int? {
+  came_fired = entry.piece.bisqued_on.map(start => start.day_number() + records.kiln.firing_days)
+  came_fired else records.firing_for(entry, :bisque)?.cooling_day(records.kiln)
 }
 
 // Returns whether the piece's dates allow it in an unfired firing on this day.

@@ -71,7 +71,6 @@ pub spec fn Firing.cooling_day(self, kiln: Kiln) -> Int {
 // Returns a day's number, since it may be after the last date that there is.
 pub fn Firing.unloading_day(self, kiln: Kiln) -> Int {
   claim @is_fired or kiln.calendar.is_open(result)
-  claim result > @date.day_number()
 
   start = @date.day_number()
   if @days_taken is some(days) { start + days } else { kiln.unloading_day(start) }

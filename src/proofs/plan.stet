@@ -38,7 +38,7 @@ pub spec fn gains_nothing(was: Records, now: Records, firing: FiringId) -> Bool 
   }
 }
 
-proof fn still_fits(was: Records, now: Records, firing: FiringId) {
+pub proof fn still_fits(was: Records, now: Records, firing: FiringId) {
   require fits_in_kiln(was, firing), identical(now.kiln, was.kiln), gains_nothing(was, now, firing)
   claim fits_in_kiln(now, firing)
 

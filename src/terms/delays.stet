@@ -47,3 +47,56 @@ spec fn is_free(records: Records, firing: Firing, date: Date) -> Bool {
         or schedule.starts_during(kiln, other, tried))
   }
 }
+
+// Each later unfired firing moves only if it has to, and then to the first day that it can.
+pub spec fn others_make_way(was: Records, now: Records, first: FiringId) -> Bool {
+  from = was.firings.get(first)?.date else return false
+  every id, firing in was.firings {
+    if not firing.is_fired and firing.date > from {
+      now.firings.get(id) is some(after) and is_soonest(was, now, id, after.date)
+    }
+  }
+}
+
+// The firing couldn't keep its date, nor have any other that's before this one.
+spec fn is_soonest(was: Records, now: Records, id: FiringId, date: Date) -> Bool {
+  firing = was.firings.get(id) else return false
+  every sooner: Date {
+    if firing.date <= sooner < date {
+      must_wait(was, now, id, sooner) or (sooner > firing.date and not is_free(was, firing, sooner))
+    }
+  }
+}
+
+spec fn must_wait(was: Records, now: Records, id: FiringId, date: Date) -> Bool {
+  opaque
+
+  waits_for_kiln(was, now, id, date) or waits_for_glazing(now, id, date)
+}
+
+spec fn waits_for_kiln(was: Records, now: Records, id: FiringId, date: Date) -> Bool {
+  any other, _ in was.firings { holds_up(was, now, other, id, date) }
+}
+
+// The other firing is unfired, was ahead of this one, and hasn't been unloaded by this date.
+spec fn holds_up(was: Records, now: Records, other: FiringId, id: FiringId, date: Date) -> Bool {
+  firing = was.firings.get(id) else return false
+  ahead = was.firings.get(other) else return false
+  start = now.firings.get(other)?.date else return false
+  not ahead.is_fired and ahead.date < firing.date and not is_unloaded(was.kiln, start, date)
+}
+
+// An unfired firing that starts on this day has been cool on an open day, by that date.
+spec fn is_unloaded(kiln: Kiln, start: Date, date: Date) -> Bool {
+  kiln.calendar.open_days(start.day_number() + kiln.firing_days, date.day_number() + 1) > 0
+}
+
+// One of the firing's pieces hasn't had its open days for glazing.
+spec fn waits_for_glazing(records: Records, id: FiringId, date: Date) -> Bool {
+  any _, entry in records.pieces {
+    entry.glaze?.firing == id
+      and schedule.bisque_cools(records, entry) is some(cooling_day)
+      and records.kiln.calendar.open_days(cooling_day, date.day_number())
+        < records.kiln.glazing_days
+  }
+}
