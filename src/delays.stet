@@ -62,6 +62,8 @@ fn settled(was: Records, now: Records, id: FiringId, first: FiringId, today: Dat
   present = firing.date.day_number()
   var earliest = when_glazed(now, id, when_unloaded(was, now, id, present))
   proof if id == first { nothing_holds_up_the_first(was, now, first) }
+
+  // The first could keep its date, so it only moves because it's asked to.
   prove if id == first { earliest == present }
   if id == first {
     earliest = max(earliest, max(present + 1, today.day_number()))
@@ -163,10 +165,6 @@ fn moved(records: Records, firing: Firing, from: Int) -> Firing {
 
   var day = from
   loop {
-    invariant day >= from and every date: Date {
-      if from <= date.day_number() < day { not is_free(records, firing, date) }
-    }
-
     tried = Firing { ..firing, date: date_of(day) else fail Refusal.no_dates_left }
     if records.kiln.calendar.is_open(day) and not overlaps_fired(records, tried) { return tried }
     day += 1

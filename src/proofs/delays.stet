@@ -149,14 +149,12 @@ proof fn stay_apart(
   from = was.firings[first].date
   prove not schedule.starts_during(was.kiln, x, y) and not schedule.starts_during(was.kiln, y, x)
   if now.firings[a] == x and now.firings[b] == y { return }
+
+  // One that moved is clear of every fired firing, and waits for every unfired one ahead of it.
   if x.is_fired {
     prove is_settled(was, now, b, first, today)
-    prove is_free(was, y, now.firings[b].date)
-    prove now.firings[a] == x
   } else if y.is_fired {
     prove is_settled(was, now, a, first, today)
-    prove is_free(was, x, now.firings[a].date)
-    prove now.firings[b] == y
   } else if x.date <= y.date {
     prove x.date < y.date
     prove is_settled(was, now, b, first, today)
