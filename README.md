@@ -23,6 +23,7 @@ For a first try:
 | `a` `b` `g` | Add a piece, a bisque firing or a glaze firing |
 | `n` | Plan all the waiting work between two dates, around the open days, after a preview |
 | `e` `x` | Edit or delete the selected piece or firing. On a firing, `x` and then `l` deletes every later unfired one too |
+| `>` | Put the firing off to the next open day that it can have. Later unfired firings make way, and every load stays as it is |
 | `f` | Fill the firing, starting with the work that has waited longest |
 | `m` | Move a piece, from a list that says what each place would cost, or why it's refused |
 | `+` `-` | Move a piece or a shelf up or down. Past the last shelf, a piece gets a new one |
@@ -62,6 +63,14 @@ These are proved of the changes, apart from undo, which goes back to an earlier 
 - An edit to a piece, the kiln or a planned firing is made as asked, and is refused only if the plan would then break a rule.
 - Editing a piece leaves every piece on its shelf. If the piece is no larger than it was, the edit is refused only if its heats or dates are wrong, and never for room.
 
+These are proved of putting a firing off with `>`:
+
+- Only dates change, so every piece keeps its firings and its shelves.
+- No firing moves earlier or onto a closed day. Earlier firings and fired ones don't move, and unfired ones stay in their order.
+- The firing goes to the first open day that's after its date, isn't before today, and doesn't make it overlap a fired firing.
+- A later firing moves only if an unfired one ahead of it wouldn't be unloaded, or one of its pieces would lack time for glazing. It then goes to the first open day that it can.
+- It's never refused for an overlap, for glazing or for room. The only refusals are for a fired firing and for running out of dates. That this happens only after the year 9999 is only tested, and so is the message with its two counts.
+
 These are proved of the plan that `n` makes:
 
 - Every piece keeps its details and stays in the firings that it was in, and every firing keeps its date and heat.
@@ -84,7 +93,7 @@ It's also proved that:
 
 - "Fits" and "room" mean in this program's simple rows. A person may pack a shelf more tightly.
 - The rows can still refuse a piece where they'd take a larger one. That can happen when you move it with `m`, `+` or `-`, even back to a shelf that it has just left, when an edit makes it smaller one way and larger another, and in a fill that finds no room for a newer piece that's no smaller. For example, a shelf with 22x22 and 52x21 takes another 22x22 but not a 22x20. To get round it, move the piece in at the larger size, and then correct it.
-- The time for glazing is between the dates in the plan, so edit the date of a firing that slips.
+- The time for glazing is between the dates in the plan, so put off a firing that slips with `>`, or edit its date.
 - The claims share four choices with the code, so those are only tested: which dates the kiln's two fields make open, which way a footprint is turned when both would fit, the order in which rows are packed, and which pieces count as waiting. So is the shelf that a piece lands on when it's moved within its own firing.
 - Filling, by `f` or `n`, isn't proved to load as much as it could, to put like heights together, or to leave the pieces that were already there on the same shelves.
 - The proofs are about changes that finish, and don't rule out a panic.
@@ -95,6 +104,7 @@ It's also proved that:
 - src/steps.tests takes drawn steps of every kind, in drawn kilns with drawn open days. Each result and each refusal has to match a plain model's, and the outline has to show every piece. A saved plan has to read back the same.
 - src/filling.tests checks how much a fill loads, and tries both rules on filling.
 - src/end_of_term.tests plans drawn terms with `n`, and compares them with a plain planner that shares only the filling. It also checks that 200 pieces get all their firings, in at most 17 on average. src/proposals.tests, src/planning.tests and src/open_days.tests have examples.
+- src/delays.tests puts drawn firings off again and again, and compares the dates with the plain model's. It and src/putting_off.tests have examples, with the message, the selection and the rows that offer `>`.
 - src/preview.tests checks that a preview has each new place, each late piece and each piece that lacks a firing.
 - src/shrinking.tests makes drawn pieces smaller. It has examples of the room that this frees, and of reopening a firing after a piece in it was made smaller.
 - src/destinations.tests checks the list of moves against the moves, the shelf that a refusal names, and on drawn days where the list starts and which lines say "past".
@@ -102,4 +112,4 @@ It's also proved that:
 - src/keys.tests presses drawn keys, and checks that no piece is lost, that a refusal changes nothing, that undo goes back and that no number is given out twice. The forms and the screen's text have examples.
 - The plans in src/old_plans/ were saved by earlier versions. Tests open them, and check their shelves, their days of unloading, their open days and the mark "can't fire". The first version can't open a plan that this one has saved, and the second would drop its open days.
 - src/machine.tests tries a kill, a power cut and a failing disk during a save, and a plan.json that's replaced while the planner is open.
-- test/large.py fills firings from 2,000 pieces, and plans a year of them with `n`, in the built program, and checks the printed sheets against the kiln.
+- test/large.py fills firings from 2,000 pieces, and plans a year of them with `n`, in the built program, and checks the printed sheets against the kiln. It then puts that year off with `>`.
