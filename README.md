@@ -45,22 +45,23 @@ NOTES.md has the rules that must always hold, and the smaller ones.
 
 Every change, and every plan that's read from the disk, is checked at run time. It's proved that a plan passes that check only if:
 
-- The shelves and posts of a planned firing fit in the kiln's height.
-- Each piece of a planned firing has exactly one spot, on the shelf that it's booked on, with its clearance from the shelf or lid above, from its neighbors and from the posts.
+- The shelves and posts of an unfired firing fit in the kiln's height.
+- Each piece of an unfired firing has exactly one spot, on the shelf that it's booked on, with its clearance from the shelf or lid above, from its neighbors and from the posts.
 - A piece is only in firings whose temperature suits its clay and its glaze.
-- A piece's glaze firing is after its bisque. Until it's fired, there are at least as many open days before it as the days to glaze, counting from the day that bisque is unloaded.
-- No two firings overlap, unless both are over. An unfired one has the kiln until the first open day that it's cool.
+- A piece's glaze firing is after its bisque. An unfired glaze firing also leaves the full days to glaze, which are open days, counted from the day that the bisque is unloaded.
+- No two firings overlap, unless both are marked as fired. An unfired one has the kiln until it's cool and the studio is open.
 
 These are proved of the changes, apart from undo, which goes back to an earlier plan:
 
-- No change loses a piece or alters its details, except the one piece that it's asked to edit or delete. None alters a fired firing's heat or date, or its day of unloading without reopening it, or moves a piece into it, out of it or within it. None frees a deleted number. A change that's added later has to prove the same.
+- No change loses a piece or alters its details, except the one piece that it's asked to edit or delete. A deleted number is never freed for reuse.
+- While a firing is marked as fired, it keeps its heat, its date and its day of unloading. No piece moves into it, out of it or within it, though one can be deleted.
 - Filling a firing or swapping its shelves takes no piece out of any firing. Moving, taking out or deleting a piece takes out no other, and deleting a firing takes out only the pieces that it held.
-- Filling never gives newer work room that an older piece could have had, as rule 5 in NOTES.md words it.
+- A fill never gives newer work room in that firing that an older piece, left waiting, could have had. Rule 5 in NOTES.md has the exact words.
 - A fill never adds a newer piece and leaves waiting an older one that may enter the firing and is no larger.
 - `l` deletes just the firing and the unfired ones with later dates, and is refused only if that firing has been fired.
 - Deleting a piece is always accepted. So is taking one out, deleting a firing or filling one, unless that firing has been fired.
 - A move or a swap of shelves is accepted if no fired firing is involved, the firing's heat and date are right for the piece, and the new load fits.
-- An edit to a piece, the kiln or a planned firing is made as asked, and is refused only if the plan would then break a rule.
+- Once its form has been read, an edit to a piece, the kiln or an unfired firing is made as asked, unless the plan would then break a rule.
 - Editing a piece leaves every piece on its shelf. If the piece is no larger than it was, the edit is refused only if its heats or dates are wrong, and never for room.
 
 These are proved of putting a firing off with `>`:
@@ -69,15 +70,17 @@ These are proved of putting a firing off with `>`:
 - No firing moves earlier or onto a closed day. Earlier firings and fired ones don't move, and unfired ones stay in their order.
 - The firing goes to the first open day that's after its date, isn't before today, and doesn't make it overlap a fired firing.
 - A later firing moves only if an unfired one ahead of it wouldn't be unloaded, or one of its pieces would lack time for glazing. It then goes to the first open day that it can.
-- It's never refused for an overlap, for glazing or for room. The only refusals are for a fired firing and for running out of dates. That this happens only after the year 9999 is only tested, and so is the message with its two counts.
+- It's never refused for an overlap, for glazing or for room, but only for a fired firing or for running out of dates.
+
+It's only tested that the dates don't run out before the end of the year 9999, and that the message and its two counts are right.
 
 These are proved of the plan that `n` makes:
 
 - Every piece keeps its details and stays in the firings that it was in, and every firing keeps its date and heat.
 - Each new firing holds a piece, and starts on an open day from "From" to "Until".
-- The list of pieces that still lack a firing has just those, and each one's reason is true. Printing that list is only tested.
+- The list of pieces that still lack a firing has just those. "Can't fire" and "too big" are true where they're given, and the others on the list could be fired.
 
-Which firings it adds, and that it adds any, are only tested. So is when it's refused.
+The rest of `n` is only tested: which firings it adds, that it adds any, when it's refused, and the preview's text.
 
 It's also proved that:
 
@@ -86,18 +89,21 @@ It's also proved that:
 - The post picked for a height is the shortest that clears it.
 - A waiting list has each waiting piece once, in order of the day it was handed in, then its due date, then its number.
 - If a footprint would fit an empty shelf either way round, it does the way that it's turned.
-- Until a piece's last firing is marked as fired, it has no ready date in the past, and it counts as late once its due date has passed. After that, it's late just if it came out after its due date, whatever the kiln's settings. When else it's late, and the dates that are printed, are only tested.
+- A piece whose last firing isn't marked as fired has no ready date in the past, and is late once its due date has passed.
+- A piece whose last firing is marked as fired is late just if it came out after its due date, whatever the kiln's settings.
 - A piece's form never accepts a bisque date that's after today, or a piece that needs a firing whose whole range is too hot for its clay.
 
 ### Where the proofs stop
 
+- Warning ahead that a piece will be late is only tested, and so are the ready dates. **Both can be too hopeful for work that's waiting, or whose firing was missed,** since they overlook other firings that have the kiln. So can the count of late pieces in `n`'s preview. REVIEWS.md has the cases.
 - "Fits" and "room" mean in this program's simple rows. A person may pack a shelf more tightly.
 - The rows can still refuse a piece where they'd take a larger one. That can happen when you move it with `m`, `+` or `-`, even back to a shelf that it has just left, when an edit makes it smaller one way and larger another, and in a fill that finds no room for a newer piece that's no smaller. For example, a shelf with 22x22 and 52x21 takes another 22x22 but not a 22x20. To get round it, move the piece in at the larger size, and then correct it.
-- The time for glazing is between the dates in the plan, so put off a firing that slips with `>`, or edit its date.
+- Making the kiln's shelves larger can be refused for room too, because a long piece may then be turned the other way.
+- The time for glazing is between the dates in the plan, and `d` keeps the planned date. So if a firing slips, put it off with `>` or edit its date before you mark it as fired.
 - The claims share four choices with the code, so those are only tested: which dates the kiln's two fields make open, which way a footprint is turned when both would fit, the order in which rows are packed, and which pieces count as waiting. So is the shelf that a piece lands on when it's moved within its own firing.
 - Filling, by `f` or `n`, isn't proved to load as much as it could, to put like heights together, or to leave the pieces that were already there on the same shelves.
 - The proofs are about changes that finish, and don't rule out a panic.
-- They don't cover the keys, which plan undo goes back to, the screen, the sheets or the saved file. The compiler does check that a file is only ever replaced whole.
+- They don't cover the keys, how a form reads what you type, which plan undo goes back to, the screen, the sheets or the saved file. The compiler does check that a file is only ever replaced whole.
 
 ### Only tested
 
