@@ -41,3 +41,34 @@ These gaps are already known and accepted. I tried each, and they could still hu
 - **A smaller piece can be refused a larger one's spot.** On a shelf with 22x22 and 52x21, `m` offers another 22x22, but says that a 22x20 "would run out of room". Here the smaller one costs 9 cm of height on a new shelf.
 - **`d` keeps the planned date.** A bisque dated Mon 4 that's really fired today is listed as "out on Wed 6 Jan" once it's marked. Its glaze firing can stay on today's date, and that sheet has no warning. Pressing `>` before `d` avoids it.
 - **Closing the terminal under NOT SAVED loses the unsaved changes.** No copy is left in the folder.
+
+## 8 Jan 2027, a second review, of 57ef342
+
+One small bug, in undo. I saw no lost data or panic. The code hasn't changed since the review above, so its two bugs are still open. The cases below have the same day, kiln and usual pieces as its cases.
+
+### What I tried, in the built program
+
+- `n` for 366 days in 500 drawn plans, with other shelves, posts, open days, holidays and firings planned by hand. Every piece that fits the kiln got its firings, its ready date and LATE matched my own sums, and a second `n` changed nothing.
+- 300 runs of 120 drawn actions, in kilns with no posts, posts wider than the shelf or year-long waits, with dates in the years 0 and 9999 and stray bytes in names. Typing them all at once gave the same plan as a key at a time, and each plan opened again.
+- Up to 2,000 pots, test tiles and beads together: the slowest `f` took 1.9 s, and `n` 4.4 s. With five years of history, 10,400 pieces and 500 fired firings, `n` took 3.4 s. There, 100 presses of `>` and 100 of `u` took 6 s and 385 MB.
+- Ctrl-Z and `fg` in a form, the mouse under a form, and closing the terminal. Renaming the folder while it's open, and getting the plan back from what `q` prints.
+- A plan.json with a number used twice, an unknown field, a missing firing or an escape code in a name, and wrong arguments. Each was refused.
+
+### Bugs
+
+**1. After an `f` that adds nothing, `u` can say "Undone." and undo nothing.**
+
+- Input: a bisque firing has a mug alone on shelf 1, and a jug on shelf 2. Delete the mug with `x` `y`. Press `f` on the firing, which says "Added 0 pieces", and then `u`.
+- Right: the mug is back, since deleting it was the last change.
+- Seen: "Undone.", with the outline as it was, and the mug still deleted. A second `u` brings it back. Someone who trusts the message and quits can no longer undo it.
+
+### For the owner to decide
+
+- **Should `n` leave the kiln idle when waiting makes work late?** It follows step 4 in NOTES.md, but those 7 days allow for neither a holiday nor a second firing. The preview does say that the piece will be late, but not that it needn't be.
+  - 13 to 22 Jan is closed. A mug came bisque fired on 1 Dec, and is due on Mon 18. A bowl came today, bisque fired yesterday, and is due on 19 Feb. `n` waits for the bowl until Mon 11, and then fires the mug alone, so it's out on Mon 25. Fired today with `g` and `f`, it's out on Mon 11.
+  - A raw mug with a glaze is due on Thu 28 Jan, and a bowl will be handed in on 15 Feb. `n` plans nothing until Thu 21, and the mug is out on Fri 29, a day late.
+- **Should ▲ give what moving that one piece would save?** Put three plates 2.5 high, a mug 9.5 high and a vase 26 high on a shelf that has another above it. The mug says "It costs this shelf 7.5 cm", but taking it out saves nothing. The vase says 25, and saves 17.5. The figures suppose that every tall piece leaves, and neither the screen nor NOTES.md says so.
+- **Should `g` offer a day on which the work can be glazed?** With a mug in today's bisque, `g` offers Mon 11, when that's unloaded. `f` then says "Added 0 pieces, with 1 still waiting", and gives no reason.
+- **Should students be told that a piece is too big?** A slab of 90x10x1 can never be fired. The outline and `n` say "too big", but the students' list says "waiting for a place".
+- **Should `s` ignore accents?** A search for Jose says "No work was found." when the work is José's.
+- **Should typing replace what a form has filled in?** A new piece starts with the last one's student, so `Bowl` Tab `Ben` after one of Ana's is saved as AnaBen's.
