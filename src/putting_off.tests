@@ -6,15 +6,9 @@ import ./plan { Plan }
 import ./records { FiringId }
 import ./rows { PieceId }
 import ./samples {
-  bisqued, bisques_on, dates, first_bisque, glaze_on, january, mug, weekday_plan, with_firings,
+  bisqued, bisques_on, dates, first_bisque, glaze_on, glazed_mug, january, plain_mug, weekday_plan, with_firings,
 }
 import ./work { Piece }
-
-fn glazed_mug(due: Int) -> Piece {
-  Piece { ..mug(), height: 95, handed_in: january(1), due: january(due) }
-}
-
-fn plain_mug(due: Int = 29) -> Piece { Piece { ..glazed_mug(due), glaze: none } }
 
 // Presses the keys, and expects this whole line on the screen.
 fn expect_told(edit driver: Driver, keys: Str, message: Str) {

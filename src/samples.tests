@@ -36,6 +36,13 @@ pub fn mug() -> Piece {
   }
 }
 
+// These two were handed in on the 1st, and are due on this day of January.
+pub fn glazed_mug(due: Int) -> Piece {
+  Piece { ..mug(), height: 95, handed_in: january(1), due: january(due) }
+}
+
+pub fn plain_mug(due: Int = 29) -> Piece { Piece { ..glazed_mug(due), glaze: none } }
+
 // Only one of these fits in a firing.
 pub fn big_piece() -> Piece { Piece { ..mug(), width: 400, depth: 400, height: 600 } }
 
