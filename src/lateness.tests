@@ -1,13 +1,20 @@
 // Which work is marked late. Today is Friday the 8th, and the studio is open on weekdays.
+import random
+import time { Date }
+import ./advice
 import ./changes
+import ./drawn
 import ./driver { Driver, clear_field }
+import ./model { Model, days_after }
 import ./plan { Plan }
+import ./queue
 import ./rows { PieceId }
 import ./samples {
   bisque_on, bisqued, bisques_on, first_bisque, glaze_on, glazed_mug, january, plain_mug,
   weekday_plan, with_firings,
 }
-import ./work { Firing, Piece }
+import ./shelving
+import ./work { Firing, Kind, Piece }
 
 fn with_waiting(plan: Plan, piece: Piece) -> Plan {
   changes.put_piece(plan, changes.next_piece_id(plan), piece)
@@ -65,4 +72,63 @@ test "work that a short period leaves out is counted, unless a firing has a plac
   bead = Piece { ..plain_mug(due: 12), width: 40, depth: 40, height: 20 }
   plan = with_waiting(with_waiting(driver.app.plan, plain_mug(due: 12)), bead)
   expect is_marked_late(plan, 5) and not is_marked_late(plan, 6)
+}
+
+// Tries what the technician would on this day: m to any place in its firing, or in a new one.
+fn booked_on(take plan: Plan, id: PieceId, kind: Kind, date: Date) -> Plan? {
+  firings = copy plan.records.firings
+  number = firings.keys()
+      .first_where(each => firings[each].date == date and not firings[each].is_fired)
+    else changes.next_firing_id(plan)
+  if not firings.has(number) {
+    if not Model.of(plan).is_open(date) { return none }
+    temperature = (try work.suited_heat(plan.records.pieces[id].piece, kind)).low
+    plan = changes.put_firing(plan, number, Firing { kind, temperature, date }) catch _ {
+      return none
+    }
+  }
+
+  if plan.records.firings[number].kind != kind { return none }
+  for slot in shelving.slots(plan.records.groups(number).size) {
+    return changes.move_piece(plan, id, number, slot) catch _ { continue }
+  }
+
+  none
+}
+
+// Books each firing that the piece lacks on the first day that's accepted, and returns its day out.
+fn soonest_by_hand(take plan: Plan, id: PieceId, today: Date) -> Date {
+  var date = today
+  for kind in Kind.all {
+    while queue.lacks(plan.records.pieces[id], kind) {
+      if booked_on(plan, id, kind, date) is some(booked) { plan = booked }
+      date = days_after(date, 1)
+    }
+  }
+
+  advice.ready_on(plan.records, plan.records.pieces[id], today) else panic("it has its firings")
+}
+
+test "any waiting piece is late just if no firing or move by hand gets it out in time" (seed: u64) {
+  set_time_limit(120s)
+  var rng = random.new(seed)
+  plan = drawn.plan(edit rng)
+  (model, today) = (Model.of(plan), drawn.day(rng.between(-12, 8)))
+  waiting = model.pieces.keys().filter(id => {
+    entry = plan.records.pieces[id]
+    bisque = plan.records.firing_for(entry, :bisque)
+    is_missed = bisque is some(firing) and not firing.is_fired and model.out_on(firing) < today
+    Kind.all.any(kind => queue.lacks(entry, kind))
+      and not is_missed
+      and model.can_fire(id)
+      and model.fits_alone(id)
+  })
+
+  for id in rng.sample(waiting, min(waiting.size, 6)) {
+    out = soonest_by_hand(plan, id, today)
+    for due in [days_after(out, -1), out] {
+      edited = changes.put_piece(plan, id, Piece { ..model.pieces[id], due })
+      expect advice.is_late(edited.records, edited.records.pieces[id], today) == (due < out)
+    }
+  }
 }
