@@ -2,6 +2,7 @@
 import time { Date }
 import ./kiln { Kiln }
 import ./measures { Length }
+import ./plan { Plan }
 import ./records { Entry, Records }
 import ./rows { PieceId, Pot }
 import ./stack { Shelf }
@@ -78,11 +79,14 @@ pub fn ready_on(records: Records, entry: Entry, today: Date) -> Date? {
 
 // Returns whether the piece will miss its due date, even if each firing that it's still waiting
 // for comes as soon as it can.
-pub fn is_late(records: Records, entry: Entry, today: Date) -> Bool {
+pub fn is_late(plan: Plan, id: PieceId, today: Date) -> Bool {
+  spec records = plan.records
+  spec entry = plan.records.pieces[id]
   claim if today > entry.piece.due and not is_finished(records, entry) { result }
   claim if came_out(records, entry) is some(day) { result == (day > entry.piece.due.day_number()) }
 
-  last_unloading(records, entry, today) > entry.piece.due.day_number()
+  last_unloading(plan.records, plan.records.pieces[id], today)
+    > plan.records.pieces[id].piece.due.day_number()
 }
 
 // Returns the number of the day that the piece's last firing came out, or the soonest that it can.

@@ -1,5 +1,4 @@
 import ./changes
-import ./plan { Plan }
 import ./rows { Pot }
 import ./samples { first_bisque, first_glaze, january, loaded_with, mug, plan_with }
 import ./work { Piece }
@@ -27,9 +26,7 @@ test "a piece isn't tall alone, among its like, or for the sake of a few centime
   expect costs([30, 30, 60]) == [] and costs([30, 30, 61]) == [(3, 50)]
 }
 
-fn is_first_late(plan: Plan, today: Int) -> Bool {
-  is_late(plan.records, plan.records.pieces[PieceId(1)], january(today))
-}
+fn is_first_late(plan: Plan, today: Int) -> Bool { is_late(plan, PieceId(1), january(today)) }
 
 test "a piece is ready when its last firing is unloaded" {
   in_bisque = loaded_with([Piece { ..mug(), due: january(17) }])

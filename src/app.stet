@@ -151,7 +151,7 @@ fn App.carry_out(edit self, entered: Form) {
 }
 
 fn App.show_preview(edit self, take plan: Plan, until: Date) {
-  lines = preview.lines(@plan.records, plan.records, until, @today)
+  lines = preview.lines(@plan.records, plan, until, @today)
   @open(:preview(Preview { plan: Frozen.of(plan), lines, made_on: @today }))
 }
 
@@ -273,7 +273,7 @@ pub fn App.toggle_fired(edit self, firing: FiringId) {
 
 pub fn App.put_off(edit self, firing: FiringId) {
   plan = changes.put_off(@plan, firing, @today) catch refusal { return @refuse(refusal) }
-  done = "{delays.outcome(@plan.records, plan.records, firing, @today)}"
+  done = "{delays.outcome(@plan, plan, firing, @today)}"
   @accept(plan, :firing(firing), done)
 }
 
@@ -282,7 +282,7 @@ pub fn App.preview_sheet(edit self, firing: FiringId) {
 }
 
 pub fn App.find_students(edit self, name: Str) {
-  @open(:students(Search { name, lines: students.lines(@plan.records, name, @today) }))
+  @open(:students(Search { name, lines: students.lines(@plan, name, @today) }))
 }
 
 pub fn App.print(edit self, take sheet: Sheet) { (@dialog, @to_print) = (none, sheet) }

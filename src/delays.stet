@@ -6,7 +6,7 @@ import ./advice
 import ./calendar { date_of }
 import ./kiln { Kiln }
 import ./measures { short_date }
-import ./plan { Refusal, fits_in_kiln, keep_the_rules, still_fits }
+import ./plan { Plan, Refusal, fits_in_kiln, keep_the_rules, still_fits }
 import ./records { FiringId, Records }
 import ./rows { PieceId }
 import ./schedule
@@ -190,12 +190,13 @@ pub Outcome is Shown {
   }
 }
 
-pub fn outcome(was: Records, now: Records, first: FiringId, today: Date) -> Outcome {
+pub fn outcome(was: Plan, now: Plan, first: FiringId, today: Date) -> Outcome {
+  (before, after) = (was.records.firings, now.records.firings)
   Outcome {
-    date: now.firings[first].date,
-    others_moved: now.firings.count((id, firing) => id != first and firing != was.firings[id]),
-    newly_late: now.pieces.count((_, entry) => {
-      advice.is_late(now, entry, today) and not advice.is_late(was, entry, today)
+    date: after[first].date,
+    others_moved: after.count((id, firing) => id != first and firing != before[id]),
+    newly_late: now.records.pieces.count((id, _) => {
+      advice.is_late(now, id, today) and not advice.is_late(was, id, today)
     }),
   }
 }

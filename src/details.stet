@@ -52,18 +52,13 @@ fn firing_summary(app: App, id: FiringId) {
 }
 
 fn piece_summary(app: App, id: PieceId) {
-  entry = app.plan.records.pieces[id]
-  piece = entry.piece
+  piece = app.plan.records.pieces[id].piece
   ui.label("{piece.name}, {piece.student}", style: Style { bold: true })
   ui.label("{cm(piece.width)} × {cm(piece.depth)}, {cm(piece.height)} cm high")
   ui.label("Bisque {piece.bisque}°C")
   ui.label(if piece.glaze is some(glaze) { "Glaze {glaze}°C" } else { "No glaze" })
   due = "Due {short_date(piece.due)}"
-  if advice.is_late(app.plan.records, entry, app.today) {
-    warning("{due}: late")
-  } else {
-    ui.label(due)
-  }
+  if advice.is_late(app.plan, id, app.today) { warning("{due}: late") } else { ui.label(due) }
 }
 
 fn waste_advice(app: App, id: PieceId, firing: FiringId, shelf: Size) {

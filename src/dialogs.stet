@@ -139,7 +139,7 @@ fn students_dialog(edit app: App, search: Search) {
     if ui.is_pressed(:up) { ui.scroll_by("lines", -1) }
     if ui.is_pressed(:down) { ui.scroll_by("lines", 1) }
     ui.label("↑ ↓ scroll  Enter save everyone's as students.txt  Esc close")
-    if is_submitted { app.print(students.sheet(app.plan.records, app.today)) }
+    if is_submitted { app.print(students.sheet(app.plan, app.today)) }
     if ui.is_pressed(:escape) { app.close_dialog() }
   })
 }

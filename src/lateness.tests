@@ -128,7 +128,7 @@ test "any waiting piece is late just if no firing or move by hand gets it out in
     out = soonest_by_hand(plan, id, today)
     for due in [days_after(out, -1), out] {
       edited = changes.put_piece(plan, id, Piece { ..model.pieces[id], due })
-      expect advice.is_late(edited.records, edited.records.pieces[id], today) == (due < out)
+      expect advice.is_late(edited, id, today) == (due < out)
     }
   }
 }

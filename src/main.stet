@@ -133,7 +133,7 @@ fn run(options: Options) -> u8 {
   }
 
   if options.students {
-    Console.print(students.sheet(existing_plan(folder).records, today(local)).text.trim_end())
+    Console.print(students.sheet(existing_plan(folder), today(local)).text.trim_end())
     return 0
   }
 

@@ -17,9 +17,7 @@ import ./work { Firing, Piece }
 
 const one = PieceId(1)
 
-fn told(plan: Plan, today: Int = 8) -> Text {
-  students.lines(plan.records, "", january(today)).join("\n")
-}
+fn told(plan: Plan, today: Int = 8) -> Text { students.lines(plan, "", january(today)).join("\n") }
 
 fn with_filled(plan: Plan, firing: Firing) -> Plan {
   id = changes.next_firing_id(plan)
@@ -72,9 +70,8 @@ test "it does after the longest wait that there can be" {
 
 test "a waiting piece is late if the open days leave it no time" {
   plan = weekday_plan([Piece { ..mug(), due: january(14) }])
-  entry = plan.records.pieces[one]
-  expect advice.is_late(plan.records, entry, january(8))
-  expect not advice.is_late(with_calendar(plan, always_open).records, entry, january(8))
+  expect advice.is_late(plan, one, january(8))
+  expect not advice.is_late(with_calendar(plan, always_open), one, january(8))
 }
 
 test "a firing on a closed day is allowed, and its work is ready when it comes out" {

@@ -121,7 +121,7 @@ pub fn posts_label(shelf: Shelf) -> Text {
 fn piece_line(plan: Plan, id: PieceId, today: Date, warning: Str, figure: Str) -> Line {
   entry = plan.records.pieces[id]
   clash = if work.clash(entry.piece) is none { "" } else { " can't fire" }
-  late = if advice.is_late(plan.records, entry, today) { " late" } else { "" }
+  late = if advice.is_late(plan, id, today) { " late" } else { "" }
   Line {
     title: "#{id} {entry.piece.name}, {entry.piece.student}",
     warning: "{warning}{clash}{late}".trim(),

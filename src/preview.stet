@@ -2,6 +2,7 @@
 import time { Date }
 import ./advice
 import ./measures { short_date }
+import ./plan { Plan }
 import ./queue
 import ./records { Entry, FiringId, Records }
 import ./rows { PieceId }
@@ -10,11 +11,11 @@ import ./work
 
 const numbers_per_line = 10
 
-pub fn lines(was: Records, now: Records, until: Date, today: Date) -> List<Text> {
+pub fn lines(was: Records, planned: Plan, until: Date, today: Date) -> List<Text> {
+  now = planned.records
   firings = gaining_firings(was, now)
   late = now.pieces.keys().filter(id => {
-    entry = now.pieces[id]
-    not advice.is_finished(now, entry) and advice.is_late(now, entry, today)
+    not advice.is_finished(now, now.pieces[id]) and advice.is_late(planned, id, today)
   })
 
   var all: List<Text> = [

@@ -3,7 +3,6 @@ import random
 import ./changes
 import ./drawn
 import ./model { Model, written }
-import ./plan { Plan }
 import ./planning { Period }
 import ./samples {
   bisque_on, bisqued, closing, first_bisque, glaze_on, january, mug, weekday_plan, with_calendar,
@@ -13,7 +12,7 @@ import ./work { Piece }
 
 fn shown(plan: Plan, from: Date = january(8), until: Date = january(31)) -> Text {
   after = planning.planned(plan, Period { from, until }, january(8))
-  lines(plan.records, after.records, until, january(8)).join("\n")
+  lines(plan.records, after, until, january(8)).join("\n")
 }
 
 fn late_mug_and_slab() -> Plan {
@@ -108,8 +107,8 @@ test "any preview has each new place, each late piece and each that lacks a firi
   (plan, today, until) = (drawn.plan(edit rng), drawn.day(-6), drawn.day(rng.between(-6, 30)))
   now = planning.planned(plan, Period { from: today, until }, today)
   (before, after) = (Model.of(plan), Model.of(now))
-  all = lines(plan.records, now.records, until, today)
-  told = students.lines(now.records, "", today)
+  all = lines(plan.records, now, until, today)
+  told = students.lines(now, "", today)
 
   var late = List<Text>(), lacking = List<Text>(), places = 0
   for id, piece in after.pieces {

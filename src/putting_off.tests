@@ -6,7 +6,8 @@ import ./plan { Plan }
 import ./records { FiringId }
 import ./rows { PieceId }
 import ./samples {
-  bisqued, bisques_on, dates, first_bisque, glaze_on, glazed_mug, january, plain_mug, weekday_plan, with_firings,
+  bisqued, bisques_on, dates, first_bisque, glaze_on, glazed_mug, january, plain_mug, weekday_plan,
+  with_firings,
 }
 import ./work { Piece }
 

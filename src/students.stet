@@ -3,23 +3,23 @@ import time { Date }
 import unicode
 import ./advice
 import ./measures { long_date, short_date }
+import ./plan { Plan }
 import ./records { Entry, Records }
 import ./rows { PieceId }
 import ./sheets { Sheet }
 import ./work { Kind }
 
-pub fn sheet(records: Records, today: Date) -> Sheet {
-  text =
-    "WHERE IS MY WORK? As planned on {long_date(today)}\n\n{lines(records, "", today).join("\n")}"
+pub fn sheet(plan: Plan, today: Date) -> Sheet {
+  text = "WHERE IS MY WORK? As planned on {long_date(today)}\n\n{lines(plan, "", today).join("\n")}"
   Sheet { file_name: "students.txt", text }
 }
 
 // Lists the work of the students whose names contain `search`, with a blank line after each.
 // Names that differ only in case are one student.
-pub fn lines(records: Records, search: Str, today: Date) -> List<Text> {
+pub fn lines(plan: Plan, search: Str, today: Date) -> List<Text> {
   wanted = unicode.name_key(search)
   var by_student = Map<Text, List<PieceId>>()
-  for id, entry in records.pieces {
+  for id, entry in plan.records.pieces {
     key = unicode.name_key(entry.piece.student)
     if key.contains(wanted) { by_student.get_or_insert(key, []).push(id) }
   }
@@ -29,23 +29,23 @@ pub fn lines(records: Records, search: Str, today: Date) -> List<Text> {
   // Decomposing puts Émile among the E's.
   for key in by_student.keys().sorted_by(key => unicode.nfd(key)) {
     ids = by_student[key]
-    all.push(records.pieces[ids[0]].piece.student)
-    for id in ids { all.append(piece_lines(records, id, today)) }
+    all.push(plan.records.pieces[ids[0]].piece.student)
+    for id in ids { all.append(piece_lines(plan, id, today)) }
     all.push("")
   }
 
   all
 }
 
-fn piece_lines(records: Records, id: PieceId, today: Date) -> List<Text> {
-  entry = records.pieces[id]
+fn piece_lines(plan: Plan, id: PieceId, today: Date) -> List<Text> {
+  (records, entry) = (plan.records, plan.records.pieces[id])
   ready = if advice.ready_on(records, entry, today) is some(date) {
     ", ready {short_date(date)}"
   } else {
     ""
   }
 
-  late = if advice.is_late(records, entry, today) { " (LATE)" } else { "" }
+  late = if advice.is_late(plan, id, today) { " (LATE)" } else { "" }
   var all: List<Text> = [
     "  #{id} {entry.piece.name}: due {short_date(entry.piece.due)}{ready}{late}",
     "      Bisque: {whereabouts(records, entry, :bisque, today)}",

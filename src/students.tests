@@ -15,7 +15,7 @@ test "each student is told the firings that have their work" {
   plan = changes.set_fired(plan, first_bisque, true, january(11))
   plan =
     changes.put_piece(plan, PieceId(3), Piece { ..mug(), student: "zed", bisqued_on: january(2) })
-  expect sheet(plan.records, january(12)).text == """
+  expect sheet(plan, january(12)).text == """
     WHERE IS MY WORK? As planned on Tue 12 Jan 2027
 
     Émile
@@ -35,7 +35,7 @@ test "each student is told the firings that have their work" {
 
 test "work isn't called ready when its firings never happened" {
   plan = changes.fill(loaded_with([mug()]), first_glaze)
-  expect lines(plan.records, "", january(30)) == [
+  expect lines(plan, "", january(30)) == [
     "Ana",
     "  #1 Mug: due Fri 29 Jan (LATE)",
     "      Bisque: firing 1, planned for Mon 11 Jan, not yet fired",
@@ -46,8 +46,8 @@ test "work isn't called ready when its firings never happened" {
 
 test "nor when a missed bisque leaves no time to glaze" {
   plan = changes.fill(loaded_with([Piece { ..mug(), due: january(19) }]), first_glaze)
-  expect lines(plan.records, "", january(13))[1] == "  #1 Mug: due Tue 19 Jan, ready Sun 17 Jan"
-  expect lines(plan.records, "", january(14))[1] == "  #1 Mug: due Tue 19 Jan (LATE)"
+  expect lines(plan, "", january(13))[1] == "  #1 Mug: due Tue 19 Jan, ready Sun 17 Jan"
+  expect lines(plan, "", january(14))[1] == "  #1 Mug: due Tue 19 Jan (LATE)"
 }
 
 const fired_mug_plan: [u8] = embed "old_plans/fired_mug.json"
@@ -63,7 +63,7 @@ test "work that came out on time stays so when the days to fire go up, unless it
   plan = with_firing_days(plan, 3)
   is_restarted = each(false, true)
   if is_restarted { plan = opened(storage.encode(plan)) }
-  expect lines(plan.records, "", january(8))[1..4] == [
+  expect lines(plan, "", january(8))[1..4] == [
     "  #1 Mug: due Mon 4 Jan, ready Mon 4 Jan",
     "      Bisque: firing 1, fired on Sun 27 Dec, out on Tue 29 Dec",
     "      Glaze:  firing 2, fired on Sat 2 Jan, out on Mon 4 Jan",
@@ -73,15 +73,15 @@ test "work that came out on time stays so when the days to fire go up, unless it
     plan = changes.set_fired(plan, first_glaze, is_fired, january(8))
   }
 
-  expect lines(plan.records, "", january(8))[1] == "  #1 Mug: due Mon 4 Jan, ready Tue 5 Jan (LATE)"
+  expect lines(plan, "", january(8))[1] == "  #1 Mug: due Mon 4 Jan, ready Tue 5 Jan (LATE)"
 }
 
 const weekend_plan: [u8] = embed "old_plans/weekend.json"
 
 test "a plan from before there were open days is open every day, and has the same list" {
-  records = opened(weekend_plan).records
-  expect records.kiln.calendar == always_open
-  expect lines(records, "", january(8)) == [
+  plan = opened(weekend_plan)
+  expect plan.records.kiln.calendar == always_open
+  expect lines(plan, "", january(8)) == [
     "Ana",
     "  #1 Mug: due Fri 29 Jan, ready Mon 11 Jan",
     "      Bisque: firing 1, fired on Fri 1 Jan, out on Sun 3 Jan",
@@ -99,9 +99,9 @@ test "a plan from before there were open days is open every day, and has the sam
 }
 
 test "a search ignores case" {
-  records = plan_with([mug(), Piece { ..mug(), student: "Émile" }]).records
-  expect lines(records, "éM", january(8)).first() == "Émile"
-  expect lines(records, "Ben", january(8)).is_empty()
+  plan = plan_with([mug(), Piece { ..mug(), student: "Émile" }])
+  expect lines(plan, "éM", january(8)).first() == "Émile"
+  expect lines(plan, "Ben", january(8)).is_empty()
 }
 
 // The drawn names in the list's order, each with its other spellings.
@@ -187,9 +187,9 @@ test "every line of any list says what's in the plan, and a search finds just it
     plan = drawn.plan(edit rng)
     (model, today) = (Model.of(plan), drawn.day(rng.between(-15, 20)))
     heading: List<Text> = ["WHERE IS MY WORK? As planned on {written(today)} {today.year}", ""]
-    expect sheet(plan.records, today).text
+    expect sheet(plan, today).text
       == (heading + expected_lines(model, class_list, today)).join("\n")
-    expect lines(plan.records, "aNa", today) == expected_lines(model, class_list[..2], today)
-    expect lines(plan.records, "BE", today) == expected_lines(model, class_list[1..3], today)
+    expect lines(plan, "aNa", today) == expected_lines(model, class_list[..2], today)
+    expect lines(plan, "BE", today) == expected_lines(model, class_list[1..3], today)
   }
 }
