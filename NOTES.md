@@ -18,6 +18,7 @@ None.
 12. Each piece has all its firings after `n`, or the preview says why not.
 13. Putting a firing off changes only dates: every piece keeps its firings and its shelves.
 14. Putting a firing off moves no firing earlier, and none onto a closed day.
+15. A piece is marked late if the kiln, as it's planned, has no way to finish it in time.
 
 ## Other rules
 - A piece has a bisque range, the most heat that its clay can take, and a glaze range. With no glaze range it's fired only once.
@@ -44,7 +45,7 @@ None.
 - Filling a firing leaves the pieces that are in it on their shelves, however new they are, and puts those that it adds together by height. It passes over a piece that it finds no room for and goes on, so newer work can take the room that older work can't use. If it then finds room for a piece that's no smaller, the older piece gets that spot, and the newer one tries again. Moving a piece by hand ignores the queue.
 - `m` starts on the place that takes the least height in the first firing, dated today or later, that has room, or else on the first line that isn't past. Earlier firings say "past", and are suggested only if there are no others. They can still be chosen or filled, to record a load afterward.
 - A piece is pointed out as tall if it's over one and a half times its shelf's middle height, and costs the shelf at least 5 cm.
-- A piece is ready when its last firing is unloaded. It's marked late if that's after its due date, or would be even if its remaining firings came as soon as they could, each starting on an open day.
+- A piece is ready when its last firing is unloaded. It's marked late if that's after its due date, or would be even if the firings that it lacks came as soon as they could. Each piece is judged alone. For each such firing it takes the soonest that its dates allow, from today on: an unfired firing that suits it and has a place for it, as in rule 5, or a new one that would start on an open day and overlap no other. The outline, the students' list, `n` and `>` all count late work this way.
 - A firing that still isn't marked as fired after its day to be unloaded is missed, and counts as still to come. The students' list says "not yet fired", and gives no ready date that can no longer be kept.
 - `x` and then `l` on a firing deletes it and every unfired firing with a later date, as one change.
 - `>` puts an unfired firing off to the first open day that's after its date, isn't before today, and doesn't make it overlap a fired firing. It doesn't ask, the selection stays on the firing, and each press is one change.

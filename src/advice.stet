@@ -3,10 +3,13 @@ import time { Date }
 import ./kiln { Kiln }
 import ./measures { Length }
 import ./plan { Plan }
-import ./records { Entry, Records }
+import ./queue
+import ./records { Entry, FiringId, Records }
 import ./rows { PieceId, Pot }
+import ./shelving
 import ./stack { Shelf }
-import ./work { Firing }
+import ./timetable
+import ./work { Firing, Kind }
 
 // Less than this isn't worth moving a piece for.
 const least_waste = 50
@@ -78,41 +81,60 @@ pub fn ready_on(records: Records, entry: Entry, today: Date) -> Date? {
 }
 
 // Returns whether the piece will miss its due date, even if each firing that it's still waiting
-// for comes as soon as it can.
+// for comes as soon as it can. It's judged alone, as if no other waiting piece wanted the kiln.
 pub fn is_late(plan: Plan, id: PieceId, today: Date) -> Bool {
   spec records = plan.records
   spec entry = plan.records.pieces[id]
   claim if today > entry.piece.due and not is_finished(records, entry) { result }
   claim if came_out(records, entry) is some(day) { result == (day > entry.piece.due.day_number()) }
 
-  last_unloading(plan.records, plan.records.pieces[id], today)
-    > plan.records.pieces[id].piece.due.day_number()
+  last_unloading(plan, id, today) > plan.records.pieces[id].piece.due.day_number()
 }
 
 // Returns the number of the day that the piece's last firing came out, or the soonest that it can.
-fn last_unloading(records: Records, entry: Entry, today: Date) -> Int {
+fn last_unloading(plan: Plan, id: PieceId, today: Date) -> Int {
+  (records, entry) = (plan.records, plan.records.pieces[id])
   kiln = records.kiln
-  if entry.piece.glaze is none { return bisque_unloading(records, entry, today) }
+  from = max(today, entry.piece.handed_in).day_number()
+  bisque_out = if queue.lacks(entry, :bisque) {
+    soonest_unloading(plan, id, :bisque, from)
+  } else {
+    bisque_unloading(records, entry, today)
+  }
+
+  if entry.piece.glaze is none { return bisque_out }
+  glazed = max(from, kiln.glazed_by(bisque_out))
+  if entry.glaze is none { return soonest_unloading(plan, id, :glaze, glazed) }
   if planned_glaze(records, entry, today) is some(glaze) { return glaze.unloading_day(kiln) }
-  glazed = glazed_by(records, entry, today)
-  soonest_unloading(kiln, max(glazed, max(today, entry.piece.handed_in).day_number()))
+  kiln.unloading_day(kiln.calendar.first_open(glazed))
 }
 
+// The piece lacks this kind of firing, and takes a place in a planned one or else has a new one.
+fn soonest_unloading(plan: Plan, id: PieceId, kind: Kind, from: Int) -> Int {
+  kiln = plan.records.kiln
+  free_day = timetable.first_free(kiln, plan.turns, from)
+  sooner = plan.turns.first_where(turn => {
+    from <= turn.start < free_day and could_take(plan, turn.firing, id, kind)
+  })
+
+  sooner?.out else kiln.unloading_day(free_day)
+}
+
+// It's an unfired firing of this kind, which suits the piece and has a place for it.
+fn could_take(plan: Plan, number: FiringId, id: PieceId, kind: Kind) -> Bool {
+  (firing, entry) = (plan.records.firings[number], plan.records.pieces[id])
+  firing.kind == kind
+    and work.mismatch(firing, entry.piece) is none
+    and not firing.is_fired
+    and shelving.has_slot(plan.records.kiln, plan.records.groups(number), entry.pot(id))
+}
+
+// The piece came bisque fired, or is in a bisque firing.
 fn bisque_unloading(records: Records, entry: Entry, today: Date) -> Int {
   kiln = records.kiln
+  if entry.piece.bisqued_on is some(date) { return kiln.unloading_day(date.day_number()) }
   if planned_bisque(records, entry, today) is some(bisque) { return bisque.unloading_day(kiln) }
-  soonest_unloading(kiln, max(today, entry.piece.handed_in).day_number())
-}
-
-fn glazed_by(records: Records, entry: Entry, today: Date) -> Int {
-  kiln = records.kiln
-  came_fired = entry.piece.bisqued_on.map(date => kiln.unloading_day(date.day_number()))
-  kiln.glazed_by(came_fired else bisque_unloading(records, entry, today))
-}
-
-// A firing that isn't planned yet starts on an open day.
-fn soonest_unloading(kiln: Kiln, from: Int) -> Int {
-  kiln.unloading_day(kiln.calendar.first_open(from))
+  kiln.unloading_day(kiln.calendar.first_open(today.day_number()))
 }
 
 // This is none if it's missed.
@@ -125,6 +147,7 @@ fn planned_bisque(records: Records, entry: Entry, today: Date) -> Firing? {
 fn planned_glaze(records: Records, entry: Entry, today: Date) -> Firing? {
   glaze = try records.firing_for(entry, :glaze)
   if glaze.is_fired { return glaze }
-  is_too_soon = glaze.date.day_number() < glazed_by(records, entry, today)
+  is_too_soon =
+    glaze.date.day_number() < records.kiln.glazed_by(bisque_unloading(records, entry, today))
   if is_too_soon or is_missed(records.kiln, glaze, today) { none } else { glaze }
 }

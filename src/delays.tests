@@ -4,7 +4,6 @@ import ./changes
 import ./drawn
 import ./kiln { Kiln }
 import ./model { Model }
-import ./plan { Plan }
 import ./samples {
   bisque_on, bisques_on, closing, dates, first_bisque, glaze_on, january, mug, weekday_plan,
   with_calendar, with_firings,
@@ -86,7 +85,7 @@ test "the message fits in 80 columns, even with millions of pieces" {
   expect "{Outcome { date: january(13), others_moved: 99_999, newly_late: 9_999_999 }}".size <= 80
 }
 
-test "on any day, putting firings off again and again gives the model's dates" (seed: u64) {
+test "on any day, putting firings off again and again does as the model does" (seed: u64) {
   var rng = random.new(seed), plan = drawn.plan(edit rng)
 
   // Fired firings are then in the way of earlier ones that are still to be fired.
@@ -97,9 +96,13 @@ test "on any day, putting firings off again and again gives the model's dates" (
   today = drawn.day(rng.between(-10, 20))
   for _ in 0..8 {
     id = rng.choice(plan.loads.keys()) else return
-    var expected = Model.of(plan)
+    (was, before) = (plan, Model.of(plan))
+    var expected = copy before
     expected.put_off(id, today)
     plan = changes.put_off(plan, id, today)
     expect Model.of(plan) == expected
+    expect outcome(was, plan, id, today).newly_late == before.pieces.count((number, piece) => {
+      before.finish(number, today).out <= piece.due < expected.finish(number, today).out
+    })
   }
 }

@@ -5,30 +5,18 @@ import time { Date }
 import ./changes
 import ./drawn { one_of }
 import ./filling { fill_fairly, mixed_work }
-import ./model { Model, days_after }
+import ./model { Model, days_after, suits }
 import ./plan { Plan, Refusal }
 import ./planning { Period }
-import ./records { FiringId }
 import ./rows { PieceId }
 import ./samples { january, weekday_plan }
 import ./work { Firing, Heat, Kind, Piece }
-
-fn suits(piece: Piece, kind: Kind, temperature: Int) -> Bool {
-  heat = if kind is :bisque { piece.bisque } else { piece.glaze else return false }
-  heat.low <= temperature <= heat.high and temperature <= piece.clay_limit
-}
-
-fn lacks(model: Model, id: PieceId, kind: Kind) -> Bool {
-  piece = model.pieces[id]
-  is_needed = if kind is :bisque { piece.bisqued_on is none } else { piece.glaze is not none }
-  is_needed and model.firing_with(id, kind) is none
-}
 
 fn counts(model: Model, id: PieceId) -> Bool { model.can_fire(id) and model.fits_alone(id) }
 
 fn is_ready(model: Model, id: PieceId, kind: Kind, date: Date) -> Bool {
   piece = model.pieces[id]
-  if not lacks(model, id, kind) or date < piece.handed_in { return false }
+  if not model.lacks(id, kind) or date < piece.handed_in { return false }
   if kind is :bisque { return true }
   out = if piece.bisqued_on is some(start) {
     model.out_after(start)
@@ -50,19 +38,6 @@ fn temperature_for(piece: Piece, kind: Kind, ready: [Piece]) -> Int {
   run[(run.size - 1) / 2]
 }
 
-fn has_place(model: Model, firing: FiringId, id: PieceId) -> Bool {
-  shelves = model.shelves[firing]
-  alone = Set.of([id])
-  var tries: List<List<Set<PieceId>>> = [shelves + [alone], [alone] + shelves]
-  for at, shelf in shelves {
-    var joined = copy shelves
-    joined[at] = shelf.union(alone)
-    tries.push(joined)
-  }
-
-  tries.any(each => model.fits(each, model.firings[firing].kind))
-}
-
 fn with_proposal(plan: Plan, date: Date) -> Plan {
   model = Model.of(plan)
   counted = model.pieces.keys()
@@ -82,7 +57,7 @@ fn with_proposal(plan: Plan, date: Date) -> Plan {
     suited = counted.filter(id => suits(model.pieces[id], kind, temperature))
     is_early = suited.all(id => held.has(id) or not ready.has(id))
       and suited.any(
-        id => lacks(model, id, kind) and not ready.has(id) and has_place(after, number, id)
+        id => model.lacks(id, kind) and not ready.has(id) and after.has_place(number, id)
       )
     if not is_early { return proposal }
     if held.any(id => model.pieces[id].due <= days_after(date, 7)) { urgent.push(proposal) }
@@ -94,14 +69,10 @@ fn with_proposal(plan: Plan, date: Date) -> Plan {
 fn planned_plainly(take plan: Plan, period: Period) -> Plan {
   for date in period.from.through(period.until) {
     model = Model.of(plan)
-    is_in_the_way = model.firings.any((_, other) => {
-      other.date <= date < model.out_on(other) or date <= other.date < model.out_after(date)
-    })
-
     unfired = model.firings.keys().filter(id => not model.firings[id].is_fired)
     if unfired.first_where(id => model.firings[id].date == date) is some(id) {
       plan = changes.fill(plan, id)
-    } else if model.is_open(date) and not is_in_the_way {
+    } else if model.is_free(date) {
       plan = with_proposal(plan, date)
     }
   }

@@ -160,6 +160,84 @@ fn Model.may_hold(self, firing: Firing, id: PieceId) -> Bool {
   @leaves_time_to_glaze(out, firing.date)
 }
 
+pub fn suits(piece: Piece, kind: Kind, temperature: Int) -> Bool {
+  heat = if kind is :bisque { piece.bisque } else { piece.glaze else return false }
+  heat.low <= temperature <= heat.high and temperature <= piece.clay_limit
+}
+
+pub fn Model.lacks(self, id: PieceId, kind: Kind) -> Bool {
+  piece = @pieces[id]
+  is_needed = if kind is :bisque { piece.bisqued_on is none } else { piece.glaze is not none }
+  is_needed and @firing_with(id, kind) is none
+}
+
+pub fn Model.has_place(self, firing: FiringId, id: PieceId) -> Bool {
+  shelves = @shelves[firing]
+  alone = Set.of([id])
+  var tries: List<List<Set<PieceId>>> = [shelves + [alone], [alone] + shelves]
+  for at, shelf in shelves {
+    var joined = copy shelves
+    joined[at] = shelf.union(alone)
+    tries.push(joined)
+  }
+
+  tries.any(each => @fits(each, @firings[firing].kind))
+}
+
+// A new firing could start on this day.
+pub fn Model.is_free(self, date: Date) -> Bool {
+  @is_open(date) and not @firings.any((_, other) => {
+    other.date <= date < @out_on(other) or date <= other.date < @out_after(date)
+  })
+}
+
+pub fn Model.is_missed(self, firing: Firing, today: Date) -> Bool {
+  not firing.is_fired and @out_on(firing) < today
+}
+
+// `is_planned` says that the piece is in its last firing, and that this can go as planned.
+pub data Finish { out: Date, is_planned: Bool }
+
+// The day that the piece's last firing came out, or the soonest that it can.
+pub fn Model.finish(self, id: PieceId, today: Date) -> Finish {
+  piece = @pieces[id]
+  bisque = if piece.bisqued_on is some(date) {
+    Finish { out: @out_after(date), is_planned: true }
+  } else {
+    @finish_of(id, :bisque, piece.handed_in, today)
+  }
+
+  if piece.glaze is none { return bisque }
+  var glazed = bisque.out
+  while not @leaves_time_to_glaze(bisque.out, glazed) { glazed = days_after(glazed, 1) }
+  @finish_of(id, :glaze, max(piece.handed_in, glazed), today)
+}
+
+// `ready` is the first day that the piece's dates allow this kind of firing.
+fn Model.finish_of(self, id: PieceId, kind: Kind, ready: Date, today: Date) -> Finish {
+  var start = max(ready, today)
+  if @firing_with(id, kind) is some(number) {
+    firing = @firings[number]
+    if firing.is_fired or (firing.date >= ready and not @is_missed(firing, today)) {
+      return Finish { out: @out_on(firing), is_planned: true }
+    }
+
+    start = @open_from(start)
+  } else {
+    while not @could_fire_on(id, kind, start) { start = days_after(start, 1) }
+  }
+
+  Finish { out: @out_after(start), is_planned: false }
+}
+
+fn Model.could_fire_on(self, id: PieceId, kind: Kind, date: Date) -> Bool {
+  @is_free(date) or @firings.any((number, firing) => {
+    (firing.date, firing.kind, firing.is_fired) == (date, kind, false)
+      and suits(@pieces[id], kind, firing.temperature)
+      and @has_place(number, id)
+  })
+}
+
 // Each firing that the piece needs has a temperature that its clay can take.
 pub fn Model.can_fire(self, id: PieceId) -> Bool {
   piece = @pieces[id]

@@ -8,10 +8,15 @@ import ./records { FiringId, Records, order_on_a_shelf_is_free }
 import ./rows { PieceId, Pot }
 import ./schedule { Problem }
 import ./stack { Misfit, Shelf }
+import ./timetable { Turn }
 
 // A firing that's been fired has no load here, so that a piece can be measured again after its
 // bisque, and the kiln can get new shelves.
-pub type Plan { pub readonly records: Records, pub readonly loads: Map<FiringId, List<Shelf>> }
+pub type Plan {
+  pub readonly records: Records,
+  pub readonly loads: Map<FiringId, List<Shelf>>,
+  pub readonly turns: List<Turn>,
+}
   // Shelves and posts fit in the kiln, and every piece has its clearance.
   claim every id, firing in @records.firings {
     firing.is_fired or (@loads.get(id) is some(shelves) and is_load_for(@records, id, shelves))
@@ -91,7 +96,9 @@ pub Refusal is Shown {
   }
 }
 
-pub fn Plan.empty(kiln: Kiln) -> Plan { Plan { records: Records { kiln }, loads: Map() } }
+pub fn Plan.empty(kiln: Kiln) -> Plan {
+  Plan { records: Records { kiln }, loads: Map(), turns: [] }
+}
 
 pub fn Plan.of(take records: Records) -> Plan {
   claim succeeds == keep_the_rules(old records)
@@ -107,7 +114,7 @@ pub fn Plan.of(take records: Records) -> Plan {
     if not firing.is_fired { loads[id] = load(records, id) }
   }
 
-  Plan { records, loads }
+  Plan { turns: timetable.of(records), records, loads }
 }
 
 fn refuse_overlaps(records: Records) {

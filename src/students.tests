@@ -2,7 +2,7 @@ import random
 import ./calendar { always_open }
 import ./changes
 import ./drawn
-import ./model { Model, days_after, written }
+import ./model { Finish, Model, written }
 import ./samples {
   first_bisque, first_glaze, january, loaded_with, mug, opened, plan_with, with_firing_days,
 }
@@ -113,35 +113,21 @@ const class_list: List<List<Text>> = [
   ["Zoë"],
 ]
 
-// This is none if the firing should have been unloaded by now, and hasn't been fired.
-fn expected_start(model: Model, id: PieceId, kind: Kind, today: Date) -> Date? {
-  firing = model.firings[try model.firing_with(id, kind)]
-  if firing.is_fired or today <= model.out_on(firing) { firing.date } else { none }
-}
-
 fn expected_place(model: Model, id: PieceId, kind: Kind, today: Date) -> Text {
   number = model.firing_with(id, kind) else return "waiting for a place"
   firing = model.firings[number]
   dates = "{written(firing.date)}, out on {written(model.out_on(firing))}"
   if firing.is_fired {
     "firing {number}, fired on {dates}"
-  } else if expected_start(model, id, kind, today) is none {
+  } else if model.is_missed(firing, today) {
     "firing {number}, planned for {written(firing.date)}, not yet fired"
   } else {
     "firing {number}, planned for {dates}"
   }
 }
 
-// A firing that has no start is still to be planned, on an open day that's no sooner than `from`.
-fn expected_out(model: Model, id: PieceId, kind: Kind, start: Date?, from: Date) -> Date {
-  date = start else return model.out_after(model.open_from(from))
-  number = model.firing_with(id, kind) else return model.out_after(date)
-  model.out_on(model.firings[number])
-}
-
 fn expected_piece(model: Model, id: PieceId, today: Date) -> List<Text> {
   piece = model.pieces[id]
-  soonest = max(today, piece.handed_in)
   bisque = if piece.bisqued_on is some(date) {
     "fired on {written(date)}"
   } else {
@@ -149,19 +135,13 @@ fn expected_piece(model: Model, id: PieceId, today: Date) -> List<Text> {
   }
 
   var places: List<Text> = ["      Bisque: {bisque}"]
-  var start = piece.bisqued_on else expected_start(model, id, :bisque, today)
-  var out = expected_out(model, id, :bisque, start, soonest)
   if piece.glaze is not none {
     places.push("      Glaze:  {expected_place(model, id, :glaze, today)}")
-    var glazed = out
-    while not model.leaves_time_to_glaze(out, glazed) { glazed = days_after(glazed, 1) }
-    planned = expected_start(model, id, :glaze, today)
-    start = if start is none and planned is some(date) and date < glazed { none } else { planned }
-    out = expected_out(model, id, :glaze, start, max(soonest, glazed))
   }
 
+  Finish { out, is_planned } = model.finish(id, today)
   var title = "  #{id} {piece.name}: due {written(piece.due)}"
-  if start is not none { title.add(", ready {written(out)}") }
+  if is_planned { title.add(", ready {written(out)}") }
   if out > piece.due { title.add(" (LATE)") }
   [title] + places
 }
