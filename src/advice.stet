@@ -6,7 +6,6 @@ import ./plan { Plan }
 import ./queue
 import ./records { Entry, FiringId, Records }
 import ./rows { PieceId, Pot }
-import ./shelving
 import ./stack { Shelf }
 import ./timetable
 import ./work { Firing, Kind }
@@ -125,8 +124,8 @@ fn could_take(plan: Plan, number: FiringId, id: PieceId, kind: Kind) -> Bool {
   (firing, entry) = (plan.records.firings[number], plan.records.pieces[id])
   firing.kind == kind
     and work.mismatch(firing, entry.piece) is none
-    and not firing.is_fired
-    and shelving.has_slot(plan.records.kiln, plan.records.groups(number), entry.pot(id))
+    and plan.loads.get(number) is some(shelves)
+    and stack.has_place(plan.records.kiln, shelves, entry.pot(id))
 }
 
 // The piece came bisque fired, or is in a bisque firing.

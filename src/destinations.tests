@@ -1,6 +1,7 @@
 import random
 import ./drawn
 import ./driver { Driver, escape }
+import ./queue
 import ./samples { first_bisque, first_glaze, january, loaded_with, mug }
 import ./work { Piece }
 
@@ -41,6 +42,18 @@ test "a move succeeds just when its place is said to fit" (shapes: List<(Side, H
       }
 
       expect is_moved == (each.outcome is :fits(_))
+    }
+  }
+}
+
+test "the quick test for a place agrees with the list, for any waiting piece" (seed: u64) {
+  var rng = random.new(seed)
+  plan = drawn.plan(edit rng)
+  for firing, shelves in plan.loads {
+    for id in queue.waiting(plan.records, plan.records.firings[firing].kind) {
+      places = slots_of(plan, id, firing, "", false)
+      expect stack.has_place(plan.records.kiln, shelves, plan.records.pieces[id].pot(id))
+        == places.any(place => place.outcome is :fits(_))
     }
   }
 }

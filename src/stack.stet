@@ -175,6 +175,41 @@ pub fn height_needed(kiln: Kiln, groups: [List<Pot>]) -> Int? {
   total
 }
 
+// Returns whether the pot could join one of these built shelves, or have a new top or bottom one.
+// It lays out only a shelf that would change, and only if there's the height for that, so it's
+// much quicker than building each of those loads.
+pub fn has_place(kiln: Kiln, shelves: [Shelf], pot: Pot) -> Bool {
+  spare = kiln.height - height(kiln, shelves)
+  (under_lid, post) = (pot.height + kiln.headroom, kiln.post_for(pot.height))
+  for shelf in shelves {
+    has_posts = shelf.post is not none
+    needed = if has_posts { Int(post else continue) } else { under_lid }
+    if needed <= room_over(kiln, shelf) + spare
+        and fit_together(kiln, shelf.spots, [pot], has_posts) {
+      return true
+    }
+  }
+
+  left = spare - kiln.shelf_thickness
+  top = shelves.last() else return under_lid <= left and fit_together(kiln, [], [pot], false)
+  fits_below = post is some(own) and own <= left and fit_together(kiln, [], [pot], true)
+
+  // A new top shelf stands on posts, which the present one then has to make room for.
+  fits_below
+    or (kiln.post_for(tallest(top.spots)) is some(covering)
+      and covering + under_lid <= room_over(kiln, top) + left
+      and fit_together(kiln, [], [pot], false)
+      and fit_together(kiln, top.spots, [], true))
+}
+
+fn room_over(kiln: Kiln, shelf: Shelf) -> Int {
+  shelf.post else (tallest(shelf.spots) + kiln.headroom)
+}
+
+fn fit_together(kiln: Kiln, spots: [Spot], added: [Pot], has_posts: Bool) -> Bool {
+  rows.lay_out(kiln, spots.map(spot => spot.pot) + added, has_posts) is not none
+}
+
 fn tallest(spots: [Spot]) -> Clearance {
   claim every spot in spots { spot.pot.height <= result }
   claim result == 0 or any spot in spots { spot.pot.height == result }

@@ -31,6 +31,24 @@ test "so can one that's too wide to go between the posts" {
   expect posts(one_each([10], side: 455) + one_each([10])) fails Misfit.crowded(0)
 }
 
+fn has_place_beside(
+  heights: [Int],
+  side: Length,
+  new_height: Length,
+  new_side: Length = 440,
+) -> Bool {
+  kiln = Kiln.standard()
+  has_place(kiln, build(kiln, one_each(heights, side)), one_each([new_height], new_side)[0][0])
+}
+
+test "a place is found to the last millimeter, on a shelf, above them or below" {
+  expect has_place_beside([], 100, 650) and not has_place_beside([], 100, 651)
+  expect has_place_beside([300], 100, 650, 100) and not has_place_beside([300], 100, 651, 100)
+  expect has_place_beside([285], 440, 335) and not has_place_beside([285], 440, 336)
+  expect has_place_beside([335], 440, 285) and not has_place_beside([336], 440, 285)
+  expect not has_place_beside([30], 455, 300)
+}
+
 type Height = Int where 1 <= it <= 400
 
 test "shelves are refused only when they really are too high" (heights: List<Height>) {

@@ -11,14 +11,14 @@ POTS = [(120, 90, 95), (160, 160, 70), (220, 220, 25), (120, 120, 260), (200, 14
 TEST_TILES = [(30, 25, 12), (15, 15, 15)]
 
 
-def write_plan(folder, shapes, piece_count, firing_count):
+def write_plan(folder, shapes, piece_count, firing_count, due="2027-03-19"):
     pieces = {}
     for number in range(1, piece_count + 1):
         width, depth, height = (round(side * random.uniform(0.8, 1.2)) for side in random.choice(shapes))
         pieces[number] = dict(
             name="Pot", student=f"Student{number % 200}", width=width, depth=depth, height=height,
             bisque=dict(low=950, high=1060), clay_limit=1280, glaze=dict(low=1220, high=1260),
-            handed_in=f"2026-12-{random.randint(1, 31):02}", due="2027-03-19")
+            handed_in=f"2026-12-{random.randint(1, 31):02}", due=due)
     dates = (datetime.date(2027, 1, 11) + datetime.timedelta(2 * n) for n in range(firing_count))
     firings = [[n + 1, dict(kind="bisque", temperature=1000, date=str(date))] for n, date in enumerate(dates)]
     os.mkdir(folder)
@@ -130,9 +130,25 @@ def put_off_and_check(folder, presses):
     assert dates == sorted(dates)
 
 
+def browse_and_check(folder, piece_count, days):
+    # The kiln is full until the work is due, so each piece that's left is tried in every firing.
+    write_plan(folder, POTS, piece_count, 0, due=str(datetime.date.today() + datetime.timedelta(days)))
+    type_into_planner(folder, b"n\t\x15+%d\r\rq" % days)
+    keys = [b"\x1b[F"] + [b"\x1b[A"] * 200 + [b"s", b"S", b"t", b"u", b"\r", b"q"]
+    started = time.time()
+    type_into_planner(folder, b"".join(keys))
+    seconds = time.time() - started
+
+    print(f"{folder}: {len(keys)} keys among the late work of {piece_count} pieces in {seconds:.1f} s")
+    assert seconds < 0.05 * len(keys)
+    raw = [piece for piece in printed(folder, "--students").split("#") if "Bisque: waiting" in piece]
+    assert len(raw) > piece_count / 2 and all("(LATE)" in piece for piece in raw)
+
+
 random.seed(1)
 fill_and_check("pots", POTS, 2000, 30)
 fill_and_check("tiles", TEST_TILES, 2000, 1)
 plan_and_check("term", 200)
 plan_and_check("year", 2000)
 put_off_and_check("year", 20)
+browse_and_check("overbooked", 2000, 80)
