@@ -1,11 +1,12 @@
 // Today is Friday the 8th, and the studio is open on weekdays.
 import ./measures { short_date }
 import ./model
+import ./preview
 import ./records { Booking }
 import ./rows { PieceId }
 import ./samples {
-  big_piece, bisque_on, bisqued, closing, first_bisque, january, mug, numbers_in, weekday_plan,
-  with_calendar, with_glaze,
+  big_piece, bisque_on, bisqued, closing, first_bisque, glazed_mug, january, mug, numbers_in,
+  weekday_plan, with_calendar, with_glaze,
 }
 import ./work { Heat, Piece }
 
@@ -64,6 +65,42 @@ test "a glaze firing waits for the next bisque's work, until its own is due with
     == [bisque, "2: Glaze 1240°C Mon 11 Jan [1]", "3: Glaze 1240°C Wed 13 Jan [2]"]
   expect with_first_due(19)
     == [bisque, "2: Glaze 1240°C Tue 12 Jan [1]", "3: Glaze 1240°C Thu 14 Jan [2]"]
+}
+
+fn bowl() -> Piece {
+  due = model.days_after(january(8), 70)
+  Piece { ..mug(), width: 160, depth: 160, height: 70, handed_in: january(8), due }
+}
+
+// Plans 90 days, in which nothing may be late.
+fn listed_on_time(plan: Plan) -> List<Text> {
+  until = model.days_after(january(8), 90)
+  after = planned(plan, Period { from: january(8), until }, january(8))
+  expect preview.lines(plan.records, after, until, january(8))[1]
+    == "0 unfinished pieces will be late."
+  listed(after)
+}
+
+fn before_a_holiday(due: Int) -> List<Text> {
+  plan = weekday_plan([bisqued(glazed_mug(due)), Piece { ..bowl(), bisqued_on: january(7) }])
+  listed_on_time(with_calendar(plan, closing(13, 22)))
+}
+
+test "it doesn't wait past the last day that gets work out around a holiday" {
+  bowl_alone: Text = "2: Glaze 1240°C Mon 25 Jan [2]"
+  expect before_a_holiday(due: 18) == ["1: Glaze 1240°C Fri 8 Jan [1]", bowl_alone]
+  expect before_a_holiday(due: 25) == ["1: Glaze 1240°C Tue 12 Jan [1]", bowl_alone]
+  expect before_a_holiday(due: 29) == ["1: Glaze 1240°C Mon 25 Jan [1, 2]"]
+}
+
+test "nor does a bisque wait until there's no time for the glaze firing" {
+  in_february = Piece { ..bowl(), handed_in: model.days_after(january(31), 15) }
+  expect listed_on_time(weekday_plan([glazed_mug(due: 28), in_february])) == [
+    "1: Bisque 1005°C Wed 20 Jan [1]",
+    "2: Glaze 1240°C Tue 26 Jan [1]",
+    "3: Bisque 1005°C Mon 15 Feb [2]",
+    "4: Glaze 1240°C Fri 19 Feb [2]",
+  ]
 }
 
 test "it stops waiting once the piece that it waited for has another firing" {
