@@ -5,9 +5,11 @@ import time { Date }
 import ./changes
 import ./drawn { one_of }
 import ./filling { fill_fairly, mixed_work }
+import ./kiln { Kiln }
 import ./model { Model, days_after, suits }
 import ./plan { Plan, Refusal }
 import ./planning { Period }
+import ./records { Entry, Records }
 import ./rows { PieceId }
 import ./samples { january, weekday_plan }
 import ./work { Firing, Heat, Kind, Piece }
@@ -120,6 +122,59 @@ test "any term is planned as the plain planner would, and only gains" (seed: u64
   expect after == Model.of(planned_plainly(plan, period))
   expect after.keeps_the_rules()
   expect_only_additions(before, after)
+}
+
+// A few pieces come in over some weeks, so that there's often a fuller load to wait for. Some
+// firings were planned by hand.
+fn quiet_term(edit rng: Rng) -> Plan {
+  kiln = Kiln {
+    ..Kiln.standard(),
+    glazing_days: rng.between(1, 6),
+    calendar: drawn.calendar(edit rng),
+  }
+
+  var records = Records { kiln }
+  for number in 1..=rng.between(2, 6) {
+    handed_in = drawn.day(rng.between(-20, 30))
+    due = days_after(handed_in, rng.between(5, 40))
+    records.pieces[PieceId(number)] = Entry {
+      piece: Piece { ..drawn.piece(edit rng), handed_in, due },
+    }
+  }
+
+  var plan = Plan.of(records)
+  for _ in 0..rng.below(8) {
+    firing = drawn.firing(edit rng, one_of(edit rng, Kind.all), drawn.day(rng.between(0, 40)))
+    plan = changes.put_firing(plan, changes.next_firing_id(plan), firing) catch _ { continue }
+  }
+
+  plan
+}
+
+const quiet_period = Period { from: drawn.day(0), until: drawn.day(50) }
+
+test "the kiln is never idle on the last day that would get a ready piece out on time" (seed: u64) {
+  set_time_limit(120s)
+  var rng = random.new(seed)
+  (plan, today) = (quiet_term(edit rng), quiet_period.from)
+  after = Model.of(planning.planned(plan, quiet_period, today))
+  var so_far = Model { ..Model.of(plan), reserved: after.reserved }
+  for date in today.through(quiet_period.until) {
+    for id, firing in after.firings {
+      if firing.date == date {
+        (so_far.firings[id], so_far.shelves[id]) = (firing, after.shelves[id])
+      }
+    }
+
+    if not so_far.is_free(date) { continue }
+    for id, piece in so_far.pieces {
+      if counts(so_far, id) and Kind.all.any(kind => is_ready(so_far, id, kind, date)) {
+        (if_fired, if_left) =
+          (so_far.finish(id, today, date), so_far.finish(id, today, days_after(date, 1)))
+        expect not if_fired.out <= piece.due < if_left.out
+      }
+    }
+  }
 }
 
 fn end_of_term(edit rng: Rng) -> List<Piece> {

@@ -198,23 +198,24 @@ pub fn Model.is_missed(self, firing: Firing, today: Date) -> Bool {
 // `is_planned` says that the piece is in its last firing, and that this can go as planned.
 pub data Finish { out: Date, is_planned: Bool }
 
-// The day that the piece's last firing came out, or the soonest that it can.
-pub fn Model.finish(self, id: PieceId, today: Date) -> Finish {
+// The day that the piece's last firing came out, or the soonest that it can. It waits for a firing
+// that it lacks until at least `not_before`.
+pub fn Model.finish(self, id: PieceId, today: Date, not_before: Date? = none) -> Finish {
   piece = @pieces[id]
   bisque = if piece.bisqued_on is some(date) {
     Finish { out: @out_after(date), is_planned: true }
   } else {
-    @finish_of(id, :bisque, piece.handed_in, today)
+    @finish_of(id, :bisque, piece.handed_in, today, not_before)
   }
 
   if piece.glaze is none { return bisque }
   var glazed = bisque.out
   while not @leaves_time_to_glaze(bisque.out, glazed) { glazed = days_after(glazed, 1) }
-  @finish_of(id, :glaze, max(piece.handed_in, glazed), today)
+  @finish_of(id, :glaze, max(piece.handed_in, glazed), today, not_before)
 }
 
 // `ready` is the first day that the piece's dates allow this kind of firing.
-fn Model.finish_of(self, id: PieceId, kind: Kind, ready: Date, today: Date) -> Finish {
+fn Model.finish_of(self, id: PieceId, kind: Kind, ready: Date, today: Date, not_before: Date?) -> Finish {
   var start = max(ready, today)
   if @firing_with(id, kind) is some(number) {
     firing = @firings[number]
@@ -224,6 +225,7 @@ fn Model.finish_of(self, id: PieceId, kind: Kind, ready: Date, today: Date) -> F
 
     start = @open_from(start)
   } else {
+    start = max(start, not_before else today)
     while not @could_fire_on(id, kind, start) { start = days_after(start, 1) }
   }
 
