@@ -19,6 +19,7 @@ None.
 13. Putting a firing off changes only dates: every piece keeps its firings and its shelves.
 14. Putting a firing off moves no firing earlier, and none onto a closed day.
 15. A piece is marked late if the kiln, as it's planned, has no way to finish it in time.
+16. Within the days that it plans, `n` never leaves the kiln idle on the last day that would get a ready piece out on time.
 
 ## Other rules
 - A piece has a bisque range, the most heat that its clay can take, and a glaze range. With no glaze range it's fired only once.
@@ -56,7 +57,7 @@ None.
   1. A piece is ready if it waits for a firing, and its dates allow one that day. The ready pieces of both waiting lists are taken together, in their usual order.
   2. Each proposes a firing of the kind that it waits for, filled as `f` would. Of the temperatures that suit the piece, those that suit the most ready pieces of that list are kept. The firing takes the middle of the coolest unbroken run, rounded down.
   3. A proposal is early if it takes every ready piece that may enter, and still has a place, as in rule 5, for a piece that lacks such a firing and suits its heat, but isn't ready.
-  4. The first proposal that isn't early is added. If all are, it's the first that holds a piece that's overdue or due within 7 days of that day, or else none.
+  4. The first proposal that isn't early is added. If all are, it's the first that holds a piece that's overdue, is due within 7 days of that day, or would be late if it had to wait until the next day or after, or else none. That's late as above, with the firings planned so far, so it includes a piece that will be late anyway.
 
   Pieces that can't fire, or don't fit the empty kiln, count for nothing in these four steps. But if only a piece's glaze is too hot for its clay, a bisque firing still loads it, as `f` would.
 - `n`'s preview gives each firing that's new or gains pieces, with the numbers of those pieces. Above them it says how many firings are new, when the last one listed comes out, and how many unfinished pieces will be late. Below, it lists those pieces, and each piece that still lacks a firing, with the first reason that applies: "can't fire", "too big" or "no firing by" the last day.

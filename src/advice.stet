@@ -87,14 +87,19 @@ pub fn is_late(plan: Plan, id: PieceId, today: Date) -> Bool {
   claim if today > entry.piece.due and not is_finished(records, entry) { result }
   claim if came_out(records, entry) is some(day) { result == (day > entry.piece.due.day_number()) }
 
-  last_unloading(plan, id, today) > plan.records.pieces[id].piece.due.day_number()
+  is_late_from(plan, id, today, today.day_number())
+}
+
+// Returns whether it will if the firings that it lacks can't start before the day `first_day`.
+pub fn is_late_from(plan: Plan, id: PieceId, today: Date, first_day: Int) -> Bool {
+  last_unloading(plan, id, today, first_day) > plan.records.pieces[id].piece.due.day_number()
 }
 
 // Returns the number of the day that the piece's last firing came out, or the soonest that it can.
-fn last_unloading(plan: Plan, id: PieceId, today: Date) -> Int {
+fn last_unloading(plan: Plan, id: PieceId, today: Date, first_day: Int) -> Int {
   (records, entry) = (plan.records, plan.records.pieces[id])
   kiln = records.kiln
-  from = max(today, entry.piece.handed_in).day_number()
+  from = max(first_day, entry.piece.handed_in.day_number())
   bisque_out = if queue.lacks(entry, :bisque) {
     soonest_unloading(plan, id, :bisque, from)
   } else {
@@ -102,10 +107,13 @@ fn last_unloading(plan: Plan, id: PieceId, today: Date) -> Int {
   }
 
   if entry.piece.glaze is none { return bisque_out }
-  glazed = max(from, kiln.glazed_by(bisque_out))
-  if entry.glaze is none { return soonest_unloading(plan, id, :glaze, glazed) }
+  glazed = kiln.glazed_by(bisque_out)
+  if entry.glaze is none {
+    return soonest_unloading(plan, id, :glaze, max(from, glazed))
+  }
+
   if planned_glaze(records, entry, today) is some(glaze) { return glaze.unloading_day(kiln) }
-  kiln.unloading_day(kiln.calendar.first_open(glazed))
+  kiln.unloading_day(kiln.calendar.first_open(max(today.day_number(), glazed)))
 }
 
 // The piece lacks this kind of firing, and takes a place in a planned one or else has a new one.

@@ -40,7 +40,12 @@ fn temperature_for(piece: Piece, kind: Kind, ready: [Piece]) -> Int {
   run[(run.size - 1) / 2]
 }
 
-fn with_proposal(plan: Plan, date: Date) -> Plan {
+fn is_urgent(model: Model, id: PieceId, date: Date, today: Date) -> Bool {
+  due = model.pieces[id].due
+  due <= days_after(date, 7) or due < model.finish(id, today, not_before: days_after(date, 1)).out
+}
+
+fn with_proposal(plan: Plan, date: Date, today: Date) -> Plan {
   model = Model.of(plan)
   counted = model.pieces.keys()
     .filter(id => counts(model, id))
@@ -62,20 +67,20 @@ fn with_proposal(plan: Plan, date: Date) -> Plan {
         id => model.lacks(id, kind) and not ready.has(id) and after.has_place(number, id)
       )
     if not is_early { return proposal }
-    if held.any(id => model.pieces[id].due <= days_after(date, 7)) { urgent.push(proposal) }
+    if held.any(id => is_urgent(model, id, date, today)) { urgent.push(proposal) }
   }
 
   urgent.first() else plan
 }
 
-fn planned_plainly(take plan: Plan, period: Period) -> Plan {
+fn planned_plainly(take plan: Plan, period: Period, today: Date) -> Plan {
   for date in period.from.through(period.until) {
     model = Model.of(plan)
     unfired = model.firings.keys().filter(id => not model.firings[id].is_fired)
     if unfired.first_where(id => model.firings[id].date == date) is some(id) {
       plan = changes.fill(plan, id)
     } else if model.is_free(date) {
-      plan = with_proposal(plan, date)
+      plan = with_proposal(plan, date, today)
     }
   }
 
@@ -119,7 +124,7 @@ test "any term is planned as the plain planner would, and only gains" (seed: u64
   }
 
   after = Model.of(planning.planned(plan, period, today))
-  expect after == Model.of(planned_plainly(plan, period))
+  expect after == Model.of(planned_plainly(plan, period, today))
   expect after.keeps_the_rules()
   expect_only_additions(before, after)
 }
@@ -175,6 +180,14 @@ test "the kiln is never idle on the last day that would get a ready piece out on
       }
     }
   }
+}
+
+test "a quiet term is hurried no more than the plain planner would" (seed: u64) {
+  set_time_limit(120s)
+  var rng = random.new(seed)
+  (plan, today) = (quiet_term(edit rng), quiet_period.from)
+  expect Model.of(planning.planned(plan, quiet_period, today))
+    == Model.of(planned_plainly(plan, quiet_period, today))
 }
 
 fn end_of_term(edit rng: Rng) -> List<Piece> {

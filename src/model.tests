@@ -215,7 +215,14 @@ pub fn Model.finish(self, id: PieceId, today: Date, not_before: Date? = none) ->
 }
 
 // `ready` is the first day that the piece's dates allow this kind of firing.
-fn Model.finish_of(self, id: PieceId, kind: Kind, ready: Date, today: Date, not_before: Date?) -> Finish {
+fn Model.finish_of(
+  self,
+  id: PieceId,
+  kind: Kind,
+  ready: Date,
+  today: Date,
+  not_before: Date?,
+) -> Finish {
   var start = max(ready, today)
   if @firing_with(id, kind) is some(number) {
     firing = @firings[number]

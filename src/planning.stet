@@ -36,7 +36,7 @@ pub fn planned(plan: Plan, period: Period, today: Date) -> Plan {
   for date in period.from.through(period.until) {
     invariant adds_firings_in(plan.records, so_far.records, period)
 
-    next = with_day_planned(so_far, date, edit last_needs) else continue
+    next = with_day_planned(so_far, date, today, edit last_needs) else continue
     proof days_add_up(plan.records, so_far.records, next.records, period, date)
     so_far = next
   }
@@ -54,7 +54,7 @@ pub fn refuse_if_missed(records: Records, today: Date) {
 }
 
 // Returns none if there's nothing to add on this day. `last_needs` is from the last free day.
-fn with_day_planned(plan: Plan, date: Date, edit last_needs: List<Need>) -> Plan? {
+fn with_day_planned(plan: Plan, date: Date, today: Date, edit last_needs: List<Need>) -> Plan? {
   claim if succeeds and result is some(next) {
     adds_firings_in(plan.records, next.records, Period { from: date, until: date })
   }
@@ -71,10 +71,10 @@ fn with_day_planned(plan: Plan, date: Date, edit last_needs: List<Need>) -> Plan
   if not is_free(records, date) { return none }
 
   // Work can wait for months, and filling the same proposals again each day would be slow.
-  needs = proposals.needs(records, date)
+  needs = proposals.needs(plan, date, today)
   if needs == last_needs { return none }
   last_needs = needs
-  proposals.with_new_firing(plan, date)
+  proposals.with_new_firing(plan, date, today)
 }
 
 // The day is open, and a firing would overlap no other, whatever its kind and heat.

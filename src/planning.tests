@@ -5,8 +5,8 @@ import ./preview
 import ./records { Booking }
 import ./rows { PieceId }
 import ./samples {
-  big_piece, bisque_on, bisqued, closing, first_bisque, glazed_mug, january, mug, numbers_in,
-  weekday_plan, with_calendar, with_glaze,
+  big_piece, bisque_on, bisqued, closing, first_bisque, glaze_on, glazed_mug, january, mug,
+  numbers_in, weekday_plan, with_calendar, with_glaze,
 }
 import ./work { Heat, Piece }
 
@@ -101,6 +101,13 @@ test "nor does a bisque wait until there's no time for the glaze firing" {
     "3: Bisque 1005°C Mon 15 Feb [2]",
     "4: Glaze 1240°C Fri 19 Feb [2]",
   ]
+}
+
+test "it can wait where a firing that's planned has a place for the piece in time" {
+  plan = weekday_plan([bisqued(glazed_mug(due: 18)), Piece { ..bowl(), bisqued_on: january(7) }])
+  closed = with_calendar(plan, closing(14, 22))
+  expect listed_on_time(changes.put_firing(closed, FiringId(1), glaze_on(11)))
+    == ["1: Glaze 1240°C Mon 11 Jan [1]", "2: Glaze 1240°C Wed 13 Jan [2]"]
 }
 
 test "it stops waiting once the piece that it waited for has another firing" {

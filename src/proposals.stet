@@ -18,7 +18,7 @@ import ./work { Firing, Heat, Kind }
 const urgent_days = 7
 
 // Returns the plan with a new, filled firing on this day, or none if it's better to wait.
-pub fn with_new_firing(plan: Plan, date: Date) -> Plan? {
+pub fn with_new_firing(plan: Plan, date: Date, today: Date) -> Plan? {
   claim if succeeds and result is some(next) { adds_a_firing_on(plan.records, next.records, date) }
 
   var urgent: Plan? = none
@@ -26,7 +26,7 @@ pub fn with_new_firing(plan: Plan, date: Date) -> Plan? {
     id = changes.next_firing_id(plan)
     filled = with_filled(plan, id, firing)
     if not is_early(filled.records, id) { return filled }
-    if urgent is none and holds_urgent_work(filled.records, id) { urgent = filled }
+    if urgent is none and holds_urgent_work(plan, filled.records, id, today) { urgent = filled }
   }
 
   urgent
@@ -46,13 +46,18 @@ pub data Need { id: PieceId, kind: Kind, is_ready: Bool, is_urgent: Bool }
 
 // Returns all that `with_new_firing` reads from the date and the bookings. So if it waited on one
 // day, it would on any other that has the same needs.
-pub fn needs(records: Records, date: Date) -> List<Need> {
+pub fn needs(plan: Plan, date: Date, today: Date) -> List<Need> {
   var all = List<Need>()
-  for id, entry in records.pieces {
+  for id, entry in plan.records.pieces {
     for kind in Kind.all {
       if not queue.lacks(entry, kind) { continue }
-      is_now = is_ready(records, entry, kind, date)
-      all.push(Need { id, kind, is_ready: is_now, is_urgent: is_now and is_urgent(entry, date) })
+      is_now = is_ready(plan.records, entry, kind, date)
+      all.push(Need {
+        id,
+        kind,
+        is_ready: is_now,
+        is_urgent: is_now and is_urgent(plan, id, date, today),
+      })
     }
   }
 
@@ -139,13 +144,18 @@ fn is_early(records: Records, id: FiringId) -> Bool {
   left_out.any(piece => shelving.has_slot(records.kiln, groups, records.pieces[piece].pot(piece)))
 }
 
-fn holds_urgent_work(records: Records, id: FiringId) -> Bool {
-  date = records.firings[id].date
-  records.pieces.any((piece, entry) => {
-    entry.shelf_in(id) is not none and is_urgent(entry, date) and counts(records, piece)
+// `proposal` is the plan with this firing added.
+fn holds_urgent_work(plan: Plan, proposal: Records, id: FiringId, today: Date) -> Bool {
+  date = proposal.firings[id].date
+  proposal.pieces.any((piece, entry) => {
+    entry.shelf_in(id) is not none
+      and is_urgent(plan, piece, date, today)
+      and counts(proposal, piece)
   })
 }
 
-fn is_urgent(entry: Entry, date: Date) -> Bool {
-  time.days_between(date, entry.piece.due) <= urgent_days
+// The piece is due soon, or would be late if it had no firing on this day.
+fn is_urgent(plan: Plan, id: PieceId, date: Date, today: Date) -> Bool {
+  time.days_between(date, plan.records.pieces[id].piece.due) <= urgent_days
+    or advice.is_late_from(plan, id, today, date.day_number() + 1)
 }

@@ -3,7 +3,7 @@ import ./work { Piece }
 
 // Returns the heat and the pieces of the firing that's added on Friday the 8th.
 fn added(pieces: [Piece]) -> Text {
-  plan = with_new_firing(weekday_plan(pieces), january(8)) else return "none"
+  plan = with_new_firing(weekday_plan(pieces), january(8), january(8)) else return "none"
   id = FiringId(1)
   "{plan.records.firings[id].heat_label()} {numbers_in(plan, id).join([]).sorted()}"
 }
@@ -45,8 +45,14 @@ test "it doesn't if it's full, or has left ready work out" {
 }
 
 test "nor if it holds work that's overdue, or due within 7 days" {
-  expect added([Piece { ..mug(), due: january(each(5, 15)) }, coming]) == "Bisque 1005°C [1]"
-  expect added([Piece { ..mug(), due: january(16) }, coming]) == "none"
+  piece = each(mug(), Piece { ..mug(), glaze: none })
+  expect added([Piece { ..piece, due: january(each(5, 15)) }, coming]) == "Bisque 1005°C [1]"
+  expect added([Piece { ..mug(), glaze: none, due: january(16) }, coming]) == "none"
+}
+
+test "nor if a piece's glaze firing would then be too late" {
+  expect added([Piece { ..mug(), due: january(each(16, 17)) }, coming]) == "Bisque 1005°C [1]"
+  expect added([Piece { ..mug(), due: january(18) }, coming]) == "none"
 }
 
 test "a piece that can't fire or is too big doesn't propose, vote or get waited for" {
