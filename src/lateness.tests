@@ -1,4 +1,5 @@
-// Which work is marked late. Today is Friday the 8th, and the studio is open on weekdays.
+// Which work is marked late, and which has a ready date. Today is Friday the 8th, and the studio is
+// open on weekdays.
 import random
 import time { Date }
 import ./advice
@@ -8,12 +9,14 @@ import ./driver { Driver, clear_field }
 import ./model { Model, days_after }
 import ./plan { Plan }
 import ./queue
+import ./records { FiringId }
 import ./rows { PieceId }
 import ./samples {
   bisque_on, bisqued, bisques_on, first_bisque, glaze_on, glazed_mug, january, plain_mug,
   weekday_plan, with_firings,
 }
 import ./shelving
+import ./students
 import ./work { Firing, Kind, Piece }
 
 fn with_waiting(plan: Plan, piece: Piece) -> Plan {
@@ -72,6 +75,37 @@ test "work that a short period leaves out is counted, unless a firing has a plac
   bead = Piece { ..plain_mug(due: 12), width: 40, depth: 40, height: 20 }
   plan = with_waiting(with_waiting(driver.app.plan, plain_mug(due: 12)), bead)
   expect is_marked_late(plan, 5) and not is_marked_late(plan, 6)
+}
+
+// The mug's bisque on Monday was missed, and Thursday's firing has the kiln until the 11th.
+fn behind_a_fired_one(due: Int, glaze_day: Int = 13) -> Plan {
+  plan = with_firings(bisques_on([4, 7], [glazed_mug(due)]), [glaze_on(glaze_day)])
+  changes.set_fired(plan, FiringId(2), true, january(8))
+}
+
+fn told(plan: Plan) -> Text { students.lines(plan, "", january(8))[1] }
+
+test "there's no ready date if a missed bisque can't have the kiln in time for the glazing" {
+  expect told(behind_a_fired_one(due: 15)) == "  #1 Mug: due Fri 15 Jan (LATE)"
+  expect is_marked_late(behind_a_fired_one(due: 15))
+  expect told(behind_a_fired_one(due: 18)) == "  #1 Mug: due Mon 18 Jan"
+  expect told(behind_a_fired_one(due: 18, glaze_day: 15))
+    == "  #1 Mug: due Mon 18 Jan, ready Mon 18 Jan"
+}
+
+test "putting that bisque off gives a ready date again, and makes nothing more late" {
+  var driver = Driver(behind_a_fired_one(due: 15))
+  driver.press(">")
+  expect driver.app.notice.text
+    == "Now on Mon 11 Jan. 1 other firing moved. No more pieces are late."
+  expect told(driver.app.plan) == "  #1 Mug: due Fri 15 Jan, ready Mon 18 Jan (LATE)"
+}
+
+test "a piece's last firing waits for the kiln too, if it was missed" {
+  (piece, firing) = each((plain_mug(), bisque_on(4)), (bisqued(glazed_mug(29)), glaze_on(4)))
+  due = each(12, 13)
+  plan = with_firings(weekday_plan([Piece { ..piece, due: january(due) }]), [firing, bisque_on(7)])
+  expect is_marked_late(changes.set_fired(plan, FiringId(2), true, january(8))) == (due == 12)
 }
 
 // Tries what the technician would on this day: m to any place in its firing, or in a new one.
