@@ -1,5 +1,6 @@
 // What's allowed but worth pointing out: pieces that waste height, and work that will be late.
 import time { Date }
+import ./delays
 import ./kiln { Kiln }
 import ./measures { Length }
 import ./plan { Plan }
@@ -65,10 +66,26 @@ pub fn is_missed(kiln: Kiln, firing: Firing, today: Date) -> Bool {
   not firing.is_fired and today.day_number() > firing.unloading_day(kiln)
 }
 
+// The piece's bisque was missed and > would put it on this date, too late for its glaze firing.
+spec fn is_ruled_out(records: Records, entry: Entry, today: Date, start: Date) -> Bool {
+  kiln = records.kiln
+  id = entry.bisque?.firing else return false
+  bisque = records.firings.get(id) else return false
+  glaze = records.firing_for(entry, :glaze) else return false
+  days_to_glaze = kiln.calendar.open_days(start.day_number() + kiln.firing_days, glaze.date.day_number())
+  is_missed(kiln, bisque, today)
+    and delays.is_next_day(records, id, today, start)
+    and not glaze.is_fired
+    and days_to_glaze < kiln.glazing_days
+}
+
 // Returns the day that a finished piece is unloaded, or none if its last firing isn't planned, or
 // can no longer go as planned.
 pub fn ready_on(records: Records, entry: Entry, today: Date) -> Date? {
   claim if result is some(day) and day < today { is_finished(records, entry) }
+  claim every start: Date {
+    if is_ruled_out(records, entry, today, start) { result is none }
+  }
 
   last = if entry.piece.glaze is none {
     planned_bisque(records, entry, today)

@@ -87,12 +87,7 @@ test "the message fits in 80 columns, even with millions of pieces" {
 
 test "on any day, putting firings off again and again does as the model does" (seed: u64) {
   var rng = random.new(seed), plan = drawn.plan(edit rng)
-
-  // Fired firings are then in the way of earlier ones that are still to be fired.
-  for id in rng.sample(plan.records.firings.keys(), 2) {
-    plan = changes.set_fired(plan, id, true, drawn.day(90)) catch _ { continue }
-  }
-
+  plan = drawn.with_some_fired(edit rng, plan)
   today = drawn.day(rng.between(-10, 20))
   for _ in 0..8 {
     id = rng.choice(plan.loads.keys()) else return

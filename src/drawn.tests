@@ -146,3 +146,12 @@ pub fn with_pieces_moved_in(edit rng: Rng, take term: Plan, id: FiringId) -> Pla
 
   term
 }
+
+// Marks up to two more firings as fired, which are then in the way of any earlier ones that aren't.
+pub fn with_some_fired(edit rng: Rng, take term: Plan) -> Plan {
+  for id in rng.sample(term.records.firings.keys(), 2) {
+    term = changes.set_fired(term, id, true, day(90)) catch _ { continue }
+  }
+
+  term
+}

@@ -6,7 +6,7 @@ import ./advice
 import ./changes
 import ./drawn
 import ./driver { Driver, clear_field }
-import ./model { Model, days_after }
+import ./model { Finish, Model, days_after }
 import ./plan { Plan }
 import ./queue
 import ./records { FiringId }
@@ -143,6 +143,14 @@ fn soonest_by_hand(take plan: Plan, id: PieceId, today: Date) -> Date {
   advice.ready_on(plan.records, plan.records.pieces[id], today) else panic("it has its firings")
 }
 
+// The piece is on time if it's due on the day `out`, and late if it's due a day sooner.
+fn expect_late_just_before(plan: Plan, id: PieceId, today: Date, out: Date) {
+  for due in [days_after(out, -1), out] {
+    edited = changes.put_piece(plan, id, Piece { ..plan.records.pieces[id].piece, due })
+    expect advice.is_late(edited, id, today) == (due < out)
+  }
+}
+
 test "any waiting piece is late just if no firing or move by hand gets it out in time" (seed: u64) {
   set_time_limit(120s)
   var rng = random.new(seed)
@@ -159,10 +167,26 @@ test "any waiting piece is late just if no firing or move by hand gets it out in
   })
 
   for id in rng.sample(waiting, min(waiting.size, 6)) {
-    out = soonest_by_hand(plan, id, today)
-    for due in [days_after(out, -1), out] {
-      edited = changes.put_piece(plan, id, Piece { ..model.pieces[id], due })
-      expect advice.is_late(edited, id, today) == (due < out)
-    }
+    expect_late_just_before(plan, id, today, soonest_by_hand(plan, id, today))
+  }
+}
+
+test "any piece's ready date and late mark allow for where > would put a missed firing" (
+  seed: u64,
+) {
+  set_time_limit(120s)
+  var rng = random.new(seed), plan = drawn.plan(edit rng)
+  plan = drawn.with_some_fired(edit rng, plan)
+
+  // The last firing that was fired may still be cooling.
+  latest = plan.records.firings
+    .filter_map((_, firing) => if firing.is_fired { firing.date } else { none })
+    .max()
+  (model, today) = (Model.of(plan), days_after(latest else january(8), rng.below(3)))
+  for id in rng.sample(model.pieces.keys(), min(model.pieces.size, 20)) {
+    Finish { out, is_planned } = model.finish(id, today)
+    ready: Date? = if is_planned { out } else { none }
+    expect advice.ready_on(plan.records, plan.records.pieces[id], today) == ready
+    expect_late_just_before(plan, id, today, out)
   }
 }

@@ -231,6 +231,11 @@ fn Model.finish_of(
     }
 
     start = @open_from(start)
+    if @is_missed(firing, today) {
+      var delayed = copy self
+      delayed.put_off(number, today)
+      start = max(start, delayed.firings[number].date)
+    }
   } else {
     start = max(start, not_before else today)
     while not @could_fire_on(id, kind, start) { start = days_after(start, 1) }
