@@ -18,7 +18,7 @@ None.
 12. Each piece has all its firings after `n`, or the preview says why not.
 13. Putting a firing off changes only dates: every piece keeps its firings and its shelves.
 14. Putting a firing off moves no firing earlier, and none onto a closed day.
-15. A piece is marked late if the kiln, as it's planned, has no way to finish it in time.
+15. A piece is marked late if the kiln, as it's planned, has no way to finish it in time, and nobody is given a ready date that a missed firing has ruled out.
 16. Within the days that it plans, `n` never leaves the kiln idle on the last day that would get a ready piece out on time.
 
 ## Other rules
@@ -47,7 +47,7 @@ None.
 - `m` starts on the place that takes the least height in the first firing, dated today or later, that has room, or else on the first line that isn't past. Earlier firings say "past", and are suggested only if there are no others. They can still be chosen or filled, to record a load afterward.
 - A piece is pointed out as tall if it's over one and a half times its shelf's middle height, and costs the shelf at least 5 cm.
 - A piece is ready when its last firing is unloaded. It's marked late if that's after its due date, or would be even if the firings that it lacks came as soon as they could. Each piece is judged alone. For each such firing it takes the soonest that its dates allow, from today on: an unfired firing that suits it and has a place for it, as in rule 5, or a new one that would start on an open day and overlap no other. The outline, the students' list, `n` and `>` all count late work this way.
-- A firing that still isn't marked as fired after its day to be unloaded is missed, and counts as still to come. The students' list says "not yet fired", and gives no ready date that can no longer be kept.
+- A firing that still isn't marked as fired after its day to be unloaded is missed, and counts as still to come. It can start no sooner than the day to which `>` would put it. The students' list says "not yet fired". A piece has no ready date if its last firing is missed, or if that day for its bisque leaves too little time for glazing. To judge whether it's late, its glaze firing then counts from the first open day that leaves that time, whatever other unfired firings are planned.
 - `x` and then `l` on a firing deletes it and every unfired firing with a later date, as one change.
 - `>` puts an unfired firing off to the first open day that's after its date, isn't before today, and doesn't make it overlap a fired firing. It doesn't ask, the selection stays on the firing, and each press is one change.
 - Later unfired firings make way for it, and stay in their order. One has to move if it would start before the unfired one ahead of it is unloaded, or would leave one of its pieces too little time for glazing. It goes to the first open day on which neither is so, and it overlaps no fired firing. One that needn't move keeps its date, even a closed one. Earlier firings and fired ones never move.

@@ -10,6 +10,7 @@ import ./rows { PieceId, Pot }
 import ./stack { Shelf }
 import ./timetable
 import ./work { Firing, Kind }
+import ./calendar
 
 // Less than this isn't worth moving a piece for.
 const least_waste = 50
@@ -72,7 +73,8 @@ spec fn is_ruled_out(records: Records, entry: Entry, today: Date, start: Date) -
   id = entry.bisque?.firing else return false
   bisque = records.firings.get(id) else return false
   glaze = records.firing_for(entry, :glaze) else return false
-  days_to_glaze = kiln.calendar.open_days(start.day_number() + kiln.firing_days, glaze.date.day_number())
+  days_to_glaze =
+    kiln.calendar.open_days(start.day_number() + kiln.firing_days, glaze.date.day_number())
   is_missed(kiln, bisque, today)
     and delays.is_next_day(records, id, today, start)
     and not glaze.is_fired
@@ -114,6 +116,10 @@ pub fn is_late_from(plan: Plan, id: PieceId, today: Date, first_day: Int) -> Boo
 
 // Returns the number of the day that the piece's last firing came out, or the soonest that it can.
 fn last_unloading(plan: Plan, id: PieceId, today: Date, first_day: Int) -> Int {
+  claim plan.records.pieces.get(id) is some(entry)
+    and (is_finished(plan.records, entry) or result >= min(today.day_number(), first_day))
+    and if came_out(plan.records, entry) is some(day) { result == day }
+
   (records, entry) = (plan.records, plan.records.pieces[id])
   kiln = records.kiln
   from = max(first_day, entry.piece.handed_in.day_number())
@@ -125,16 +131,16 @@ fn last_unloading(plan: Plan, id: PieceId, today: Date, first_day: Int) -> Int {
 
   if entry.piece.glaze is none { return bisque_out }
   glazed = kiln.glazed_by(bisque_out)
-  if entry.glaze is none {
-    return soonest_unloading(plan, id, :glaze, max(from, glazed))
-  }
-
+  booking = entry.glaze else return soonest_unloading(plan, id, :glaze, max(from, glazed))
   if planned_glaze(records, entry, today) is some(glaze) { return glaze.unloading_day(kiln) }
-  kiln.unloading_day(kiln.calendar.first_open(max(today.day_number(), glazed)))
+  start = soonest_start(records, booking.firing, today)
+  kiln.unloading_day(max(start, kiln.calendar.first_open(glazed)))
 }
 
 // The piece lacks this kind of firing, and takes a place in a planned one or else has a new one.
 fn soonest_unloading(plan: Plan, id: PieceId, kind: Kind, from: Int) -> Int {
+  claim result > from
+
   kiln = plan.records.kiln
   free_day = timetable.first_free(kiln, plan.turns, from)
   sooner = plan.turns.first_where(turn => {
@@ -153,12 +159,23 @@ fn could_take(plan: Plan, number: FiringId, id: PieceId, kind: Kind) -> Bool {
     and stack.has_place(plan.records.kiln, shelves, entry.pot(id))
 }
 
-// The piece came bisque fired, or is in a bisque firing.
+// The piece is in a bisque firing, or came bisque fired.
 fn bisque_unloading(records: Records, entry: Entry, today: Date) -> Int {
   kiln = records.kiln
-  if entry.piece.bisqued_on is some(date) { return kiln.unloading_day(date.day_number()) }
   if planned_bisque(records, entry, today) is some(bisque) { return bisque.unloading_day(kiln) }
-  kiln.unloading_day(kiln.calendar.first_open(today.day_number()))
+  if entry.bisque is some(missed) {
+    return kiln.unloading_day(soonest_start(records, missed.firing, today))
+  }
+
+  kiln.unloading_day((entry.piece.bisqued_on else panic("it came bisque fired")).day_number())
+}
+
+// A missed firing can start no sooner than the day to which > would put it.
+fn soonest_start(records: Records, id: FiringId, today: Date) -> Int {
+  firing = records.firings[id]
+  if not is_missed(records.kiln, firing, today) { return firing.date.day_number() }
+  date = delays.next_day(records, id, today) catch _ { return calendar.last_day + 1 }
+  date.day_number()
 }
 
 // This is none if it's missed.

@@ -23,6 +23,8 @@ pub data Calendar { weekdays: Weekdays, closed: ClosedDates = Set() }
 
 pub const always_open = Calendar { weekdays: Set.of(Weekday.all) }
 
+pub const last_day = Int(Date { year: 9999, month: 12, day: 31 }.day_number())
+
 // Returns none for a day that's outside the years 0 to 9999.
 pub fn date_of(day: Int) -> Date? { Date.from_day_number(try DayNumber.of(day)) }
 

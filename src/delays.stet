@@ -154,6 +154,17 @@ fn when_glazed(records: Records, id: FiringId, from: Int) -> Int {
   day
 }
 
+// Returns the day to which this unfired firing would be put off.
+pub fn next_day(records: Records, id: FiringId, today: Date) -> Date {
+  claim if succeeds { is_next_day(records, id, today, result) }
+  claim if fails {
+    every date: Date { not is_next_day(records, id, today, date) }
+  }
+
+  firing = records.firings[id]
+  moved(records, firing, max(firing.date.day_number() + 1, today.day_number())).date
+}
+
 // Moves the firing to the first open day, from this one on, on which it overlaps no fired firing.
 fn moved(records: Records, firing: Firing, from: Int) -> Firing {
   claim if succeeds {

@@ -3,6 +3,7 @@
 import random
 import time { Date }
 import ./advice
+import ./calendar { Calendar }
 import ./changes
 import ./drawn
 import ./driver { Driver, clear_field }
@@ -13,7 +14,7 @@ import ./records { FiringId }
 import ./rows { PieceId }
 import ./samples {
   bisque_on, bisqued, bisques_on, first_bisque, glaze_on, glazed_mug, january, plain_mug,
-  weekday_plan, with_firings,
+  weekday_plan, weekdays_only, with_calendar, with_firings,
 }
 import ./shelving
 import ./students
@@ -106,6 +107,13 @@ test "a piece's last firing waits for the kiln too, if it was missed" {
   due = each(12, 13)
   plan = with_firings(weekday_plan([Piece { ..piece, due: january(due) }]), [firing, bisque_on(7)])
   expect is_marked_late(changes.set_fired(plan, FiringId(2), true, january(8))) == (due == 12)
+}
+
+test "a missed firing that has no date left to go to is late" {
+  last = Date { year: 9999, month: 12, day: 31 }
+  plan = bisques_on([4], [Piece { ..plain_mug(), due: last }])
+  closed = with_calendar(plan, Calendar { ..weekdays_only, closed: Set.of([last]) })
+  expect students.lines(closed, "", last)[1] == "  #1 Mug: due Fri 31 Dec (LATE)"
 }
 
 // Tries what the technician would on this day: m to any place in its firing, or in a new one.

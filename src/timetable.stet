@@ -3,7 +3,7 @@ import ./kiln { Kiln }
 import ./records { FiringId, Records }
 
 // The kiln can be loaded again on the day `out`.
-pub data Turn { firing: FiringId, start: Int, out: Int }
+pub data Turn { firing: FiringId, start: Int, out: Int } where start < out
 
 // Lists every firing's turn, by date.
 pub fn of(records: Records) -> List<Turn> {
@@ -18,6 +18,8 @@ pub fn of(records: Records) -> List<Turn> {
 
 // Returns the first open day, from this one on, on which a new firing would overlap no other.
 pub fn first_free(kiln: Kiln, turns: [Turn], from: Int) -> Int {
+  claim result >= from and kiln.calendar.is_open(result)
+
   var day = kiln.calendar.first_open(from)
   for turn in turns {
     if turn.out <= day { continue }
