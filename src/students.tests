@@ -4,7 +4,8 @@ import ./changes
 import ./drawn
 import ./model { Finish, Model, written }
 import ./samples {
-  first_bisque, first_glaze, january, loaded_with, mug, opened, plan_with, with_firing_days,
+  first_bisque, first_glaze, glazed_mug, january, loaded_with, mug, opened, plan_with, weekday_plan,
+  with_firing_days,
 }
 import ./storage
 import ./work { Piece }
@@ -95,6 +96,42 @@ test "a plan from before there were open days is open every day, and has the sam
     "      Bisque: fired on Thu 7 Jan",
     "      Glaze:  waiting for a place",
     "",
+  ]
+}
+
+test "work that can never be fired says why, and isn't late for that" {
+  (usual, slab) = (
+    glazed_mug(due: 29),
+    Piece { ..glazed_mug(due: 29), name: "Slab", width: 900, depth: 100, height: 10 },
+  )
+  plan = weekday_plan([
+    slab,
+    usual,
+    Piece { ..usual, clay_limit: 1100 },
+    Piece { ..slab, clay_limit: 1100 },
+  ])
+  expect sheet(plan, january(8)).text.ends_with("""
+    Ana
+      #1 Slab: due Fri 29 Jan
+          Bisque: too big
+          Glaze:  too big
+      #2 Mug: due Fri 29 Jan
+          Bisque: waiting for a place
+          Glaze:  waiting for a place
+      #3 Mug: due Fri 29 Jan
+          Bisque: can't fire
+          Glaze:  can't fire
+      #4 Slab: due Fri 29 Jan
+          Bisque: can't fire
+          Glaze:  can't fire
+
+    """)
+}
+
+test "a firing that it does have is still given" {
+  expect lines(loaded_with([Piece { ..mug(), clay_limit: 1100 }]), "", january(8))[2..4] == [
+    "      Bisque: firing 1, planned for Mon 11 Jan, out on Wed 13 Jan",
+    "      Glaze:  can't fire",
   ]
 }
 
