@@ -265,6 +265,12 @@ pub fn Model.fits_alone(self, id: PieceId) -> Bool {
     and fit_in_rows(@kiln, [sides(piece)], has_posts: false)
 }
 
+// Why the piece can never be finished, in the words that its student and n's preview are given.
+pub fn Model.obstacle(self, id: PieceId) -> Text? {
+  if not @can_fire(id) { return "can't fire" }
+  if @fits_alone(id) { none } else { "too big" }
+}
+
 pub fn Model.fits(self, shelves: [Set<PieceId>], kind: Kind) -> Bool {
   var height = 0
   for at, shelf in shelves {

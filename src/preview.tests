@@ -98,8 +98,7 @@ fn expected_reason(model: Model, id: PieceId, until: Date) -> Text? {
     return none
   }
 
-  if not model.can_fire(id) { return "can't fire" }
-  if model.fits_alone(id) { "no firing by {written(until)}" } else { "too big" }
+  model.obstacle(id) else "no firing by {written(until)}"
 }
 
 test "any preview has each new place, each late piece and each that lacks a firing" (seed: u64) {

@@ -151,7 +151,7 @@ const class_list: List<List<Text>> = [
 ]
 
 fn expected_place(model: Model, id: PieceId, kind: Kind, today: Date) -> Text {
-  number = model.firing_with(id, kind) else return "waiting for a place"
+  number = model.firing_with(id, kind) else return model.obstacle(id) else "waiting for a place"
   firing = model.firings[number]
   dates = "{written(firing.date)}, out on {written(model.out_on(firing))}"
   if firing.is_fired {
