@@ -66,5 +66,6 @@ None.
 - Only one planner can have a folder open. A plan.json that's damaged or breaks a rule is refused, and left as it is.
 - A plan.json that something else changed while the planner was open isn't saved over. Saves fail until it's moved aside.
 - If a save fails, a warning stays up and the save is tried again. If it still fails at the end, the plan is written to standard output.
+- In the students' list, a firing that a piece lacks says "can't fire" or "too big" if `n`'s preview would, and otherwise "waiting for a place". For lateness, here and in rule 15, such a piece counts as if a new firing could take it.
 - Students' names that differ only in case are one student.
 - A glaze firing's sheet warns of each bisque firing that it depends on and that isn't marked as fired. A fired firing has no sheet.

@@ -48,6 +48,24 @@ pub fn is_too_big(kiln: Kiln, pot: Pot) -> Bool {
   false
 }
 
+// Why a piece can never have all of its firings.
+pub type Obstacle = cannot_fire | too_big
+
+pub Obstacle is Shown {
+  fn text(self) -> Text {
+    match self {
+      :cannot_fire => "can't fire"
+      :too_big => "too big"
+    }
+  }
+}
+
+// Returns the first that applies.
+pub fn obstacle(kiln: Kiln, id: PieceId, entry: Entry) -> Obstacle? {
+  if work.clash(entry.piece) is not none { return :cannot_fire }
+  if is_too_big(kiln, entry.pot(id)) { :too_big } else { none }
+}
+
 // Its last firing is marked as fired.
 pub fn is_finished(records: Records, entry: Entry) -> Bool {
   last = if entry.piece.glaze is none { entry.bisque } else { entry.glaze }

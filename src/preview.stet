@@ -1,6 +1,6 @@
 // Says what planning the waiting work would add, and what would still be late or without a firing.
 import time { Date }
-import ./advice
+import ./advice { Obstacle }
 import ./measures { short_date }
 import ./plan { Plan }
 import ./queue
@@ -76,13 +76,12 @@ fn title(records: Records, id: PieceId) -> Text {
   "#{id} {piece.name}, {piece.student}"
 }
 
-type Reason = cannot_fire | too_big | no_firing_by(Date)
+type Reason = obstacle(Obstacle) | no_firing_by(Date)
 
 Reason is Shown {
   fn text(self) -> Text {
     match self {
-      :cannot_fire => "can't fire"
-      :too_big => "too big"
+      :obstacle(obstacle) => "{obstacle}"
       :no_firing_by(date) => "no firing by {short_date(date)}"
     }
   }
@@ -101,8 +100,8 @@ fn left_without(records: Records, until: Date) -> List<(PieceId, Reason)> {
 
   claim every each in result {
     records.pieces.get(each.0) is some(entry) and match each.1 {
-      :cannot_fire => not work.can_be_fired(entry.piece)
-      :too_big => not stack.fits(records.kiln, [[entry.pot(each.0)]])
+      :obstacle(:cannot_fire) => not work.can_be_fired(entry.piece)
+      :obstacle(:too_big) => not stack.fits(records.kiln, [[entry.pot(each.0)]])
       :no_firing_by(date) => date == until
         and work.can_be_fired(entry.piece)
         and stack.fits(records.kiln, [[entry.pot(each.0)]])
@@ -111,8 +110,7 @@ fn left_without(records: Records, until: Date) -> List<(PieceId, Reason)> {
 
   records.pieces.filter_map((id, entry) => {
     if not queue.lacks(entry, :bisque) and not queue.lacks(entry, :glaze) { return none }
-    if work.clash(entry.piece) is not none { return (id, Reason.cannot_fire) }
-    if advice.is_too_big(records.kiln, entry.pot(id)) { return (id, Reason.too_big) }
-    (id, Reason.no_firing_by(until))
+    obstacle = advice.obstacle(records.kiln, id, entry) else return (id, Reason.no_firing_by(until))
+    (id, Reason.obstacle(obstacle))
   })
 }

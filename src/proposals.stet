@@ -98,8 +98,7 @@ fn is_ready(records: Records, entry: Entry, kind: Kind, date: Date) -> Bool {
 
 // A piece that can never be finished has no say, though a fill may still load it.
 fn counts(records: Records, id: PieceId) -> Bool {
-  entry = records.pieces[id]
-  work.clash(entry.piece) is none and not advice.is_too_big(records.kiln, entry.pot(id))
+  advice.obstacle(records.kiln, id, records.pieces[id]) is none
 }
 
 // Returns how many of these pieces each temperature suits, for those that suit any.

@@ -4,7 +4,7 @@ import unicode
 import ./advice
 import ./measures { long_date, short_date }
 import ./plan { Plan }
-import ./records { Entry, Records }
+import ./records { Records }
 import ./rows { PieceId }
 import ./sheets { Sheet }
 import ./work { Kind }
@@ -48,21 +48,26 @@ fn piece_lines(plan: Plan, id: PieceId, today: Date) -> List<Text> {
   late = if advice.is_late(plan, id, today) { " (LATE)" } else { "" }
   var all: List<Text> = [
     "  #{id} {entry.piece.name}: due {short_date(entry.piece.due)}{ready}{late}",
-    "      Bisque: {whereabouts(records, entry, :bisque, today)}",
+    "      Bisque: {whereabouts(records, id, :bisque, today)}",
   ]
   if entry.piece.glaze is not none {
-    all.push("      Glaze:  {whereabouts(records, entry, :glaze, today)}")
+    all.push("      Glaze:  {whereabouts(records, id, :glaze, today)}")
   }
 
   all
 }
 
-fn whereabouts(records: Records, entry: Entry, kind: Kind, today: Date) -> Text {
+fn whereabouts(records: Records, id: PieceId, kind: Kind, today: Date) -> Text {
+  entry = records.pieces[id]
   if kind is :bisque and entry.piece.bisqued_on is some(date) {
     return "fired on {short_date(date)}"
   }
 
-  booking = entry.booking(kind) else return "waiting for a place"
+  booking = entry.booking(kind) else {
+    obstacle = advice.obstacle(records.kiln, id, entry) else return "waiting for a place"
+    return "{obstacle}"
+  }
+
   firing = records.firings[booking.firing]
   state = if firing.is_fired { "fired on" } else { "planned for" }
   out = if advice.is_missed(records.kiln, firing, today) {
