@@ -1,9 +1,13 @@
 import random
+import ./changes
 import ./drawn
 import ./driver { Driver, clear_field, down, escape, left, right, up }
+import ./outline { Row }
+import ./plan { Plan }
 import ./records { Records }
-import ./samples { mug, plan_with }
-import ./rows
+import ./rows { PieceId }
+import ./samples { bisques_on, first_bisque, loaded_with, mug, numbers_in, plan_with }
+import ./work { Piece }
 
 // Each of these makes at most one change. A form that's refused is left by Esc.
 const actions: List<Text> = [
@@ -51,11 +55,7 @@ test "no key loses a piece or changes the plan unsaved, and undo goes back one c
         == Records { ..earlier, last_piece: before.last_piece, last_firing: before.last_firing }
     } else {
       gone = before.pieces.keys().filter(id => not after.pieces.has(id))
-      deleted: List<rows.PieceId> = if keys == "xy" and row.piece_id() is some(id) {
-        [id]
-      } else {
-        []
-      }
+      deleted: List<PieceId> = if keys == "xy" and row.piece_id() is some(id) { [id] } else { [] }
 
       expect gone == deleted
       if after != before { past.push(before) }
@@ -97,4 +97,46 @@ test "undo goes back 100 changes, and no further" {
   expect driver.app.plan.records.pieces.size == 103
   driver.press("u".repeat(102))
   expect driver.app.plan.records.pieces.size == 3
+}
+
+const bowl = PieceId(2)
+
+// The mug is alone on the bottom shelf.
+fn bowl_over_mug() -> Plan {
+  plan = loaded_with([mug(), Piece { ..mug(), name: "Bowl", width: 160, depth: 160, height: 70 }])
+  changes.move_piece(plan, bowl, first_bisque, :new_top)
+}
+
+fn Driver.press_on(edit self, row: Row, keys: Str) {
+  @app.selected = @app.rows.find(row) else panic("the row is shown")
+  @press("")
+  @press(keys)
+  expect not @app.notice.is_refusal and @app.dialog is none
+}
+
+test "u brings a deleted mug back, after a fill or a move that changed nothing" {
+  var driver = Driver(bowl_over_mug())
+  driver.press_on(:loaded(PieceId(1), first_bisque, 0), "xy")
+  if each(true, false) {
+    driver.press_on(:firing(first_bisque), "f")
+    expect driver.app.notice.text.starts_with("Added 0 pieces")
+  } else {
+    driver.press_on(:loaded(bowl, first_bisque, 0), each("+", "-", "m\r"))
+  }
+
+  expect numbers_in(driver.app.plan, first_bisque) == [[2]]
+  driver.press("u")
+  expect numbers_in(driver.app.plan, first_bisque) == [[1], [2]]
+}
+
+test "there's nothing to undo after such a move of a piece that has a spot reserved" {
+  var driver = Driver(changes.put_piece(bowl_over_mug(), bowl, Piece { ..mug(), height: 70 }))
+  driver.press_on(:loaded(bowl, first_bisque, 1), "+u")
+  expect driver.app.notice.text == "There's nothing to undo."
+}
+
+test "nor after a form is saved as it was, in a plan that hasn't kept its last number" {
+  var driver = Driver(bisques_on([], [mug()]))
+  driver.press_on(:waiting(PieceId(1), :bisque), each("e\ru", "k\ru"))
+  expect driver.app.notice.text == "There's nothing to undo."
 }
