@@ -2,6 +2,7 @@ import random
 import ./changes
 import ./drawn
 import ./driver { Driver, clear_field, down, escape, left, right, up }
+import ./model { Model }
 import ./outline { Row }
 import ./plan { Plan }
 import ./records { Records }
@@ -29,6 +30,8 @@ const actions: List<Text> = [
   "xl",
   "m\r",
   "m{down}\r",
+  "e\r",
+  "k\r",
   "p\r",
   "sa\r",
   "b\r",
@@ -40,6 +43,9 @@ const actions: List<Text> = [
   "k{clear_field}150\r",
 ]
 
+// All that the technician can see of a plan.
+fn seen(plan: Plan) -> Model { Model { ..Model.of(plan), reserved: Map() } }
+
 test "no key loses a piece or changes the plan unsaved, and undo goes back one change" (seed: u64) {
   set_time_limit(120s)
   var rng = random.new(seed), past = List<Records>()
@@ -47,9 +53,11 @@ test "no key loses a piece or changes the plan unsaved, and undo goes back one c
   for _ in 0..50 {
     keys = drawn.one_of(edit rng, actions)
     (before, row, revision) = (driver.app.plan.records, driver.app.row(), driver.app.revision)
+    was_seen = seen(driver.app.plan)
     driver.press(keys)
-    after = driver.app.plan.records
+    (after, is_changed) = (driver.app.plan.records, seen(driver.app.plan) != was_seen)
     if keys == "u" {
+      expect (driver.app.notice.text == "Undone.") == is_changed
       earlier = past.pop() else before
       expect after
         == Records { ..earlier, last_piece: before.last_piece, last_firing: before.last_firing }
@@ -58,7 +66,8 @@ test "no key loses a piece or changes the plan unsaved, and undo goes back one c
       deleted: List<PieceId> = if keys == "xy" and row.piece_id() is some(id) { [id] } else { [] }
 
       expect gone == deleted
-      if after != before { past.push(before) }
+      if is_changed { past.push(before) }
+      expect driver.app.past.size == past.size
     }
 
     // The revision is what tells main to save.
