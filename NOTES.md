@@ -20,6 +20,7 @@ None.
 14. Putting a firing off moves no firing earlier, and none onto a closed day.
 15. A piece is marked late if the kiln, as it's planned, has no way to finish it in time, and nobody is given a ready date that a missed firing has ruled out.
 16. Within the days that it plans, `n` never leaves the kiln idle on the last day that would get a ready piece out on time.
+17. "Undone." always means that a real change was taken back.
 
 ## Other rules
 - A piece has a bisque range, the most heat that its clay can take, and a glaze range. With no glaze range it's fired only once.
@@ -62,7 +63,7 @@ None.
   Pieces that can't fire, or don't fit the empty kiln, count for nothing in these four steps. But if only a piece's glaze is too hot for its clay, a bisque firing still loads it, as `f` would.
 - `n`'s preview gives each firing that's new or gains pieces, with the numbers of those pieces. Above them it says how many firings are new, when the last one listed comes out, and how many unfinished pieces will be late. Below, it lists those pieces, and each piece that still lacks a firing, with the first reason that applies: "can't fire", "too big" or "no firing by" the last day.
 - Enter accepts the whole preview as one change, unless the day has changed since it was made. Esc changes nothing, and uses up no number.
-- Undo goes back up to 100 changes, within one run.
+- Undo goes back up to 100 changes, within one run. A key that leaves the kiln, the firings, the pieces and their shelves as they were isn't a change, and takes no step of undo.
 - Only one planner can have a folder open. A plan.json that's damaged or breaks a rule is refused, and left as it is.
 - A plan.json that something else changed while the planner was open isn't saved over. Saves fail until it's moved aside.
 - If a save fails, a warning stays up and the save is tried again. If it still fails at the end, the plan is written to standard output.

@@ -306,8 +306,10 @@ fn App.change(edit self, row: Row, done: Str, make: fn(Plan) -> Plan fails Refus
   @accept(plan, row, done)
 }
 
+// A plan that looks like the present one is dropped, so that undo always has something to take
+// back.
 fn App.accept(edit self, take plan: Plan, row: Row, done: Str) {
-  if plan.records != @plan.records {
+  if not plan.records.looks_like(@plan.records) {
     if @past.size == undo_limit { _ = @past.remove(0) }
     @past.push((@plan, @row()))
     @plan = Frozen.of(plan)

@@ -62,7 +62,7 @@ fn with_day_planned(plan: Plan, date: Date, today: Date, edit last_needs: List<N
   records = plan.records
   for id, firing in records.firings {
     if firing.date == date and not firing.is_fired {
-      // A fill that adds nothing may still number the shelves afresh, which isn't a change to undo.
+      // A fill that adds nothing may still number the shelves afresh, so it's dropped.
       filled = changes.fill(plan, id)
       return if piece_count(filled.records, id) > piece_count(records, id) { filled } else { none }
     }

@@ -174,3 +174,26 @@ pub spec fn Records.shelf_of(self, firing: FiringId, pot: Pot) -> Size? {
 pub fn Records.firings_by_date(self) -> List<FiringId> {
   @firings.keys().sorted_by(id => @firings[id].date)
 }
+
+// Returns whether they only differ in what can't be seen: the gaps between shelves' numbers, the
+// reservations and the last numbers that were given out.
+pub fn Records.looks_like(self, other: Records) -> Bool {
+  if @kiln != other.kiln or @firings != other.firings { return false }
+  if @pieces.size != other.pieces.size { return false }
+
+  var rebooked = Set<FiringId>()
+  for id, entry in @pieces {
+    counterpart = other.pieces.get(id) else return false
+    if entry.piece != counterpart.piece { return false }
+    for kind in Kind.all {
+      (ours, theirs) = (entry.booking(kind), counterpart.booking(kind))
+      if ours != theirs and (ours else theirs) is some(booking) { rebooked.add(booking.firing) }
+    }
+  }
+
+  rebooked.all(firing => @ids_on_shelves(firing) == other.ids_on_shelves(firing))
+}
+
+fn Records.ids_on_shelves(self, firing: FiringId) -> List<Set<PieceId>> {
+  @groups(firing).map(pots => Set.of(pots.map(pot => pot.id)))
+}

@@ -177,7 +177,7 @@ test "every step does what the model does, and is refused just when the model re
   set_time_limit(120s)
   var rng = random.new(seed), plan = drawn.plan(edit rng)
   for _ in 0..60 {
-    (before, step) = (Model.of(plan), draw_step(edit rng, plan))
+    (was, before, step) = (plan.records, Model.of(plan), draw_step(edit rng, plan))
     plan = planned(plan, step) catch _ {
       expect modeled(before, step) is none
       continue
@@ -185,6 +185,7 @@ test "every step does what the model does, and is refused just when the model re
 
     after = Model.of(plan)
     expect after.keeps_the_rules()
+    expect plan.records.looks_like(was) == (Model { ..after, reserved: before.reserved } == before)
     var compared = if step is :fill(id) { without_added(after, before, id) } else { copy after }
 
     // The model doesn't choose what's reserved, so long as the shelves fit.
