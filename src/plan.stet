@@ -31,6 +31,8 @@ pub type Plan {
   }
   // No two firings need the kiln at the same time.
   claim schedule.take_turns(@records)
+  // The turns are those of its firings.
+  claim timetable.is_timetable_of(@records, @turns)
   // Its records would be accepted again, as they have to be after they're saved.
   claim keep_the_rules(@records)
 
