@@ -34,6 +34,7 @@ pub fn planned(plan: Plan, period: Period, today: Date) -> Plan {
   refuse_if_missed(plan.records, today)
   var so_far = copy plan, last_needs = List<Need>()
   for date in period.from.through(period.until) {
+    // What's claimed of the whole period holds after each of its days.
     invariant adds_firings_in(plan.records, so_far.records, period)
 
     next = with_day_planned(so_far, date, today, edit last_needs) else continue

@@ -140,7 +140,6 @@ pub fn filled(kiln: Kiln, kept: [List<Pot>], queue: [Pot]) -> List<List<Pot>> {
   while at < queue.size {
     invariant every each in accepted { queue[..at].has(each) }
     invariant are_new_to(kept, accepted) and is_made_of(groups, kept, accepted)
-    invariant every others in accepted_regrouped { is_made_of(others, kept, accepted) }
 
     // The shelves are fair after each turn, and not just at the end.
     invariant keeps_priority(kiln, groups, queue[..at]) and accepts_the_smaller(accepted, queue)

@@ -160,8 +160,6 @@ pub fn height_needed(kiln: Kiln, groups: [List<Pot>]) -> Int? {
 
   var total = 0
   for at, pots in groups {
-    invariant total == height_of_first(kiln, groups, at)
-
     highest = pots.max_by(pot => pot.height)?.height else 0
     above = if at < groups.size - 1 {
       Int(try kiln.post_for(highest))

@@ -64,9 +64,10 @@ pub fn first_free(kiln: Kiln, turns: [Turn], from: Int) -> Int {
   claim every sooner in from..result { not is_free(kiln, turns, sooner) }
 
   var day = kiln.calendar.first_open(from)
-  for at, turn in turns {
+  for turn in turns {
     invariant day >= from and kiln.calendar.is_open(day)
-    invariant every done in turns[..at] { done.out <= day }
+
+    // If a day overlaps a turn, so does each later one until that's out, so none is skipped.
     invariant every sooner in from..day { not is_free(kiln, turns, sooner) }
 
     if turn.out <= day { continue }

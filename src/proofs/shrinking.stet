@@ -125,7 +125,6 @@ proof fn shrunk_shelf_is_booked(
     now.shelf_of(firing, pot) == was.shelf_of(firing, before[at][place])
   } by {
     prove schedule.is_suited(was, was.pieces[pot.id])
-    prove was.pieces[pot.id].booking(kind)?.firing == firing
   }
 }
 
