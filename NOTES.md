@@ -1,7 +1,7 @@
 # Notes
 
 ## Open questions about the spec
-None.
+- Should work in a missed firing allow for the unfired firings that `>` would push ahead of its glaze firing? For now it doesn't, since the technician could reorder them. Take a bisque that was missed on Mon 4 Jan 2027, other firings on Fri 8 and Mon 11, and its glaze firing on Wed 13, in a studio that's open on weekdays. On Fri 8 its work is still "ready Fri 15 Jan", though `>` would make that Mon 18.
 
 ## Rules that must always hold
 1. The shelves and posts of a planned firing never add up to more than the kiln's height.

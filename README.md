@@ -37,6 +37,12 @@ The same sheets can be written to standard output, to pipe to a printer, even wh
     tmp/main --sheet 1
     tmp/main --students
 
+A piece is marked late if it can't be out by its due date, even with the soonest firings that it could have. Three limits are worth knowing:
+
+- Each piece is judged alone, so **pieces that compete for one place may all look on time.** Plan them with `n` to see which will be late.
+- `n` stops waiting for a fuller load when a piece couldn't wait another day, but **loads that were held back can still compete for the last day.** Its preview then lists the work that's late.
+- Work in a missed firing is judged as if that firing went first, and no other unfired one were in its way. `>` keeps the firings in their order, so it may show that more is late.
+
 NOTES.md has the rules that must always hold, and the smaller ones.
 
 ## How sure it is
@@ -80,7 +86,7 @@ These are proved of the plan that `n` makes:
 - Each new firing holds a piece, and starts on an open day from "From" to "Until".
 - The list of pieces that still lack a firing has just those. "Can't fire" and "too big" are true where they're given, and the others on the list could be fired.
 
-The rest of `n` is only tested: which firings it adds, that it adds any, when it's refused, and the preview's text.
+The rest of `n` is only tested: which firings it adds, that it adds any, that it doesn't wait until work is late, when it's refused, and the preview's text.
 
 It's also proved that:
 
@@ -90,12 +96,14 @@ It's also proved that:
 - A waiting list has each waiting piece once, in order of the day it was handed in, then its due date, then its number.
 - If a footprint would fit an empty shelf either way round, it does the way that it's turned.
 - A piece whose last firing isn't marked as fired has no ready date in the past, and is late once its due date has passed.
+- A piece has no ready date if its bisque was missed, and the day to which `>` would put that leaves too little time before its unfired glaze firing.
+- In judging lateness, the search for a new firing's day finds the first open one on which it would overlap no other.
 - A piece whose last firing is marked as fired is late just if it came out after its due date, whatever the kiln's settings.
 - A piece's form never accepts a bisque date that's after today, or a piece that needs a firing whose whole range is too hot for its clay.
 
 ### Where the proofs stop
 
-- Warning ahead that a piece will be late is only tested, and so are the ready dates. **Both can be too hopeful for work that's waiting, or whose firing was missed,** since they overlook other firings that have the kiln. So can the count of late pieces in `n`'s preview. REVIEWS.md has the cases.
+- The rest of warning ahead that a piece will be late is only tested: the day that the search starts from, whether a planned firing has a place, and the days for a missed firing's work. So is which ready date is given.
 - "Fits" and "room" mean in this program's simple rows. A person may pack a shelf more tightly.
 - The rows can still refuse a piece where they'd take a larger one. That can happen when you move it with `m`, `+` or `-`, even back to a shelf that it has just left, when an edit makes it smaller one way and larger another, and in a fill that finds no room for a newer piece that's no smaller. For example, a shelf with 22x22 and 52x21 takes another 22x22 but not a 22x20. To get round it, move the piece in at the larger size, and then correct it.
 - Making the kiln's shelves larger can be refused for room too, because a long piece may then be turned the other way.
@@ -103,19 +111,20 @@ It's also proved that:
 - The claims share four choices with the code, so those are only tested: which dates the kiln's two fields make open, which way a footprint is turned when both would fit, the order in which rows are packed, and which pieces count as waiting. So is the shelf that a piece lands on when it's moved within its own firing.
 - Filling, by `f` or `n`, isn't proved to load as much as it could, to put like heights together, or to leave the pieces that were already there on the same shelves.
 - The proofs are about changes that finish, and don't rule out a panic.
-- They don't cover the keys, how a form reads what you type, which plan undo goes back to, the screen, the sheets or the saved file. The compiler does check that a file is only ever replaced whole.
+- They don't cover the keys, how a form reads what you type, what counts as a change to undo, which plan undo goes back to, the screen, the sheets or the saved file. The compiler does check that a file is only ever replaced whole.
 
 ### Only tested
 
 - src/steps.tests takes drawn steps of every kind, in drawn kilns with drawn open days. Each result and each refusal has to match a plain model's, and the outline has to show every piece. A saved plan has to read back the same.
 - src/filling.tests checks how much a fill loads, and tries both rules on filling.
-- src/end_of_term.tests plans drawn terms with `n`, and compares them with a plain planner that shares only the filling. It also checks that 200 pieces get all their firings, in at most 17 on average. src/proposals.tests, src/planning.tests and src/open_days.tests have examples.
-- src/delays.tests puts drawn firings off again and again, and compares the dates with the plain model's. It and src/putting_off.tests have examples, with the message, the selection and the rows that offer `>`.
+- src/end_of_term.tests plans drawn terms with `n`, and compares them with a plain planner that shares only the filling. It checks that the kiln is never idle on a ready piece's last day, and that 200 pieces get all their firings, in at most 17 on average. src/proposals.tests, src/planning.tests and src/open_days.tests have examples.
+- src/delays.tests puts drawn firings off again and again, and compares the dates and the count of late pieces with the plain model's. It and src/putting_off.tests have examples, with the message, the selection and the rows that offer `>`.
+- src/lateness.tests checks a drawn waiting piece's late mark against booking it by hand on the first days that are accepted. It compares ready dates and late marks with the plain model's where firings were missed, and has examples.
 - src/preview.tests checks that a preview has each new place, each late piece and each piece that lacks a firing.
 - src/shrinking.tests makes drawn pieces smaller. It has examples of the room that this frees, and of reopening a firing after a piece in it was made smaller.
-- src/destinations.tests checks the list of moves against the moves, the shelf that a refusal names, and on drawn days where the list starts and which lines say "past".
-- src/sheets.tests and src/students.tests check every line that's printed for drawn plans, with the marks for tall and late pieces.
-- src/keys.tests presses drawn keys, and checks that no piece is lost, that a refusal changes nothing, that undo goes back and that no number is given out twice. The forms and the screen's text have examples.
+- src/destinations.tests checks the list of moves against the moves and against the quick test for a place, the shelf that a refusal names, and on drawn days where the list starts and which lines say "past".
+- src/sheets.tests and src/students.tests check every line that's printed for drawn plans, with the marks for tall and late pieces, and for those that can never be fired.
+- src/keys.tests presses drawn keys, and checks that no piece is lost, that a refusal changes nothing, that undo goes back, that it has a step just for a key that changed something, and that no number is given out twice. The forms and the screen's text have examples.
 - The plans in src/old_plans/ were saved by earlier versions. Tests open them, and check their shelves, their days of unloading, their open days and the mark "can't fire". The first version can't open a plan that this one has saved, and the second would drop its open days.
 - src/machine.tests tries a kill, a power cut and a failing disk during a save, and a plan.json that's replaced while the planner is open.
-- test/large.py fills firings from 2,000 pieces, and plans a year of them with `n`, in the built program, and checks the printed sheets against the kiln. It then puts that year off with `>`.
+- test/large.py fills firings from 2,000 pieces, and plans a year of them with `n`, in the built program, and checks the printed sheets against the kiln. It then puts that year off with `>`, and times the keys in a term whose firings are all full.
