@@ -1,5 +1,6 @@
 // What's allowed but worth pointing out: pieces that waste height, and work that will be late.
 import time { Date }
+import ./calendar
 import ./delays
 import ./kiln { Kiln }
 import ./measures { Length }
@@ -10,7 +11,6 @@ import ./rows { PieceId, Pot }
 import ./stack { Shelf }
 import ./timetable
 import ./work { Firing, Kind }
-import ./calendar
 
 // Less than this isn't worth moving a piece for.
 const least_waste = 50
@@ -188,7 +188,8 @@ fn bisque_unloading(records: Records, entry: Entry, today: Date) -> Int {
   kiln.unloading_day((entry.piece.bisqued_on else panic("it came bisque fired")).day_number())
 }
 
-// A missed firing can start no sooner than the day to which > would put it.
+// A missed firing can start no sooner than the day to which > would put it. Any other keeps its
+// date.
 fn soonest_start(records: Records, id: FiringId, today: Date) -> Int {
   firing = records.firings[id]
   if not is_missed(records.kiln, firing, today) { return firing.date.day_number() }
