@@ -8,7 +8,7 @@ A full-screen terminal program for a ceramics technician with more pots than kil
     tmp/main                # keeps the plan in the folder kiln-plan
     tmp/main spring-term    # or in a folder that you name
 
-The plan is saved after every change. If a save fails, the screen says NOT SAVED until one succeeds. **Closing the terminal under NOT SAVED loses the unsaved changes.** Mend the cause first, or quit with `q`, which prints the plan so that you can keep it.
+The plan is saved after every change. If a save fails, it's tried again, and the screen says NOT SAVED until one succeeds. **Closing the terminal under NOT SAVED loses the unsaved changes.** Mend the cause first, or quit with `q`, which prints the plan so that you can keep it.
 
 For a first try:
 
@@ -22,7 +22,7 @@ For a first try:
 | ↑ ↓ ← → | Select a row, fold it or unfold it |
 | `a` `b` `g` | Add a piece, a bisque firing or a glaze firing |
 | `n` | Plan all the waiting work between two dates, around the open days, after a preview |
-| `e` `x` | Edit or delete the selected piece or firing. On a firing, `x` and then `l` deletes every later unfired one too |
+| `e` `x` | Edit or delete the selected piece or firing. On a firing, `x` and then `l` deletes every unfired one with a later date too, as one change |
 | `>` | Put the firing off to the next open day that it can have. Later unfired firings make way, and every load stays as it is |
 | `f` | Fill the firing, starting with the work that has waited longest |
 | `m` | Move a piece, from a list that says what each place would cost, or why it's refused |
@@ -32,7 +32,7 @@ For a first try:
 | `p` `s` | Show the loading sheet, or look up a student's work. Enter saves a text file to print |
 | `k` `u` `q` | Edit the kiln and the open days, undo, quit |
 
-The same sheets can be written to standard output, to pipe to a printer, even while the planner is open:
+The program doesn't talk to a printer. The same sheets can be written to standard output, to pipe to a printer, even while the planner is open:
 
     tmp/main --sheet 1
     tmp/main --students
