@@ -65,6 +65,46 @@ test "one that was saved before is marked in each of its rows, until it's correc
   expect driver.app.dialog is none and not driver.screen().contains("can't fire")
 }
 
+test "a saved slab that's too big and can't fire has both marks, and students are given one" {
+  saved = terracotta_plan
+    .replace(`,"bisque":{"firing":1,"shelf":0}`, "")
+    .replace(`"width":120,"depth":90,"height":80`, `"width":900,"depth":100,"height":10`)
+    .replace("Pot", "Slab")
+  var driver = Driver(opened(saved))
+  expect driver.screen().contains("#1 Slab, Ana too big can't fire 0 days")
+  driver.press("s")
+  expect driver.screen().contains("Bisque: can't fire") and not driver.screen().contains("too big")
+}
+
+test "m asks for a firing to be planned first, if there's none" {
+  var driver = Driver(Plan.empty(Kiln.standard()))
+  driver.press("aMug\tAna\t12\t9\t9.5\rm")
+  expect driver.app.dialog is none and driver.screen().lines().has("Plan a bisque firing first.")
+}
+
+// Adds a mug, and has n plan its two firings. The bisque firing is left selected.
+fn with_mug_planned() -> Driver {
+  var driver = Driver(Plan.empty(Kiln.standard()))
+  driver.press("aMug\tAna\t12\t9\t9.5\rn\r\r")
+  expect driver.screen().lines().has("Planned the work for 2 firings.")
+  driver
+}
+
+test "x says what would become of the pieces of a bisque firing, and of a glaze firing" {
+  var driver = with_mug_planned()
+  driver.press("x")
+  expect driver.box().contains("Its pieces go back to waiting, and leave their glaze firings.")
+  driver.press("n{down.repeat(3)}x")
+  expect driver.box().contains("Glaze") and driver.box().contains("Its pieces go back to waiting.")
+}
+
+test "w on a piece in its bisque firing says that it has left its glaze firing too" {
+  var driver = with_mug_planned()
+  driver.press("{down}{down}w")
+  expect driver.screen().lines().has("Piece #1 is waiting again, and has left glaze firing 2 too.")
+  expect driver.app.plan.loads.values() == [[], []]
+}
+
 test "deleting asks first, and can be undone" {
   plan = loaded_with([mug()])
   var driver = Driver(plan)

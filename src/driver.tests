@@ -37,6 +37,17 @@ pub fn Driver.screen(self) -> Text { squeezed(@frame.text()) }
 
 pub fn Driver.selection(self) -> Text { squeezed(ui.highlighted_text(@frame)) }
 
+// Returns the side panel's text as one line, however it's wrapped. No box may be open.
+pub fn Driver.side_panel(self) -> Text { @text_after_border(3) }
+
+// Returns the same for a box that's open over the outline.
+pub fn Driver.box(self) -> Text { @text_after_border(2) }
+
+fn Driver.text_after_border(self, count: Size) -> Text {
+  cells = @frame.text().lines().map(line => Text(line.split_text("│").get(count) else ""))
+  squeezed(cells.join(" "))
+}
+
 fn squeezed(text: Str) -> Text {
   text.lines().map(line => line.words().list().join(" ")).join("\n")
 }

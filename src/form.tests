@@ -1,4 +1,6 @@
-import ./samples { january, mug, plan_with, second_bisque, with_firing_days }
+import ./samples {
+  bisque_on, january, mug, plan_with, second_bisque, with_firing_days, with_firings,
+}
 
 fn mug_with(field: Field, text: Str) -> Piece {
   var form = for_piece(PieceId(1), mug())
@@ -123,6 +125,13 @@ test "a new piece starts from the last, and a new firing on a free day" {
   expect piece[:piece_name] == "" and piece[:student] == "Ben" and piece[:glaze] == ""
   expect new_firing(plan, :glaze, january(8)).texts.values() == ["1240", "2027-01-20"]
   expect new_firing(plan, :bisque, january(25)).texts.values() == ["1000", "2027-01-25"]
+}
+
+test "b and g offer the day that the last firing is out, and the last heat of their own kind" {
+  firing = Firing { ..bisque_on(11), temperature: 1020 }
+  plan = with_firings(Plan.empty(Kiln.standard()), [firing])
+  expect new_firing(plan, :bisque, january(8)).texts.values() == ["1020", "2027-01-13"]
+  expect new_firing(plan, :glaze, january(8)).texts.values() == ["1240", "2027-01-13"]
 }
 
 test "the kiln is free when a fired firing came out, whatever the days to fire are now" {

@@ -102,6 +102,19 @@ test "putting that bisque off gives a ready date again, and makes nothing more l
   expect told(driver.app.plan) == "  #1 Mug: due Fri 15 Jan, ready Mon 18 Jan (LATE)"
 }
 
+test "work in a missed firing is judged as if no unfired firing were in its way, until >" {
+  plan = with_firings(bisques_on([4, 8, 11], [glazed_mug(due: 15)]), [glaze_on(13)])
+  expect told(plan) == "  #1 Mug: due Fri 15 Jan, ready Fri 15 Jan" and not is_marked_late(plan)
+
+  var driver = Driver(plan)
+  expect driver.side_panel().contains("Its day has passed. Mark it fired, or edit its date.")
+  driver.press(">")
+  expect driver.app.notice.text == "Now on Fri 8 Jan. 3 other firings moved. 1 more piece is late."
+  expect told(driver.app.plan) == "  #1 Mug: due Fri 15 Jan, ready Mon 18 Jan (LATE)"
+  driver.press("d")
+  expect driver.side_panel() == "Fri 8 Jan 2027 This firing has been fired."
+}
+
 test "a piece's last firing waits for the kiln too, if it was missed" {
   (piece, firing) = each((plain_mug(), bisque_on(4)), (bisqued(glazed_mug(29)), glaze_on(4)))
   due = each(12, 13)

@@ -168,6 +168,18 @@ test "a loading sheet is saved from the planner, or printed by a command beside 
   })
 }
 
+test "a sheet that can't be saved says so, and the plan still is" with scenarios {
+  on_machine(() => {
+    write_file("studio/firing-1.txt/in-the-way", "")
+    planner = start_with_mug()
+    press(planner, "b\rfp", "SHELF 1, on top")
+    press(planner, "\r", "Can't save the sheet:")
+    expect not screen(planner).contains("NOT SAVED")
+    planner.type_text("q")
+    expect planner.wait_for_exit(5s) == 0 and saved_piece_count() == 1
+  })
+}
+
 test "so is the list for students" with scenarios {
   on_machine(() => {
     press(start_with_mug(), "s\r", "Saved studio/students.txt")
