@@ -101,19 +101,20 @@ spec fn is_ruled_out(records: Records, entry: Entry, today: Date, start: Date) -
 
 // Returns the day that a finished piece is unloaded, or none if its last firing isn't planned, or
 // can no longer go as planned.
-pub fn ready_on(records: Records, entry: Entry, today: Date) -> Date? {
+pub fn ready_on(plan: Plan, entry: Entry, today: Date) -> Date? {
+  spec records = plan.records
   claim if result is some(day) and day < today { is_finished(records, entry) }
   claim every start: Date {
     if is_ruled_out(records, entry, today, start) { result is none }
   }
 
   last = if entry.piece.glaze is none {
-    planned_bisque(records, entry, today)
+    planned_bisque(plan.records, entry, today)
   } else {
-    planned_glaze(records, entry, today)
+    planned_glaze(plan, entry, today)
   }
 
-  (try last).out_on(records.kiln)
+  (try last).out_on(plan.records.kiln)
 }
 
 // Returns whether the piece will miss its due date, even if each firing that it's still waiting
@@ -144,14 +145,14 @@ fn last_unloading(plan: Plan, id: PieceId, today: Date, first_day: Int) -> Int {
   bisque_out = if queue.lacks(entry, :bisque) {
     soonest_unloading(plan, id, :bisque, from)
   } else {
-    bisque_unloading(records, entry, today)
+    bisque_unloading(plan, entry, today)
   }
 
   if entry.piece.glaze is none { return bisque_out }
   glazed = kiln.glazed_by(bisque_out)
   booking = entry.glaze else return soonest_unloading(plan, id, :glaze, max(from, glazed))
-  if planned_glaze(records, entry, today) is some(glaze) { return glaze.unloading_day(kiln) }
-  start = soonest_start(records, booking.firing, today)
+  if planned_glaze(plan, entry, today) is some(glaze) { return glaze.unloading_day(kiln) }
+  start = soonest_start(plan, booking.firing, today)
   kiln.unloading_day(max(start, kiln.calendar.first_open(glazed)))
 }
 
@@ -160,7 +161,7 @@ fn soonest_unloading(plan: Plan, id: PieceId, kind: Kind, from: Int) -> Int {
   claim result > from
 
   kiln = plan.records.kiln
-  free_day = timetable.first_free(kiln, plan.turns, from)
+  free_day = timetable.first_free(kiln, plan.turns, from, :all_firings)
   sooner = plan.turns.first_where(turn => {
     from <= turn.start < free_day and could_take(plan, turn.firing, id, kind)
   })
@@ -178,11 +179,11 @@ fn could_take(plan: Plan, number: FiringId, id: PieceId, kind: Kind) -> Bool {
 }
 
 // The piece is in a bisque firing, or came bisque fired.
-fn bisque_unloading(records: Records, entry: Entry, today: Date) -> Int {
-  kiln = records.kiln
+fn bisque_unloading(plan: Plan, entry: Entry, today: Date) -> Int {
+  (records, kiln) = (plan.records, plan.records.kiln)
   if planned_bisque(records, entry, today) is some(bisque) { return bisque.unloading_day(kiln) }
   if entry.bisque is some(missed) {
-    return kiln.unloading_day(soonest_start(records, missed.firing, today))
+    return kiln.unloading_day(soonest_start(plan, missed.firing, today))
   }
 
   kiln.unloading_day((entry.piece.bisqued_on else panic("it came bisque fired")).day_number())
@@ -190,10 +191,10 @@ fn bisque_unloading(records: Records, entry: Entry, today: Date) -> Int {
 
 // A missed firing can start no sooner than the day to which > would put it. Any other keeps its
 // date.
-fn soonest_start(records: Records, id: FiringId, today: Date) -> Int {
-  firing = records.firings[id]
-  if not is_missed(records.kiln, firing, today) { return firing.date.day_number() }
-  date = delays.next_day(records, id, today) catch _ { return calendar.last_day + 1 }
+fn soonest_start(plan: Plan, id: FiringId, today: Date) -> Int {
+  firing = plan.records.firings[id]
+  if not is_missed(plan.records.kiln, firing, today) { return firing.date.day_number() }
+  date = delays.next_day(plan, id, today) catch _ { return calendar.last_day + 1 }
   date.day_number()
 }
 
@@ -204,10 +205,11 @@ fn planned_bisque(records: Records, entry: Entry, today: Date) -> Firing? {
 }
 
 // This is none if it's missed, or if a missed bisque leaves no time to glaze before it.
-fn planned_glaze(records: Records, entry: Entry, today: Date) -> Firing? {
+fn planned_glaze(plan: Plan, entry: Entry, today: Date) -> Firing? {
+  records = plan.records
   glaze = try records.firing_for(entry, :glaze)
   if glaze.is_fired { return glaze }
   is_too_soon =
-    glaze.date.day_number() < records.kiln.glazed_by(bisque_unloading(records, entry, today))
+    glaze.date.day_number() < records.kiln.glazed_by(bisque_unloading(plan, entry, today))
   if is_too_soon or is_missed(records.kiln, glaze, today) { none } else { glaze }
 }

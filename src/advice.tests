@@ -31,8 +31,8 @@ fn is_first_late(plan: Plan, today: Int) -> Bool { is_late(plan, PieceId(1), jan
 test "a piece is ready when its last firing is unloaded" {
   in_bisque = loaded_with([Piece { ..mug(), due: january(17) }])
   in_both = changes.fill(in_bisque, first_glaze)
-  expect ready_on(in_bisque.records, in_bisque.records.pieces[PieceId(1)], january(8)) is none
-  expect ready_on(in_both.records, in_both.records.pieces[PieceId(1)], january(8)) == january(17)
+  expect ready_on(in_bisque, in_bisque.records.pieces[PieceId(1)], january(8)) is none
+  expect ready_on(in_both, in_both.records.pieces[PieceId(1)], january(8)) == january(17)
   expect not is_first_late(in_both, 13) and is_first_late(in_both, 30)
   bisqued = changes.set_fired(in_both, first_bisque, true, january(11))
   expect not is_first_late(bisqued, 17) and is_first_late(bisqued, 18)

@@ -230,7 +230,7 @@ pub fn put_off(plan: Plan, id: FiringId, today: Date) -> Plan {
   claim succeeds or is_over(plan.records, id) or fails Refusal.no_dates_left
 
   refuse_if_fired(plan, id)
-  firings = delays.redated(plan.records, id, today)
+  firings = delays.redated(plan, id, today)
   changed(plan, (edit records) => records.firings = firings)
 }
 

@@ -10,40 +10,43 @@ import ./plan { Plan, Refusal, fits_in_kiln, keep_the_rules, still_fits }
 import ./records { FiringId, Records }
 import ./rows { PieceId }
 import ./schedule
+import ./timetable
 import ./work { Firing }
 
 // Returns all the firings, with this unfired one put off and the later ones out of its way.
-pub fn redated(records: Records, first: FiringId, today: Date) -> Map<FiringId, Firing> {
-  proved require keep_the_rules(records), records.firings.get(first)?.is_fired != true
-  claim if succeeds { only_delays(records, result, first) }
-  claim if succeeds { keeps_order(records.firings, result) }
-  claim if succeeds { is_next_day(records, first, today, result[first].date) }
+pub fn redated(plan: Plan, first: FiringId, today: Date) -> Map<FiringId, Firing> {
+  spec was = plan.records
+  proved require was.firings.get(first)?.is_fired != true
+  claim if succeeds { only_delays(was, result, first) }
+  claim if succeeds { keeps_order(was.firings, result) }
+  claim if succeeds { is_next_day(was, first, today, result[first].date) }
   claim if succeeds {
-    others_make_way(records, Records { ..records, firings: result }, first)
+    others_make_way(was, Records { ..was, firings: result }, first)
   }
 
-  claim if succeeds { keep_the_rules(Records { ..records, firings: result }) }
+  claim if succeeds { keep_the_rules(Records { ..was, firings: result }) }
   claim succeeds or fails Refusal.no_dates_left
 
+  records = plan.records
   from = records.firings[first].date
   var now = copy records
 
   // In this order, a firing has its new date before any that have to wait for it.
-  turns = unfired_from(records, from)
-  prove turns.first() == first
-  for at, id in turns {
+  in_order = unfired_from(records, from)
+  prove in_order.first() == first
+  for at, id in in_order {
     invariant identical(now, Records { ..records, firings: now.firings })
     invariant only_delays(records, now.firings, first)
-    invariant every j in at..turns.size {
-      now.firings.get(turns[j]) == records.firings.get(turns[j])
+    invariant every j in at..in_order.size {
+      now.firings.get(in_order[j]) == records.firings.get(in_order[j])
     }
 
-    invariant every j in 0..at { is_settled(records, now, turns[j], first, today) }
+    invariant every j in 0..at { is_settled(records, now, in_order[j], first, today) }
 
     spec so_far = now
-    now.firings[id] = settled(records, now, id, first, today)
-    prove every j in 0..=at { is_settled(records, now, turns[j], first, today) } by {
-      later_firings_do_not_matter(records, so_far, now, turns[j], id, first, today)
+    now.firings[id] = settled(plan, now, id, first, today)
+    prove every j in 0..=at { is_settled(records, now, in_order[j], first, today) } by {
+      later_firings_do_not_matter(records, so_far, now, in_order[j], id, first, today)
     }
   }
 
@@ -52,15 +55,16 @@ pub fn redated(records: Records, first: FiringId, today: Date) -> Map<FiringId, 
 }
 
 // Returns the firing with its new date. Those that are ahead of it have theirs in `now`.
-fn settled(was: Records, now: Records, id: FiringId, first: FiringId, today: Date) -> Firing {
-  proved require keep_the_rules(was), identical(now, Records { ..was, firings: now.firings })
+fn settled(plan: Plan, now: Records, id: FiringId, first: FiringId, today: Date) -> Firing {
+  spec was = plan.records
+  proved require identical(now, Records { ..was, firings: now.firings })
   proved require only_delays(was, now.firings, first), was.firings.get(id)?.is_fired == false
   claim if succeeds { is_date_for(was, now, id, result, first, today) }
   claim succeeds or fails Refusal.no_dates_left
 
-  firing = was.firings[id]
+  firing = plan.records.firings[id]
   present = firing.date.day_number()
-  var earliest = when_glazed(now, id, when_unloaded(was, now, id, present))
+  var earliest = when_glazed(now, id, when_unloaded(plan.records, now, id, present))
   proof if id == first { nothing_holds_up_the_first(was, now, first) }
 
   // The first could keep its date, so it only moves because it's asked to.
@@ -69,7 +73,7 @@ fn settled(was: Records, now: Records, id: FiringId, first: FiringId, today: Dat
     earliest = max(earliest, max(present + 1, today.day_number()))
   }
 
-  if earliest == present { firing } else { moved(was, firing, earliest) }
+  if earliest == present { firing } else { moved(plan, firing, earliest) }
 }
 
 // Lists the unfired firings by date, from this date on.
@@ -155,37 +159,29 @@ fn when_glazed(records: Records, id: FiringId, from: Int) -> Int {
 }
 
 // Returns the day to which this unfired firing would be put off.
-pub fn next_day(records: Records, id: FiringId, today: Date) -> Date {
-  claim if succeeds { is_next_day(records, id, today, result) }
+pub fn next_day(plan: Plan, id: FiringId, today: Date) -> Date {
+  proved require plan.records.firings.get(id)?.is_fired != true
+  claim if succeeds { is_next_day(plan.records, id, today, result) }
   claim if fails {
-    every date: Date { not is_next_day(records, id, today, date) }
+    every date: Date { not is_next_day(plan.records, id, today, date) }
   }
 
-  firing = records.firings[id]
-  moved(records, firing, max(firing.date.day_number() + 1, today.day_number())).date
+  firing = plan.records.firings[id]
+  moved(plan, firing, max(firing.date.day_number() + 1, today.day_number())).date
 }
 
 // Moves the firing to the first open day, from this one on, on which it overlaps no fired firing.
-fn moved(records: Records, firing: Firing, from: Int) -> Firing {
+fn moved(plan: Plan, firing: Firing, from: Int) -> Firing {
+  proved require not firing.is_fired
   claim if succeeds {
     result == Firing { ..firing, date: result.date }
-      and is_first_free(records, firing, from, result.date)
+      and is_first_to_avoid_fired(plan.records, firing, from, result.date)
   }
 
   claim succeeds or fails Refusal.no_dates_left
 
-  var day = from
-  loop {
-    tried = Firing { ..firing, date: date_of(day) else fail Refusal.no_dates_left }
-    if records.kiln.calendar.is_open(day) and not overlaps_fired(records, tried) { return tried }
-    day += 1
-  }
-}
-
-fn overlaps_fired(records: Records, firing: Firing) -> Bool {
-  records.firings.any(
-    (_, other) => other.is_fired and schedule.overlap(records.kiln, firing, other)
-  )
+  day = timetable.first_free(plan.records.kiln, plan.turns, from, :fired_firings)
+  Firing { ..firing, date: date_of(day) else fail Refusal.no_dates_left }
 }
 
 pub data Outcome { date: Date, others_moved: Size, newly_late: Size }

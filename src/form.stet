@@ -92,8 +92,8 @@ fn text_or_blank<T: Shown>(value: T?) -> Text {
   if value is some(given) { "{given}" } else { "" }
 }
 
-// It starts on the first open day that the kiln is free for good, at the last such firing's
-// temperature.
+// It starts on the first open day after every firing is out, and not in a gap between them that
+// `timetable.first_free` might find. It has the temperature of the last firing of its kind.
 pub fn new_firing(plan: Plan, kind: Kind, today: Date) -> Form {
   firings = plan.records.firings.values().sorted_by(firing => firing.date)
   kiln = plan.records.kiln

@@ -161,7 +161,7 @@ fn soonest_by_hand(take plan: Plan, id: PieceId, today: Date) -> Date {
     }
   }
 
-  advice.ready_on(plan.records, plan.records.pieces[id], today) else panic("it has its firings")
+  advice.ready_on(plan, plan.records.pieces[id], today) else panic("it has its firings")
 }
 
 // The piece is on time if it's due on the day `out`, and late if it's due a day sooner.
@@ -207,7 +207,7 @@ test "any piece's ready date and late mark allow for where > would put a missed 
   for id in rng.sample(model.pieces.keys(), min(model.pieces.size, 20)) {
     Finish { out, is_planned } = model.finish(id, today)
     ready: Date? = if is_planned { out } else { none }
-    expect advice.ready_on(plan.records, plan.records.pieces[id], today) == ready
+    expect advice.ready_on(plan, plan.records.pieces[id], today) == ready
     expect_late_just_before(plan, id, today, out)
   }
 }

@@ -5,8 +5,7 @@ import ./changes
 import ./plan { Plan, Refusal }
 import ./proposals { Need }
 import ./records { FiringId, Records }
-import ./schedule
-import ./work { Firing }
+import ./timetable
 
 // The days to plan, including both ends.
 pub data Period { from: Date, until: Date }
@@ -69,20 +68,14 @@ fn with_day_planned(plan: Plan, date: Date, today: Date, edit last_needs: List<N
     }
   }
 
-  if not is_free(records, date) { return none }
+  day = date.day_number()
+  if timetable.first_free(records.kiln, plan.turns, day, :all_firings) != day { return none }
 
   // Work can wait for months, and filling the same proposals again each day would be slow.
   needs = proposals.needs(plan, date, today)
   if needs == last_needs { return none }
   last_needs = needs
   proposals.with_new_firing(plan, date, today)
-}
-
-// The day is open, and a firing would overlap no other, whatever its kind and heat.
-fn is_free(records: Records, date: Date) -> Bool {
-  new = Firing { kind: :bisque, temperature: 1000, date }
-  records.kiln.calendar.is_open(date.day_number())
-    and not records.firings.any((_, other) => schedule.overlap(records.kiln, new, other))
 }
 
 fn piece_count(records: Records, id: FiringId) -> Size {

@@ -39,7 +39,7 @@ pub fn lines(plan: Plan, search: Str, today: Date) -> List<Text> {
 
 fn piece_lines(plan: Plan, id: PieceId, today: Date) -> List<Text> {
   (records, entry) = (plan.records, plan.records.pieces[id])
-  ready = if advice.ready_on(records, entry, today) is some(date) {
+  ready = if advice.ready_on(plan, entry, today) is some(date) {
     ", ready {short_date(date)}"
   } else {
     ""

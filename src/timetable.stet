@@ -4,7 +4,11 @@ import ./records { FiringId, Records }
 import ./work { Firing }
 
 // The kiln can be loaded again on the day `out`.
-pub data Turn { firing: FiringId, start: Int, out: Int } where start < out
+pub data Turn { firing: FiringId, start: Int, out: Int, is_fired: Bool } where start < out
+
+// Which firings are in the way. A new firing has to go around all of them, but one that's put off
+// only around the fired ones, since the others make way for it.
+pub type InTheWay = all_firings | fired_firings
 
 // There's a turn for each firing and no other, in order of their dates.
 pub spec fn is_timetable_of(records: Records, turns: [Turn]) -> Bool {
@@ -14,6 +18,7 @@ pub spec fn is_timetable_of(records: Records, turns: [Turn]) -> Bool {
     and (every id, _ in records.firings { turns.any(turn => turn.firing == id) })
     and every turn in turns {
       records.firings.get(turn.firing) is some(firing)
+        and turn.is_fired == firing.is_fired
         and turn.start == firing.date.day_number()
         and comes_out_on(records.kiln, firing, turn.out)
     }
@@ -41,8 +46,10 @@ spec fn overlaps(kiln: Kiln, day: Int, turn: Turn) -> Bool {
     and every open in day + kiln.firing_days..=turn.start { not kiln.calendar.is_open(open) }
 }
 
-spec fn is_free(kiln: Kiln, turns: [Turn], day: Int) -> Bool {
-  kiln.calendar.is_open(day) and every turn in turns { not overlaps(kiln, day, turn) }
+pub spec fn is_free(kiln: Kiln, turns: [Turn], day: Int, in_the_way: InTheWay) -> Bool {
+  kiln.calendar.is_open(day) and every turn in turns {
+    if in_the_way is :all_firings or turn.is_fired { not overlaps(kiln, day, turn) }
+  }
 }
 
 // Lists every firing's turn, by date.
@@ -54,23 +61,26 @@ pub fn of(records: Records) -> List<Turn> {
       firing: id,
       start: firing.date.day_number(),
       out: firing.unloading_day(records.kiln),
+      is_fired: firing.is_fired,
     })
     .sorted_by(turn => turn.start)
 }
 
-// Returns the first open day, from this one on, on which a new firing would overlap no other.
-pub fn first_free(kiln: Kiln, turns: [Turn], from: Int) -> Int {
-  claim result >= from and if are_in_order(turns) { is_free(kiln, turns, result) }
-  claim every sooner in from..result { not is_free(kiln, turns, sooner) }
+// Returns the first open day, from this one on, on which an unfired firing would overlap none
+// that's in its way.
+pub fn first_free(kiln: Kiln, turns: [Turn], from: Int, in_the_way: InTheWay) -> Int {
+  claim result >= from and kiln.calendar.is_open(result)
+  claim if are_in_order(turns) { is_free(kiln, turns, result, in_the_way) }
+  claim every sooner in from..result { not is_free(kiln, turns, sooner, in_the_way) }
 
   var day = kiln.calendar.first_open(from)
   for turn in turns {
     invariant day >= from and kiln.calendar.is_open(day)
 
     // If a day overlaps a turn, so does each later one until that's out, so none is skipped.
-    invariant every sooner in from..day { not is_free(kiln, turns, sooner) }
+    invariant every sooner in from..day { not is_free(kiln, turns, sooner, in_the_way) }
 
-    if turn.out <= day { continue }
+    if turn.out <= day or (in_the_way is :fired_firings and not turn.is_fired) { continue }
     if kiln.unloading_day(day) <= turn.start { break }
     day = kiln.calendar.first_open(turn.out)
   }

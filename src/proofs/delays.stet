@@ -12,7 +12,7 @@ spec fn is_date_for(
   before = was.firings.get(id) else return false
   not must_wait(was, now, id, after.date)
     and after == Firing { ..before, date: after.date }
-    and (after == before or (after.date > before.date and is_free(was, before, after.date)))
+    and (after == before or (after.date > before.date and avoids_fired(was, before, after.date)))
     and if id == first {
       is_next_day(was, id, today, after.date)
     } else {

@@ -26,20 +26,26 @@ pub spec fn keeps_order(was: Map<FiringId, Firing>, now: Map<FiringId, Firing>) 
   }
 }
 
-// It's the first free day that's after the firing's date, and isn't before today.
+// It's the first day to avoid the fired firings that's after this one's date, and isn't before
+// today.
 pub spec fn is_next_day(records: Records, id: FiringId, today: Date, date: Date) -> Bool {
   records.firings.get(id) is some(firing)
-    and is_first_free(records, firing, max(firing.date.day_number() + 1, today.day_number()), date)
+    and is_first_to_avoid_fired(
+      records,
+      firing,
+      max(firing.date.day_number() + 1, today.day_number()),
+      date,
+    )
 }
 
-spec fn is_first_free(records: Records, firing: Firing, from: Int, date: Date) -> Bool {
-  from <= date.day_number() and is_free(records, firing, date) and every sooner: Date {
-    if from <= sooner.day_number() < date.day_number() { not is_free(records, firing, sooner) }
+spec fn is_first_to_avoid_fired(records: Records, firing: Firing, from: Int, date: Date) -> Bool {
+  from <= date.day_number() and avoids_fired(records, firing, date) and every sooner: Date {
+    if from <= sooner.day_number() < date.day_number() { not avoids_fired(records, firing, sooner) }
   }
 }
 
 // The day is open, and the firing would overlap no fired one if it started then.
-spec fn is_free(records: Records, firing: Firing, date: Date) -> Bool {
+spec fn avoids_fired(records: Records, firing: Firing, date: Date) -> Bool {
   (kiln, tried) = (records.kiln, Firing { ..firing, date })
   kiln.calendar.is_open(date.day_number()) and every _, other in records.firings {
     not other.is_fired
@@ -63,7 +69,8 @@ spec fn is_soonest(was: Records, now: Records, id: FiringId, date: Date) -> Bool
   firing = was.firings.get(id) else return false
   every sooner: Date {
     if firing.date <= sooner < date {
-      must_wait(was, now, id, sooner) or (sooner > firing.date and not is_free(was, firing, sooner))
+      must_wait(was, now, id, sooner)
+        or (sooner > firing.date and not avoids_fired(was, firing, sooner))
     }
   }
 }
