@@ -1,70 +1,15 @@
-// What's allowed but worth pointing out: pieces that waste height, and work that will be late.
+// What's allowed but worth pointing out: work that will be late.
 import time { Date }
 import ./calendar
 import ./delays
 import ./kiln { Kiln }
-import ./measures { Length }
 import ./plan { Plan }
 import ./queue
 import ./records { Entry, FiringId, Records }
-import ./rows { PieceId, Pot }
-import ./stack { Shelf }
+import ./rows { PieceId }
+import ./stack
 import ./timetable
 import ./work { Firing, Kind }
-
-// Less than this isn't worth moving a piece for.
-const least_waste = 50
-
-// Returns the tall pieces of a shelf, each with how much lower the shelf could be if it held only
-// the others. A piece is tall if it's more than one and a half times the shelf's middle height, so
-// a second vase doesn't hide the first.
-pub fn tall_pieces(kiln: Kiln, shelf: Shelf) -> Map<PieceId, Size> {
-  var costs = Map<PieceId, Size>()
-  heights = shelf.spots.map(spot => spot.pot.height).sorted()
-  middle = heights.get((heights.size - 1) / 2) else return costs
-  tallest_other =
-    heights.last_where(height => not is_tall(height, middle)) else panic("the middle isn't tall")
-  for spot in shelf.spots {
-    cost = room_for(kiln, shelf, spot.pot.height) - room_for(kiln, shelf, tallest_other)
-    if cost >= least_waste { costs[spot.pot.id] = cost }
-  }
-
-  costs
-}
-
-fn is_tall(height: Length, middle: Length) -> Bool { 2 * height > 3 * middle }
-
-// Returns the height that the shelf would need above it, if this were its tallest piece.
-fn room_for(kiln: Kiln, shelf: Shelf, height: Length) -> Int {
-  if shelf.post is none { return height + kiln.headroom }
-  kiln.post_for(height) else panic("the shelf's own post clears it")
-}
-
-// Returns whether the pot doesn't fit even the empty kiln.
-pub fn is_too_big(kiln: Kiln, pot: Pot) -> Bool {
-  claim result != stack.fits(kiln, [[pot]])
-
-  _ = stack.build(kiln, [[pot]]) catch _ { return true }
-  false
-}
-
-// Why a piece can never have all of its firings.
-pub type Obstacle = cannot_fire | too_big
-
-pub Obstacle is Shown {
-  fn text(self) -> Text {
-    match self {
-      :cannot_fire => "can't fire"
-      :too_big => "too big"
-    }
-  }
-}
-
-// Returns the first that applies.
-pub fn obstacle(kiln: Kiln, id: PieceId, entry: Entry) -> Obstacle? {
-  if work.clash(entry.piece) is not none { return :cannot_fire }
-  if is_too_big(kiln, entry.pot(id)) { :too_big } else { none }
-}
 
 // Its last firing is marked as fired.
 pub fn is_finished(records: Records, entry: Entry) -> Bool {

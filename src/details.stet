@@ -3,6 +3,7 @@ import extra/term_ui as ui
 import extra/tui { Style }
 import ./advice
 import ./app { App }
+import ./headroom
 import ./measures { cm, long_date, short_date }
 import ./pictures
 import ./records { FiringId }
@@ -63,7 +64,7 @@ fn piece_summary(app: App, id: PieceId) {
 
 fn waste_advice(app: App, id: PieceId, firing: FiringId, shelf: Size) {
   shelves = app.plan.loads.get(firing) else return
-  cost = advice.tall_pieces(app.plan.records.kiln, shelves[shelf]).get(id) else return
+  cost = headroom.tall_pieces(app.plan.records.kiln, shelves[shelf]).get(id) else return
   warning("▲ It costs this shelf {cm(cost)} cm of headroom.")
 }
 

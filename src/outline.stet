@@ -2,7 +2,9 @@
 // then the pieces that are waiting.
 import time { Date }
 import ./advice
+import ./headroom
 import ./measures { cm, short_date }
+import ./obstacles { Obstacle }
 import ./plan { Plan }
 import ./queue
 import ./records { FiringId }
@@ -72,7 +74,7 @@ pub fn line(plan: Plan, row: Row, today: Date) -> Line {
     :shelf(firing, shelf) => shelf_line(plan, firing, shelf)
     :loaded(id, firing, shelf) => {
       cost = if plan.loads.get(firing) is some(shelves) {
-        advice.tall_pieces(plan.records.kiln, shelves[shelf]).get(id)
+        headroom.tall_pieces(plan.records.kiln, shelves[shelf]).get(id)
       } else {
         none
       }
@@ -86,10 +88,10 @@ pub fn line(plan: Plan, row: Row, today: Date) -> Line {
     }
     :waiting(id, _) => {
       entry = plan.records.pieces[id]
-      is_too_big = advice.is_too_big(plan.records.kiln, entry.pot(id))
+      is_too_big = obstacles.is_too_big(plan.records.kiln, entry.pot(id))
       days = time.days_between(entry.piece.handed_in, today)
       wait = if days < 0 { "not in" } else { days.with_noun("day", "days") }
-      piece_line(plan, id, today, if is_too_big { "too big" } else { "" }, wait)
+      piece_line(plan, id, today, if is_too_big { "{Obstacle.too_big}" } else { "" }, wait)
     }
   }
 }
@@ -99,7 +101,7 @@ fn firing_line(plan: Plan, id: FiringId, today: Date) -> Line {
   firing = plan.records.firings[id]
   title = "Firing {id}: {firing.heat_label()}, {short_date(firing.date)}"
   shelves = plan.loads.get(id) else return Line { title, figure: "fired" }
-  tall_count = shelves.sum(shelf => advice.tall_pieces(kiln, shelf).size)
+  tall_count = shelves.sum(shelf => headroom.tall_pieces(kiln, shelf).size)
   mark = if firing.date < today { "past" } else if tall_count > 0 { "▲{tall_count}" } else { "" }
   closed = if kiln.calendar.is_open(firing.date.day_number()) { "" } else { "closed" }
   warning = Text("{closed} {mark}".trim())
@@ -120,7 +122,7 @@ pub fn posts_label(shelf: Shelf) -> Text {
 
 fn piece_line(plan: Plan, id: PieceId, today: Date, warning: Str, figure: Str) -> Line {
   entry = plan.records.pieces[id]
-  clash = if work.clash(entry.piece) is none { "" } else { " can't fire" }
+  clash = if obstacles.cannot_fire(entry) { " {Obstacle.cannot_fire}" } else { "" }
   late = if advice.is_late(plan, id, today) { " late" } else { "" }
   Line {
     title: "#{id} {entry.piece.name}, {entry.piece.student}",

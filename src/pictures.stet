@@ -1,6 +1,6 @@
 // Draws a loaded kiln from the front and a shelf from above, to scale.
 import extra/tui { Color, Frame, Style }
-import ./advice
+import ./headroom
 import ./kiln { Kiln }
 import ./rows { PieceId }
 import ./stack { Shelf }
@@ -72,7 +72,7 @@ fn Picture.paint(self, edit frame: Frame) {
 
 // Returns the color of each of the shelf's pots.
 fn pot_colors(kiln: Kiln, shelf: Shelf, selected: PieceId?) -> List<Color> {
-  tall = advice.tall_pieces(kiln, shelf)
+  tall = headroom.tall_pieces(kiln, shelf)
   var colors = List<Color>()
   for at, spot in shelf.spots {
     clay = clay_colors[at % clay_colors.size]

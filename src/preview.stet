@@ -1,7 +1,8 @@
 // Says what planning the waiting work would add, and what would still be late or without a firing.
 import time { Date }
-import ./advice { Obstacle }
+import ./advice
 import ./measures { short_date }
+import ./obstacles { Obstacle }
 import ./plan { Plan }
 import ./queue
 import ./records { Entry, FiringId, Records }
@@ -110,7 +111,7 @@ fn left_without(records: Records, until: Date) -> List<(PieceId, Reason)> {
 
   records.pieces.filter_map((id, entry) => {
     if not queue.lacks(entry, :bisque) and not queue.lacks(entry, :glaze) { return none }
-    obstacle = advice.obstacle(records.kiln, id, entry) else return (id, Reason.no_firing_by(until))
+    obstacle = obstacles.first(records.kiln, id, entry) else return (id, Reason.no_firing_by(until))
     (id, Reason.obstacle(obstacle))
   })
 }

@@ -5,6 +5,7 @@ import time { Date }
 import ./advice
 import ./changes
 import ./measures { Celsius }
+import ./obstacles
 import ./plan { Plan, keep_the_rules }
 import ./queue
 import ./records { Entry, FiringId, Records }
@@ -98,7 +99,7 @@ fn is_ready(records: Records, entry: Entry, kind: Kind, date: Date) -> Bool {
 
 // A piece that can never be finished has no say, though a fill may still load it.
 fn counts(records: Records, id: PieceId) -> Bool {
-  advice.obstacle(records.kiln, id, records.pieces[id]) is none
+  obstacles.first(records.kiln, id, records.pieces[id]) is none
 }
 
 // Returns how many of these pieces each temperature suits, for those that suit any.

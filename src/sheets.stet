@@ -1,7 +1,7 @@
 // The loading sheet that goes to the kiln, as plain text.
 import time { Date }
 import unicode
-import ./advice
+import ./headroom
 import ./measures { cm, long_date }
 import ./outline
 import ./plan { Plan }
@@ -47,7 +47,7 @@ fn unfired_bisques(records: Records, glaze: FiringId) -> List<FiringId> {
 }
 
 fn shelf_table(records: Records, shelf: Shelf) -> Text {
-  tall = advice.tall_pieces(records.kiln, shelf)
+  tall = headroom.tall_pieces(records.kiln, shelf)
   var lines: List<List<Text>> = [["", "Row", "Piece", "Student", "Size", "Left", "Back", ""]]
   for row, spots in shelf.spots.chunks_by(spot => spot.y) {
     for spot in spots {

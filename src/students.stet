@@ -3,6 +3,7 @@ import time { Date }
 import unicode
 import ./advice
 import ./measures { long_date, short_date }
+import ./obstacles
 import ./plan { Plan }
 import ./records { Records }
 import ./rows { PieceId }
@@ -64,7 +65,7 @@ fn whereabouts(records: Records, id: PieceId, kind: Kind, today: Date) -> Text {
   }
 
   booking = entry.booking(kind) else {
-    obstacle = advice.obstacle(records.kiln, id, entry) else return "waiting for a place"
+    obstacle = obstacles.first(records.kiln, id, entry) else return "waiting for a place"
     return "{obstacle}"
   }
 
