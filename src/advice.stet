@@ -1,8 +1,6 @@
 // What's allowed but worth pointing out: work that will be late.
 import time { Date }
-import ./calendar
 import ./delays
-import ./kiln { Kiln }
 import ./plan { Plan }
 import ./queue
 import ./records { Entry, FiringId, Records }
@@ -24,12 +22,6 @@ spec fn came_out(records: Records, entry: Entry) -> Int? {
   firing.date.day_number() + try firing.days_taken
 }
 
-// A firing that isn't marked as fired may be in the kiln until its day to be unloaded. After that,
-// it counts as still to come.
-pub fn is_missed(kiln: Kiln, firing: Firing, today: Date) -> Bool {
-  not firing.is_fired and today.day_number() > firing.unloading_day(kiln)
-}
-
 // The piece's bisque was missed and > would put it on this date, too late for its glaze firing.
 spec fn is_ruled_out(records: Records, entry: Entry, today: Date, start: Date) -> Bool {
   kiln = records.kiln
@@ -38,7 +30,7 @@ spec fn is_ruled_out(records: Records, entry: Entry, today: Date, start: Date) -
   glaze = records.firing_for(entry, :glaze) else return false
   days_to_glaze =
     kiln.calendar.open_days(start.day_number() + kiln.firing_days, glaze.date.day_number())
-  is_missed(kiln, bisque, today)
+  bisque.is_missed(kiln, today)
     and delays.is_next_day(records, id, today, start)
     and not glaze.is_fired
     and days_to_glaze < kiln.glazing_days
@@ -97,7 +89,7 @@ fn last_unloading(plan: Plan, id: PieceId, today: Date, first_day: Int) -> Int {
   glazed = kiln.glazed_by(bisque_out)
   booking = entry.glaze else return soonest_unloading(plan, id, :glaze, max(from, glazed))
   if planned_glaze(plan, entry, today) is some(glaze) { return glaze.unloading_day(kiln) }
-  start = soonest_start(plan, booking.firing, today)
+  start = delays.soonest_start(plan, booking.firing, today)
   kiln.unloading_day(max(start, kiln.calendar.first_open(glazed)))
 }
 
@@ -128,25 +120,16 @@ fn bisque_unloading(plan: Plan, entry: Entry, today: Date) -> Int {
   (records, kiln) = (plan.records, plan.records.kiln)
   if planned_bisque(records, entry, today) is some(bisque) { return bisque.unloading_day(kiln) }
   if entry.bisque is some(missed) {
-    return kiln.unloading_day(soonest_start(plan, missed.firing, today))
+    return kiln.unloading_day(delays.soonest_start(plan, missed.firing, today))
   }
 
   kiln.unloading_day((entry.piece.bisqued_on else panic("it came bisque fired")).day_number())
 }
 
-// A missed firing can start no sooner than the day to which > would put it. Any other keeps its
-// date.
-fn soonest_start(plan: Plan, id: FiringId, today: Date) -> Int {
-  firing = plan.records.firings[id]
-  if not is_missed(plan.records.kiln, firing, today) { return firing.date.day_number() }
-  date = delays.next_day(plan, id, today) catch _ { return calendar.last_day + 1 }
-  date.day_number()
-}
-
 // This is none if it's missed.
 fn planned_bisque(records: Records, entry: Entry, today: Date) -> Firing? {
   bisque = try records.firing_for(entry, :bisque)
-  if is_missed(records.kiln, bisque, today) { none } else { bisque }
+  if bisque.is_missed(records.kiln, today) { none } else { bisque }
 }
 
 // This is none if it's missed, or if a missed bisque leaves no time to glaze before it.
@@ -156,5 +139,5 @@ fn planned_glaze(plan: Plan, entry: Entry, today: Date) -> Firing? {
   if glaze.is_fired { return glaze }
   is_too_soon =
     glaze.date.day_number() < records.kiln.glazed_by(bisque_unloading(plan, entry, today))
-  if is_too_soon or is_missed(records.kiln, glaze, today) { none } else { glaze }
+  if is_too_soon or glaze.is_missed(records.kiln, today) { none } else { glaze }
 }

@@ -2,13 +2,13 @@
 // caller says what day it is.
 import time { Date }
 import ./changes
-import ./delays
 import ./destinations { Destination }
 import ./form { Field, Form }
 import ./outline { Row }
 import ./plan { Plan, Refusal }
 import ./planning
 import ./preview
+import ./putting_off
 import ./queue
 import ./records { FiringId }
 import ./rows { PieceId }
@@ -273,7 +273,7 @@ pub fn App.toggle_fired(edit self, firing: FiringId) {
 
 pub fn App.put_off(edit self, firing: FiringId) {
   plan = changes.put_off(@plan, firing, @today) catch refusal { return @refuse(refusal) }
-  done = "{delays.outcome(@plan, plan, firing, @today)}"
+  done = "{putting_off.report(@plan, plan, firing, @today)}"
   @accept(plan, :firing(firing), done)
 }
 

@@ -1,11 +1,9 @@
-// Works out the firings' new dates when one of them is put off, and says what came of it.
+// Works out the firings' new dates when one of them is put off.
 part terms/delays, proofs/delays
 
 import time { Date }
-import ./advice
-import ./calendar { date_of }
+import ./calendar { date_of, last_day }
 import ./kiln { Kiln }
-import ./measures { short_date }
 import ./plan { Plan, Refusal, fits_in_kiln, keep_the_rules, still_fits }
 import ./records { FiringId, Records }
 import ./rows { PieceId }
@@ -158,8 +156,17 @@ fn when_glazed(records: Records, id: FiringId, from: Int) -> Int {
   day
 }
 
+// A missed firing can start no sooner than the day to which > would put it. Any other keeps its
+// date.
+pub fn soonest_start(plan: Plan, id: FiringId, today: Date) -> Int {
+  firing = plan.records.firings[id]
+  if not firing.is_missed(plan.records.kiln, today) { return firing.date.day_number() }
+  date = next_day(plan, id, today) catch _ { return last_day + 1 }
+  date.day_number()
+}
+
 // Returns the day to which this unfired firing would be put off.
-pub fn next_day(plan: Plan, id: FiringId, today: Date) -> Date {
+fn next_day(plan: Plan, id: FiringId, today: Date) -> Date {
   proved require plan.records.firings.get(id)?.is_fired != true
   claim if succeeds { is_next_day(plan.records, id, today, result) }
   claim if fails {
@@ -182,28 +189,4 @@ fn moved(plan: Plan, firing: Firing, from: Int) -> Firing {
 
   day = timetable.first_free(plan.records.kiln, plan.turns, from, :fired_firings)
   Firing { ..firing, date: date_of(day) else fail Refusal.no_dates_left }
-}
-
-pub data Outcome { date: Date, others_moved: Size, newly_late: Size }
-
-// This has to fit in 80 columns, so it leaves the firing's number to the selected row.
-pub Outcome is Shown {
-  fn text(self) -> Text {
-    others = @others_moved.with_noun("other firing", "other firings")
-    late = @newly_late.with_noun("more piece is", "more pieces are")
-    "Now on {short_date(@date)}. "
-      + "{if @others_moved == 0 { "No other firing" } else { others }} moved. "
-      + "{if @newly_late == 0 { "No more pieces are" } else { late }} late."
-  }
-}
-
-pub fn outcome(was: Plan, now: Plan, first: FiringId, today: Date) -> Outcome {
-  (before, after) = (was.records.firings, now.records.firings)
-  Outcome {
-    date: after[first].date,
-    others_moved: after.count((id, firing) => id != first and firing != before[id]),
-    newly_late: now.records.pieces.count((id, _) => {
-      advice.is_late(now, id, today) and not advice.is_late(was, id, today)
-    }),
-  }
 }

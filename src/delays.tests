@@ -4,6 +4,7 @@ import ./changes
 import ./drawn
 import ./kiln { Kiln }
 import ./model { Model }
+import ./putting_off
 import ./samples {
   bisque_on, bisques_on, closing, dates, first_bisque, glaze_on, january, mug, weekday_plan,
   with_calendar, with_firings,
@@ -81,10 +82,6 @@ test "no firing is put off past the last date that there is" {
   expect put_off(in_last_december([29, 31]), each(first_bisque, second)) fails Refusal.no_dates_left
 }
 
-test "the message fits in 80 columns, even with millions of pieces" {
-  expect "{Outcome { date: january(13), others_moved: 99_999, newly_late: 9_999_999 }}".size <= 80
-}
-
 test "on any day, putting firings off again and again does as the model does" (seed: u64) {
   var rng = random.new(seed), plan = drawn.plan(edit rng)
   plan = drawn.with_some_fired(edit rng, plan)
@@ -96,8 +93,9 @@ test "on any day, putting firings off again and again does as the model does" (s
     expected.put_off(id, today)
     plan = changes.put_off(plan, id, today)
     expect Model.of(plan) == expected
-    expect outcome(was, plan, id, today).newly_late == before.pieces.count((number, piece) => {
-      before.finish(number, today).out <= piece.due < expected.finish(number, today).out
-    })
+    expect putting_off.report(was, plan, id, today).newly_late
+      == before.pieces.count((number, piece) => {
+        before.finish(number, today).out <= piece.due < expected.finish(number, today).out
+      })
   }
 }

@@ -1,6 +1,5 @@
 // Plans all of the waiting work, a day at a time.
 import time { Date }
-import ./advice
 import ./changes
 import ./plan { Plan, Refusal }
 import ./proposals { Need }
@@ -47,7 +46,7 @@ pub fn planned(plan: Plan, period: Period, today: Date) -> Plan {
 // Nobody knows when a missed firing's pieces will come out, so there's no planning around them.
 pub fn refuse_if_missed(records: Records, today: Date) {
   for id in records.firings_by_date() {
-    if advice.is_missed(records.kiln, records.firings[id], today) and piece_count(records, id) > 0 {
+    if records.firings[id].is_missed(records.kiln, today) and piece_count(records, id) > 0 {
       fail Refusal.missed(id)
     }
   }

@@ -2,8 +2,6 @@
 import ./changes
 import ./driver { Driver, down, escape, left }
 import ./outline { Row }
-import ./plan { Plan }
-import ./records { FiringId }
 import ./rows { PieceId }
 import ./samples {
   bisqued, bisques_on, dates, first_bisque, glaze_on, glazed_mug, january, plain_mug, weekday_plan,
@@ -118,4 +116,8 @@ test "the count has pieces of the other firings and those still waiting, but non
   ]
   var driver = Driver(bisques_on([11, 13], pieces))
   expect_told(edit driver, ">", "Now on Tue 12 Jan. 1 other firing moved. 2 more pieces are late.")
+}
+
+test "the message for > fits in 80 columns, even with millions of pieces" {
+  expect "{Report { date: january(13), others_moved: 99_999, newly_late: 9_999_999 }}".size <= 80
 }

@@ -71,7 +71,7 @@ fn whereabouts(records: Records, id: PieceId, kind: Kind, today: Date) -> Text {
 
   firing = records.firings[booking.firing]
   state = if firing.is_fired { "fired on" } else { "planned for" }
-  out = if advice.is_missed(records.kiln, firing, today) {
+  out = if firing.is_missed(records.kiln, today) {
     ", not yet fired"
   } else if firing.out_on(records.kiln) is some(date) {
     ", out on {short_date(date)}"

@@ -78,6 +78,12 @@ pub fn Firing.unloading_day(self, kiln: Kiln) -> Int {
 
 pub fn Firing.out_on(self, kiln: Kiln) -> Date? { date_of(@unloading_day(kiln)) }
 
+// A firing that isn't marked as fired may be in the kiln until its day to be unloaded. After that,
+// it counts as still to come.
+pub fn Firing.is_missed(self, kiln: Kiln, today: Date) -> Bool {
+  not @is_fired and today.day_number() > @unloading_day(kiln)
+}
+
 pub fn Firing.heat_label(self) -> Text { "{@kind.title} {@temperature}°C" }
 
 pub type Mismatch = unglazed | melts_clay(limit: Celsius) | out_of_range(Kind, Heat)
