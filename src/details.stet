@@ -1,9 +1,9 @@
 // The panel beside the outline, which describes and draws the selected row.
 import extra/term_ui as ui
 import extra/tui { Style }
-import ./advice
 import ./app { App }
 import ./headroom
+import ./lateness
 import ./measures { cm, long_date, short_date }
 import ./pictures
 import ./records { FiringId }
@@ -59,7 +59,7 @@ fn piece_summary(app: App, id: PieceId) {
   ui.label("Bisque {piece.bisque}°C")
   ui.label(if piece.glaze is some(glaze) { "Glaze {glaze}°C" } else { "No glaze" })
   due = "Due {short_date(piece.due)}"
-  if advice.is_late(app.plan, id, app.today) { warning("{due}: late") } else { ui.label(due) }
+  if lateness.is_late(app.plan, id, app.today) { warning("{due}: late") } else { ui.label(due) }
 }
 
 fn waste_advice(app: App, id: PieceId, firing: FiringId, shelf: Size) {

@@ -2,7 +2,6 @@
 // open on weekdays.
 import random
 import time { Date }
-import ./advice
 import ./calendar { Calendar }
 import ./changes
 import ./drawn
@@ -13,12 +12,34 @@ import ./queue
 import ./records { FiringId }
 import ./rows { PieceId }
 import ./samples {
-  bisque_on, bisqued, bisques_on, first_bisque, glaze_on, glazed_mug, january, plain_mug,
-  weekday_plan, weekdays_only, with_calendar, with_firings,
+  bisque_on, bisqued, bisques_on, first_bisque, first_glaze, glaze_on, glazed_mug, january,
+  loaded_with, mug, plain_mug, plan_with, weekday_plan, weekdays_only, with_calendar, with_firings,
 }
 import ./shelving
 import ./students
 import ./work { Firing, Kind, Piece }
+
+fn is_first_late(plan: Plan, today: Int) -> Bool { is_late(plan, PieceId(1), january(today)) }
+
+// The studio is open every day in this test and the next.
+test "a piece is ready when its last firing is unloaded" {
+  in_bisque = loaded_with([Piece { ..mug(), due: january(17) }])
+  in_both = changes.fill(in_bisque, first_glaze)
+  expect ready_on(in_bisque, PieceId(1), january(8)) is none
+  expect ready_on(in_both, PieceId(1), january(8)) == january(17)
+  expect not is_first_late(in_both, 13) and is_first_late(in_both, 30)
+  bisqued = changes.set_fired(in_both, first_bisque, true, january(11))
+  expect not is_first_late(bisqued, 17) and is_first_late(bisqued, 18)
+  expect not is_first_late(changes.set_fired(bisqued, first_glaze, true, january(15)), 30)
+  expect is_first_late(loaded_with([Piece { ..mug(), glaze: none, due: january(12) }]), 8)
+}
+
+test "a waiting piece is late as soon as there's no time for its firings" {
+  waiting = plan_with([mug()])
+  expect not is_first_late(waiting, 23) and is_first_late(waiting, 24)
+  bisqued = changes.set_fired(changes.fill(waiting, first_bisque), first_bisque, true, january(11))
+  expect not is_first_late(bisqued, 27) and is_first_late(bisqued, 28)
+}
 
 fn with_waiting(plan: Plan, piece: Piece) -> Plan {
   changes.put_piece(plan, changes.next_piece_id(plan), piece)
@@ -161,14 +182,14 @@ fn soonest_by_hand(take plan: Plan, id: PieceId, today: Date) -> Date {
     }
   }
 
-  advice.ready_on(plan, plan.records.pieces[id], today) else panic("it has its firings")
+  ready_on(plan, id, today) else panic("it has its firings")
 }
 
 // The piece is on time if it's due on the day `out`, and late if it's due a day sooner.
 fn expect_late_just_before(plan: Plan, id: PieceId, today: Date, out: Date) {
   for due in [days_after(out, -1), out] {
     edited = changes.put_piece(plan, id, Piece { ..plan.records.pieces[id].piece, due })
-    expect advice.is_late(edited, id, today) == (due < out)
+    expect is_late(edited, id, today) == (due < out)
   }
 }
 
@@ -207,7 +228,7 @@ test "any piece's ready date and late mark allow for where > would put a missed 
   for id in rng.sample(model.pieces.keys(), min(model.pieces.size, 20)) {
     Finish { out, is_planned } = model.finish(id, today)
     ready: Date? = if is_planned { out } else { none }
-    expect advice.ready_on(plan, plan.records.pieces[id], today) == ready
+    expect ready_on(plan, id, today) == ready
     expect_late_just_before(plan, id, today, out)
   }
 }

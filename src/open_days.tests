@@ -1,9 +1,9 @@
 // How closed days move a plan's dates. Today is Friday the 8th.
-import ./advice
 import ./calendar { Calendar, always_open }
 import ./changes
 import ./form
 import ./kiln { Kiln }
+import ./lateness
 import ./model { days_after }
 import ./plan { Plan, Refusal }
 import ./rows { PieceId }
@@ -70,8 +70,8 @@ test "it does after the longest wait that there can be" {
 
 test "a waiting piece is late if the open days leave it no time" {
   plan = weekday_plan([Piece { ..mug(), due: january(14) }])
-  expect advice.is_late(plan, one, january(8))
-  expect not advice.is_late(with_calendar(plan, always_open), one, january(8))
+  expect lateness.is_late(plan, one, january(8))
+  expect not lateness.is_late(with_calendar(plan, always_open), one, january(8))
 }
 
 test "a firing on a closed day is allowed, and its work is ready when it comes out" {

@@ -1,8 +1,8 @@
 // The plan as an outline: firings by date, their shelves from the top down, the pieces on each, and
 // then the pieces that are waiting.
 import time { Date }
-import ./advice
 import ./headroom
+import ./lateness
 import ./measures { cm, short_date }
 import ./obstacles { Obstacle }
 import ./plan { Plan }
@@ -123,7 +123,7 @@ pub fn posts_label(shelf: Shelf) -> Text {
 fn piece_line(plan: Plan, id: PieceId, today: Date, warning: Str, figure: Str) -> Line {
   entry = plan.records.pieces[id]
   clash = if obstacles.cannot_fire(entry) { " {Obstacle.cannot_fire}" } else { "" }
-  late = if advice.is_late(plan, id, today) { " late" } else { "" }
+  late = if lateness.is_late(plan, id, today) { " late" } else { "" }
   Line {
     title: "#{id} {entry.piece.name}, {entry.piece.student}",
     warning: "{warning}{clash}{late}".trim(),

@@ -1,6 +1,6 @@
 // Says what planning the waiting work would add, and what would still be late or without a firing.
 import time { Date }
-import ./advice
+import ./lateness
 import ./measures { short_date }
 import ./obstacles { Obstacle }
 import ./plan { Plan }
@@ -16,7 +16,7 @@ pub fn lines(was: Records, planned: Plan, until: Date, today: Date) -> List<Text
   now = planned.records
   firings = gaining_firings(was, now)
   late = now.pieces.keys().filter(id => {
-    not advice.is_finished(now, now.pieces[id]) and advice.is_late(planned, id, today)
+    not lateness.is_finished(now, now.pieces[id]) and lateness.is_late(planned, id, today)
   })
 
   var all: List<Text> = [
@@ -110,7 +110,7 @@ fn left_without(records: Records, until: Date) -> List<(PieceId, Reason)> {
   }
 
   records.pieces.filter_map((id, entry) => {
-    if not queue.lacks(entry, :bisque) and not queue.lacks(entry, :glaze) { return none }
+    if not queue.lacks_any(entry) { return none }
     obstacle = obstacles.first(records.kiln, id, entry) else return (id, Reason.no_firing_by(until))
     (id, Reason.obstacle(obstacle))
   })

@@ -2,8 +2,8 @@
 part proofs/proposals
 
 import time { Date }
-import ./advice
 import ./changes
+import ./lateness
 import ./measures { Celsius }
 import ./obstacles
 import ./plan { Plan, keep_the_rules }
@@ -157,5 +157,5 @@ fn holds_urgent_work(plan: Plan, proposal: Records, id: FiringId, today: Date) -
 // The piece is due soon, or would be late if it had no firing on this day.
 fn is_urgent(plan: Plan, id: PieceId, date: Date, today: Date) -> Bool {
   time.days_between(date, plan.records.pieces[id].piece.due) <= urgent_days
-    or advice.is_late_from(plan, id, today, date.day_number() + 1)
+    or lateness.is_late_from(plan, id, today, date.day_number() + 1)
 }

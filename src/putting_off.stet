@@ -1,6 +1,6 @@
 // Says what came of putting a firing off with >.
 import time { Date }
-import ./advice
+import ./lateness
 import ./measures { short_date }
 import ./plan { Plan }
 import ./records { FiringId }
@@ -24,7 +24,7 @@ pub fn report(was: Plan, now: Plan, first: FiringId, today: Date) -> Report {
     date: after[first].date,
     others_moved: after.count((id, firing) => id != first and firing != before[id]),
     newly_late: now.records.pieces.count((id, _) => {
-      advice.is_late(now, id, today) and not advice.is_late(was, id, today)
+      lateness.is_late(now, id, today) and not lateness.is_late(was, id, today)
     }),
   }
 }

@@ -21,6 +21,8 @@ pub fn lacks(entry: Entry, kind: Kind) -> Bool {
   }
 }
 
+pub fn lacks_any(entry: Entry) -> Bool { lacks(entry, :bisque) or lacks(entry, :glaze) }
+
 // The longest wait comes first. The earlier due date breaks a tie, and then the lower number. No
 // piece is ahead of itself, so a list in this order has none twice.
 pub spec fn is_ahead(records: Records, first: PieceId, second: PieceId) -> Bool {

@@ -1,7 +1,7 @@
 // Tells each student which firings have their work.
 import time { Date }
 import unicode
-import ./advice
+import ./lateness
 import ./measures { long_date, short_date }
 import ./obstacles
 import ./plan { Plan }
@@ -40,13 +40,13 @@ pub fn lines(plan: Plan, search: Str, today: Date) -> List<Text> {
 
 fn piece_lines(plan: Plan, id: PieceId, today: Date) -> List<Text> {
   (records, entry) = (plan.records, plan.records.pieces[id])
-  ready = if advice.ready_on(plan, entry, today) is some(date) {
+  ready = if lateness.ready_on(plan, id, today) is some(date) {
     ", ready {short_date(date)}"
   } else {
     ""
   }
 
-  late = if advice.is_late(plan, id, today) { " (LATE)" } else { "" }
+  late = if lateness.is_late(plan, id, today) { " (LATE)" } else { "" }
   var all: List<Text> = [
     "  #{id} {entry.piece.name}: due {short_date(entry.piece.due)}{ready}{late}",
     "      Bisque: {whereabouts(records, id, :bisque, today)}",

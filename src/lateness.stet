@@ -1,5 +1,6 @@
-// What's allowed but worth pointing out: work that will be late.
+// When each piece will be ready, and whether that's late.
 import time { Date }
+import ./calendar { date_of }
 import ./delays
 import ./plan { Plan }
 import ./queue
@@ -7,7 +8,7 @@ import ./records { Entry, FiringId, Records }
 import ./rows { PieceId }
 import ./stack
 import ./timetable
-import ./work { Firing, Kind }
+import ./work { Kind }
 
 // Its last firing is marked as fired.
 pub fn is_finished(records: Records, entry: Entry) -> Bool {
@@ -36,22 +37,19 @@ spec fn is_ruled_out(records: Records, entry: Entry, today: Date, start: Date) -
     and days_to_glaze < kiln.glazing_days
 }
 
-// Returns the day that a finished piece is unloaded, or none if its last firing isn't planned, or
-// can no longer go as planned.
-pub fn ready_on(plan: Plan, entry: Entry, today: Date) -> Date? {
+// Returns the day that a finished piece is unloaded, or none if it lacks a firing, or its last one
+// can't keep its date.
+pub fn ready_on(plan: Plan, id: PieceId, today: Date) -> Date? {
   spec records = plan.records
+  spec entry = plan.records.pieces[id]
   claim if result is some(day) and day < today { is_finished(records, entry) }
   claim every start: Date {
     if is_ruled_out(records, entry, today, start) { result is none }
   }
 
-  last = if entry.piece.glaze is none {
-    planned_bisque(plan.records, entry, today)
-  } else {
-    planned_glaze(plan, entry, today)
-  }
-
-  (try last).out_on(plan.records.kiln)
+  if queue.lacks_any(plan.records.pieces[id]) { return none }
+  last = last_unloading(plan, id, today, today.day_number())
+  if last.is_as_booked { date_of(last.day) } else { none }
 }
 
 // Returns whether the piece will miss its due date, even if each firing that it's still waiting
@@ -67,35 +65,50 @@ pub fn is_late(plan: Plan, id: PieceId, today: Date) -> Bool {
 
 // Returns whether it will if the firings that it lacks can't start before the day `first_day`.
 pub fn is_late_from(plan: Plan, id: PieceId, today: Date, first_day: Int) -> Bool {
-  last_unloading(plan, id, today, first_day) > plan.records.pieces[id].piece.due.day_number()
+  last_unloading(plan, id, today, first_day).day > plan.records.pieces[id].piece.due.day_number()
 }
 
-// Returns the number of the day that the piece's last firing came out, or the soonest that it can.
-fn last_unloading(plan: Plan, id: PieceId, today: Date, first_day: Int) -> Int {
-  claim plan.records.pieces.get(id) is some(entry)
-    and (is_finished(plan.records, entry) or result >= min(today.day_number(), first_day))
-    and if came_out(plan.records, entry) is some(day) { result == day }
+// The day that a piece came out of a firing, or the soonest that it can. `is_as_booked` says that
+// the piece has that firing, and that it keeps its date.
+data Unloading { day: Int, is_as_booked: Bool = false }
 
-  (records, entry) = (plan.records, plan.records.pieces[id])
-  kiln = records.kiln
-  from = max(first_day, entry.piece.handed_in.day_number())
-  bisque_out = if queue.lacks(entry, :bisque) {
-    soonest_unloading(plan, id, :bisque, from)
+fn last_unloading(plan: Plan, id: PieceId, today: Date, first_day: Int) -> Unloading {
+  claim plan.records.pieces.get(id) is some(entry)
+    and (is_finished(plan.records, entry) or result.day >= min(today.day_number(), first_day))
+    and if came_out(plan.records, entry) is some(day) { result.day == day }
+
+  (kiln, entry) = (plan.records.kiln, plan.records.pieces[id])
+  handed_in = entry.piece.handed_in.day_number()
+  from = max(first_day, handed_in)
+  bisque = if entry.piece.bisqued_on is some(date) {
+    Unloading { day: kiln.unloading_day(date.day_number()), is_as_booked: true }
+  } else if entry.bisque is some(booking) {
+    booked_unloading(plan, booking.firing, handed_in, today)
   } else {
-    bisque_unloading(plan, entry, today)
+    soonest_unloading(plan, id, :bisque, from)
   }
 
-  if entry.piece.glaze is none { return bisque_out }
-  glazed = kiln.glazed_by(bisque_out)
+  if entry.piece.glaze is none { return bisque }
+  glazed = kiln.glazed_by(bisque.day)
   booking = entry.glaze else return soonest_unloading(plan, id, :glaze, max(from, glazed))
-  if planned_glaze(plan, entry, today) is some(glaze) { return glaze.unloading_day(kiln) }
-  start = delays.soonest_start(plan, booking.firing, today)
-  kiln.unloading_day(max(start, kiln.calendar.first_open(glazed)))
+  booked_unloading(plan, booking.firing, glazed, today)
 }
 
-// The piece lacks this kind of firing, and takes a place in a planned one or else has a new one.
-fn soonest_unloading(plan: Plan, id: PieceId, kind: Kind, from: Int) -> Int {
-  claim result > from
+// The piece is in this firing, and can be fired from the day `from`. That's after the firing's date
+// only if a missed bisque leaves no time to glaze.
+fn booked_unloading(plan: Plan, id: FiringId, from: Int, today: Date) -> Unloading {
+  (kiln, firing) = (plan.records.kiln, plan.records.firings[id])
+  if firing.is_fired or (from <= firing.date.day_number() and not firing.is_missed(kiln, today)) {
+    return Unloading { day: firing.unloading_day(kiln), is_as_booked: true }
+  }
+
+  start = max(delays.soonest_start(plan, id, today), kiln.calendar.first_open(from))
+  Unloading { day: kiln.unloading_day(start) }
+}
+
+// The piece lacks this kind of firing, and takes a place in an unfired one or else has a new one.
+fn soonest_unloading(plan: Plan, id: PieceId, kind: Kind, from: Int) -> Unloading {
+  claim result.day > from
 
   kiln = plan.records.kiln
   free_day = timetable.first_free(kiln, plan.turns, from, :all_firings)
@@ -103,7 +116,7 @@ fn soonest_unloading(plan: Plan, id: PieceId, kind: Kind, from: Int) -> Int {
     from <= turn.start < free_day and could_take(plan, turn.firing, id, kind)
   })
 
-  sooner?.out else kiln.unloading_day(free_day)
+  Unloading { day: sooner?.out else kiln.unloading_day(free_day) }
 }
 
 // It's an unfired firing of this kind, which suits the piece and has a place for it.
@@ -113,31 +126,4 @@ fn could_take(plan: Plan, number: FiringId, id: PieceId, kind: Kind) -> Bool {
     and work.mismatch(firing, entry.piece) is none
     and plan.loads.get(number) is some(shelves)
     and stack.has_place(plan.records.kiln, shelves, entry.pot(id))
-}
-
-// The piece is in a bisque firing, or came bisque fired.
-fn bisque_unloading(plan: Plan, entry: Entry, today: Date) -> Int {
-  (records, kiln) = (plan.records, plan.records.kiln)
-  if planned_bisque(records, entry, today) is some(bisque) { return bisque.unloading_day(kiln) }
-  if entry.bisque is some(missed) {
-    return kiln.unloading_day(delays.soonest_start(plan, missed.firing, today))
-  }
-
-  kiln.unloading_day((entry.piece.bisqued_on else panic("it came bisque fired")).day_number())
-}
-
-// This is none if it's missed.
-fn planned_bisque(records: Records, entry: Entry, today: Date) -> Firing? {
-  bisque = try records.firing_for(entry, :bisque)
-  if bisque.is_missed(records.kiln, today) { none } else { bisque }
-}
-
-// This is none if it's missed, or if a missed bisque leaves no time to glaze before it.
-fn planned_glaze(plan: Plan, entry: Entry, today: Date) -> Firing? {
-  records = plan.records
-  glaze = try records.firing_for(entry, :glaze)
-  if glaze.is_fired { return glaze }
-  is_too_soon =
-    glaze.date.day_number() < records.kiln.glazed_by(bisque_unloading(plan, entry, today))
-  if is_too_soon or glaze.is_missed(records.kiln, today) { none } else { glaze }
 }
