@@ -1,5 +1,6 @@
 // What the technician can do to a plan. Each change returns a new plan or fails with a Refusal, so
 // one that's refused changes nothing. The ids have to be in the plan.
+part workings/booking, workings/filling, workings/removing, workings/reserving
 part terms/changes, proofs/changes, proofs/shrinking
 
 import time { Date }
@@ -31,6 +32,10 @@ fn changed(plan: Plan, _subject: PieceId? = none, change: fn(edit Records)) -> P
   }
 
   Plan.of(records)
+}
+
+fn refuse_if_fired(plan: Plan, id: FiringId) {
+  if plan.records.firings.get(id) is some(firing) and firing.is_fired { fail Refusal.fired(id) }
 }
 
 pub fn set_kiln(plan: Plan, kiln: Kiln) -> Plan {
@@ -108,63 +113,6 @@ pub fn put_piece(plan: Plan, id: PieceId, piece: Piece) -> Plan {
   })
 }
 
-// Returns whether this edit changes the piece, and leaves it no larger.
-fn is_shrinking(records: Records, id: PieceId, piece: Piece) -> Bool {
-  entry = records.pieces.get(id) else return false
-  piece != entry.piece and Entry { piece }.pot(id).can_stand_in_for(entry.pot(id))
-}
-
-// The piece reserves its spots, even in a fired firing, since that may be reopened.
-fn keep_spots(edit records: Records, was: Records, id: PieceId, piece: Piece) {
-  spec is_shrunk = keep_the_rules(was)
-    and is_shrinking(was, id, piece)
-    and differ_by_piece(was, old records, id, piece)
-  claim if is_shrunk { is_edited_in_place(was, records, id, piece) }
-  claim if is_shrunk {
-    keep_the_rules(records) == schedule.is_allowed(was, Entry { ..was.pieces[id], piece })
-  }
-
-  claim if is_shrunk and keep_the_rules(old records) { keep_the_rules(records) }
-
-  // The piece's heats and dates are as right or as wrong before it reserves anything as after.
-  proof if is_shrunk { edited_pieces_are_allowed(was, records, id, piece) }
-  smaller = Entry { piece }.pot(id)
-  (bisque, glaze) = (shelves_with(was, smaller, :bisque), shelves_with(was, smaller, :glaze))
-  reserve_as(edit records.pieces, :bisque, bisque)
-  reserve_as(edit records.pieces, :glaze, glaze)
-  proof if is_shrunk {
-    edited_pieces_are_allowed(was, records, id, piece)
-    shrunk_loads_fit(was, records, id, piece, :bisque, bisque)
-    shrunk_loads_fit(was, records, id, piece, :glaze, glaze)
-    if schedule.is_allowed(was, Entry { ..was.pieces[id], piece }) {
-      change_keeps_the_rules(was, records)
-    }
-  }
-}
-
-// Returns the shelves of a piece's firing, if it has one, with the piece made smaller in its spot.
-fn shelves_with(records: Records, smaller: Pot, kind: Kind) -> List<List<Pot>> {
-  claim if records.pieces.get(smaller.id) is some(entry)
-      and rows.is_no_larger(smaller, entry.pot(smaller.id)) {
-    are_shelves_with(records, smaller, kind, result)
-  }
-
-  booking = records.pieces[smaller.id].booking(kind) else return []
-  shelving.with_stand_in(records.kiln, records.groups(booking.firing), smaller.id, smaller)
-}
-
-// Gives each of these pots' bookings its pot's reservation, and moves nothing.
-fn reserve_as(edit pieces: Map<PieceId, Entry>, kind: Kind, groups: [List<Pot>]) {
-  claim every id: PieceId { pieces.get(id)?.piece == (old pieces).get(id)?.piece }
-  claim every each: Kind {
-    are_reserved_as(old pieces, pieces, each, if each == kind { groups } else { [] })
-  }
-
-  for id, edit entry in pieces {
-    if shelving.find(groups, id) is some(pot) { entry.reserve(kind, pot.reserved) }
-  }
-}
-
 pub fn delete_piece(plan: Plan, id: PieceId) -> Plan {
   claim succeeds and not result.records.pieces.has(id)
   claim if succeeds {
@@ -174,28 +122,6 @@ pub fn delete_piece(plan: Plan, id: PieceId) -> Plan {
   }
 
   changed(plan, id, (edit records) => remove_piece(edit records, id))
-}
-
-fn remove_piece(edit records: Records, id: PieceId) {
-  claim if keep_the_rules(old records) { is_fitting_change(old records, records) }
-
-  remove_key(edit records.pieces, id)
-  records.last_piece = max(records.last_piece, Int(id))
-}
-
-// Unlike `swap_remove`, this keeps the others in their order.
-fn remove_key<K: Key + Copy, V>(edit map: Map<K, V>, key: K) {
-  claim not map.has(key)
-  claim every other: K {
-    other == key or identical(map.get(other), (old map).get(other))
-  }
-
-  map.retain((other, _) => other != key)
-  prove every other, value in map {
-    other != key and (old map).get(other) is some(was) and identical(was, value)
-  }
-
-  prove every other, _ in old map { other == key or map.has(other) }
 }
 
 // Adds a firing, or changes the one that has this id.
@@ -282,21 +208,6 @@ pub fn delete_firings_from(plan: Plan, first: FiringId) -> Plan {
   }
 
   left
-}
-
-fn remove_firing(edit records: Records, id: FiringId) {
-  claim if keep_the_rules(old records) { is_fitting_change(old records, records) }
-  claim keeps_pieces(old records, records, none) and frees_no_number(old records, records)
-  claim if keep_the_rules(old records) and not is_over(old records, id) {
-    keeps_fired_loads(old records, records)
-  }
-
-  kind = records.firings[id].kind
-  remove_key(edit records.firings, id)
-  records.last_firing = max(records.last_firing, Int(id))
-  for _, edit entry in records.pieces {
-    if entry.shelf_in(id) is not none { cancel(edit entry, kind) }
-  }
 }
 
 pub fn set_fired(plan: Plan, id: FiringId, is_fired: Bool, today: Date) -> Plan {
@@ -415,42 +326,6 @@ pub fn fill(plan: Plan, firing: FiringId) -> Plan {
   filled
 }
 
-fn candidates(plan: Plan, firing: FiringId) -> List<Pot> {
-  claim are_candidates(plan.records, firing, result)
-  claim is_whole_queue(plan.records, firing, result)
-
-  records = plan.records
-  queue.waiting(records, records.firings[firing].kind)
-    .filter(id => booking_problem(plan, id, firing) is none)
-    .map(id => records.pieces[id].pot(id))
-}
-
-fn with_candidates(records: Records, firing: FiringId, pots: [Pot]) -> List<List<Pot>> {
-  proved require keep_the_rules(records), are_candidates(records, firing, pots)
-  claim is_arrangement(records, firing, result)
-  claim every id: PieceId { not is_taken_away(records, firing, result, id) }
-  claim if is_whole_queue(records, firing, pots) { is_fair_fill(records, firing, result) } by {
-    priority_is_fair(records, firing, pots, result)
-  }
-
-  claim shelving.skips_no_smaller(result, pots) and adds_only(records, firing, result, pots)
-  claim is_over(records, firing) or can_load(records, firing, result)
-  claim is_over(records, firing) or are_free_for(records, firing, result)
-
-  kept = records.groups(firing)
-  proof own_shelves_can_be_loaded(records, firing, kept)
-  groups = shelving.filled(records.kiln, kept, pots)
-  prove every shelf in groups {
-    every pot in shelf { shelving.has_pot(groups, pot.unreserved()) }
-  }
-
-  prove every shelf in kept {
-    every pot in shelf { shelving.has_pot(kept, pot.unreserved()) }
-  }
-
-  groups
-}
-
 // Returns why the piece can't be in this firing, however much room there is.
 pub fn booking_problem(plan: Plan, id: PieceId, firing: FiringId) -> schedule.Problem? {
   claim (result is none) == may_join(plan.records, id, firing)
@@ -458,85 +333,4 @@ pub fn booking_problem(plan: Plan, id: PieceId, firing: FiringId) -> schedule.Pr
   var entry = copy plan.records.pieces[id]
   entry.book(plan.records.firings[firing].kind, Booking { firing, shelf: 0 })
   schedule.problem(plan.records, entry)
-}
-
-// Books each of these pots on its group's shelf.
-fn reshelve(plan: Plan, firing: FiringId, groups: [List<Pot>]) -> Plan {
-  proved require is_arrangement(plan.records, firing, groups)
-  proved require is_over(plan.records, firing) or are_free_for(plan.records, firing, groups)
-  claim if succeeds { is_reshelved(plan.records, result.records, firing, groups) }
-  claim if succeeds { result.records.is_shelved_as(firing, groups) }
-  claim if succeeds {
-    every id: PieceId {
-      stays_booked(plan.records, result.records, id)
-        or is_taken_away(plan.records, firing, groups, id)
-    }
-  }
-
-  claim if not is_over(plan.records, firing) and can_load(plan.records, firing, groups) { succeeds }
-
-  refuse_if_fired(plan, firing)
-  changed(plan, (edit records) => rebook(edit records, firing, groups))
-}
-
-fn rebook(edit records: Records, firing: FiringId, groups: [List<Pot>]) {
-  claim is_reshelved(old records, records, firing, groups)
-  claim if keep_the_rules(old records) and is_arrangement(old records, firing, groups) {
-    records.is_shelved_as(firing, groups)
-      and if can_load(old records, firing, groups) { keep_the_rules(records) }
-  } by {
-    reshelving_is_as_asked(old records, records, firing, groups)
-    if can_load(old records, firing, groups) {
-      reshelving_is_accepted(old records, records, firing, groups)
-    }
-  }
-
-  book_shelves(edit records.pieces, records.firings[firing].kind, firing, groups)
-}
-
-fn book_shelves(
-  edit pieces: Map<PieceId, Entry>,
-  kind: Kind,
-  firing: FiringId,
-  groups: [List<Pot>],
-) {
-  claim are_rebooked(old pieces, pieces, kind, firing, groups)
-
-  for shelf, pots in groups { book_all(edit pieces, kind, firing, shelf, pots) }
-}
-
-fn book_all(
-  edit pieces: Map<PieceId, Entry>,
-  kind: Kind,
-  firing: FiringId,
-  shelf: Size,
-  pots: [Pot],
-) {
-  claim every id: PieceId {
-    if pots.any(pot => pot.id == id) {
-      any pot in pots {
-        pot.id == id and is_rebooked((old pieces).get(id), pieces.get(id), kind, Booking {
-          firing,
-          shelf,
-          reserved: pot.reserved,
-        })
-      }
-    } else {
-      pieces.get(id) == (old pieces).get(id)
-    }
-  }
-
-  for pot in pots {
-    pieces[pot.id].book(kind, Booking { firing, shelf, reserved: pot.reserved })
-  }
-}
-
-// A piece that loses its bisque firing can't keep its glaze firing.
-fn cancel(edit entry: Entry, kind: Kind) {
-  entry.book(kind, none)
-  entry.glaze = none
-}
-
-fn refuse_if_fired(plan: Plan, id: FiringId) {
-  if plan.records.firings.get(id) is some(firing) and firing.is_fired { fail Refusal.fired(id) }
 }
