@@ -22,6 +22,27 @@ spec fn are_rebooked(
   }
 }
 
+// The same for the pots of one shelf.
+spec fn are_booked_on(
+  was: Map<PieceId, Entry>,
+  now: Map<PieceId, Entry>,
+  kind: Kind,
+  firing: FiringId,
+  shelf: Size,
+  pots: [Pot],
+) -> Bool {
+  every id: PieceId {
+    if pots.any(pot => pot.id == id) {
+      any pot in pots {
+        booking = Booking { firing, shelf, reserved: pot.reserved }
+        pot.id == id and is_rebooked(was.get(id), now.get(id), kind, booking)
+      }
+    } else {
+      now.get(id) == was.get(id)
+    }
+  }
+}
+
 spec fn is_rebooked(was: Entry?, now: Entry?, kind: Kind, booking: Booking) -> Bool {
   was is some(entry) and now == with_booking(entry, kind, booking)
 }

@@ -17,10 +17,10 @@ fn reshelve(plan: Plan, firing: FiringId, groups: [List<Pot>]) -> Plan {
   claim if not is_over(plan.records, firing) and can_load(plan.records, firing, groups) { succeeds }
 
   refuse_if_fired(plan, firing)
-  changed(plan, (edit records) => rebook(edit records, firing, groups))
+  changed(plan, (edit records) => book_shelves(edit records, firing, groups))
 }
 
-fn rebook(edit records: Records, firing: FiringId, groups: [List<Pot>]) {
+fn book_shelves(edit records: Records, firing: FiringId, groups: [List<Pot>]) {
   claim is_reshelved(old records, records, firing, groups)
   claim if keep_the_rules(old records) and is_arrangement(old records, firing, groups) {
     records.is_shelved_as(firing, groups)
@@ -32,42 +32,16 @@ fn rebook(edit records: Records, firing: FiringId, groups: [List<Pot>]) {
     }
   }
 
-  book_shelves(edit records.pieces, records.firings[firing].kind, firing, groups)
-}
+  kind = records.firings[firing].kind
+  for shelf, pots in groups {
+    invariant is_reshelved(old records, records, firing, groups[..shelf])
 
-fn book_shelves(
-  edit pieces: Map<PieceId, Entry>,
-  kind: Kind,
-  firing: FiringId,
-  groups: [List<Pot>],
-) {
-  claim are_rebooked(old pieces, pieces, kind, firing, groups)
+    spec so_far = records
+    for at, pot in pots {
+      invariant identical(records, Records { ..so_far, pieces: records.pieces })
+      invariant are_booked_on(so_far.pieces, records.pieces, kind, firing, shelf, pots[..at])
 
-  for shelf, pots in groups { book_all(edit pieces, kind, firing, shelf, pots) }
-}
-
-fn book_all(
-  edit pieces: Map<PieceId, Entry>,
-  kind: Kind,
-  firing: FiringId,
-  shelf: Size,
-  pots: [Pot],
-) {
-  claim every id: PieceId {
-    if pots.any(pot => pot.id == id) {
-      any pot in pots {
-        pot.id == id and is_rebooked((old pieces).get(id), pieces.get(id), kind, Booking {
-          firing,
-          shelf,
-          reserved: pot.reserved,
-        })
-      }
-    } else {
-      pieces.get(id) == (old pieces).get(id)
+      records.pieces[pot.id].book(kind, Booking { firing, shelf, reserved: pot.reserved })
     }
-  }
-
-  for pot in pots {
-    pieces[pot.id].book(kind, Booking { firing, shelf, reserved: pot.reserved })
   }
 }
