@@ -56,7 +56,7 @@ pub data App {
   notice: Notice = Notice {},
 }
 
-// Firings that are over start folded.
+// Fired firings start folded.
 pub fn App.new(take plan: Plan, today: Date) -> App {
   fired = plan.records.firings.filter_map((id, firing) => if firing.is_fired {
     Row.firing(id)

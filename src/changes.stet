@@ -127,7 +127,7 @@ pub fn delete_piece(plan: Plan, id: PieceId) -> Plan {
 // Adds a firing, or changes the one that has this id.
 pub fn put_firing(plan: Plan, id: FiringId, firing: Firing) -> Plan {
   claim if succeeds { differ_by_firing(plan.records, result.records, id, firing) }
-  claim if fails and not is_over(plan.records, id) {
+  claim if fails and not is_marked_fired(plan.records, id) {
     any asked: Records {
       differ_by_firing(plan.records, asked, id, firing) and not keep_the_rules(asked)
     }
@@ -153,7 +153,7 @@ pub fn put_off(plan: Plan, id: FiringId, today: Date) -> Plan {
       and delays.others_make_way(plan.records, result.records, id)
   }
 
-  claim succeeds or is_over(plan.records, id) or fails Refusal.no_dates_left
+  claim succeeds or is_marked_fired(plan.records, id) or fails Refusal.no_dates_left
 
   refuse_if_fired(plan, id)
   firings = delays.redated(plan, id, today)
@@ -162,7 +162,7 @@ pub fn put_off(plan: Plan, id: FiringId, today: Date) -> Plan {
 
 // The firing's pieces go back to waiting.
 pub fn delete_firing(plan: Plan, id: FiringId) -> Plan {
-  claim fails == is_over(plan.records, id)
+  claim fails == is_marked_fired(plan.records, id)
   claim if succeeds {
     every other: FiringId {
       result.records.firings.get(other)
@@ -183,7 +183,7 @@ pub fn delete_firing(plan: Plan, id: FiringId) -> Plan {
 
 // Deletes the firing, and every unfired one with a later date.
 pub fn delete_firings_from(plan: Plan, first: FiringId) -> Plan {
-  claim fails == is_over(plan.records, first)
+  claim fails == is_marked_fired(plan.records, first)
   claim if succeeds {
     every id: FiringId {
       result.records.firings.get(id)
@@ -239,7 +239,7 @@ pub fn move_piece(plan: Plan, id: PieceId, firing: FiringId, slot: Slot) -> Plan
     }
   }
 
-  claim if not is_over(plan.records, firing) and is_free_for(plan.records, id, firing) {
+  claim if not is_marked_fired(plan.records, firing) and can_leave_for(plan.records, id, firing) {
     if may_join(plan.records, id, firing) and stack.fits(plan.records.kiln, asked) { succeeds }
   }
 
@@ -260,7 +260,7 @@ pub fn move_piece(plan: Plan, id: PieceId, firing: FiringId, slot: Slot) -> Plan
 pub fn take_out(plan: Plan, id: PieceId, kind: Kind) -> Plan {
   claim fails
     == (plan.records.pieces[id].booking(kind) is some(booking)
-      and is_over(plan.records, booking.firing))
+      and is_marked_fired(plan.records, booking.firing))
   claim if succeeds { result.records.pieces[id].booking(kind) is none }
   claim if succeeds {
     every other: PieceId {
@@ -281,7 +281,9 @@ pub fn swap_shelves(plan: Plan, firing: FiringId, a: Size, b: Size) -> Plan {
     every other: PieceId { stays_booked(plan.records, result.records, other) }
   }
 
-  claim if not is_over(plan.records, firing) and stack.fits(plan.records.kiln, asked) { succeeds }
+  claim if not is_marked_fired(plan.records, firing) and stack.fits(plan.records.kiln, asked) {
+    succeeds
+  }
 
   var groups = plan.records.groups(firing)
   proof own_shelves_can_be_loaded(plan.records, firing, groups)
@@ -292,7 +294,7 @@ pub fn swap_shelves(plan: Plan, firing: FiringId, a: Size, b: Size) -> Plan {
 
 // Adds the waiting pieces that suit the firing and fit in it, starting with the longest wait.
 pub fn fill(plan: Plan, firing: FiringId) -> Plan {
-  claim succeeds or is_over(plan.records, firing)
+  claim succeeds or is_marked_fired(plan.records, firing)
   claim if succeeds {
     every other: PieceId { stays_booked(plan.records, result.records, other) }
   }
@@ -327,7 +329,7 @@ pub fn fill(plan: Plan, firing: FiringId) -> Plan {
 }
 
 // Returns why the piece can't be in this firing, however much room there is.
-pub fn booking_problem(plan: Plan, id: PieceId, firing: FiringId) -> schedule.Problem? {
+pub fn joining_problem(plan: Plan, id: PieceId, firing: FiringId) -> schedule.Problem? {
   claim (result is none) == may_join(plan.records, id, firing)
 
   var entry = copy plan.records.pieces[id]

@@ -48,15 +48,15 @@ test "a piece that loses its bisque firing loses its glaze firing, and waits" {
 }
 
 test "a firing that's been fired stays as it was until it's reopened" {
-  planned = put_piece(loaded_with([mug()]), two, mug())
-  expect set_fired(planned, first_bisque, true, january(10)) fails Refusal.in_future(_)
-  plan = set_fired(planned, first_bisque, true, january(11))
+  unfired = put_piece(loaded_with([mug()]), two, mug())
+  expect set_fired(unfired, first_bisque, true, january(10)) fails Refusal.in_future(_)
+  plan = set_fired(unfired, first_bisque, true, january(11))
   expect move_piece(plan, one, second_bisque, :new_top) fails Refusal.fired(_)
   expect move_piece(plan, two, first_bisque, :on(0)) fails Refusal.fired(_)
   expect take_out(plan, one, :bisque) fails Refusal.fired(_)
   expect put_firing(plan, first_bisque, bisque_on(10)) fails Refusal.fired(_)
   expect delete_firing(plan, first_bisque) fails Refusal.fired(_)
-  expect set_fired(plan, first_bisque, false, january(11)).records == planned.records
+  expect set_fired(plan, first_bisque, false, january(11)).records == unfired.records
 }
 
 test "lowering the days to fire doesn't bring fired work out sooner" {
@@ -66,14 +66,14 @@ test "lowering the days to fire doesn't bring fired work out sooner" {
   expect put_firing(plan, first_glaze, glaze_on(10)) fails Refusal.overlap(_, _)
 
   too_soon = put_firing(plan, first_glaze, glaze_on(12))
-  expect booking_problem(too_soon, one, first_glaze) == :no_time_to_glaze(1)
+  expect joining_problem(too_soon, one, first_glaze) == :no_time_to_glaze(1)
   in_time = put_firing(plan, first_glaze, glaze_on(13))
   expect numbers_in(fill(in_time, first_glaze), first_glaze) == [[1]]
 }
 
 test "taking a piece out of a bisque that it isn't in leaves its fired glaze alone" {
-  planned = fill(plan_with([Piece { ..mug(), bisqued_on: january(2) }]), first_glaze)
-  plan = set_fired(planned, first_glaze, true, january(15))
+  unfired = fill(plan_with([Piece { ..mug(), bisqued_on: january(2) }]), first_glaze)
+  plan = set_fired(unfired, first_glaze, true, january(15))
   expect take_out(plan, one, :bisque).records == plan.records
 }
 

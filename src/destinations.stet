@@ -28,7 +28,7 @@ pub Outcome is Shown {
 
 pub data Destination { firing: FiringId, slot: Slot, title: Text, is_past: Bool, outcome: Outcome }
 
-// Lists the planned firings of this kind by date. One that the piece can't be in is listed once.
+// Lists the unfired firings of this kind by date. One that the piece can't be in is listed once.
 pub fn list(plan: Plan, id: PieceId, kind: Kind, today: Date) -> List<Destination> {
   var all = List<Destination>()
   for firing_id in plan.records.firings_by_date() {
@@ -36,7 +36,7 @@ pub fn list(plan: Plan, id: PieceId, kind: Kind, today: Date) -> List<Destinatio
     if firing.kind != kind or firing.is_fired { continue }
     title = "Firing {firing_id}, {short_date(firing.date)}"
     is_past = firing.date < today
-    if changes.booking_problem(plan, id, firing_id) is some(problem) {
+    if changes.joining_problem(plan, id, firing_id) is some(problem) {
       all.push(Destination {
         firing: firing_id,
         slot: :new_top,

@@ -105,7 +105,7 @@ pub fn firing(edit rng: Rng, kind: Kind, date: Date) -> Firing {
 }
 
 // Returns a term that's under way. Its pieces and firings aren't numbered in order, some pieces
-// were placed by hand, and the first firings may be over, having taken other days than now.
+// were placed by hand, and the first firings may be fired, having taken other days than now.
 pub fn plan(edit rng: Rng) -> Plan {
   var records = Records { kiln: kiln(edit rng) }
   for number in rng.sample(List.filled_by(120, at => at + 1), rng.between(1, 80)) {

@@ -115,7 +115,7 @@ test "any term is planned as the plain planner would, and only gains" (seed: u64
   })
 
   if missed.min_by(id => before.firings[id].date) is some(first) {
-    _ = planning.planned(plan, period, today) catch refusal {
+    _ = planning.plan_all(plan, period, today) catch refusal {
       expect refusal == Refusal.missed(first)
       return
     }
@@ -123,7 +123,7 @@ test "any term is planned as the plain planner would, and only gains" (seed: u64
     panic("it wasn't refused")
   }
 
-  after = Model.of(planning.planned(plan, period, today))
+  after = Model.of(planning.plan_all(plan, period, today))
   expect after == Model.of(planned_plainly(plan, period, today))
   expect after.keeps_the_rules()
   expect_only_additions(before, after)
@@ -162,7 +162,7 @@ test "the kiln is never idle on the last day that would get a ready piece out on
   set_time_limit(120s)
   var rng = random.new(seed)
   (plan, today) = (quiet_term(edit rng), quiet_period.from)
-  after = Model.of(planning.planned(plan, quiet_period, today))
+  after = Model.of(planning.plan_all(plan, quiet_period, today))
   var so_far = Model { ..Model.of(plan), reserved: after.reserved }
   for date in today.through(quiet_period.until) {
     for id, firing in after.firings {
@@ -186,7 +186,7 @@ test "a quiet term is hurried no more than the plain planner would" (seed: u64) 
   set_time_limit(120s)
   var rng = random.new(seed)
   (plan, today) = (quiet_term(edit rng), quiet_period.from)
-  expect Model.of(planning.planned(plan, quiet_period, today))
+  expect Model.of(planning.plan_all(plan, quiet_period, today))
     == Model.of(planned_plainly(plan, quiet_period, today))
 }
 
@@ -210,7 +210,7 @@ test "200 pieces get all their firings, filled fairly, in at most 17 on average"
   period = Period { from: january(8), until: days_after(january(8), 90) }
   for _ in 0..40 {
     var plan = weekday_plan(end_of_term(edit rng))
-    records = planning.planned(plan, period, january(8)).records
+    records = planning.plan_all(plan, period, january(8)).records
     firing_count += records.firings.size
     expect records.pieces.all((_, entry) => {
       entry.bisque is not none and (entry.glaze is none) == (entry.piece.glaze is none)

@@ -128,7 +128,7 @@ pub fn fill_fairly(plan: Plan, number: FiringId = firing) -> Plan {
     if filled.records.pieces[id].booking(kind) is none {
       places = destinations.list(without_newer, id, kind, january(8))
       expect places.filter(place => place.firing == number and place.outcome is :fits(_)) == []
-      if changes.booking_problem(plan, id, number) is none {
+      if changes.joining_problem(plan, id, number) is none {
         expect newer.filter(added => is_no_larger(this, added)) == []
       }
     } else {

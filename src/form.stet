@@ -161,7 +161,7 @@ pub fn Form.applied(self, plan: Plan, today: Date) -> Plan {
       changes.put_firing(plan, id, Firing { kind, temperature, date: @date(:date, today) })
     }
     :kiln => changes.set_kiln(plan, @kiln())
-    :period => planning.planned(plan, @period(today), today)
+    :period => planning.plan_all(plan, @period(today), today)
   }
 }
 

@@ -68,7 +68,7 @@ fn is_late_beside(firing: Firing) -> Bool {
   )
 }
 
-test "a planned firing is a way out for work that it suits, and in the way of the rest" {
+test "an unfired firing is a way out for work that it suits, and in the way of the rest" {
   expect not is_late_beside(glaze_on(8))
   expect is_late_beside(each(Firing { ..glaze_on(8), temperature: 1060 }, bisque_on(8)))
 }
@@ -226,8 +226,8 @@ test "any piece's ready date and late mark allow for where > would put a missed 
     .max()
   (model, today) = (Model.of(plan), days_after(latest else january(8), rng.below(3)))
   for id in rng.sample(model.pieces.keys(), min(model.pieces.size, 20)) {
-    Finish { out, is_planned } = model.finish(id, today)
-    ready: Date? = if is_planned { out } else { none }
+    Finish { out, has_ready_date } = model.finish(id, today)
+    ready: Date? = if has_ready_date { out } else { none }
     expect ready_on(plan, id, today) == ready
     expect_late_just_before(plan, id, today, out)
   }

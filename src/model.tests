@@ -195,15 +195,15 @@ pub fn Model.is_missed(self, firing: Firing, today: Date) -> Bool {
   not firing.is_fired and @out_on(firing) < today
 }
 
-// `is_planned` says that the piece is in its last firing, and that this can go as planned.
-pub data Finish { out: Date, is_planned: Bool }
+// `has_ready_date` says that the piece is in its last firing, and that this can keep its date.
+pub data Finish { out: Date, has_ready_date: Bool }
 
 // The day that the piece's last firing came out, or the soonest that it can. It waits for a firing
 // that it lacks until at least `not_before`.
 pub fn Model.finish(self, id: PieceId, today: Date, not_before: Date? = none) -> Finish {
   piece = @pieces[id]
   bisque = if piece.bisqued_on is some(date) {
-    Finish { out: @out_after(date), is_planned: true }
+    Finish { out: @out_after(date), has_ready_date: true }
   } else {
     @finish_of(id, :bisque, piece.handed_in, today, not_before)
   }
@@ -227,7 +227,7 @@ fn Model.finish_of(
   if @firing_with(id, kind) is some(number) {
     firing = @firings[number]
     if firing.is_fired or (firing.date >= ready and not @is_missed(firing, today)) {
-      return Finish { out: @out_on(firing), is_planned: true }
+      return Finish { out: @out_on(firing), has_ready_date: true }
     }
 
     start = @open_from(start)
@@ -241,7 +241,7 @@ fn Model.finish_of(
     while not @could_fire_on(id, kind, start) { start = days_after(start, 1) }
   }
 
-  Finish { out: @out_after(start), is_planned: false }
+  Finish { out: @out_after(start), has_ready_date: false }
 }
 
 fn Model.could_fire_on(self, id: PieceId, kind: Kind, date: Date) -> Bool {

@@ -40,7 +40,7 @@ test "a new firing is offered on the first open day that the kiln is free" {
 
 test "the days to glaze are open days, and a closure that takes one away is refused" {
   too_soon = with_filled(mug_in_bisque(8), glaze_on(12))
-  expect changes.booking_problem(too_soon, one, first_glaze) == :no_time_to_glaze(1)
+  expect changes.joining_problem(too_soon, one, first_glaze) == :no_time_to_glaze(1)
 
   plan = with_filled(mug_in_bisque(8), glaze_on(13))
   expect told(plan).contains("ready Fri 15 Jan")
@@ -50,7 +50,7 @@ test "the days to glaze are open days, and a closure that takes one away is refu
 
 test "a piece that came bisque fired has as many open days to be glazed" {
   plan = with_filled(weekday_plan([Piece { ..mug(), bisqued_on: january(6) }]), glaze_on(11))
-  expect changes.booking_problem(plan, one, first_bisque) == :no_time_to_glaze(1)
+  expect changes.joining_problem(plan, one, first_bisque) == :no_time_to_glaze(1)
 }
 
 test "a fired firing keeps its day of unloading when the open days change" {

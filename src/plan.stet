@@ -1,4 +1,4 @@
-// Records that keep all of the rules, with the shelves of each planned firing worked out. Only
+// Records that keep all of the rules, with the shelves of each unfired firing worked out. Only
 // this module can make a Plan, and nothing changes one, so whatever shows or saves one can trust
 // it.
 part proofs/plan
@@ -21,7 +21,7 @@ pub type Plan {
   claim every id, firing in @records.firings {
     firing.is_fired or (@loads.get(id) is some(shelves) and is_load_for(@records, id, shelves))
   }
-  // Only a planned firing has a load, and no piece stands in two places in it.
+  // Only an unfired firing has a load, and no piece stands in two places in it.
   claim every id, shelves in @loads {
     @records.firings.get(id)?.is_fired == false and has_no_piece_twice(shelves)
   }

@@ -41,7 +41,7 @@ test "records that break a rule are refused with the reason" {
   expect verdict(records) == "piece #1: its glaze firing is 2 days too soon after its bisque"
 }
 
-test "a firing that's over doesn't have to fit today's kiln" {
+test "a fired firing doesn't have to fit today's kiln" {
   var records = one_firing([(600, 0)])
   records.kiln.height = 400
   expect verdict(records) != "fine"

@@ -26,7 +26,7 @@ proof fn days_add_up(first: Records, was: Records, now: Records, period: Period,
   claim adds_firings_in(first, now, period)
 }
 
-pub fn planned(plan: Plan, period: Period, today: Date) -> Plan {
+pub fn plan_all(plan: Plan, period: Period, today: Date) -> Plan {
   claim if succeeds { adds_firings_in(plan.records, result.records, period) }
 
   refuse_if_missed(plan.records, today)
@@ -35,7 +35,7 @@ pub fn planned(plan: Plan, period: Period, today: Date) -> Plan {
     // What's claimed of the whole period holds after each of its days.
     invariant adds_firings_in(plan.records, so_far.records, period)
 
-    next = with_day_planned(so_far, date, today, edit last_needs) else continue
+    next = with_work_on(so_far, date, today, edit last_needs) else continue
     proof days_add_up(plan.records, so_far.records, next.records, period, date)
     so_far = next
   }
@@ -53,7 +53,7 @@ pub fn refuse_if_missed(records: Records, today: Date) {
 }
 
 // Returns none if there's nothing to add on this day. `last_needs` is from the last free day.
-fn with_day_planned(plan: Plan, date: Date, today: Date, edit last_needs: List<Need>) -> Plan? {
+fn with_work_on(plan: Plan, date: Date, today: Date, edit last_needs: List<Need>) -> Plan? {
   claim if succeeds and result is some(next) {
     adds_firings_in(plan.records, next.records, Period { from: date, until: date })
   }

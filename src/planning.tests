@@ -10,8 +10,8 @@ import ./samples {
 }
 import ./work { Heat, Piece }
 
-fn planned_from(plan: Plan, from: Int = 8, until: Int = 31) -> Plan {
-  planned(plan, Period { from: january(from), until: january(until) }, january(8))
+fn after_n(plan: Plan, from: Int = 8, until: Int = 31) -> Plan {
+  plan_all(plan, Period { from: january(from), until: january(until) }, january(8))
 }
 
 // Lists the firings by date, each with its pieces.
@@ -24,19 +24,19 @@ fn listed(plan: Plan) -> List<Text> {
 }
 
 test "a mug gets a bisque today, and a glaze firing as soon as it can be glazed" {
-  plan = planned_from(weekday_plan([mug()]))
+  plan = after_n(weekday_plan([mug()]))
   expect listed(plan) == ["1: Bisque 1005°C Fri 8 Jan [1]", "2: Glaze 1240°C Wed 13 Jan [1]"]
-  expect planned_from(plan).records == plan.records
+  expect after_n(plan).records == plan.records
 }
 
 test "no firing starts before the first day, after the last, or on a closed one" {
   plan = weekday_plan([mug()])
-  expect listed(planned_from(plan, from: 9))
+  expect listed(after_n(plan, from: 9))
     == ["1: Bisque 1005°C Mon 11 Jan [1]", "2: Glaze 1240°C Fri 15 Jan [1]"]
-  expect listed(planned_from(with_calendar(plan, closing(11, 15))))
+  expect listed(after_n(with_calendar(plan, closing(11, 15))))
     == ["1: Bisque 1005°C Fri 8 Jan [1]", "2: Glaze 1240°C Wed 20 Jan [1]"]
-  expect listed(planned_from(plan, until: each(8, 12))) == ["1: Bisque 1005°C Fri 8 Jan [1]"]
-  expect listed(planned_from(plan, until: 13)).size == 2
+  expect listed(after_n(plan, until: each(8, 12))) == ["1: Bisque 1005°C Fri 8 Jan [1]"]
+  expect listed(after_n(plan, until: 13)).size == 2
 }
 
 test "glazes that share a temperature share a firing" {
@@ -47,7 +47,7 @@ test "glazes that share a temperature share a firing" {
     with_glaze(piece, 1040, 1100),
     with_glaze(piece, 1200, 1220),
   ])
-  expect listed(planned_from(plan)) == [
+  expect listed(after_n(plan)) == [
     "1: Glaze 1210°C Fri 8 Jan [1, 4]",
     "2: Glaze 1257°C Mon 11 Jan [2]",
     "3: Glaze 1070°C Wed 13 Jan [3]",
@@ -55,7 +55,7 @@ test "glazes that share a temperature share a firing" {
 }
 
 fn with_first_due(day: Int) -> List<Text> {
-  listed(planned_from(weekday_plan([Piece { ..bisqued(mug()), due: january(day) }, mug()])))
+  listed(after_n(weekday_plan([Piece { ..bisqued(mug()), due: january(day) }, mug()])))
 }
 
 test "a glaze firing waits for the next bisque's work, until its own is due within a week" {
@@ -75,7 +75,7 @@ fn bowl() -> Piece {
 // Plans 90 days, in which nothing may be late.
 fn listed_on_time(plan: Plan) -> List<Text> {
   until = model.days_after(january(8), 90)
-  after = planned(plan, Period { from: january(8), until }, january(8))
+  after = plan_all(plan, Period { from: january(8), until }, january(8))
   expect preview.lines(plan.records, after, until, january(8))[1]
     == "0 unfinished pieces will be late."
   listed(after)
@@ -103,7 +103,7 @@ test "nor does a bisque wait until there's no time for the glaze firing" {
   ]
 }
 
-test "it can wait where a firing that's planned has a place for the piece in time" {
+test "it can wait where an unfired firing has a place for the piece in time" {
   plan = weekday_plan([bisqued(glazed_mug(due: 18)), Piece { ..bowl(), bisqued_on: january(7) }])
   closed = with_calendar(plan, closing(14, 22))
   expect listed_on_time(changes.put_firing(closed, FiringId(1), glaze_on(11)))
@@ -116,14 +116,14 @@ test "it stops waiting once the piece that it waited for has another firing" {
     Piece { ..coming, bisque: Heat { low: 1001, high: 1060 }, handed_in: january(4) },
     coming,
   ])
-  expect listed(planned_from(changes.put_firing(plan, first_bisque, bisque_on(12))))
+  expect listed(after_n(changes.put_firing(plan, first_bisque, bisque_on(12))))
     == ["1: Bisque 1000°C Tue 12 Jan [2]", "2: Bisque 1030°C Thu 14 Jan [1]"]
 }
 
-test "a firing that's already planned is filled in its turn, and the others go around it" {
+test "a firing that's already there is filled in its turn, and the others go around it" {
   older = Piece { ..big_piece(), handed_in: model.days_after(january(1), -12) }
   waiting = changes.put_firing(weekday_plan([big_piece(), older]), first_bisque, bisque_on(12))
-  plan = planned_from(waiting)
+  plan = after_n(waiting)
   expect listed(plan) == [
     "2: Bisque 1005°C Fri 8 Jan [2]",
     "1: Bisque 1000°C Tue 12 Jan [1]",
@@ -136,22 +136,22 @@ test "a firing that's already planned is filled in its turn, and the others go a
 
 test "one on a closed day is filled too" {
   plan = changes.put_firing(weekday_plan([mug()]), first_bisque, bisque_on(9))
-  expect listed(planned_from(plan))
+  expect listed(after_n(plan))
     == ["1: Bisque 1000°C Sat 9 Jan [1]", "2: Glaze 1240°C Wed 13 Jan [1]"]
 }
 
 test "a firing that gains nothing is left just as it was" {
-  var records = copy planned_from(weekday_plan([mug()])).records
+  var records = copy after_n(weekday_plan([mug()])).records
   records.pieces[PieceId(1)].bisque = Booking { firing: first_bisque, shelf: 3 }
-  expect planned_from(Plan.of(records)).records == records
+  expect after_n(Plan.of(records)).records == records
 }
 
 test "a missed firing has to be dealt with first, if it holds pieces" {
   empty = changes.put_firing(weekday_plan([mug()]), first_bisque, bisque_on(4))
-  expect listed(planned_from(empty)).size == 3
+  expect listed(after_n(empty)).size == 3
 
   missed = changes.fill(empty, first_bisque)
-  expect planned_from(missed) fails Refusal.missed(first_bisque)
-  expect listed(planned_from(changes.set_fired(missed, first_bisque, true, january(8))))
+  expect after_n(missed) fails Refusal.missed(first_bisque)
+  expect listed(after_n(changes.set_fired(missed, first_bisque, true, january(8))))
     == ["1: Bisque 1000°C Mon 4 Jan [1]", "2: Glaze 1240°C Fri 8 Jan [1]"]
 }

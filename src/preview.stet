@@ -12,11 +12,11 @@ import ./work
 
 const numbers_per_line = 10
 
-pub fn lines(was: Records, planned: Plan, until: Date, today: Date) -> List<Text> {
-  now = planned.records
+pub fn lines(was: Records, proposed: Plan, until: Date, today: Date) -> List<Text> {
+  now = proposed.records
   firings = gaining_firings(was, now)
   late = now.pieces.keys().filter(id => {
-    not lateness.is_finished(now, now.pieces[id]) and lateness.is_late(planned, id, today)
+    not lateness.is_finished(now, now.pieces[id]) and lateness.is_late(proposed, id, today)
   })
 
   var all: List<Text> = [

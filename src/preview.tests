@@ -11,7 +11,7 @@ import ./students
 import ./work { Piece }
 
 fn shown(plan: Plan, from: Date = january(8), until: Date = january(31)) -> Text {
-  after = planning.planned(plan, Period { from, until }, january(8))
+  after = planning.plan_all(plan, Period { from, until }, january(8))
   lines(plan.records, after, until, january(8)).join("\n")
 }
 
@@ -104,7 +104,7 @@ fn expected_reason(model: Model, id: PieceId, until: Date) -> Text? {
 test "any preview has each new place, each late piece and each that lacks a firing" (seed: u64) {
   var rng = random.new(seed)
   (plan, today, until) = (drawn.plan(edit rng), drawn.day(-6), drawn.day(rng.between(-6, 30)))
-  now = planning.planned(plan, Period { from: today, until }, today)
+  now = planning.plan_all(plan, Period { from: today, until }, today)
   (before, after) = (Model.of(plan), Model.of(now))
   all = lines(plan.records, now, until, today)
   told = students.lines(now, "", today)

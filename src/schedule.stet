@@ -103,7 +103,7 @@ fn order_problem(records: Records, entry: Entry) -> Problem? {
   bisque_date = entry.piece.bisqued_on else bisque?.date else return :no_bisque
   if glaze.is_fired and bisque is some(first) and not first.is_fired { return :bisque_not_fired }
 
-  // Firings that are over mustn't stop the studio from allowing more time in future.
+  // Fired firings mustn't stop the studio from allowing more time in future.
   first_day = if glaze.is_fired {
     bisque_date.day_number() + 1
   } else {
@@ -158,7 +158,7 @@ pub fn dates_allow(records: Records, entry: Entry, kind: Kind, date: time.Date) 
       or (first_glaze_day(records, entry) is some(first) and first <= date.day_number()))
 }
 
-// No firing starts while another is in the kiln, unless both of them are over.
+// No firing starts while another is in the kiln, unless both of them are fired.
 pub spec fn take_turns(records: Records) -> Bool {
   every id, firing in records.firings {
     every other_id, other in records.firings {

@@ -12,7 +12,7 @@ test "a loading sheet gives each shelf's posts, and each piece's place" {
   dish = Piece { ..mug(), name: "Dish", width: 200, depth: 400, height: 35 }
   plan =
     changes.move_piece(loaded_with([mug(), vase, dish, mug()]), PieceId(4), first_bisque, :new_top)
-  sheet = loading_sheet(plan, first_bisque, january(8)) else panic("it's planned")
+  sheet = loading_sheet(plan, first_bisque, january(8)) else panic("it's unfired")
   expect sheet.file_name == "firing-1.txt"
   expect sheet.text == """
     FIRING 1: Bisque 1000°C on Mon 11 Jan 2027
@@ -34,16 +34,16 @@ test "a loading sheet gives each shelf's posts, and each piece's place" {
     """
 }
 
-test "a firing that's over, or unknown, has no sheet" {
+test "a firing that's fired, or unknown, has no sheet" {
   plan = changes.set_fired(loaded_with([mug()]), first_bisque, true, january(11))
   expect loading_sheet(plan, each(first_bisque, FiringId(9)), january(11)) is none
 }
 
 test "a glaze sheet warns until its pieces' bisque has been fired" {
-  planned = changes.fill(loaded_with([mug()]), first_glaze)
-  fired = changes.set_fired(planned, first_bisque, true, january(11))
+  unfired = changes.fill(loaded_with([mug()]), first_glaze)
+  fired = changes.set_fired(unfired, first_bisque, true, january(11))
   warning = "CHECK FIRST: some of this work is in bisque firing 1, not yet fired."
-  expect loading_sheet(planned, first_glaze, january(15)) is some(before)
+  expect loading_sheet(unfired, first_glaze, january(15)) is some(before)
     and before.text.contains(warning)
   expect loading_sheet(fired, first_glaze, january(15)) is some(after)
     and not after.text.contains("CHECK")

@@ -40,7 +40,7 @@ fn draw_step(edit rng: Rng, plan: Plan) -> Step {
 
   // Most pieces don't suit a given firing, so favor those that do.
   pieces = plan.records.pieces.keys()
-  suited = pieces.filter(each => changes.booking_problem(plan, each, id) is none)
+  suited = pieces.filter(each => changes.joining_problem(plan, each, id) is none)
   piece = rng.choice(if rng.chance(0.7) { suited } else { pieces }) else return add_piece
   match rng.below(33) {
     0..=1 => add_piece
@@ -64,7 +64,7 @@ fn draw_step(edit rng: Rng, plan: Plan) -> Step {
   }
 }
 
-fn planned(plan: Plan, step: Step) -> Plan {
+fn carried_out(plan: Plan, step: Step) -> Plan {
   match step {
     :set_kiln(kiln) => changes.set_kiln(plan, kiln)
     :put_piece(id, piece) => changes.put_piece(plan, id, piece)
@@ -178,7 +178,7 @@ test "every step does what the model does, and is refused just when the model re
   var rng = random.new(seed), plan = drawn.plan(edit rng)
   for _ in 0..60 {
     (was, before, step) = (plan.records, Model.of(plan), draw_step(edit rng, plan))
-    plan = planned(plan, step) catch _ {
+    plan = carried_out(plan, step) catch _ {
       expect modeled(before, step) is none
       continue
     }

@@ -176,9 +176,9 @@ fn expected_piece(model: Model, id: PieceId, today: Date) -> List<Text> {
     places.push("      Glaze:  {expected_place(model, id, :glaze, today)}")
   }
 
-  Finish { out, is_planned } = model.finish(id, today)
+  Finish { out, has_ready_date } = model.finish(id, today)
   var title = "  #{id} {piece.name}: due {written(piece.due)}"
-  if is_planned { title.add(", ready {written(out)}") }
+  if has_ready_date { title.add(", ready {written(out)}") }
   if out > piece.due { title.add(" (LATE)") }
   [title] + places
 }

@@ -39,7 +39,7 @@ spec fn are_in_order(turns: [Turn]) -> Bool {
   }
 }
 
-// A firing that starts on this day overlaps the turn, unless that's over, or starts once the firing
+// A firing that starts on this day overlaps the turn, unless that's out, or starts once the firing
 // has been cool on an open day.
 spec fn overlaps(kiln: Kiln, day: Int, turn: Turn) -> Bool {
   day < turn.out

@@ -45,7 +45,7 @@ test "Left folds a row or goes to its parent, and Right unfolds" {
   expect driver.screen().contains("▸ Shelf 1")
 }
 
-test "a firing that's over starts folded" {
+test "a fired firing starts folded" {
   var driver = Driver(changes.set_fired(loaded_with([mug()]), first_bisque, true, january(11)))
   expect driver.selection() == "▸ Firing 1: Bisque 1000°C, Mon 11 Jan fired"
   driver.press(right + down + down)

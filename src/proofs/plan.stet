@@ -45,7 +45,7 @@ pub proof fn still_fits(was: Records, now: Records, firing: FiringId) {
   if was.groups(firing) returns groups { fits_within(now, firing, groups) }
 }
 
-// Every piece may be where it is, and there's room in each planned firing that gains something.
+// Every piece may be where it is, and there's room in each unfired firing that gains something.
 pub spec fn is_fitting_change(was: Records, now: Records) -> Bool {
   identical(now.kiln, was.kiln)
     and (every _, entry in now.pieces { schedule.is_allowed(now, entry) })

@@ -52,7 +52,9 @@ proof fn shrunk_loads_fit(
     if firing.kind == kind and number != own { gains_nothing(was, now, number) }
   }
 
-  if own is some(firing) and not is_over(was, firing) and was.groups(firing) returns before {
+  if own is some(firing)
+      and not is_marked_fired(was, firing)
+      and was.groups(firing) returns before {
     prove every at, pots in groups {
       every place, pot in pots {
         pot.id == before[at][place].id

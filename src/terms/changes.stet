@@ -189,7 +189,7 @@ pub spec fn may_join(records: Records, id: PieceId, firing: FiringId) -> Bool {
   schedule.is_allowed(records, with_booking(entry, kind, Booking { firing, shelf: 0 }))
 }
 
-spec fn is_over(records: Records, firing: FiringId) -> Bool {
+spec fn is_marked_fired(records: Records, firing: FiringId) -> Bool {
   records.firings.get(firing)?.is_fired == true
 }
 
@@ -199,17 +199,17 @@ spec fn is_deleted_from(records: Records, first: FiringId, id: FiringId) -> Bool
     or (records.firings.get(id) is some(firing) and not firing.is_fired and firing.date > from)
 }
 
-spec fn are_free_for(records: Records, firing: FiringId, groups: [List<Pot>]) -> Bool {
+spec fn can_all_leave_for(records: Records, firing: FiringId, groups: [List<Pot>]) -> Bool {
   every pots in groups {
-    every pot in pots { is_free_for(records, pot.id, firing) }
+    every pot in pots { can_leave_for(records, pot.id, firing) }
   }
 }
 
 // The piece wouldn't have to leave a fired firing to go in this one.
-spec fn is_free_for(records: Records, id: PieceId, firing: FiringId) -> Bool {
+spec fn can_leave_for(records: Records, id: PieceId, firing: FiringId) -> Bool {
   kind = records.firings.get(firing)?.kind else return false
   entry = records.pieces.get(id) else return false
-  if entry.booking(kind) is some(from) { not is_over(records, from.firing) }
+  if entry.booking(kind) is some(from) { not is_marked_fired(records, from.firing) }
 }
 
 spec fn with_booking(entry: Entry, kind: Kind, booking: Booking) -> Entry {

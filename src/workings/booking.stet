@@ -4,7 +4,8 @@ part of changes
 // Books each of these pots on its group's shelf.
 fn reshelve(plan: Plan, firing: FiringId, groups: [List<Pot>]) -> Plan {
   proved require is_arrangement(plan.records, firing, groups)
-  proved require is_over(plan.records, firing) or are_free_for(plan.records, firing, groups)
+  proved require is_marked_fired(plan.records, firing)
+    or can_all_leave_for(plan.records, firing, groups)
   claim if succeeds { is_reshelved(plan.records, result.records, firing, groups) }
   claim if succeeds { result.records.is_shelved_as(firing, groups) }
   claim if succeeds {
@@ -14,7 +15,9 @@ fn reshelve(plan: Plan, firing: FiringId, groups: [List<Pot>]) -> Plan {
     }
   }
 
-  claim if not is_over(plan.records, firing) and can_load(plan.records, firing, groups) { succeeds }
+  claim if not is_marked_fired(plan.records, firing) and can_load(plan.records, firing, groups) {
+    succeeds
+  }
 
   refuse_if_fired(plan, firing)
   changed(plan, (edit records) => book_shelves(edit records, firing, groups))

@@ -7,7 +7,7 @@ fn candidates(plan: Plan, firing: FiringId) -> List<Pot> {
 
   records = plan.records
   queue.waiting(records, records.firings[firing].kind)
-    .filter(id => booking_problem(plan, id, firing) is none)
+    .filter(id => joining_problem(plan, id, firing) is none)
     .map(id => records.pieces[id].pot(id))
 }
 
@@ -20,8 +20,8 @@ fn with_candidates(records: Records, firing: FiringId, pots: [Pot]) -> List<List
   }
 
   claim shelving.skips_no_smaller(result, pots) and adds_only(records, firing, result, pots)
-  claim is_over(records, firing) or can_load(records, firing, result)
-  claim is_over(records, firing) or are_free_for(records, firing, result)
+  claim is_marked_fired(records, firing) or can_load(records, firing, result)
+  claim is_marked_fired(records, firing) or can_all_leave_for(records, firing, result)
 
   kept = records.groups(firing)
   proof own_shelves_can_be_loaded(records, firing, kept)

@@ -11,7 +11,7 @@ fn remove_piece(edit records: Records, id: PieceId) {
 fn remove_firing(edit records: Records, id: FiringId) {
   claim if keep_the_rules(old records) { is_fitting_change(old records, records) }
   claim keeps_pieces(old records, records, none) and frees_no_number(old records, records)
-  claim if keep_the_rules(old records) and not is_over(old records, id) {
+  claim if keep_the_rules(old records) and not is_marked_fired(old records, id) {
     keeps_fired_loads(old records, records)
   }
 
