@@ -52,7 +52,7 @@ test "the quick test for a place agrees with the list, for any waiting piece" (s
   for firing, shelves in plan.loads {
     for id in queue.waiting(plan.records, plan.records.firings[firing].kind) {
       places = slots_of(plan, id, firing, "", false)
-      expect stack.has_place(plan.records.kiln, shelves, plan.records.pieces[id].pot(id))
+      expect stack.has_place_in_load(plan.records.kiln, shelves, plan.records.pieces[id].pot(id))
         == places.any(place => place.outcome is :fits(_))
     }
   }

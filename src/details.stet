@@ -14,7 +14,7 @@ import ./stack
 const rows_for_both_pictures = 32
 
 pub fn show(app: App, rows: Size) {
-  has_room = rows >= rows_for_both_pictures
+  shows_both = rows >= rows_for_both_pictures
   match app.row() {
     :firing(firing) => {
       firing_summary(app, firing)
@@ -22,13 +22,13 @@ pub fn show(app: App, rows: Size) {
     }
     :shelf(firing, shelf) => {
       shelf_picture(app, firing, shelf)
-      if has_room { kiln_picture(app, firing) }
+      if shows_both { kiln_picture(app, firing) }
     }
     :loaded(id, firing, shelf) => {
       piece_summary(app, id)
       waste_advice(app, id, firing, shelf)
       kiln_picture(app, firing)
-      if has_room { shelf_picture(app, firing, shelf) }
+      if shows_both { shelf_picture(app, firing, shelf) }
     }
     :waiting(id, _) => piece_summary(app, id)
     :queue(_) => ui.text(

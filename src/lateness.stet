@@ -125,5 +125,5 @@ fn could_take(plan: Plan, number: FiringId, id: PieceId, kind: Kind) -> Bool {
   firing.kind == kind
     and work.mismatch(firing, entry.piece) is none
     and plan.loads.get(number) is some(shelves)
-    and stack.has_place(plan.records.kiln, shelves, entry.pot(id))
+    and stack.has_place_in_load(plan.records.kiln, shelves, entry.pot(id))
 }

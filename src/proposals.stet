@@ -11,7 +11,6 @@ import ./queue
 import ./records { Entry, FiringId, Records }
 import ./rows { PieceId }
 import ./schedule
-import ./shelving
 import ./stack
 import ./work { Firing, Heat, Kind }
 
@@ -26,7 +25,7 @@ pub fn with_new_firing(plan: Plan, date: Date, today: Date) -> Plan? {
   for firing in proposed(plan.records, date) {
     id = changes.next_firing_id(plan)
     filled = with_filled(plan, id, firing)
-    if not is_early(filled.records, id) { return filled }
+    if not is_early(filled, id) { return filled }
     if urgent is none and holds_urgent_work(plan, filled.records, id, today) { urgent = filled }
   }
 
@@ -127,7 +126,8 @@ fn best_in(heat: Heat, counts: Map<Int, Int>) -> Celsius {
 }
 
 // It took all the ready work that suits it, and has a place for a piece that will be ready later.
-fn is_early(records: Records, id: FiringId) -> Bool {
+fn is_early(plan: Plan, id: FiringId) -> Bool {
+  records = plan.records
   firing = records.firings[id]
   left_out = records.pieces.keys().filter(piece => {
     entry = records.pieces[piece]
@@ -140,8 +140,9 @@ fn is_early(records: Records, id: FiringId) -> Bool {
     return false
   }
 
-  groups = records.groups(id)
-  left_out.any(piece => shelving.has_slot(records.kiln, groups, records.pieces[piece].pot(piece)))
+  left_out.any(piece => {
+    stack.has_place_in_load(records.kiln, plan.loads[id], records.pieces[piece].pot(piece))
+  })
 }
 
 // `proposal` is the plan with this firing added.

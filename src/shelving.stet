@@ -225,7 +225,7 @@ fn stand_in_for(pot: Pot, older: [Pot], accepted: [Pot]) -> Pot? {
   older.first_where(each => each.can_stand_in_for(pot) and not loaded.has(each))
 }
 
-// Returns whether each pot of the queue that's left out would still have no slot, if the pots that
+// Returns whether each pot of the queue that's left out would still have no place, if the pots that
 // come after it were taken out.
 fn is_fair(kiln: Kiln, groups: [List<Pot>], queue: [Pot]) -> Bool {
   claim if result and is_tidy(groups) { keeps_priority(kiln, groups, queue) }
@@ -235,7 +235,8 @@ fn is_fair(kiln: Kiln, groups: [List<Pot>], queue: [Pot]) -> Bool {
 
   // Starting with the newest ends most searches early, when many like pots are waiting.
   for at, pot in reverse queue {
-    if not loaded.has(pot.id) and has_slot(kiln, without(groups, queue[at + 1..]), pot) {
+    if not loaded.has(pot.id)
+        and has_place_in_proposal(kiln, without(groups, queue[at + 1..]), pot) {
       return false
     }
   }
@@ -265,9 +266,10 @@ fn without(groups: [List<Pot>], gone: [Pot]) -> List<List<Pot>> {
   left.filter(pots => not pots.is_empty())
 }
 
-// Returns whether the pot fits on one of these shelves, or on a new top or bottom one.
-pub fn has_slot(kiln: Kiln, groups: [List<Pot>], pot: Pot) -> Bool {
-  claim if is_tidy(groups) and not has_piece(groups, pot.id) and has_room(kiln, groups, pot) {
+// Tests `has_place` by building each of the loads. That's slow, but it's proved to miss no place,
+// which a fill's fairness rests on. For a plan's own load, call `stack.has_place_in_load`.
+fn has_place_in_proposal(kiln: Kiln, groups: [List<Pot>], pot: Pot) -> Bool {
+  claim if is_tidy(groups) and not has_piece(groups, pot.id) and has_place(kiln, groups, pot) {
     result
   }
 

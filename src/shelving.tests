@@ -52,7 +52,7 @@ test "newer work never takes the place of older work" (shapes: List<Shape>, cut:
   }
 }
 
-test "what's filled fits, keeps the first shelves together, and passes over only what has no slot" (
+test "what's filled fits, keeps the first shelves together, and passes over only what has no place" (
   shapes: List<Shape>,
   cut: u8,
 ) {

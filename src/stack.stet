@@ -174,9 +174,10 @@ pub fn height_needed(kiln: Kiln, groups: [List<Pot>]) -> Int? {
 }
 
 // Returns whether the pot could join one of these built shelves, or have a new top or bottom one.
-// It lays out only a shelf that would change, and only if there's the height for that, so it's
-// much quicker than building each of those loads.
-pub fn has_place(kiln: Kiln, shelves: [Shelf], pot: Pot) -> Bool {
+// Call this to test `shelving.has_place` of a plan's load. It lays out only a shelf that would
+// change, and only if there's the height for that, so it's much quicker than building each of those
+// loads. That it gives the same answer is only tested.
+pub fn has_place_in_load(kiln: Kiln, shelves: [Shelf], pot: Pot) -> Bool {
   spare = kiln.height - height(kiln, shelves)
   (under_lid, post) = (pot.height + kiln.headroom, kiln.post_for(pot.height))
   for shelf in shelves {

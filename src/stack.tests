@@ -38,7 +38,11 @@ fn has_place_beside(
   new_side: Length = 440,
 ) -> Bool {
   kiln = Kiln.standard()
-  has_place(kiln, build(kiln, one_each(heights, side)), one_each([new_height], new_side)[0][0])
+  has_place_in_load(
+    kiln,
+    build(kiln, one_each(heights, side)),
+    one_each([new_height], new_side)[0][0],
+  )
 }
 
 test "a place is found to the last millimeter, on a shelf, above them or below" {

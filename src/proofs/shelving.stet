@@ -42,7 +42,7 @@ proof fn a_turn_keeps_priority(kiln: Kiln, groups: [List<Pot>], older: [Pot], po
       or added_at(groups, pot, slot) == groups
   }
 
-  claim has_room(kiln, groups, pot) or keeps_priority(kiln, groups, older + [pot])
+  claim has_place(kiln, groups, pot) or keeps_priority(kiln, groups, older + [pot])
 
   queue = older + [pot]
   prove every at in 0..older.size {

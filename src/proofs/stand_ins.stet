@@ -84,7 +84,9 @@ proof fn a_stand_in_keeps_priority(
 
   a_stand_in_replaces_one(was, now, pot.id, smaller)
   prove every at, left in older {
-    if not has_piece(now, left.id) { not has_room(kiln, without_pots(now, older[at + 1..]), left) }
+    if not has_piece(now, left.id) {
+      not has_place(kiln, without_pots(now, older[at + 1..]), left)
+    }
   } by {
     a_stand_in_makes_no_room(kiln, was, now, older[at + 1..], pot, smaller, left)
   }
@@ -104,13 +106,13 @@ proof fn a_stand_in_makes_no_room(
     left.id != pot.id,
     left.id != smaller.id,
     left.reserved is none
-  claim if has_room(kiln, without_pots(now, gone), left) {
-    has_room(kiln, without_pots(was, gone + [pot]), left)
+  claim if has_place(kiln, without_pots(now, gone), left) {
+    has_place(kiln, without_pots(was, gone + [pot]), left)
   }
 
-  if not has_room(kiln, without_pots(now, gone), left) { return }
+  if not has_place(kiln, without_pots(now, gone), left) { return }
   all = gone + [pot, smaller]
-  prove has_room(kiln, without_pots(now, all), left) by {
+  prove has_place(kiln, without_pots(now, all), left) by {
     taking_out_adds_nothing(now, gone)
     fewer_pots_leave_room(kiln, without_pots(now, gone), [pot, smaller], left)
     taking_out_twice(now, gone, [pot, smaller])
@@ -183,8 +185,8 @@ proof fn what_stays_fits(kiln: Kiln, groups: [List<Pot>], gone: [Pot]) {
 
 proof fn fewer_pots_leave_room(kiln: Kiln, groups: [List<Pot>], gone: [Pot], pot: Pot) {
   require is_tidy(groups), not has_piece(groups, pot.id), gone.all(each => each.id != pot.id)
-  require has_room(kiln, groups, pot)
-  claim has_room(kiln, without_pots(groups, gone), pot)
+  require has_place(kiln, groups, pot)
+  claim has_place(kiln, without_pots(groups, gone), pot)
 
   fewer = without_pots(groups, gone)
   prove without_pots([[pot]], gone) == [[pot]]
@@ -198,7 +200,7 @@ proof fn fewer_pots_leave_room(kiln: Kiln, groups: [List<Pot>], gone: [Pot], pot
   }
 
   prove every at, pots in groups {
-    if stack.fits(kiln, groups.with_item_at(at, pots + [pot])) { has_room(kiln, fewer, pot) }
+    if stack.fits(kiln, groups.with_item_at(at, pots + [pot])) { has_place(kiln, fewer, pot) }
   } by {
     a_shelf_keeps_its_room(kiln, groups, at, gone, pot)
   }
@@ -208,7 +210,7 @@ proof fn fewer_pots_leave_room(kiln: Kiln, groups: [List<Pot>], gone: [Pot], pot
 proof fn a_shelf_keeps_its_room(kiln: Kiln, groups: [List<Pot>], at: Int, gone: [Pot], pot: Pot) {
   require is_tidy(groups), not has_piece(groups, pot.id), gone.all(each => each.id != pot.id)
   require 0 <= at < groups.size, stack.fits(kiln, groups.with_item_at(at, groups[at] + [pot]))
-  claim has_room(kiln, without_pots(groups, gone), pot)
+  claim has_place(kiln, without_pots(groups, gone), pot)
 
   (below, above) = (without_pots(groups[..at], gone), without_pots(groups[at + 1..], gone))
   left = staying(groups[at], gone)
@@ -224,7 +226,7 @@ proof fn a_shelf_keeps_its_room(kiln: Kiln, groups: [List<Pot>], at: Int, gone: 
 
 proof fn room_between(kiln: Kiln, below: [List<Pot>], pots: [Pot], above: [List<Pot>], pot: Pot) {
   require stack.fits(kiln, below + [pots + [pot]] + above)
-  claim has_room(kiln, if pots.is_empty() { below + above } else { below + [pots] + above }, pot)
+  claim has_place(kiln, if pots.is_empty() { below + above } else { below + [pots] + above }, pot)
 
   if pots.is_empty() and not above.is_empty() {
     stack.a_covered_shelf_fits_at_the_bottom(kiln, below, [pot], above)
@@ -279,8 +281,8 @@ proof fn the_same_stay(was: [Pot], now: [Pot], gone: [Pot], change: fn(Pot) -> P
 }
 
 proof fn releasing_makes_no_room(kiln: Kiln, was: [List<Pot>], now: [List<Pot>], pot: Pot) {
-  require are_released(was, now), pot.reserved is none, has_room(kiln, now, pot)
-  claim has_room(kiln, was, pot)
+  require are_released(was, now), pot.reserved is none, has_place(kiln, now, pot)
+  claim has_place(kiln, was, pot)
 
   reservations_only_help(kiln, was + [[pot]], now + [[pot]])
   reservations_only_help(kiln, [[pot]] + was, [[pot]] + now)

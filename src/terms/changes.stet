@@ -117,7 +117,7 @@ spec fn is_fair_fill(was: Records, firing: FiringId, groups: [List<Pot>]) -> Boo
     if is_waiting_for(was, id, firing)
         and may_join(was, id, firing)
         and not shelving.has_piece(groups, id) {
-      not shelving.has_room(was.kiln, without_newer(was, firing, groups, id), entry.pot(id))
+      not shelving.has_place(was.kiln, without_newer(was, firing, groups, id), entry.pot(id))
     }
   }
 }

@@ -52,8 +52,10 @@ pub spec fn has_stand_in(was: [List<Pot>], now: [List<Pot>], id: PieceId, smalle
   now.size == was.size and every at, pots in was { rows.has_stand_in(pots, now[at], id, smaller) }
 }
 
-// The pot fits on one of these shelves, on a new top shelf or on a new bottom one.
-pub spec fn has_room(kiln: Kiln, groups: [List<Pot>], pot: Pot) -> Bool {
+// The pot fits on one of these shelves, on a new top shelf or on a new bottom one. This is the rule
+// in NOTES.md. Code tests it by `stack.has_place_in_load`, or within a fill by
+// `has_place_in_proposal`.
+pub spec fn has_place(kiln: Kiln, groups: [List<Pot>], pot: Pot) -> Bool {
   opaque
 
   stack.fits(kiln, groups + [[pot]])
@@ -66,10 +68,10 @@ pub spec fn taken_out(groups: [List<Pot>], is_gone: fn(PieceId) -> Bool) -> [Lis
   groups.map(pots => pots.filter(pot => not is_gone(pot.id))).filter(pots => not pots.is_empty())
 }
 
-// A pot of the queue that's left out would have no room, even without the ones that come after it.
+// A pot of the queue that's left out would have no place, even without the ones that come after it.
 pub spec fn keeps_priority(kiln: Kiln, groups: [List<Pot>], queue: [Pot]) -> Bool {
   every at, pot in queue {
-    has_piece(groups, pot.id) or not has_room(kiln, without_pots(groups, queue[at + 1..]), pot)
+    has_piece(groups, pot.id) or not has_place(kiln, without_pots(groups, queue[at + 1..]), pot)
   }
 }
 
