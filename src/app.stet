@@ -102,7 +102,7 @@ pub fn App.new_firing(edit self, kind: Kind) {
 pub fn App.edit_kiln(edit self) { @open(:form(form.for_kiln(@plan.records.kiln))) }
 
 pub fn App.choose_period(edit self) {
-  planning.refuse_if_missed(@plan.records, @today) catch refusal { return @refuse(refusal) }
+  planning.refuse_if_missed(@plan, @today) catch refusal { return @refuse(refusal) }
   @open(:form(form.for_period(@today)))
 }
 

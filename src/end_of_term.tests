@@ -14,7 +14,7 @@ import ./rows { PieceId }
 import ./samples { january, weekday_plan }
 import ./work { Firing, Heat, Kind, Piece }
 
-fn counts(model: Model, id: PieceId) -> Bool { model.can_fire(id) and model.fits_alone(id) }
+fn has_say(model: Model, id: PieceId) -> Bool { model.can_fire(id) and model.fits_alone(id) }
 
 fn is_ready(model: Model, id: PieceId, kind: Kind, date: Date) -> Bool {
   piece = model.pieces[id]
@@ -48,7 +48,7 @@ fn is_urgent(model: Model, id: PieceId, date: Date, today: Date) -> Bool {
 fn with_proposal(plan: Plan, date: Date, today: Date) -> Plan {
   model = Model.of(plan)
   counted = model.pieces.keys()
-    .filter(id => counts(model, id))
+    .filter(id => has_say(model, id))
     .sorted_by(id => { (model.pieces[id].handed_in, model.pieces[id].due, Int(id)) })
 
   var urgent = List<Plan>()
@@ -173,7 +173,7 @@ test "the kiln is never idle on the last day that would get a ready piece out on
 
     if not so_far.is_free(date) { continue }
     for id, piece in so_far.pieces {
-      if counts(so_far, id) and Kind.all.any(kind => is_ready(so_far, id, kind, date)) {
+      if has_say(so_far, id) and Kind.all.any(kind => is_ready(so_far, id, kind, date)) {
         (if_fired, if_left) =
           (so_far.finish(id, today, date), so_far.finish(id, today, days_after(date, 1)))
         expect not if_fired.out <= piece.due < if_left.out

@@ -2,7 +2,7 @@
 import time { Date }
 import ./changes
 import ./plan { Plan, Refusal }
-import ./proposals { Need }
+import ./proposals { Chooser }
 import ./records { FiringId, Records }
 import ./timetable
 
@@ -29,13 +29,21 @@ proof fn days_add_up(first: Records, was: Records, now: Records, period: Period,
 pub fn plan_all(plan: Plan, period: Period, today: Date) -> Plan {
   claim if succeeds { adds_firings_in(plan.records, result.records, period) }
 
-  refuse_if_missed(plan.records, today)
-  var so_far = copy plan, last_needs = List<Need>()
+  refuse_if_missed(plan, today)
+  var so_far = copy plan, chooser = Chooser()
   for date in period.from.through(period.until) {
     // What's claimed of the whole period holds after each of its days.
     invariant adds_firings_in(plan.records, so_far.records, period)
 
-    next = with_work_on(so_far, date, today, edit last_needs) else continue
+    day = date.day_number()
+    next = if unfired_on(so_far.records, date) is some(id) {
+      with_more_in(so_far, id) else continue
+    } else if timetable.first_free(so_far.records.kiln, so_far.turns, day, :all_firings) == day {
+      chooser.with_new_firing(so_far, date, today) else continue
+    } else {
+      continue
+    }
+
     proof days_add_up(plan.records, so_far.records, next.records, period, date)
     so_far = next
   }
@@ -44,39 +52,25 @@ pub fn plan_all(plan: Plan, period: Period, today: Date) -> Plan {
 }
 
 // Nobody knows when a missed firing's pieces will come out, so there's no planning around them.
-pub fn refuse_if_missed(records: Records, today: Date) {
+pub fn refuse_if_missed(plan: Plan, today: Date) {
+  records = plan.records
   for id in records.firings_by_date() {
-    if records.firings[id].is_missed(records.kiln, today) and piece_count(records, id) > 0 {
+    if records.firings[id].is_missed(records.kiln, today) and not plan.loads[id].is_empty() {
       fail Refusal.missed(id)
     }
   }
 }
 
-// Returns none if there's nothing to add on this day. `last_needs` is from the last free day.
-fn with_work_on(plan: Plan, date: Date, today: Date, edit last_needs: List<Need>) -> Plan? {
-  claim if succeeds and result is some(next) {
-    adds_firings_in(plan.records, next.records, Period { from: date, until: date })
-  }
-
-  records = plan.records
+fn unfired_on(records: Records, date: Date) -> FiringId? {
   for id, firing in records.firings {
-    if firing.date == date and not firing.is_fired {
-      // A fill that adds nothing may still number the shelves afresh, so it's dropped.
-      filled = changes.fill(plan, id)
-      return if piece_count(filled.records, id) > piece_count(records, id) { filled } else { none }
-    }
+    if firing.date == date and not firing.is_fired { return id }
   }
 
-  day = date.day_number()
-  if timetable.first_free(records.kiln, plan.turns, day, :all_firings) != day { return none }
-
-  // Work can wait for months, and filling the same proposals again each day would be slow.
-  needs = proposals.needs(plan, date, today)
-  if needs == last_needs { return none }
-  last_needs = needs
-  proposals.with_new_firing(plan, date, today)
+  none
 }
 
-fn piece_count(records: Records, id: FiringId) -> Size {
-  records.pieces.count((_, entry) => entry.shelf_in(id) is not none)
+// Fills the firing, or returns none if that changes nothing that can be seen.
+fn with_more_in(plan: Plan, id: FiringId) -> Plan? {
+  filled = changes.fill(plan, id)
+  if filled.records.looks_like(plan.records) { none } else { filled }
 }

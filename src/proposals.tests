@@ -3,7 +3,8 @@ import ./work { Piece }
 
 // Returns the heat and the pieces of the firing that's added on Friday the 8th.
 fn added(pieces: [Piece]) -> Text {
-  plan = with_new_firing(weekday_plan(pieces), january(8), january(8)) else return "none"
+  var chooser = Chooser()
+  plan = chooser.with_new_firing(weekday_plan(pieces), january(8), january(8)) else return "none"
   id = FiringId(1)
   "{plan.records.firings[id].heat_label()} {numbers_in(plan, id).join([]).sorted()}"
 }

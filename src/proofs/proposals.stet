@@ -9,6 +9,16 @@ pub spec fn adds_a_firing_on(was: Records, now: Records, date: Date) -> Bool {
   }
 }
 
+// Each piece that's said to be ready is waiting, and its dates allow a firing on this day.
+spec fn are_needs_on(records: Records, needs: [Need], date: Date) -> Bool {
+  every need in needs {
+    need.stage is :not_ready
+      or (records.pieces.get(need.id) is some(entry)
+        and queue.is_waiting(entry, need.kind)
+        and schedule.is_in_time(records, entry, need.kind, date))
+  }
+}
+
 spec fn can_go_on(records: Records, id: PieceId, kind: Kind, date: Date) -> Bool {
   opaque
 
@@ -18,7 +28,7 @@ spec fn can_go_on(records: Records, id: PieceId, kind: Kind, date: Date) -> Bool
     and stack.fits(records.kiln, [[entry.pot(id)]])
 }
 
-spec fn can_propose(records: Records, piece: Ready, date: Date) -> Bool {
+spec fn can_propose(records: Records, piece: Voter, date: Date) -> Bool {
   can_go_on(records, piece.id, piece.kind, date)
     and records.pieces.get(piece.id) is some(entry)
     and work.suited_heat(entry.piece, piece.kind) == piece.heat
