@@ -72,5 +72,5 @@ fn unfired_on(records: Records, date: Date) -> FiringId? {
 // Fills the firing, or returns none if that changes nothing that can be seen.
 fn with_more_in(plan: Plan, id: FiringId) -> Plan? {
   filled = changes.fill(plan, id)
-  if filled.records.looks_like(plan.records) { none } else { filled }
+  if filled.records.load_looks_like(plan.records, id) { none } else { filled }
 }

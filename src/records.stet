@@ -191,7 +191,12 @@ pub fn Records.looks_like(self, other: Records) -> Bool {
     }
   }
 
-  rebooked.all(firing => @ids_on_shelves(firing) == other.ids_on_shelves(firing))
+  rebooked.all(firing => @load_looks_like(other, firing))
+}
+
+// The same, for just one firing's shelves.
+pub fn Records.load_looks_like(self, other: Records, firing: FiringId) -> Bool {
+  @ids_on_shelves(firing) == other.ids_on_shelves(firing)
 }
 
 fn Records.ids_on_shelves(self, firing: FiringId) -> List<Set<PieceId>> {
