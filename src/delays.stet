@@ -159,6 +159,13 @@ fn when_glazed(records: Records, id: FiringId, from: Int) -> Int {
 // A missed firing can start no sooner than the day to which > would put it. Any other keeps its
 // date.
 pub fn soonest_start(plan: Plan, id: FiringId, today: Date) -> Int {
+  claim every date: Date {
+    if plan.records.firings[id].is_missed(plan.records.kiln, today)
+        and is_next_day(plan.records, id, today, date) {
+      result == date.day_number()
+    }
+  }
+
   firing = plan.records.firings[id]
   if not firing.is_missed(plan.records.kiln, today) { return firing.date.day_number() }
   date = next_day(plan, id, today) catch _ { return last_day + 1 }
@@ -186,7 +193,13 @@ fn moved(plan: Plan, firing: Firing, from: Int) -> Firing {
   }
 
   claim succeeds or fails Refusal.no_dates_left
+  claim if fails and from > firing.date.day_number() {
+    every date: Date {
+      date.day_number() < from or not avoids_fired(plan.records, firing, date)
+    }
+  }
 
+  proof turns_agree(plan, firing)
   day = timetable.first_free(plan.records.kiln, plan.turns, from, :fired_firings)
   Firing { ..firing, date: date_of(day) else fail Refusal.no_dates_left }
 }

@@ -2,6 +2,7 @@
 import time { Date }
 import ./calendar { date_of }
 import ./delays
+import ./kiln { Kiln }
 import ./plan { Plan }
 import ./queue
 import ./records { Entry, FiringId, Records }
@@ -76,27 +77,59 @@ fn last_unloading(plan: Plan, id: PieceId, today: Date, first_day: Int) -> Unloa
   claim plan.records.pieces.get(id) is some(entry)
     and (is_finished(plan.records, entry) or result.day >= min(today.day_number(), first_day))
     and if came_out(plan.records, entry) is some(day) { result.day == day }
+  claim every start: Date {
+    if is_ruled_out(plan.records, plan.records.pieces[id], today, start) { not result.is_as_booked }
+  }
 
   (kiln, entry) = (plan.records.kiln, plan.records.pieces[id])
   handed_in = entry.piece.handed_in.day_number()
   from = max(first_day, handed_in)
-  bisque = if entry.piece.bisqued_on is some(date) {
-    Unloading { day: kiln.unloading_day(date.day_number()), is_as_booked: true }
-  } else if entry.bisque is some(booking) {
+  bisque = if entry.bisque is some(booking) {
+    prove handed_in <= plan.records.firings[booking.firing].date.day_number()
     booked_unloading(plan, booking.firing, handed_in, today)
+  } else if entry.piece.bisqued_on is some(date) {
+    Unloading { day: kiln.unloading_day(date.day_number()), is_as_booked: true }
   } else {
     soonest_unloading(plan, id, :bisque, from)
+  }
+
+  prove every start: Date {
+    if is_ruled_out(plan.records, entry, today, start) { is_out_on(kiln, start, bisque.day) }
   }
 
   if entry.piece.glaze is none { return bisque }
   glazed = kiln.glazed_by(bisque.day)
   booking = entry.glaze else return soonest_unloading(plan, id, :glaze, max(from, glazed))
+  prove every start: Date {
+    if is_ruled_out(plan.records, entry, today, start) {
+      plan.records.firings[booking.firing].date.day_number() < glazed
+    }
+  }
+
   booked_unloading(plan, booking.firing, glazed, today)
+}
+
+// A firing with this start is cool by that day, and has had no open day to be unloaded before it.
+spec fn is_out_on(kiln: Kiln, start: Date, day: Int) -> Bool {
+  cool = start.day_number() + kiln.firing_days
+  every end: Int {
+    kiln.calendar.open_days(cool, end) == kiln.calendar.open_days(day, end)
+  }
 }
 
 // The piece is in this firing, and can be fired from the day `from`. That's after the firing's date
 // only if a missed bisque leaves no time to glaze.
 fn booked_unloading(plan: Plan, id: FiringId, from: Int, today: Date) -> Unloading {
+  spec booked = plan.records.firings[id]
+  claim if result.is_as_booked { booked.is_fired or from <= booked.date.day_number() }
+  claim every start: Date {
+    if booked.is_missed(plan.records.kiln, today)
+        and delays.is_next_day(plan.records, id, today, start)
+        and from <= start.day_number() {
+      is_out_on(plan.records.kiln, start, result.day)
+    }
+  }
+
   (kiln, firing) = (plan.records.kiln, plan.records.firings[id])
   if firing.is_fired or (from <= firing.date.day_number() and not firing.is_missed(kiln, today)) {
     return Unloading { day: firing.unloading_day(kiln), is_as_booked: true }

@@ -179,3 +179,12 @@ proof fn stays_allowed(was: Records, now: Records, id: PieceId, first: FiringId,
     prove now.firing_for(was.pieces[id], :bisque) == was.firing_for(was.pieces[id], :bisque)
   }
 }
+
+// A day is free of the fired turns just if the firing would avoid the fired firings on it.
+proof fn turns_agree(plan: Plan, firing: Firing) {
+  require not firing.is_fired
+  claim every date: Date {
+    avoids_fired(plan.records, firing, date)
+      == timetable.is_free(plan.records.kiln, plan.turns, date.day_number(), :fired_firings)
+  }
+}
