@@ -1,15 +1,17 @@
 import ./samples {
-  bisque_on, first_bisque, first_glaze, glaze_on, january, loaded_with, mug, numbers_in, plan_with,
-  second_bisque, with_firing_days,
+  bisque_on, first_bisque, first_glaze, glaze_on, in_first_bisque, january, mug, numbers_in,
+  second_bisque, three_empty_firings, with_firing_days,
 }
 
 const one = PieceId(1)
 const two = PieceId(2)
 
-fn mug_in_both_firings() -> Plan { move_piece(loaded_with([mug()]), one, first_glaze, :new_top) }
+fn mug_in_both_firings() -> Plan {
+  move_piece(in_first_bisque([mug()]), one, first_glaze, :new_top)
+}
 
 test "pieces move among shelves and firings, and an empty shelf is taken out" {
-  var plan = move_piece(loaded_with([mug(), mug(), mug()]), two, first_bisque, :new_bottom)
+  var plan = move_piece(in_first_bisque([mug(), mug(), mug()]), two, first_bisque, :new_bottom)
   expect numbers_in(plan, first_bisque) == [[2], [1, 3]]
   plan = swap_shelves(plan, first_bisque, 0, 1)
   expect numbers_in(plan, first_bisque) == [[1, 3], [2]]
@@ -25,13 +27,13 @@ test "no change puts a glaze firing too close to its bisque" {
     _,
     :no_time_to_glaze(1),
   )
-  expect move_piece(plan_with([mug()]), one, first_glaze, :new_top) fails Refusal.piece(
+  expect move_piece(three_empty_firings([mug()]), one, first_glaze, :new_top) fails Refusal.piece(
     _, :no_bisque,
   )
 }
 
 test "a piece or the kiln can't be edited so that a load stops fitting" {
-  plan = loaded_with([mug()])
+  plan = in_first_bisque([mug()])
   expect put_piece(plan, one, Piece { ..mug(), height: 651 }) fails Refusal.misfit(_, :too_high(1))
   expect set_kiln(plan, Kiln { ..Kiln.standard(), height: 109 }) fails Refusal.misfit(
     _,
@@ -48,7 +50,7 @@ test "a piece that loses its bisque firing loses its glaze firing, and waits" {
 }
 
 test "a firing that's been fired stays as it was until it's reopened" {
-  unfired = put_piece(loaded_with([mug()]), two, mug())
+  unfired = put_piece(in_first_bisque([mug()]), two, mug())
   expect set_fired(unfired, first_bisque, true, january(10)) fails Refusal.in_future(_)
   plan = set_fired(unfired, first_bisque, true, january(11))
   expect move_piece(plan, one, second_bisque, :new_top) fails Refusal.fired(_)
@@ -72,18 +74,23 @@ test "lowering the days to fire doesn't bring fired work out sooner" {
 }
 
 test "taking a piece out of a bisque that it isn't in leaves its fired glaze alone" {
-  unfired = fill(plan_with([Piece { ..mug(), bisqued_on: january(2) }]), first_glaze)
+  unfired = fill(three_empty_firings([Piece { ..mug(), bisqued_on: january(2) }]), first_glaze)
   plan = set_fired(unfired, first_glaze, true, january(15))
   expect take_out(plan, one, :bisque).records == plan.records
 }
 
 test "a deleted number isn't used again" {
-  plan = delete_firing(delete_piece(plan_with([mug(), mug()]), two), second_bisque)
+  plan = delete_firing(delete_piece(three_empty_firings([mug(), mug()]), two), second_bisque)
   expect next_piece_id(plan) == PieceId(3) and next_firing_id(plan) == FiringId(4)
 }
 
 test "nor is it in a file that was written by hand, with no last numbers" {
-  by_hand = Plan.of(Records { ..plan_with([mug(), mug()]).records, last_piece: 0, last_firing: 0 })
+  by_hand = Plan.of(Records {
+    ..three_empty_firings([mug(), mug()]).records,
+    last_piece: 0,
+    last_firing: 0,
+  })
+
   plan = delete_firing(delete_piece(by_hand, two), second_bisque)
   expect next_piece_id(plan) == PieceId(3) and next_firing_id(plan) == FiringId(4)
 }
@@ -101,16 +108,21 @@ fn urn(handed_in: Int, due: Int = 29) -> Piece {
 }
 
 test "filling takes the longest wait first, and then the earlier due date" {
-  expect numbers_in(fill(plan_with([urn(6, due: 12), urn(4), urn(5)]), first_bisque), first_bisque)
-    == [[2]]
-  expect numbers_in(fill(plan_with([urn(4), urn(4, due: 20)]), first_bisque), first_bisque) == [[2]]
+  expect numbers_in(
+    fill(three_empty_firings([urn(6, due: 12), urn(4), urn(5)]), first_bisque),
+    first_bisque,
+  ) == [[2]]
+  expect numbers_in(
+    fill(three_empty_firings([urn(4), urn(4, due: 20)]), first_bisque),
+    first_bisque,
+  ) == [[2]]
 }
 
 test "filling passes over what doesn't suit the firing, or wouldn't be ready for it" {
   hot = Piece { ..mug(), bisque: work.Heat { low: 1100, high: 1200 } }
   unglazed = Piece { ..mug(), glaze: none }
   bisqued = Piece { ..mug(), bisqued_on: january(2) }
-  var plan = fill(plan_with([hot, mug(), unglazed, bisqued, urn(12)]), first_bisque)
+  var plan = fill(three_empty_firings([hot, mug(), unglazed, bisqued, urn(12)]), first_bisque)
   plan = fill(fill(plan, second_bisque), first_glaze)
   expect numbers_in(plan, first_bisque) == [[2, 3]] and numbers_in(plan, second_bisque) == [[5]]
   expect numbers_in(plan, first_glaze) == [[2, 4]]
@@ -163,7 +175,7 @@ fn after_step(plan: Plan, step: Step) -> Plan {
 test "no step loses a piece or touches a fired load, and there's always a way back" (
   steps: List<Step>,
 ) {
-  var plan = fill(plan_with([mug(), mug(), urn(4)]), first_bisque)
+  var plan = fill(three_empty_firings([mug(), mug(), urn(4)]), first_bisque)
   for step in steps.first_items(40) {
     next = after_step(plan, step) catch refusal {
       if step is :take_out(_, _) | :fill(_) { expect refusal is :fired(_) }

@@ -2,13 +2,13 @@ import random
 import ./drawn
 import ./driver { Driver, escape }
 import ./queue
-import ./samples { first_bisque, first_glaze, january, loaded_with, mug }
+import ./samples { days_after, first_bisque, first_glaze, in_first_bisque, january, mug, new_year }
 import ./work { Piece }
 
 fn lines(all: [Destination]) -> List<Text> { all.map(each => "{each.title}: {each.outcome}") }
 
 test "each place says what the move would cost, and the cheapest in the first firing is suggested" {
-  plan = changes.put_piece(loaded_with([mug()]), PieceId(2), Piece { ..mug(), height: 300 })
+  plan = changes.put_piece(in_first_bisque([mug()]), PieceId(2), Piece { ..mug(), height: 300 })
   all = list(plan, PieceId(2), :bisque, january(8))
   expect lines(all) == [
     "Firing 1, Mon 11 Jan, new top: fits, 33.5 cm higher",
@@ -20,7 +20,7 @@ test "each place says what the move would cost, and the cheapest in the first fi
 }
 
 test "a firing that the piece can't be in says why" {
-  plan = changes.fill(loaded_with([mug()]), first_glaze)
+  plan = changes.fill(in_first_bisque([mug()]), first_glaze)
   expect lines(list(plan, PieceId(1), :bisque, january(8))).last()
     == "Firing 3, Mon 18 Jan: its glaze firing is 7 days too soon after its bisque"
 }
@@ -31,7 +31,7 @@ type Height = Int where 10 <= it <= 400
 test "a move succeeds just when its place is said to fit" (shapes: List<(Side, Height)>) {
   pieces =
     shapes.first_items(8).map(((width, height)) => Piece { ..mug(), width, depth: 200, height })
-  plan = changes.fill(samples.plan_with(pieces), first_bisque)
+  plan = changes.fill(samples.three_empty_firings(pieces), first_bisque)
   for id, _ in plan.records.pieces {
     for each in list(plan, id, :bisque, january(8)) {
       is_moved = {
@@ -109,7 +109,7 @@ test "on any day, m marks the past firings, and starts on one only if there's no
   var rng = random.new(seed), driver = Driver(drawn.plan(edit rng), (78, 24))
   firings = copy driver.app.plan.records.firings
   for _ in 0..20 {
-    today = drawn.day(rng.between(-7, 13))
+    today = days_after(new_year, rng.between(-7, 13))
     (driver.app.today, driver.app.selected) = (today, rng.below(driver.app.rows.size))
     driver.press("")
     driver.press("m")

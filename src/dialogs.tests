@@ -4,7 +4,7 @@ import ./kiln { Kiln }
 import ./plan { Plan }
 import ./records { Entry, FiringId, Records }
 import ./rows { PieceId }
-import ./samples { january, loaded_with, mug, opened, weekday_plan }
+import ./samples { in_first_bisque, january, mug, no_firings, opened, weekdays_only }
 import ./work { Piece }
 
 test "a piece and a firing are entered from the keyboard" {
@@ -27,7 +27,7 @@ test "Enter goes to the first field that isn't right" {
 }
 
 test "an edit that breaks a rule stays in its form, with the reason" {
-  var driver = Driver(loaded_with([mug()]))
+  var driver = Driver(in_first_bisque([mug()]))
   driver.press("k{clear_field}10\r")
   expect driver.screen().contains("Refused: firing 1: the shelves would be 1 cm too high.")
   expect driver.app.plan.records.kiln.height == 680
@@ -36,7 +36,7 @@ test "an edit that breaks a rule stays in its form, with the reason" {
 }
 
 test "so does closing a day that's needed for glazing" {
-  var driver = Driver(changes.fill(loaded_with([mug()]), samples.first_glaze))
+  var driver = Driver(changes.fill(in_first_bisque([mug()]), samples.first_glaze))
   driver.press("k{"\t".repeat(11)}2027-01-14\r")
   expect driver.screen().contains("Closed 2027-01-14")
     and driver.screen().contains("Refused: piece #1: its glaze firing is 1 day too soon")
@@ -106,7 +106,7 @@ test "w on a piece in its bisque firing says that it has left its glaze firing t
 }
 
 test "deleting asks first, and can be undone" {
-  plan = loaded_with([mug()])
+  plan = in_first_bisque([mug()])
   var driver = Driver(plan)
   driver.press("{down}{down}xn")
   expect driver.app.plan.records == plan.records
@@ -119,7 +119,7 @@ test "deleting asks first, and can be undone" {
 }
 
 test "l deletes a firing and every later unfired one, in one change" {
-  var plan = changes.fill(loaded_with([mug()]), samples.first_glaze)
+  var plan = changes.fill(in_first_bisque([mug()]), samples.first_glaze)
   plan = changes.put_firing(plan, FiringId(4), samples.bisque_on(5))
   plan = changes.put_firing(plan, FiringId(5), samples.bisque_on(20))
   plan = changes.set_fired(plan, samples.second_bisque, true, january(18))
@@ -134,7 +134,7 @@ test "l deletes a firing and every later unfired one, in one change" {
 }
 
 test "l isn't offered for a piece" {
-  plan = loaded_with([mug()])
+  plan = in_first_bisque([mug()])
   var driver = Driver(plan)
   driver.press("{down}{down}xl")
   expect driver.app.plan.records == plan.records and not driver.screen().contains("later")
@@ -157,7 +157,7 @@ test "a plan that has used its last number says so" {
 
 test "a student is looked up by part of a name, and a long list scrolls" {
   var driver =
-    Driver(samples.plan_with(List.filled(9, mug()) + [Piece { ..mug(), student: "Ben" }]))
+    Driver(samples.three_empty_firings(List.filled(9, mug()) + [Piece { ..mug(), student: "Ben" }]))
   driver.press("s")
   expect driver.screen().contains("#1 Mug: due") and not driver.screen().contains("#10 Mug: due")
   driver.press(down.repeat(20))
@@ -169,7 +169,7 @@ test "a student is looked up by part of a name, and a long list scrolls" {
 }
 
 test "n shows a preview, which Esc drops and Enter accepts as one change" {
-  plan = weekday_plan([mug()])
+  plan = no_firings(weekdays_only, [mug()])
   var driver = Driver(plan)
   expect driver.screen().contains("n plan all s students k kiln u undo q quit")
   driver.press("n\r")
@@ -187,13 +187,13 @@ test "n shows a preview, which Esc drops and Enter accepts as one change" {
 }
 
 test "n doesn't plan from yesterday" {
-  var driver = Driver(weekday_plan([mug()]))
+  var driver = Driver(no_firings(weekdays_only, [mug()]))
   driver.press("n{clear_field}-1\r")
   expect driver.app.dialog is some(:form(_)) and driver.screen().contains("From: Today or later")
 }
 
 test "nor does a preview that was left open overnight" {
-  var driver = Driver(weekday_plan([mug()]))
+  var driver = Driver(no_firings(weekdays_only, [mug()]))
   driver.press("n\r")
   driver.app.today = january(9)
   driver.press("\r")
@@ -201,7 +201,7 @@ test "nor does a preview that was left open overnight" {
 }
 
 test "n names a missed firing that holds pieces" {
-  plan = changes.put_firing(weekday_plan([mug()]), FiringId(1), samples.bisque_on(4))
+  plan = changes.put_firing(no_firings(weekdays_only, [mug()]), FiringId(1), samples.bisque_on(4))
   var driver = Driver(changes.fill(plan, FiringId(1)))
   driver.press("n")
   expect driver.app.dialog is none and driver.screen().contains("Refused: firing 1 was missed.")
@@ -210,7 +210,7 @@ test "n names a missed firing that holds pieces" {
 }
 
 test "a long preview scrolls" {
-  var driver = Driver(weekday_plan(List.filled(12, samples.big_piece())))
+  var driver = Driver(no_firings(weekdays_only, List.filled(12, samples.big_piece())))
   driver.press("n\t{clear_field}+30\r")
   last = "#12 Mug, Ana: no firing by Sun 7 Feb"
   expect not driver.screen().contains(last)

@@ -8,7 +8,7 @@ import ./measures { Length }
 import ./plan { Plan }
 import ./records { Entry, FiringId, Records }
 import ./rows { PieceId }
-import ./samples { january, with_firing_days }
+import ./samples { days_after, new_year, with_firing_days }
 import ./shelving
 import ./work { Firing, Heat, Kind, Name, Piece }
 
@@ -26,11 +26,6 @@ pub fn one_of<T: Copy>(edit rng: Rng, items: [T]) -> T {
   rng.choice(items) else panic("there's nothing to choose from")
 }
 
-// Day 0 is the first of January, 2027.
-pub fn day(number: Int) -> Date {
-  january(1).plus_days(number) else panic("there is no such day")
-}
-
 // Half of these are whole centimeters, so that there are ties and exact fits.
 fn length(edit rng: Rng, low: Int, high: Int) -> Length {
   exact = rng.between(low, high)
@@ -43,7 +38,9 @@ pub fn calendar(edit rng: Rng) -> Calendar {
   first = rng.between(-10, 25)
   Calendar {
     weekdays: Set.of(rng.sample(Weekday.all, one_of(edit rng, [1, 3, 5, 5, 6, 7]))),
-    closed: Set.of(day(first).through(day(first + rng.between(-3, 8)))),
+    closed: Set.of(
+      days_after(new_year, first).through(days_after(new_year, first + rng.between(-3, 8)))
+    ),
   }
 }
 
@@ -78,9 +75,13 @@ pub fn piece(edit rng: Rng) -> Piece {
     bisque: Heat { low: one_of(edit rng, [950, 1000]), high: one_of(edit rng, [1000, 1060]) },
     clay_limit: one_of(edit rng, [1000, 1240, 1280, 1280]),
     glaze: if is_glazed { glaze } else { none },
-    handed_in: day(rng.between(-12, -3)),
-    due: day(rng.between(0, 20)),
-    bisqued_on: if is_glazed and rng.chance(0.25) { day(rng.between(-15, 0)) } else { none },
+    handed_in: days_after(new_year, rng.between(-12, -3)),
+    due: days_after(new_year, rng.between(0, 20)),
+    bisqued_on: if is_glazed and rng.chance(0.25) {
+      days_after(new_year, rng.between(-15, 0))
+    } else {
+      none
+    },
   }
 }
 
@@ -113,7 +114,7 @@ pub fn plan(edit rng: Rng) -> Plan {
   }
 
   // The turns are three days apart, or more where closed days keep a firing in the kiln.
-  var starts: List<Int> = [day(-6).day_number()]
+  var starts: List<Int> = [days_after(new_year, -6).day_number()]
   for at in 0..6 {
     starts.push(max(starts[at] + 3, records.kiln.unloading_day(starts[at])))
   }
@@ -132,7 +133,10 @@ pub fn plan(edit rng: Rng) -> Plan {
   }
 
   fired_count = one_of(edit rng, [0, 0, 0, 1, 1, 2, 3, 4])
-  for id in by_date[..fired_count] { term = changes.set_fired(term, id, true, day(90)) }
+  for id in by_date[..fired_count] {
+    term = changes.set_fired(term, id, true, days_after(new_year, 90))
+  }
+
   with_firing_days(term, rng.between(1, 3)) catch _ { term }
 }
 
@@ -150,7 +154,7 @@ pub fn with_pieces_moved_in(edit rng: Rng, take term: Plan, id: FiringId) -> Pla
 // Marks up to two more firings as fired, which are then in the way of any earlier ones that aren't.
 pub fn with_some_fired(edit rng: Rng, take term: Plan) -> Plan {
   for id in rng.sample(term.records.firings.keys(), 2) {
-    term = changes.set_fired(term, id, true, day(90)) catch _ { continue }
+    term = changes.set_fired(term, id, true, days_after(new_year, 90)) catch _ { continue }
   }
 
   term

@@ -6,12 +6,12 @@ import ./changes
 import ./drawn { one_of }
 import ./filling { fill_fairly, mixed_work }
 import ./kiln { Kiln }
-import ./model { Model, days_after, suits }
+import ./model { Model, suits }
 import ./plan { Plan, Refusal }
 import ./planning { Period }
 import ./records { Entry, Records }
 import ./rows { PieceId }
-import ./samples { january, weekday_plan }
+import ./samples { days_after, january, new_year, no_firings, weekdays_only }
 import ./work { Firing, Heat, Kind, Piece }
 
 fn has_say(model: Model, id: PieceId) -> Bool { model.can_fire(id) and model.fits_alone(id) }
@@ -106,7 +106,7 @@ test "any term is planned as the plain planner would, and only gains" (seed: u64
   set_time_limit(120s)
   var rng = random.new(seed)
   plan = drawn.plan(edit rng)
-  (before, today) = (Model.of(plan), drawn.day(rng.between(-12, 4)))
+  (before, today) = (Model.of(plan), days_after(new_year, rng.between(-12, 4)))
   from = days_after(today, one_of(edit rng, [0, 0, 1, 6]))
   period = Period { from, until: days_after(from, rng.between(0, 40)) }
   missed = before.firings.keys().filter(id => {
@@ -140,7 +140,7 @@ fn quiet_term(edit rng: Rng) -> Plan {
 
   var records = Records { kiln }
   for number in 1..=rng.between(2, 6) {
-    handed_in = drawn.day(rng.between(-20, 30))
+    handed_in = days_after(new_year, rng.between(-20, 30))
     due = days_after(handed_in, rng.between(5, 40))
     records.pieces[PieceId(number)] = Entry {
       piece: Piece { ..drawn.piece(edit rng), handed_in, due },
@@ -149,14 +149,15 @@ fn quiet_term(edit rng: Rng) -> Plan {
 
   var plan = Plan.of(records)
   for _ in 0..rng.below(8) {
-    firing = drawn.firing(edit rng, one_of(edit rng, Kind.all), drawn.day(rng.between(0, 40)))
+    firing =
+      drawn.firing(edit rng, one_of(edit rng, Kind.all), days_after(new_year, rng.between(0, 40)))
     plan = changes.put_firing(plan, changes.next_firing_id(plan), firing) catch _ { continue }
   }
 
   plan
 }
 
-const quiet_period = Period { from: drawn.day(0), until: drawn.day(50) }
+const quiet_period = Period { from: new_year, until: days_after(new_year, 50) }
 
 test "the kiln is never idle on the last day that would get a ready piece out on time" (seed: u64) {
   set_time_limit(120s)
@@ -209,7 +210,7 @@ test "200 pieces get all their firings, filled fairly, in at most 17 on average"
   var rng = random.new(1), firing_count = 0
   period = Period { from: january(8), until: days_after(january(8), 90) }
   for _ in 0..40 {
-    var plan = weekday_plan(end_of_term(edit rng))
+    var plan = no_firings(weekdays_only, end_of_term(edit rng))
     records = planning.plan_all(plan, period, january(8)).records
     firing_count += records.firings.size
     expect records.pieces.all((_, entry) => {

@@ -10,7 +10,7 @@ import ./plan { Plan }
 import ./queue
 import ./records { Entry, FiringId, Records }
 import ./rows { PieceId }
-import ./samples { bisque_on, glaze_on, january, mug, numbers_in, opened }
+import ./samples { bisque_on, days_after, glaze_on, january, mug, new_year, numbers_in, opened }
 import ./sheets
 import ./shelving
 import ./storage
@@ -18,20 +18,16 @@ import ./work { Kind, Piece }
 
 const firing = FiringId(1)
 
-fn days_ago(days: Int) -> Date {
-  january(8).plus_days(-days) else panic("there is no such day")
-}
-
 // Sizes are in millimeters.
 fn piece(width: Int, depth: Int, height: Int, waited: Int) -> Piece {
-  Piece { ..mug(), width, depth, height, handed_in: days_ago(waited) }
+  Piece { ..mug(), width, depth, height, handed_in: days_after(january(8), -waited) }
 }
 
 // Returns a plan with one empty firing today, which these pieces are waiting for.
 fn waiting_for(kind: Kind, pieces: [Piece]) -> Plan {
   var records = Records { kiln: Kiln.standard() }
   records.firings[firing] = if kind is :bisque { bisque_on(8) } else { glaze_on(8) }
-  bisqued_on: Date? = if kind is :glaze { days_ago(30) } else { none }
+  bisqued_on: Date? = if kind is :glaze { days_after(january(8), -30) } else { none }
   for at, each in pieces {
     records.pieces[PieceId(at + 1)] = Entry { piece: Piece { ..each, bisqued_on } }
   }
@@ -218,7 +214,7 @@ test "so is one in any kiln, from work that may not suit it" (seed: u64, kind: K
   var rng = random.new(seed)
   for _ in 0..10 {
     var records = Records { kiln: drawn.kiln(edit rng) }
-    records.firings[firing] = drawn.firing(edit rng, kind, drawn.day(-4))
+    records.firings[firing] = drawn.firing(edit rng, kind, days_after(new_year, -4))
     for number in 1..=30 {
       records.pieces[PieceId(number)] = Entry { piece: drawn.piece(edit rng) }
     }

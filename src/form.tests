@@ -1,5 +1,5 @@
 import ./samples {
-  bisque_on, january, mug, plan_with, second_bisque, with_firing_days, with_firings,
+  bisque_on, january, mug, second_bisque, three_empty_firings, with_firing_days, with_firings,
 }
 
 fn mug_with(field: Field, text: Str) -> Piece {
@@ -120,7 +120,7 @@ test "the days to plan start today or later, and end at most 366 days after that
 }
 
 test "a new piece starts from the last, and a new firing on a free day" {
-  plan = plan_with([Piece { ..mug(), student: "Ben", glaze: none }])
+  plan = three_empty_firings([Piece { ..mug(), student: "Ben", glaze: none }])
   piece = new_piece(plan, january(8)).texts
   expect piece[:piece_name] == "" and piece[:student] == "Ben" and piece[:glaze] == ""
   expect new_firing(plan, :glaze, january(8)).texts.values() == ["1240", "2027-01-20"]
@@ -135,7 +135,9 @@ test "b and g offer the day that the last firing is out, and the last heat of th
 }
 
 test "the kiln is free when a fired firing came out, whatever the days to fire are now" {
-  plan =
-    with_firing_days(changes.set_fired(plan_with([]), second_bisque, true, january(18)), each(1, 3))
+  plan = with_firing_days(
+    changes.set_fired(three_empty_firings([]), second_bisque, true, january(18)),
+    each(1, 3),
+  )
   expect new_firing(plan, :glaze, january(18)).texts[:date] == "2027-01-20"
 }

@@ -1,12 +1,9 @@
 import ./rows { Pot }
+import ./samples { pots_of }
 
 // Returns the number and the cost of each tall piece, on a shelf of pieces with these heights.
 fn costs(heights: [Int], is_top: Bool = false) -> List<(Int, Int)> {
-  var pots = List<Pot>()
-  for at, height in heights {
-    pots.push(Pot { id: PieceId(at + 1), width: 50, depth: 50, height })
-  }
-
+  pots = pots_of(heights.map(height => (50, 50, height)))
   groups: List<List<Pot>> = if is_top { [pots] } else { [pots, [pots[0]]] }
   shelves = stack.build(Kiln.standard(), groups)
   tall_pieces(Kiln.standard(), shelves[0]).map((id, cost) => (Int(id), Int(cost)))

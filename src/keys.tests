@@ -7,7 +7,9 @@ import ./outline { Row }
 import ./plan { Plan }
 import ./records { Records }
 import ./rows { PieceId }
-import ./samples { bisques_on, first_bisque, loaded_with, mug, numbers_in, plan_with }
+import ./samples {
+  first_bisque, in_first_bisque, mug, no_firings, numbers_in, three_empty_firings, weekdays_only,
+}
 import ./work { Piece }
 
 // Each of these makes at most one change. A form that's refused is left by Esc.
@@ -101,7 +103,7 @@ test "whatever keys came before, what's added gets a number that nothing has had
 }
 
 test "undo goes back 100 changes, and no further" {
-  var driver = Driver(plan_with([mug()]))
+  var driver = Driver(three_empty_firings([mug()]))
   for _ in 0..102 { driver.press("aJug\t\t10\t\t20\r") }
   expect driver.app.plan.records.pieces.size == 103
   driver.press("u".repeat(102))
@@ -112,7 +114,8 @@ const bowl = PieceId(2)
 
 // The mug is alone on the bottom shelf.
 fn bowl_over_mug() -> Plan {
-  plan = loaded_with([mug(), Piece { ..mug(), name: "Bowl", width: 160, depth: 160, height: 70 }])
+  plan =
+    in_first_bisque([mug(), Piece { ..mug(), name: "Bowl", width: 160, depth: 160, height: 70 }])
   changes.move_piece(plan, bowl, first_bisque, :new_top)
 }
 
@@ -145,7 +148,7 @@ test "there's nothing to undo after such a move of a piece that has a spot reser
 }
 
 test "nor after a form is saved as it was, in a plan that hasn't kept its last number" {
-  var driver = Driver(bisques_on([], [mug()]))
+  var driver = Driver(no_firings(weekdays_only, [mug()]))
   driver.press_on(:waiting(PieceId(1), :bisque), each("e\ru", "k\ru"))
   expect driver.app.notice.text == "There's nothing to undo."
 }

@@ -6,14 +6,15 @@ import ./calendar { Calendar }
 import ./changes
 import ./drawn
 import ./driver { Driver, clear_field }
-import ./model { Finish, Model, days_after }
+import ./model { Finish, Model }
 import ./plan { Plan }
 import ./queue
 import ./records { FiringId }
 import ./rows { PieceId }
 import ./samples {
-  bisque_on, bisqued, bisques_on, first_bisque, first_glaze, glaze_on, glazed_mug, january,
-  loaded_with, mug, plain_mug, plan_with, weekday_plan, weekdays_only, with_calendar, with_firings,
+  bisque_on, bisqued, days_after, first_bisque, first_glaze, glaze_on, in_first_bisque, january,
+  mug, new_year, no_firings, older_taller_mug, students_list, three_empty_firings, unglazed,
+  weekday_bisques, weekdays_only, with_calendar, with_firings,
 }
 import ./shelving
 import ./students
@@ -23,7 +24,7 @@ fn is_first_late(plan: Plan, today: Int) -> Bool { is_late(plan, PieceId(1), jan
 
 // The studio is open every day in this test and the next.
 test "a piece is ready when its last firing is unloaded" {
-  in_bisque = loaded_with([Piece { ..mug(), due: january(17) }])
+  in_bisque = in_first_bisque([Piece { ..mug(), due: january(17) }])
   in_both = changes.fill(in_bisque, first_glaze)
   expect ready_on(in_bisque, PieceId(1), january(8)) is none
   expect ready_on(in_both, PieceId(1), january(8)) == january(17)
@@ -31,11 +32,11 @@ test "a piece is ready when its last firing is unloaded" {
   bisqued = changes.set_fired(in_both, first_bisque, true, january(11))
   expect not is_first_late(bisqued, 17) and is_first_late(bisqued, 18)
   expect not is_first_late(changes.set_fired(bisqued, first_glaze, true, january(15)), 30)
-  expect is_first_late(loaded_with([Piece { ..mug(), glaze: none, due: january(12) }]), 8)
+  expect is_first_late(in_first_bisque([Piece { ..mug(), glaze: none, due: january(12) }]), 8)
 }
 
 test "a waiting piece is late as soon as there's no time for its firings" {
-  waiting = plan_with([mug()])
+  waiting = three_empty_firings([mug()])
   expect not is_first_late(waiting, 23) and is_first_late(waiting, 24)
   bisqued = changes.set_fired(changes.fill(waiting, first_bisque), first_bisque, true, january(11))
   expect not is_first_late(bisqued, 27) and is_first_late(bisqued, 28)
@@ -51,20 +52,24 @@ fn is_marked_late(plan: Plan, number: Int = 1) -> Bool {
   is_late =
     driver.screen().lines().any(line => line.contains("#{number} ") and line.contains("late"))
   driver.press("s")
-  told = driver.screen().lines().any(line => line.contains("#{number} ") and line.contains("LATE"))
-  expect told == is_late
+  is_listed_late =
+    driver.screen().lines().any(line => line.contains("#{number} ") and line.contains("LATE"))
+  expect is_listed_late == is_late
   is_late
 }
 
 test "waiting work is late if the kiln is cooling until it's too late" {
-  cooling = changes.set_fired(bisques_on([8]), first_bisque, true, january(8))
-  expect is_marked_late(with_waiting(cooling, plain_mug(due: each(11, 12))))
-  expect not is_marked_late(with_waiting(cooling, plain_mug(due: 13)))
+  cooling = changes.set_fired(weekday_bisques([8]), first_bisque, true, january(8))
+  expect is_marked_late(with_waiting(cooling, unglazed(older_taller_mug(due: each(11, 12)))))
+  expect not is_marked_late(with_waiting(cooling, unglazed(older_taller_mug(due: 13))))
 }
 
 fn is_late_beside(firing: Firing) -> Bool {
   is_marked_late(
-    with_waiting(with_firings(weekday_plan([]), [firing]), bisqued(glazed_mug(due: 11)))
+    with_waiting(
+      with_firings(no_firings(weekdays_only, []), [firing]),
+      bisqued(older_taller_mug(due: 11)),
+    )
   )
 }
 
@@ -74,8 +79,8 @@ test "an unfired firing is a way out for work that it suits, and in the way of t
 }
 
 test "work that a short period leaves out is counted, unless a firing has a place for it" {
-  urn = Piece { ..plain_mug(due: 12), width: 450, depth: 450, height: 600 }
-  var driver = Driver(weekday_plan([urn, urn, urn, urn]), (78, 40))
+  urn = Piece { ..unglazed(older_taller_mug(due: 12)), width: 450, depth: 450, height: 600 }
+  var driver = Driver(no_firings(weekdays_only, [urn, urn, urn, urn]), (78, 40))
   driver.press("n\t{clear_field}2027-01-12\r")
   some(:preview(preview)) = copy driver.app.dialog else panic("there's a preview")
   expect preview.lines[1..13] == [
@@ -94,24 +99,24 @@ test "work that a short period leaves out is counted, unless a firing has a plac
   ]
 
   driver.press("\r")
-  bead = Piece { ..plain_mug(due: 12), width: 40, depth: 40, height: 20 }
-  plan = with_waiting(with_waiting(driver.app.plan, plain_mug(due: 12)), bead)
+  bead = Piece { ..unglazed(older_taller_mug(due: 12)), width: 40, depth: 40, height: 20 }
+  plan = with_waiting(with_waiting(driver.app.plan, unglazed(older_taller_mug(due: 12))), bead)
   expect is_marked_late(plan, 5) and not is_marked_late(plan, 6)
 }
 
 // The mug's bisque on Monday was missed, and Thursday's firing has the kiln until the 11th.
 fn behind_a_fired_one(due: Int, glaze_day: Int = 13) -> Plan {
-  plan = with_firings(bisques_on([4, 7], [glazed_mug(due)]), [glaze_on(glaze_day)])
+  plan = with_firings(weekday_bisques([4, 7], [older_taller_mug(due)]), [glaze_on(glaze_day)])
   changes.set_fired(plan, FiringId(2), true, january(8))
 }
 
-fn told(plan: Plan) -> Text { students.lines(plan, "", january(8))[1] }
+fn mugs_line(plan: Plan) -> Text { students_list(plan).lines()[1] }
 
 test "there's no ready date if a missed bisque can't have the kiln in time for the glazing" {
-  expect told(behind_a_fired_one(due: 15)) == "  #1 Mug: due Fri 15 Jan (LATE)"
+  expect mugs_line(behind_a_fired_one(due: 15)) == "  #1 Mug: due Fri 15 Jan (LATE)"
   expect is_marked_late(behind_a_fired_one(due: 15))
-  expect told(behind_a_fired_one(due: 18)) == "  #1 Mug: due Mon 18 Jan"
-  expect told(behind_a_fired_one(due: 18, glaze_day: 15))
+  expect mugs_line(behind_a_fired_one(due: 18)) == "  #1 Mug: due Mon 18 Jan"
+  expect mugs_line(behind_a_fired_one(due: 18, glaze_day: 15))
     == "  #1 Mug: due Mon 18 Jan, ready Mon 18 Jan"
 }
 
@@ -120,32 +125,37 @@ test "putting that bisque off gives a ready date again, and makes nothing more l
   driver.press(">")
   expect driver.app.notice.text
     == "Now on Mon 11 Jan. 1 other firing moved. No more pieces are late."
-  expect told(driver.app.plan) == "  #1 Mug: due Fri 15 Jan, ready Mon 18 Jan (LATE)"
+  expect mugs_line(driver.app.plan) == "  #1 Mug: due Fri 15 Jan, ready Mon 18 Jan (LATE)"
 }
 
 test "work in a missed firing is judged as if no unfired firing were in its way, until >" {
-  plan = with_firings(bisques_on([4, 8, 11], [glazed_mug(due: 15)]), [glaze_on(13)])
-  expect told(plan) == "  #1 Mug: due Fri 15 Jan, ready Fri 15 Jan" and not is_marked_late(plan)
+  plan = with_firings(weekday_bisques([4, 8, 11], [older_taller_mug(due: 15)]), [glaze_on(13)])
+  expect mugs_line(plan) == "  #1 Mug: due Fri 15 Jan, ready Fri 15 Jan"
+    and not is_marked_late(plan)
 
   var driver = Driver(plan)
   expect driver.side_panel().contains("Its day has passed. Mark it fired, or edit its date.")
   driver.press(">")
   expect driver.app.notice.text == "Now on Fri 8 Jan. 3 other firings moved. 1 more piece is late."
-  expect told(driver.app.plan) == "  #1 Mug: due Fri 15 Jan, ready Mon 18 Jan (LATE)"
+  expect mugs_line(driver.app.plan) == "  #1 Mug: due Fri 15 Jan, ready Mon 18 Jan (LATE)"
   driver.press("d")
   expect driver.side_panel() == "Fri 8 Jan 2027 This firing has been fired."
 }
 
 test "a piece's last firing waits for the kiln too, if it was missed" {
-  (piece, firing) = each((plain_mug(), bisque_on(4)), (bisqued(glazed_mug(29)), glaze_on(4)))
+  (piece, firing) =
+    each((unglazed(older_taller_mug()), bisque_on(4)), (bisqued(older_taller_mug(29)), glaze_on(4)))
   due = each(12, 13)
-  plan = with_firings(weekday_plan([Piece { ..piece, due: january(due) }]), [firing, bisque_on(7)])
+  plan = with_firings(no_firings(weekdays_only, [Piece { ..piece, due: january(due) }]), [
+    firing,
+    bisque_on(7),
+  ])
   expect is_marked_late(changes.set_fired(plan, FiringId(2), true, january(8))) == (due == 12)
 }
 
 test "a missed firing that has no date left to go to is late" {
   last = Date { year: 9999, month: 12, day: 31 }
-  plan = bisques_on([4], [Piece { ..plain_mug(), due: last }])
+  plan = weekday_bisques([4], [Piece { ..unglazed(older_taller_mug()), due: last }])
   closed = with_calendar(plan, Calendar { ..weekdays_only, closed: Set.of([last]) })
   expect students.lines(closed, "", last)[1] == "  #1 Mug: due Fri 31 Dec (LATE)"
 }
@@ -197,7 +207,7 @@ test "any waiting piece is late just if no firing or move by hand gets it out in
   set_time_limit(120s)
   var rng = random.new(seed)
   plan = drawn.plan(edit rng)
-  (model, today) = (Model.of(plan), drawn.day(rng.between(-12, 8)))
+  (model, today) = (Model.of(plan), days_after(new_year, rng.between(-12, 8)))
   waiting = model.pieces.keys().filter(id => {
     entry = plan.records.pieces[id]
     bisque = plan.records.firing_for(entry, :bisque)

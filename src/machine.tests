@@ -10,7 +10,7 @@ import server/scenarios {
 import ./drawn
 import ./main as kiln_main
 import ./records { Records }
-import ./samples { mug, plan_with }
+import ./samples { mug, three_empty_firings }
 import ./storage
 
 fn on_machine(scene: fn()) { scenarios.run(kiln_main.main, autostart: false, scene) }
@@ -50,7 +50,7 @@ test "a second planner is kept out of an open plan" with scenarios {
   })
 }
 
-fn another_plan() -> Text { storage.encode(plan_with([mug(), mug(), mug()])) }
+fn another_plan() -> Text { storage.encode(three_empty_firings([mug(), mug(), mug()])) }
 
 test "a planner that was left open doesn't save over a plan that took its file's place"
     with scenarios {

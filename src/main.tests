@@ -3,7 +3,7 @@ import clock { FakeClock }
 import sockets { FakeSignals }
 import system { FakeDisk, FakeEnv, FakeLog, FakeStdin, FakeStdout }
 import unix { FakeTerminal }
-import ./samples { bisques_on, dates, january, loaded_with, mug }
+import ./samples { dates, in_first_bisque, january, mug, weekday_bisques }
 
 with Env = FakeEnv.new(),
   Fs, Disk, FileInfo, FileControl = FakeDisk.new(),
@@ -56,7 +56,7 @@ test "firings that were put off have their new dates in the next run"
     with Clock = FakeClock { ms: january(8).start_of_day().ms() } {
   run_as_written()
   io.make_folders("kiln-plan")
-  io.save("kiln-plan/plan.json", storage.encode(bisques_on([11, 13, 18, 25])))
+  io.save("kiln-plan/plan.json", storage.encode(weekday_bisques([11, 13, 18, 25])))
   Stdin.after(1s, ">>>uq")
   expect main() == 0
   expect dates(existing_plan("kiln-plan"))
@@ -75,7 +75,7 @@ test "a plan that can't be saved says so, and is printed at the end" {
 
 test "a file that's damaged or breaks a rule is refused, and left alone" {
   run_as_written()
-  too_tall = storage.encode(loaded_with([mug()])).replace(`"height":80`, `"height":800`)
+  too_tall = storage.encode(in_first_bisque([mug()])).replace(`"height":80`, `"height":800`)
   (contents, reason) = each((Text("shopping list"), "is damaged"), (too_tall, "15 cm too high"))
   io.make_folders("kiln-plan")
   io.save("kiln-plan/plan.json", contents)

@@ -5,7 +5,7 @@ import ./kiln { Kiln }
 import ./plan { Plan }
 import ./records { FiringId }
 import ./rows { Footprint, PieceId }
-import ./samples { january }
+import ./samples { days_after, january }
 import ./shelving { Slot }
 import ./work { Firing, Kind, Piece }
 
@@ -36,10 +36,6 @@ pub fn Model.of(plan: Plan) -> Model {
 pub fn Model.firing_with(self, piece: PieceId, kind: Kind) -> FiringId? {
   @firings.keys()
     .first_where(id => @firings[id].kind == kind and @shelves[id].any(shelf => shelf.has(piece)))
-}
-
-pub fn days_after(date: Date, days: Int) -> Date {
-  date.plus_days(days) else panic("there is no such day")
 }
 
 pub fn Model.is_open(self, date: Date) -> Bool {

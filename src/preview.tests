@@ -5,7 +5,8 @@ import ./drawn
 import ./model { Model, written }
 import ./planning { Period }
 import ./samples {
-  bisque_on, bisqued, closing, first_bisque, glaze_on, january, mug, weekday_plan, with_calendar,
+  bisque_on, bisqued, closing, days_after, first_bisque, glaze_on, january, mug, new_year,
+  no_firings, weekdays_only, with_calendar,
 }
 import ./students
 import ./work { Piece }
@@ -17,7 +18,7 @@ fn shown(plan: Plan, from: Date = january(8), until: Date = january(31)) -> Text
 
 fn late_mug_and_slab() -> Plan {
   slab = Piece { ..mug(), name: "Slab", width: 600, depth: 600, height: 100 }
-  weekday_plan([Piece { ..mug(), due: january(14) }, slab])
+  no_firings(weekdays_only, [Piece { ..mug(), due: january(14) }, slab])
 }
 
 test "the firings come between the totals and the lists" {
@@ -49,7 +50,7 @@ test "a piece that the period is too short for is listed with its last day" {
 }
 
 test "the last day out counts closed days" {
-  plan = weekday_plan([mug()])
+  plan = no_firings(weekdays_only, [mug()])
   expect shown(plan, from: january(9)).contains("listed comes out on Mon 18 Jan.\n0 unfinished")
   expect shown(with_calendar(plan, closing(11, 15))).contains("listed comes out on Fri 22 Jan.")
   last = Date.of(9999, 12, 31) else panic("that's a date")
@@ -57,7 +58,8 @@ test "the last day out counts closed days" {
 }
 
 test "a firing that was there is listed with just what it gains, if it gains anything" {
-  var plan = changes.put_firing(weekday_plan([bisqued(mug())]), FiringId(1), glaze_on(8))
+  var plan =
+    changes.put_firing(no_firings(weekdays_only, [bisqued(mug())]), FiringId(1), glaze_on(8))
   plan = changes.put_firing(changes.fill(plan, FiringId(1)), FiringId(2), bisque_on(20))
   expect shown(changes.put_piece(plan, PieceId(2), bisqued(mug()))) == """
     0 new firings. The last one listed comes out on Mon 11 Jan.
@@ -70,7 +72,7 @@ test "a firing that was there is listed with just what it gains, if it gains any
 
 test "with nothing to add there are still the lists, which leave out finished work" {
   finished = Piece { ..mug(), glaze: none, due: january(5) }
-  var plan = changes.put_firing(weekday_plan([finished]), first_bisque, bisque_on(4))
+  var plan = changes.put_firing(no_firings(weekdays_only, [finished]), first_bisque, bisque_on(4))
   plan = changes.set_fired(changes.fill(plan, first_bisque), first_bisque, true, january(8))
   plan = changes.put_piece(plan, PieceId(2), Piece { ..mug(), clay_limit: 1100, due: january(9) })
   expect shown(plan) == """
@@ -103,11 +105,12 @@ fn expected_reason(model: Model, id: PieceId, until: Date) -> Text? {
 
 test "any preview has each new place, each late piece and each that lacks a firing" (seed: u64) {
   var rng = random.new(seed)
-  (plan, today, until) = (drawn.plan(edit rng), drawn.day(-6), drawn.day(rng.between(-6, 30)))
+  (plan, today, until) =
+    (drawn.plan(edit rng), days_after(new_year, -6), days_after(new_year, rng.between(-6, 30)))
   now = planning.plan_all(plan, Period { from: today, until }, today)
   (before, after) = (Model.of(plan), Model.of(now))
   all = lines(plan.records, now, until, today)
-  told = students.lines(now, "", today)
+  listed = students.lines(now, "", today)
 
   var late = List<Text>(), lacking = List<Text>(), places = 0
   for id, piece in after.pieces {
@@ -115,7 +118,7 @@ test "any preview has each new place, each late piece and each that lacks a firi
     last = after.firing_with(id, if piece.glaze is none { :bisque } else { :glaze })
     is_finished = last is some(number) and after.firings[number].is_fired
     if not is_finished
-        and told.any(line => line.starts_with("  #{id} ") and line.ends_with("(LATE)")) {
+        and listed.any(line => line.starts_with("  #{id} ") and line.ends_with("(LATE)")) {
       late.push("{name}: due {written(piece.due)}")
     }
 

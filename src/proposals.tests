@@ -1,10 +1,13 @@
-import ./samples { big_piece, bisqued, january, mug, numbers_in, weekday_plan, with_glaze }
+import ./samples {
+  big_piece, bisqued, january, mug, no_firings, numbers_in, weekdays_only, with_glaze,
+}
 import ./work { Piece }
 
 // Returns the heat and the pieces of the firing that's added on Friday the 8th.
 fn added(pieces: [Piece]) -> Text {
   var chooser = Chooser()
-  plan = chooser.with_new_firing(weekday_plan(pieces), january(8), january(8)) else return "none"
+  plan = chooser.with_new_firing(no_firings(weekdays_only, pieces), january(8), january(8))
+    else return "none"
   id = FiringId(1)
   "{plan.records.firings[id].heat_label()} {numbers_in(plan, id).join([]).sorted()}"
 }

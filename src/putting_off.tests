@@ -4,23 +4,31 @@ import ./driver { Driver, down, escape, left }
 import ./outline { Row }
 import ./rows { PieceId }
 import ./samples {
-  bisqued, bisques_on, dates, first_bisque, glaze_on, glazed_mug, january, plain_mug, weekday_plan,
-  with_firings,
+  bisqued, dates, first_bisque, glaze_on, january, no_firings, older_taller_mug, unglazed,
+  weekday_bisques, weekdays_only, with_firings,
 }
 import ./work { Piece }
 
 // Presses the keys, and expects this whole line on the screen.
-fn expect_told(edit driver: Driver, keys: Str, message: Str) {
+fn expect_message(edit driver: Driver, keys: Str, message: Str) {
   driver.press(keys)
   expect driver.screen().lines().has(message)
 }
 
 test "each press puts the firing off a day more, and is one change to undo" {
-  var driver = Driver(bisques_on([11, 13, 18, 25]))
+  var driver = Driver(weekday_bisques([11, 13, 18, 25]))
   expect driver.screen().contains("f fill p print d mark fired > put off e edit x delete")
-  expect_told(edit driver, ">", "Now on Tue 12 Jan. 1 other firing moved. No more pieces are late.")
-  expect_told(edit driver, ">", "Now on Wed 13 Jan. 1 other firing moved. No more pieces are late.")
-  expect_told(
+  expect_message(
+    edit driver,
+    ">",
+    "Now on Tue 12 Jan. 1 other firing moved. No more pieces are late.",
+  )
+  expect_message(
+    edit driver,
+    ">",
+    "Now on Wed 13 Jan. 1 other firing moved. No more pieces are late.",
+  )
+  expect_message(
     edit driver,
     ">",
     "Now on Thu 14 Jan. 2 other firings moved. No more pieces are late.",
@@ -31,7 +39,7 @@ test "each press puts the firing off a day more, and is one change to undo" {
 }
 
 test "a missed firing that's put off keeps its load, and no longer stops n" {
-  plan = bisques_on([4, 6, 11], [plain_mug()])
+  plan = weekday_bisques([4, 6, 11], [unglazed(older_taller_mug())])
   var driver = Driver(plan)
   driver.press("n")
   expect driver.screen().contains("firing 1 was missed")
@@ -44,7 +52,12 @@ test "a missed firing that's put off keeps its load, and no longer stops n" {
 }
 
 fn with_second_fired() -> Plan {
-  changes.set_fired(bisques_on([4, 7, 11], [plain_mug()]), FiringId(2), true, january(8))
+  changes.set_fired(
+    weekday_bisques([4, 7, 11], [unglazed(older_taller_mug())]),
+    FiringId(2),
+    true,
+    january(8),
+  )
 }
 
 test "the selection follows the firing past a fired one" {
@@ -57,7 +70,7 @@ test "the selection follows the firing past a fired one" {
 }
 
 test "on any other row, > isn't offered and changes nothing" {
-  plan = changes.put_piece(with_second_fired(), PieceId(2), plain_mug())
+  plan = changes.put_piece(with_second_fired(), PieceId(2), unglazed(older_taller_mug()))
   var driver = Driver(plan)
   row = each(
     Row.firing(FiringId(2)),
@@ -74,13 +87,13 @@ test "on any other row, > isn't offered and changes nothing" {
 }
 
 test "nor does it reach the firing through a dialog" {
-  var driver = Driver(bisques_on([11]))
+  var driver = Driver(weekday_bisques([11]))
   driver.press(each("e", "x", "p", "s", "n\r") + ">")
   expect dates(driver.app.plan) == ["Mon 11 Jan"]
 }
 
 test "a firing keeps its closed day until it has to move" {
-  var driver = Driver(bisques_on([12, 16]))
+  var driver = Driver(weekday_bisques([12, 16]))
   driver.press(">")
   expect dates(driver.app.plan) == ["Wed 13 Jan", "Sat 16 Jan"]
   expect driver.screen().contains("Firing 2: Bisque 1000°C, Sat 16 Jan closed")
@@ -90,15 +103,21 @@ test "a firing keeps its closed day until it has to move" {
 }
 
 test "a piece is counted when it becomes late, and the sheets have the new dates" {
-  var driver = Driver(with_firings(weekday_plan([bisqued(glazed_mug(due: 15))]), [glaze_on(13)]))
-  expect_told(edit driver, ">", "Now on Thu 14 Jan. No other firing moved. 1 more piece is late.")
+  var driver = Driver(
+    with_firings(no_firings(weekdays_only, [bisqued(older_taller_mug(due: 15))]), [glaze_on(13)])
+  )
+  expect_message(
+    edit driver,
+    ">",
+    "Now on Thu 14 Jan. No other firing moved. 1 more piece is late.",
+  )
   driver.press("p")
   expect driver.screen().contains("FIRING 1: Glaze 1240°C on Thu 14 Jan 2027")
   driver.press(escape)
   driver.press("s")
   expect driver.screen().contains("#1 Mug: due Fri 15 Jan, ready Mon 18 Jan (LATE)")
   driver.press(escape)
-  expect_told(
+  expect_message(
     edit driver,
     ">",
     "Now on Fri 15 Jan. No other firing moved. No more pieces are late.",
@@ -110,12 +129,16 @@ test "a piece is counted when it becomes late, and the sheets have the new dates
 test "the count has pieces of the other firings and those still waiting, but none that was late" {
   // The first is late already, the second will wait for its glaze, and the third is in firing 2.
   pieces = [
-    plain_mug(due: 12),
-    glazed_mug(due: 18),
-    Piece { ..plain_mug(due: 15), handed_in: january(13) },
+    unglazed(older_taller_mug(due: 12)),
+    older_taller_mug(due: 18),
+    Piece { ..unglazed(older_taller_mug(due: 15)), handed_in: january(13) },
   ]
-  var driver = Driver(bisques_on([11, 13], pieces))
-  expect_told(edit driver, ">", "Now on Tue 12 Jan. 1 other firing moved. 2 more pieces are late.")
+  var driver = Driver(weekday_bisques([11, 13], pieces))
+  expect_message(
+    edit driver,
+    ">",
+    "Now on Tue 12 Jan. 1 other firing moved. 2 more pieces are late.",
+  )
 }
 
 test "the message for > fits in 80 columns, even with millions of pieces" {

@@ -1,17 +1,14 @@
 // The standard shelf is 520 by 460, with 450 between its posts, and pots stand 10 apart.
+import ./samples { pots_of }
+
 type Side = Int where 1 <= it <= 300
 
-fn pots_of(footprints: [(Int, Int)]) -> List<Pot> {
-  var pots = List<Pot>()
-  for at, (width, depth) in footprints {
-    pots.push(Pot { id: PieceId(at + 1), width, depth, height: 50 })
-  }
-
-  pots
+fn low_pots(footprints: [(Int, Int)]) -> List<Pot> {
+  pots_of(footprints.map(((width, depth)) => (width, depth, 50)))
 }
 
 fn corners(footprints: [(Int, Int)], has_posts: Bool = true) -> List<(Int, Int, Int)>? {
-  spots = try lay_out(Kiln.standard(), pots_of(footprints), has_posts)
+  spots = try lay_out(Kiln.standard(), low_pots(footprints), has_posts)
   spots.map(spot => (Int(spot.pot.id), spot.x, spot.y))
 }
 
@@ -36,7 +33,7 @@ test "what fits still fits without one of its pots, or without the posts" (
   footprints: List<(Side, Side)>,
 ) {
   kiln = Kiln.standard()
-  var pots = pots_of(footprints.map(((width, depth)) => (Int(width), Int(depth))))
+  var pots = low_pots(footprints.map(((width, depth)) => (Int(width), Int(depth))))
   while lay_out(kiln, pots, true) is none { _ = pots.pop() }
   expect lay_out(kiln, pots, false) is not none
   for gone in pots {
@@ -46,7 +43,7 @@ test "what fits still fits without one of its pots, or without the posts" (
 
 // The last pot has the reservation. Returns each pot's number, corner and turned footprint.
 fn spots_with(footprints: [(Int, Int)], long: Int, short: Int) -> List<(Int, Int, Int, Int, Int)>? {
-  var pots = pots_of(footprints)
+  var pots = low_pots(footprints)
   pots[pots.size - 1].reserved = Footprint { long, short }
   spots = try lay_out(Kiln.standard(), pots, has_posts: false)
   spots.map(spot => (Int(spot.pot.id), spot.x, spot.y, Int(spot.across), Int(spot.deep)))

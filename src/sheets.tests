@@ -4,14 +4,18 @@ import ./drawn
 import ./kiln { Kiln }
 import ./model { Model, written }
 import ./rows { PieceId, Spot }
-import ./samples { first_bisque, first_glaze, january, loaded_with, mug }
+import ./samples { days_after, first_bisque, first_glaze, in_first_bisque, january, mug, new_year }
 import ./work { Piece }
 
 test "a loading sheet gives each shelf's posts, and each piece's place" {
   vase = Piece { ..mug(), name: "Vase", student: "Zoë", height: 280 }
   dish = Piece { ..mug(), name: "Dish", width: 200, depth: 400, height: 35 }
-  plan =
-    changes.move_piece(loaded_with([mug(), vase, dish, mug()]), PieceId(4), first_bisque, :new_top)
+  plan = changes.move_piece(
+    in_first_bisque([mug(), vase, dish, mug()]),
+    PieceId(4),
+    first_bisque,
+    :new_top,
+  )
   sheet = loading_sheet(plan, first_bisque, january(8)) else panic("it's unfired")
   expect sheet.file_name == "firing-1.txt"
   expect sheet.text == """
@@ -35,12 +39,12 @@ test "a loading sheet gives each shelf's posts, and each piece's place" {
 }
 
 test "a firing that's fired, or unknown, has no sheet" {
-  plan = changes.set_fired(loaded_with([mug()]), first_bisque, true, january(11))
+  plan = changes.set_fired(in_first_bisque([mug()]), first_bisque, true, january(11))
   expect loading_sheet(plan, each(first_bisque, FiringId(9)), january(11)) is none
 }
 
 test "a glaze sheet warns until its pieces' bisque has been fired" {
-  unfired = changes.fill(loaded_with([mug()]), first_glaze)
+  unfired = changes.fill(in_first_bisque([mug()]), first_glaze)
   fired = changes.set_fired(unfired, first_bisque, true, january(11))
   warning = "CHECK FIRST: some of this work is in bisque firing 1, not yet fired."
   expect loading_sheet(unfired, first_glaze, january(15)) is some(before)
@@ -129,7 +133,7 @@ test "every line of any sheet says what's in the plan" (seed: u64) {
   var rng = random.new(seed)
   for _ in 0..5 {
     plan = drawn.plan(edit rng)
-    today = drawn.day(rng.between(-200, 200))
+    today = days_after(new_year, rng.between(-200, 200))
     for id, firing in plan.records.firings {
       printed = loading_sheet(plan, id, today)
       expect (printed is none) == firing.is_fired

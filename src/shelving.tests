@@ -1,19 +1,11 @@
+import ./samples { pots_of }
+
 type Side = Int where 20 <= it <= 530
 type Height = Int where 10 <= it <= 400
 data Shape { width: Side, depth: Side, height: Height }
 
-fn pots_of(shapes: [Shape]) -> List<Pot> {
-  var pots = List<Pot>()
-  for at, shape in shapes {
-    pots.push(Pot {
-      id: rows.PieceId(at + 1),
-      width: shape.width,
-      depth: shape.depth,
-      height: shape.height,
-    })
-  }
-
-  pots
+fn shaped(shapes: [Shape]) -> List<Pot> {
+  pots_of(shapes.map(shape => (Int(shape.width), Int(shape.depth), Int(shape.height))))
 }
 
 // Four of these fill a shelf.
@@ -26,22 +18,22 @@ fn heights(groups: [List<Pot>]) -> List<List<Int>> {
 fn ids(groups: [List<Pot>]) -> List<List<PieceId>> { groups.map(pots => pots.map(pot => pot.id)) }
 
 test "tall pots end up together, in whatever order they came" {
-  queue = pots_of([300, 30, 300, 30, 30, 300, 30, 300].map(height => quarter(height)))
+  queue = shaped([300, 30, 300, 30, 30, 300, 30, 300].map(height => quarter(height)))
   expect heights(filled(Kiln.standard(), [], queue)) == [[30, 30, 30, 30], [300, 300, 300, 300]]
 }
 
 test "a wide platter goes on top, though it's short" {
-  queue = pots_of([Shape { width: 500, depth: 455, height: 20 }, quarter(200), quarter(200)])
+  queue = shaped([Shape { width: 500, depth: 455, height: 20 }, quarter(200), quarter(200)])
   expect heights(filled(Kiln.standard(), [], queue)) == [[200, 200], [20]]
 }
 
 test "new shelves go under a top shelf that no post clears" {
-  pots = pots_of([Shape { width: 500, depth: 455, height: 400 }, quarter(30), quarter(30)])
+  pots = shaped([Shape { width: 500, depth: 455, height: 400 }, quarter(30), quarter(30)])
   expect heights(filled(Kiln.standard(), [[pots[0]]], pots[1..])) == [[30, 30], [400]]
 }
 
 test "newer work never takes the place of older work" (shapes: List<Shape>, cut: u8) {
-  queue = pots_of(shapes.first_items(30))
+  queue = shaped(shapes.first_items(30))
   older = queue[..cut % (queue.size + 1)]
   alone = ids(filled(Kiln.standard(), [], older)).join([])
   with_newer = ids(filled(Kiln.standard(), [], queue)).join([])
@@ -57,7 +49,7 @@ test "what's filled fits, keeps the first shelves together, and passes over only
   cut: u8,
 ) {
   kiln = Kiln.standard()
-  pots = pots_of(shapes.first_items(30))
+  pots = shaped(shapes.first_items(30))
   first_count = cut % (pots.size + 1)
   kept = filled(kiln, [], pots[..first_count])
   groups = filled(kiln, kept, pots[first_count..])

@@ -6,7 +6,9 @@ import ./drawn
 import ./model { Model }
 import ./plan { Plan, Refusal }
 import ./rows { PieceId }
-import ./samples { first_bisque, first_glaze, january, mug, numbers_in, opened, plan_with }
+import ./samples {
+  first_bisque, first_glaze, january, mug, numbers_in, opened, three_empty_firings,
+}
 import ./storage
 import ./work { Piece }
 
@@ -16,7 +18,10 @@ fn crock(width: Int, depth: Int) -> Piece { Piece { ..mug(), width, depth, heigh
 
 // #1 and #3 share the back row. If #3 were packed after #2, it would need a third row.
 fn tight_shelf() -> Plan {
-  changes.fill(plan_with([crock(220, 220), crock(520, 210), crock(220, 220)]), first_bisque)
+  changes.fill(
+    three_empty_firings([crock(220, 220), crock(520, 210), crock(220, 220)]),
+    first_bisque,
+  )
 }
 
 fn resized(plan: Plan, number: Int, width: Int, depth: Int) -> Plan {
@@ -39,7 +44,7 @@ test "it keeps its place in both firings, and in a fired one that's then reopene
 }
 
 test "the room that it gives up is free for others, which can then be made smaller too" {
-  var plan = plan_with([crock(500, 450), crock(520, 210), crock(220, 220)])
+  var plan = three_empty_firings([crock(500, 450), crock(520, 210), crock(220, 220)])
   plan = changes.fill(resized(changes.fill(plan, first_bisque), 1, 220, 220), first_bisque)
   expect numbers_in(resized(plan, 3, 220, 200), first_bisque) == [[1, 2, 3]]
 }

@@ -10,11 +10,12 @@ import ./outline
 import ./plan { Plan }
 import ./records { FiringId, Records }
 import ./rows { PieceId }
+import ./samples { days_after, new_year }
 import ./shelving { Slot }
 import ./storage
 import ./work { DaysTaken, Firing, Kind, Piece }
 
-const today = drawn.day(9)
+const today = days_after(new_year, 9)
 
 type Step =
   | set_kiln(Kiln)
@@ -32,7 +33,7 @@ type Step =
 
 fn draw_step(edit rng: Rng, plan: Plan) -> Step {
   kind = one_of(edit rng, Kind.all)
-  date = drawn.day(rng.between(-8, 24))
+  date = days_after(new_year, rng.between(-8, 24))
   add_piece = Step.put_piece(changes.next_piece_id(plan), drawn.piece(edit rng))
   add_firing = Step.put_firing(changes.next_firing_id(plan), drawn.firing(edit rng, kind, date))
   id = rng.choice(plan.records.firings.keys()) else return add_firing

@@ -4,15 +4,15 @@ import ./changes
 import ./drawn
 import ./model { Finish, Model, written }
 import ./samples {
-  first_bisque, first_glaze, glazed_mug, january, loaded_with, mug, opened, plan_with, weekday_plan,
-  with_firing_days,
+  days_after, first_bisque, first_glaze, in_first_bisque, january, mug, new_year, no_firings,
+  older_taller_mug, opened, three_empty_firings, weekdays_only, with_firing_days,
 }
 import ./storage
 import ./work { Piece }
 
 test "each student is told the firings that have their work" {
   tile = Piece { ..mug(), name: "Tile", student: "Émile", glaze: none, due: january(12) }
-  var plan = changes.fill(loaded_with([Piece { ..mug(), student: "Zed" }, tile]), first_glaze)
+  var plan = changes.fill(in_first_bisque([Piece { ..mug(), student: "Zed" }, tile]), first_glaze)
   plan = changes.set_fired(plan, first_bisque, true, january(11))
   plan =
     changes.put_piece(plan, PieceId(3), Piece { ..mug(), student: "zed", bisqued_on: january(2) })
@@ -35,7 +35,7 @@ test "each student is told the firings that have their work" {
 }
 
 test "work isn't called ready when its firings never happened" {
-  plan = changes.fill(loaded_with([mug()]), first_glaze)
+  plan = changes.fill(in_first_bisque([mug()]), first_glaze)
   expect lines(plan, "", january(30)) == [
     "Ana",
     "  #1 Mug: due Fri 29 Jan (LATE)",
@@ -46,7 +46,7 @@ test "work isn't called ready when its firings never happened" {
 }
 
 test "nor when a missed bisque leaves no time to glaze" {
-  plan = changes.fill(loaded_with([Piece { ..mug(), due: january(19) }]), first_glaze)
+  plan = changes.fill(in_first_bisque([Piece { ..mug(), due: january(19) }]), first_glaze)
   expect lines(plan, "", january(13))[1] == "  #1 Mug: due Tue 19 Jan, ready Sun 17 Jan"
   expect lines(plan, "", january(14))[1] == "  #1 Mug: due Tue 19 Jan (LATE)"
 }
@@ -101,10 +101,10 @@ test "a plan from before there were open days is open every day, and has the sam
 
 test "work that can never be fired says why, and isn't late for that" {
   (usual, slab) = (
-    glazed_mug(due: 29),
-    Piece { ..glazed_mug(due: 29), name: "Slab", width: 900, depth: 100, height: 10 },
+    older_taller_mug(due: 29),
+    Piece { ..older_taller_mug(due: 29), name: "Slab", width: 900, depth: 100, height: 10 },
   )
-  plan = weekday_plan([
+  plan = no_firings(weekdays_only, [
     slab,
     usual,
     Piece { ..usual, clay_limit: 1100 },
@@ -129,14 +129,14 @@ test "work that can never be fired says why, and isn't late for that" {
 }
 
 test "a firing that it does have is still given" {
-  expect lines(loaded_with([Piece { ..mug(), clay_limit: 1100 }]), "", january(8))[2..4] == [
+  expect lines(in_first_bisque([Piece { ..mug(), clay_limit: 1100 }]), "", january(8))[2..4] == [
     "      Bisque: firing 1, planned for Mon 11 Jan, out on Wed 13 Jan",
     "      Glaze:  can't fire",
   ]
 }
 
 test "a search ignores case" {
-  plan = plan_with([mug(), Piece { ..mug(), student: "Émile" }])
+  plan = three_empty_firings([mug(), Piece { ..mug(), student: "Émile" }])
   expect lines(plan, "éM", january(8)).first() == "Émile"
   expect lines(plan, "Ben", january(8)).is_empty()
 }
@@ -202,7 +202,7 @@ test "every line of any list says what's in the plan, and a search finds just it
   var rng = random.new(seed)
   for _ in 0..5 {
     plan = drawn.plan(edit rng)
-    (model, today) = (Model.of(plan), drawn.day(rng.between(-15, 20)))
+    (model, today) = (Model.of(plan), days_after(new_year, rng.between(-15, 20)))
     heading: List<Text> = ["WHERE IS MY WORK? As planned on {written(today)} {today.year}", ""]
     expect sheet(plan, today).text
       == (heading + expected_lines(model, class_list, today)).join("\n")
