@@ -129,76 +129,3 @@ test "filling passes over what doesn't suit the firing, or wouldn't be ready for
   expect queue.waiting(plan.records, :bisque) == [one]
     and queue.waiting(plan.records, :glaze) == [PieceId(5)]
 }
-
-// Ids and slots are picked by position from what's there, so that every step is a possible one.
-type Side = Int where 60 <= it <= 460
-type Height = Int where 10 <= it <= 400
-type Day = Int where 4 <= it <= 28
-
-type Step =
-  | add(width: Side, depth: Side, height: Height)
-  | resize(piece: u8, height: Height)
-  | move(piece: u8, firing: u8, slot: u8)
-  | take_out(piece: u8, Kind)
-  | fill(firing: u8)
-  | redate(firing: u8, Day)
-  | toggle_fired(firing: u8)
-
-fn after_step(plan: Plan, step: Step) -> Plan {
-  records = plan.records
-  (pieces, firings) = (records.pieces.keys(), records.firings.keys())
-  match step {
-    :add(width, depth, height) =>
-      put_piece(plan, next_piece_id(plan), Piece { ..mug(), width, depth, height })
-    :resize(piece, height) => {
-      id = pieces[piece % pieces.size]
-      put_piece(plan, id, Piece { ..records.pieces[id].piece, height })
-    }
-    :move(piece, firing, slot) => {
-      id = firings[firing % firings.size]
-      slots = shelving.slots(records.groups(id).size)
-      move_piece(plan, pieces[piece % pieces.size], id, slots[slot % slots.size])
-    }
-    :take_out(piece, kind) => take_out(plan, pieces[piece % pieces.size], kind)
-    :fill(firing) => fill(plan, firings[firing % firings.size])
-    :redate(firing, day) => {
-      id = firings[firing % firings.size]
-      put_firing(plan, id, Firing { ..records.firings[id], date: january(day) })
-    }
-    :toggle_fired(firing) => {
-      id = firings[firing % firings.size]
-      set_fired(plan, id, not records.firings[id].is_fired, january(31))
-    }
-  }
-}
-
-test "no step loses a piece or touches a fired load, and there's always a way back" (
-  steps: List<Step>,
-) {
-  var plan = fill(three_empty_firings([mug(), mug(), urn(4)]), first_bisque)
-  for step in steps.first_items(40) {
-    next = after_step(plan, step) catch refusal {
-      if step is :take_out(_, _) | :fill(_) { expect refusal is :fired(_) }
-      continue
-    }
-
-    expect next.records.pieces.size
-      == plan.records.pieces.size + if step is :add(_, _, _) { 1 } else { 0 }
-    for id, firing in plan.records.firings {
-      if firing.is_fired { expect numbers_in(next, id) == numbers_in(plan, id) }
-    }
-
-    // Each piece is listed exactly once for its bisque, and at most once for its glaze.
-    for kind in Kind.all {
-      var listed = queue.waiting(next.records, kind).map(id => Int(id))
-      for id, firing in next.records.firings {
-        if firing.kind == kind { listed.append(numbers_in(next, id).join([])) }
-      }
-
-      expect Set.of(listed).size == listed.size
-      if kind is :bisque { expect listed.size == next.records.pieces.size }
-    }
-
-    plan = next
-  }
-}

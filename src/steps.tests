@@ -1,7 +1,7 @@
 // Takes drawn steps of every kind, in the planner and in a plain model of it.
 import json
 import random { Rng }
-import time
+import time { Date }
 import ./changes
 import ./drawn { one_of }
 import ./kiln { Kiln }
@@ -10,12 +10,10 @@ import ./outline
 import ./plan { Plan }
 import ./records { FiringId, Records }
 import ./rows { PieceId }
-import ./samples { days_after, new_year }
+import ./samples { days_after, first_bisque, january, mug, new_year, three_empty_firings }
 import ./shelving { Slot }
 import ./storage
 import ./work { DaysTaken, Firing, Kind, Piece }
-
-const today = days_after(new_year, 9)
 
 type Step =
   | set_kiln(Kiln)
@@ -34,6 +32,7 @@ type Step =
 fn draw_step(edit rng: Rng, plan: Plan) -> Step {
   kind = one_of(edit rng, Kind.all)
   date = days_after(new_year, rng.between(-8, 24))
+  height = rng.between(10, 400)
   add_piece = Step.put_piece(changes.next_piece_id(plan), drawn.piece(edit rng))
   add_firing = Step.put_firing(changes.next_firing_id(plan), drawn.firing(edit rng, kind, date))
   id = rng.choice(plan.records.firings.keys()) else return add_firing
@@ -43,7 +42,7 @@ fn draw_step(edit rng: Rng, plan: Plan) -> Step {
   pieces = plan.records.pieces.keys()
   suited = pieces.filter(each => changes.joining_problem(plan, each, id) is none)
   piece = rng.choice(if rng.chance(0.7) { suited } else { pieces }) else return add_piece
-  match rng.below(33) {
+  match rng.below(35) {
     0..=1 => add_piece
     2..=3 if shelves > 1 => :swap(id, rng.below(shelves - 1), shelves - 1)
     4..=5 => add_firing
@@ -61,11 +60,13 @@ fn draw_step(edit rng: Rng, plan: Plan) -> Step {
     23 => :set_kiln(Kiln { ..plan.records.kiln, calendar: drawn.calendar(edit rng) })
     24 if rng.chance(0.3) => :delete_from(id)
     30..=32 => :put_off(id)
+    33 => :put_piece(piece, Piece { ..plan.records.pieces[piece].piece, height })
+    34 if not firing.is_fired => :put_firing(id, Firing { ..firing, date })
     else => :move(piece, id, one_of(edit rng, shelving.slots(shelves)))
   }
 }
 
-fn carried_out(plan: Plan, step: Step) -> Plan {
+fn carried_out(plan: Plan, step: Step, today: Date) -> Plan {
   match step {
     :set_kiln(kiln) => changes.set_kiln(plan, kiln)
     :put_piece(id, piece) => changes.put_piece(plan, id, piece)
@@ -83,7 +84,7 @@ fn carried_out(plan: Plan, step: Step) -> Plan {
 }
 
 // Returns none if the step should be refused.
-fn modeled(take model: Model, step: Step) -> Model? {
+fn modeled(take model: Model, step: Step, today: Date) -> Model? {
   if firings_opened(model, step)
       .any(id => id is some(it) and model.firings.get(it)?.is_fired == true) {
     return none
@@ -172,15 +173,13 @@ fn expect_every_piece_shown(plan: Plan, model: Model) {
   }
 }
 
-test "every step does what the model does, and is refused just when the model refuses it" (
-  seed: u64,
-) {
-  set_time_limit(120s)
-  var rng = random.new(seed), plan = drawn.plan(edit rng)
+// Each step does what the model does, and is refused just when the model refuses it.
+fn walk(edit rng: Rng, take plan: Plan, today: Date) {
   for _ in 0..60 {
     (was, before, step) = (plan.records, Model.of(plan), draw_step(edit rng, plan))
-    plan = carried_out(plan, step) catch _ {
-      expect modeled(before, step) is none
+    plan = carried_out(plan, step, today) catch refusal {
+      expect modeled(before, step, today) is none
+      if step is :take_out(_, _) | :fill(_) { expect refusal is :fired(_) }
       continue
     }
 
@@ -191,9 +190,24 @@ test "every step does what the model does, and is refused just when the model re
 
     // The model doesn't choose what's reserved, so long as the shelves fit.
     if step is :put_piece(_, _) | :fill(_) { compared.reserved = before.reserved }
-    expect modeled(before, step) == compared
+    expect modeled(before, step, today) == compared
     expect_every_piece_shown(plan, after)
   }
+}
+
+test "every step in a drawn term is done or refused as the model's is" (seed: u64) {
+  set_time_limit(120s)
+  var rng = random.new(seed)
+  plan = drawn.plan(edit rng)
+  walk(edit rng, plan, january(10))
+}
+
+test "every step in a small plan whose days have all come is done or refused as the model's is" (
+  seed: u64,
+) {
+  var rng = random.new(seed)
+  urn = Piece { ..mug(), width: 400, depth: 400, height: 500 }
+  walk(edit rng, changes.fill(three_empty_firings([mug(), mug(), urn]), first_bisque), january(31))
 }
 
 test "any plan reads back as it was saved" (seed: u64) {
