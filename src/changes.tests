@@ -84,7 +84,7 @@ test "a deleted number isn't used again" {
   expect next_piece_id(plan) == PieceId(3) and next_firing_id(plan) == FiringId(4)
 }
 
-test "nor is it in a file that was written by hand, with no last numbers" {
+test "a deleted number isn't used again in a file that was written by hand, with no last numbers" {
   by_hand = Plan.of(Records {
     ..three_empty_firings([mug(), mug()]).records,
     last_piece: 0,

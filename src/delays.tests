@@ -42,7 +42,7 @@ test "a fired firing is passed over, and can't be put off itself" {
   expect put_off(plan, second) fails Refusal.fired(second)
 }
 
-test "a firing that makes way passes over a fired one too" {
+test "a firing that makes way passes over a fired one" {
   // Only a clock that was put back leaves a fired firing in the future.
   plan = changes.set_fired(weekday_bisques([11, 13, 15]), FiringId(3), true, january(15))
   expect dates(put_off(plan)) == ["Tue 12 Jan", "Mon 18 Jan", "Fri 15 Jan"]
@@ -56,14 +56,14 @@ test "a glaze firing moves to leave its pieces time for glazing, and pushes the 
     == ["Tue 12 Jan", "Fri 15 Jan", "Mon 18 Jan"]
 }
 
-test "it does even if the firing between them stays" {
+test "a glaze firing moves for its bisque even if the firing between them stays" {
   plan =
     with_firings(no_firings(weekdays_only, [mug()]), [bisque_on(11), bisque_on(14), glaze_on(18)])
   slow = changes.set_kiln(plan, Kiln { ..plan.records.kiln, glazing_days: 3 })
   expect dates(put_off(slow)) == ["Tue 12 Jan", "Thu 14 Jan", "Tue 19 Jan"]
 }
 
-test "it does when its bisque only moves to make way" {
+test "a glaze firing moves for a bisque that only moved to make way" {
   plan = no_firings(weekdays_only, [Piece { ..mug(), handed_in: january(12) }])
   expect dates(put_off(with_firings(plan, [bisque_on(11), bisque_on(13), glaze_on(19)])))
     == ["Tue 12 Jan", "Thu 14 Jan", "Wed 20 Jan"]

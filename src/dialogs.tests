@@ -35,7 +35,7 @@ test "an edit that breaks a rule stays in its form, with the reason" {
   expect driver.app.dialog is none and driver.app.plan.records.kiln.height == 1000
 }
 
-test "so does closing a day that's needed for glazing" {
+test "closing a day that's needed for glazing stays in the kiln's form, with the reason" {
   var driver = Driver(changes.fill(in_first_bisque([mug()]), samples.first_glaze))
   driver.press("k{"\t".repeat(11)}2027-01-14\r")
   expect driver.screen().contains("Closed 2027-01-14")
@@ -55,7 +55,7 @@ test "a piece whose clay can't take its glaze stays in its form, which says what
 
 const terracotta_plan: [u8] = embed "old_plans/terracotta.json"
 
-test "one that was saved before is marked in each of its rows, until it's corrected" {
+test "a saved piece that can't fire is marked in each of its rows, until it's corrected" {
   var driver = Driver(opened(terracotta_plan))
   expect driver.screen().contains("#1 Pot, Ana can't fire 8 cm")
     and driver.screen().contains("#1 Pot, Ana can't fire 0 days")
@@ -192,7 +192,7 @@ test "n doesn't plan from yesterday" {
   expect driver.app.dialog is some(:form(_)) and driver.screen().contains("From: Today or later")
 }
 
-test "nor does a preview that was left open overnight" {
+test "a preview that was left open overnight isn't accepted" {
   var driver = Driver(no_firings(weekdays_only, [mug()]))
   driver.press("n\r")
   driver.app.today = january(9)

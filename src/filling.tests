@@ -103,11 +103,11 @@ test "an older, smaller piece gets the spot that the rows find for a newer one" 
     """)
 }
 
-test "it does even if it would have been turned the other way" {
+test "an older, smaller piece gets a newer one's spot even if it would be turned the other way" {
   expect loaded_by_fill(waiting_for(:glaze, crocks([(500, 200), (460, 200), (470, 200)]))) == [1, 2]
 }
 
-test "the newer piece goes in too if there's still room" {
+test "a newer piece that gives up its spot goes in too if there's still room" {
   plan = waiting_for(:bisque, crocks([(500, 140), (460, 140), (470, 140)]))
   expect loaded_by_fill(plan) == [1, 2, 3]
 }
@@ -210,7 +210,10 @@ test "any firing is filled fairly and in one go, empty or partly loaded" (seed: 
   }
 }
 
-test "so is one in any kiln, from work that may not suit it" (seed: u64, kind: Kind) {
+test "a firing in any kiln is filled fairly and in one go, from work that may not suit it" (
+  seed: u64,
+  kind: Kind,
+) {
   var rng = random.new(seed)
   for _ in 0..10 {
     var records = Records { kiln: drawn.kiln(edit rng) }

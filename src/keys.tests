@@ -141,13 +141,13 @@ test "u brings a deleted mug back, after a fill or a move that changed nothing" 
   expect numbers_in(driver.app.plan, first_bisque) == [[1], [2]]
 }
 
-test "there's nothing to undo after such a move of a piece that has a spot reserved" {
+test "there's nothing to undo after a piece with a reserved spot is moved to where it is" {
   var driver = Driver(changes.put_piece(bowl_over_mug(), bowl, Piece { ..mug(), height: 70 }))
   driver.press_on(:loaded(bowl, first_bisque, 1), "+u")
   expect driver.app.notice.text == "There's nothing to undo."
 }
 
-test "nor after a form is saved as it was, in a plan that hasn't kept its last number" {
+test "there's nothing to undo after an unchanged form, in a plan that hasn't kept its last number" {
   var driver = Driver(no_firings(weekdays_only, [mug()]))
   driver.press_on(:waiting(PieceId(1), :bisque), each("e\ru", "k\ru"))
   expect driver.app.notice.text == "There's nothing to undo."

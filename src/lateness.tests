@@ -120,7 +120,7 @@ test "there's no ready date if a missed bisque can't have the kiln in time for t
     == "  #1 Mug: due Mon 18 Jan, ready Mon 18 Jan"
 }
 
-test "putting that bisque off gives a ready date again, and makes nothing more late" {
+test "putting a missed bisque off gives a ready date again, and makes nothing more late" {
   var driver = Driver(behind_a_fired_one(due: 15))
   driver.press(">")
   expect driver.app.notice.text
@@ -142,7 +142,7 @@ test "work in a missed firing is judged as if no unfired firing were in its way,
   expect driver.side_panel() == "Fri 8 Jan 2027 This firing has been fired."
 }
 
-test "a piece's last firing waits for the kiln too, if it was missed" {
+test "a piece's last firing waits for the kiln, if it was missed" {
   (piece, firing) =
     each((unglazed(older_taller_mug()), bisque_on(4)), (bisqued(older_taller_mug(29)), glaze_on(4)))
   due = each(12, 13)

@@ -168,7 +168,7 @@ test "a loading sheet is saved from the planner, or printed by a command beside 
   })
 }
 
-test "a sheet that can't be saved says so, and the plan still is" with scenarios {
+test "a sheet that can't be saved says so, and the plan is still saved" with scenarios {
   on_machine(() => {
     write_file("studio/firing-1.txt/in-the-way", "")
     planner = start_with_mug()
@@ -180,7 +180,8 @@ test "a sheet that can't be saved says so, and the plan still is" with scenarios
   })
 }
 
-test "so is the list for students" with scenarios {
+test "the students' list is saved from the planner, or printed by a command beside it"
+    with scenarios {
   on_machine(() => {
     press(start_with_mug(), "s\r", "Saved studio/students.txt")
     printed = run_command("studio --students")

@@ -42,7 +42,7 @@ test "the days to glaze are open days, and a closure that takes one away is refu
   expect students_list(with_calendar(plan, closing(15, 15))).contains("ready Mon 18 Jan")
 }
 
-test "a piece that came bisque fired has as many open days to be glazed" {
+test "a piece that came bisque fired has its open days to be glazed" {
   plan = with_firings(no_firings(weekdays_only, [Piece { ..mug(), bisqued_on: january(6) }]), [
     glaze_on(11),
   ])
@@ -55,7 +55,7 @@ test "a fired firing keeps its day of unloading when the open days change" {
   expect students_list(each(plan, opened(storage.encode(plan)))).contains("out on Mon 11 Jan")
 }
 
-test "it does after the longest wait that there can be" {
+test "a fired firing keeps its day of unloading after the longest wait that there can be" {
   // It's cool on a Saturday, and the next 366 Fridays are closed.
   closed = Set.of(List.filled_by(366, week => days_after(january(8), 371 + 7 * week)))
   calendar = Calendar { weekdays: Set.of([:friday]), closed }

@@ -88,14 +88,14 @@ fn before_a_holiday(due: Int) -> List<Text> {
   listed_on_time(with_calendar(plan, closing(13, 22)))
 }
 
-test "it doesn't wait past the last day that gets work out around a holiday" {
+test "n doesn't wait past the last day that gets work out around a holiday" {
   bowl_alone: Text = "2: Glaze 1240°C Mon 25 Jan [2]"
   expect before_a_holiday(due: 18) == ["1: Glaze 1240°C Fri 8 Jan [1]", bowl_alone]
   expect before_a_holiday(due: 25) == ["1: Glaze 1240°C Tue 12 Jan [1]", bowl_alone]
   expect before_a_holiday(due: 29) == ["1: Glaze 1240°C Mon 25 Jan [1, 2]"]
 }
 
-test "nor does a bisque wait until there's no time for the glaze firing" {
+test "a bisque doesn't wait until there's no time for the glaze firing" {
   in_february = Piece { ..bowl(), handed_in: days_after(january(31), 15) }
   expect listed_on_time(no_firings(weekdays_only, [older_taller_mug(due: 28), in_february])) == [
     "1: Bisque 1005°C Wed 20 Jan [1]",
@@ -105,7 +105,7 @@ test "nor does a bisque wait until there's no time for the glaze firing" {
   ]
 }
 
-test "it can wait where an unfired firing has a place for the piece in time" {
+test "n can wait where an unfired firing has a place for the piece in time" {
   plan = no_firings(weekdays_only, [
     bisqued(older_taller_mug(due: 18)),
     Piece { ..bowl(), bisqued_on: january(7) },
@@ -115,7 +115,7 @@ test "it can wait where an unfired firing has a place for the piece in time" {
     == ["1: Glaze 1240°C Mon 11 Jan [1]", "2: Glaze 1240°C Wed 13 Jan [2]"]
 }
 
-test "it stops waiting once the piece that it waited for has another firing" {
+test "n stops waiting once the piece that it waited for has another firing" {
   coming = Piece { ..mug(), glaze: none, handed_in: january(12) }
   plan = no_firings(weekdays_only, [
     Piece { ..coming, bisque: Heat { low: 1001, high: 1060 }, handed_in: january(4) },
@@ -140,7 +140,7 @@ test "a firing that's already there is filled in its turn, and the others go aro
     == ["2: Bisque 1005°C Fri 8 Jan [2]"]
 }
 
-test "one on a closed day is filled too" {
+test "n fills a firing that's on a closed day" {
   plan = changes.put_firing(no_firings(weekdays_only, [mug()]), first_bisque, bisque_on(9))
   expect listed(after_n(plan))
     == ["1: Bisque 1000°C Sat 9 Jan [1]", "2: Glaze 1240°C Wed 13 Jan [1]"]

@@ -41,20 +41,20 @@ test "a firing waits for a piece that it has a place for" {
   expect added([bisqued(mug()), mug()]) == "Bisque 1005°C [2]"
 }
 
-test "it doesn't if it's full, or has left ready work out" {
+test "a firing doesn't wait if it's full, or has left ready work out" {
   expect added([big_piece(), Piece { ..big_piece(), handed_in: january(11) }])
     == "Bisque 1005°C [1]"
   expect added([big_piece(), big_piece(), Piece { ..coming, width: 30, depth: 30 }])
     == "Bisque 1005°C [1]"
 }
 
-test "nor if it holds work that's overdue, or due within 7 days" {
+test "a firing doesn't wait if it holds work that's overdue, or due within 7 days" {
   piece = each(mug(), Piece { ..mug(), glaze: none })
   expect added([Piece { ..piece, due: january(each(5, 15)) }, coming]) == "Bisque 1005°C [1]"
   expect added([Piece { ..mug(), glaze: none, due: january(16) }, coming]) == "none"
 }
 
-test "nor if a piece's glaze firing would then be too late" {
+test "a bisque doesn't wait if a piece's glaze firing would then be too late" {
   expect added([Piece { ..mug(), due: january(each(16, 17)) }, coming]) == "Bisque 1005°C [1]"
   expect added([Piece { ..mug(), due: january(18) }, coming]) == "none"
 }
@@ -67,7 +67,7 @@ test "a piece that can't fire or is too big doesn't propose, vote or get waited 
   expect added([mug(), Piece { ..odd, handed_in: january(11) }]) == "Bisque 1005°C [1]"
 }
 
-test "one that can't fire doesn't hurry a bisque, but goes in it as it would with f" {
+test "a piece that can't fire doesn't hurry a bisque, but goes in it as it would with f" {
   terracotta = Piece { ..mug(), clay_limit: 1100, due: january(9) }
   expect added([terracotta, mug(), coming]) == "none"
   expect added([terracotta, mug()]) == "Bisque 1005°C [1, 2]"

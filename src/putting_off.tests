@@ -15,7 +15,7 @@ fn expect_message(edit driver: Driver, keys: Str, message: Str) {
   expect driver.screen().lines().has(message)
 }
 
-test "each press puts the firing off a day more, and is one change to undo" {
+test "each press of > puts the firing off a day more, and is one change to undo" {
   var driver = Driver(weekday_bisques([11, 13, 18, 25]))
   expect driver.screen().contains("f fill p print d mark fired > put off e edit x delete")
   expect_message(
@@ -69,7 +69,7 @@ test "the selection follows the firing past a fired one" {
   expect dates(driver.app.plan) == ["Wed 13 Jan", "Thu 7 Jan", "Fri 15 Jan"]
 }
 
-test "on any other row, > isn't offered and changes nothing" {
+test "on any row but an unfired firing's, > isn't offered and changes nothing" {
   plan = changes.put_piece(with_second_fired(), PieceId(2), unglazed(older_taller_mug()))
   var driver = Driver(plan)
   row = each(
@@ -86,7 +86,7 @@ test "on any other row, > isn't offered and changes nothing" {
   expect driver.screen() == before and driver.app.plan.records == plan.records
 }
 
-test "nor does it reach the firing through a dialog" {
+test "> doesn't reach the firing through a dialog" {
   var driver = Driver(weekday_bisques([11]))
   driver.press(each("e", "x", "p", "s", "n\r") + ">")
   expect dates(driver.app.plan) == ["Mon 11 Jan"]
@@ -102,7 +102,7 @@ test "a firing keeps its closed day until it has to move" {
   expect not driver.screen().contains("closed")
 }
 
-test "a piece is counted when it becomes late, and the sheets have the new dates" {
+test "> counts a piece when it becomes late, and the sheets have the new dates" {
   var driver = Driver(
     with_firings(no_firings(weekdays_only, [bisqued(older_taller_mug(due: 15))]), [glaze_on(13)])
   )
@@ -126,7 +126,7 @@ test "a piece is counted when it becomes late, and the sheets have the new dates
   expect driver.screen().contains("planned for Fri 15 Jan, out on Mon 18 Jan")
 }
 
-test "the count has pieces of the other firings and those still waiting, but none that was late" {
+test "> counts late pieces in other firings and those still waiting, but none that was late" {
   // The first is late already, the second will wait for its glaze, and the third is in firing 2.
   pieces = [
     unglazed(older_taller_mug(due: 12)),

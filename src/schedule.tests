@@ -28,7 +28,7 @@ test "a glaze firing waits for the bisque to cool, and for glazing" {
   expect problem_with(none, glaze_on(15)) == :no_bisque
 }
 
-test "a piece that came bisqued needs the same time, and no second bisque" {
+test "a piece that came bisqued needs time to cool and be glazed, and no second bisque" {
   piece = Piece { ..mug(), bisqued_on: january(5) }
   expect problem_with(none, glaze_on(9), piece) is none
   expect problem_with(none, glaze_on(8), piece) == :no_time_to_glaze(1)

@@ -36,20 +36,20 @@ test "a piece on a tight shelf can be made smaller, either way round, but not la
   expect numbers_in(resized(plan, 3, width, depth), first_bisque) == [[1, 2, 3]]
 }
 
-test "it keeps its place in both firings, and in a fired one that's then reopened" {
+test "a piece that's made smaller stays in both firings, and in a fired one that's then reopened" {
   var plan = changes.fill(tight_shelf(), first_glaze)
   plan = changes.set_fired(plan, first_bisque, true, january(11))
   plan = changes.set_fired(resized(plan, 3, 220, 200), first_bisque, false, january(11))
   expect numbers_in(plan, each(first_bisque, first_glaze)) == [[1, 2, 3]]
 }
 
-test "the room that it gives up is free for others, which can then be made smaller too" {
+test "the room that a smaller piece gives up is free for others, which can then be made smaller too" {
   var plan = three_empty_firings([crock(500, 450), crock(520, 210), crock(220, 220)])
   plan = changes.fill(resized(changes.fill(plan, first_bisque), 1, 220, 220), first_bisque)
   expect numbers_in(resized(plan, 3, 220, 200), first_bisque) == [[1, 2, 3]]
 }
 
-test "it isn't offered its own shelf, and an edit that alters nothing is no change" {
+test "a shrunk piece isn't offered its own shelf, and an edit that alters nothing is no change" {
   plan = resized(tight_shelf(), 3, 220, 200)
   expect destinations.list(plan, PieceId(3), :bisque, january(8)).all(place => place.slot != :on(0))
   expect resized(plan, 1, 220, 220).records == plan.records

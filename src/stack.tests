@@ -26,7 +26,7 @@ test "a pot that no post clears can only go on top" {
   expect posts(one_each([286, 10])) fails Misfit.no_post(0)
 }
 
-test "so can one that's too wide to go between the posts" {
+test "a pot that's too wide to go between the posts can only go on top" {
   expect posts(one_each([10]) + one_each([10], side: 455)) == [50, none]
   expect posts(one_each([10], side: 455) + one_each([10])) fails Misfit.crowded(0)
 }

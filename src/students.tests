@@ -45,7 +45,7 @@ test "work isn't called ready when its firings never happened" {
   ]
 }
 
-test "nor when a missed bisque leaves no time to glaze" {
+test "work isn't called ready when a missed bisque leaves no time to glaze" {
   plan = changes.fill(in_first_bisque([Piece { ..mug(), due: january(19) }]), first_glaze)
   expect lines(plan, "", january(13))[1] == "  #1 Mug: due Tue 19 Jan, ready Sun 17 Jan"
   expect lines(plan, "", january(14))[1] == "  #1 Mug: due Tue 19 Jan (LATE)"
@@ -128,7 +128,7 @@ test "work that can never be fired says why, and isn't late for that" {
     """)
 }
 
-test "a firing that it does have is still given" {
+test "a piece that can't fire is still listed in the firing that it does have" {
   expect lines(in_first_bisque([Piece { ..mug(), clay_limit: 1100 }]), "", january(8))[2..4] == [
     "      Bisque: firing 1, planned for Mon 11 Jan, out on Wed 13 Jan",
     "      Glaze:  can't fire",
