@@ -49,7 +49,7 @@ test "the room that a smaller piece gives up is free for others, which can then 
   expect numbers_in(resized(plan, 3, 220, 200), first_bisque) == [[1, 2, 3]]
 }
 
-test "a shrunk piece isn't offered its own shelf, and an edit that alters nothing is no change" {
+test "a shrunk piece isn't offered its own shelf, and an unaltered one is no change" {
   plan = resized(tight_shelf(), 3, 220, 200)
   expect destinations.list(plan, PieceId(3), :bisque, january(8)).all(place => place.slot != :on(0))
   expect resized(plan, 1, 220, 220).records == plan.records
