@@ -1,21 +1,67 @@
 # Kiln Shelf Planner
 
-A full-screen terminal program for a ceramics technician with more pots than kiln. It shows an outline of firings, shelves and pieces, picks the posts for each shelf, fits footprints in rows, and marks with ▲ the tall pieces that waste headroom. It prints loading sheets, and a list that tells students which firings have their work.
+At the end of term, a ceramics technician has more pots than kiln. This full-screen terminal program helps her decide which piece goes on which shelf of which firing. She enters each piece's size, temperatures and due date. The program fills the firings, starting with the work that has waited longest, picks the posts for each shelf, and points out tall pieces that waste room and work that will be late. It then gives her a loading sheet for each firing, and a list that tells students where their work is.
 
-## Running it
+## From a few pieces to a loading sheet
+
+Build the program and start it. It keeps its plan in the folder that you name, or in kiln-plan if you name none, and saves after every change.
 
     stet build
-    tmp/main                # keeps the plan in the folder kiln-plan
-    tmp/main spring-term    # or in a folder that you name
+    tmp/main first-try
 
-The plan is saved after every change. If a save fails, it's tried again, and the screen says NOT SAVED until one succeeds. **Closing the terminal under NOT SAVED loses the unsaved changes.** Mend the cause first, or quit with `q`, which prints the plan so that you can keep it.
+This example uses the kiln that a new plan starts with. For your own, press `k` first, and enter its measurements and the days that you're open. The example was run on Fri 8 Jan 2027, so your dates will differ.
 
-For a first try:
+1. Add three pieces. `a` opens a form for the name, the student, and the width, depth and height in cm. The temperatures and dates are filled in already, and so is the last piece's student, which Ctrl-U clears.
+   - Press `a`, and type `Mug` Tab `Ana` Tab `12` Tab `9` Tab `9.5` Enter.
+   - Press `a`, and type `Vase` Tab Tab `12` Tab `12` Tab `26` Enter.
+   - Press `a`, and type `Bowl` Tab Ctrl-U `Ben` Tab `16` Tab `16` Tab `7` Enter.
+2. Press `n` and Enter for a preview of the firings that this work needs, and Enter again to accept it.
 
-1. Press `k`, check the kiln's measurements and the days that you're open, and press Enter.
-2. Press `a`, and type `Mug` Tab `Ana` Tab `12` Tab `9` Tab `8` Enter. Sizes are in cm.
-3. Press `b` and Enter to plan a bisque firing, and `f` to fill it. Or press `n` and Enter for a preview of all the firings that your work needs, and Enter again to accept it.
-4. Press `p` to see its loading sheet, and Enter to save that in the plan's folder.
+The outline now has a bisque firing and a glaze firing. The first takes 29 of the kiln's 68 cm, and ▲ says that its shelf could be 16.5 cm lower without the vase.
+
+    ▾ Firing 1: Bisque 1005°C, Fri 8 Jan     ▲1 29/68
+      ▾ Shelf 1, on top                      3 pieces
+         #2 Vase, Ana             ▲ wastes 16.5 26 cm
+         #1 Mug, Ana                           9.5 cm
+         #3 Bowl, Ben                            7 cm
+    ▾ Firing 2: Glaze 1240°C, Tue 12 Jan     ▲1 29/68
+
+Press `p` and Enter to save the loading sheet as first-try/firing-1.txt, then `s` and Enter to save the students' list as first-try/students.txt, and `q` to quit. The program doesn't talk to a printer, but it can also write either text to standard output, even while the planner is open. This is the loading sheet:
+
+    $ tmp/main first-try --sheet 1
+    FIRING 1: Bisque 1005°C on Fri 8 Jan 2027
+    3 pieces on 1 shelf, taking 29 of 68 cm. Printed Fri 8 Jan 2027.
+
+    Load from the bottom up. Sizes are cm: across x deep x high. Left and Back
+    are from the shelf's edges to the piece. Posts go at the shelf's two sides.
+
+    SHELF 1, on top
+         Row  Piece    Student  Size          Left  Back
+    [ ]    1  #3 Bowl  Ben      16 x 16 x 7      0     0
+    [ ]    1  #2 Vase  Ana      12 x 12 x 26    17     0  tall
+    [ ]    1  #1 Mug   Ana      12 x 9 x 9.5    30     0
+
+And this is the students' list:
+
+    $ tmp/main first-try --students
+    WHERE IS MY WORK? As planned on Fri 8 Jan 2027
+
+    Ana
+      #1 Mug: due Fri 29 Jan, ready Thu 14 Jan
+          Bisque: firing 1, planned for Fri 8 Jan, out on Sun 10 Jan
+          Glaze:  firing 2, planned for Tue 12 Jan, out on Thu 14 Jan
+      #2 Vase: due Fri 29 Jan, ready Thu 14 Jan
+          Bisque: firing 1, planned for Fri 8 Jan, out on Sun 10 Jan
+          Glaze:  firing 2, planned for Tue 12 Jan, out on Thu 14 Jan
+
+    Ben
+      #3 Bowl: due Fri 29 Jan, ready Thu 14 Jan
+          Bisque: firing 1, planned for Fri 8 Jan, out on Sun 10 Jan
+          Glaze:  firing 2, planned for Tue 12 Jan, out on Thu 14 Jan
+
+## The keys
+
+You can also plan by hand, by adding a firing with `b` or `g` and filling it with `f`. The foot of the screen lists the keys for the selected row.
 
 | Key | What it does |
 |-|-|
@@ -32,99 +78,68 @@ For a first try:
 | `p` `s` | Show the loading sheet, or look up a student's work. Enter saves a text file to print |
 | `k` `u` `q` | Edit the kiln and the open days, undo, quit |
 
-The program doesn't talk to a printer. The same sheets can be written to standard output, to pipe to a printer, even while the planner is open:
+NOTES.md has the exact rules.
 
-    tmp/main --sheet 1
-    tmp/main --students
+## Limits that you'll meet
 
-A piece is marked late if it can't be out by its due date, even with the soonest firings that it could have. Three limits are worth knowing:
+**Saving**
 
-- Each piece is judged alone, so **pieces that compete for one place may all look on time.** Plan them with `n` to see which will be late.
+- **Closing the terminal under NOT SAVED loses the unsaved changes.** If a save fails, it's tried again, and the screen says NOT SAVED until one succeeds. Mend the cause, or quit with `q`, which prints the plan so that you can keep it.
+- The first version of this program can't open a plan that this one has saved, and the second would drop its open days.
+
+**Dates and late work**
+
+- A piece is marked late if it can't be out by its due date, even with the soonest firings that it could have. Each piece is judged alone, so **pieces that compete for one place may all look on time.** Plan them with `n` to see which will be late.
 - `n` stops waiting for a fuller load when a piece couldn't wait another day, but **loads that were held back can still compete for the last day.** Its preview then lists the work that's late.
-- Work in a missed firing is judged as if that firing went first, and no other unfired one were in its way. `>` keeps the firings in their order, so it may show that more is late.
+- Work in a missed firing is judged as if that firing went first, and no other unfired one were in its way. `>` keeps the firings in their order, so it may give a later ready date than the list did, and show that more is late.
+- `d` keeps a firing's planned date, and the time for glazing is counted between the dates in the plan. So if a firing slips, put it off with `>` or edit its date before you mark it as fired.
+- `g` may offer a day that's too soon for the waiting work to be glazed. `f` then leaves that work out, and `m` on a piece says how many days too soon the firing is.
 
-NOTES.md has the rules that must always hold, and the smaller ones.
+**Room on the shelves**
 
-## How sure it is
+- "Fits" and "room" mean in this program's simple rows. A person may pack a shelf more tightly.
+- The rows can refuse a piece where they'd take a larger one. For example, a shelf with 22x22 and 52x21 takes another 22x22 but not a 22x20. That can happen when you move a piece with `m`, `+` or `-`, even back to a shelf that it has just left, when an edit makes it smaller one way and larger another, and in a fill that finds no room for a newer piece that's no smaller. To get round it, move the piece in at the larger size, and then correct it.
+- Making the kiln's shelves larger can be refused for room too, because a long piece may then be turned the other way.
+- The figure beside ▲ supposes that every tall piece leaves that shelf. Moving just one of them may save less, or nothing.
 
-### Proved
+**Typing**
 
-Every change, and every plan that's read from the disk, is checked at run time. It's proved that a plan passes that check only if:
+- Typing adds to what a form has filled in, and Ctrl-U clears it. So Ben, typed after one of Ana's pieces, would be saved as AnaBen.
+- The students' search minds accents, so Jose doesn't find José.
 
-- The shelves and posts of an unfired firing fit in the kiln's height.
-- Each piece of an unfired firing has exactly one spot, on the shelf that it's booked on, with its clearance from the shelf or lid above, from its neighbors and from the posts.
+## What is proved
+
+`stet prove` proves the following for every plan, and not just for those that were tried.
+
+**A plan is safe to fire.** Every change, and every plan that's read from the disk, is checked as the program runs. It's proved that a plan passes that check only if all of this holds:
+
+- The shelves and posts of an unfired firing fit in the kiln's height. Each of its pieces has exactly one spot, on the shelf that it was put on, with its clearance from what's above it, from its neighbors and from the posts.
 - A piece is only in firings whose temperature suits its clay and its glaze.
-- A piece's glaze firing is after its bisque. An unfired glaze firing also leaves the full days to glaze, which are open days, counted from the day that the bisque is unloaded.
+- A piece's glaze firing is after its bisque. An unfired one also leaves the full open days to glaze, counted from the day that the bisque is unloaded.
 - No two firings overlap, unless both are marked as fired. An unfired one has the kiln until it's cool and the studio is open.
 
-These are proved of the changes, apart from undo, which goes back to an earlier plan:
+**No work is lost.** This paragraph leaves out undo, which goes back to an earlier plan. No change loses a piece or alters its details, except the one piece that you edit or delete, and a deleted number is never freed for reuse. A fired firing keeps its heat, its date and its day of unloading, and no piece moves into it, out of it or within it, though one can be deleted. Editing a piece leaves every piece on its shelf. A fill or a swap of shelves takes no piece out of any firing. Moving, taking out or deleting a piece takes out no other, and deleting a firing takes out only the pieces that it held. `l` deletes just the firing and the unfired ones with later dates.
 
-- No change loses a piece or alters its details, except the one piece that it's asked to edit or delete. A deleted number is never freed for reuse.
-- While a firing is marked as fired, it keeps its heat, its date and its day of unloading. No piece moves into it, out of it or within it, though one can be deleted.
-- Filling a firing or swapping its shelves takes no piece out of any firing. Moving, taking out or deleting a piece takes out no other, and deleting a firing takes out only the pieces that it held.
-- A fill never gives newer work room in that firing that an older piece, left waiting, could have had. Rule 5 in NOTES.md has the exact words.
-- A fill never adds a newer piece and leaves waiting an older one that may enter the firing and is no larger.
-- `l` deletes just the firing and the unfired ones with later dates, and is refused only if that firing has been fired.
-- Deleting a piece is always accepted. So is taking one out, deleting a firing or filling one, unless that firing has been fired.
-- A move or a swap of shelves is accepted if no fired firing is involved, the firing's heat and date are right for the piece, and the new load fits.
-- Once its form has been read, an edit to a piece, the kiln or an unfired firing is made as asked, unless the plan would then break a rule.
-- Editing a piece leaves every piece on its shelf. If the piece is no larger than it was, the edit is refused only if its heats or dates are wrong, and never for room.
+**A change isn't refused without cause.** Deleting a piece is always accepted. So is taking one out, deleting firings or filling one, unless the firing has been fired. A move or a swap is accepted if no fired firing is involved, the heat and date are right, and the new load fits. Once its form has been read, an edit to a piece, the kiln or an unfired firing is made as asked, unless the plan would then break a rule. An edit that leaves a piece no larger is never refused for room.
 
-These are proved of putting a firing off with `>`:
+**Filling is fair.** A waiting list has each waiting piece once, in order of the day it was handed in, then its due date, then its number. A fill never gives newer work room that an older piece, left waiting, could have had. Nor does it add a newer piece and leave waiting an older one that may enter and is no larger. Rule 5 in NOTES.md has the exact words.
 
-- Only dates change, so every piece keeps its firings and its shelves.
-- No firing moves earlier or onto a closed day. Earlier firings and fired ones don't move, and unfired ones stay in their order.
-- The firing goes to the first open day that's after its date, isn't before today, and doesn't make it overlap a fired firing.
-- A later firing moves only if an unfired one ahead of it wouldn't be unloaded, or one of its pieces would lack time for glazing. It then goes to the first open day that it can.
-- It's never refused for an overlap, for glazing or for room, but only for a fired firing or for running out of dates.
+**`>` changes only dates.** The firing goes to the first open day that's after its date, isn't before today, and doesn't make it overlap a fired firing. A later unfired one moves only if the kiln wouldn't be unloaded or its pieces would lack time for glazing, and then to the first open day that it can. Unfired firings stay in their order, and earlier and fired ones don't move. `>` is refused only for a fired firing, or for running out of dates.
 
-It's only tested that the dates don't run out before the end of the year 9999, and that the message and its two counts are right.
+**`n` only adds.** Every piece keeps its details and its firings, and every firing keeps its date and heat. Each new firing holds a piece, and starts on an open day from "From" to "Until". The form never accepts a "From" before today, or an "Until" that's before it or over 366 days after it. The list of pieces that still lack a firing has just those. "Can't fire" and "too big" are true where that list gives them, and its other pieces could be fired.
 
-These are proved of the plan that `n` makes:
+**Some false hopes are ruled out.** A piece whose last firing isn't marked as fired has no ready date in the past, and is late once its due date has passed. One whose last firing is marked as fired is late just if it came out after its due date, whatever the kiln's settings. A piece has no ready date if its bisque was missed, and the day to which `>` would put that leaves too little time before its unfired glaze firing.
 
-- Every piece keeps its details and stays in the firings that it was in, and every firing keeps its date and heat.
-- Each new firing holds a piece, and starts on an open day from "From" to "Until".
-- The list of pieces that still lack a firing has just those. "Can't fire" and "too big" are true where they're given, and the others on the list could be fired.
+**A few smaller things are proved too.** The search for a new firing's day finds the first open one on which it would overlap no other. The post picked for a height is the shortest that clears it. A footprint that would fit an empty shelf either way round does fit the way that it's turned. A piece's form never accepts a bisque date after today, or a piece that needs a firing whose whole range is too hot for its clay.
 
-The rest of `n` is only tested: which firings it adds, that it adds any, that it doesn't wait until work is late, when it's refused, and the preview's text.
+## What is only tested
 
-It's also proved that:
+`stet test --scripts` tries the rest on examples and on plans that are drawn at random, and compares much of it with a slow, plain planner.
 
-- The day of unloading that's worked out for an unfired firing is an open one.
-- `n`'s form never accepts a "From" before today, or an "Until" that's before it or over 366 days after it.
-- The post picked for a height is the shortest that clears it.
-- A waiting list has each waiting piece once, in order of the day it was handed in, then its due date, then its number.
-- If a footprint would fit an empty shelf either way round, it does the way that it's turned.
-- A piece whose last firing isn't marked as fired has no ready date in the past, and is late once its due date has passed.
-- A piece has no ready date if its bisque was missed, and the day to which `>` would put that leaves too little time before its unfired glaze firing.
-- In judging lateness, the search for a new firing's day finds the first open one on which it would overlap no other.
-- A piece whose last firing is marked as fired is late just if it came out after its due date, whatever the kiln's settings.
-- A piece's form never accepts a bisque date that's after today, or a piece that needs a firing whose whole range is too hot for its clay.
-
-### Where the proofs stop
-
-- The rest of warning ahead that a piece will be late is only tested: the day that the search starts from, whether a planned firing has a place, and the days for a missed firing's work. So is which ready date is given.
-- "Fits" and "room" mean in this program's simple rows. A person may pack a shelf more tightly.
-- The rows can still refuse a piece where they'd take a larger one. That can happen when you move it with `m`, `+` or `-`, even back to a shelf that it has just left, when an edit makes it smaller one way and larger another, and in a fill that finds no room for a newer piece that's no smaller. For example, a shelf with 22x22 and 52x21 takes another 22x22 but not a 22x20. To get round it, move the piece in at the larger size, and then correct it.
-- Making the kiln's shelves larger can be refused for room too, because a long piece may then be turned the other way.
-- The time for glazing is between the dates in the plan, and `d` keeps the planned date. So if a firing slips, put it off with `>` or edit its date before you mark it as fired.
-- The claims share four choices with the code, so those are only tested: which dates the kiln's two fields make open, which way a footprint is turned when both would fit, the order in which rows are packed, and which pieces count as waiting. So is the shelf that a piece lands on when it's moved within its own firing.
-- Filling, by `f` or `n`, isn't proved to load as much as it could, to put like heights together, or to leave the pieces that were already there on the same shelves.
-- The proofs are about changes that finish, and don't rule out a panic.
-- They don't cover the keys, how a form reads what you type, what counts as a change to undo, which plan undo goes back to, the screen, the sheets or the saved file. The compiler does check that a file is only ever replaced whole.
-
-### Only tested
-
-- src/steps.tests takes drawn steps of every kind, in drawn kilns with drawn open days. Each result and each refusal has to match a plain model's, and the outline has to show every piece. A saved plan has to read back the same.
-- src/filling.tests checks how much a fill loads, and tries both rules on filling.
-- src/end_of_term.tests plans drawn terms with `n`, and compares them with a plain planner that shares only the filling. It checks that the kiln is never idle on a ready piece's last day, and that 200 pieces get all their firings, in at most 17 on average. src/proposals.tests, src/planning.tests and src/open_days.tests have examples.
-- src/delays.tests puts drawn firings off again and again, and compares the dates and the count of late pieces with the plain model's. It and src/putting_off.tests have examples, with the message, the selection and the rows that offer `>`.
-- src/lateness.tests checks a drawn waiting piece's late mark against booking it by hand on the first days that are accepted. It compares ready dates and late marks with the plain model's where firings were missed, and has examples.
-- src/preview.tests checks that a preview has each new place, each late piece and each piece that lacks a firing.
-- src/shrinking.tests makes drawn pieces smaller. It has examples of the room that this frees, and of reopening a firing after a piece in it was made smaller.
-- src/destinations.tests checks the list of moves against the moves and against the quick test for a place, the shelf that a refusal names, and on drawn days where the list starts and which lines say "past".
-- src/sheets.tests and src/students.tests check every line that's printed for drawn plans, with the marks for tall and late pieces, and for those that can never be fired.
-- src/keys.tests presses drawn keys, and checks that no piece is lost, that a refusal changes nothing, that undo goes back, that it has a step just for a key that changed something, and that no number is given out twice. The forms and the screen's text have examples.
-- The plans in src/old_plans/ were saved by earlier versions. Tests open them, and check their shelves, their days of unloading, their open days and the mark "can't fire". The first version can't open a plan that this one has saved, and the second would drop its open days.
-- src/machine.tests tries a kill, a power cut and a failing disk during a save, and a plan.json that's replaced while the planner is open.
-- test/large.py fills firings from 2,000 pieces, and plans a year of them with `n`, in the built program, and checks the printed sheets against the kiln. It then puts that year off with `>`, and times the keys in a term whose firings are all full.
+- Which firings `n` adds is only tested. So is that it adds any, that it doesn't wait until work is late, when it's refused, and the preview's text.
+- Which ready date is given is only tested, and so is the rest of warning ahead that a piece will be late: the day that the search starts from, whether an unfired firing has a place, and the days for a missed firing's work.
+- It's only tested that a fill loads enough, puts like heights together and leaves the pieces that were there on their shelves. So is the shelf that a piece lands on when it's moved within its own firing.
+- The message for `>` and its two counts are only tested, as is that its dates don't run out before the end of the year 9999.
+- The proofs share four choices with the code, so those are only tested: which dates the kiln's two fields make open, which way a footprint is turned when both would fit, the order in which rows are packed, and which pieces count as waiting.
+- The keys, how a form reads what you type, undo, the screen, the sheets and the saved file are only tested. The compiler does check that a file is only ever replaced whole. The tests try a kill, a power cut and a failing disk during a save, and open plans that earlier versions saved.
+- The proofs are about changes that finish, and don't rule out a panic. The tests press random keys, and run 2,000 pieces through the built program.
