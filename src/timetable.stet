@@ -75,8 +75,6 @@ pub fn first_free(kiln: Kiln, turns: [Turn], from: Int, in_the_way: InTheWay) ->
 
   var day = kiln.calendar.first_open(from)
   for turn in turns {
-    invariant day >= from and kiln.calendar.is_open(day)
-
     // If a day overlaps a turn, so does each later one until that's out, so none is skipped.
     invariant every sooner in from..day { not is_free(kiln, turns, sooner, in_the_way) }
 

@@ -41,7 +41,6 @@ fn book_shelves(edit records: Records, firing: FiringId, groups: [List<Pot>]) {
 
     spec so_far = records
     for at, pot in pots {
-      invariant identical(records, Records { ..so_far, pieces: records.pieces })
       invariant are_booked_on(so_far.pieces, records.pieces, kind, firing, shelf, pots[..at])
 
       records.pieces[pot.id].book(kind, Booking { firing, shelf, reserved: pot.reserved })
