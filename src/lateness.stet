@@ -38,8 +38,8 @@ spec fn is_ruled_out(records: Records, entry: Entry, today: Date, start: Date) -
     and days_to_glaze < kiln.glazing_days
 }
 
-// Returns the day that a finished piece is unloaded, or none if it lacks a firing, or its last one
-// can't keep its date.
+// Returns the day that the piece's last firing is unloaded, or none if it lacks a firing, or that
+// one can't keep its date.
 pub fn ready_on(plan: Plan, id: PieceId, today: Date) -> Date? {
   spec records = plan.records
   spec entry = plan.records.pieces[id]

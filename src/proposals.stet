@@ -17,13 +17,12 @@ import ./work { Firing, Heat, Kind }
 // Work that's due within this many days doesn't wait for a fuller firing.
 const urgent_days = 7
 
-// `last_needs` is from the last day that it was asked about.
+// One of these serves one run of `n`. `last_needs` is from the last day that it was asked about.
 pub type Chooser { last_needs: List<Need> = [] }
 
 pub fn Chooser.new() -> Chooser { Chooser {} }
 
-// Returns the plan with a new, filled firing on this day, or none if it's better to wait. Each plan
-// that it's given has to be the last one, or what `n` has made of that since.
+// Returns the plan with a new, filled firing on this day, or none if it's better to wait.
 pub fn Chooser.with_new_firing(edit self, plan: Plan, date: Date, today: Date) -> Plan? {
   claim if succeeds and result is some(next) { adds_a_firing_on(plan.records, next.records, date) }
 
